@@ -1,0 +1,144 @@
+// Works out since when an item has been available, from which releases have it.
+//
+// A release is known here by its position in version order. `branches` gives each release's
+// branch, and `has` says whether it has the item.
+import ./version { Branch }
+
+// Consecutive releases that have the item, from `first` to `last`.
+pub data Span { first: Size, last: Size }
+
+pub data Availability {
+  // The main introduction. This release and all that follow it have the item.
+  introduced: Size,
+  // Each of these releases has it, and so does the rest of its branch.
+  backports: List<Size> = [],
+  // The times when it was there, and then disappeared.
+  earlier: List<Span> = [],
+}
+
+// Whether a reader who is told this availability would expect the item in `release`.
+pub spec fn Availability.promises(self, branches: [Branch], release: Int) -> Bool {
+  release >= @introduced
+    or (any span in @earlier { span.first <= release <= span.last })
+    or any first in @backports { on_one_branch(branches, first, release) }
+}
+
+pub spec fn on_one_branch(branches: [Branch], first: Int, last: Int) -> Bool {
+  0 <= first <= last < branches.size
+    and every at in first..=last { branches[at] == branches[first] }
+}
+
+// Returns none if the newest release lacks the item.
+pub fn Availability.of(branches: [Branch], has: [Bool]) -> Availability? {
+  require branches.size == has.size
+
+  claim (result is not none) == (has.last() == true)
+
+  // It promises every release that has the item, and none that lacks it.
+  claim if result is some(found) {
+    every release in 0..has.size { found.promises(branches, release) == has[release] }
+  }
+
+  // A backport is never passed off as the main introduction: that is on the newest branch, or on
+  // one that began with the item.
+  claim if result is some(found) {
+    found.introduced < has.size
+      and (on_one_branch(branches, found.introduced, has.size - 1)
+        or has[branch_start(branches, found.introduced)])
+  }
+
+  // A backport is on an older branch, which began without the item.
+  claim if result is some(found) {
+    every first in found.backports {
+      first < found.introduced
+        and not on_one_branch(branches, first, found.introduced)
+        and not has[branch_start(branches, first)]
+    }
+  }
+
+  if has.last() != true { return none }
+
+  var backports = List<Size>(), earlier = List<Span>(), first: Size = 0
+  loop {
+    invariant first < has.size
+    invariant every span in earlier {
+      span.last < first and every at in span.first..=span.last { has[at] }
+    }
+
+    invariant every start in backports {
+      start < first
+        and not on_one_branch(branches, start, first)
+        and not has[branch_start(branches, start)]
+        and every at in start..first { has[at] or not on_one_branch(branches, start, at) }
+    }
+
+    invariant every at in 0..first {
+      not has[at]
+        or (any span in earlier { span.first <= at <= span.last })
+        or any start in backports { on_one_branch(branches, start, at) }
+    }
+
+    if not has[first] {
+      first += 1
+      continue
+    }
+
+    end = run_end(has, first)
+    next_branch = run_end(branches, first)
+    is_late_arrival = not has[branch_start(branches, first)]
+    if end == has.size {
+      if is_late_arrival and next_branch < has.size {
+        backports.push(first)
+        return Availability { introduced: next_branch, backports, earlier }
+      }
+
+      return Availability { introduced: first, backports, earlier }
+    }
+
+    if is_late_arrival and end == next_branch {
+      backports.push(first)
+    } else {
+      earlier.push(Span { first, last: end - 1 })
+    }
+
+    first = end
+  }
+}
+
+// Returns the position after the run of equal values that begins at `first`.
+fn run_end<T: Equal>(values: [T], first: Size) -> Size {
+  require first < values.size
+
+  claim first < result <= values.size
+  claim every at in first + 1..result { values[at] == values[first] }
+  claim result == values.size or values[result] != values[first]
+
+  var end = first + 1
+  while end < values.size and values[end] == values[first] { end += 1 }
+  end
+}
+
+// Returns the first release of the branch that `release` is on.
+fn branch_start(branches: [Branch], release: Size) -> Size {
+  require release < branches.size
+
+  claim on_one_branch(branches, result, release)
+  claim result == 0 or branches[result - 1] != branches[release]
+
+  var start = release
+  while start > 0 and branches[start - 1] == branches[release] { start -= 1 }
+  start
+}
+
+// Whether a member or a parameter can do without a note, because its owner's note is true of it.
+pub fn is_implied(has: [Bool], owner_has: [Bool]) -> Bool {
+  require has.size == owner_has.size
+
+  claim result == every release in 0..has.size { has[release] or not owner_has[release] }
+
+  for release, is_in_owner in owner_has {
+    if is_in_owner and not has[release] { return false }
+  }
+
+  true
+}
