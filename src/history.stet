@@ -1,0 +1,129 @@
+// Every release's public names, and how to follow an item back through them.
+import ./listing { BadLine, Listing, Move, Status }
+import ./names
+import ./version { Branch, Version }
+
+pub data Release { version: Version, moves: List<Move> }
+
+pub type History {
+  // Oldest first. Other code refers to a release by its position here.
+  pub readonly releases: List<Release>,
+  // For each name, its status in each release, up to the last that lists it.
+  statuses: Map<Text, List<Status>>,
+}
+  claim every at in 1..@releases.size { @releases[at - 1].version.is_before(@releases[at].version) }
+
+pub fn History.new() -> History { History { releases: [], statuses: Map() } }
+
+// Fails if one of the listing's moves doesn't fit the releases.
+pub fn History.add(edit self, take version: Version, listing: Listing) {
+  require if @releases.last() is some(newest) { newest.version.is_before(version) }
+
+  for move in listing.moves {
+    if @fault_in(move, version, listing) is some(reason) {
+      fail BadLine { line_number: move.line_number, reason }
+    }
+  }
+
+  for name, status in listing.items {
+    edit row = @statuses.get_or_insert(name, [])
+    row.grow_to(@releases.size, :absent)
+    row.push(status)
+  }
+
+  @releases.push(Release { version, moves: listing.moves })
+}
+
+// A mistyped or repeated move would silently cut an item off from its past.
+fn History.fault_in(self, move: Move, version: Version, listing: Listing) -> Text? {
+  if not @statuses.any((name, _) => names.is_within(name, move.from)) {
+    "no earlier release lists {move.from}"
+  } else if not listing.items.any((name, _) => names.is_within(name, move.to)) {
+    "this release doesn't list {move.to}"
+  } else if @is_inherited(move, version) {
+    "{move.from} was already moved in the release before this one"
+  } else {
+    none
+  }
+}
+
+// Whether `version` has to descend from the newest release so far, and that made the same move.
+fn History.is_inherited(self, move: Move, version: Version) -> Bool {
+  previous = @releases.last() else return false
+  branch = previous.version.branch()
+  (branch == version.branch() or @branches().count(other => other == branch) == 1)
+    and previous.moves.any(other => other.from == move.from and other.to == move.to)
+    and not previous.moves.any(other => other.to == move.from)
+}
+
+pub fn History.branches(self) -> List<Branch> { @releases.map(release => release.version.branch()) }
+
+pub fn History.status(self, release: Size, name: Str) -> Status {
+  row = @statuses.get(name) else return :absent
+  row.get(release) else :absent
+}
+
+// Whether the name, or anything that it's inside, is marked as deprecated.
+pub fn History.is_deprecated(self, release: Size, name: Str) -> Bool {
+  names.lineage(name).any(outer => @status(release, outer) is :deprecated)
+}
+
+// An item as one release has it.
+pub data Sighting { name: Text, is_deprecated: Bool }
+
+// One item in every release. It's none in those that lack it.
+pub type Trace = List<Sighting?>
+
+// Follows the item that the newest release calls `name`.
+pub fn History.trace_of(self, name: Str) -> Trace {
+  claim result.size == @releases.size
+
+  // An item is only ever seen in a release that lists it, under the name that it had there.
+  claim every at, sighting in result {
+    if sighting is some(seen) { @status(at, seen.name) is not :absent }
+  }
+
+  var sightings: Trace = List.filled_by(@releases.size, _ => none), current: Text = name
+  for at in reverse 0..@releases.size {
+    status = @status(at, current)
+    if status is not :absent {
+      sightings[at] = Sighting { name: current, is_deprecated: status is :deprecated }
+    }
+
+    if not @releases[at].moves.is_empty() { current = @name_before(at, current) else break }
+  }
+
+  sightings
+}
+
+// Undoes a release's moves, which all happen at once, so two names can swap. Returns none if the
+// name belonged to something else until then.
+fn History.name_before(self, release: Size, name: Str) -> Text? {
+  moves = @releases[release].moves
+
+  // The most specific move wins, so a method can be renamed while its class moves.
+  for outer in names.lineage(name) {
+    move = moves.first_where(candidate => candidate.to == outer) else continue
+    former = names.rebased(name, move.to, move.from) else panic("a name is within its lineage")
+    if @is_whole(release, move) or @was_listed_before(release, former) { return former }
+  }
+
+  // A deprecated name that a move leaves behind is the old item, and any other is a new one.
+  is_vacated = moves.any(move => {
+    names.rebased(name, move.from, move.to) is some(successor)
+      and (@is_whole(release, move) or @status(release, successor) is not :absent)
+  })
+
+  if is_vacated and not @is_deprecated(release, name) { none } else { name }
+}
+
+// A listed item moves with all that's in it, and replaces whatever had its new name. A module that
+// isn't listed itself may merge with another, or leave some names behind.
+fn History.is_whole(self, release: Size, move: Move) -> Bool {
+  @status(release, move.to) is not :absent
+}
+
+fn History.was_listed_before(self, release: Size, name: Str) -> Bool {
+  row = @statuses.get(name) else return false
+  row.first_items(release).any(status => status is not :absent)
+}

@@ -1,0 +1,62 @@
+import ./samples { history_of }
+
+// What the item is called in each release, with a dash where it's missing.
+fn traced(name: Str, releases: [Str]) -> Text {
+  history_of(releases).trace_of(name).map(sighting => "{sighting?.name else "-"}").join(" ")
+}
+
+test "an item is missing from the releases that don't list it" {
+  expect traced("f", ["1.0: f", "1.1:", "1.2: f"]) == "f - f"
+}
+
+test "an item is followed through a chain of moves, and back again" {
+  releases: List<Str> = ["1: a", "2: b; moved a -> b", "3: c; moved b -> c", "4: a; moved c -> a"]
+  expect traced("a", releases) == "a b c a"
+}
+
+test "a move doesn't hide a gap" {
+  expect traced("b", ["1: a", "2:", "3: b; moved a -> b"]) == "a - b"
+}
+
+test "two names can swap" {
+  expect traced("b", ["1: a", "2: a; b", "3: a; b; moved a -> b; moved b -> a"]) == "a a b"
+}
+
+test "members and parameters move with their owner, unless they have a move of their own" {
+  releases: List<Str> = [
+    "1: A; A.f(x); A.g(y)",
+    "2: B; B.f(x); B.h(z); moved A -> B; moved A.g -> B.h; moved A.g(y) -> B.h(z)",
+  ]
+
+  expect traced("B.f(x)", releases) == "A.f(x) B.f(x)"
+  expect traced("B.h(z)", releases) == "A.g(y) B.h(z)"
+}
+
+test "a name that is reused doesn't get the past of the item that left it" {
+  expect traced("a", ["1: a", "2: a; b; moved a -> b"]) == "- a"
+  expect traced("a", ["1: a", "2: b; moved a -> b", "3: a; b"]) == "- - a"
+}
+
+test "a moved item doesn't get the past of the one that it replaced" {
+  releases: List<Str> = ["1: b(x)", "2: a; b(x)", "3: b(x); moved a -> b"]
+  expect traced("b", releases) == "- a b"
+  expect traced("b(x)", releases) == "- - b(x)"
+}
+
+test "an old name keeps its past if it's deprecated or kept" {
+  expect traced("A.f", ["1: A; A.f", "2: A deprecated; A.f; B; B.f; moved A -> B"]) == "A.f A.f"
+  expect traced("a", ["1: a", "2: a; b; moved a -> b; kept a"]) == "a a"
+}
+
+test "a module can merge into another, and leave names behind" {
+  releases: List<Str> = ["1: u.f; u.g; v.h", "2: v.f; u.g; v.h; moved u -> v"]
+  expect traced("v.f", releases) == "u.f v.f"
+  expect traced("u.g", releases) == "u.g u.g"
+  expect traced("v.h", releases) == "v.h v.h"
+}
+
+test "a move that doesn't fit the releases is refused" {
+  expect history_of(["1: a", "2: b; moved x -> b"]) fails BadLine { line_number: 2, .. }
+  expect history_of(["1: a", "2: b; moved a -> x"]) fails BadLine { line_number: 2, .. }
+  expect history_of(["1: a", "2: b; moved a -> b", "3: b; moved a -> b"]) fails BadLine { .. }
+}
