@@ -84,16 +84,37 @@ pub fn History.trace_of(self, name: Str) -> Trace {
   }
 
   var sightings: Trace = List.filled_by(@releases.size, _ => none), current: Text = name
+  var later_names = List<Text>()
   for at in reverse 0..@releases.size {
+    if later_names.first_where(later => @is_backported_name(at, later, current)) is some(later) {
+      current = later
+    }
+
     status = @status(at, current)
     if status is not :absent {
       sightings[at] = Sighting { name: current, is_deprecated: status is :deprecated }
     }
 
-    if not @releases[at].moves.is_empty() { current = @name_before(at, current) else break }
+    if @releases[at].moves.is_empty() { continue }
+    former = @name_before(at, current) else break
+    if former != current { later_names.push(replace(edit current, former)) }
   }
 
   sightings
+}
+
+// Whether `last` ends a branch that repeated the move from `name` to `later` after it began.
+fn History.is_backported_name(self, last: Size, later: Str, name: Str) -> Bool {
+  branch = @releases[last].version.branch()
+  if @releases.get(last + 1)?.version.branch() == branch { return false }
+
+  var at = last, current: Text = later
+  while at > 0 and @releases[at - 1].version.branch() == branch {
+    current = @name_before(at, current) else return false
+    at -= 1
+  }
+
+  current == name
 }
 
 // Undoes a release's moves, which all happen at once, so two names can swap. Returns none if the

@@ -60,3 +60,25 @@ test "a move that doesn't fit the releases is refused" {
   expect history_of(["1: a", "2: b; moved a -> x"]) fails BadLine { line_number: 2, .. }
   expect history_of(["1: a", "2: b; moved a -> b", "3: b; moved a -> b"]) fails BadLine { .. }
 }
+
+test "a move can be backported" {
+  releases: List<Str> = [
+    "1.3: a",
+    "1.3.1: b; moved a -> b",
+    "1.3.2: b",
+    "1.4: a",
+    "1.4.1: b; moved a -> b",
+    "2.0: b; moved a -> b",
+  ]
+
+  expect traced("b", releases) == "a b b a b b"
+}
+
+test "a move in a patch release carries on into the next branch" {
+  expect traced("b", ["1.0: a", "1.0.1: b; moved a -> b", "1.1: b"]) == "a b b"
+}
+
+test "an item that is newer than its class's move is found in a backport under the old name" {
+  releases: List<Str> = ["1.0: A", "1.0.1: A; A.f", "2.0: B; moved A -> B", "2.1: B; B.f"]
+  expect traced("B.f", releases) == "- A.f - B.f"
+}
