@@ -119,7 +119,7 @@ fn run_end<T: Equal>(values: [T], first: Size) -> Size {
 }
 
 // Returns the first release of the branch that `release` is on.
-fn branch_start(branches: [Branch], release: Size) -> Size {
+pub fn branch_start(branches: [Branch], release: Size) -> Size {
   require release < branches.size
 
   claim on_one_branch(branches, result, release)

@@ -1,0 +1,81 @@
+import ./samples { history_of }
+
+// The notes that would be written for an item that may have the parameter x.
+fn noted(name: Str, releases: [Str], class: Str? = none) -> List<Text> {
+  for_item(history_of(releases), name, ["x"], class)
+    .filter(note => not note.is_implied)
+    .map(note => {
+      expect note.details.all(sentence => is_detail(sentence))
+      line =
+        "{note.parameter else ""} {note.kind.name} {note.version.label} {note.details.join(" ")}"
+      copy line.trim()
+    })
+}
+
+test "a backport and an earlier life are named apart from the introduction" {
+  releases: List<Str> = ["0.8: f", "0.9: f", "1.4:", "1.4.7: f", "1.9:", "1.10: f"]
+  expect noted("f", releases)
+    == ["added 1.10 Backported to 1.4.7 (1.4.x only). Was also in releases 0.8 through 0.9."]
+  expect noted("f", ["1: f", "2:", "3: f"]) == ["added 3 Was also in release 1."]
+}
+
+test "an item that the newest release lacks has no notes" {
+  expect noted("f", ["1: f(x) deprecated", "2:"]).is_empty()
+}
+
+test "only a parameter that arrived later has a note" {
+  expect noted("f", ["1: f(x)", "2: f(x)"]) == ["added 1"]
+  expect noted("f", ["1: f", "2: f(x)"]) == ["added 1", "x added 2"]
+}
+
+test "only a member that arrived later has a note" {
+  expect noted("A.f", ["1:", "2: A; A.f"], "A").is_empty()
+  expect noted("A.f", ["1: A", "2: A; A.f"], "A") == ["added 2"]
+}
+
+test "what was left out of its owner's backport has a note" {
+  releases: List<Str> = ["1.0:", "1.0.1: A", "2.0: A(x); A.f"]
+  expect noted("A.f", releases, "A") == ["added 2.0"]
+  expect noted("A", releases) == ["added 2.0 Backported to 1.0.1 (1.0.x only).", "x added 2.0"]
+}
+
+test "a deprecation counts from when it was last begun" {
+  releases: List<Str> = ["1: f deprecated", "2: f", "3: f deprecated", "4: f deprecated"]
+  expect noted("f", releases) == ["added 1", "deprecated 3"]
+  expect noted("f", releases[..2]) == ["added 1"]
+  expect noted("f", ["1.0: f(x)", "1.0.1: f(x deprecated)", "2.0: f(x deprecated)"])
+    == ["added 1.0", "x deprecated 2.0 Backported to 1.0.1 (1.0.x only)."]
+}
+
+test "each move is noted with the former name" {
+  releases: List<Str> = [
+    "1: a(x)",
+    "2: b(x); moved a -> b",
+    "3: c(x); moved b -> c",
+    "4:",
+    "5: c(x)",
+  ]
+  expect noted("c", releases) == [
+    "added 5 Was also in releases 1 through 3.",
+    "moved 2 Named ``a`` in earlier releases.",
+    "moved 3 Named ``b`` in earlier releases.",
+  ]
+}
+
+test "a backported move is named apart" {
+  expect noted("b", ["1.0: a", "1.0.1: b; moved a -> b", "1.1: a", "2.0: b; moved a -> b"])
+    == ["added 1.0", "moved 2.0 Named ``a`` in earlier releases. Backported to 1.0.1 (1.0.x only)."]
+}
+
+test "a member's or a parameter's move is noted only if it's more than its owner's" {
+  releases: List<Str> = [
+    "1: A; A.f(w); A.g",
+    "2: B; B.f(x); B.h; moved A -> B; moved A.g -> B.h; moved A.f(w) -> B.f(x)",
+  ]
+
+  expect noted("B.f", releases, "B") == ["x moved 2 Named ``A.f(w)`` in earlier releases."]
+  expect noted("B.h", releases, "B") == ["moved 2 Named ``A.g`` in earlier releases."]
+}
+
+expect not is_detail("Backported to 1.4.7 (for security only).")
+expect not is_detail("Named differently in earlier releases.")
