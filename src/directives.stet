@@ -1,0 +1,150 @@
+// Reads and corrects the Sphinx directives that a comment already has, such as
+//
+//     .. versionadded:: 2.0
+//        Backported to 1.4.7 (1.4.x only).
+//        Anything else is a maintainer's explanation.
+import ./names
+import ./notes { Kind, Note }
+import ./version { Version }
+
+pub data Directive {
+  kind: Kind,
+  // What comes before the two dots.
+  margin: Text,
+  // The version as it's written, which may be empty or a placeholder such as 2.0rc1.
+  label: Text,
+  // The rest of the first line.
+  remark: Text,
+  // As they're written, including the first.
+  lines: List<Text>,
+}
+
+pub fn indentation(line: Str) -> Str { line.first_bytes(line.size - line.trim_start().size) }
+
+// Reads the directive that `lines` begins with, if it begins at the margin.
+pub fn Directive.parse(lines: [Text], margin: Str) -> Directive? {
+  first = try lines.first()
+  if indentation(first) != margin { return none }
+  (name, some(arguments)) = (try first.trim().strip_prefix(".. ")).cut_text("::") else return none
+  kind = try Kind.all.first_where(known => known.directive == name.trim())
+  word = arguments.words().first() else ""
+  label = if is_label(word) { word } else { "" }
+
+  var end = 1
+  for at in 1..lines.size {
+    if lines[at].is_blank() { continue }
+    if indentation(lines[at]).size <= margin.size { break }
+    end = at + 1
+  }
+
+  remark = arguments.trim().trim_prefix(label).trim()
+  Directive { kind, margin, label, remark, lines: lines[..end] }
+}
+
+fn is_label(word: Str) -> Bool {
+  word.trim_prefix("v").get(0)?.is_digit() == true or word.lower_ascii() == "next"
+}
+
+pub fn Directive.version(self) -> Version? { Version.parse(@label.trim_end_chars(punctuation)) }
+
+const punctuation = ascii_set(".,:;")
+
+// Returns a line without the sentences that this program writes, and those sentences.
+fn split_details(line: Str) -> (Text, List<Text>) {
+  var others = List<Text>(), details = List<Text>()
+  pieces = line.trim().split_text(". ")
+  for at, piece in pieces {
+    sentence = "{piece}{if at + 1 < pieces.size { "." } else { "" }}"
+    if notes.is_detail(sentence) { details.push(sentence.trim()) } else { others.push(sentence) }
+  }
+
+  if details.is_empty() { return (line, []) }
+  ("{indentation(line)}{others.join(" ").trim()}", details)
+}
+
+pub fn Directive.details(self) -> List<Text> { @lines[1..].flat_map(line => split_details(line).1) }
+
+// The lines below the first, without the details.
+fn Directive.other_lines(self) -> List<Text> {
+  var kept = List<Text>()
+  for line in @lines[1..] {
+    (rest, details) = split_details(line)
+    if details.is_empty() or not rest.is_blank() { kept.push(rest) }
+  }
+
+  while kept.last()?.is_blank() == true { _ = kept.pop() }
+  kept
+}
+
+// All that it says apart from its details, on one line.
+fn Directive.prose(self) -> Text {
+  "{@remark} {@other_lines().join(" ")}".words().list().join(" ")
+}
+
+// What a directive's prose is about.
+pub data Topic {
+  parameter: Text? = none,
+  // Whether a maintainer wrote any of it.
+  is_explained: Bool,
+  // Whether it might describe some later feature, and not the arrival of the item or parameter.
+  may_be_a_feature: Bool,
+}
+
+// Recognizes "The ``x`` parameter." and the usual ways to say so by hand, such as "Added the *x*
+// argument." `parameters` are the ones that the item has now.
+pub fn Directive.topic(self, parameters: [Text]) -> Topic {
+  prose = @prose()
+  is_explained = not prose.is_empty()
+  about_item = Topic { is_explained, may_be_a_feature: is_explained and @details().is_empty() }
+
+  words = prose.cut_text(". ").0.trim_suffix(".").words().list()
+  name_at =
+    words.find_where(word => word.lower_ascii() is not "added" | "the") else return about_item
+  quoted = words[name_at]
+  name = if quoted.has('`') { quoted.trim_chars("`") } else { quoted.trim_chars("*") }
+  rest = words[name_at + 1..]
+  is_called_a_parameter = rest.first() is some("parameter" | "argument" | "keyword")
+  is_about_parameter = if parameters.any(known => known == name) {
+    is_called_a_parameter or rest.is_empty()
+  } else {
+    is_called_a_parameter and name != quoted and names.is_parameter(name)
+  }
+
+  if not is_about_parameter { return about_item }
+  Topic {
+    parameter: name,
+    is_explained: prose != notes.parameter_sentence(name),
+    may_be_a_feature: about_item.may_be_a_feature
+      and rest.any(word => word is not "parameter" | "argument" | "keyword" | "was" | "added"),
+  }
+}
+
+// Returns its lines with the note's version and details, and with the explanation that it had.
+pub fn Directive.corrected(self, note: Note) -> List<Text> {
+  is_current = @version() is some(written) and written.is_same(note.version)
+  var lines: List<Text> = [if is_current { @lines[0] } else { heading(note, @margin, @remark) }]
+  if @details() == note.details { return lines + @lines[1..] }
+
+  lines.append(@other_lines())
+  body_margin = if @lines[1..].first_where(line => not line.is_blank()) is some(first) {
+    copy indentation(first)
+  } else {
+    "{@margin}   "
+  }
+
+  // An explanation may end with a list or an example, which has to be closed.
+  if not note.details.is_empty() and @topic([]).is_explained { lines.push("") }
+  lines + note.details.map(sentence => "{body_margin}{sentence}")
+}
+
+// The lines of a note that the comment doesn't have yet.
+pub fn written(note: Note, margin: Str) -> List<Text> {
+  var lines: List<Text> = [heading(note, margin, "")]
+  if note.parameter is some(name) { lines.push("{margin}   {notes.parameter_sentence(name)}") }
+  lines + note.details.map(sentence => "{margin}   {sentence}")
+}
+
+fn heading(note: Note, margin: Str, remark: Str) -> Text {
+  line = "{margin}.. {note.kind.directive}:: {note.version.label}"
+  if remark.is_empty() { line } else { "{line} {remark}" }
+}

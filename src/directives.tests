@@ -1,0 +1,48 @@
+fn parsed(text: Str) -> Directive? { Directive.parse(text.lines().map(line => copy line), "") }
+
+fn directive(text: Str) -> Directive { parsed(text) else panic("not a directive") }
+
+fn topic_of(prose: Str) -> Topic { directive(".. versionadded:: 1.0\n   {prose}").topic(["x"]) }
+
+fn corrected_to_2(text: Str, details: [Text] = []) -> Text {
+  two = Version.parse("2.0") else panic("not a version")
+  directive(text).corrected(Note { kind: :added, version: two, details }).join("\n")
+}
+
+const backport = "Backported to 1.4.7 (1.4.x only)."
+
+test "a directive ends with its last indented line" {
+  expect directive(".. deprecated:: 1.0\n   a\n\n     b\n\nc").lines.size == 4
+}
+
+test "other directives, and indented ones, aren't read" {
+  expect parsed(each(".. note:: 1.0", "  .. versionadded:: 1.0", "versionadded:: 1.0", "")) is none
+}
+
+test "a parameter's note is recognized, whoever wrote it" {
+  expect topic_of("The ``x`` parameter. {backport}")
+    == Topic { parameter: "x", is_explained: false, may_be_a_feature: false }
+  expect topic_of(each("*x*", "Added the `x` argument.", "The x parameter was added. It's fast."))
+    == Topic { parameter: "x", is_explained: true, may_be_a_feature: false }
+  expect topic_of("The ``**gone`` parameter.").parameter == "**gone"
+}
+
+test "other prose may be about a later feature" {
+  expect topic_of("The ``x`` parameter takes bytes.").may_be_a_feature
+  expect topic_of("The first argument takes bytes.")
+    == Topic { is_explained: true, may_be_a_feature: true }
+  expect topic_of("Fast. {backport}") == Topic { is_explained: true, may_be_a_feature: false }
+}
+
+test "a directive that is right stays as it's written" {
+  text = ".. versionadded::   2.0.0  Why.\n\t{backport}\n\tBecause."
+  expect corrected_to_2(text, [backport]) == text
+}
+
+test "a correction keeps the explanation" {
+  expect corrected_to_2(".. versionadded:: 1.0 Why.\n    Because.", [backport])
+    == ".. versionadded:: 2.0 Why.\n    Because.\n\n    {backport}"
+  expect corrected_to_2(".. versionadded:: 1.0\n   Fast. {backport} See #12.\n\n   {backport}")
+    == ".. versionadded:: 2.0\n   Fast. See #12."
+  expect corrected_to_2(".. versionadded:: For speed.") == ".. versionadded:: 2.0 For speed."
+}
