@@ -49,6 +49,8 @@ pub fn Directive.version(self) -> Version? { Version.parse(@label.trim_end_chars
 
 const punctuation = ascii_set(".,:;")
 
+pub fn Directive.is_for(self, release: Version) -> Bool { @version()?.is_same(release) == true }
+
 // Returns a line without the sentences that this program writes, and those sentences.
 fn split_details(line: Str) -> (Text, List<Text>) {
   var others = List<Text>(), details = List<Text>()
@@ -75,6 +77,8 @@ fn Directive.other_lines(self) -> List<Text> {
   while kept.last()?.is_blank() == true { _ = kept.pop() }
   kept
 }
+
+pub fn Directive.without_details(self) -> List<Text> { @lines[..1] + @other_lines() }
 
 // All that it says apart from its details, on one line.
 fn Directive.prose(self) -> Text {
@@ -121,7 +125,7 @@ pub fn Directive.topic(self, parameters: [Text]) -> Topic {
 
 // Returns its lines with the note's version and details, and with the explanation that it had.
 pub fn Directive.corrected(self, note: Note) -> List<Text> {
-  is_current = @version() is some(written) and written.is_same(note.version)
+  is_current = @is_for(note.version)
   var lines: List<Text> = [if is_current { @lines[0] } else { heading(note, @margin, @remark) }]
   if @details() == note.details { return lines + @lines[1..] }
 

@@ -1,0 +1,205 @@
+// Merges the notes that an item should have into the lines of its comment.
+import ./directives { Directive, Topic, indentation }
+import ./notes { Note }
+import ./version { Version }
+
+// What the history says about one item.
+pub data Facts {
+  // Empty if the newest release lacks the item.
+  notes: List<Note>,
+  // Every parameter that a release lists for it.
+  parameters: List<Text>,
+  newest: Version,
+}
+
+pub data Merged {
+  lines: List<Text>,
+  // The first lines of maintainers' directives that the history doesn't bear out.
+  unsupported: List<Text>,
+}
+
+// A directive that the comment has, at its lines `start..end`.
+data Existing {
+  start: Size,
+  end: Size,
+  directive: Directive,
+  topic: Topic,
+  // Which of the notes it stands for.
+  note: Size? = none,
+}
+
+// `lines` neither begins nor ends with a blank line, and its paragraphs begin with `margin`.
+pub fn merge(lines: [Text], margin: Str, facts: Facts) -> Merged {
+  var existing = find_directives(lines, margin, facts.parameters)
+  for index, note in facts.notes {
+    if best_match(existing, note) is some(at) { existing[at].note = index }
+  }
+
+  // A new note follows the note before it, so that they stay together and in order.
+  var new_notes = Map<Size, List<Note>>()
+  var place = existing.first()?.start else end_of_description(lines, margin)
+  for index, note in facts.notes {
+    if existing.first_where(found => found.note == index) is some(found) {
+      place = found.end
+    } else if not note.is_implied {
+      new_notes.get_or_insert(place, []).push(note)
+    }
+  }
+
+  var page = Page {}, unsupported = List<Text>(), at: Size = 0
+  loop {
+    for note in new_notes.swap_remove(at) else [] {
+      page.add_paragraph(directives.written(note, margin))
+    }
+
+    if at == lines.size { return Merged { lines: page.finish(), unsupported } }
+
+    found = existing.first_where(candidate => candidate.start == at) else {
+      page.add(lines[at..at + 1])
+      at += 1
+      continue
+    }
+
+    match fate(found, facts) {
+      :correct(note) => page.add(found.directive.corrected(note))
+      :remove => page.close_gap()
+      :keep => page.add(found.directive.lines)
+      :disown => page.add(found.directive.without_details())
+      :question => {
+        page.add(found.directive.without_details())
+        unsupported.push(lines[at].trim())
+      }
+    }
+
+    at = found.end
+  }
+}
+
+fn find_directives(lines: [Text], margin: Str, parameters: [Text]) -> List<Existing> {
+  var found = List<Existing>()
+  for start in 0..lines.size {
+    directive = Directive.parse(lines[start..], margin) else continue
+    topic = directive.topic(parameters)
+    found.push(Existing { start, end: start + directive.lines.size, topic, directive })
+  }
+
+  found
+}
+
+// Picks so that the next run would pick the same one.
+fn best_match(existing: [Existing], note: Note) -> Size? {
+  best = try existing.find_max_by(found => {
+    would_stay = found.topic.is_explained or not note.is_implied
+    (
+      can_stand_for(found, note),
+      would_stay,
+      is_in_time(found, note),
+      not found.topic.may_be_a_feature,
+      -found.start,
+    )
+  })
+
+  if can_stand_for(existing[best], note) { best } else { none }
+}
+
+// Whether the directive has the note's version, or says that the item was added even earlier.
+fn is_in_time(found: Existing, note: Note) -> Bool {
+  written = found.directive.version() else return false
+  written.is_same(note.version) or (note.kind is :added and written.is_before(note.version))
+}
+
+fn can_stand_for(found: Existing, note: Note) -> Bool {
+  // "Added in 1.3: support for bytes" would become false if it got its function's earlier version.
+  is_later_feature =
+    note.kind is :added and found.topic.may_be_a_feature and not is_in_time(found, note)
+  found.note is none and has_same_subject(found, note) and not is_later_feature
+}
+
+fn has_same_subject(found: Existing, note: Note) -> Bool {
+  found.directive.kind == note.kind
+    and found.topic.parameter == note.parameter
+    and (note.kind is not :moved or found.directive.details().first() == note.details.first())
+}
+
+type Fate =
+  | correct(Note)
+  | remove
+  | keep
+  | disown    // take out the details, and leave the rest to its author
+  | question  // the same, with a warning
+
+fn fate(found: Existing, facts: Facts) -> Fate {
+  // A directive that a maintainer explained is never removed.
+  claim if found.topic.is_explained { result is not :remove }
+
+  is_explained = found.topic.is_explained
+  if found.note is some(index) {
+    note = facts.notes[index]
+    return if note.is_implied and not is_explained { :remove } else { :correct(note) }
+  }
+
+  if facts.notes.first_where(note => has_same_subject(found, note)) is some(note) {
+    if not is_explained { return :remove }
+    may_be_too_early = note.kind is :added and is_in_time(found, note)
+    return if may_be_too_early { :correct(Note { ..note, details: [] }) } else { :disown }
+  }
+
+  // The history can't judge a note about a release that is still to come.
+  written = found.directive.version() else return :keep
+  if facts.newest.is_before(written) { return :keep }
+
+  if found.directive.kind is :moved {
+    return if is_explained or found.directive.details().is_empty() { :disown } else { :remove }
+  }
+
+  // What's no longer public is still best avoided.
+  if found.directive.kind is :deprecated and facts.notes.is_empty() { return :keep }
+
+  is_unlisted = found.topic.parameter is some(name) and not facts.parameters.has(name)
+  if is_explained or is_unlisted { :question } else { :remove }
+}
+
+// Returns where the first underlined heading is, as in NumPy's style, or else the end. A note after
+// that would be read as part of a section.
+fn end_of_description(lines: [Text], margin: Str) -> Size {
+  for at in 1..lines.size - 1 {
+    rule = lines[at + 1].trim()
+    is_underlined = rule.size >= 3 and rule.bytes.all(byte => byte is '-' | '=')
+    begins_paragraph = lines[at - 1].is_blank() and not lines[at].is_blank()
+    is_example = lines[at].trim().starts_with(">>>")
+    if is_underlined and begins_paragraph and not is_example and indentation(lines[at]) == margin {
+      return at
+    }
+  }
+
+  lines.size
+}
+
+// Collects lines, and tidies the blank ones only where a paragraph is added or removed.
+type Page { lines: List<Text> = [], gap: Gap = :as_written }
+type Gap = as_written | one_blank_line
+
+fn Page.add(edit self, lines: [Text]) {
+  for line in lines {
+    if @gap is :one_blank_line {
+      if line.is_blank() { continue }
+      if @lines.last()?.is_blank() == false { @lines.push("") }
+      @gap = :as_written
+    }
+
+    @lines.push(line)
+  }
+}
+
+fn Page.close_gap(edit self) { @gap = :one_blank_line }
+
+fn Page.add_paragraph(edit self, lines: [Text]) {
+  @close_gap()
+  @add(lines)
+  @close_gap()
+}
+
+fn Page.finish(take self) -> List<Text> {
+  while @lines.last()?.is_blank() == true { _ = @lines.pop() }
+  @lines
+}

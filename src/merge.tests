@@ -1,0 +1,120 @@
+import ./samples { history_of }
+
+// Merges the notes for A.f, which may be a member of A, and may have the parameter x.
+fn merged_for(releases: [Str], comment: Str) -> Merged {
+  history = history_of(releases)
+  newest = history.releases.size - 1
+  class: Str? = if history.status(newest, "A") is :absent { none } else { "A" }
+  facts = Facts {
+    notes: notes.for_item(history, "A.f", ["x"], class),
+    parameters: ["x"],
+    newest: history.releases[newest].version,
+  }
+
+  merge(comment.lines().map(line => copy line), "", facts)
+}
+
+fn text_for(releases: [Str], comment: Str) -> Text {
+  merged_for(releases, comment).lines.join("\n")
+}
+
+fn since_2(comment: Str) -> Text { text_for(["1:", "2: A.f", "3: A.f"], comment) }
+
+test "new notes go at the end, or before the first section" {
+  expect since_2("") == ".. versionadded:: 2"
+  expect since_2("Hi.\n\n\n:param x: y") == "Hi.\n\n\n:param x: y\n\n.. versionadded:: 2"
+  expect since_2("Hi.\n\nReturns\n-------\nint")
+    == "Hi.\n\n.. versionadded:: 2\n\nReturns\n-------\nint"
+}
+
+test "new notes go in order beside those that are there" {
+  expect text_for(["1: A.f", "2: A.f(x) deprecated"], "Hi.\n\n.. deprecated:: 1\n   Use g.\n\nBye.")
+    == """
+      Hi.
+
+      .. versionadded:: 1
+
+      .. deprecated:: 2
+         Use g.
+
+      .. versionadded:: 2
+         The ``x`` parameter.
+
+      Bye.
+      """
+}
+
+test "a wrong version is corrected, and a duplicate is removed" {
+  expect since_2(".. versionadded:: {each("1", "3", "9", "NEXT")}") == ".. versionadded:: 2"
+  expect since_2(".. versionadded:: 1\n\n.. versionadded:: 2\n\nBye.")
+    == ".. versionadded:: 2\n\nBye."
+}
+
+test "every explained note that is too early is corrected" {
+  expect since_2(".. versionadded:: 1 One.\n.. versionadded:: 1 Two.")
+    == ".. versionadded:: 2 One.\n.. versionadded:: 2 Two."
+}
+
+test "a bare note gives way to an explained one that is corrected to the same version" {
+  expect text_for(
+    ["1: A.f", "2: A.f(x)"],
+    ".. versionadded:: 1 *x*\n.. versionadded:: 2\n   The ``x`` parameter.",
+  ) == ".. versionadded:: 1\n\n.. versionadded:: 2 *x*"
+}
+
+test "a note about a later feature, a change or a future release is left alone" {
+  theirs =
+    each(".. versionadded:: 3\n   Support for bytes.", ".. versionchanged:: 3", ".. deprecated:: 4")
+  expect since_2(theirs) == ".. versionadded:: 2\n\n{theirs}"
+}
+
+test "a member as old as its class loses its note, unless that is explained" {
+  releases: List<Str> = ["1:", "2: A; A.f"]
+  expect text_for(releases, "Hi.\n\n.. versionadded:: 1") == "Hi."
+  expect text_for(releases, ".. versionadded:: 1\n   Why.") == ".. versionadded:: 2\n   Why."
+}
+
+test "a note that the history doesn't bear out is removed, or reported if it's a maintainer's" {
+  expect since_2(".. deprecated:: 3") == ".. versionadded:: 2"
+  expect text_for(["1: A.f", "2:"], ".. versionadded:: 1\n\n.. deprecated:: 1")
+    == ".. deprecated:: 1"
+
+  theirs = each(".. deprecated:: 1\n   Use g.", ".. versionadded:: 1\n   The ``other`` parameter.")
+  result = merged_for(["1: A.f"], theirs)
+  expect result.lines.join("\n") == ".. versionadded:: 1\n\n{theirs}"
+  expect result.unsupported == [copy theirs.lines()[0]]
+}
+
+table Line     | text: Str                              | is_maintainers: Bool {
+  blank        | ""                                     | false
+  prose        | "Prose."                               | true
+  underline    | "-----"                                | true
+  explanation  | "   Because."                          | true
+  hand_written | "   Added the *x* argument."           | true
+  added_1      | ".. versionadded:: 1"                  | false
+  added_2      | ".. versionadded:: 2"                  | false
+  added_3      | ".. versionadded:: 3"                  | false
+  deprecated   | ".. deprecated:: 2"                    | false
+  changed      | ".. versionchanged:: 2"                | false
+  parameter    | "   The ``x`` parameter."              | false
+  backport     | "   Backported to 1.0.1 (1.0.x only)." | false
+  former_name  | "   Named ``g`` in earlier releases."  | false
+}
+
+test "whatever a comment holds, its maintainers' lines stay, and a second merge changes nothing" (
+  lines: List<Line>,
+) {
+  releases = each(
+    "1: A.f(x)|3:",
+    "1:|2: A; A.f|3: A; A.f(x)",
+    "1:|1.0.1: g|2: g|3: A.f(x deprecated) deprecated; moved g -> A.f",
+  )
+    .split('|')
+    .list()
+
+  once = text_for(releases, lines.map(line => line.text).join("\n").trim_chars("\n"))
+  expect text_for(releases, once) == once
+  expect once.lines()
+      .filter(text => Line.all.any(line => line.is_maintainers and line.text == text))
+    == lines.filter(line => line.is_maintainers).map(line => line.text)
+}
