@@ -1,0 +1,141 @@
+// Finds what a Python module defines, and where each definition's comment is.
+import ./comments { Edit, Site }
+import ./tokens { Line, Token }
+
+pub data Definition {
+  is_class: Bool,
+  // There are several if it's defined more than once, as in the branches of an `if`.
+  sites: List<Site>,
+  role: Role,
+}
+
+// Of the statements that define one name, only those with the strongest role get its notes.
+pub table Role   | strength: Int {
+  overload       | 1
+  accessor       | 2
+  implementation | 3
+}
+
+pub data Outline {
+  // By their names inside the module, such as `Circle.area`.
+  definitions: Map<Text, Definition> = Map(),
+}
+
+// A class or a function whose body is being read. `name` is none for what's inside a function.
+data Scope { indent: Size, name: Text?, is_class: Bool }
+
+pub fn Outline.of(source: Str) -> Outline {
+  lines = tokens.lines(source)
+  var outline = Outline {}, scopes = List<Scope>()
+  for at, line in lines {
+    while scopes.last() is some(scope) and scope.indent >= line.indent.size { _ = scopes.pop() }
+    words = line.tokens.first_items(4).map(token => token.text)
+    if words is ["def" | "class", leaf, ..] | ["async", "def", leaf, ..] {
+      name = qualified(scopes, leaf)
+      is_class = words[0] == "class"
+      if name is some(known) {
+        sites: List<Site> = [body_site(source, lines[at..])]
+        outline.define(known, Definition { is_class, sites, role: role_after(lines[..at]) })
+      }
+
+      scopes.push(Scope { indent: line.indent.size, name, is_class })
+    }
+  }
+
+  outline
+}
+
+// Returns none for a function's local name.
+fn qualified(scopes: [Scope], leaf: Str) -> Text? {
+  scope = scopes.last() else return leaf
+  if scope.is_class { "{try scope.name}.{leaf}" } else { none }
+}
+
+fn Outline.define(edit self, name: Str, take definition: Definition) {
+  edit known = @definitions.get_or_insert(name, Definition { ..definition, sites: [] })
+  if definition.role.strength > known.role.strength {
+    known = definition
+  } else if definition.role == known.role {
+    known.sites.append(definition.sites)
+  }
+}
+
+// The role of the definition that follows these lines, going by its decorators.
+fn role_after(lines: [Line]) -> Role {
+  for line in reverse lines {
+    if line.tokens[0].text != "@" { break }
+    last_word = line.tokens[line.tokens.size - 1].text
+    if last_word == "overload" { return :overload }
+    if last_word is "setter" | "deleter" { return :accessor }
+  }
+
+  :implementation
+}
+
+// The docstring's site in the class or function that `lines` begins with.
+fn body_site(source: Str, lines: [Line]) -> Site {
+  header = lines[0]
+  colon = header.tokens.find_where(token => token.depth == 0 and token.text == ":")
+    else fail tokens.SyntaxError { at: header.start, reason: "a definition has no colon" }
+
+  if header.tokens.get(colon + 1) is some(first) {
+    // The body is on the same line, and has to move down to make room for a new docstring.
+    indent = "{header.indent}{if header.indent.has('\t') { "\t" } else { "    " }}"
+    return docstring_site(header.tokens[colon + 1..], indent, none) else Site {
+      start: header.tokens[colon].end(),
+      end: first.start,
+      indent,
+      form: :missing("\n{indent}", "\n{indent}"),
+    }
+  }
+
+  if lines.size < 2 or lines[1].indent.size <= header.indent.size {
+    fail tokens.SyntaxError { at: header.start, reason: "a definition has no body" }
+  }
+
+  body = lines[1]
+  if docstring_site(body.tokens, body.indent, removal(source, lines[1..])) is some(site) {
+    return site
+  }
+
+  // A type comment has to stay above the docstring.
+  gap = source[header.end..body.start].trim_start()
+  end = if gap.starts_with("# type:") {
+    tokens.line_end(source, body.start - gap.size)
+  } else {
+    header.end
+  }
+
+  Site { start: end, end, indent: body.indent, form: :missing("\n{body.indent}", "") }
+}
+
+// Returns none if the first statement in `body` isn't a docstring.
+fn docstring_site(body: [Token], indent: Str, take without: Edit?) -> Site? {
+  statement = body[..body.find_where(token => token.text == ";") else body.size]
+  if not statement.any(is_plain_string) { return none }
+  if not statement.all(token => is_plain_string(token) or token.text is "(" | ")") { return none }
+  Site {
+    start: statement[0].start,
+    end: statement[0].end(),
+    indent,
+    form: if statement.size == 1 { :docstring(without) } else { :unsupported },
+  }
+}
+
+fn is_plain_string(token: Token) -> Bool {
+  tokens.opening_at(token.text, 0) is some(opening)
+    and opening.prefix.lower_ascii() is "" | "r" | "u"
+}
+
+// Removes the docstring that `lines` begins with, unless that would take something else with it,
+// empty its body, or turn the next statement into a docstring.
+fn removal(source: Str, lines: [Line]) -> Edit? {
+  [line, next, ..] = lines else return none
+  if line.tokens[0].end() != line.end or next.indent != line.indent { return none }
+  if docstring_site(next.tokens, next.indent, none) is not none { return none }
+  Edit {
+    start: line.start,
+    end: line.end + source.bytes[line.end..].find_or_end('\n') + 1,
+    text: "",
+  }
+}

@@ -1,0 +1,82 @@
+// Changes the comments of one definition.
+fn rewritten(source: Str, name: Str, change: fn(comments.Comment) -> List<Text>) -> Text {
+  outline = Outline.of(source)
+  definition = outline.definitions.get(name) else panic("not defined")
+  comments.apply(
+    source,
+    definition.sites.filter_map(site => site.rewrite(source, change(site.comment(source)))),
+  )
+}
+
+fn with_note(source: Str, name: Str = "f") -> Text {
+  rewritten(source, name, comment => comment.lines + ["{comment.margin}NOTE"])
+}
+
+fn emptied(source: Str, name: Str = "f") -> Text { rewritten(source, name, _ => []) }
+
+const q = `"""`
+
+test "definitions are found in classes and blocks, but not in functions or strings" {
+  source = """
+    class A(B, metaclass=M):
+        '''
+    def in_string(): pass
+        '''
+        class Inner:
+            async def f(self): pass
+        if x:
+            def g(self):
+                class Local:
+                    def h(self): pass
+    def top(): pass
+    """
+
+  expect Outline.of(source).definitions.keys() == ["A", "A.Inner", "A.Inner.f", "A.g", "top"]
+}
+
+test "a docstring keeps its quotes, prefix and layout" {
+  expect with_note("def f():\n  r''' Hi.\n\n  More.\n\n  '''  # c\n")
+    == "def f():\n  r''' Hi.\n\n  More.\n  NOTE\n\n  '''  # c\n"
+  expect with_note("def f():\n  '''\\\n     Hi.'''")
+    == "def f():\n  '''\\\n     Hi.\n     NOTE\n  '''"
+  expect with_note("def f():\n  '''Hi.\\\n  '''") == "def f():\n  '''Hi.\\\n\n  NOTE\n  '''"
+}
+
+test "a docstring in single quotes gets three" {
+  expect with_note("def f(): 'Hi.'; pass") == "def f(): '''Hi.\n    NOTE\n    '''; pass"
+}
+
+test "a directive moves below the quotes" {
+  expect with_note("def f():\n  '''.. a::\n     b\n  '''")
+    == "def f():\n  '''\n  .. a::\n     b\n  NOTE\n  '''"
+}
+
+test "a missing docstring is added, with the file's line endings" {
+  expect with_note("def f(a: int,\r\n  b=':') -> x[1:]:  # c\r\n\tb'x'\r\n")
+    == "def f(a: int,\r\n  b=':') -> x[1:]:  # c\r\n\t{q}\r\n\tNOTE\r\n\t{q}\r\n\tb'x'\r\n"
+  expect with_note("class f(E): pass  # c")
+    == "class f(E):\n    {q}\n    NOTE\n    {q}\n    pass  # c"
+  expect with_note("def f():\n # type: () -> int\n 1")
+    == "def f():\n # type: () -> int\n {q}\n NOTE\n {q}\n 1"
+}
+
+test "an empty docstring is removed if its definition can do without it" {
+  expect emptied("def f():\r\n  'Hi.'\r\n  pass") == "def f():\r\n  pass"
+  rest = each("", "\nx = 1", "\n  'Next.'", "  # c\n  pass")
+  expect emptied("def f():\n  'Hi.'{rest}") == "def f():\n  '''\n  '''{rest}"
+}
+
+test "a docstring in several pieces isn't edited" {
+  source = "def f():\n  {each("'a' 'b'", "('a')")}"
+  expect with_note(source) == source
+}
+
+test "each implementation gets the note, and overloads and setters don't" {
+  others = "@typing.overload\ndef f(): ...\n@f.setter\n@other\ndef f(): ...\n"
+  expect with_note("{others}if a:\n def f():\n  ''\nelse:\n def f():\n  ''\n")
+    == "{others}if a:\n def f():\n  '''\n  NOTE\n  '''\nelse:\n def f():\n  '''\n  NOTE\n  '''\n"
+}
+
+test "a definition that is cut short is refused" {
+  expect Outline.of(each("def f", "def f():", "def f():\nx")) fails tokens.SyntaxError { at: 0, .. }
+}
