@@ -63,6 +63,17 @@ pub fn History.status(self, release: Size, name: Str) -> Status {
   row.get(release) else :absent
 }
 
+// Every name that any release lists, in the order of their arrival.
+pub fn History.all_names(self) -> List<Text> { @statuses.keys() }
+
+pub fn History.newest(self) -> Size {
+  require not @releases.is_empty()
+
+  @releases.size - 1
+}
+
+pub fn History.is_current(self, name: Str) -> Bool { @status(@newest(), name) is not :absent }
+
 // Whether the name, or anything that it's inside, is marked as deprecated.
 pub fn History.is_deprecated(self, release: Size, name: Str) -> Bool {
   names.lineage(name).any(outer => @status(release, outer) is :deprecated)

@@ -3,7 +3,6 @@ import ./comments { Edit, Site }
 import ./tokens { Line, Token }
 
 pub data Definition {
-  is_class: Bool,
   // There are several if it's defined more than once, as in the branches of an `if`.
   sites: List<Site>,
   role: Role,
@@ -35,7 +34,7 @@ pub fn Outline.of(source: Str) -> Outline {
       is_class = words[0] == "class"
       if name is some(known) {
         sites: List<Site> = [body_site(source, lines[at..])]
-        outline.define(known, Definition { is_class, sites, role: role_after(lines[..at]) })
+        outline.define(known, Definition { sites, role: role_after(lines[..at]) })
       }
 
       scopes.push(Scope { indent: line.indent.size, name, is_class })

@@ -1,0 +1,92 @@
+// Works out every change to a library's files, before any is made.
+import ./history { History }
+import ./merge { Facts }
+import ./names
+import ./notes
+import ./python/comments { Edit }
+import ./python/library { Library, Module, location }
+
+pub data Change { file: Text, before: Text, after: Text }
+
+pub data Plan { changes: List<Change> = [], warnings: List<Text> = [] }
+
+// The source defines none of the listed names, so it's probably the wrong folder.
+pub data NothingFound {}
+
+// A name that some release lists, with every parameter that any lists for it.
+data Item { name: Text, parameters: List<Text> }
+
+// A module's items, by their names inside it.
+type Items = Map<Text, Item>
+
+pub fn Plan.of<E>(history: History, files: [Text], read_file: fn(Str) -> Text fails E) -> Plan {
+  require not history.releases.is_empty()
+
+  var plan = Plan {}, sources = Library(files), by_module = Map<Text, Items>()
+  for name, parameters in parameters_by_name(history) {
+    place = sources.find(name, read_file) else {
+      if history.is_current(name) { plan.warnings.push("no definition of {name} was found") }
+      continue
+    }
+
+    by_module.get_or_insert(place.module, Map()).put(place.local_name, Item { name, parameters })
+  }
+
+  if by_module.is_empty() { fail NothingFound {} }
+  for module, items in by_module { plan.annotate(history, sources.module(module), items) }
+  plan.changes.sort_by(change => change.file[..])
+  plan
+}
+
+fn parameters_by_name(history: History) -> Map<Text, List<Text>> {
+  var found = Map<Text, List<Text>>()
+  for name in history.all_names() {
+    edit parameters = found.get_or_insert(name.cut('(').0, [])
+    if names.parameter_in(name) is some(parameter) { parameters.push(parameter) }
+  }
+
+  found
+}
+
+fn Plan.annotate(edit self, history: History, module: Module, items: Items) {
+  var edits = List<Edit>()
+  for local_name, definition in module.outline.definitions {
+    item = items.get(local_name) else continue
+    facts = Facts {
+      notes: notes.for_item(
+        history,
+        item.name,
+        item.parameters,
+        class_of(history, items, local_name),
+      ),
+      parameters: item.parameters,
+      newest: history.releases[history.newest()].version,
+    }
+
+    for site in definition.sites {
+      comment = site.comment(module.source)
+      merged = merge.merge(comment.lines, comment.margin, facts)
+      var problems = merged.unsupported.map(line => "the history doesn't bear out '{line}'")
+      if merged.lines != comment.lines {
+        match site.rewrite(module.source, merged.lines) {
+          some(change) => edits.push(change)
+          none => problems.push("its docstring wasn't edited, because it isn't one plain string")
+        }
+      }
+
+      for problem in problems {
+        @warnings.push("{location(module.file, module.source, site.start)}: {item.name}: {problem}")
+      }
+    }
+  }
+
+  if edits.is_empty() { return }
+  after = comments.apply(module.source, edits)
+  @changes.push(Change { file: module.file, before: module.source, after })
+}
+
+// Returns the public name of a member's class, if that has notes which can speak for the member.
+fn class_of(history: History, items: Items, local_name: Str) -> Str? {
+  class = try items.get(try names.owner(local_name))
+  if history.is_current(class.name) { class.name } else { none }
+}
