@@ -1,5 +1,6 @@
-// available-since HISTORY SOURCE
+// available-since [--check] [--diff] HISTORY SOURCE
 import cli
+import diff
 import io
 import system
 import ./history_folder { BadHistory, read_history }
@@ -13,6 +14,8 @@ const program = "available-since"
 data Options {
   history: cli.File,  // a folder that lists each release's names, in files such as 1.4.7.txt
   source: cli.File,   // the folder that holds the library's top package
+  check: Bool,        // change nothing, and exit with 1 if any file is out of date
+  diff: Bool,         // change nothing, and print the changes as a patch
 }
 
 Options is cli.Cli { history as "HISTORY", source as "SOURCE" }
@@ -41,20 +44,32 @@ fn save(root: Path, change: Change) {
   })
 }
 
+fn patch(change: Change) -> List<u8> {
+  hunks = diff.unified(change.before, change.after, 3)
+  concat(["--- a/{change.file}\n+++ b/{change.file}\n", hunks])
+}
+
 fn run(options: Options) -> u8 {
   // No file is changed until all of the input has been read and accepted.
   claim before save(_, _) { make_plan returned _ }
+  claim if options.check or options.diff { save never called }
   claim never uses files except [files.read, save]
 
   root = options.source.path()
   planned = make_plan(options.history.path(), root)
   for warning in planned.warnings { io.print_error("{program}: warning: {warning}") }
   for change in planned.changes {
-    save(root, change)
-    Console.print("updated {change.file}")
+    if options.diff {
+      io.with_stdout(add => add(patch(change)))
+    } else if options.check {
+      Console.print("out of date: {change.file}")
+    } else {
+      save(root, change)
+      Console.print("updated {change.file}")
+    }
   }
 
-  0
+  if options.check and not planned.changes.is_empty() { 1 } else { 0 }
 }
 
 fn main() -> u8 {

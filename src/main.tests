@@ -22,6 +22,31 @@ test "the notes are written once" with scenarios {
   })
 }
 
+test "--check and --diff only look" with scenarios {
+  expected = """
+    --- a/p/m.py
+    +++ b/p/m.py
+    @@ -1,2 +1,5 @@
+     def f():
+    -  '''Hi.'''
+    +  '''Hi.
+    +
+    +  .. versionadded:: 1.10
+    +  '''
+
+    """
+
+  with_tool(() => {
+    expect run_command("--check h s")
+      == CommandResult { exit_code: 1, stdout: "out of date: p/m.py\n" }
+    expect run_command("--diff h s") == CommandResult { stdout: expected }
+    expect run_command("--check --diff h s") == CommandResult { exit_code: 1, stdout: expected }
+    expect read_file("s/p/m.py") == plain
+    write_file("s/p/m.py", annotated)
+    expect run_command("--check --diff h s") == CommandResult {}
+  })
+}
+
 test "a warning doesn't stop the run" with scenarios {
   with_tool(() => {
     write_file("h/2.txt", "p.m.f\np.g")
