@@ -29,13 +29,29 @@ pub fn Plan.of<E>(history: History, files: [Text], read_file: fn(Str) -> Text fa
       continue
     }
 
-    by_module.get_or_insert(place.module, Map()).put(place.local_name, Item { name, parameters })
+    edit items = by_module.get_or_insert(place.module, Map())
+    if items.get(place.local_name) is some(other)
+        and rank(history, other.name) < rank(history, name) {
+      continue
+    }
+
+    items[place.local_name] = Item { name, parameters }
   }
 
   if by_module.is_empty() { fail NothingFound {} }
   for module, items in by_module { plan.annotate(history, sources.module(module), items) }
   plan.changes.sort_by(change => change.file[..])
   plan
+}
+
+// If several names lead to one definition, its notes are about the one that ranks lowest.
+fn rank(history: History, name: Str) -> (Bool, Bool, Int, Str) {
+  (
+    not history.is_current(name),
+    history.is_deprecated(history.newest(), name),
+    name.count("."),
+    name,
+  )
 }
 
 fn parameters_by_name(history: History) -> Map<Text, List<Text>> {

@@ -68,3 +68,12 @@ test "a broken file, or a folder that has none of the names, is refused" {
   expect plan_for(["1: p.f"], [("p.py", "\n(")]) fails library.BadSource { location: "p.py:2", .. }
   expect plan_for(["1: p.f"], [("src/p.py", "def f(): pass")]) fails NothingFound {}
 }
+
+test "a deprecated alias doesn't deprecate the definition that it imports" {
+  plan = plan_for(
+    ["1: p.old", "2: p.old deprecated; p.m.f"],
+    [("p/__init__.py", "from .m import f as old"), ("p/m.py", "def f():\n ''")],
+  )
+
+  expect plan.changes.map(change => change.after) == ["def f():\n '''\n .. versionadded:: 2\n '''"]
+}

@@ -1,6 +1,7 @@
 // Finds the definition that a public name stands for. A file is only read if a name leads to it, so
 // tests and other packages in the same folder don't matter.
 import ../names
+import ./imports { Import }
 import ./outline { Outline }
 import ./tokens
 
@@ -34,17 +35,59 @@ pub fn Library.new(files: [Text]) -> Library {
 
 fn is_package(file: Str) -> Bool { file.ends_with("/__init__.py") }
 
+// A place to look. If `import *` led there, the module has to export the name.
+data Lead { place: Place, is_starred: Bool = false }
+
+// Follows imports, since a package often shows names that its private modules define.
 pub fn Library.find<E>(edit self, name: Str, read_file: fn(Str) -> Text fails E) -> Place? {
-  for module_name in names.lineage(name) {
-    @load(module_name, read_file)
-    module = @modules.get(module_name) else continue
-    local_name = name.trim_prefix(module_name).trim_prefix(".")
-    if module.outline.definitions.has(local_name) {
-      return Place { module: module_name, local_name }
+  (top, inside) = name.cut('.')
+  var leads: List<Lead> = [Lead { place: Place { module: top, local_name: inside else "" } }]
+  var tried = Set<Lead>()
+  while leads.pop() is some(lead) {
+    if tried.has(lead) { continue }
+    tried.add(lead)
+
+    place = lead.place
+    (head, tail) = place.local_name.cut('.')
+    var next = List<Lead>()
+    @load(place.module, read_file)
+    if @modules.get(place.module) is some(module) {
+      if lead.is_starred and not module.outline.exports.includes(head) { continue }
+      if module.outline.definitions.has(place.local_name) { return place }
+      next = module.outline.imports.filter_map(entry => follow(entry, place, module.file))
     }
+
+    // The last lead is tried first. After `from .area import area`, `shapes.area` is the function,
+    // but `shapes.area.square` is still in the module.
+    if not head.is_empty() and not lead.is_starred {
+      submodule = Place { module: "{place.module}.{head}", local_name: tail else "" }
+      next.insert(if tail is none { 0 } else { next.size }, Lead { place: submodule })
+    }
+
+    leads.append(next)
   }
 
   none
+}
+
+// Returns where an import in `file` leads, if it can supply the name that's wanted at `place`.
+fn follow(entry: Import, place: Place, file: Str) -> Lead? {
+  is_starred = entry.name == "*"
+  local_name: Text = if is_starred {
+    place.local_name
+  } else {
+    try names.rebased(place.local_name, entry.alias, entry.name)
+  }
+
+  if entry.level == 0 {
+    return Lead { place: Place { module: entry.module, local_name }, is_starred }
+  }
+
+  // The first dot stands for the file's own folder.
+  var parts = file.split('/').list()
+  parts.truncate(try Size.of(parts.size - entry.level))
+  if not entry.module.is_empty() { parts.push(entry.module) }
+  Lead { place: Place { module: parts.join("."), local_name }, is_starred }
 }
 
 fn Library.load<E>(edit self, module: Str, read_file: fn(Str) -> Text fails E) {

@@ -1,5 +1,6 @@
 // Finds what a Python module defines, and where each definition's comment is.
 import ./comments { Edit, Site }
+import ./imports { Exports, Import }
 import ./tokens { Line, Token }
 
 pub data Definition {
@@ -18,6 +19,8 @@ pub table Role   | strength: Int {
 pub data Outline {
   // By their names inside the module, such as `Circle.area`.
   definitions: Map<Text, Definition> = Map(),
+  imports: List<Import> = [],
+  exports: Exports = :undeclared,
 }
 
 // A class or a function whose body is being read. `name` is none for what's inside a function.
@@ -38,10 +41,18 @@ pub fn Outline.of(source: Str) -> Outline {
       }
 
       scopes.push(Scope { indent: line.indent.size, name, is_class })
+    } else if scopes.is_empty() and words[0] == "from" {
+      outline.imports.append(imports.parse(first_statement(line.tokens)))
+    } else if scopes.is_empty() and words[0] == "__all__" {
+      outline.exports = outline.exports.after(first_statement(line.tokens))
     }
   }
 
   outline
+}
+
+fn first_statement(line: [Token]) -> [Token] {
+  line[..line.find_where(token => token.text == ";") else line.size]
 }
 
 // Returns none for a function's local name.
@@ -110,7 +121,7 @@ fn body_site(source: Str, lines: [Line]) -> Site {
 
 // Returns none if the first statement in `body` isn't a docstring.
 fn docstring_site(body: [Token], indent: Str, take without: Edit?) -> Site? {
-  statement = body[..body.find_where(token => token.text == ";") else body.size]
+  statement = first_statement(body)
   if not statement.any(is_plain_string) { return none }
   if not statement.all(token => is_plain_string(token) or token.text is "(" | ")") { return none }
   Site {
