@@ -13,6 +13,9 @@ pub type Form =
   | docstring(removal: Edit?)
   // A new docstring needs this much white space around it.
   | missing(before: Text, after: Text)
+  // An assignment's `#:` comments, without that mark. If one is after the code, the site covers the
+  // code too, so that the comment can move above it.
+  | marked(lines: List<Text>, code: Text)
   // The docstring is in brackets, or is made of several strings.
   | unsupported
 
@@ -43,8 +46,14 @@ fn Site.docstring_layout(self, source: Str) -> Layout {
 pub fn Site.comment(self, source: Str) -> Comment {
   match @form {
     :docstring(_) => docstring_comment(@docstring_layout(source), @indent)
+    :marked(lines, _) => marked_comment(Layout.of(lines.map(line => line[..])))
     :missing(_, _) | :unsupported => Comment { lines: [], margin: @indent }
   }
+}
+
+fn marked_comment(layout: Layout) -> Comment {
+  lines = layout.lines[layout.first..layout.end]
+  Comment { lines: lines.map(line => copy line), margin: indentation(lines.first() else " ") }
 }
 
 // As in Python, the margin is the least indentation below the line of the opening quotes.
@@ -67,11 +76,14 @@ pub fn Site.rewrite(self, source: Str, lines: [Text]) -> Edit? {
     :docstring(some(removal)) if lines.is_empty() => return removal
     :docstring(_) => @docstring_with(source, lines)
     :missing(before, after) => "{before}\"\"\"\n{lines.join("\n")}\n{@indent}\"\"\"{after}"
+    :marked(_, _) => lines.map(line => "{@indent}#:{line}\n").join("")
     :unsupported => return none
   }
 
   uses_crlf = source.cut('\n').0.ends_with("\r")
-  Edit { start: @start, end: @end, text: if uses_crlf { text.replace("\n", "\r\n") } else { text } }
+  comment = if uses_crlf { text.replace("\n", "\r\n") } else { text }
+  code = if @form is :marked(_, kept) { kept[..] } else { "" }
+  Edit { start: @start, end: @end, text: comment + code }
 }
 
 fn Site.docstring_with(self, source: Str, new_lines: [Text]) -> Text {

@@ -9,11 +9,14 @@ pub data Definition {
   role: Role,
 }
 
-// Of the statements that define one name, only those with the strongest role get its notes.
-pub table Role   | strength: Int {
-  overload       | 1
-  accessor       | 2
-  implementation | 3
+// Of the statements that define one name, only those with the strongest role get its notes. Of
+// bare assignments, only the first does.
+pub table Role         | strength: Int {
+  assignment           | 1
+  commented_assignment | 2
+  overload             | 3
+  accessor             | 4
+  implementation       | 5
 }
 
 pub data Outline {
@@ -31,7 +34,7 @@ pub fn Outline.of(source: Str) -> Outline {
   var outline = Outline {}, scopes = List<Scope>()
   for at, line in lines {
     while scopes.last() is some(scope) and scope.indent >= line.indent.size { _ = scopes.pop() }
-    words = line.tokens.first_items(4).map(token => token.text)
+    words = line.tokens.first_items(5).map(token => token.text)
     if words is ["def" | "class", leaf, ..] | ["async", "def", leaf, ..] {
       name = qualified(scopes, leaf)
       is_class = words[0] == "class"
@@ -45,6 +48,11 @@ pub fn Outline.of(source: Str) -> Outline {
       outline.imports.append(imports.parse(first_statement(line.tokens)))
     } else if scopes.is_empty() and words[0] == "__all__" {
       outline.exports = outline.exports.after(first_statement(line.tokens))
+    } else if assigned_name(scopes, words) is some(name) {
+      site = assignment_site(source, lines, at)
+      is_bare = site.form is :marked(marks, _) and marks.is_empty()
+      role: Role = if is_bare { :assignment } else { :commented_assignment }
+      outline.define(name, Definition { sites: [site], role })
     }
   }
 
@@ -61,11 +69,26 @@ fn qualified(scopes: [Scope], leaf: Str) -> Text? {
   if scope.is_class { "{try scope.name}.{leaf}" } else { none }
 }
 
+// Returns the constant or attribute that a line assigns or declares, from its first words.
+fn assigned_name(scopes: [Scope], words: [Str]) -> Text? {
+  match words {
+    ["else" | "try" | "except" | "finally" | "lambda", ..] => none
+    [_, "=", "=", ..] | ["self", ".", _, "=", "="] => none
+    [leaf, "=" | ":", ..] => qualified(scopes, leaf)
+    ["self", ".", leaf, "=" | ":", ..] => {
+      method = try (try scopes.last()).name
+      "{try method.strip_suffix(".__init__")}.{leaf}"
+    }
+    else => none
+  }
+}
+
 fn Outline.define(edit self, name: Str, take definition: Definition) {
   edit known = @definitions.get_or_insert(name, Definition { ..definition, sites: [] })
   if definition.role.strength > known.role.strength {
     known = definition
-  } else if definition.role == known.role {
+  } else if definition.role == known.role
+      and (known.role is not :assignment or known.sites.is_empty()) {
     known.sites.append(definition.sites)
   }
 }
@@ -117,6 +140,34 @@ fn body_site(source: Str, lines: [Line]) -> Site {
   }
 
   Site { start: end, end, indent: body.indent, form: :missing("\n{body.indent}", "") }
+}
+
+// Sphinx reads a string below an assignment, or `#:` comments above or after it.
+fn assignment_site(source: Str, lines: [Line], at: Size) -> Site {
+  line = lines[at]
+  if lines.get(at + 1) is some(next) and next.indent == line.indent {
+    if docstring_site(next.tokens, next.indent, none) is some(site) { return site }
+  }
+
+  gap_start = if at == 0 { tokens.code_start(source) } else { lines[at - 1].end }
+  var marks = List<Text>(), start = line.start
+  for above in reverse source[gap_start..line.start].split_inclusive('\n') {
+    marks.push(above.trim().strip_prefix("#:") else break)
+    start -= above.size
+  }
+
+  marks.reverse()
+  code_end = line.tokens[line.tokens.size - 1].end()
+  after = source[code_end..line.end].trim().strip_prefix("#:")
+    else return Site { start, end: line.start, indent: line.indent, form: :marked(marks, "") }
+
+  marks.push(after)
+  Site {
+    start,
+    end: line.end,
+    indent: line.indent,
+    form: :marked(marks, source[line.start..code_end]),
+  }
 }
 
 // Returns none if the first statement in `body` isn't a docstring.

@@ -80,3 +80,28 @@ test "each implementation gets the note, and overloads and setters don't" {
 test "a definition that is cut short is refused" {
   expect Outline.of(each("def f", "def f():", "def f():\nx")) fails tokens.SyntaxError { at: 0, .. }
 }
+
+test "constants and attributes are found" {
+  source = """
+    A = 1
+    b == 2
+    try: pass
+    class C:
+        d: int
+        def __init__(self):
+            local = 1
+            self.e = 2
+        def other(self):
+            self.g = 3
+    """
+
+  expect Outline.of(source).definitions.keys() == ["A", "C", "C.d", "C.__init__", "C.e", "C.other"]
+}
+
+test "an assignment's note joins the comment that it has" {
+  expect with_note("# c\nf = 1  # d\nf = 2") == "# c\n#: NOTE\nf = 1  # d\nf = 2"
+  expect with_note("f = 1\n#: a\n#:\n#: b\nf = 2") == "f = 1\n#: a\n#:\n#: b\n#: NOTE\nf = 2"
+  expect with_note("f = (\r\n)  #: a\r\n") == "#: a\r\n#: NOTE\r\nf = (\r\n)\r\n"
+  expect with_note("f = 1\n'a'") == "f = 1\n'''a\nNOTE\n'''"
+  expect with_note("x = '''\n#: a'''\nf = 1") == "x = '''\n#: a'''\n#: NOTE\nf = 1"
+}
