@@ -20,7 +20,7 @@ pub table Role         | strength: Int {
 }
 
 pub data Outline {
-  // By their names inside the module, such as `Circle.area`.
+  // By their names inside the module, such as `Circle.area`. The module's own is empty.
   definitions: Map<Text, Definition> = Map(),
   imports: List<Import> = [],
   exports: Exports = :undeclared,
@@ -32,6 +32,7 @@ data Scope { indent: Size, name: Text?, is_class: Bool }
 pub fn Outline.of(source: Str) -> Outline {
   lines = tokens.lines(source)
   var outline = Outline {}, scopes = List<Scope>()
+  outline.define("", Definition { sites: [module_site(source, lines)], role: :implementation })
   for at, line in lines {
     while scopes.last() is some(scope) and scope.indent >= line.indent.size { _ = scopes.pop() }
     words = line.tokens.first_items(5).map(token => token.text)
@@ -103,6 +104,22 @@ fn role_after(lines: [Line]) -> Role {
   }
 
   :implementation
+}
+
+fn module_site(source: Str, lines: [Line]) -> Site {
+  if lines.first() is some(first) {
+    if docstring_site(first.tokens, "", removal(source, lines)) is some(site) { return site }
+  }
+
+  // A new docstring goes below any #! line, encoding and license.
+  var at = tokens.code_start(source), before = ""
+  for line in source[at..].split_inclusive('\n') {
+    if not line.starts_with("#") or line.starts_with("#:") { break }
+    at += line.size
+    if not line.ends_with("\n") { before = "\n" }
+  }
+
+  Site { start: at, end: at, indent: "", form: :missing(before, "\n") }
 }
 
 // The docstring's site in the class or function that `lines` begins with.

@@ -31,7 +31,7 @@ test "definitions are found in classes and blocks, but not in functions or strin
     def top(): pass
     """
 
-  expect Outline.of(source).definitions.keys() == ["A", "A.Inner", "A.Inner.f", "A.g", "top"]
+  expect Outline.of(source).definitions.keys() == ["", "A", "A.Inner", "A.Inner.f", "A.g", "top"]
 }
 
 test "a docstring keeps its quotes, prefix and layout" {
@@ -95,7 +95,8 @@ test "constants and attributes are found" {
             self.g = 3
     """
 
-  expect Outline.of(source).definitions.keys() == ["A", "C", "C.d", "C.__init__", "C.e", "C.other"]
+  expect Outline.of(source).definitions.keys()
+    == ["", "A", "C", "C.d", "C.__init__", "C.e", "C.other"]
 }
 
 test "an assignment's note joins the comment that it has" {
@@ -104,4 +105,10 @@ test "an assignment's note joins the comment that it has" {
   expect with_note("f = (\r\n)  #: a\r\n") == "#: a\r\n#: NOTE\r\nf = (\r\n)\r\n"
   expect with_note("f = 1\n'a'") == "f = 1\n'''a\nNOTE\n'''"
   expect with_note("x = '''\n#: a'''\nf = 1") == "x = '''\n#: a'''\n#: NOTE\nf = 1"
+}
+
+test "a module has a docstring too" {
+  expect with_note("'Hi.'\nx = 1", "") == "'''Hi.\nNOTE\n'''\nx = 1"
+  expect with_note("\u{feff}#!a\n#: b\nx = 1", "") == "\u{feff}#!a\n{q}\nNOTE\n{q}\n#: b\nx = 1"
+  expect with_note("# a", "") == "# a\n{q}\nNOTE\n{q}\n"
 }
