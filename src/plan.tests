@@ -77,3 +77,91 @@ test "a deprecated alias doesn't deprecate the definition that it imports" {
 
   expect plan.changes.map(change => change.after) == ["def f():\n '''\n .. versionadded:: 2\n '''"]
 }
+
+// A library with one class, p.A or p.B, whose true history is known.
+data ModelRelease { begins_branch: Bool, renames: Bool, has: Contents, reuses_other_name: Bool }
+type Contents = nothing | class | method | parameter
+
+// The releases in which a reader would expect something, going by the added-in note that `text`
+// begins with. `labels` are the releases, oldest first.
+fn reader_expects(text: Str, labels: [Text]) -> List<Bool> {
+  var expected = List.filled(labels.size, false)
+  for line in text.lines() {
+    match line.trim_suffix(".").words().list() {
+      [first] if first != "'''" => mark(edit expected, labels, first, labels[labels.size - 1])
+      ["The", _, "parameter"] => {}
+      ["Was", "also", "in", "release", only] => mark(edit expected, labels, only, only)
+      ["Was", "also", "in", "releases", first, "through", last] =>
+        mark(edit expected, labels, first, last)
+      ["Backported", "to", first, branch, "only)"] => {
+        last = labels.last_where(label => label.starts_with(branch[1..branch.size - 1]))
+        mark(edit expected, labels, first, last else panic("no such branch"))
+      }
+      else => break
+    }
+  }
+
+  expected
+}
+
+fn mark(edit expected: [Bool], labels: [Text], first: Str, last: Str) {
+  from = labels.find(first) else panic("no such release")
+  to = labels.find(last) else panic("no such release")
+  for at in from..=to { expected[at] = true }
+}
+
+test "a reader of the source is never sent to a release that lacks the item" (
+  earlier: List<ModelRelease>,
+  newest: ModelRelease,
+) {
+  releases = earlier + [ModelRelease { ..newest, has: :parameter }]
+  var labels = List<Text>(), listings = List<Text>(), minor = 8, patch = 8
+  var name = "p.A", other = "p.B"
+  for at, release in releases {
+    if release.begins_branch {
+      minor += 1
+      patch = 0
+    } else {
+      patch += 1
+    }
+
+    labels.push("1.{minor}.{patch}")
+    var listing = "{labels[at]}:"
+    can_move = release.has is not :nothing and releases[..at].any(past => past.has is not :nothing)
+    if release.renames and release.begins_branch and can_move {
+      listing += "moved {name} -> {other};"
+      swap(edit name, edit other)
+    }
+
+    if release.reuses_other_name { listing += "{other}; {other}.f(x);" }
+    listings.push(
+      listing + match release.has {
+        :nothing => ""
+        :class => name
+        :method => "{name}; {name}.f"
+        :parameter => "{name}; {name}.f(x)"
+      }
+    )
+  }
+
+  source = "class {names.leaf(name)}:\n '.. versionadded:: 0.1'\n def f(x):\n  ''"
+  after = plan_for(listings.map(listing => listing[..]), [("p.py", source)]).changes[0].after
+
+  // What has no note of its own goes by its owner's.
+  (class_part, some(method_part)) = after.cut_text("def f") else panic("the method is gone")
+  class = reader_expects(class_part.split_text("versionadded::")[1], labels)
+  expect class == releases.map(release => release.has is not :nothing)
+
+  found = method_part.split_text("versionadded::")
+  method = found[1..]
+      .first_where(text => not text.contains("``x``"))
+      .map(text => reader_expects(text, labels))
+    else class
+  expect method == releases.map(release => release.has is :method | :parameter)
+
+  parameter = found[1..]
+      .first_where(text => text.contains("``x``"))
+      .map(text => reader_expects(text, labels))
+    else method
+  expect parameter == releases.map(release => release.has is :parameter)
+}
