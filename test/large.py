@@ -1,0 +1,33 @@
+#!/usr/bin/env python3
+"""Runs the built program on 200 releases of a library that grows to 20,000 methods."""
+import os
+import pathlib
+import subprocess
+
+RELEASES, CLASSES, METHODS = 200, 200, 100
+history, source = pathlib.Path("history"), pathlib.Path("src/big.py")
+history.mkdir()
+source.parent.mkdir()
+
+# Every tenth release begins a branch, and adds five methods to each class. Each release but the
+# first renames a class.
+for release in range(RELEASES):
+    branch, patch = divmod(release, 10)
+    lines = [f"moved big.Old{release} -> big.C{release}"] if release else []
+    for number in range(CLASSES):
+        name = f"big.C{number}" if number <= release else f"big.Old{number}"
+        lines += [name] + [f"{name}.m{method}(a, b, c)" for method in range(5 * branch + 5)]
+    (history / f"1.{branch}.{patch}.txt").write_text("\n".join(lines))
+
+body = "".join(f"    def m{method}(self, a, b, c):\n        pass\n" for method in range(METHODS))
+source.write_text("".join(f"class C{number}:\n{body}" for number in range(CLASSES)))
+
+subprocess.run([os.environ["PROGRAM"], "history", "src"], check=True)
+subprocess.run([os.environ["PROGRAM"], "--check", "history", "src"], check=True)
+
+text = source.read_text()
+assert text.count(".. versionchanged::") == CLASSES - 1
+assert text.count(".. versionadded:: 1.0.0\n") == CLASSES
+for branch in range(1, RELEASES // 10):
+    assert text.count(f".. versionadded:: 1.{branch}.0\n") == 5 * CLASSES
+assert "parameter" not in text
