@@ -66,9 +66,7 @@ for package in PACKAGES:
         tree = ast.parse(source)
         new_names += constants(tree, module)
         for name, node in definitions(tree, module):
-            # Every member is newer than its class, so that it has to get a note.
-            is_outer_class = isinstance(node, ast.ClassDef) and node in tree.body
-            (old_names if is_outer_class else new_names).append(name)
+            (old_names if isinstance(node, ast.ClassDef) else new_names).append(name)
 
 history = pathlib.Path("history")
 history.mkdir()
@@ -87,4 +85,7 @@ for path, (module, before) in originals.items():
     for name, node in definitions(ast.parse(after), module):
         heading = ".. versionadded:: " + ("99.9" if name in old_names else "99.10")
         is_noted[name] = is_noted.get(name) or heading in (ast.get_docstring(node) or "")
-    assert all(is_noted.values()), [name for name in is_noted if not is_noted[name]]
+    for name, has_note in is_noted.items():
+        owner = name.rpartition(".")[0]
+        is_as_old_as_class = name in old_names and owner != module
+        assert has_note != is_as_old_as_class, name
