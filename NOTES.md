@@ -13,3 +13,36 @@
 5. My explanations are never lost, and my code does what it did.
 6. Running the command again changes nothing.
 7. A preview or a refused input changes no file, and a crash never leaves half a file.
+
+## Other rules
+The history:
+- A version is numbers and dots, with an optional `v`, and 1.2 is 1.2.0. A pre-release, a version given twice or a stray file in HISTORY is refused. Hidden files and a README are skipped.
+- The history is taken as complete, so nothing was added before its oldest release.
+- The source is taken to follow the newest release. To annotate a maintenance branch, leave out the newer branches.
+- A name may be listed several times, as overloads are. It's deprecated only if every line says so.
+- An item that a patch release dropped, and a later patch of that branch restored, has returned, and wasn't backported.
+
+Moves:
+- A release's moves happen at once, and the most specific wins. Each goes from the whole old name to the whole new one.
+- A move is declared in the release that made it, and again in each release that backported it. One in a patch release carries on into later branches.
+- A move is refused if no earlier release has its old name, if its own release lacks the new one, if another leads to the same name, or if it only repeats the previous release's.
+- An old name that is still listed after a move is a new item, unless it's deprecated in that release or declared `kept`.
+- A listed item that moves replaces whatever had its new name. A module that isn't listed itself can merge into another, and leave names behind.
+
+Notes that are already there:
+- Only directives at a comment's margin, on items that some release lists, are touched. One inside a parameter's description is left alone.
+- The sentences about backports, earlier spans and former names belong to the command, in their exact wording. All other text is the maintainers'.
+- A wrong version is corrected, and its explanation stays. But an explained added-in note with a later version than its item's is taken to describe a later feature, and gets a new note beside it.
+- A note that begins like "Added the `x` parameter." is that parameter's note.
+- A needless note is removed if it has no explanation, and otherwise corrected.
+- A note that the history doesn't bear out, such as an added-in note on an item that the newest release lacks, is removed. If it's explained, or is about a parameter that no release lists, it's kept with a warning, for a maintainer to settle.
+- A deprecation stays if it names a release that is still to come, or if its item is no longer listed.
+
+The source:
+- Only `.py` files that a listed name leads to are read, and they have to be UTF-8. Symbolic links aren't followed.
+- `from` imports are followed. If several listed names lead to one definition, its notes describe a current name before a former one, then one that isn't deprecated, then the one with fewest dots.
+- A name without a definition of its own, such as an inherited method, gets a warning. So does a docstring that is in brackets or made of several strings.
+- A missing docstring is added, so a method that inherited its documentation stops doing so. An assignment gets a `#:` comment, unless a string follows it.
+- Every branch's version of a function gets the notes. Overloads and property setters don't, if there's an implementation.
+- New notes go beside any that are there, or else before the first underlined section, or else at the end.
+- Files are saved one at a time. If one fails, or was edited meanwhile, the run stops, and running it again finishes the job.
