@@ -18,3 +18,8 @@ test "versions compare as their numbers do" (a: (u8, u8, u8), b: (u8, u8, u8)) {
   expect first.is_before(second) == (a < b)
   expect first.is_same(second) == (a == b)
 }
+
+test "a number that isn't written is 0" {
+  expect parsed("1").is_before(parsed("1.0.0.1")) and parsed("1.0.0.1").is_before(parsed("1.0.1"))
+  expect parsed("0").is_same(parsed("0.00"))
+}
