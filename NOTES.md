@@ -26,8 +26,8 @@ Moves:
 - A release's moves happen at once, and the most specific wins. Each goes from the whole old name to the whole new one.
 - A move is declared in the release that made it, and again in each release that backported it. One in a patch release carries on into later branches.
 - A move is refused if no earlier release has its old name, if its own release lacks the new one, if another leads to the same name, or if it only repeats the previous release's.
-- An old name that is still listed after a move is a new item, unless it's deprecated in that release or declared `kept`.
-- A listed item that moves replaces whatever had its new name. A module that isn't listed itself can merge into another, and leave names behind.
+- An old name that is still listed after a move is a new item, unless it's deprecated in that release or declared `kept`. So is `B.f` after `moved A -> B` and `moved A.f -> B.g`, unless it's deprecated or `moved A.f -> B.f` is declared too.
+- A listed item that moves replaces whatever had its new name. A module that isn't listed itself can merge into another, and leave names behind, but a class still takes all its members with it.
 
 Notes that are already there:
 - Only directives at a comment's margin, on items that some release lists, are touched. One inside a parameter's description is left alone.

@@ -63,6 +63,10 @@ pub fn History.status(self, release: Size, name: Str) -> Status {
   row.get(release) else :absent
 }
 
+pub fn History.is_listed(self, release: Size, name: Str) -> Bool {
+  @status(release, name) is not :absent
+}
+
 // Every name that any release lists, in the order of their arrival.
 pub fn History.all_names(self) -> List<Text> { @statuses.keys() }
 
@@ -72,7 +76,7 @@ pub fn History.newest(self) -> Size {
   @releases.size - 1
 }
 
-pub fn History.is_current(self, name: Str) -> Bool { @status(@newest(), name) is not :absent }
+pub fn History.is_current(self, name: Str) -> Bool { @is_listed(@newest(), name) }
 
 // Whether the name, or anything that it's inside, is marked as deprecated.
 pub fn History.is_deprecated(self, release: Size, name: Str) -> Bool {
@@ -137,23 +141,42 @@ fn History.name_before(self, release: Size, name: Str) -> Text? {
   for outer in names.lineage(name) {
     move = moves.first_where(candidate => candidate.to == outer) else continue
     former = names.rebased(name, move.to, move.from) else panic("a name is within its lineage")
-    if @is_whole(release, move) or @was_listed_before(release, former) { return former }
+    went_elsewhere =
+      moves.any(other => overrides(other, move) and @vacates(release, other, former, name))
+    if @is_whole(release, move) {
+      return if went_elsewhere { none } else { former }
+    }
+
+    was_there =
+      names.lineage_below(former, move.from).any(part => @was_listed_before(release, part))
+    if was_there and not went_elsewhere { return former }
   }
 
-  // A deprecated name that a move leaves behind is the old item, and any other is a new one.
-  is_vacated = moves.any(move => {
-    names.rebased(name, move.from, move.to) is some(successor)
-      and (@is_whole(release, move) or @status(release, successor) is not :absent)
-  })
+  if moves.any(move => @vacates(release, move, name, name)) { none } else { name }
+}
 
-  if is_vacated and not @is_deprecated(release, name) { none } else { name }
+// What's declared `kept` stays whole, whatever moves out of it.
+fn overrides(move: Move, outer: Move) -> Bool {
+  outer.from != outer.to and move.from != outer.from and names.is_within(move.from, outer.from)
+}
+
+// Whether the move takes away what was called `former`, so that `name`, which it would have had
+// otherwise, is a new item's.
+fn History.vacates(self, release: Size, move: Move, former: Str, name: Str) -> Bool {
+  successor = names.rebased(former, move.from, move.to) else return false
+  is_moved = @is_whole(release, move)
+    or names.lineage_below(successor, move.to).any(outer => @is_listed(release, outer))
+
+  // A deprecated name that a move leaves behind is the old item.
+  left_behind = name.trim_suffix(former.trim_prefix(move.from))
+  is_alias = @is_deprecated(release, name)
+    and (@is_listed(release, name) or @is_listed(release, left_behind))
+  is_moved and not is_alias
 }
 
 // A listed item moves with all that's in it, and replaces whatever had its new name. A module that
 // isn't listed itself may merge with another, or leave some names behind.
-fn History.is_whole(self, release: Size, move: Move) -> Bool {
-  @status(release, move.to) is not :absent
-}
+fn History.is_whole(self, release: Size, move: Move) -> Bool { @is_listed(release, move.to) }
 
 fn History.was_listed_before(self, release: Size, name: Str) -> Bool {
   row = @statuses.get(name) else return false

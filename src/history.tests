@@ -1,3 +1,4 @@
+import ./drawn { Life }
 import ./samples { history_of }
 
 // What the item is called in each release, with a dash where it's missing.
@@ -37,6 +38,18 @@ test "a name that is reused doesn't get the past of the item that left it" {
   expect traced("a", ["1: a", "2: b; moved a -> b", "3: a; b"]) == "- - a"
 }
 
+test "a name that is reused while its class moves doesn't get that past either" {
+  moves = "moved A -> B; moved A.f -> B.g"
+  expect traced("B.f", ["1: A; A.f", "2: B; B.f; B.g; {moves}"]) == "- B.f"
+  expect traced("B.f", ["1: A; A.f", "2: B; B.f deprecated; B.g; {moves}"]) == "A.f B.f"
+  expect traced("B.f", ["1: A; A.f", "2: B; B.f; B.g; {moves}; moved A.f -> B.f"]) == "A.f B.f"
+}
+
+test "a deprecated class doesn't keep a member's old name that is no longer listed" {
+  releases: List<Str> = ["1: A; A.f", "2: A deprecated; A.g; moved A.f -> A.g", "3: A; A.f; A.g"]
+  expect traced("A.f", releases) == "- - A.f"
+}
+
 test "a moved item doesn't get the past of the one that it replaced" {
   releases: List<Str> = ["1: b(x)", "2: a; b(x)", "3: b(x); moved a -> b"]
   expect traced("b", releases) == "- a b"
@@ -53,6 +66,19 @@ test "a module can merge into another, and leave names behind" {
   expect traced("v.f", releases) == "u.f v.f"
   expect traced("u.g", releases) == "u.g u.g"
   expect traced("v.h", releases) == "v.h v.h"
+}
+
+test "a name keeps its past if the one that would have merged into it goes elsewhere" {
+  expect traced("v.f", ["1: u.f; v.f", "2: v.f; v.g; moved u -> v; moved u.f -> v.g"]) == "v.f v.f"
+}
+
+test "a member goes with its class when their module moves, even while it's missing" {
+  expect traced("v.B.f", [
+    "1: u.A; u.A.f",
+    "2: u.B; moved u.A -> u.B",
+    "3: v.B; v.B.f; moved u -> v",
+  ]) == "u.A.f - v.B.f"
+  expect traced("u.A.f", ["1: u.A; u.A.f", "2: v.A; u.A; u.A.f; moved u -> v"]) == "- u.A.f"
 }
 
 test "a move that doesn't fit the releases is refused" {
@@ -81,4 +107,29 @@ test "a move in a patch release carries on into the next branch" {
 test "an item that is newer than its class's move is found in a backport under the old name" {
   releases: List<Str> = ["1.0: A", "1.0.1: A; A.f", "2.0: B; moved A -> B", "2.1: B; B.f"]
   expect traced("B.f", releases) == "- A.f - B.f"
+}
+
+fn history_with(releases: [drawn.Release]) -> History {
+  listings = releases.map(release => release.listing())
+  history_of(listings.map(listing => listing[..]))
+}
+
+test "a drawn item is found in just the releases that have it, as each has it" (life: Life) {
+  releases = life.releases()
+  history = history_with(releases)
+  for level in drawn.listed_levels {
+    expect history.trace_of(releases[releases.size - 1].names[Int(level)])
+      == releases.map(release => release.name(level)
+        .map(name => Sighting { name, is_deprecated: release.is_deprecated(level) }))
+  }
+}
+
+test "a namesake of a drawn item never gets its past" (life: Life) {
+  releases = life.releases()
+  history = history_with(releases)
+  for namesake in releases[releases.size - 1].namesakes {
+    for at, sighting in history.trace_of(namesake) {
+      if sighting is some(seen) { expect not releases[at].names.has(seen.name) }
+    }
+  }
 }

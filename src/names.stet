@@ -49,6 +49,11 @@ pub fn lineage(name: Str) -> List<Str> {
   found
 }
 
+// The name itself, and those of its owners that are inside `outer`.
+pub fn lineage_below(name: Str, outer: Str) -> List<Str> {
+  lineage(name).filter(found => found == name or found.size > outer.size)
+}
+
 // Whether `name` is `outer`, or something inside it.
 pub fn is_within(name: Str, outer: Str) -> Bool {
   rest = name.strip_prefix(outer) else return false
@@ -61,6 +66,7 @@ pub fn rebased(name: Str, from: Str, to: Str) -> Text? {
 }
 
 expect lineage("a.B.f(x)") == ["a.B.f(x)", "a.B.f", "a.B", "a"]
+expect lineage_below("a.B.f(x)", "a") == ["a.B.f(x)", "a.B.f", "a.B"]
 expect leaf("a.f(*x)") == "*x" and leaf("a.f") == "f" and leaf("a") == "a"
 expect rebased("a.B.f(x)", "a.B", "c.D") == "c.D.f(x)"
 expect rebased("a.Box", "a.B", "c.D") is none
