@@ -101,9 +101,7 @@ pub fn History.trace_of(self, name: Str) -> Trace {
   var sightings: Trace = List.filled_by(@releases.size, _ => none), current: Text = name
   var later_names = List<Text>()
   for at in reverse 0..@releases.size {
-    if later_names.first_where(later => @is_backported_name(at, later, current)) is some(later) {
-      current = later
-    }
+    if @backported_name(at, current, later_names) is some(backported) { current = backported }
 
     status = @status(at, current)
     if status is not :absent {
@@ -118,18 +116,88 @@ pub fn History.trace_of(self, name: Str) -> Trace {
   sightings
 }
 
-// Whether `last` ends a branch that repeated the move from `name` to `later` after it began.
-fn History.is_backported_name(self, last: Size, later: Str, name: Str) -> Bool {
-  branch = @releases[last].version.branch()
-  if @releases.get(last + 1)?.version.branch() == branch { return false }
+// If `last` ends a branch that backported some of an item's later moves, returns what the item is
+// called there. `name` is what it would be called without them.
+fn History.backported_name(self, last: Size, name: Str, later_names: [Text]) -> Text? {
+  if later_names.is_empty() or @is_patch(last + 1) { return none }
 
-  var at = last, current: Text = later
-  while at > 0 and @releases[at - 1].version.branch() == branch {
-    current = @name_before(at, current) else return false
-    at -= 1
+  for first in @branch_start(last) + 1..last + 1 {
+    for move in @releases[first].moves {
+      renamed = names.rebased(name, move.from, move.to) else continue
+      if renamed == name or @name_before(first, renamed) != name { continue }
+
+      (from, to) = if @is_whole(first, move) {
+        (move.from[..], move.to[..])
+      } else {
+        (name, renamed[..])
+      }
+
+      if @is_carried_on(first, last + 1, from, to) { continue }
+
+      candidates = @names_after(first, last, renamed)
+      if candidates.first_where(found => later_names.has(found)) is some(later) { return later }
+      if anticipates(renamed, name, later_names) { return candidates.first() }
+    }
   }
 
-  current == name
+  none
+}
+
+// Whether `renamed` has a part that `name` lacks, and that one of the later names has. A branch
+// that backports a method's new name but not its class's has a name that no later release has.
+fn anticipates(renamed: Str, name: Str, later_names: [Text]) -> Bool {
+  names.parts(renamed).any(part => {
+    not names.parts(name).has(part) and later_names.any(later => names.parts(later).has(part))
+  })
+}
+
+// Whether the branch that begins with `next` shows that it descends from `patch`, which moved
+// `from` to `to`. It has the new name, then, and not just as the release before that patch had.
+fn History.is_carried_on(self, patch: Size, next: Size, from: Str, to: Str) -> Bool {
+  if @inherits(next, from) and @is_listed(patch - 1, to) { return false }
+  for fork in patch..next {
+    if @names_after(patch, fork, to).any(name => name != from and @inherits(next, name)) {
+      return true
+    }
+  }
+
+  false
+}
+
+// Whether the release has the item that was called `name` before its moves.
+fn History.inherits(self, release: Size, name: Str) -> Bool {
+  @names_after(release - 1, release, name).any(renamed => @is_listed(release, renamed))
+}
+
+// Whether there's such a release, and it's on the same branch as the one before it.
+fn History.is_patch(self, release: Size) -> Bool {
+  0 < release < @releases.size
+    and @releases[release - 1].version.branch() == @releases[release].version.branch()
+}
+
+fn History.branch_start(self, release: Size) -> Size {
+  var start = release
+  while @is_patch(start) { start -= 1 }
+  start
+}
+
+// What an item that `first` calls `name` is called in `last`. With aliases it has several names.
+fn History.names_after(self, first: Size, last: Size, name: Str) -> List<Text> {
+  var found: List<Text> = [name]
+  for release in first + 1..last + 1 {
+    var next = List<Text>()
+    for former in found {
+      renamed =
+        @releases[release].moves.filter_map(move => names.rebased(former, move.from, move.to))
+      for candidate in renamed + [former] {
+        if @name_before(release, candidate) == former { next.push_unique(candidate) }
+      }
+    }
+
+    found = next
+  }
+
+  found
 }
 
 // Undoes a release's moves, which all happen at once, so two names can swap. Returns none if the
@@ -149,10 +217,29 @@ fn History.name_before(self, release: Size, name: Str) -> Text? {
 
     was_there =
       names.lineage_below(former, move.from).any(part => @was_listed_before(release, part))
-    if was_there and not went_elsewhere { return former }
+    if not was_there { continue }
+    if not went_elsewhere { return former }
+    if not @were_side_by_side(release, move, name) { return none }
   }
 
   if moves.any(move => @vacates(release, move, name, name)) { none } else { name }
+}
+
+// Whether `name` was already an item of its own, beside the one that a merge of modules would give
+// that name. A patch of an older branch doesn't show that, since it may have backported the merge.
+fn History.were_side_by_side(self, release: Size, merge: Move, name: Str) -> Bool {
+  if release == 0 { return false }
+  ancestor = if @is_patch(release) { release - 1 } else { @branch_start(release - 1) }
+  was_replaced = @releases[ancestor + 1..release].any(
+    patch => patch.moves.any(move => names.is_within(name, move.to))
+  )
+  if was_replaced { return false }
+
+  names.lineage_below(name, merge.to).any(outer => {
+    names.rebased(outer, merge.to, merge.from) is some(other)
+      and @is_listed(ancestor, outer)
+      and @is_listed(ancestor, other)
+  })
 }
 
 // What's declared `kept` stays whole, whatever moves out of it.

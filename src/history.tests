@@ -100,6 +100,76 @@ test "a move can be backported" {
   expect traced("b", releases) == "a b b a b b"
 }
 
+test "a branch can backport a member's move without its class's, or the other way around" {
+  both = "2.0: B; B.g; moved A -> B; moved A.f -> B.g"
+  expect traced("B.g", ["1.0: A; A.f", "1.0.1: A; A.g; moved A.f -> A.g", both]) == "A.f A.g B.g"
+  expect traced("B.g", ["1.0: A; A.f", "1.0.1: B; B.f; moved A -> B", both]) == "A.f B.f B.g"
+}
+
+test "a move can be backported after one that carries on" {
+  releases: List<Str> = [
+    "1.0: a",
+    "1.0.1: b; moved a -> b",
+    "1.0.2: c; moved b -> c",
+    "1.1: c; moved b -> c",
+  ]
+  expect traced("c", releases) == "a b c c"
+}
+
+test "a new item doesn't get the past of one that a backport gave its name" {
+  releases: List<Str> = [
+    "1.0: u.f",
+    "1.0.1: v.f; moved u -> v; {each("", "u.f")}",
+    "1.1: v.f; v.g; moved u -> v; moved u.f -> v.g",
+  ]
+  expect traced("v.f", releases) == "- - v.f"
+}
+
+test "a backported merge can replace an item whose name the main line reuses" {
+  releases: List<Str> = [
+    "1.0: u.f; v.f",
+    "1.0.1: u.f",
+    "1.0.2: v.f; moved u -> v",
+    "1.1: v.f; v.g; moved u -> v; moved u.f -> v.g",
+  ]
+
+  expect traced("v.g", releases) == "u.f u.f v.f v.g"
+  expect traced("v.f", releases) == "- - - v.f"
+}
+
+test "a move and its reversal can both be backported" {
+  there = "g(x); moved f -> g"
+  back = "f(y); moved g -> f; moved g(x) -> f(y)"
+  expect traced("f(y)", ["1.0: f(x)", "1.0.1: {there}", "1.0.2: {back}", "2: {there}", "3: {back}"])
+    == "f(x) g(x) f(y) g(x) f(y)"
+}
+
+test "a move that carried on isn't taken as a backport because one follows it" {
+  releases: List<Str> = [
+    "1.0: u.f; {each("", "u.g")}",
+    "1.0.1: u.g; moved u.f -> u.g",
+    "1.0.2: v.g; moved u -> v",
+    "2: v.f; v.g; moved u -> v",
+  ]
+  expect traced("v.f", releases) == "- - - v.f"
+}
+
+test "a swap can be backported" {
+  swapped = "a; b; moved a -> b; moved b -> a"
+  expect traced("b", ["1.0: a; b", "1.0.1: {swapped}", "1.1: a; b", "2.0: {swapped}"]) == "a b a b"
+}
+
+test "a move that carried on isn't taken as a backport when another item makes it again" {
+  releases: List<Str> = [
+    "1.0: a",
+    "1.0.1: b; moved a -> b",
+    "1.1: b",
+    "1.2: a; b",
+    "2.0: b; moved a -> b",
+  ]
+  expect traced("b", releases) == "- - - a b"
+}
+
 test "a move in a patch release carries on into the next branch" {
   expect traced("b", ["1.0: a", "1.0.1: b; moved a -> b", "1.1: b"]) == "a b b"
 }

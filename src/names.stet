@@ -49,6 +49,9 @@ pub fn lineage(name: Str) -> List<Str> {
   found
 }
 
+// The leaves of its lineage.
+pub fn parts(name: Str) -> List<Str> { lineage(name).map(outer => leaf(outer)) }
+
 // The name itself, and those of its owners that are inside `outer`.
 pub fn lineage_below(name: Str, outer: Str) -> List<Str> {
   lineage(name).filter(found => found == name or found.size > outer.size)
