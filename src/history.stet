@@ -12,6 +12,7 @@ pub type History {
   statuses: Map<Text, List<Status>>,
 }
   claim every at in 1..@releases.size { @releases[at - 1].version.is_before(@releases[at].version) }
+  claim every _, row in @statuses { row.size <= @releases.size }
 
 pub fn History.new() -> History { History { releases: [], statuses: Map() } }
 
@@ -19,19 +20,47 @@ pub fn History.new() -> History { History { releases: [], statuses: Map() } }
 pub fn History.add(edit self, take version: Version, listing: Listing) {
   require if @releases.last() is some(newest) { newest.version.is_before(version) }
 
+  // The new release has just what its listing says, and the others stay as they were.
+  spec added = old @releases.size
+  claim if succeeds {
+    @releases == old @releases + [Release { version, moves: listing.moves }]
+  }
+
+  claim if succeeds {
+    every name: Text {
+      @status(added, name) == (listing.items.get(name) else :absent)
+    }
+  }
+
+  claim every name: Text {
+    every release in 0..added { @status(release, name) == (old self).status(release, name) }
+  }
+
   for move in listing.moves {
     if @fault_in(move, version, listing) is some(reason) {
       fail BadLine { line_number: move.line_number, reason }
     }
   }
 
+  @releases.push(Release { version, moves: listing.moves })
   for name, status in listing.items {
+    invariant every known, row in @statuses {
+      row.size <= added + if listing.items.has(known) and not _rest.has(known) { 1 } else { 0 }
+    }
+
+    invariant every known: Text {
+      @status(added, known)
+        == if _rest.has(known) { :absent } else { listing.items.get(known) else :absent }
+    }
+
+    invariant every known: Text {
+      every release in 0..added { @status(release, known) == (old self).status(release, known) }
+    }
+
     edit row = @statuses.get_or_insert(name, [])
-    row.grow_to(@releases.size, :absent)
+    row.grow_to(@releases.size - 1, :absent)
     row.push(status)
   }
-
-  @releases.push(Release { version, moves: listing.moves })
 }
 
 // A mistyped or repeated move would silently cut an item off from its past.
@@ -98,27 +127,140 @@ pub fn History.trace_of(self, name: Str) -> Trace {
     if sighting is some(seen) { @status(at, seen.name) is not :absent }
   }
 
-  var sightings: Trace = List.filled_by(@releases.size, _ => none), current: Text = name
-  var later_names = List<Text>()
-  for at in reverse 0..@releases.size {
-    if @backported_name(at, current, later_names) is some(backported) { current = backported }
+  // It's seen in every release that does, and is deprecated just where the listing says so.
+  claim every at, called in @names_of(name) {
+    if called is some(known) { @is_sighting(at, known, result[at]) } else { result[at] is none }
+  }
 
-    status = @status(at, current)
-    if status is not :absent {
-      sightings[at] = Sighting { name: current, is_deprecated: status is :deprecated }
-    }
+  // It keeps its name as far back as no move involves it.
+  claim every at in 0..@releases.size {
+    if @is_unmoved_after(at, name) { @is_sighting(at, name, result[at]) }
+  }
 
-    if @releases[at].moves.is_empty() { continue }
-    former = @name_before(at, current) else break
-    if former != current { later_names.push(replace(edit current, former)) }
+  var sightings = Trace()
+  for at, called in take @names_of(name) {
+    sightings.push(if take called is some(known) { @sighting(at, known) } else { none })
   }
 
   sightings
 }
 
+fn History.sighting(self, release: Size, take name: Text) -> Sighting? {
+  status = @status(release, name)
+  if status is :absent { none } else { Sighting { name, is_deprecated: status is :deprecated } }
+}
+
+pub spec fn History.is_sighting(self, release: Size, name: Str, sighting: Sighting?) -> Bool {
+  match sighting {
+    some(seen) => seen.name == name
+      and @status(release, name) == if seen.is_deprecated { :deprecated } else { :available }
+    none => @status(release, name) is :absent
+  }
+}
+
+pub spec fn History.is_unmoved_after(self, release: Int, name: Str) -> Bool {
+  every later in max(release + 1, 0)..@releases.size { @leaves_alone(later, name) }
+}
+
+pub spec fn History.leaves_alone(self, release: Int, name: Str) -> Bool {
+  0 <= release < @releases.size and every move in @releases[release].moves {
+    not names.is_within(name, move.from) and not names.is_within(name, move.to)
+  }
+}
+
+// What each release would call the item that the newest calls `name`, whether or not it lists it.
+// It's none from where that name belonged to something else.
+pub fn History.names_of(self, name: Str) -> List<Text?> {
+  claim result.size == @releases.size
+  claim every at, called in result {
+    if @is_unmoved_after(at, name) { called == name }
+  }
+
+  claim every at in 1..result.size { @is_step_back(at, result[at], result[at - 1]) }
+
+  var called: List<Text?> = List.filled_by(@releases.size, _ => none), current: Text = name
+  var later_names = List<Text>()
+  for at in reverse 0..@releases.size {
+    invariant called.size == @releases.size
+    invariant every before in 0..at { called[before] is none }
+    invariant if @is_unmoved_after(at - 1, name) { current == name and later_names.is_empty() }
+    invariant every done in at..called.size {
+      if @is_unmoved_after(done, name) { called[done] == name }
+    }
+
+    invariant every done in at + 1..called.size {
+      @is_step_back(done, called[done], called[done - 1])
+    }
+
+    invariant at == called.size
+      or (called[at] is some(known) and @name_before(at, known) == current)
+
+    if @backported_name(at, current, later_names) is some(backported) { current = backported }
+    former = @name_before(at, current) else {
+      called[at] = current
+      break
+    }
+
+    if former != current { later_names.push(current) }
+    called[at] = replace(edit current, former)
+  }
+
+  called
+}
+
+// Whether an item that `release` calls `name` can be called `earlier` in the release before. Its
+// name changes only as the moves between the two say, and it's never given up without a reason.
+pub spec fn History.is_step_back(self, release: Size, name: Text?, earlier: Text?) -> Bool {
+  known = name else return earlier is none
+  former = @name_before(release, known) else return earlier is none
+  found = earlier else return false
+  found == former or (release > 0 and @is_backported_name(release - 1, found, former))
+}
+
+// Whether `last` ends a branch whose last patches renamed `former` to `name`.
+pub spec fn History.is_backported_name(self, last: Size, name: Str, former: Str) -> Bool {
+  not @is_patch(last + 1) and any fork in 0..last {
+    (every at in fork + 1..=last { @is_patch(at) }) and @leads_back(fork, last, name, former)
+  }
+}
+
+// Whether undoing the moves of each release from `last` down to the one after `first` turns `name`
+// into `former`.
+pub spec fn History.leads_back(self, first: Int, last: Size, name: Text, former: Text) -> Bool {
+  decreases last
+
+  if last <= max(first, 0) or last >= @releases.size { return name == former }
+  @name_before(last, name) is some(before) and @leads_back(first, last - 1, before, former)
+}
+
+proof fn History.leads_further(
+  self,
+  first: Size,
+  last: Size,
+  name: Text,
+  middle: Text,
+  former: Text,
+) {
+  require 0 < first <= last < @releases.size
+  require @leads_back(first, last, name, middle), @name_before(first, middle) == former
+  decreases last
+
+  claim @leads_back(first - 1, last, name, former)
+
+  if first < last and @name_before(last, name) is some(before) {
+    @leads_further(first, last - 1, before, middle, former)
+  }
+}
+
 // If `last` ends a branch that backported some of an item's later moves, returns what the item is
 // called there. `name` is what it would be called without them.
 fn History.backported_name(self, last: Size, name: Str, later_names: [Text]) -> Text? {
+  require last < @releases.size
+
+  claim if result is some(found) {
+    not later_names.is_empty() and @is_backported_name(last, found, name)
+  }
+
   if later_names.is_empty() or @is_patch(last + 1) { return none }
 
   for first in @branch_start(last) + 1..last + 1 {
@@ -135,6 +277,12 @@ fn History.backported_name(self, last: Size, name: Str, later_names: [Text]) -> 
       if @is_carried_on(first, last + 1, from, to) { continue }
 
       candidates = @names_after(first, last, renamed)
+      prove every found in candidates { @leads_back(first - 1, last, found, name) } by {
+        @leads_further(first, last, found, renamed, name)
+      }
+
+      prove every at in first..=last { @is_patch(at) }
+      prove every found in candidates { @is_backported_name(last, found, name) }
       if candidates.first_where(found => later_names.has(found)) is some(later) { return later }
       if anticipates(renamed, name, later_names) { return candidates.first() }
     }
@@ -176,6 +324,8 @@ fn History.is_patch(self, release: Size) -> Bool {
 }
 
 fn History.branch_start(self, release: Size) -> Size {
+  claim result <= release and every at in result + 1..=release { @is_patch(at) }
+
   var start = release
   while @is_patch(start) { start -= 1 }
   start
@@ -183,6 +333,10 @@ fn History.branch_start(self, release: Size) -> Size {
 
 // What an item that `first` calls `name` is called in `last`. With aliases it has several names.
 fn History.names_after(self, first: Size, last: Size, name: Str) -> List<Text> {
+  require first <= last
+
+  claim every found in result { @leads_back(first, last, found, name) }
+
   var found: List<Text> = [name]
   for release in first + 1..last + 1 {
     var next = List<Text>()
@@ -202,13 +356,39 @@ fn History.names_after(self, first: Size, last: Size, name: Str) -> List<Text> {
 
 // Undoes a release's moves, which all happen at once, so two names can swap. Returns none if the
 // name belonged to something else until then.
-fn History.name_before(self, release: Size, name: Str) -> Text? {
+pub fn History.name_before(self, release: Size, name: Str) -> Text? {
+  require release < @releases.size
+
+  claim if @leaves_alone(release, name) { result == name }
+
+  // Only a declared move changes a name.
+  claim if result is some(former) and former != name {
+    any move in @releases[release].moves { names.rebased(name, move.to, move.from) == former }
+  }
+
+  // The most specific move of a listed item is undone, for it and all that's in it.
+  claim every move in @releases[release].moves {
+    if @is_listed(release, move.to) and is_most_specific(move, @releases[release].moves, name) {
+      result == names.rebased(name, move.to, move.from)
+    }
+  }
+
+  // A name that a listed item left is a new item's, unless it's deprecated or a move leads to it.
+  claim every move in @releases[release].moves {
+    if @is_listed(release, move.to)
+        and names.is_within(name, move.from)
+        and not @is_deprecated(release, name)
+        and not (any other in @releases[release].moves { names.is_within(name, other.to) }) {
+      result is none
+    }
+  }
+
   moves = @releases[release].moves
+  if moves.is_empty() { return name }
 
   // The most specific move wins, so a method can be renamed while its class moves.
-  for outer in names.lineage(name) {
-    move = moves.first_where(candidate => candidate.to == outer) else continue
-    former = names.rebased(name, move.to, move.from) else panic("a name is within its lineage")
+  for move in moves_to(moves, name) {
+    former = names.rebased(name, move.to, move.from) else panic("the move leads to this name")
     went_elsewhere =
       moves.any(other => overrides(other, move) and @vacates(release, other, former, name))
     if @is_whole(release, move) {
@@ -223,6 +403,25 @@ fn History.name_before(self, release: Size, name: Str) -> Text? {
   }
 
   if moves.any(move => @vacates(release, move, name, name)) { none } else { name }
+}
+
+// Whether the move leads to `name`, and no other says more about that name or its former one.
+pub spec fn is_most_specific(move: Move, moves: [Move], name: Str) -> Bool {
+  names.rebased(name, move.to, move.from) is some(former) and every other in moves {
+    other == move
+      or not ((names.is_within(name, other.to) and other.to.size >= move.to.size)
+        or (names.is_within(former, other.from) and other.from.size > move.from.size))
+  }
+}
+
+// The moves that lead to `name` or to one of its owners, innermost first.
+fn moves_to(moves: [Move], name: Str) -> List<Move> {
+  claim every move in result { moves.has(move) and names.is_within(name, move.to) }
+  claim every move in moves {
+    if names.is_within(name, move.to) { result.size > 0 and result[0].to.size >= move.to.size }
+  }
+
+  moves.filter(move => names.is_within(name, move.to)).sorted_by(move => -move.to.size)
 }
 
 // Whether `name` was already an item of its own, beside the one that a merge of modules would give

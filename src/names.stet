@@ -59,12 +59,19 @@ pub fn lineage_below(name: Str, outer: Str) -> List<Str> {
 
 // Whether `name` is `outer`, or something inside it.
 pub fn is_within(name: Str, outer: Str) -> Bool {
+  claim result
+    == (name == outer
+      or (name.size > outer.size and name.starts_with(outer) and name[outer.size] is '.' | '('))
+
   rest = name.strip_prefix(outer) else return false
   rest.is_empty() or rest[0] is '.' | '('
 }
 
 // What `name` becomes when `from` is renamed to `to`. Returns none if that doesn't affect it.
 pub fn rebased(name: Str, from: Str, to: Str) -> Text? {
+  claim (result is not none) == is_within(name, from)
+  claim if result is some(renamed) { renamed.bytes == to.bytes + name.bytes[from.size..] }
+
   if is_within(name, from) { "{to}{name.trim_prefix(from)}" } else { none }
 }
 
