@@ -1,0 +1,244 @@
+// Follows an item back through the releases, and into the branches that backported its moves.
+part of history
+
+// An item as one release has it.
+pub data Sighting { name: Text, is_deprecated: Bool }
+
+// One item in every release. It's none in those that lack it.
+pub type Trace = List<Sighting?>
+
+// Follows the item that the newest release calls `name`.
+pub fn History.trace_of(self, name: Str) -> Trace {
+  claim result.size == @releases.size
+
+  // An item is only ever seen in a release that lists it, under the name that it had there.
+  claim every at, sighting in result {
+    if sighting is some(seen) { @status(at, seen.name) is not :absent }
+  }
+
+  // It's seen in every release that does, and is deprecated just where the listing says so.
+  claim every at, called in @names_of(name) {
+    if called is some(known) { @is_sighting(at, known, result[at]) } else { result[at] is none }
+  }
+
+  // It keeps its name as far back as no move involves it.
+  claim every at in 0..@releases.size {
+    if @is_unmoved_after(at, name) { @is_sighting(at, name, result[at]) }
+  }
+
+  var sightings = Trace()
+  for at, called in take @names_of(name) {
+    sightings.push(if take called is some(known) { @sighting(at, known) } else { none })
+  }
+
+  sightings
+}
+
+fn History.sighting(self, release: Size, take name: Text) -> Sighting? {
+  status = @status(release, name)
+  if status is :absent { none } else { Sighting { name, is_deprecated: status is :deprecated } }
+}
+
+pub spec fn History.is_sighting(self, release: Size, name: Str, sighting: Sighting?) -> Bool {
+  match sighting {
+    some(seen) => seen.name == name
+      and @status(release, name) == if seen.is_deprecated { :deprecated } else { :available }
+    none => @status(release, name) is :absent
+  }
+}
+
+pub spec fn History.is_unmoved_after(self, release: Int, name: Str) -> Bool {
+  every later in max(release + 1, 0)..@releases.size { @leaves_alone(later, name) }
+}
+
+pub spec fn History.leaves_alone(self, release: Int, name: Str) -> Bool {
+  0 <= release < @releases.size and every move in @releases[release].moves {
+    not names.is_within(name, move.from) and not names.is_within(name, move.to)
+  }
+}
+
+// What each release would call the item that the newest calls `name`, whether or not it lists it.
+// It's none from where that name belonged to something else.
+pub fn History.names_of(self, name: Str) -> List<Text?> {
+  claim result.size == @releases.size
+  claim every at, called in result {
+    if @is_unmoved_after(at, name) { called == name }
+  }
+
+  claim every at in 1..result.size { @is_step_back(at, result[at], result[at - 1]) }
+
+  var called: List<Text?> = List.filled_by(@releases.size, _ => none), current: Text = name
+  var later_names = List<Text>()
+  for at in reverse 0..@releases.size {
+    invariant called.size == @releases.size
+    invariant every before in 0..at { called[before] is none }
+    invariant if @is_unmoved_after(at - 1, name) { current == name and later_names.is_empty() }
+    invariant every done in at..called.size {
+      if @is_unmoved_after(done, name) { called[done] == name }
+    }
+
+    invariant every done in at + 1..called.size {
+      @is_step_back(done, called[done], called[done - 1])
+    }
+
+    invariant at == called.size
+      or (called[at] is some(known) and @name_before(at, known) == current)
+
+    if @backported_name(at, current, later_names) is some(backported) { current = backported }
+    former = @name_before(at, current) else {
+      called[at] = current
+      break
+    }
+
+    if former != current { later_names.push(current) }
+    called[at] = replace(edit current, former)
+  }
+
+  called
+}
+
+// Whether an item that `release` calls `name` can be called `earlier` in the release before. Its
+// name changes only as the moves between the two say, and it's never given up without a reason.
+pub spec fn History.is_step_back(self, release: Size, name: Text?, earlier: Text?) -> Bool {
+  known = name else return earlier is none
+  former = @name_before(release, known) else return earlier is none
+  found = earlier else return false
+  found == former or (release > 0 and @is_backported_name(release - 1, found, former))
+}
+
+// Whether `last` ends a branch whose last patches renamed `former` to `name`.
+pub spec fn History.is_backported_name(self, last: Size, name: Str, former: Str) -> Bool {
+  not @is_patch(last + 1) and any fork in 0..last {
+    (every at in fork + 1..=last { @is_patch(at) }) and @leads_back(fork, last, name, former)
+  }
+}
+
+// Whether undoing the moves of each release from `last` down to the one after `first` turns `name`
+// into `former`.
+pub spec fn History.leads_back(self, first: Int, last: Size, name: Text, former: Text) -> Bool {
+  decreases last
+
+  if last <= max(first, 0) or last >= @releases.size { return name == former }
+  @name_before(last, name) is some(before) and @leads_back(first, last - 1, before, former)
+}
+
+proof fn History.leads_further(
+  self,
+  first: Size,
+  last: Size,
+  name: Text,
+  middle: Text,
+  former: Text,
+) {
+  require 0 < first <= last < @releases.size
+  require @leads_back(first, last, name, middle), @name_before(first, middle) == former
+  decreases last
+
+  claim @leads_back(first - 1, last, name, former)
+
+  if first < last and @name_before(last, name) is some(before) {
+    @leads_further(first, last - 1, before, middle, former)
+  }
+}
+
+// If `last` ends a branch that backported some of an item's later moves, returns what the item is
+// called there. `name` is what it would be called without them.
+fn History.backported_name(self, last: Size, name: Str, later_names: [Text]) -> Text? {
+  require last < @releases.size
+
+  claim if result is some(found) {
+    not later_names.is_empty() and @is_backported_name(last, found, name)
+  }
+
+  if later_names.is_empty() or @is_patch(last + 1) { return none }
+
+  for first in @branch_start(last) + 1..last + 1 {
+    for move in @releases[first].moves {
+      renamed = names.rebased(name, move.from, move.to) else continue
+      if renamed == name or @name_before(first, renamed) != name { continue }
+
+      (from, to) = if @is_whole(first, move) {
+        (move.from[..], move.to[..])
+      } else {
+        (name, renamed[..])
+      }
+
+      if @is_carried_on(first, last + 1, from, to) { continue }
+
+      candidates = @names_after(first, last, renamed)
+      prove every found in candidates { @leads_back(first - 1, last, found, name) } by {
+        @leads_further(first, last, found, renamed, name)
+      }
+
+      prove every at in first..=last { @is_patch(at) }
+      prove every found in candidates { @is_backported_name(last, found, name) }
+      if candidates.first_where(found => later_names.has(found)) is some(later) { return later }
+      if anticipates(renamed, name, later_names) { return candidates.first() }
+    }
+  }
+
+  none
+}
+
+// Whether `renamed` has a part that `name` lacks, and that one of the later names has. A branch
+// that backports a method's new name but not its class's has a name that no later release has.
+fn anticipates(renamed: Str, name: Str, later_names: [Text]) -> Bool {
+  names.parts(renamed).any(part => {
+    not names.parts(name).has(part) and later_names.any(later => names.parts(later).has(part))
+  })
+}
+
+// Whether the branch that begins with `next` shows that it descends from `patch`, which moved
+// `from` to `to`. It has the new name, then, and not just as the release before that patch had.
+fn History.is_carried_on(self, patch: Size, next: Size, from: Str, to: Str) -> Bool {
+  if @inherits(next, from) and @is_listed(patch - 1, to) { return false }
+  for fork in patch..next {
+    if @names_after(patch, fork, to).any(name => name != from and @inherits(next, name)) {
+      return true
+    }
+  }
+
+  false
+}
+
+// Whether the release has the item that was called `name` before its moves.
+fn History.inherits(self, release: Size, name: Str) -> Bool {
+  @names_after(release - 1, release, name).any(renamed => @is_listed(release, renamed))
+}
+
+// Whether there's such a release, and it's on the same branch as the one before it.
+fn History.is_patch(self, release: Size) -> Bool {
+  0 < release < @releases.size
+    and @releases[release - 1].version.branch() == @releases[release].version.branch()
+}
+
+fn History.branch_start(self, release: Size) -> Size {
+  claim result <= release and every at in result + 1..=release { @is_patch(at) }
+
+  var start = release
+  while @is_patch(start) { start -= 1 }
+  start
+}
+
+// What an item that `first` calls `name` is called in `last`. With aliases it has several names.
+fn History.names_after(self, first: Size, last: Size, name: Str) -> List<Text> {
+  require first <= last
+
+  claim every found in result { @leads_back(first, last, found, name) }
+
+  var found: List<Text> = [name]
+  for release in first + 1..last + 1 {
+    var next = List<Text>()
+    for former in found {
+      renamed =
+        @releases[release].moves.filter_map(move => names.rebased(former, move.from, move.to))
+      for candidate in renamed + [former] {
+        if @name_before(release, candidate) == former { next.push_unique(candidate) }
+      }
+    }
+
+    found = next
+  }
+
+  found
+}
