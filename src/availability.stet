@@ -56,6 +56,19 @@ pub fn Availability.of(branches: [Branch], has: [Bool]) -> Availability? {
     }
   }
 
+  // The introduction is no later than it has to be, and an earlier span really came to an end.
+  claim if result is some(found) {
+    found.introduced == 0
+      or not has[found.introduced - 1]
+      or any first in found.backports { on_one_branch(branches, first, found.introduced - 1) }
+  }
+
+  claim if result is some(found) {
+    every span in found.earlier {
+      span.first <= span.last and span.last + 1 < found.introduced and not has[span.last + 1]
+    }
+  }
+
   if has.last() != true { return none }
 
   var backports = List<Size>(), earlier = List<Span>(), first: Size = 0
@@ -64,6 +77,9 @@ pub fn Availability.of(branches: [Branch], has: [Bool]) -> Availability? {
     invariant every span in earlier {
       span.last < first and every at in span.first..=span.last { has[at] }
     }
+
+    invariant every span in earlier { span.first <= span.last and not has[span.last + 1] }
+    invariant first == 0 or not has[first - 1] or not has[first]
 
     invariant every start in backports {
       start < first

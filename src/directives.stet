@@ -127,7 +127,7 @@ pub fn Directive.topic(self, parameters: [Text]) -> Topic {
 pub fn Directive.corrected(self, note: Note) -> List<Text> {
   is_current = @is_for(note.version)
   var lines: List<Text> = [if is_current { @lines[0] } else { heading(note, @margin, @remark) }]
-  if @details() == note.details { return lines + @lines[1..] }
+  if @details() == note.details() { return lines + @lines[1..] }
 
   lines.append(@other_lines())
   body_margin = if @lines[1..].first_where(line => not line.is_blank()) is some(first) {
@@ -137,15 +137,15 @@ pub fn Directive.corrected(self, note: Note) -> List<Text> {
   }
 
   // An explanation may end with a list or an example, which has to be closed.
-  if not note.details.is_empty() and @topic([]).is_explained { lines.push("") }
-  lines + note.details.map(sentence => "{body_margin}{sentence}")
+  if not note.details().is_empty() and @topic([]).is_explained { lines.push("") }
+  lines + note.details().map(sentence => "{body_margin}{sentence}")
 }
 
 // The lines of a note that the comment doesn't have yet.
 pub fn written(note: Note, margin: Str) -> List<Text> {
   var lines: List<Text> = [heading(note, margin, "")]
   if note.parameter is some(name) { lines.push("{margin}   {notes.parameter_sentence(name)}") }
-  lines + note.details.map(sentence => "{margin}   {sentence}")
+  lines + note.details().map(sentence => "{margin}   {sentence}")
 }
 
 fn heading(note: Note, margin: Str, remark: Str) -> Text {

@@ -4,9 +4,11 @@ fn directive(text: Str) -> Directive { parsed(text) else panic("not a directive"
 
 fn topic_of(prose: Str) -> Topic { directive(".. versionadded:: 1.0\n   {prose}").topic(["x"]) }
 
-fn corrected_to_2(text: Str, details: [Text] = []) -> Text {
-  two = Version.parse("2.0") else panic("not a version")
-  directive(text).corrected(Note { kind: :added, version: two, details }).join("\n")
+fn release(label: Str) -> Version { Version.parse(label) else panic("not a version") }
+
+fn corrected_to_2(text: Str, backports: [Str] = []) -> Text {
+  note = Note { kind: :added, version: release("2.0"), backports: backports.map(release) }
+  directive(text).corrected(note).join("\n")
 }
 
 const backport = "Backported to 1.4.7 (1.4.x only)."
@@ -36,11 +38,11 @@ test "other prose may be about a later feature" {
 
 test "a directive that is right stays as it's written" {
   text = ".. versionadded::   2.0.0  Why.\n\t{backport}\n\tBecause."
-  expect corrected_to_2(text, [backport]) == text
+  expect corrected_to_2(text, ["1.4.7"]) == text
 }
 
 test "a correction keeps the explanation" {
-  expect corrected_to_2(".. versionadded:: 1.0 Why.\n    Because.", [backport])
+  expect corrected_to_2(".. versionadded:: 1.0 Why.\n    Because.", ["1.4.7"])
     == ".. versionadded:: 2.0 Why.\n    Because.\n\n    {backport}"
   expect corrected_to_2(".. versionadded:: 1.0\n   Fast. {backport} See #12.\n\n   {backport}")
     == ".. versionadded:: 2.0\n   Fast. See #12."

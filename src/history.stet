@@ -87,6 +87,35 @@ fn History.is_inherited(self, move: Move, version: Version) -> Bool {
     and not previous.moves.any(other => other.to == move.from)
 }
 
+// A release's position stands for its version.
+pub proof fn History.is_in_order(self, a: Size, b: Size) {
+  require a < @releases.size, b < @releases.size
+
+  claim @releases[a].version.is_before(@releases[b].version) == (a < b)
+}
+
+// A branch's releases are all together.
+pub proof fn History.is_unbroken(self, first: Size, last: Size) {
+  require first <= last < @releases.size
+  require @releases[first].version.branch() == @releases[last].version.branch()
+
+  claim every at in first..=last {
+    @releases[at].version.branch() == @releases[first].version.branch()
+  }
+
+  prove every at in first + 1..last {
+    @releases[at].version.branch() == @releases[first].version.branch()
+  } by {
+    @is_in_order(first, at)
+    @is_in_order(at, last)
+    version.branches_are_unbroken(
+      @releases[first].version,
+      @releases[at].version,
+      @releases[last].version,
+    )
+  }
+}
+
 pub fn History.branches(self) -> List<Branch> { @releases.map(release => release.version.branch()) }
 
 pub fn History.status(self, release: Size, name: Str) -> Status {

@@ -118,7 +118,7 @@ fn can_stand_for(found: Existing, note: Note) -> Bool {
 fn has_same_subject(found: Existing, note: Note) -> Bool {
   found.directive.kind == note.kind
     and found.topic.parameter == note.parameter
-    and (note.kind is not :moved or found.directive.details().first() == note.details.first())
+    and (note.kind is not :moved or found.directive.details().first() == note.details().first())
 }
 
 type Fate =
@@ -141,7 +141,11 @@ fn fate(found: Existing, facts: Facts) -> Fate {
   if facts.notes.first_where(note => has_same_subject(found, note)) is some(note) {
     if not is_explained { return :remove }
     may_be_too_early = note.kind is :added and is_in_time(found, note)
-    return if may_be_too_early { :correct(Note { ..note, details: [] }) } else { :disown }
+    return if may_be_too_early {
+      :correct(Note { ..note, backports: [], earlier: [] })
+    } else {
+      :disown
+    }
   }
 
   // The history can't judge a note about a release that is still to come.

@@ -1,8 +1,10 @@
 // Decides which notes an item should have, and words them.
-import ./availability { Availability, Span }
+part proofs/notes
+
+import ./availability { Availability }
 import ./history { History, Trace }
 import ./names
-import ./version { Version }
+import ./version { Branch, Version }
 
 pub table Kind | directive: Str {
   added        | "versionadded"
@@ -15,10 +17,48 @@ pub data Note {
   version: Version,
   // None if the note is about the item itself.
   parameter: Text? = none,
-  // Sentences about backports, earlier lives and former names.
-  details: List<Text> = [],
+  // What a move's item was called until then.
+  former_name: Text? = none,
+  // The note also holds of each of these releases, and of the rest of its branch.
+  backports: List<Version> = [],
+  // It held from the first of each pair to the second, too.
+  earlier: List<(Version, Version)> = [],
   // The owner's note already says this, so it's only used to correct one that has an explanation.
   is_implied: Bool = false,
+}
+
+// Whether a reader would take the note to hold of a release.
+pub spec fn Note.covers(self, release: Version) -> Bool {
+  not release.is_before(@version)
+    or (any first in @backports {
+      first.branch() == release.branch() and not release.is_before(first)
+    })
+    or any span in @earlier {
+      not release.is_before(span.0) and not span.1.is_before(release)
+    }
+}
+
+// Whether the note's heading is the main introduction of what `has` marks, with the backports
+// apart.
+spec fn Note.is_headed_by_main_line(self, history: History, has: [Bool]) -> Bool {
+  releases = history.releases
+  (any release in releases { release.version == @version })
+    and (@version.branch() == releases[releases.size - 1].version.branch()
+      or branch_begins_with(history, @version.branch(), has))
+    and every first in @backports {
+      (any release in releases { release.version == first })
+        and first.is_before(@version)
+        and first.branch() != @version.branch()
+        and not branch_begins_with(history, first.branch(), has)
+    }
+}
+
+spec fn branch_begins_with(history: History, branch: Branch, has: [Bool]) -> Bool {
+  any at in 0..min(has.size, history.releases.size) {
+    has[at]
+      and history.releases[at].version.branch() == branch
+      and (at == 0 or history.releases[at - 1].version.branch() != branch)
+  }
 }
 
 // The notes for an item and for its parameters. `class` is given if the item is a member.
@@ -63,25 +103,104 @@ fn added_note(history: History, item: Trace, owner: read Trace?) -> Note? {
         and every at in 0..item.size { item[at] is not none or outer[at] is none })
   }
 
+  // With its backports and earlier spans, it covers the releases that have the item, and no other.
+  claim if result is some(note) {
+    note.kind is :added
+      and note.is_headed_by_main_line(history, presence(item))
+      and every at, release in history.releases {
+        note.covers(release.version) == (item[at] is not none)
+      }
+  }
+
   has = presence(item)
-  found = try Availability.of(history.branches(), has)
+  note = try note_since(history, :added, has)
   Note {
-    kind: :added,
-    version: history.releases[found.introduced].version,
-    details: backport_sentences(history, found.backports)
-      + found.earlier.map(span => earlier_sentence(history, span)),
+    ..note,
     is_implied: owner is some(outer) and availability.is_implied(has, presence(outer)),
   }
 }
 
+fn deprecations(item: Trace) -> List<Bool> { item.map(sighting => sighting?.is_deprecated == true) }
+
 fn deprecation_note(history: History, item: Trace) -> Note? {
-  is_deprecated = item.map(sighting => sighting?.is_deprecated == true)
-  found = try Availability.of(history.branches(), is_deprecated)
-  Note {
-    kind: :deprecated,
-    version: history.releases[found.introduced].version,
-    details: backport_sentences(history, found.backports),
+  require item.size == history.releases.size
+
+  claim (result is not none) == (item.last() is some(some(newest)) and newest.is_deprecated)
+  claim if result is some(note) {
+    note.kind is :deprecated
+      and not note.is_implied
+      and note.is_headed_by_main_line(history, deprecations(item))
   }
+
+  // It covers no release in which the item isn't deprecated. It leaves out one in which it is only
+  // if a later release lifted that deprecation, or dropped the item.
+  claim if result is some(note) {
+    every at, release in history.releases {
+      if note.covers(release.version) {
+        item[at] is some(seen) and seen.is_deprecated
+      } else {
+        any later in at..item.size { item[later]?.is_deprecated != true }
+      }
+    }
+  }
+
+  Note { ..try note_since(history, :deprecated, deprecations(item)), earlier: [] }
+}
+
+// A note about the releases that `has` marks. Returns none if the newest isn't one of them.
+fn note_since(history: History, kind: Kind, has: [Bool]) -> Note? {
+  require has.size == history.releases.size
+
+  claim (result is not none) == (has.last() == true)
+  claim if result is some(note) {
+    note.kind == kind
+      and not note.is_implied
+      and note.is_headed_by_main_line(history, has)
+      and every at, release in history.releases { note.covers(release.version) == has[at] }
+  }
+
+  // What's only in an earlier span was followed by a gap.
+  claim if result is some(note) {
+    every at, release in history.releases {
+      Note { ..note, earlier: [] }.covers(release.version)
+        or any later in at..has.size { not has[later] }
+    }
+  }
+
+  branches = history.branches()
+  found = try Availability.of(branches, has)
+  releases = history.releases
+  note = Note {
+    kind,
+    version: releases[found.introduced].version,
+    backports: found.backports.map(at => copy releases[at].version),
+    earlier: found.earlier.map(
+      span => (copy releases[span.first].version, copy releases[span.last].version)
+    ),
+  }
+
+  prove is_note_of(note, history, found)
+  prove every at, release in releases {
+    note.covers(release.version) == found.promises(branches, at)
+  } by {
+    covers_what_is_promised(note, history, branches, found, at)
+  }
+
+  prove every at, release in releases {
+    Note { ..note, earlier: [] }.covers(release.version)
+      == Availability { ..found, earlier: [] }.promises(branches, at)
+  } by {
+    covers_what_is_promised(
+      Note { ..note, earlier: [] },
+      history,
+      branches,
+      Availability { ..found, earlier: [] },
+      at,
+    )
+  }
+
+  proof heading_is_main(note, history, branches, has, found)
+  note
 }
 
 // One note for each change of name, oldest first, apart from those that only follow the owner's.
@@ -120,22 +239,31 @@ fn move_note(history: History, has_name: [Bool], former_at: Size, former_name: S
 
   // The item may have disappeared and returned since it moved.
   moved_at = named.earlier.first_where(span => span.first > former_at)?.first else named.introduced
-  var details: List<Text> = ["Named ``{former_name}`` in earlier releases."]
-  details.append(backport_sentences(history, named.backports.filter(at => at < moved_at)))
-  Note { kind: :moved, version: history.releases[moved_at].version, details }
+  backports = named.backports.filter(at => at < moved_at)
+  Note {
+    kind: :moved,
+    version: history.releases[moved_at].version,
+    former_name,
+    backports: backports.map(at => copy history.releases[at].version),
+  }
 }
 
-fn backport_sentences(history: History, backports: [Size]) -> List<Text> {
-  backports.map(at => {
-    first = history.releases[at].version
-    "Backported to {first.label} ({first.branch().major}.{first.branch().minor}.x only)."
-  })
+// The sentences that go below the note's heading.
+pub fn Note.details(self) -> List<Text> {
+  var sentences = List<Text>()
+  if @former_name is some(name) { sentences.push("Named ``{name}`` in earlier releases.") }
+  sentences
+    + @backports.map(backport_sentence)
+    + @earlier.map(((first, last)) => earlier_sentence(first, last))
 }
 
-fn earlier_sentence(history: History, span: Span) -> Text {
-  first = history.releases[span.first].version.label
-  if span.first == span.last { return "Was also in release {first}." }
-  "Was also in releases {first} through {history.releases[span.last].version.label}."
+fn backport_sentence(first: Version) -> Text {
+  "Backported to {first.label} ({first.branch().major}.{first.branch().minor}.x only)."
+}
+
+fn earlier_sentence(first: Version, last: Version) -> Text {
+  if first.is_same(last) { return "Was also in release {first.label}." }
+  "Was also in releases {first.label} through {last.label}."
 }
 
 pub fn parameter_sentence(parameter: Str) -> Text { "The ``{parameter}`` parameter." }

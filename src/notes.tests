@@ -5,9 +5,9 @@ fn noted(name: Str, releases: [Str], class: Str? = none) -> List<Text> {
   for_item(history_of(releases), name, ["x"], class)
     .filter(note => not note.is_implied)
     .map(note => {
-      expect note.details.all(sentence => is_detail(sentence))
+      expect note.details().all(sentence => is_detail(sentence))
       line =
-        "{note.parameter else ""} {note.kind.name} {note.version.label} {note.details.join(" ")}"
+        "{note.parameter else ""} {note.kind.name} {note.version.label} {note.details().join(" ")}"
       copy line.trim()
     })
 }
