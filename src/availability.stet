@@ -121,6 +121,108 @@ pub fn Availability.of(branches: [Branch], has: [Bool]) -> Availability? {
   }
 }
 
+// How a release names an item, compared with the newest release that has it.
+pub type Naming = current | former | missing
+
+// Works out which releases took the item's current name in its last move. A release that lacks the
+// item doesn't interrupt that. Returns none if it never had another name.
+pub fn Availability.of_name(branches: [Branch], naming: [Naming]) -> Availability? {
+  require branches.size == naming.size
+  require naming.last_where(name => name is not :missing) != :former
+
+  claim (result is not none) == naming.has(:former)
+
+  // It promises no release that has another name, and every one that has this name since the last
+  // that had another.
+  claim if result is some(found) {
+    found.earlier.is_empty() and every release, name in naming {
+      if found.promises(branches, release) {
+        name is not :former
+      } else {
+        name is not :current or naming[release..].has(:former)
+      }
+    }
+  }
+
+  // A backport is never passed off as the move itself: that is on a branch that began with the
+  // name, or on the last to have it.
+  claim if result is some(found) {
+    found.introduced < naming.size
+      and naming[found.introduced] is :current
+      and (naming[branch_start(branches, found.introduced)] is :current
+        or every at in found.introduced..naming.size {
+          naming[at] is not :current or on_one_branch(branches, found.introduced, at)
+        })
+  }
+
+  claim if result is some(found) {
+    every first in found.backports {
+      first < found.introduced
+        and naming[first] is :current
+        and not on_one_branch(branches, first, found.introduced)
+        and naming[branch_start(branches, first)] is not :current
+    }
+  }
+
+  former_at = try naming.find_last_where(name => name is :former)
+  last = naming.find_last_where(name => name is :current) else panic("the newest name is current")
+  var backports = List<Size>(), start: Size = 0
+  loop {
+    invariant start <= last
+    invariant start == 0 or branches[start - 1] != branches[start]
+    invariant every first in backports {
+      first < start
+        and naming[first] is :current
+        and naming[branch_start(branches, first)] is not :current
+        and every at in first..start {
+          naming[at] is not :former or not on_one_branch(branches, first, at)
+        }
+    }
+
+    invariant every at in former_at..start {
+      naming[at] is not :current or any first in backports { on_one_branch(branches, first, at) }
+    }
+
+    end = run_end(branches, start)
+    began_with_name = naming[start] is :current
+    if settled_at(naming, start, end) is some(first) {
+      if first > former_at and (began_with_name or end > last) {
+        return Availability { introduced: first, backports }
+      }
+
+      if not began_with_name { backports.push(first) }
+    }
+
+    // The item has had this name before, and any backports so far were of that earlier move.
+    if began_with_name { backports.clear() }
+    start = end
+  }
+}
+
+// Returns the first release in `start..end` that has the current name, and isn't followed there by
+// one that has another.
+fn settled_at(naming: [Naming], start: Size, end: Size) -> Size? {
+  require start <= end <= naming.size
+
+  claim if result is some(first) {
+    start <= first < end
+      and naming[first] is :current
+      and every at in first..end { naming[at] is not :former }
+  }
+
+  claim every at in start..(result else end) {
+    naming[at] is not :current or any later in at..end { naming[later] is :former }
+  }
+
+  var first: Size? = none
+  for at in reverse start..end {
+    if naming[at] is :former { break }
+    if naming[at] is :current { first = at }
+  }
+
+  first
+}
+
 // Returns the position after the run of equal values that begins at `first`.
 fn run_end<T: Equal>(values: [T], first: Size) -> Size {
   require first < values.size

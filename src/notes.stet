@@ -1,8 +1,8 @@
 // Decides which notes an item should have, and words them.
 part proofs/notes
 
-import ./availability { Availability }
-import ./history { History, Trace }
+import ./availability { Availability, Naming }
+import ./history { History, Sighting, Trace }
 import ./names
 import ./version { Branch, Version }
 
@@ -43,8 +43,12 @@ pub spec fn Note.covers(self, release: Version) -> Bool {
 spec fn Note.is_headed_by_main_line(self, history: History, has: [Bool]) -> Bool {
   releases = history.releases
   (any release in releases { release.version == @version })
-    and (@version.branch() == releases[releases.size - 1].version.branch()
-      or branch_begins_with(history, @version.branch(), has))
+    and (branch_begins_with(history, @version.branch(), has)
+      or every at in 0..min(has.size, releases.size) {
+        not has[at]
+          or releases[at].version.is_before(@version)
+          or releases[at].version.branch() == @version.branch()
+      })
     and every first in @backports {
       (any release in releases { release.version == first })
         and first.is_before(@version)
@@ -169,24 +173,14 @@ fn note_since(history: History, kind: Kind, has: [Bool]) -> Note? {
 
   branches = history.branches()
   found = try Availability.of(branches, has)
-  releases = history.releases
-  note = Note {
-    kind,
-    version: releases[found.introduced].version,
-    backports: found.backports.map(at => copy releases[at].version),
-    earlier: found.earlier.map(
-      span => (copy releases[span.first].version, copy releases[span.last].version)
-    ),
-  }
-
-  prove is_note_of(note, history, found)
-  prove every at, release in releases {
+  note = note_of(history, kind, found)
+  prove every at, release in history.releases {
     note.covers(release.version) == found.promises(branches, at)
   } by {
     covers_what_is_promised(note, history, branches, found, at)
   }
 
-  prove every at, release in releases {
+  prove every at, release in history.releases {
     Note { ..note, earlier: [] }.covers(release.version)
       == Availability { ..found, earlier: [] }.promises(branches, at)
   } by {
@@ -203,49 +197,144 @@ fn note_since(history: History, kind: Kind, has: [Bool]) -> Note? {
   note
 }
 
+fn note_of(history: History, kind: Kind, found: Availability) -> Note {
+  claim is_note_of(result, history, found) and result.kind == kind and not result.is_implied
+
+  releases = history.releases
+  Note {
+    kind,
+    version: releases[found.introduced].version,
+    backports: found.backports.map(at => copy releases[at].version),
+    earlier: found.earlier.map(
+      span => (copy releases[span.first].version, copy releases[span.last].version)
+    ),
+  }
+}
+
 // One note for each change of name, oldest first, apart from those that only follow the owner's.
 fn move_notes(history: History, item: Trace, owner: read Trace?) -> List<Note> {
-  var found = List<Note>(), past = copy item
-  branches = history.branches()
-  while past.last() is some(some(current)) {
-    former_at = past.find_last_where(
-      sighting => sighting is some(seen) and seen.name != current.name
-    ) else break
-    former = past[former_at] else panic("the item was seen there")
-    follows_owner = owner is some(outer)
-      and outer[former_at] is some(former_owner)
-      and names.owner(former.name) == former_owner.name
-      and names.leaf(former.name) == names.leaf(current.name)
+  require item.size == history.releases.size, if owner is some(outer) { outer.size == item.size }
 
-    has_name = past.map(sighting => sighting?.name == current.name)
-    if not follows_owner {
-      found.push(move_note(history, has_name, former_at, former.name))
+  // Each is headed by a release that has the item, and gives a name that it had before that.
+  claim every note in result { note.is_move_in(history, item) }
+
+  // There are none just when the item always had the same name.
+  claim if item.last() is some(some(_)) {
+    result.is_empty() == every at in 0..item.size {
+      item[at] is none or has_same_name(item, owner, at, item.size - 1)
+    }
+  }
+
+  var found = List<Note>(), unexplained = presence(item)
+  while unexplained.find_last_where(is_left => is_left) is some(newest) {
+    invariant unexplained.size == item.size
+    invariant every note in found { note.is_move_in(history, item) }
+    invariant every at, is_left in unexplained {
+      if is_left { item[at] is not none } else { item[at] is none or not found.is_empty() }
     }
 
-    // Where an older branch took the new name partway through, that was this same move.
-    past.truncate(former_at + 1)
-    for at in 0..availability.branch_start(branches, former_at) {
-      if has_name[at] and not has_name[availability.branch_start(branches, at)] { past[at] = none }
+    invariant found.is_empty()
+      or any at in 0..item.size {
+        item[at] is not none
+          and item[item.size - 1] is not none
+          and not has_same_name(item, owner, at, item.size - 1)
+      }
+      or item[item.size - 1] is none
+
+    naming = List.filled_by(item.size, at => {
+      if not unexplained[at] {
+        Naming.missing
+      } else if has_same_name(item, owner, at, newest) {
+        Naming.current
+      } else {
+        Naming.former
+      }
+    })
+
+    note = move_note(history, item, naming) else break
+    for at, release in history.releases {
+      if has_made_move(release.version, note) { unexplained[at] = false }
     }
+
+    found.push(note)
   }
 
   found.reversed()
 }
 
-// `has_name` says which releases use the new name. `former_at` is the last to use the old one.
-fn move_note(history: History, has_name: [Bool], former_at: Size, former_name: Str) -> Note {
-  named = Availability.of(history.branches()[..has_name.size], has_name)
-    else panic("the last of these releases uses the new name")
+fn has_made_move(release: Version, move: Note) -> Bool {
+  claim if move.earlier.is_empty() { result == move.covers(release) }
 
-  // The item may have disappeared and returned since it moved.
-  moved_at = named.earlier.first_where(span => span.first > former_at)?.first else named.introduced
-  backports = named.backports.filter(at => at < moved_at)
-  Note {
-    kind: :moved,
-    version: history.releases[moved_at].version,
-    former_name,
-    backports: backports.map(at => copy history.releases[at].version),
+  not release.is_before(move.version)
+    or move.backports.any(
+      first => first.branch() == release.branch() and not release.is_before(first)
+    )
+}
+
+spec fn Note.is_move_in(self, history: History, item: Trace) -> Bool {
+  @kind is :moved and any at in 0..min(item.size, history.releases.size) {
+    history.releases[at].version == @version
+      and item[at] is not none
+      and any before in 0..at { item[before] is some(seen) and @former_name == seen.name }
   }
+}
+
+// Whether two releases give the item the same name, or the same one inside its owner.
+fn has_same_name(item: Trace, owner: read Trace?, a: Size, b: Size) -> Bool {
+  require a < item.size, b < item.size, if owner is some(outer) { outer.size == item.size }
+
+  (some(first), some(second)) = (item[a], item[b]) else return false
+  first.name == second.name
+    or (owner is some(outer)
+      and is_member(first.name, outer[a])
+      and is_member(second.name, outer[b])
+      and names.leaf(first.name) == names.leaf(second.name))
+}
+
+fn is_member(name: Str, owner: Sighting?) -> Bool {
+  owner is some(outer) and names.owner(name) == outer.name
+}
+
+// The note for the move that gave the item the name that `naming` calls current.
+fn move_note(history: History, item: Trace, naming: [Naming]) -> Note? {
+  require item.size == history.releases.size, naming.size == item.size
+  require naming.last_where(name => name is not :missing) != :former
+  require every at, name in naming { name is :missing or item[at] is not none }
+
+  claim (result is not none) == naming.has(:former)
+  claim if result is some(note) { note.is_move_in(history, item) }
+  claim if result is some(note) {
+    note.kind is :moved
+      and note.is_headed_by_main_line(history, naming.map(name => name is :current))
+  }
+
+  // It covers no release that has another name, and every one that has this name since the last
+  // that had another.
+  claim if result is some(note) {
+    every at, release in history.releases {
+      if note.covers(release.version) {
+        naming[at] is not :former
+      } else {
+        naming[at] is not :current or naming[at..].has(:former)
+      }
+    }
+  }
+
+  branches = history.branches()
+  found = try Availability.of_name(branches, naming)
+  former_at = naming.find_last_where(name => name is :former) else panic("it had another name")
+  former = item[former_at] else panic("the item was seen there")
+  note = Note { ..note_of(history, :moved, found), former_name: former.name }
+
+  prove former_at < found.introduced by { prove not found.promises(branches, former_at) }
+  prove every at, release in history.releases {
+    note.covers(release.version) == found.promises(branches, at)
+  } by {
+    covers_what_is_promised(note, history, branches, found, at)
+  }
+
+  proof heading_is_main(note, history, branches, naming.map(name => name is :current), found)
+  note
 }
 
 // The sentences that go below the note's heading.

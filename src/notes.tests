@@ -67,6 +67,55 @@ test "a backported move is named apart" {
     == ["added 1.0", "moved 2.0 Named ``a`` in earlier releases. Backported to 1.0.1 (1.0.x only)."]
 }
 
+test "a backported move doesn't head its note, whatever came after it" {
+  moved = "b; moved a -> b"
+  note = "moved 1.1 Named ``a`` in earlier releases. Backported to 1.0.1 (1.0.x only)."
+  expect noted("b", ["1.0: a", "1.0.1: {moved}", "1.1: {moved}", "1.2:", "1.3: b"])[1..] == [note]
+  expect noted("b", ["1.0: a", "1.0.1: {moved}", "1.0.2:", "1.1: {moved}"])[1..] == [note]
+
+  again = "c; moved b -> c"
+  expect noted("c", [
+    "1.0: a",
+    "1.0.1: {moved}",
+    "1.0.2: {again}",
+    "1.1: {moved}",
+    "1.2: {again}",
+  ])[1..] == [note, "moved 1.2 Named ``b`` in earlier releases. Backported to 1.0.2 (1.0.x only)."]
+}
+
+test "a member's backported move is named apart when its class moves too" {
+  releases: List<Str> = [
+    "1.0: A; A.f",
+    "1.0.1: A; A.g; moved A.f -> A.g",
+    "1.1: A; A.f",
+    "2.0: B; B.g; moved A -> B; moved A.f -> B.g",
+  ]
+
+  expect noted("B.g", releases, "B")
+    == ["moved 2.0 Named ``A.f`` in earlier releases. Backported to 1.0.1 (1.0.x only)."]
+}
+
+test "a backport belongs to the first move to a name that comes back" {
+  releases: List<Str> = [
+    "1.0: a",
+    "1.0.1: b; moved a -> b",
+    "1.1: b",
+    "2: c; moved b -> c",
+    "3: b; moved c -> b",
+  ]
+  expect noted("b", releases)[1..] == [
+    "moved 1.1 Named ``a`` in earlier releases. Backported to 1.0.1 (1.0.x only).",
+    "moved 2 Named ``b`` in earlier releases.",
+    "moved 3 Named ``c`` in earlier releases.",
+  ]
+}
+
+test "a member that leaves its class and comes back has both moves noted" {
+  releases: List<Str> = ["1: A; A.f", "2: A; C.f; moved A.f -> C.f", "3: A; A.f; moved C.f -> A.f"]
+  expect noted("A.f", releases, "A")
+    == ["moved 2 Named ``A.f`` in earlier releases.", "moved 3 Named ``C.f`` in earlier releases."]
+}
+
 test "a member's or a parameter's move is noted only if it's more than its owner's" {
   releases: List<Str> = [
     "1: A; A.f(w); A.g",

@@ -1,3 +1,5 @@
+import ./drawn { Level, Life }
+import ./reader
 import ./samples { history_of }
 
 fn plan_for(releases: [Str], files: [(Text, Text)]) -> Plan {
@@ -164,4 +166,136 @@ test "a reader of the source is never sent to a release that lacks the item" (
       .map(text => reader_expects(text, labels))
     else method
   expect parameter == releases.map(release => release.has is :parameter)
+}
+
+// What a reader finds in the source once a drawn library is annotated.
+data Annotated { releases: List<drawn.Release>, notes: Map<Level, List<reader.Note>> }
+
+fn Annotated.of(life: Life) -> Annotated {
+  releases = life.releases()
+  newest = releases[releases.size - 1].names
+  class = "class {names.leaf(newest[1])}:\n ''\n"
+  method = " def {names.leaf(newest[2])}(): ''\n"
+  files: List<(Text, Text)> = if newest[2].starts_with("other.") {
+    [("{newest[0]}.py", class), ("other.py", "class K:\n{method}")]
+  } else {
+    [("{newest[0]}.py", class + method)]
+  }
+
+  listings = releases.map(release => release.listing())
+  plan = plan_for(listings.map(listing => listing[..]), files)
+  after = files.map(((file, before)) => {
+    (file, plan.changes.first_where(change => change.file == file)?.after else before)
+  })
+
+  expect plan_for(listings.map(listing => listing[..]), after).changes.is_empty()
+
+  labels = releases.map(release => release.label)
+  source = after.map(file => file.1).join("")
+  of_method = reader.notes_in(docstring_after("def ", source), labels)
+  notes = Map.of_pairs([
+    (Level.class, reader.notes_in(docstring_after("class ", source), labels)),
+    (Level.method, of_method.filter(note => note.parameter is none)),
+    (Level.parameter, of_method.filter(note => note.parameter == names.leaf(newest[3]))),
+  ])
+
+  Annotated { releases, notes }
+}
+
+// It's empty if it was left with its two quotes.
+fn docstring_after(keyword: Str, source: Str) -> Str {
+  rest = source.cut_text(keyword).1 else panic("the definition is gone")
+  rest.split_text("'''").get(1) else ""
+}
+
+fn Annotated.notes_for(self, level: Level, directive: Str) -> List<reader.Note> {
+  (@notes.get(level) else []).filter(note => note.directive == directive)
+}
+
+fn Annotated.branch_start(self, release: Size) -> Size {
+  @releases.find_where(other => other.minor == @releases[release].minor) else release
+}
+
+// `has` marks the releases that have what the note is about.
+fn Annotated.expect_backports_apart(self, note: reader.Note, has: [Bool]) {
+  expect has[note.heading]
+  is_on_last_branch =
+    @releases[has.find_last_where(marked => marked) else 0].minor == @releases[note.heading].minor
+  expect has[@branch_start(note.heading)] or is_on_last_branch
+  for first in note.backports {
+    expect has[first] and not has[@branch_start(first)]
+    expect @releases[first].minor < @releases[note.heading].minor
+  }
+}
+
+test "a drawn item's added-in note, or else its owner's, covers just the releases that have it" (
+  life: Life,
+) {
+  annotated = Annotated.of(life)
+  is_in_class = not annotated.releases[annotated.releases.size - 1].names[2].starts_with("other.")
+  var owner_has = List<Bool>()
+  for level in drawn.listed_levels {
+    has = annotated.releases.map(release => release.name(level) is not none)
+    found = annotated.notes_for(level, "versionadded")
+    if has == owner_has and (is_in_class or level is :parameter) {
+      expect found.is_empty()
+    } else {
+      expect found.map(note => note.covers) == [has]
+      annotated.expect_backports_apart(found[0], has)
+    }
+
+    owner_has = has
+  }
+}
+
+test "a drawn item's deprecation note covers its latest deprecation and the backports" (
+  life: Life,
+) {
+  annotated = Annotated.of(life)
+  releases = annotated.releases
+  for level in drawn.listed_levels {
+    has = releases.map(release => release.is_deprecated(level))
+    found = annotated.notes_for(level, "deprecated")
+    expect found.size == if has.last() == true { 1 } else { 0 }
+    note = found.first() else continue
+    annotated.expect_backports_apart(note, has)
+
+    // An older deprecation is named only if it began partway through a branch, and ended with it.
+    expect note.covers == List.filled_by(has.size, at => {
+      end = releases.find_where(other => other.minor > releases[at].minor) else has.size
+      is_backport = not has[annotated.branch_start(at)] and has.get(end) != true
+      not has[at..if is_backport { end } else { has.size }].has(false)
+    })
+  }
+}
+
+// A member or a parameter goes by its leaf, since its owner's notes give the rest of its name.
+fn own_name(level: Level, name: Str) -> Str {
+  if level is :class { name } else { names.leaf(name) }
+}
+
+test "a drawn item's move notes give its name in every release that has it" (life: Life) {
+  annotated = Annotated.of(life)
+  releases = annotated.releases
+  for level in drawn.listed_levels {
+    newest = releases[releases.size - 1].names[Int(level)]
+    called = releases.map(release => release.name(level).map(name => copy own_name(level, name)))
+    moves = annotated.notes_for(level, "versionchanged")
+    for at, name in called {
+      if name is some(real) {
+        expect own_name(level, reader.name_in(at, moves, newest)) == real
+      }
+    }
+
+    // If the names of members and parameters never come back, each has one note, and it isn't
+    // headed by a release that backported it.
+    if level is :class or life.recycles_names { continue }
+    expect moves.size == Set.of(called.filter_map(name => copy name)).size - 1
+    for move in moves {
+      heading = releases[move.heading]
+      is_made_here = heading.renames[Int(level)] != releases[move.heading - 1].renames[Int(level)]
+      expect not (heading.is_maintenance and is_made_here)
+      annotated.expect_backports_apart(move, called.map(name => name == called[move.heading]))
+    }
+  }
 }

@@ -92,8 +92,11 @@ proof fn heading_is_main(
   require are_branches_of(branches, history),
     is_note_of(note, history, found),
     has.size == branches.size
-  require availability.on_one_branch(branches, found.introduced, has.size - 1)
-    or has[availability.branch_start(branches, found.introduced)]
+  require has[availability.branch_start(branches, found.introduced)]
+    or every at in found.introduced..has.size {
+      not has[at] or availability.on_one_branch(branches, found.introduced, at)
+    }
+
   require every first in found.backports {
     first < found.introduced
       and not availability.on_one_branch(branches, first, found.introduced)
@@ -103,6 +106,12 @@ proof fn heading_is_main(
   claim note.is_headed_by_main_line(history, has)
 
   begins_with(history, branches, has, found.introduced)
+  prove every at in 0..found.introduced {
+    history.releases[at].version.is_before(note.version)
+  } by {
+    history.is_in_order(at, found.introduced)
+  }
+
   prove every index, first in note.backports {
     first.is_before(note.version)
       and first.branch() != note.version.branch()
