@@ -143,6 +143,13 @@ pub fn Directive.corrected(self, note: Note) -> List<Text> {
 
 // The lines of a note that the comment doesn't have yet.
 pub fn written(note: Note, margin: Str) -> List<Text> {
+  // The heading has the note's own version, and nothing else. The details come last.
+  claim result.size == note.details().size + if note.parameter is none { 1 } else { 2 }
+  claim result[0] == "{margin}.. {note.kind.directive}:: {note.version.label}"
+  claim every index, sentence in note.details() {
+    result[result.size - note.details().size + index] == "{margin}   {sentence}"
+  }
+
   var lines: List<Text> = [heading(note, margin, "")]
   if note.parameter is some(name) { lines.push("{margin}   {notes.parameter_sentence(name)}") }
   lines + note.details().map(sentence => "{margin}   {sentence}")

@@ -339,6 +339,26 @@ fn move_note(history: History, item: Trace, naming: [Naming]) -> Note? {
 
 // The sentences that go below the note's heading.
 pub fn Note.details(self) -> List<Text> {
+  // Each backport and each earlier span has a sentence with its own releases, and there are no
+  // others.
+  spec backports_at = if @former_name is none { 0 } else { 1 }
+  spec earlier_at = backports_at + @backports.size
+  claim result.size == earlier_at + @earlier.size
+  claim if @former_name is some(name) { result[0] == "Named ``{name}`` in earlier releases." }
+  claim every index, first in @backports {
+    result[backports_at + index]
+      == "Backported to {first.label} ({first.number(0)}.{first.number(1)}.x only)."
+  }
+
+  claim every index, span in @earlier {
+    result[earlier_at + index]
+      == if span.0.is_same(span.1) {
+        "Was also in release {span.0.label}."
+      } else {
+        "Was also in releases {span.0.label} through {span.1.label}."
+      }
+  }
+
   var sentences = List<Text>()
   if @former_name is some(name) { sentences.push("Named ``{name}`` in earlier releases.") }
   sentences
