@@ -27,8 +27,7 @@ pub fn Directive.parse(lines: [Text], margin: Str) -> Directive? {
   if indentation(first) != margin { return none }
   (name, some(arguments)) = (try first.trim().strip_prefix(".. ")).cut_text("::") else return none
   kind = try Kind.all.first_where(known => known.directive == name.trim())
-  word = arguments.words().first() else ""
-  label = if is_label(word) { word } else { "" }
+  label = leading_label(arguments.trim())
 
   var end = 1
   for at in 1..lines.size {
@@ -41,9 +40,41 @@ pub fn Directive.parse(lines: [Text], margin: Str) -> Directive? {
   Directive { kind, margin, label, remark, lines: lines[..end] }
 }
 
-fn is_label(word: Str) -> Bool {
-  word.trim_prefix("v").get(0)?.is_digit() == true or word.lower_ascii() == "next"
+const word_bytes =
+  ascii_set_where(byte => byte.is_letter() or byte.is_digit() or byte is '.' | '+' | '-' | '_')
+
+// Returns the version or placeholder that `text` begins with, if any, with its punctuation. This is
+// strict, since a correction replaces it, and "64-bit" or "50%" begins an explanation.
+fn leading_label(text: Str) -> Str {
+  rest = text.trim_start_chars(word_bytes)
+  word = text.first_bytes(text.size - rest.size)
+  if word == "Next" and not rest.is_empty() { return "" }
+  if not is_label(word.trim_suffix(".")) { return "" }
+
+  match rest.char_list().first_items(2) {
+    [',' | ':' | ';', '0'..='9'] => ""
+    [',' | ':' | ';', ..] => text.first_bytes(word.size + 1)
+    [] | [' ' | '\t' | '(' | '\\' | '–' | '—', ..] => word
+    else => ""
+  }
 }
+
+// Such as 1.4, v1.4, 1.4+, 1.x, 1.4rc1, 1.4-beta.2 or NEXT.
+fn is_label(word: Str) -> Bool {
+  if word.lower_ascii() == "next" { return true }
+
+  suffix = word.trim_prefix("v").trim_start_chars(number_bytes)
+  numbers = word.trim_prefix("v").trim_suffix(suffix)
+  stage = suffix.trim_chars(filler_bytes).lower_ascii()
+  numbers.get(0)?.is_digit() == true
+    and (suffix is "" | "+"
+      or (numbers.ends_with(".") and stage == "x")
+      or (numbers.has('.') and stages.has(stage)))
+}
+
+const number_bytes = ascii_set("0123456789.")
+const filler_bytes = ascii_set("0123456789.+-_")
+const stages: List<Text> = ["a", "alpha", "b", "beta", "c", "rc", "pre", "dev", "post"]
 
 pub fn Directive.version(self) -> Version? { Version.parse(@label.trim_end_chars(punctuation)) }
 

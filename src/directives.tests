@@ -48,3 +48,27 @@ test "a correction keeps the explanation" {
     == ".. versionadded:: 2.0\n   Fast. See #12."
   expect corrected_to_2(".. versionadded:: For speed.") == ".. versionadded:: 2.0 For speed."
 }
+
+test "a version or a placeholder is replaced" {
+  label = each("1.4", "v1.4.", "1.4:", "1.4+", "1.x", "1.4rc1", "1.4.dev0", "1.4-beta.2", "NEXT")
+  expect corrected_to_2(".. versionadded:: {label} Why.") == ".. versionadded:: 2.0 Why."
+  expect corrected_to_2(".. versionadded:: Next") == ".. versionadded:: 2.0"
+}
+
+test "an explanation that begins like a version isn't replaced" {
+  why = each(
+    "64-bit only.",
+    "2x faster.",
+    "1.5x faster.",
+    "50% faster.",
+    "1,000 at most.",
+    "Next year.",
+  )
+  expect corrected_to_2(".. versionadded:: {why}") == ".. versionadded:: 2.0 {why}"
+}
+
+test "an explanation that touches the version isn't replaced with it" {
+  why = each("(experimental)", "—use g", `\nUse g.`)
+  expect corrected_to_2(".. versionadded:: 1.0{why}") == ".. versionadded:: 2.0 {why}"
+  expect corrected_to_2(".. versionadded:: 1.0:Why.") == ".. versionadded:: 2.0 Why."
+}

@@ -118,3 +118,127 @@ test "whatever a comment holds, its maintainers' lines stay, and a second merge 
       .filter(text => Line.all.any(line => line.is_maintainers and line.text == text))
     == lines.filter(line => line.is_maintainers).map(line => line.text)
 }
+
+// In a maintainer's sentence, # stands for a number that no other sentence has.
+table Sentence | text: Str                                     | is_maintainers: Bool {
+  plain        | "Reason #."                                   | true
+  unfinished   | "reason #"                                    | true
+  abbreviated  | "Use e.g. g#.  It's  fast."                   | true
+  numeric      | "64-bit builds only, see #."                  | true
+  factor       | "2x faster than g#."                          | true
+  next         | "Next year it goes, see #."                   | true
+  bracketed    | "(experimental#)"                             | true
+  dashed       | "—use g#"                                     | true
+  escaped      | `\nUse g#.`                                   | true
+  example      | "Like this, #::"                              | true
+  directive    | ".. deprecated:: 1 Nested #."                 | true
+  by_hand      | "Added the *x* argument. See #."              | true
+  like_detail  | "Backported to 1.0.1 (for security only, #)." | true
+  like_span    | "Was also in release 1 as g#."                | true
+  parameter    | "The ``x`` parameter."                        | false
+  backport     | "Backported to 1.0.1 (1.0.x only)."           | false
+  span         | "Was also in releases 1 through 2."           | false
+  former_name  | "Named ``g`` in earlier releases."            | false
+}
+
+table Label   | text: Str {
+  missing     | ""
+  one         | "1"
+  patch       | "1.0.1"
+  two         | "v2.0"
+  three       | "3"
+  future      | "4"
+  placeholder | "NEXT"
+  candidate   | "2.0rc1"
+}
+
+table Separator | text: Str {
+  space         | " "
+  comma         | ", "
+  colon         | ":"
+  nothing       | ""
+}
+
+table Indent | text: Str {
+  spaces     | "   "
+  deeper     | "      "
+  tab        | "\t"
+}
+
+type Sentences = List<Sentence> where it.size <= 3
+data BodyLine { indent: Indent, sentences: Sentences }
+type Body = List<BodyLine> where it.size <= 4
+
+data DrawnDirective {
+  kind: notes.Kind,
+  label: Label,
+  separator: Separator,
+  remark: Sentences,
+  body: Body,
+}
+
+type DrawnDirectives = List<DrawnDirective> where it.size <= 5
+
+// `explanations` has the maintainers' text in order: whole lines, or sentences where a line also
+// has something of the command's.
+data DrawnComment { lines: List<Text> = [], explanations: List<Text> = [] }
+
+fn DrawnComment.add(edit self, directive: DrawnDirective) {
+  remark = @line_of("", directive.remark)
+  label = directive.label.text
+
+  // A word or a number right after the version would be part of it.
+  is_joined = directive.separator is :nothing and remark.get(0) is some('(' | '\\' | 128..=255)
+  separator = if label.is_empty() or is_joined {
+    ""
+  } else if directive.separator is :nothing {
+    " "
+  } else {
+    directive.separator.text
+  }
+
+  @lines.push(".. {directive.kind.directive}:: {label}{separator}{remark}")
+  for line in directive.body {
+    text = if line.sentences.is_empty() { "" } else { @line_of(line.indent.text, line.sentences) }
+    @lines.push(text)
+  }
+}
+
+fn DrawnComment.line_of(edit self, indent: Str, sentences: [Sentence]) -> Text {
+  texts =
+    List.filled_by(sentences.size, at => sentences[at].text.replace("#", "{@lines.size}_{at}"))
+  line = indent + texts.join(" ")
+  if sentences.all(sentence => sentence.is_maintainers) {
+    @explanations.push(line)
+  } else {
+    for at, sentence in sentences {
+      if sentence.is_maintainers { @explanations.push(texts[at]) }
+    }
+  }
+
+  line
+}
+
+test "whatever a directive's explanation looks like, all of it stays, in order" (
+  drawn: DrawnDirectives,
+) {
+  releases = each(
+    "1: A.f(x)|3:",
+    "1:|2: A; A.f|3: A; A.f(x)",
+    "1: A.f|1.1:|2: A.f(x) deprecated|3: A.f(x) deprecated",
+    "1:|1.0.1: g|2: g|3: A.f(x deprecated) deprecated; moved g -> A.f",
+  )
+    .split('|')
+    .list()
+
+  var comment = DrawnComment {}
+  for directive in drawn { comment.add(directive) }
+  once = text_for(releases, comment.lines.join("\n").trim_chars("\n"))
+  expect text_for(releases, once) == once
+
+  var rest = once[..]
+  for explanation in comment.explanations {
+    expect rest.contains(explanation)
+    rest = rest.cut_text(explanation).1 else ""
+  }
+}
