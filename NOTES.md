@@ -36,11 +36,12 @@ Moves:
 Notes that are already there:
 - Only directives at a comment's margin, on items that some release lists, are touched. One inside a parameter's description is left alone.
 - The sentences about backports, earlier spans and former names belong to the command, in their exact wording. All other text is the maintainers'.
-- A directive's version is numbers, perhaps with an ending such as `rc1` or `.x`, or else `NEXT`. Any other first word, such as "64-bit", is part of the explanation.
+- A directive's version is numbers, perhaps with an ending such as `rc1` or `.x`, or else `NEXT`. Any other first word, such as "64-bit", is part of the explanation. A pre-release is judged as the release that it led to.
 - A wrong version is corrected, and its explanation stays. But an explained added-in note with a later version than its item's is taken to describe a later feature, and gets a new note beside it.
 - A note that begins like "Added the `x` parameter." is that parameter's note.
 - A needless note is removed if it has no explanation, and otherwise corrected.
 - A note that the history doesn't bear out, such as an added-in note on an item that the newest release lacks, is removed. If it's explained, or is about a parameter that no release lists, it's kept with a warning, for a maintainer to settle.
+- An added-in note whose version can't be read, such as `1.x`, is kept with a warning, unless it can be corrected or removed as above.
 - A deprecation stays if it names a release that is still to come, or if its item is no longer listed.
 
 The source:

@@ -63,24 +63,47 @@ fn leading_label(text: Str) -> Str {
 fn is_label(word: Str) -> Bool {
   if word.lower_ascii() == "next" { return true }
 
-  suffix = word.trim_prefix("v").trim_start_chars(number_bytes)
-  numbers = word.trim_prefix("v").trim_suffix(suffix)
-  stage = suffix.trim_chars(filler_bytes).lower_ascii()
+  (numbers, suffix) = split_label(word)
   numbers.get(0)?.is_digit() == true
     and (suffix is "" | "+"
-      or (numbers.ends_with(".") and stage == "x")
-      or (numbers.has('.') and stages.has(stage)))
+      or (numbers.ends_with(".") and suffix is "x" | "X")
+      or (numbers.has('.') and is_stage(suffix)))
 }
+
+// Returns the numbers and dots that a label begins with, and the rest.
+fn split_label(label: Str) -> (Str, Str) {
+  text = label.trim_prefix("v")
+  suffix = text.trim_start_chars(number_bytes)
+  (text.trim_suffix(suffix), suffix)
+}
+
+fn is_stage(suffix: Str) -> Bool { stages.has(suffix.trim_chars(filler_bytes).lower_ascii()) }
 
 const number_bytes = ascii_set("0123456789.")
 const filler_bytes = ascii_set("0123456789.+-_")
 const stages: List<Text> = ["a", "alpha", "b", "beta", "c", "rc", "pre", "dev", "post"]
 
-pub fn Directive.version(self) -> Version? { Version.parse(@label.trim_end_chars(punctuation)) }
+// A pre-release counts as the release that it led to.
+pub fn Directive.version(self) -> Version? {
+  (numbers, suffix) = split_label(@label.trim_end_chars(punctuation))
+  if suffix is "" | "+" or is_stage(suffix) {
+    Version.parse(numbers.trim_suffix("."))
+  } else {
+    none
+  }
+}
+
+// Whether it names neither a release nor the next one.
+pub fn Directive.is_unreadable(self) -> Bool {
+  @version() is none and @label.trim_end_chars(punctuation).lower_ascii() != "next"
+}
 
 const punctuation = ascii_set(".,:;")
 
-pub fn Directive.is_for(self, release: Version) -> Bool { @version()?.is_same(release) == true }
+// Whether its label needs no correction.
+pub fn Directive.is_for(self, release: Version) -> Bool {
+  Version.parse(@label.trim_end_chars(punctuation))?.is_same(release) == true
+}
 
 // Returns a line without the sentences that this program writes, and those sentences.
 fn split_details(line: Str) -> (Text, List<Text>) {

@@ -105,7 +105,8 @@ fn best_match(existing: [Existing], note: Note) -> Size? {
 // Whether the directive has the note's version, or says that the item was added even earlier.
 fn is_in_time(found: Existing, note: Note) -> Bool {
   written = found.directive.version() else return false
-  written.is_same(note.version) or (note.kind is :added and written.is_before(note.version))
+  found.directive.is_for(note.version)
+    or (note.kind is :added and not note.version.is_before(written))
 }
 
 fn can_stand_for(found: Existing, note: Note) -> Bool {
@@ -133,6 +134,7 @@ fn fate(found: Existing, facts: Facts) -> Fate {
   claim if found.topic.is_explained { result is not :remove }
 
   is_explained = found.topic.is_explained
+  may_mislead = found.directive.kind is :added and found.directive.is_unreadable()
   if found.note is some(index) {
     note = facts.notes[index]
     return if note.is_implied and not is_explained { :remove } else { :correct(note) }
@@ -140,6 +142,7 @@ fn fate(found: Existing, facts: Facts) -> Fate {
 
   if facts.notes.first_where(note => has_same_subject(found, note)) is some(note) {
     if not is_explained { return :remove }
+    if may_mislead { return :question }
     may_be_too_early = note.kind is :added and is_in_time(found, note)
     return if may_be_too_early {
       :correct(Note { ..note, backports: [], earlier: [] })
@@ -149,7 +152,7 @@ fn fate(found: Existing, facts: Facts) -> Fate {
   }
 
   // The history can't judge a note about a release that is still to come.
-  written = found.directive.version() else return :keep
+  written = found.directive.version() else return if may_mislead { :question } else { :keep }
   if facts.newest.is_before(written) { return :keep }
 
   if found.directive.kind is :moved {

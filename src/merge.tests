@@ -150,6 +150,7 @@ table Label   | text: Str {
   future      | "4"
   placeholder | "NEXT"
   candidate   | "2.0rc1"
+  early_beta  | "1.0b1"
 }
 
 table Separator | text: Str {
@@ -241,4 +242,41 @@ test "whatever a directive's explanation looks like, all of it stays, in order" 
     expect rest.contains(explanation)
     rest = rest.cut_text(explanation).1 else ""
   }
+}
+
+test "an added-in note that is too early never stays without a warning" (drawn: DrawnDirectives) {
+  releases = each("1:|1.0.1:|2: A.f(x)|3: A.f(x)", "1: A|2: A; A.f|3: A; A.f(x)", "1:|2: A.f|3:")
+    .split('|')
+    .list()
+
+  var comment = DrawnComment {}
+  for directive in drawn { comment.add(directive) }
+  merged = merged_for(releases, comment.lines.join("\n").trim_chars("\n"))
+  for line in merged.lines {
+    if line.starts_with(".. versionadded:: 1") { expect merged.unsupported.has(line.trim()) }
+  }
+}
+
+test "a pre-release counts as the release that it led to" {
+  expect since_2(".. versionadded:: {each("1.0b1", "2.0rc1")} Why.") == ".. versionadded:: 2 Why."
+  expect text_for(["1: A.f", "2:"], "Hi.\n\n.. versionadded:: 1.0b1") == "Hi."
+
+  upcoming = ".. deprecated:: {each("4.0rc1", "3.x")}"
+  expect since_2(upcoming) == ".. versionadded:: 2\n\n{upcoming}"
+}
+
+test "of two deprecations, a second run picks the one that the first corrected" {
+  releases: List<Str> = ["1: A.f", "2: A.f deprecated"]
+  once = text_for(
+    releases,
+    ".. deprecated:: 2.0rc1 One.\n.. deprecated:: 2.0rc1 Two.\n   Was also in release 1.",
+  )
+  expect text_for(releases, once) == once
+}
+
+test "an added-in note whose version can't be read is reported" {
+  theirs = ".. versionadded:: {each("1.x", "1.0-final", "1:64-bit")} Support for bytes."
+  expect merged_for(["1:", "2: A.f"], theirs).unsupported == [theirs]
+  expect merged_for(["1: A.f", "2:"], theirs).unsupported == [theirs]
+  expect merged_for(["1: A.f"], ".. versionadded:: NEXT Support for bytes.").unsupported.is_empty()
 }
