@@ -17,12 +17,20 @@ pub data Directive {
   remark: Text,
   // As they're written, including the first.
   lines: List<Text>,
-}
+} where not lines.is_empty()
 
 pub fn indentation(line: Str) -> Str { line.first_bytes(line.size - line.trim_start().size) }
 
 // Reads the directive that `lines` begins with, if it begins at the margin.
 pub fn Directive.parse(lines: [Text], margin: Str) -> Directive? {
+  // Apart from its name and its label, all of the first line is in the remark.
+  claim if result is some(found) {
+    found.lines.is_prefix_of(lines)
+      and lines[0].trim().cut_text("::").1 is some(arguments)
+      and arguments.trim().starts_with(found.label)
+      and found.remark == arguments.trim().trim_prefix(found.label).trim()
+  }
+
   first = try lines.first()
   if indentation(first) != margin { return none }
   (name, some(arguments)) = (try first.trim().strip_prefix(".. ")).cut_text("::") else return none
@@ -105,37 +113,81 @@ pub fn Directive.is_for(self, release: Version) -> Bool {
   Version.parse(@label.trim_end_chars(punctuation))?.is_same(release) == true
 }
 
-// Returns a line without the sentences that this program writes, and those sentences.
-fn split_details(line: Str) -> (Text, List<Text>) {
-  var others = List<Text>(), details = List<Text>()
-  pieces = line.trim().split_text(". ")
-  for at, piece in pieces {
-    sentence = "{piece}{if at + 1 < pieces.size { "." } else { "" }}"
-    if notes.is_detail(sentence) { details.push(sentence.trim()) } else { others.push(sentence) }
+fn sentences_in(line: Str) -> List<Text> {
+  claim result.join(" ") == line.trim()
+
+  var sentences = List<Text>(), rest = line.trim()
+  while rest.cut_text(". ") is (sentence, some(after)) {
+    invariant line.trim().bytes
+      == if sentences.is_empty() {
+        rest.bytes
+      } else {
+        sentences.join(" ").bytes + " " + rest.bytes
+      }
+
+    sentences.push("{sentence}.")
+    rest = after
   }
 
-  if details.is_empty() { return (line, []) }
-  ("{indentation(line)}{others.join(" ").trim()}", details)
+  sentences.push(rest)
+  sentences
 }
 
-pub fn Directive.details(self) -> List<Text> { @lines[1..].flat_map(line => split_details(line).1) }
+// The sentences on a line that this program writes.
+pub fn details_in(line: Str) -> List<Text> {
+  sentences_in(line)
+    .filter(sentence => notes.is_detail(sentence))
+    .map(sentence => copy sentence.trim())
+}
+
+// What a maintainer wrote on a line.
+pub fn explanation_in(line: Str) -> Text {
+  // A line with no details stays as it is. Any other keeps the rest of its sentences, in order.
+  claim if details_in(line).is_empty() {
+    result == line
+  } else {
+    result.ends_with(
+      sentences_in(line).filter(sentence => not notes.is_detail(sentence)).join(" ").trim()
+    )
+  }
+
+  if details_in(line).is_empty() { return line }
+  others = sentences_in(line).filter(sentence => not notes.is_detail(sentence))
+  "{indentation(line)}{others.join(" ").trim()}"
+}
+
+pub fn Directive.details(self) -> List<Text> { @lines[1..].flat_map(line => details_in(line)) }
+
+pub spec fn with_text(lines: [Text]) -> [Text] { lines.filter(line => not line.is_blank()) }
 
 // The lines below the first, without the details.
-fn Directive.other_lines(self) -> List<Text> {
+pub fn Directive.other_lines(self) -> List<Text> {
+  claim with_text(result) == with_text(@lines[1..].map(line => explanation_in(line)))
+  claim every line in @lines[1..] {
+    line.is_blank() or not details_in(line).is_empty() or result.has(line)
+  }
+
   var kept = List<Text>()
   for line in @lines[1..] {
-    (rest, details) = split_details(line)
-    if details.is_empty() or not rest.is_blank() { kept.push(rest) }
+    rest = explanation_in(line)
+    if rest == line or not rest.is_blank() { kept.push(rest) }
   }
 
   while kept.last()?.is_blank() == true { _ = kept.pop() }
   kept
 }
 
-pub fn Directive.without_details(self) -> List<Text> { @lines[..1] + @other_lines() }
+pub fn Directive.without_details(self) -> List<Text> {
+  claim result == [@lines[0]] + @other_lines()
+  claim every line in @lines[1..] {
+    line.is_blank() or not details_in(line).is_empty() or result.has(line)
+  }
+
+  @lines[..1] + @other_lines()
+}
 
 // All that it says apart from its details, on one line.
-fn Directive.prose(self) -> Text {
+pub fn Directive.prose(self) -> Text {
   "{@remark} {@other_lines().join(" ")}".words().list().join(" ")
 }
 
@@ -151,8 +203,14 @@ pub data Topic {
 // Recognizes "The ``x`` parameter." and the usual ways to say so by hand, such as "Added the *x*
 // argument." `parameters` are the ones that the item has now.
 pub fn Directive.topic(self, parameters: [Text]) -> Topic {
+  // It's unexplained only if it says nothing, or just what this program would.
+  claim result.is_explained == match result.parameter {
+    some(name) => @prose() != "The ``{name}`` parameter."
+    none => not @remark.is_blank() or not with_text(@other_lines()).is_empty()
+  }
+
   prose = @prose()
-  is_explained = not prose.is_empty()
+  is_explained = not @remark.is_blank() or @other_lines().any(line => not line.is_blank())
   about_item = Topic { is_explained, may_be_a_feature: is_explained and @details().is_empty() }
 
   words = prose.cut_text(". ").0.trim_suffix(".").words().list()
@@ -179,6 +237,20 @@ pub fn Directive.topic(self, parameters: [Text]) -> Topic {
 
 // Returns its lines with the note's version and details, and with the explanation that it had.
 pub fn Directive.corrected(self, note: Note) -> List<Text> {
+  // The first line has the note's version, and keeps its remark.
+  claim if @is_for(note.version) {
+    result[0] == @lines[0]
+  } else {
+    result[0].starts_with("{@margin}.. {note.kind.directive}:: {note.version.label}")
+      and result[0].ends_with(@remark)
+  }
+
+  // Below it, either nothing changes, or the explanation comes first.
+  claim result[1..] == @lines[1..] or @other_lines().is_prefix_of(result[1..])
+  claim every line in @lines[1..] {
+    line.is_blank() or not details_in(line).is_empty() or result.has(line)
+  }
+
   is_current = @is_for(note.version)
   var lines: List<Text> = [if is_current { @lines[0] } else { heading(note, @margin, @remark) }]
   if @details() == note.details() { return lines + @lines[1..] }

@@ -1,5 +1,5 @@
 // Merges the notes that an item should have into the lines of its comment.
-import ./directives { Directive, Topic, indentation }
+import ./directives { Directive, Topic, details_in, indentation, with_text }
 import ./notes { Note }
 import ./version { Version }
 
@@ -28,10 +28,29 @@ data Existing {
   note: Size? = none,
 }
 
+// A merge may remove a directive that has no explanation. In any other, it may only change the
+// first line and those that have details.
+spec fn Existing.may_change(self, line: Int, has_details: Bool) -> Bool {
+  @start <= line < @end and (not @topic.is_explained or line == @start or has_details)
+}
+
 // `lines` neither begins nor ends with a blank line, and its paragraphs begin with `margin`.
 pub fn merge(lines: [Text], margin: Str, facts: Facts) -> Merged {
+  // Every line stays as it is, apart from blank ones and some in directives.
+  spec written = find_directives(lines, margin, facts.parameters)
+  claim every at, line in lines {
+    line.is_blank()
+      or result.lines.has(line)
+      or any found in written { found.may_change(at, not details_in(line).is_empty()) }
+  }
+
   var existing = find_directives(lines, margin, facts.parameters)
   for index, note in facts.notes {
+    invariant existing.size == written.size
+    invariant every position, found in existing {
+      found == Existing { ..written[position], note: found.note }
+    }
+
     if best_match(existing, note) is some(at) { existing[at].note = index }
   }
 
@@ -48,7 +67,17 @@ pub fn merge(lines: [Text], margin: Str, facts: Facts) -> Merged {
 
   var page = Page {}, unsupported = List<Text>(), at: Size = 0
   loop {
+    invariant at <= lines.size
+    invariant every done, line in lines[..at] {
+      line.is_blank()
+        or page.lines.has(line)
+        or any found in written { found.may_change(done, not details_in(line).is_empty()) }
+    }
+
+    spec before = page.lines
     for note in new_notes.swap_remove(at) else [] {
+      invariant before.is_prefix_of(page.lines)
+
       page.add_paragraph(directives.written(note, margin))
     }
 
@@ -58,6 +87,11 @@ pub fn merge(lines: [Text], margin: Str, facts: Facts) -> Merged {
       page.add(lines[at..at + 1])
       at += 1
       continue
+    }
+
+    prove found.end <= lines.size and found.directive.lines == lines[at..found.end]
+    prove any same in written {
+      same.start == at and same.end == found.end and same.topic == found.topic
     }
 
     match fate(found, facts) {
@@ -71,11 +105,33 @@ pub fn merge(lines: [Text], margin: Str, facts: Facts) -> Merged {
       }
     }
 
+    prove before.is_prefix_of(page.lines)
+    prove every line in found.directive.lines[1..] {
+      not found.topic.is_explained
+        or line.is_blank()
+        or not details_in(line).is_empty()
+        or page.lines.has(line)
+    }
+
+    prove every done in at + 1..found.end {
+      lines[done] == found.directive.lines[1..][done - at - 1]
+        and (lines[done].is_blank()
+          or page.lines.has(lines[done])
+          or found.may_change(done, not details_in(lines[done]).is_empty()))
+    }
+
     at = found.end
   }
 }
 
 fn find_directives(lines: [Text], margin: Str, parameters: [Text]) -> List<Existing> {
+  claim every listed in result {
+    listed.start < listed.end <= lines.size
+      and listed.directive.lines == lines[listed.start..listed.end]
+      and Directive.parse(lines[listed.start..], margin) == listed.directive
+      and listed.topic == listed.directive.topic(parameters)
+  }
+
   var found = List<Existing>()
   for start in 0..lines.size {
     directive = Directive.parse(lines[start..], margin) else continue
@@ -187,6 +243,10 @@ type Page { lines: List<Text> = [], gap: Gap = :as_written }
 type Gap = as_written | one_blank_line
 
 fn Page.add(edit self, lines: [Text]) {
+  claim (old @lines).is_prefix_of(@lines)
+  claim every line in lines { line.is_blank() or @lines.has(line) }
+  claim with_text(@lines) == with_text(old @lines) + with_text(lines)
+
   for line in lines {
     if @gap is :one_blank_line {
       if line.is_blank() { continue }
@@ -201,12 +261,16 @@ fn Page.add(edit self, lines: [Text]) {
 fn Page.close_gap(edit self) { @gap = :one_blank_line }
 
 fn Page.add_paragraph(edit self, lines: [Text]) {
+  claim (old @lines).is_prefix_of(@lines)
+
   @close_gap()
   @add(lines)
   @close_gap()
 }
 
 fn Page.finish(take self) -> List<Text> {
+  claim every line in old @lines { line.is_blank() or result.has(line) }
+
   while @lines.last()?.is_blank() == true { _ = @lines.pop() }
   @lines
 }
