@@ -103,6 +103,7 @@ pub proof fn History.is_unbroken(self, first: Size, last: Size) {
     @releases[at].version.branch() == @releases[first].version.branch()
   }
 
+  // A release between the two has a version between theirs.
   prove every at in first + 1..last {
     @releases[at].version.branch() == @releases[first].version.branch()
   } by {

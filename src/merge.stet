@@ -47,6 +47,8 @@ pub fn merge(lines: [Text], margin: Str, facts: Facts) -> Merged {
   var existing = find_directives(lines, margin, facts.parameters)
   for index, note in facts.notes {
     invariant existing.size == written.size
+
+    // Matching changes nothing but which note each directive stands for.
     invariant every position, found in existing {
       found == Existing { ..written[position], note: found.note }
     }
@@ -67,7 +69,6 @@ pub fn merge(lines: [Text], margin: Str, facts: Facts) -> Merged {
 
   var page = Page {}, unsupported = List<Text>(), at: Size = 0
   loop {
-    invariant at <= lines.size
     invariant every done, line in lines[..at] {
       line.is_blank()
         or page.lines.has(line)

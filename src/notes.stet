@@ -39,7 +39,7 @@ pub spec fn Note.covers(self, release: Version) -> Bool {
 }
 
 // Whether the note's heading is the main introduction of what `has` marks, with the backports
-// apart.
+// apart. A main introduction is on a branch that began with it, or on the last branch to have it.
 spec fn Note.is_headed_by_main_line(self, history: History, has: [Bool]) -> Bool {
   releases = history.releases
   (any release in releases { release.version == @version })
@@ -174,6 +174,8 @@ fn note_since(history: History, kind: Kind, has: [Bool]) -> Note? {
   branches = history.branches()
   found = try Availability.of(branches, has)
   note = note_of(history, kind, found)
+
+  // The note says by version what `found` says by position, with or without its earlier spans.
   prove every at, release in history.releases {
     note.covers(release.version) == found.promises(branches, at)
   } by {
@@ -227,8 +229,6 @@ fn move_notes(history: History, item: Trace, owner: read Trace?) -> List<Note> {
 
   var found = List<Note>(), unexplained = presence(item)
   while unexplained.find_last_where(is_left => is_left) is some(newest) {
-    invariant unexplained.size == item.size
-    invariant every note in found { note.is_move_in(history, item) }
     invariant every at, is_left in unexplained {
       if is_left { item[at] is not none } else { item[at] is none or not found.is_empty() }
     }
@@ -326,7 +326,6 @@ fn move_note(history: History, item: Trace, naming: [Naming]) -> Note? {
   former = item[former_at] else panic("the item was seen there")
   note = Note { ..note_of(history, :moved, found), former_name: former.name }
 
-  prove former_at < found.introduced by { prove not found.promises(branches, former_at) }
   prove every at, release in history.releases {
     note.covers(release.version) == found.promises(branches, at)
   } by {

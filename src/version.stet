@@ -22,11 +22,7 @@ pub fn Version.parse(text: Str) -> Version? {
 
   label = text.trim_prefix("v")
   var numbers = List<u64>()
-  for part in label.split('.').list() {
-    invariant every done in parts[..numbers.size] { is_number(done) }
-
-    numbers.push(try part.to_u64())
-  }
+  for part in label.split('.').list() { numbers.push(try part.to_u64()) }
 
   while numbers.last() == 0 { _ = numbers.pop() }
   Version { label, numbers }

@@ -70,8 +70,6 @@ pub fn History.names_of(self, name: Str) -> List<Text?> {
   var called: List<Text?> = List.filled_by(@releases.size, _ => none), current: Text = name
   var later_names = List<Text>()
   for at in reverse 0..@releases.size {
-    invariant called.size == @releases.size
-    invariant every before in 0..at { called[before] is none }
     invariant if @is_unmoved_after(at - 1, name) { current == name and later_names.is_empty() }
     invariant every done in at..called.size {
       if @is_unmoved_after(done, name) { called[done] == name }
@@ -170,8 +168,6 @@ fn History.backported_name(self, last: Size, name: Str, later_names: [Text]) -> 
         @leads_further(first, last, found, renamed, name)
       }
 
-      prove every at in first..=last { @is_patch(at) }
-      prove every found in candidates { @is_backported_name(last, found, name) }
       if candidates.first_where(found => later_names.has(found)) is some(later) { return later }
       if anticipates(renamed, name, later_names) { return candidates.first() }
     }

@@ -51,7 +51,6 @@ proof fn covers_what_is_promised(
       == (note.backports[index].branch() == release.branch()
         and not release.is_before(note.backports[index]))
   } by {
-    history.is_in_order(at, first)
     shares_a_branch(history, branches, first, at)
   }
 
@@ -78,7 +77,6 @@ proof fn begins_with(history: History, branches: [Branch], has: [Bool], release:
     }
   } by {
     shares_a_branch(history, branches, at, start)
-    shares_a_branch(history, branches, start, at)
   }
 }
 
@@ -105,7 +103,6 @@ proof fn heading_is_main(
 
   claim note.is_headed_by_main_line(history, has)
 
-  begins_with(history, branches, has, found.introduced)
   prove every at in 0..found.introduced {
     history.releases[at].version.is_before(note.version)
   } by {
@@ -117,7 +114,6 @@ proof fn heading_is_main(
       and first.branch() != note.version.branch()
       and not branch_begins_with(history, first.branch(), has)
   } by {
-    history.is_in_order(found.backports[index], found.introduced)
     shares_a_branch(history, branches, found.backports[index], found.introduced)
     begins_with(history, branches, has, found.backports[index])
   }
