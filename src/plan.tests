@@ -80,6 +80,15 @@ test "a deprecated alias doesn't deprecate the definition that it imports" {
   expect plan.changes.map(change => change.after) == ["def f():\n '''\n .. versionadded:: 2\n '''"]
 }
 
+test "an alias that arrives later doesn't date the definition that it imports" {
+  plan = plan_for(
+    ["1: p.f", "2: p.f; p.m.g"],
+    [("p/__init__.py", "def f():\n ''"), ("p/m.py", "from . import f as g")],
+  )
+
+  expect plan.changes.map(change => change.after) == ["def f():\n '''\n .. versionadded:: 1\n '''"]
+}
+
 // A library with one class, p.A or p.B, whose true history is known.
 data ModelRelease { begins_branch: Bool, renames: Bool, has: Contents, reuses_other_name: Bool }
 type Contents = nothing | class | method | parameter
