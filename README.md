@@ -65,16 +65,40 @@ class Circle:
 An item that disappeared and returned counts from its return, with a line such as "Was also in releases 1.0 through 1.2." NOTES.md has the finer rules.
 
 ## What's proved
-- The introduction, backports and earlier spans that are worked out for an item cover every release in which it was found, and no other. It's only found in a release that lists the name being traced.
-- The main introduction is on the newest branch or on one that began with the item. Each backport is on an older branch that began without it.
-- A member's or a parameter's added-in note counts as unnecessary just when it was found in every release that its owner was.
-- A directive that is recognized as having an explanation is never chosen for removal.
-- Nothing is written with `--check` or `--diff`, or before all of the input has been accepted.
+The proofs are about calls that return. Each part says where its proofs stop.
 
-## What's only tested
-- Comparing versions, reading the history, and following moves and imports.
-- The notes' text. A test reads the added-in notes back as a user would, and compares them with generated histories.
-- Recognizing explanations and keeping their text, and that a second run changes nothing.
+**Versions.** They compare as numbers, from the left, and a number that isn't written is 0. Two releases share a branch just when their first two numbers match.
+
+**Following an item.**
+- Once a listing is parsed, the history has just what it says for that release.
+- An item is found in just the releases that list the name that's traced there, and is deprecated just where they say so.
+- That name stays the same as far back as no move involves it, and only a declared move changes it. Where a branch ends, that may be one of its patches' moves.
+- The most specific move of a listed item is undone, for it and all that's in it. A name that such a move left has no past, unless it's deprecated or another move leads to it.
+
+Whether a patch's move is a backport, and what becomes of deprecated old names, merged modules and a name that's reused while its owner moves, are only tested.
+
+**The notes,** given the releases in which the item was found:
+- An added-in note, with its backports and earlier spans, covers all of them and no other release. A member's or a parameter's counts as unnecessary just when it was found in every release that its owner was.
+- There's a deprecation note just when the newest release deprecates the item. It covers no release that doesn't. It leaves one out only if a later release lifted that deprecation or dropped the item, so that such a backport is still named is only tested.
+- There are no move notes just when the item always had the same name, or the same one inside its owner. Each is headed by a release that has the item, and gives a name that it had before. A single move's note covers no release with another name, and each with the new name since the last that had another. That several notes add up to the right name in every release is only tested.
+- No heading is a backport: it's on a branch that began with what it describes, or on the last branch to have that. Each backport is on an older branch that began without it.
+- A new note's heading and sentences name just those releases.
+
+Pairing an item with its owner, its parameters and its comment is only tested.
+
+**Explanations.**
+- Merging notes into a comment keeps each line that has text, as it is. The exceptions are a directive with no explanation, a directive's first line, and a line in one that has one of the command's own sentences.
+- A directive counts as unexplained only if it has nothing but those sentences, or "The ``x`` parameter." One with an explanation is never chosen for removal.
+- Correcting a directive, or taking the command's sentences out of it, keeps what follows the version on its first line, and all of its other sentences in order.
+
+Telling where the version ends, which sentences are the command's, and that the comment's lines keep their order, are only tested.
+
+**Files.** Nothing is written with `--check` or `--diff`, or before all of the input has been accepted.
+
+## What else is only tested
+- The whole way from listings to source. Drawn histories rename a module, a class, a method and a parameter, backport some of those moves, drop and deprecate the items, and reuse their names. A test reads the added-in, deprecation and move notes back as a user would, and compares them with what was drawn.
+- Parsing listings, and following imports.
+- On drawn comments, that all of an explanation stays in order, that no added-in note stays too early without a warning, and that a second run changes nothing.
 - That the code stays the same. Python's own parser compares real packages before and after.
 - That a crash, another run or an edit made meanwhile doesn't damage a file.
 
