@@ -91,7 +91,7 @@ Pairing an item with its owner, its parameters and its comment is only tested.
 - A directive counts as unexplained only if it has nothing but those sentences, or "The ``x`` parameter." One with an explanation is never chosen for removal.
 - Correcting a directive, or taking the command's sentences out of it, keeps what follows the version on its first line, and all of its other sentences in order.
 
-Telling where the version ends, which sentences are the command's, and that the comment's lines keep their order, are only tested.
+Telling where the version ends, which sentences are the command's, and that the comment's lines keep their order and their repeats, are only tested.
 
 **Files.** Nothing is written with `--check` or `--diff`, or before all of the input has been accepted.
 
