@@ -72,6 +72,19 @@ test "a name keeps its past if the one that would have merged into it goes elsew
   expect traced("v.f", ["1: u.f; v.f", "2: v.f; v.g; moved u -> v; moved u.f -> v.g"]) == "v.f v.f"
 }
 
+test "an item that moved ahead of its module keeps its past" {
+  expect traced("v.f", [
+    "1: u.f; u.g",
+    "2: v.f; u.g; moved u.f -> v.f",
+    "3: v.f; v.g; moved u -> v",
+  ]) == "u.f v.f v.f"
+}
+
+test "a merge doesn't give an item the past of one that the old module dropped" {
+  expect traced("v.f", ["1: u.f; u.g", "2: u.g", "3: u.g; v.f", "4: v.f; v.g; moved u -> v"])
+    == "- - v.f v.f"
+}
+
 test "a member goes with its class when their module moves, even while it's missing" {
   expect traced("v.B.f", [
     "1: u.A; u.A.f",
