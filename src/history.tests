@@ -85,6 +85,11 @@ test "a merge doesn't give an item the past of one that the old module dropped" 
     == "- - v.f v.f"
 }
 
+test "an item that is missing while its module moves twice keeps its past" {
+  expect traced("v.f", ["1: t.f; t.g", "2: u.g; moved t -> u", "3: v.f; v.g; moved u -> v"])
+    == "t.f - v.f"
+}
+
 test "a member goes with its class when their module moves, even while it's missing" {
   expect traced("v.B.f", [
     "1: u.A; u.A.f",
