@@ -1,5 +1,6 @@
 import ./drawn { Life }
 import ./samples { history_of }
+import ./shuffled
 
 // What the item is called in each release, with a dash where it's missing.
 fn traced(name: Str, releases: [Str]) -> Text {
@@ -218,6 +219,21 @@ test "a namesake of a drawn item never gets its past" (life: Life) {
   for namesake in releases[releases.size - 1].namesakes {
     for at, sighting in history.trace_of(namesake) {
       if sighting is some(seen) { expect not releases[at].names.has(seen.name) }
+    }
+  }
+}
+
+test "however classes and modules are shuffled, each class is found in just the releases that have it" (
+  events: shuffled.Events,
+) {
+  releases = shuffled.releases(events)
+  listings = releases.map(release => release.listing())
+  history = history_of(listings.map(listing => listing[..]))
+  for class in 0..3 {
+    newest = releases[releases.size - 1].name(class) else continue
+    for member in ["", ".f"] {
+      expect history.trace_of("{newest}{member}").map(sighting => copy sighting?.name)
+        == releases.map(release => release.name(class).map(name => "{name}{member}"))
     }
   }
 }

@@ -1,0 +1,89 @@
+// Draws a library whose classes are shuffled among modules, which are themselves renamed and
+// merged. No whole name is ever given to two classes at once, or passed from one to another, so the
+// listings leave no doubt which is which. This shares no code with the program.
+
+pub type Slot = Int where 0 <= it < 3
+
+pub type Event =
+  | add(class: Slot)
+  | drop(class: Slot)
+  | rename_class(class: Slot)
+  | move_class(class: Slot, module: Slot)
+  | rename_module(module: Slot)
+  | merge_module(module: Slot, into: Slot)
+
+// Each of these begins a branch.
+pub type Events = List<Event> where it.size <= 8
+
+pub data Class { module: Slot, leaf: Text, is_listed: Bool }
+
+pub data Release { label: Text, modules: List<Text>, classes: List<Class>, moves: List<Text> = [] }
+
+// What the class is called, if the release has it. It always has the method f.
+pub fn Release.name(self, class: Slot) -> Text? {
+  found = @classes[class]
+  if found.is_listed { "{@modules[found.module]}.{found.leaf}" } else { none }
+}
+
+// In the form that `samples.history_of` takes.
+pub fn Release.listing(self) -> Text {
+  var lines = copy @moves
+  for class in 0..3 {
+    if @name(class) is some(name) { lines.push("{name}; {name}.f") }
+  }
+
+  "{@label}: {lines.join("; ")}"
+}
+
+// Oldest first.
+pub fn releases(events: [Event]) -> List<Release> {
+  var main = Release {
+    label: "1.0",
+    modules: ["t", "u", "v"],
+    classes: [
+      Class { module: 0, leaf: "A", is_listed: true },
+      Class { module: 0, leaf: "B", is_listed: true },
+      Class { module: 1, leaf: "C", is_listed: true },
+    ],
+  }
+
+  var found: List<Release> = [main]
+  for at, event in events {
+    main = main.after(event, at, "1.{at + 1}")
+    found.push(main)
+  }
+
+  found
+}
+
+// `serial` tells the names that an event gives from any other event's. A move of nothing is
+// skipped.
+fn Release.after(self, event: Event, serial: Int, label: Str) -> Release {
+  var next = Release { ..self, label, moves: [] }
+  match event {
+    :add(class) => next.classes[class].is_listed = true
+    :drop(class) => next.classes[class].is_listed = false
+    :rename_class(class) => next.move_class(class, Class { ..@classes[class], leaf: "C{serial}" })
+    :move_class(class, module) => next.move_class(class, Class { ..@classes[class], module })
+    :rename_module(module) => next.move_module(module, module, "m{serial}")
+    :merge_module(module, into) => next.move_module(module, into, "m{serial}")
+  }
+
+  next
+}
+
+fn Release.move_class(edit self, class: Slot, take moved: Class) {
+  from = @name(class) else return
+  @classes[class] = moved
+  if @name(class) is some(to) and to != from { @moves.push("moved {from} -> {to}") }
+}
+
+// The old module's slot gets a name that has never been used.
+fn Release.move_module(edit self, module: Slot, into: Slot, unused: Str) {
+  if not @classes.any(class => class.is_listed and class.module == module) { return }
+  from = replace(edit @modules[module], unused)
+  @moves.push("moved {from} -> {@modules[into]}")
+  for edit class in @classes {
+    if class.module == module { class.module = into }
+  }
+}
