@@ -29,7 +29,7 @@ Moves:
 - A move in a patch release carries on into later branches, unless it's a backport.
 - A move is refused if no earlier release has its old name, if its own release lacks the new one, if another leads to the same name, or if it only repeats the previous release's.
 - An old name that is still listed after a move is a new item, unless it's deprecated in that release or declared `kept`. So is `B.f` after `moved A -> B` and `moved A.f -> B.g`, unless it's deprecated or `moved A.f -> B.f` is declared too.
-- A listed item that moves replaces whatever had its new name. A module that isn't listed itself can merge into another, and leave names behind, but a class still takes all its members with it.
+- A listed item that moves replaces whatever had its new name. A module that isn't listed itself can merge into another, and leave names behind, but a class still takes all its members with it. An item that the other module already has keeps its past, unless the merge brings one of that name.
 - A move's note is about names, so its releases may include some that lack the item. The added-in note says which have it.
 - A backport of a new item under a name that a move has just freed isn't named, since nothing shows that it's the same item.
 

@@ -1,5 +1,5 @@
 // Every release's public names, and how to follow an item back through them.
-part history/tracing, history/moves
+part history/tracing, history/moves, history/ancestry
 
 import ./listing { BadLine, Listing, Move, Status }
 import ./names

@@ -42,9 +42,7 @@ pub fn History.name_before(self, release: Size, name: Str) -> Text? {
       return if went_elsewhere { none } else { former }
     }
 
-    was_there =
-      names.lineage_below(former, move.from).any(part => @was_listed_before(release, part))
-    if not was_there { continue }
+    if not @merges_in(release, move, former) { continue }
     if not went_elsewhere { return former }
     if not @were_side_by_side(release, move, name) { return none }
   }
@@ -71,11 +69,44 @@ fn moves_to(moves: [Move], name: Str) -> List<Move> {
   moves.filter(move => names.is_within(name, move.to)).sorted_by(move => -move.to.size)
 }
 
+// Whether a module that isn't listed itself brings along an item that it called `former`.
+fn History.merges_in(self, release: Size, merge: Move, former: Str) -> Bool {
+  version = @releases[release].version
+  parts = names.lineage_below(former, merge.from)
+  if not parts.any(
+    part => @was_listed_before(release, part) or @was_taken(release, version, part)
+  ) {
+    return false
+  }
+
+  // The other module may have an item of that name too, which stays if this one is gone.
+  arrival = parts.last() else panic("a lineage has its own name")
+  resident = names.rebased(arrival, merge.from, merge.to) else panic("it's in the old module")
+  if not @was_taken(release, version, resident) or @may_be_backported(release, resident) {
+    return true
+  }
+
+  @was_taken(release, version, arrival) and not @was_outlived(release, merge, arrival, resident)
+}
+
+// Whether the releases that `release` may directly descend from have `resident` and not `arrival`.
+fn History.was_outlived(self, release: Size, merge: Move, arrival: Str, resident: Str) -> Bool {
+  var last_seen: Size? = none
+  for at in @newest_ancestor(release)..release {
+    if @is_listed(at, arrival) { return false }
+    if @is_listed(at, resident) { last_seen = at }
+  }
+
+  // If the old module had nothing left, its move can only mean that its items have returned.
+  last_seen is some(at)
+    and @statuses.any((other, _) => names.is_within(other, merge.from) and @is_listed(at, other))
+}
+
 // Whether `name` was already an item of its own, beside the one that a merge of modules would give
 // that name. A patch of an older branch doesn't show that, since it may have backported the merge.
 fn History.were_side_by_side(self, release: Size, merge: Move, name: Str) -> Bool {
   if release == 0 { return false }
-  ancestor = if @is_patch(release) { release - 1 } else { @branch_start(release - 1) }
+  ancestor = @newest_ancestor(release)
   was_replaced = @releases[ancestor + 1..release].any(
     patch => patch.moves.any(move => names.is_within(name, move.to))
   )
