@@ -125,6 +125,20 @@ test "a branch can backport a member's move without its class's, or the other wa
   expect traced("B.g", ["1.0: A; A.f", "1.0.1: B; B.f; moved A -> B", both]) == "A.f B.f B.g"
 }
 
+test "a branch can backport a module's move, though the main line takes the item elsewhere" {
+  releases: List<Str> = [
+    "1.0: u.f; u.g",
+    "1.0.1: v.f; v.g; moved u -> v",
+    "1.1: w.f; v.g; moved u -> v; moved u.f -> w.f",
+  ]
+
+  expect traced("w.f", releases) == "u.f v.f w.f"
+}
+
+test "a move that only a maintenance branch makes doesn't cut the item off from its past" {
+  expect traced("a", ["1.0: a", "1.0.1: b; moved a -> b", "1.1: a"]) == "a b a"
+}
+
 test "a move can be backported after one that carries on" {
   releases: List<Str> = [
     "1.0: a",
