@@ -139,6 +139,17 @@ test "a move that only a maintenance branch makes doesn't cut the item off from 
   expect traced("a", ["1.0: a", "1.0.1: b; moved a -> b", "1.1: a"]) == "a b a"
 }
 
+test "a branch can backport a move that is made ahead of its module's" {
+  ahead = "v.f; u.g; moved u.f -> v.f"
+  expect traced("v.f", [
+    "1.0: u.f; u.g",
+    "1.0.1: {ahead}",
+    "1.1: u.f; u.g",
+    "1.2: {ahead}",
+    "1.3: v.f; v.g; moved u -> v",
+  ]) == "u.f v.f u.f v.f v.f"
+}
+
 test "a move can be backported after one that carries on" {
   releases: List<Str> = [
     "1.0: a",
@@ -238,16 +249,18 @@ test "a namesake of a drawn item never gets its past" (life: Life) {
 }
 
 test "however classes and modules are shuffled, each class is found in just the releases that have it" (
-  events: shuffled.Events,
+  steps: shuffled.Steps,
 ) {
-  releases = shuffled.releases(events)
+  releases = shuffled.releases(steps)
   listings = releases.map(release => release.listing())
   history = history_of(listings.map(listing => listing[..]))
   for class in 0..3 {
     newest = releases[releases.size - 1].name(class) else continue
     for member in ["", ".f"] {
-      expect history.trace_of("{newest}{member}").map(sighting => copy sighting?.name)
-        == releases.map(release => release.name(class).map(name => "{name}{member}"))
+      found = history.trace_of("{newest}{member}").map(sighting => copy sighting?.name)
+      real = releases.map(release => release.name(class).map(name => "{name}{member}"))
+      for at, name in found { expect name is none or name == real[at] }
+      if not shuffled.may_hide_a_past(steps) { expect found == real }
     }
   }
 }

@@ -1,6 +1,6 @@
 // Draws a library whose classes are shuffled among modules, which are themselves renamed and
-// merged. No whole name is ever given to two classes at once, or passed from one to another, so the
-// listings leave no doubt which is which. This shares no code with the program.
+// merged. No name ever passes from one class to another.
+// This shares no code with the program.
 
 pub type Slot = Int where 0 <= it < 3
 
@@ -12,8 +12,14 @@ pub type Event =
   | rename_module(module: Slot)
   | merge_module(module: Slot, into: Slot)
 
-// Each of these begins a branch.
-pub type Events = List<Event> where it.size <= 8
+// `event` begins a branch. Before that, the old branch gets a patch for each of `patches`, which
+// the main line doesn't inherit.
+pub data Step { patches: Patches, event: Event }
+pub type Steps = List<Step> where it.size <= 8
+
+pub type Patch = backport(steps_ahead: Slot) | own(Event)
+
+pub type Patches = List<Patch> where it.size <= 2
 
 pub data Class { module: Slot, leaf: Text, is_listed: Bool }
 
@@ -36,7 +42,7 @@ pub fn Release.listing(self) -> Text {
 }
 
 // Oldest first.
-pub fn releases(events: [Event]) -> List<Release> {
+pub fn releases(steps: [Step]) -> List<Release> {
   var main = Release {
     label: "1.0",
     modules: ["t", "u", "v"],
@@ -48,13 +54,37 @@ pub fn releases(events: [Event]) -> List<Release> {
   }
 
   var found: List<Release> = [main]
-  for at, event in events {
-    main = main.after(event, at, "1.{at + 1}")
+  for at, step in steps {
+    var branch = copy main
+    for number, patch in step.patches {
+      (event, serial) = match patch {
+        :backport(ahead) => (steps.get(at + ahead)?.event else continue, at + ahead)
+        :own(own) => (own, steps.size + found.size)
+      }
+
+      if event is :add(_) | :drop(_) { continue }  // The patches only make moves.
+      branch = branch.after(event, serial, "1.{at}.{number + 1}")
+      found.push(branch)
+    }
+
+    main = main.after(step.event, at, "1.{at + 1}")
     found.push(main)
   }
 
   found
 }
+
+// Whether a class may lose some of its past, in one of the ways that NOTES.md leaves open: after a
+// patch has moved it, the next branch begins without it, or modules merge.
+pub fn may_hide_a_past(steps: [Step]) -> Bool {
+  if steps.any(step => not step.patches.is_empty() and step.event is :drop(_)) { return true }
+  first = steps.find_where(step => not step.patches.is_empty()) else return false
+  steps[first..].any(step => {
+    is_merge(step.event) or step.patches.any(patch => patch is :own(event) and is_merge(event))
+  })
+}
+
+fn is_merge(event: Event) -> Bool { event is :merge_module(module, into) and module != into }
 
 // `serial` tells the names that an event gives from any other event's. A move of nothing is
 // skipped.
