@@ -23,8 +23,9 @@ fn History.passes_on(self, release: Size, name: Str, version: Version) -> Bool {
     and not @is_listed(release - 1, name)
 }
 
-// Whether a move that `release` may not inherit has already led to this name.
+// Whether the name may only be in use because of a move that `release` doesn't inherit.
 fn History.may_be_backported(self, release: Size, name: Str) -> Bool {
+  if @is_listed(@newest_ancestor(release), name) { return false }
   for at, earlier in @releases[..release] {
     if earlier.moves.any(move => names.is_within(name, move.to))
         and not @passes_on(at, name, @releases[release].version) {

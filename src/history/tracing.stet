@@ -21,7 +21,7 @@ pub fn History.trace_of(self, name: Str) -> Trace {
     if called is some(known) { @is_sighting(at, known, result[at]) } else { result[at] is none }
   }
 
-  // It keeps its name as far back as no move involves it.
+  // It keeps its name as far back as no move involves it, even in a patch of that release's branch.
   claim every at in 0..@releases.size {
     if @is_unmoved_after(at, name) { @is_sighting(at, name, result[at]) }
   }
@@ -48,7 +48,16 @@ pub spec fn History.is_sighting(self, release: Size, name: Str, sighting: Sighti
 }
 
 pub spec fn History.is_unmoved_after(self, release: Int, name: Str) -> Bool {
-  every later in max(release + 1, 0)..@releases.size { @leaves_alone(later, name) }
+  every later in max(release + 1, 0)..@releases.size {
+    @leaves_alone(later, name) and (@is_patch(later) or @patches_leave_alone(later - 1, name))
+  }
+}
+
+// Whether the patches of a branch, up to `last`, all leave the name alone.
+pub spec fn History.patches_leave_alone(self, last: Int, name: Str) -> Bool {
+  every first in 0..last + 1 {
+    @leaves_alone(first, name) or any at in first..=last { not @is_patch(at) }
+  }
 }
 
 pub spec fn History.leaves_alone(self, release: Int, name: Str) -> Bool {
@@ -70,7 +79,7 @@ pub fn History.names_of(self, name: Str) -> List<Text?> {
   var called: List<Text?> = List.filled_by(@releases.size, _ => none), current: Text = name
   var later_names = List<Text>()
   for at in reverse 0..@releases.size {
-    invariant if @is_unmoved_after(at - 1, name) { current == name and later_names.is_empty() }
+    invariant if @is_unmoved_after(at - 1, name) { current == name }
     invariant every done in at..called.size {
       if @is_unmoved_after(done, name) { called[done] == name }
     }
@@ -139,16 +148,19 @@ proof fn History.leads_further(
   }
 }
 
-// If `last` ends a branch that backported some of an item's later moves, returns what the item is
+// If `last` ends a branch that made moves which the next doesn't inherit, returns what the item is
 // called there. `name` is what it would be called without them.
 fn History.backported_name(self, last: Size, name: Str, later_names: [Text]) -> Text? {
   require last < @releases.size
 
   claim if result is some(found) {
-    not later_names.is_empty() and @is_backported_name(last, found, name)
+    last + 1 < @releases.size
+      and not @patches_leave_alone(last, name)
+      and @is_backported_name(last, found, name)
   }
 
-  if later_names.is_empty() or @is_patch(last + 1) { return none }
+  if last + 1 == @releases.size or @is_patch(last + 1) { return none }
+  if later_names.is_empty() and @is_listed(last, name) { return none }
 
   for first in @branch_start(last) + 1..last + 1 {
     for move in @releases[first].moves {
@@ -169,7 +181,9 @@ fn History.backported_name(self, last: Size, name: Str, later_names: [Text]) -> 
       }
 
       if candidates.first_where(found => later_names.has(found)) is some(later) { return later }
-      if anticipates(renamed, name, later_names) { return candidates.first() }
+      if anticipates(renamed, name, later_names) or @stays_on_branch(first, last, from, to) {
+        return candidates.first()
+      }
     }
   }
 
@@ -195,6 +209,24 @@ fn History.is_carried_on(self, patch: Size, next: Size, from: Str, to: Str) -> B
   }
 
   false
+}
+
+// Whether later branches show that they don't descend from `patch`, which moved `from` to `to` on
+// the branch that `last` ends. The next begins with the old name, and none inherits the new one.
+fn History.stays_on_branch(self, patch: Size, last: Size, from: Str, to: Str) -> Bool {
+  if @is_listed(last, from) or not @inherits(last + 1, from) { return false }
+
+  var heirs = List<Text>()
+  for fork in patch..=last {
+    for name in @names_after(patch, fork, to) { heirs.push_unique(name) }
+  }
+
+  for release in last + 1..@releases.size {
+    heirs = heirs.flat_map(name => @names_after(release - 1, release, name))
+    if heirs.any(name => @is_listed(release, name)) { return false }
+  }
+
+  true
 }
 
 // Whether the release has the item that was called `name` before its moves.
