@@ -106,6 +106,22 @@ test "a move that doesn't fit the releases is refused" {
   expect history_of(["1: a", "2: b; moved a -> b", "3: b; moved a -> b"]) fails BadLine { .. }
 }
 
+test "a move that an earlier release already made is refused" {
+  moved = "b; moved a -> b{each("", "; a deprecated")}"
+  unmoved = moved.replace("moved a -> b", "")
+  expect history_of(["1: a", "2: {moved}", "2.0.1: {unmoved}", "2.1: {moved}"]) fails BadLine {
+    line_number: 2,
+    ..,
+  }
+}
+
+test "a move from a name that the item had already left is refused" {
+  expect history_of(["1: a", "2: b; moved a -> b", "3: c; moved a -> c"]) fails BadLine {
+    line_number: 2,
+    ..,
+  }
+}
+
 test "a move can be backported" {
   releases: List<Str> = [
     "1.3: a",
