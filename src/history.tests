@@ -116,6 +116,12 @@ test "a move that an earlier release already made is refused" {
 }
 
 test "a move from a name that the item had already left is refused" {
+  expect history_of([
+    "1: u.f; u.g",
+    "2: v.g; moved u -> v",
+    "3: v.f",
+    "4: v.f; moved u.f -> v.f",
+  ]) fails BadLine { line_number: 2, .. }
   expect history_of(["1: a", "2: b; moved a -> b", "3: c; moved a -> c"]) fails BadLine {
     line_number: 2,
     ..,
@@ -278,5 +284,25 @@ test "however classes and modules are shuffled, each class is found in just the 
       for at, name in found { expect name is none or name == real[at] }
       if not shuffled.may_hide_a_past(steps) { expect found == real }
     }
+  }
+}
+
+test "a stray move from any of a class's former names is refused, or costs it none of its past" (
+  steps: shuffled.Steps,
+  class: shuffled.Slot,
+) {
+  releases = shuffled.releases(steps.map(step => shuffled.Step { patches: [], event: step.event }))
+  newest = releases[releases.size - 1]
+  name = newest.name(class) else return
+  for former in releases.filter_map(release => release.name(class)) {
+    stray = shuffled.Release { ..newest, label: "2", moves: ["moved {former} -> {name}"] }
+    listings = (releases + [stray]).map(release => release.listing())
+    history = history_of(listings.map(listing => listing[..])) catch BadLine { .. } {
+      expect former != name
+      continue
+    }
+
+    expect history.trace_of(name).map(sighting => copy sighting?.name)
+      == (releases + [stray]).map(release => release.name(class))
   }
 }
