@@ -73,6 +73,8 @@ fn History.fault_in(self, move: Move, version: Version, listing: Listing) -> Tex
     "this release doesn't list {move.to}"
   } else if @is_inherited(move, version) {
     "{move.from} was already moved in the release before this one"
+  } else if @is_vacant(move.from, version) or @was_made(move, version) {
+    "{move.from} was already moved in an earlier release"
   } else {
     none
   }
@@ -85,6 +87,35 @@ fn History.is_inherited(self, move: Move, version: Version) -> Bool {
   (branch == version.branch() or @branches().count(other => other == branch) == 1)
     and previous.moves.any(other => other.from == move.from and other.to == move.to)
     and not previous.moves.any(other => other.to == move.from)
+}
+
+// Whether a move that `version` inherits took a listed name away, and nothing has had it since.
+fn History.is_vacant(self, name: Str, version: Version) -> Bool {
+  if not @statuses.has(name) { return false }
+  for at, release in reverse @releases {
+    if @is_listed(at, name) or release.moves.any(move => names.is_within(name, move.to)) { break }
+    if @frees(at, name, version) { return true }
+  }
+
+  false
+}
+
+// Whether `version` inherits an item that has made this move, leaving at most a deprecated alias.
+fn History.was_made(self, move: Move, version: Version) -> Bool {
+  is_same_branch = @releases[@newest()].version.branch() == version.branch()
+  ancestor = if is_same_branch { @newest() } else { @branch_start(@newest()) }
+  if move.from == move.to or not @is_listed(ancestor, move.to) { return false }
+
+  item = @trace_of(move.to)
+  before = item[..ancestor].find_last_where(seen => seen?.name == move.from) else return false
+  is_alias = @trace_of(move.from)[before] == item[before]
+  for at in ancestor..@releases.size {
+    if @is_listed(at, move.from) and not (is_alias and @is_deprecated(at, move.from)) {
+      return false
+    }
+  }
+
+  item[ancestor]?.name == move.to
 }
 
 // A release's position stands for its version.
