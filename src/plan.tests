@@ -89,6 +89,13 @@ test "an alias that arrives later doesn't date the definition that it imports" {
   expect plan.changes.map(change => change.after) == ["def f():\n '''\n .. versionadded:: 1\n '''"]
 }
 
+test "a parameter's note is removed if the parameter went when its function moved" {
+  stale = "def g():\n '''\n .. versionadded:: 2\n    The ``x`` parameter.\n '''"
+  plan = plan_for(["1: p.f", "2: p.f(x)", "3: p.g; moved p.f -> p.g"], [("p.py", stale)])
+  expect not plan.changes[0].after.contains("``x``")
+  expect plan.warnings.is_empty()
+}
+
 // A library with one class, p.A or p.B, whose true history is known.
 data ModelRelease { begins_branch: Bool, renames: Bool, has: Contents, reuses_other_name: Bool }
 type Contents = nothing | class | method | parameter
