@@ -187,11 +187,14 @@ test "a reader of the source is never sent to a release that lacks the item" (
 // What a reader finds in the source once a drawn library is annotated.
 data Annotated { releases: List<drawn.Release>, notes: Map<Level, List<reader.Note>> }
 
-fn Annotated.of(life: Life) -> Annotated {
-  releases = life.releases()
+// The text of a drawn library's two docstrings.
+data Docstrings { class: Text = "", method: Text = "" }
+
+// Runs the command on a source that has the newest release's names, and these docstrings.
+fn Docstrings.annotated(self, releases: [drawn.Release]) -> Docstrings {
   newest = releases[releases.size - 1].names
-  class = "class {names.leaf(newest[1])}:\n ''\n"
-  method = " def {names.leaf(newest[2])}(): ''\n"
+  class = "class {names.leaf(newest[1])}:\n '''{@class}'''\n"
+  method = " def {names.leaf(newest[2])}(): '''{@method}'''\n"
   files: List<(Text, Text)> = if newest[2].starts_with("other.") {
     [("{newest[0]}.py", class), ("other.py", "class K:\n{method}")]
   } else {
@@ -206,11 +209,18 @@ fn Annotated.of(life: Life) -> Annotated {
 
   expect plan_for(listings.map(listing => listing[..]), after).changes.is_empty()
 
-  labels = releases.map(release => release.label)
   source = after.map(file => file.1).join("")
-  of_method = reader.notes_in(docstring_after("def ", source), labels)
+  Docstrings { class: docstring_after("class ", source), method: docstring_after("def ", source) }
+}
+
+fn Annotated.of(life: Life) -> Annotated {
+  releases = life.releases()
+  newest = releases[releases.size - 1].names
+  written = Docstrings {}.annotated(releases)
+  labels = releases.map(release => release.label)
+  of_method = reader.notes_in(written.method, labels)
   notes = Map.of_pairs([
-    (Level.class, reader.notes_in(docstring_after("class ", source), labels)),
+    (Level.class, reader.notes_in(written.class, labels)),
     (Level.method, of_method.filter(note => note.parameter is none)),
     (Level.parameter, of_method.filter(note => note.parameter == names.leaf(newest[3]))),
   ])
@@ -218,10 +228,9 @@ fn Annotated.of(life: Life) -> Annotated {
   Annotated { releases, notes }
 }
 
-// It's empty if it was left with its two quotes.
 fn docstring_after(keyword: Str, source: Str) -> Str {
   rest = source.cut_text(keyword).1 else panic("the definition is gone")
-  rest.split_text("'''").get(1) else ""
+  rest.split_text("'''").get(1) else panic("the docstring is gone")
 }
 
 fn Annotated.notes_for(self, level: Level, directive: Str) -> List<reader.Note> {
@@ -314,4 +323,25 @@ test "a drawn item's move notes give its name in every release that has it" (lif
       annotated.expect_backports_apart(move, called.map(name => name == called[move.heading]))
     }
   }
+}
+
+// In no particular order.
+fn directives_in(docstring: Str) -> List<Text> {
+  docstring.split_text(".. ").map(directive => copy directive.trim()).sorted()
+}
+
+test "a library that is annotated at each release ends up with the notes of a single run" (
+  life: Life,
+) {
+  releases = life.releases()
+  var kept = Docstrings {}
+  for at, release in releases {
+    if not release.is_maintenance and release.name(:method) is not none {
+      kept = kept.annotated(releases[..at + 1])
+    }
+  }
+
+  fresh = Docstrings {}.annotated(releases)
+  expect directives_in(kept.class) == directives_in(fresh.class)
+  expect directives_in(kept.method) == directives_in(fresh.method)
 }
