@@ -13,7 +13,7 @@ pub data Plan { changes: List<Change> = [], warnings: List<Text> = [] }
 // The source defines none of the listed names, so it's probably the wrong folder.
 pub data NothingFound {}
 
-// A name that some release lists, with every parameter that any lists for it.
+// A name that some release lists, with every parameter that any lists for it or its former names.
 data Item { name: Text, parameters: List<Text> }
 
 // A module's items, by their names inside it.
@@ -23,7 +23,8 @@ pub fn Plan.of<E>(history: History, files: [Text], read_file: fn(Str) -> Text fa
   require not history.releases.is_empty()
 
   var plan = Plan {}, sources = Library(files), by_module = Map<Text, Items>()
-  for name, parameters in parameters_by_name(history) {
+  listed = parameters_by_name(history)
+  for name, _ in listed {
     place = sources.find(name, read_file) else {
       if history.is_current(name) { plan.warnings.push("no definition of {name} was found") }
       continue
@@ -35,7 +36,7 @@ pub fn Plan.of<E>(history: History, files: [Text], read_file: fn(Str) -> Text fa
       continue
     }
 
-    items[place.local_name] = Item { name, parameters }
+    items[place.local_name] = Item { name, parameters: parameters_of(history, listed, name) }
   }
 
   if by_module.is_empty() { fail NothingFound {} }
@@ -59,6 +60,22 @@ fn parameters_by_name(history: History) -> Map<Text, List<Text>> {
   for name in history.all_names() {
     edit parameters = found.get_or_insert(name.cut('(').0, [])
     if names.parameter_in(name) is some(parameter) { parameters.push(parameter) }
+  }
+
+  found
+}
+
+// An earlier run may have written a note for a parameter that the item only had under another name.
+fn parameters_of(history: History, listed: Map<Text, List<Text>>, name: Str) -> List<Text> {
+  var called: List<Text> = [name], found = List<Text>()
+  for sighting in history.trace_of(name) {
+    if sighting is some(seen) and not called.has(seen.name) { called.push(seen.name) }
+  }
+
+  for known in called {
+    for parameter in listed.get(known) else panic("a release lists it") {
+      found.push_unique(parameter)
+    }
   }
 
   found
