@@ -280,3 +280,14 @@ test "an added-in note whose version can't be read is reported" {
   expect merged_for(["1: A.f", "2:"], theirs).unsupported == [theirs]
   expect merged_for(["1: A.f"], ".. versionadded:: NEXT Support for bytes.").unsupported.is_empty()
 }
+
+test "a parameter's note is corrected even if a comma follows the word parameter" {
+  why = "The ``x`` parameter, which is fast."
+  expect text_for(["1: A.f", "2: A.f", "3: A.f(x)"], ".. versionadded:: 2 {why}")
+    == ".. versionadded:: 1\n\n.. versionadded:: 3 {why}"
+}
+
+test "a backport that is no longer true is reported, even if its line was rewrapped" {
+  theirs = ".. versionadded:: 2\n   Fast. Backported to 1.0.1\n   (1.0.x only)."
+  expect merged_for(["1:", "1.0.1:", "2: A.f"], theirs).unsupported == [".. versionadded:: 2"]
+}
