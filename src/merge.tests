@@ -291,3 +291,39 @@ test "a backport that is no longer true is reported, even if its line was rewrap
   theirs = ".. versionadded:: 2\n   Fast. Backported to 1.0.1\n   (1.0.x only)."
   expect merged_for(["1:", "1.0.1:", "2: A.f"], theirs).unsupported == [".. versionadded:: 2"]
 }
+
+test "however a parameter's note is worded and punctuated, it gets that parameter's version" {
+  opening = each("", "The ", "Added ", "Added the ")
+  name = each("x", "*x*", "`x`", "``x``")
+  noun = each("parameter", "argument", "keyword", "keyword argument", "keyword-only argument")
+  ending = each("", ".", ", for speed.", ": it's fast.", "; see g.", "—it's fast.", " (fast).", "!")
+  (directive, releases) = each(
+    ("versionadded", "1: A; A.f|2: A; A.f(x)"),
+    ("deprecated", "1: A; A.f(x)|2: A; A.f(x deprecated)"),
+  )
+
+  why = "{opening}{name} {noun}{ending}"
+  expect text_for(releases.split('|').list(), ".. {directive}:: 1 {why}")
+    == ".. {directive}:: 2 {why}"
+}
+
+test "however a note's sentences are wrapped, they're removed or reported just when they're false" (
+  breaks: [Bool; 14],
+) {
+  (sentence, true_of) = each(
+    ("Backported to 1.0.1 (1.0.x only).", "1:|1.0.1: A.f|1.1:|2: A.f"),
+    ("Was also in release 1.", "1: A.f|1.0.1:|1.1:|2: A.f"),
+    ("Was also in releases 1 through 1.0.1.", "1: A.f|1.0.1: A.f|1.1:|2: A.f"),
+  )
+
+  var comment = ".. versionadded:: 2"
+  for at, word in "{each("", "It's fast.")} {sentence} {each("", "See g.")}".words().list() {
+    comment += "{if breaks[at] { "\n   " } else { " " }}{word}"
+  }
+
+  expect merged_for(true_of.split('|').list(), comment).unsupported.is_empty()
+
+  merged = merged_for(["1:", "1.0.1:", "1.1:", "2: A.f"], comment)
+  is_left = merged.lines.join(" ").words().list().join(" ").contains(sentence)
+  expect merged.unsupported.size == if is_left { 1 } else { 0 }
+}
