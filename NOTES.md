@@ -35,7 +35,7 @@ Moves:
 
 Notes that are already there:
 - Only directives at a comment's margin, on items that some release lists, are touched. One inside a parameter's description is left alone.
-- The sentences about backports, earlier spans and former names belong to the command, in their exact wording. All other text is the maintainers'.
+- The sentences about backports, earlier spans and former names belong to the command, in their exact wording. All other text is the maintainers'. One that has been wrapped over two lines, or onto the directive's first, is left as it is: it's written again if it's true, and gets a warning if it isn't.
 - A directive's version is numbers, perhaps with an ending such as `rc1` or `.x`, or else `NEXT`. Any other first word, such as "64-bit", is part of the explanation. A pre-release is judged as the release that it led to.
 - A wrong version is corrected, and its explanation stays. But an explained added-in note with a later version than its item's is taken to describe a later feature, and gets a new note beside it.
 - A note that begins like "Added the `x` parameter." is that parameter's note.

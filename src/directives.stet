@@ -191,6 +191,9 @@ pub fn Directive.prose(self) -> Text {
   "{@remark} {@other_lines().join(" ")}".words().list().join(" ")
 }
 
+// Sentences of this program's that have been wrapped into the explanation, which it doesn't edit.
+pub fn Directive.rewrapped_details(self) -> List<Text> { details_in(@prose()) }
+
 // What a directive's prose is about.
 pub data Topic {
   parameter: Text? = none,
@@ -219,7 +222,8 @@ pub fn Directive.topic(self, parameters: [Text]) -> Topic {
   quoted = words[name_at]
   name = if quoted.has('`') { quoted.trim_chars("`") } else { quoted.trim_chars("*") }
   rest = words[name_at + 1..]
-  is_called_a_parameter = rest.first() is some("parameter" | "argument" | "keyword")
+  is_called_a_parameter =
+    leading_letters(rest.first() else "") is "parameter" | "argument" | "keyword"
   is_about_parameter = if parameters.any(known => known == name) {
     is_called_a_parameter or rest.is_empty()
   } else {
@@ -234,6 +238,10 @@ pub fn Directive.topic(self, parameters: [Text]) -> Topic {
       and rest.any(word => word is not "parameter" | "argument" | "keyword" | "was" | "added"),
   }
 }
+
+fn leading_letters(word: Str) -> Str { word.first_bytes(word.bytes.skip(0, letters)) }
+
+const letters = ascii_set_where(byte => byte.is_letter())
 
 // Returns its lines with the note's version and details, and with the explanation that it had.
 pub fn Directive.corrected(self, note: Note) -> List<Text> {

@@ -95,15 +95,16 @@ pub fn merge(lines: [Text], margin: Str, facts: Facts) -> Merged {
       same.start == at and same.end == found.end and same.topic == found.topic
     }
 
-    match fate(found, facts) {
+    outcome = fate(found, facts)
+    match outcome {
       :correct(note) => page.add(found.directive.corrected(note))
       :remove => page.close_gap()
       :keep => page.add(found.directive.lines)
-      :disown => page.add(found.directive.without_details())
-      :question => {
-        page.add(found.directive.without_details())
-        unsupported.push(lines[at].trim())
-      }
+      :disown | :question => page.add(found.directive.without_details())
+    }
+
+    if outcome is :question or has_stale_details(found, facts) {
+      unsupported.push(lines[at].trim())
     }
 
     prove before.is_prefix_of(page.lines)
@@ -221,6 +222,15 @@ fn fate(found: Existing, facts: Facts) -> Fate {
 
   is_unlisted = found.topic.parameter is some(name) and not facts.parameters.has(name)
   if is_explained or is_unlisted { :question } else { :remove }
+}
+
+// Whether it has a sentence of this program's that is no longer true, and can't be taken out.
+fn has_stale_details(found: Existing, facts: Facts) -> Bool {
+  found.directive.rewrapped_details().any(sentence => not facts.notes.any(note => {
+    note.kind == found.directive.kind
+      and note.parameter == found.topic.parameter
+      and note.details().has(sentence)
+  }))
 }
 
 // Returns where the first underlined heading is, as in NumPy's style, or else the end. A note after
