@@ -27,6 +27,11 @@ test "new notes go at the end, or before the first section" {
     == "Hi.\n\n.. versionadded:: 2\n\nReturns\n-------\nint"
 }
 
+test "new notes go before a section that the comment begins with, but not before a title" {
+  expect since_2("Returns\n-------\nint") == ".. versionadded:: 2\n\nReturns\n-------\nint"
+  expect since_2("Shapes\n------\nHi.") == "Shapes\n------\nHi.\n\n.. versionadded:: 2"
+}
+
 test "new notes go in order beside those that are there" {
   expect text_for(["1: A.f", "2: A.f(x) deprecated"], "Hi.\n\n.. deprecated:: 1\n   Use g.\n\nBye.")
     == """

@@ -42,6 +42,11 @@ test "a docstring keeps its quotes, prefix and layout" {
   expect with_note("def f():\n  '''Hi.\\\n  '''") == "def f():\n  '''Hi.\\\n\n  NOTE\n  '''"
 }
 
+test "a line that a backslash joins to the one above doesn't set the margin" {
+  expect with_note("def f():\n  '''Hi \\\nthere.\n\n  More.\n  '''")
+    == "def f():\n  '''Hi \\\nthere.\n\n  More.\n  NOTE\n  '''"
+}
+
 test "a docstring in single quotes gets three" {
   expect with_note("def f(): 'Hi.'; pass") == "def f(): '''Hi.\n    NOTE\n    '''; pass"
 }
