@@ -50,5 +50,5 @@ The source:
 - A name without a definition of its own, such as an inherited method, gets a warning. So does a docstring that is in brackets or made of several strings.
 - A missing docstring is added, so a method that inherited its documentation stops doing so. An assignment gets a `#:` comment, unless a string follows it.
 - Every branch's version of a function gets the notes. Overloads and property setters don't, if there's an implementation.
-- New notes go beside any that are there, or else before the first underlined section, or else at the end.
+- New notes go beside any that are there, or else before the first underlined section, or else at the end. A heading on the first line is a title, unless it's one of NumPy's, such as Parameters.
 - Files are saved one at a time. If one fails, or was edited meanwhile, the run stops, and running it again finishes the job.

@@ -186,9 +186,11 @@ pub fn Directive.without_details(self) -> List<Text> {
   @lines[..1] + @other_lines()
 }
 
-// All that it says apart from its details, on one line.
+// All that it says apart from its details, on one line, and without the backslashes that join
+// lines.
 pub fn Directive.prose(self) -> Text {
-  "{@remark} {@other_lines().join(" ")}".words().list().join(" ")
+  text = "{@remark} {@other_lines().join(" ")}"
+  text.replace("\\\r\n", "").replace("\\\n", "").words().list().join(" ")
 }
 
 // Sentences of this program's that have been wrapped into the explanation, which it doesn't edit.

@@ -29,6 +29,11 @@ test "a parameter's note is recognized, whoever wrote it" {
   expect topic_of("The ``**gone`` parameter.").parameter == "**gone"
 }
 
+test "a backslash that joins two lines isn't part of the prose" {
+  joined = Directive.parse([".. deprecated:: 1 The x \\{each("\n", "\r\n")}parameter."], "")
+  expect joined?.prose() == "The x parameter."
+}
+
 test "other prose may be about a later feature" {
   expect topic_of("The ``x`` parameter takes bytes.").may_be_a_feature
   expect topic_of("The first argument takes bytes.")

@@ -236,18 +236,30 @@ fn has_stale_details(found: Existing, facts: Facts) -> Bool {
 // Returns where the first underlined heading is, as in NumPy's style, or else the end. A note after
 // that would be read as part of a section.
 fn end_of_description(lines: [Text], margin: Str) -> Size {
-  for at in 1..lines.size - 1 {
+  for at in 0..lines.size - 1 {
     rule = lines[at + 1].trim()
     is_underlined = rule.size >= 3 and rule.bytes.all(byte => byte is '-' | '=')
-    begins_paragraph = lines[at - 1].is_blank() and not lines[at].is_blank()
+
+    // Any other heading on the first line is a title.
+    may_be_section = if at == 0 {
+      numpy_sections.has(lines[0].trim())
+    } else {
+      lines[at - 1].is_blank() and not lines[at].is_blank()
+    }
+
     is_example = lines[at].trim().starts_with(">>>")
-    if is_underlined and begins_paragraph and not is_example and indentation(lines[at]) == margin {
+    if is_underlined and may_be_section and not is_example and indentation(lines[at]) == margin {
       return at
     }
   }
 
   lines.size
 }
+
+const numpy_sections: List<Text> = [
+  "Attributes", "Examples", "Methods", "Notes", "Other Parameters", "Parameters", "Raises",
+  "Receives", "References", "Returns", "See Also", "Warnings", "Warns", "Yields",
+]
 
 // Collects lines, and tidies the blank ones only where a paragraph is added or removed.
 type Page { lines: List<Text> = [], gap: Gap = :as_written }

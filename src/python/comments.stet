@@ -31,6 +31,9 @@ fn Layout.of(take lines: List<Str>) -> Layout {
   Layout { lines, first, end: last + 1 }
 }
 
+// Whether the text comes right after the opening quotes, or a backslash joins it to them.
+fn Layout.begins_at_quotes(self) -> Bool { @first == 0 or (@first == 1 and @lines[0] == "\\") }
+
 fn has_text(line: Str) -> Bool { line.trim() is not "" | "\\" }
 
 fn Site.opening(self, source: Str) -> tokens.Opening {
@@ -40,7 +43,24 @@ fn Site.opening(self, source: Str) -> tokens.Opening {
 fn Site.docstring_layout(self, source: Str) -> Layout {
   opening = @opening(source)
   inside = source[@start + opening.size()..@end - opening.quote.size]
-  Layout.of(inside.split('\n').map(line => line.trim_suffix("\r")))
+  is_raw = opening.prefix.lower_ascii() == "r"
+
+  // Lines that a backslash joins are kept as one, with the break inside it.
+  var lines = List<Str>(), start: Size = 0, end: Size = 0
+  written = inside.split('\n').list()
+  for at, line in written {
+    end += line.size + 1
+    if not is_raw and is_continued(line) and has_text(written.get(at + 1) else "") { continue }
+    lines.push(inside[start..end - 1].trim_suffix("\r"))
+    start = end
+  }
+
+  Layout.of(lines)
+}
+
+fn is_continued(line: Str) -> Bool {
+  text = line.trim_suffix("\r")
+  has_text(text) and (text.size - text.trim_end_chars("\\").size) % 2 == 1
 }
 
 pub fn Site.comment(self, source: Str) -> Comment {
@@ -58,13 +78,23 @@ fn marked_comment(layout: Layout) -> Comment {
 
 // As in Python, the margin is the least indentation below the line of the opening quotes.
 fn docstring_comment(layout: Layout, indent: Str) -> Comment {
-  opening_line = layout.lines.first() else return Comment { lines: [], margin: indent }
-  var indents = layout.lines[1..].filter(has_text).map(line => indentation(line))
-  if is_directive(opening_line) { indents.push(indent) }
-  margin = indents.min_by(candidate => candidate.size) else indent
-
   var lines = layout.lines[layout.first..layout.end].map(line => copy line)
-  if layout.first == 0 { lines[0] = "{margin}{opening_line.trim_start()}" }
+  if lines.is_empty() { return Comment { lines, margin: indent } }
+
+  below = if layout.begins_at_quotes() { lines[1..] } else { lines[..] }
+  var indents = below.filter(line => has_text(line)).map(line => copy indentation(line))
+
+  // Below the quotes, the first line counts too, unless it alone was put in the first column.
+  own = copy indentation(lines[0])
+  if layout.first > 0 and (not own.is_empty() or indents.any(other => other.size < indent.size)) {
+    indents.push(own)
+  } else if is_directive(lines[0]) {
+    indents.push(indent)
+  }
+
+  margin: Text = indents.min_by(candidate => candidate.size) else indent
+
+  if layout.begins_at_quotes() { lines[0] = "{margin}{lines[0].trim_start()}" }
   Comment { lines, margin }
 }
 
@@ -81,7 +111,7 @@ pub fn Site.rewrite(self, source: Str, lines: [Text]) -> Edit? {
   }
 
   uses_crlf = source.cut('\n').0.ends_with("\r")
-  comment = if uses_crlf { text.replace("\n", "\r\n") } else { text }
+  comment = if uses_crlf { text.replace("\r\n", "\n").replace("\n", "\r\n") } else { text }
   code = if @form is :marked(_, kept) { kept[..] } else { "" }
   Edit { start: @start, end: @end, text: comment + code }
 }
@@ -98,11 +128,11 @@ fn Site.docstring_with(self, source: Str, new_lines: [Text]) -> Text {
 
   // A directive goes below the quotes, so that Python leaves its body indented.
   var above = layout.lines[..layout.first].map(line => copy line)
-  if above.is_empty() {
+  if layout.begins_at_quotes() {
     if lines.first() is some(first) and old_lines.first() == first and not is_directive(first) {
-      lines[0] = layout.lines[0]
+      lines[0] = layout.lines[layout.first]
     } else {
-      above.push("")
+      above = [""]
     }
   }
 
