@@ -89,6 +89,15 @@ test "an alias that arrives later doesn't date the definition that it imports" {
   expect plan.changes.map(change => change.after) == ["def f():\n '''\n .. versionadded:: 1\n '''"]
 }
 
+test "an alias beside a definition's own name doesn't date it, whichever sorts first" {
+  plan = plan_for(
+    ["1: p.a", "2: p.a; p.f"],
+    [("p/__init__.py", "from .m import f, f as a"), ("p/m.py", "def f():\n ''")],
+  )
+
+  expect plan.changes.map(change => change.after) == ["def f():\n '''\n .. versionadded:: 2\n '''"]
+}
+
 test "a parameter's note is removed if the parameter went when its function moved" {
   stale = "def g():\n '''\n .. versionadded:: 2\n    The ``x`` parameter.\n '''"
   plan = plan_for(["1: p.f", "2: p.f(x)", "3: p.g; moved p.f -> p.g"], [("p.py", stale)])

@@ -5,6 +5,7 @@ fn located(name: Str, top: Str) -> Text? {
     ("p/area.py", "def area(): pass\ndef square(): pass"),
     ("p/loop.py", "from p import *\nfrom . import x\nfrom .... import y"),
     ("p/picky.py", "__all__ = ['_f']\ndef _f(): pass\ndef square(): pass"),
+    ("p/more.py", "__all__ = []\n__all__ += ['f']\ndef f(): pass\ndef square(): pass"),
     ("p/sub/_impl.py", "from ..area import square\nclass A:\n def f(): pass"),
   ]
 
@@ -34,4 +35,17 @@ test "a star takes only what a module exports" {
 
 test "imports that go round in a circle, or out of the folder, find nothing" {
   expect located(each("p.x", "p.y"), "from .loop import *") is none
+}
+
+test "a star doesn't take what an __all__ that grows leaves out" {
+  expect located("p.square", "from .area import *\nfrom .more import *") == "p.area:square"
+}
+
+test "a stand-in for an import that failed isn't the definition" {
+  expect located("p.square", "try:\n from .area import square\nexcept ImportError:\n square = None")
+    == "p.area:square"
+}
+
+test "a file that Python can't import isn't a module" {
+  expect Library(["p/m.old.py", "p.m.py", "p/m.py"]).files.values() == ["p/m.py"]
 }
