@@ -46,7 +46,7 @@ Notes that are already there:
 
 The source:
 - Only `.py` files that a listed name leads to are read, and they have to be UTF-8. Symbolic links aren't followed.
-- `from` imports are followed. If several listed names lead to one definition, its notes describe a current name before a former one, then one that isn't deprecated, then the one with fewest dots.
+- `from` imports are followed. If several listed names lead to one definition, its notes describe a current name before a former one, then one that isn't deprecated, then the one with fewest dots, then the one most like the definition's own. An imported name that is also set to `None`, in case the import fails, is defined where it came from. If an `__all__` isn't built from plain strings, `import *` is taken to bring every name that has no leading underscore.
 - A name without a definition of its own, such as an inherited method, gets a warning. So does a docstring that is in brackets or made of several strings.
 - A missing docstring is added, so a method that inherited its documentation stops doing so. An assignment gets a `#:` comment, unless a string follows it.
 - Every branch's version of a function gets the notes. Overloads and property setters don't, if there's an implementation.

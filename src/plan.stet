@@ -4,7 +4,7 @@ import ./merge { Facts }
 import ./names
 import ./notes
 import ./python/comments { Edit }
-import ./python/library { Library, Module, location }
+import ./python/library { Library, Module, Place, location }
 
 pub data Change { file: Text, before: Text, after: Text }
 
@@ -32,7 +32,7 @@ pub fn Plan.of<E>(history: History, files: [Text], read_file: fn(Str) -> Text fa
 
     edit items = by_module.get_or_insert(place.module, Map())
     if items.get(place.local_name) is some(other)
-        and rank(history, other.name) < rank(history, name) {
+        and rank(history, place, other.name) < rank(history, place, name) {
       continue
     }
 
@@ -46,11 +46,13 @@ pub fn Plan.of<E>(history: History, files: [Text], read_file: fn(Str) -> Text fa
 }
 
 // If several names lead to one definition, its notes are about the one that ranks lowest.
-fn rank(history: History, name: Str) -> (Bool, Bool, Int, Str) {
+fn rank(history: History, place: Place, name: Str) -> (Bool, Bool, Int, Bool, Bool, Str) {
   (
     not history.is_current(name),
     history.is_deprecated(history.newest(), name),
     name.count("."),
+    not name.ends_with(".{place.local_name}"),
+    not names.is_within(name, place.module),
     name,
   )
 }

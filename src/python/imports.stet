@@ -40,13 +40,25 @@ pub fn Exports.includes(self, name: Str) -> Bool {
   }
 }
 
-// `statement` begins with `__all__`. Only a single assignment of plain strings is understood.
-pub fn Exports.after(self, statement: [Token]) -> Exports {
-  equals = statement.find_where(token => token.text == "=") else return :computed
-  value = statement[equals + 1..]
-  if self is not :undeclared or value.any(token => token.kind is :word) { return :computed }
-  strings = value.filter(token => token.kind is :string)
-  :listed(Set.of(strings.map(token => copy token.text.trim_chars(quotes))))
+// `statement` begins with `__all__`. Only assigning plain strings once, and adding more, is
+// understood.
+pub fn Exports.after(take self, statement: [Token]) -> Exports {
+  words = statement.map(token => token.text)
+  match take self {
+    :undeclared if words.find("=") is some(equals) => with_strings(Set(), statement[equals + 1..])
+    :listed(names) if words is [_, "+", "=", ..] | [_, ".", "append" | "extend", ..] =>
+      with_strings(names, statement[3..])
+    else => :computed
+  }
+}
+
+fn with_strings(take names: Set<Text>, value: [Token]) -> Exports {
+  for token in value {
+    if token.kind is :word { return :computed }
+    if token.kind is :string { names.add(token.text.trim_chars(quotes)) }
+  }
+
+  :listed(names)
 }
 
 const quotes = ascii_set(`"'`)

@@ -24,6 +24,7 @@ pub fn Library.new(files: [Text]) -> Library {
   var library = Library { files: Map() }
   for file in files {
     stem = file.strip_suffix(".py") else continue
+    if stem.has('.') { continue }
     module = stem.trim_suffix("/__init__").replace("/", ".")
 
     // A package hides a module of the same name.

@@ -31,7 +31,7 @@ data Scope { indent: Size, name: Text?, is_class: Bool }
 
 pub fn Outline.of(source: Str) -> Outline {
   lines = tokens.lines(source)
-  var outline = Outline {}, scopes = List<Scope>()
+  var outline = Outline {}, scopes = List<Scope>(), given_values = Set<Text>()
   outline.define("", Definition { sites: [module_site(source, lines)], role: :implementation })
   for at, line in lines {
     while scopes.last() is some(scope) and scope.indent >= line.indent.size { _ = scopes.pop() }
@@ -40,6 +40,7 @@ pub fn Outline.of(source: Str) -> Outline {
       name = qualified(scopes, leaf)
       is_class = words[0] == "class"
       if name is some(known) {
+        given_values.add(known)
         sites: List<Site> = [body_site(source, lines[at..])]
         outline.define(known, Definition { sites, role: role_after(lines[..at]) })
       }
@@ -50,11 +51,17 @@ pub fn Outline.of(source: Str) -> Outline {
     } else if scopes.is_empty() and words[0] == "__all__" {
       outline.exports = outline.exports.after(first_statement(line.tokens))
     } else if assigned_name(scopes, words) is some(name) {
+      if words is not [_, "=", "None"] { given_values.add(name) }
       site = assignment_site(source, lines, at)
       is_bare = site.form is :marked(marks, _) and marks.is_empty()
       role: Role = if is_bare { :assignment } else { :commented_assignment }
       outline.define(name, Definition { sites: [site], role })
     }
+  }
+
+  // An imported name that is otherwise only set to None is defined where it came from.
+  for entry in outline.imports {
+    if not given_values.has(entry.alias) { _ = outline.definitions.swap_remove(entry.alias) }
   }
 
   outline
