@@ -79,6 +79,22 @@ pub fn for_item(history: History, name: Str, parameters: [Text], class: Str?) ->
 }
 
 fn for_trace(history: History, item: Trace, owner: read Trace?) -> List<Note> {
+  require item.size == history.releases.size, if owner is some(outer) { outer.size == item.size }
+
+  // An item of the newest release has an added-in note, which covers just the releases that have
+  // it.
+  claim result.any(note => note.kind is :added) == (item.last() is some(some(_)))
+  claim every note in result {
+    if note.kind is :added {
+      every at, release in history.releases {
+        note.covers(release.version) == (item[at] is not none)
+      }
+    }
+  }
+
+  claim result.any(note => note.kind is :deprecated)
+    == (item.last() is some(some(newest)) and newest.is_deprecated)
+
   var found = List<Note>()
   found.push(added_note(history, item, owner) else return [])
   found.append(move_notes(history, item, owner))
@@ -114,6 +130,14 @@ fn added_note(history: History, item: Trace, owner: read Trace?) -> Note? {
       and every at, release in history.releases {
         note.covers(release.version) == (item[at] is not none)
       }
+  }
+
+  // A release is only put in an earlier span if a later one lacks the item.
+  claim if result is some(note) {
+    every at, release in history.releases {
+      Note { ..note, earlier: [] }.covers(release.version)
+        or any later in at..item.size { item[later] is none }
+    }
   }
 
   has = presence(item)
