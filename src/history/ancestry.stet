@@ -51,7 +51,9 @@ fn History.was_taken(self, release: Size, version: Version, name: Str) -> Bool {
         former = names.rebased(called, move.to, move.from) else continue
 
         // Without this test, each module that merged into its package would double the candidates.
-        if name.ends_with(called.trim_prefix(move.to)) { earlier.push_unique(former) }
+        if move.from.count(".") <= move.to.count(".") or @statuses.has(former) {
+          earlier.push_unique(former)
+        }
       }
     }
 
