@@ -57,6 +57,11 @@ pub fn lineage_below(name: Str, outer: Str) -> List<Str> {
   lineage(name).filter(found => found == name or found.size > outer.size)
 }
 
+// What `outer` calls its member that is, or holds, `name`.
+pub fn member_of(outer: Str, name: Str) -> Str {
+  name.trim_prefix(outer).trim_prefix(".").cut('(').0.cut('.').0
+}
+
 // Whether `name` is `outer`, or something inside it.
 pub fn is_within(name: Str, outer: Str) -> Bool {
   claim result
@@ -77,6 +82,7 @@ pub fn rebased(name: Str, from: Str, to: Str) -> Text? {
 
 expect lineage("a.B.f(x)") == ["a.B.f(x)", "a.B.f", "a.B", "a"]
 expect lineage_below("a.B.f(x)", "a") == ["a.B.f(x)", "a.B.f", "a.B"]
+expect member_of("a", "a.B.f(x)") == "B" and member_of("a.B", "a.B.f(x)") == "f"
 expect leaf("a.f(*x)") == "*x" and leaf("a.f") == "f" and leaf("a") == "a"
 expect rebased("a.B.f(x)", "a.B", "c.D") == "c.D.f(x)"
 expect rebased("a.Box", "a.B", "c.D") is none

@@ -25,6 +25,8 @@ fn History.passes_on(self, release: Size, name: Str, version: Version) -> Bool {
 
 // Whether the name may only be in use because of a move that `release` doesn't inherit.
 fn History.may_be_backported(self, release: Size, name: Str) -> Bool {
+  require 0 < release < @releases.size
+
   if @is_listed(@newest_ancestor(release), name) { return false }
   for at, earlier in @releases[..release] {
     if earlier.moves.any(move => names.is_within(name, move.to))
@@ -36,9 +38,13 @@ fn History.may_be_backported(self, release: Size, name: Str) -> Bool {
   false
 }
 
-// Whether an item that an earlier release lists may still have had this name just before `version`,
-// even if it was missing by then. `release` is the position that `version` has, or is about to get.
-fn History.was_taken(self, release: Size, version: Version, name: Str) -> Bool {
+// Whether an item that an earlier release lists may still have had this name just before `release`,
+// even if it was missing by then.
+fn History.was_taken(self, release: Size, name: Str) -> Bool {
+  require release < @releases.size
+
+  claim if result { release > 0 }
+
   // A move may be a merge, so the item may have been on either side of it.
   var candidates: List<Text> = [name]
   for at in reverse 0..release {
@@ -46,7 +52,7 @@ fn History.was_taken(self, release: Size, version: Version, name: Str) -> Bool {
 
     var earlier = List<Text>()
     for called in candidates {
-      if not @frees(at, called, version) { earlier.push_unique(called) }
+      if not @frees(at, called, @releases[release].version) { earlier.push_unique(called) }
       for move in @releases[at].moves {
         former = names.rebased(called, move.to, move.from) else continue
 
@@ -65,6 +71,8 @@ fn History.was_taken(self, release: Size, version: Version, name: Str) -> Bool {
 
 // Whether one of a release's moves takes `name` away, and the later `version` surely inherits that.
 fn History.frees(self, release: Size, name: Str, version: Version) -> Bool {
+  require release < @releases.size
+
   @releases[release].moves.any(move => {
     names.rebased(name, move.from, move.to) is some(successor)
       and @vacates(release, move, name, name)

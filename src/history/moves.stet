@@ -71,26 +71,24 @@ fn moves_to(moves: [Move], name: Str) -> List<Move> {
 
 // Whether a module that isn't listed itself brings along an item that it called `former`.
 fn History.merges_in(self, release: Size, merge: Move, former: Str) -> Bool {
-  version = @releases[release].version
+  require release < @releases.size
+
   parts = names.lineage_below(former, merge.from)
-  if not parts.any(
-    part => @was_listed_before(release, part) or @was_taken(release, version, part)
-  ) {
+  if not parts.any(part => @was_listed_before(release, part) or @was_taken(release, part)) {
     return false
   }
 
   // The other module may have an item of that name too, which stays if this one is gone.
-  arrival = parts.last() else panic("a lineage has its own name")
-  resident = names.rebased(arrival, merge.from, merge.to) else panic("it's in the old module")
-  if not @was_taken(release, version, resident) or @may_be_backported(release, resident) {
-    return true
-  }
-
-  @was_taken(release, version, arrival) and not @was_outlived(release, merge, arrival, resident)
+  member = names.member_of(merge.from, former)
+  (arrival, resident) = ("{merge.from}.{member}", "{merge.to}.{member}")
+  if not @was_taken(release, resident) or @may_be_backported(release, resident) { return true }
+  @was_taken(release, arrival) and not @was_outlived(release, merge, arrival, resident)
 }
 
 // Whether the releases that `release` may directly descend from have `resident` and not `arrival`.
 fn History.was_outlived(self, release: Size, merge: Move, arrival: Str, resident: Str) -> Bool {
+  require release > 0
+
   var last_seen: Size? = none
   for at in @newest_ancestor(release)..release {
     if @is_listed(at, arrival) { return false }
