@@ -4,7 +4,11 @@
 - **Which language is the library in?** SPEC.md doesn't say. The command edits Python, and writes Sphinx's directives into docstrings and `#:` comments.
 - **What is a backport, when releases have no dates?** A branch is the releases that share their first two numbers. An item that arrives partway through a branch counts as backported if a newer branch exists. So one that is in 1.4.7 and 1.5, but not in 1.4, was "added in 1.5, backported to 1.4.7", even if 1.4.7 came out first. The releases named are right either way.
 - **Does a release "lack" an item that it has under an older name?** Taken as no, if the move is declared. A second note gives the older name and the release that changed it, even on a member that is as old as its class.
-- **Is a move in a patch release a backport, or did the next branch inherit it?** The listings don't always say. It's a backport if a later branch gives the item that new name too, unless the next branch began with the new name in a way that only the patch explains. So two names that swap in 1.0.1 and again in 2.0 are taken to have swapped once. And if 1.0.1 renames `a` to `b`, 1.1 has `a`, and `b` is never seen again, 1.1's `a` is taken to be the same item. A class or function that a patch moved can still lose its past if the next branch begins without it, or if a module that the patch put it in later merges with another. A line such as `follows 1.0` in 1.1's listing would settle all of these. Is that wanted?
+- **Is a move in a patch release a backport, or did the next branch inherit it?** The listings don't always say. It's a backport if a later branch gives the item that new name too, unless the next branch began with the new name in a way that only the patch explains. So two names that swap in 1.0.1 and again in 2.0 are taken to have swapped once. And if 1.0.1 renames `a` to `b`, 1.1 has `a`, and `b` is never seen again, 1.1's `a` is taken to be the same item. If 1.1 has both, its `b` is, even if that is unrelated. A class or function that a patch moved can still lose its past if the next branch begins without it, or if a module that the patch put it in later merges with another. A line such as `follows 1.0` in 1.1's listing would settle all of these. Is that wanted?
+- **Should a listing be able to say that a patch's new name is a backport?** A new item's backport isn't named if it arrives under a name that a move has just freed, or under one that the main line only gives it by a later move. Nothing shows that it's the same item, so the note leaves it out. Assuming so would name more backports, and sometimes a release that lacks the item.
+- **Can a listed module merge into another?** A listing doesn't tell a module from a class, so after `moved u -> v` a listed `v` is replaced, and its own names count as new unless each is `kept`. A release can also merge only one module into any other. A `merged u -> v` line would lift both limits.
+- **Should notes in other forms be checked?** They're left without a warning, even if they name a release that lacks the item: an indented directive, as in a parameter's description, one about several parameters, a `versionchanged` that says "Added the `x` parameter.", one with another spelling, and one after a `\n` escape. The right note is added as well. Checking them would mean guessing what each is about.
+- **Which of a definition's public names should its notes describe?** Only one, chosen as below, so they may be too early for a later alias. The alternative is a note for each name.
 
 ## Rules that must always hold
 1. A note never sends me to a release that lacks the item.
@@ -31,7 +35,6 @@ Moves:
 - An old name that is still listed after a move is a new item, unless it's deprecated in that release or declared `kept`. So is `B.f` after `moved A -> B` and `moved A.f -> B.g`, unless it's deprecated or `moved A.f -> B.f` is declared too.
 - A listed item that moves replaces whatever had its new name. A module that isn't listed itself can merge into another, and leave names behind, but a class still takes all its members with it. An item that the other module already has keeps its past, unless the merge brings one of that name.
 - A move's note is about names, so its releases may include some that lack the item. The added-in note says which have it.
-- A backport of a new item under a name that a move has just freed isn't named, since nothing shows that it's the same item.
 
 Notes that are already there:
 - Only directives at a comment's margin, on items that some release lists, are touched. One inside a parameter's description is left alone.

@@ -72,19 +72,19 @@ The proofs are about calls that return. Each part says where its proofs stop.
 **Following an item.**
 - Once a listing is parsed, the history has just what it says for that release.
 - An item is found in just the releases that list the name that's traced there, and is deprecated just where they say so.
-- That name stays the same as far back as no move involves it, and only a declared move changes it. Where a branch ends, that may be one of its patches' moves.
+- That name stays the same as far back as no move involves it, in a later release or anywhere among an older branch's patches. Only a declared move changes it. Where a branch ends, that may be one of its patches' moves.
 - The most specific move of a listed item is undone, for it and all that's in it. A name that such a move left has no past, unless it's deprecated or another move leads to it.
 
-Whether a patch's move is a backport, and what becomes of deprecated old names, merged modules and a name that's reused while its owner moves, are only tested.
+Whether a patch's move is a backport or stays on its branch, which moves are refused, and what becomes of deprecated old names, merged modules and a name that's reused while its owner moves, are only tested.
 
 **The notes,** given the releases in which the item was found:
-- An added-in note, with its backports and earlier spans, covers all of them and no other release. A member's or a parameter's counts as unnecessary just when it was found in every release that its owner was.
+- There's an added-in note just when the newest release has the item. With its backports and earlier spans, it covers all of them and no other release, and it leaves a release to an earlier span only if a later one lacks the item. A member's or a parameter's counts as unnecessary just when it was found in every release that its owner was.
 - There's a deprecation note just when the newest release deprecates the item. It covers no release that doesn't. It leaves one out only if a later release lifted that deprecation or dropped the item, so that such a backport is still named is only tested.
 - There are no move notes just when the item always had the same name, or the same one inside its owner. Each is headed by a release that has the item, and gives a name that it had before. A single move's note covers no release with another name, and each with the new name since the last that had another. That several notes add up to the right name in every release is only tested.
 - No heading is a backport: it's on a branch that began with what it describes, or on the last branch to have that. Each backport is on an older branch that began without it.
 - A new note's heading and sentences name just those releases.
 
-Pairing an item with its owner, its parameters and its comment is only tested.
+Pairing an item with its owner, its parameters and its comment is only tested. So is that the notes then reach the comment, and that outdated ones leave it.
 
 **Explanations.**
 - Merging notes into a comment keeps each line that has text, as it is. The exceptions are a directive with no explanation, a directive's first line, and a line in one that has one of the command's own sentences.
@@ -97,9 +97,11 @@ Telling where the version ends, which sentences are the command's, and that the 
 
 ## What else is only tested
 - The whole way from listings to source. Drawn histories rename a module, a class, a method and a parameter, backport some of those moves, drop and deprecate the items, and reuse their names. A test reads the added-in, deprecation and move notes back as a user would, and compares them with what was drawn.
-- Parsing listings, and following imports.
+- That a class is never found where it isn't, in drawn histories that move classes among modules, merge those, and make moves in patches. It's found wherever it is, apart from the cases that NOTES.md leaves open.
+- That annotating a drawn library at each release gives the same notes as a single run.
+- Parsing listings, and following imports. Python imports a function that's published in many ways, and has to find its note.
 - On drawn comments, that all of an explanation stays in order, that no added-in note stays too early without a warning, and that a second run changes nothing.
-- That the code stays the same. Python's own parser compares real packages before and after.
+- That the code stays the same. Python's own parser compares real packages before and after, and reads back docstrings that are laid out in many ways.
 - That a crash, another run or an edit made meanwhile doesn't damage a file.
 
 A history of 200 releases and 20,000 methods (45 MB) takes about 4 seconds and 85 MB of memory.
