@@ -31,7 +31,7 @@ Moves:
 - A release's moves happen at once, and the most specific wins. Each goes from the whole old name to the whole new one.
 - A move is declared in the release that made it, and again in each release that backported it. A branch may backport only some of an item's moves, such as a method's without its class's.
 - A move in a patch release carries on into later branches, unless it's a backport. It also stays on its branch if that ends without the old name, the next begins with it, and no later release inherits the new one.
-- A move is refused if no earlier release has its old name, if its own release lacks the new one, if another leads to the same name, or if a release that it descends from already moved that item away.
+- A move is refused if no earlier release has its old name, if its own release lacks the new one, if another leads to the same name, if it only repeats the previous release's, or if a release that it descends from already moved that item away.
 - An old name that is still listed after a move is a new item, unless it's deprecated in that release or declared `kept`. So is `B.f` after `moved A -> B` and `moved A.f -> B.g`, unless it's deprecated or `moved A.f -> B.f` is declared too.
 - A listed item that moves replaces whatever had its new name. A module that isn't listed itself can merge into another, and leave names behind, but a class still takes all its members with it. An item that the other module already has keeps its past, unless the merge brings one of that name.
 - A move's note is about names, so its releases may include some that lack the item. The added-in note says which have it.

@@ -140,6 +140,8 @@ pub proof fn History.is_unbroken(self, first: Size, last: Size) {
   } by {
     @is_in_order(first, at)
     @is_in_order(at, last)
+
+    // No version of another branch fits there.
     version.branches_are_unbroken(
       @releases[first].version,
       @releases[at].version,
