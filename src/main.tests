@@ -57,6 +57,18 @@ test "a warning doesn't stop the run" with scenarios {
   })
 }
 
+test "--check fails for a note that the history doesn't bear out" with scenarios {
+  with_tool(() => {
+    write_file("h/2.txt", "")
+    write_file("s/p/m.py", "def f():\n  '.. versionadded:: 1.9 Fast.'\n")
+    expect run_command("--check h s") == CommandResult {
+      exit_code: 1,
+      stderr: "available-since: warning: p/m.py:2: p.m.f: "
+        + "the history doesn't bear out '.. versionadded:: 1.9 Fast.'\n",
+    }
+  })
+}
+
 test "bad input is refused, and changes nothing" with scenarios {
   (file, text, message) = each(
     ("h/3.0rc1.txt", "", "3.0rc1.txt: a release's file needs a name such as 1.4.7.txt"),
