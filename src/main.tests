@@ -69,6 +69,29 @@ test "--check fails for a note that the history doesn't bear out" with scenarios
   })
 }
 
+test "only --check fails, and just for a change or a note that isn't borne out" with scenarios {
+  (docstring, is_false) = each(
+    ("'.. versionadded:: 2'", false),
+    ("'Not one' 'string.'", false),
+    ("'''.. versionadded:: 2\n  .. deprecated:: 2 Use f.'''", true),
+    ("'''.. versionadded:: 2\n  .. versionadded:: 1.x Bytes.'''", true),
+    ("'.. versionadded:: 2 Was also in release 1.9.'", true),
+  )
+
+  (flags, is_outdated) = (each("", "--diff", "--check", "--check --diff"), each(false, true))
+  with_tool(() => {
+    write_file("h/2.txt", "p.m.f\np.n.g\np.z.h\np.undefined")
+    write_file("s/p/m.py", if is_outdated { plain } else { annotated })
+    write_file("s/p/n.py", "def g():\n  {docstring}\n")
+    write_file("s/p/z.py", "def h():\n  '.. versionadded:: 2'\n")
+
+    outcome = run_command("{flags} h s")
+    expect outcome.stderr.contains("doesn't bear out") == is_false
+    expect outcome.exit_code
+      == if flags.contains("--check") and (is_outdated or is_false) { 1 } else { 0 }
+  })
+}
+
 test "bad input is refused, and changes nothing" with scenarios {
   (file, text, message) = each(
     ("h/3.0rc1.txt", "", "3.0rc1.txt: a release's file needs a name such as 1.4.7.txt"),
