@@ -6,9 +6,9 @@ Writes added-in and deprecated-since notes into a Python library's docstrings an
 
     available-since HISTORY SOURCE           # edits the files
     available-since --diff HISTORY SOURCE    # prints a patch instead
-    available-since --check HISTORY SOURCE   # exits with 1 if a file is out of date
+    available-since --check HISTORY SOURCE   # only says whether the notes need work
 
-SOURCE is the folder that holds the library's top package. Bad input, or a file that can't be read or saved, exits with 2. Warnings go to standard error, and don't change the exit code.
+SOURCE is the folder that holds the library's top package. Bad input, or a file that can't be read or saved, exits with 2. `--check` exits with 1 if a file is out of date, or if there's a warning that the history "doesn't bear out" a note. Warnings go to standard error, and don't otherwise change the exit code.
 
 ## The history
 HISTORY is a folder with a file for every release, on every branch: `1.9.txt`, `1.9.3.txt`, `1.10.txt` and so on. Each lists all of that release's public names, and any moves that were made in it.

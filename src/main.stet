@@ -14,7 +14,7 @@ const program = "available-since"
 data Options {
   history: cli.File,  // a folder that lists each release's names, in files such as 1.4.7.txt
   source: cli.File,   // the folder that holds the library's top package
-  check: Bool,        // change nothing, and exit with 1 if any file is out of date
+  check: Bool,        // change nothing, and exit with 1 if a note is outdated or not borne out
   diff: Bool,         // change nothing, and print the changes as a patch
 }
 
@@ -69,7 +69,8 @@ fn run(options: Options) -> u8 {
     }
   }
 
-  if options.check and not planned.changes.is_empty() { 1 } else { 0 }
+  needs_work = planned.has_unsupported_note or not planned.changes.is_empty()
+  if options.check and needs_work { 1 } else { 0 }
 }
 
 fn main() -> u8 {

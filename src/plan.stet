@@ -8,7 +8,12 @@ import ./python/library { Library, Module, Place, location }
 
 pub data Change { file: Text, before: Text, after: Text }
 
-pub data Plan { changes: List<Change> = [], warnings: List<Text> = [] }
+pub data Plan {
+  changes: List<Change> = [],
+  warnings: List<Text> = [],
+  // Whether one of the warnings is about a note that the history doesn't bear out.
+  has_unsupported_note: Bool = false,
+}
 
 // The source defines none of the listed names, so it's probably the wrong folder.
 pub data NothingFound {}
@@ -101,6 +106,7 @@ fn Plan.annotate(edit self, history: History, module: Module, items: Items) {
     for site in definition.sites {
       comment = site.comment(module.source)
       merged = merge.merge(comment.lines, comment.margin, facts)
+      if not merged.unsupported.is_empty() { @has_unsupported_note = true }
       var problems = merged.unsupported.map(line => "the history doesn't bear out '{line}'")
       if merged.lines != comment.lines {
         match site.rewrite(module.source, merged.lines) {
