@@ -354,3 +354,68 @@ test "a library that is annotated at each release ends up with the notes of a si
   expect directives_in(kept.class) == directives_in(fresh.class)
   expect directives_in(kept.method) == directives_in(fresh.method)
 }
+
+// `def f():` with a docstring that has these lines.
+fn function_with(comment: Str) -> Text {
+  lines = comment.lines().map(line => copy "  {line}".trim_end())
+  "def f():\n  '''\n{lines.join("\n")}\n  '''\n"
+}
+
+// Expects a run to turn p.f's docstring from `before` into `after`, and the next to leave it so.
+// `doubted` are the first lines of the notes that both have to warn of.
+fn expect_run(releases: [Str], before: Str, after: Str, doubted: [Str] = []) {
+  for comment in [before, after] {
+    source = function_with(comment)
+    plan = plan_for(releases, [("p.py", source)])
+    expect (plan.changes.first()?.after else source) == function_with(after)
+    expect plan.warnings
+      == doubted.map(line => "p.py:2: p.f: the history doesn't bear out '{line}'")
+    expect plan.has_unsupported_note != doubted.is_empty()
+  }
+}
+
+test "an announcement that is too early is reported, and isn't taken for the function's note" {
+  before = """
+    .. versionadded:: 0.5
+       Added the ``b`` and ``c`` parameters.
+
+    .. versionadded:: 2.0
+       The ``b`` parameter.
+
+    .. versionadded:: 2.0
+       The ``c`` parameter.
+    """
+
+  after = ".. versionadded:: 1.0\n\n{before}"
+  expect_run(["1.0: p.f(a)", "2.0: p.f(a, b, c)"], before, after, [".. versionadded:: 0.5"])
+}
+
+test "a parameter that an announcement dates correctly has no note of its own" {
+  right = """
+    .. versionadded:: 1.0
+
+    .. versionchanged:: 2.0
+       The ``c`` parameter was added. It sets the colour.
+
+    .. versionchanged:: 1.5
+       Added the ``b`` argument.
+    """
+
+  duplicate = each("", "\n\n.. versionadded:: 1.5\n   The ``b`` parameter.")
+  expect_run(["1.0: p.f(a)", "1.5: p.f(a, b)", "2.0: p.f(a, b, c)"], right + duplicate, right)
+}
+
+test "an announcement that is right about only one of its parameters is reported" {
+  comment = """
+    .. versionadded:: 1.0
+
+    .. versionchanged:: 1.5
+       Added the ``b`` and ``c`` parameters.
+
+    .. versionadded:: 2.0
+       The ``c`` parameter.
+    """
+
+  releases: List<Str> = ["1.0: p.f(a)", "1.5: p.f(a, b)", "2.0: p.f(a, b, c)"]
+  expect_run(releases, comment, comment, [".. versionchanged:: 1.5"])
+}
