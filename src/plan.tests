@@ -419,3 +419,60 @@ test "an announcement that is right about only one of its parameters is reported
   releases: List<Str> = ["1.0: p.f(a)", "1.5: p.f(a, b)", "2.0: p.f(a, b, c)"]
   expect_run(releases, comment, comment, [".. versionchanged:: 1.5"])
 }
+
+// Only 1.9.3 is a patch, so what arrives there is a backport.
+const five_labels: List<Text> = ["1.8", "1.9", "1.9.3", "1.10", "2.0"]
+
+// Which of those releases have something.
+type Presence = [Bool; 5]
+type Position = Int where 0 <= it < 5
+
+// Expects a second run to change nothing, and returns p.f's docstring and whether it's warned of.
+fn run_with_parameters(b: Presence, c: Presence, comment: Str) -> (Text, Bool) {
+  listings = List.filled_by(5, at => {
+    "{five_labels[at]}: p.f(a, {if b[at] { "b" } else { "" }}, {if c[at] { "c" } else { "" }})"
+  })
+
+  releases = listings.map(listing => listing[..])
+  plan = plan_for(releases, [("p.py", function_with(comment))])
+  after = plan.changes.first()?.after else function_with(comment)
+  expect plan_for(releases, [("p.py", after)]) == Plan { ..plan, changes: [] }
+  (copy docstring_after("def ", after).replace("\n  ", "\n").trim(), plan.has_unsupported_note)
+}
+
+// `others` has the command's notes, beside an announcement of b and c at the release `dated`.
+fn expect_announced(b: Presence, c: Presence, dated: Position, others: Str) {
+  found = reader.notes_in(others, five_labels)
+  expect found.filter(note => note.parameter is none).map(note => note.heading) == [0]
+  for (name, has) in [("b", b), ("c", c)] {
+    is_dated = five_labels[dated] != "1.9.3" and not has[..dated].has(true)
+    needs_no_note = not has[4] or not has.has(false) or (is_dated and not has[dated..].has(false))
+    own = found.filter(note => note.parameter == name)
+    expect own.size == if needs_no_note { 0 } else { 1 }
+    expect own.all(note => note.covers == has[..])
+  }
+}
+
+table Wording | directive: Str   | text: Str {
+  active      | "versionadded"   | "Added the ``b`` and ``c`` parameters."
+  passive     | "versionadded"   | "The *b*, *c* arguments were added. They're fast."
+  short       | "versionadded"   | "The `c`, and\n   `b` parameters"
+  changed     | "versionchanged" | "Added the **b**,``c`` arguments.\n\n   They're fast."
+  was_changed | "versionchanged" | "The ``b`` and ``c`` parameters were added."
+}
+
+test "an announcement stays, is reported just when it's false, and leaves no parameter undated" (
+  b: Presence,
+  c: Presence,
+  dated: Position,
+  has_duplicate: Bool,
+) {
+  wording = each(Wording.all)
+  theirs = ".. {wording.directive}:: {five_labels[dated]}{each(" ", "\n   ")}{wording.text}"
+  duplicate = if has_duplicate { ".. versionadded:: 1.9\n   The ``b`` parameter.\n\n" } else { "" }
+  (after, is_reported) = run_with_parameters(b, c, duplicate + theirs)
+
+  expect after.count(theirs) == 1
+  expect is_reported == (b[dated..].has(false) or c[dated..].has(false))
+  expect_announced(b, c, dated, after.replace(theirs, ""))
+}
