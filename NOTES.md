@@ -42,6 +42,8 @@ Notes that are already there:
 - A directive's version is numbers, perhaps with an ending such as `rc1` or `.x`, or else `NEXT`. Any other first word, such as "64-bit", is part of the explanation. A pre-release is judged as the release that it led to.
 - A wrong version is corrected, and its explanation stays. But an explained added-in note with a later version than its item's is taken to describe a later feature, and gets a new note beside it.
 - A note that begins like "Added the `x` parameter." is that parameter's note.
+- A name in an announcement is in backticks or asterisks, or bare if some release lists it. The function's names include those that are no longer listed but still lead to it.
+- An announcement also gets a warning if its version can't be read, or if it has one of the command's sentences that isn't in each of its parameters' notes. One that names a parameter which was later renamed gets one too.
 - A needless note is removed if it has no explanation, and otherwise corrected.
 - A note that the history doesn't bear out, such as an added-in note on an item that the newest release lacks, is removed. If it's explained, or is about a parameter that no release lists, it's kept with a warning, for a maintainer to settle.
 - An added-in note whose version can't be read, such as `1.x`, is kept with a warning, unless it can be corrected or removed as above.

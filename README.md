@@ -64,6 +64,15 @@ class Circle:
 
 An item that disappeared and returned counts from its return, with a line such as "Was also in releases 1.0 through 1.2." NOTES.md has the finer rules.
 
+## Notes about parameters
+An *announcement* is a `versionadded` or `versionchanged` at the comment's margin whose first sentence is one of these:
+
+    Added the ``b`` and ``c`` parameters.
+    The ``b`` and ``c`` parameters were added.
+    The ``b`` and ``c`` parameters.              (only in a versionadded)
+
+The singular and "arguments" count too, and commas or "and" join the names. An announcement is never edited. It gets a warning if a release from its version on lacks one of its parameters under all of the function's names. A parameter that it dates correctly has no note of its own, unless that would say more, such as a backport. But a `versionadded` about one parameter is simply that parameter's note, and is corrected.
+
 ## What's proved
 The proofs are about calls that return. Each part says where its proofs stop.
 

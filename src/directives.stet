@@ -199,6 +199,8 @@ pub fn Directive.rewrapped_details(self) -> List<Text> { details_in(@prose()) }
 // What a directive's prose is about.
 pub data Topic {
   parameter: Text? = none,
+  // An announcement's parameters. It's the maintainers' own, and is only checked.
+  announced: List<Text> = [],
   // Whether a maintainer wrote any of it.
   is_explained: Bool,
   // Whether it might describe some later feature, and not the arrival of the item or parameter.
@@ -218,18 +220,31 @@ pub fn Directive.topic(self, parameters: [Text]) -> Topic {
   is_explained = not @remark.is_blank() or @other_lines().any(line => not line.is_blank())
   about_item = Topic { is_explained, may_be_a_feature: is_explained and @details().is_empty() }
 
-  words = prose.cut_text(". ").0.trim_suffix(".").words().list()
+  sentence = prose.cut_text(". ").0.trim_suffix(".")
+  if announced_in(sentence, @kind, parameters) is some(announced) {
+    if @kind is :added and announced is [only] {
+      return Topic {
+        parameter: only,
+        is_explained: prose != notes.parameter_sentence(only),
+        may_be_a_feature: false,
+      }
+    }
+
+    return Topic { announced, is_explained, may_be_a_feature: false }
+  }
+
+  words = sentence.words().list()
   name_at =
     words.find_where(word => word.lower_ascii() is not "added" | "the") else return about_item
   quoted = words[name_at]
-  name = if quoted.has('`') { quoted.trim_chars("`") } else { quoted.trim_chars("*") }
+  name = unquoted(quoted)
   rest = words[name_at + 1..]
   is_called_a_parameter =
     leading_letters(rest.first() else "") is "parameter" | "argument" | "keyword"
-  is_about_parameter = if parameters.any(known => known == name) {
-    is_called_a_parameter or rest.is_empty()
+  is_about_parameter = if rest.is_empty() {
+    parameters.has(name)
   } else {
-    is_called_a_parameter and name != quoted and names.is_parameter(name)
+    is_called_a_parameter and names_parameter(quoted, parameters)
   }
 
   if not is_about_parameter { return about_item }
@@ -239,6 +254,46 @@ pub fn Directive.topic(self, parameters: [Text]) -> Topic {
     may_be_a_feature: about_item.may_be_a_feature
       and rest.any(word => word is not "parameter" | "argument" | "keyword" | "was" | "added"),
   }
+}
+
+// Returns the names in a sentence such as "Added the ``x`` and ``y`` parameters".
+fn announced_in(sentence: Str, kind: Kind, parameters: [Text]) -> List<Text>? {
+  if kind is :deprecated { return none }
+
+  spaced = sentence.replace(",", " , ")
+  words = spaced.words().list()
+  phrase = match words {
+    ["Added" | "added", "the", ..] => words[2..]
+    ["The" | "the", .., "was" | "were", "added"] => words[1..words.size - 2]
+    ["The" | "the", ..] if kind is :added => words[1..]
+    else => return none
+  }
+
+  if phrase is not [_, .., "parameter" | "parameters" | "argument" | "arguments"] { return none }
+
+  var found = List<Text>(), needs_name = true
+  for word in phrase[..phrase.size - 1] {
+    if word is "," | "and" and not found.is_empty() {
+      needs_name = true
+    } else if needs_name and names_parameter(word, parameters) {
+      found.push(unquoted(word))
+      needs_name = false
+    } else {
+      return none
+    }
+  }
+
+  if needs_name { none } else { found }
+}
+
+fn unquoted(word: Str) -> Str {
+  if word.has('`') { word.trim_chars("`") } else { word.trim_chars("*") }
+}
+
+// A name that no release lists has to be quoted, or it might be any word.
+fn names_parameter(word: Str, parameters: [Text]) -> Bool {
+  name = unquoted(word)
+  parameters.has(name) or (name != word and names.is_parameter(name))
 }
 
 fn leading_letters(word: Str) -> Str { word.first_bytes(word.bytes.skip(0, letters)) }

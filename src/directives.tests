@@ -29,6 +29,32 @@ test "a parameter's note is recognized, whoever wrote it" {
   expect topic_of("The ``**gone`` parameter.").parameter == "**gone"
 }
 
+test "only the set wordings are announcements" {
+  expect topic_of("Added the x, *y* and ``**z`` parameters.").announced == ["x", "y", "**z"]
+  expect topic_of(
+    each(
+      "Added ``x`` and ``y`` parameters.",
+      "Added the ``x`` and ``y`` options.",
+      "Added the ``x`` and ``y`` parameters for speed.",
+      "Added the ``x`` and other parameters.",
+      "Added the ``x`` ``y`` parameters.",
+      "Added the parameters.",
+      "Fast. The ``x`` and ``y`` parameters were added.",
+    )
+  ) == Topic { is_explained: true, may_be_a_feature: true }
+
+  other = each(
+    ".. versionchanged:: 1 The ``x`` and ``y`` parameters.",
+    ".. deprecated:: 1 Added the ``x`` and ``y`` parameters.",
+  )
+  expect directive(other).topic(["x"]).announced.is_empty()
+}
+
+test "an added-in note about one parameter is its note, even in the plural" {
+  expect topic_of("Added the ``**options`` arguments.")
+    == Topic { parameter: "**options", is_explained: true, may_be_a_feature: false }
+}
+
 test "a backslash that joins two lines isn't part of the prose" {
   joined = Directive.parse([".. deprecated:: 1 The x \\{each("\n", "\r\n")}parameter."], "")
   expect joined?.prose() == "The x parameter."

@@ -1,15 +1,17 @@
 // Merges the notes that an item should have into the lines of its comment.
 import ./directives { Directive, Topic, details_in, indentation, with_text }
+import ./history { History }
 import ./notes { Note }
-import ./version { Version }
 
 // What the history says about one item.
 pub data Facts {
+  history: read History,
+  // Every listed name that leads to its definition.
+  names: [Text],
   // Empty if the newest release lacks the item.
   notes: List<Note>,
   // Every parameter that a release lists for it.
   parameters: List<Text>,
-  newest: Version,
 }
 
 pub data Merged {
@@ -29,9 +31,11 @@ data Existing {
 }
 
 // A merge may remove a directive that has no explanation. In any other, it may only change the
-// first line and those that have details.
+// first line and those that have details. It may not touch an announcement.
 spec fn Existing.may_change(self, line: Int, has_details: Bool) -> Bool {
-  @start <= line < @end and (not @topic.is_explained or line == @start or has_details)
+  @start <= line < @end
+    and @topic.announced.is_empty()
+    and (not @topic.is_explained or line == @start or has_details)
 }
 
 // `lines` neither begins nor ends with a blank line, and its paragraphs begin with `margin`.
@@ -62,7 +66,7 @@ pub fn merge(lines: [Text], margin: Str, facts: Facts) -> Merged {
   for index, note in facts.notes {
     if existing.first_where(found => found.note == index) is some(found) {
       place = found.end
-    } else if not note.is_implied {
+    } else if not is_needless(note, existing) {
       new_notes.get_or_insert(place, []).push(note)
     }
   }
@@ -95,7 +99,7 @@ pub fn merge(lines: [Text], margin: Str, facts: Facts) -> Merged {
       same.start == at and same.end == found.end and same.topic == found.topic
     }
 
-    outcome = fate(found, facts)
+    outcome = fate(found, existing, facts)
     match outcome {
       :correct(note) => page.add(found.directive.corrected(note))
       :remove => page.close_gap()
@@ -103,7 +107,7 @@ pub fn merge(lines: [Text], margin: Str, facts: Facts) -> Merged {
       :disown | :question => page.add(found.directive.without_details())
     }
 
-    if outcome is :question or has_stale_details(found, facts) {
+    if outcome is :question or has_stale_details(found, facts) or announces_falsely(found, facts) {
       unsupported.push(lines[at].trim())
     }
 
@@ -144,10 +148,21 @@ fn find_directives(lines: [Text], margin: Str, parameters: [Text]) -> List<Exist
   found
 }
 
+// Whether the owner's note or an announcement says all that this one would.
+fn is_needless(note: Note, existing: [Existing]) -> Bool {
+  note.is_implied
+    or (note.kind is :added and note.parameter is some(name) and existing.any(found => {
+      found.topic.announced.has(name)
+        and found.directive.version()?.is_same(note.version) == true
+        and note.details().all(sentence => found.directive.details().has(sentence))
+    }))
+}
+
 // Picks so that the next run would pick the same one.
 fn best_match(existing: [Existing], note: Note) -> Size? {
+  is_needed = not is_needless(note, existing)
   best = try existing.find_max_by(found => {
-    would_stay = found.topic.is_explained or not note.is_implied
+    would_stay = found.topic.is_explained or is_needed
     (
       can_stand_for(found, note),
       would_stay,
@@ -175,7 +190,8 @@ fn can_stand_for(found: Existing, note: Note) -> Bool {
 }
 
 fn has_same_subject(found: Existing, note: Note) -> Bool {
-  found.directive.kind == note.kind
+  found.topic.announced.is_empty()
+    and found.directive.kind == note.kind
     and found.topic.parameter == note.parameter
     and (note.kind is not :moved or found.directive.details().first() == note.details().first())
 }
@@ -187,15 +203,18 @@ type Fate =
   | disown    // take out the details, and leave the rest to its author
   | question  // the same, with a warning
 
-fn fate(found: Existing, facts: Facts) -> Fate {
+fn fate(found: Existing, existing: [Existing], facts: Facts) -> Fate {
   // A directive that a maintainer explained is never removed.
   claim if found.topic.is_explained { result is not :remove }
+  claim if not found.topic.announced.is_empty() { result is :keep }
+
+  if not found.topic.announced.is_empty() { return :keep }
 
   is_explained = found.topic.is_explained
   may_mislead = found.directive.kind is :added and found.directive.is_unreadable()
   if found.note is some(index) {
     note = facts.notes[index]
-    return if note.is_implied and not is_explained { :remove } else { :correct(note) }
+    return if is_needless(note, existing) and not is_explained { :remove } else { :correct(note) }
   }
 
   if facts.notes.first_where(note => has_same_subject(found, note)) is some(note) {
@@ -211,7 +230,7 @@ fn fate(found: Existing, facts: Facts) -> Fate {
 
   // The history can't judge a note about a release that is still to come.
   written = found.directive.version() else return if may_mislead { :question } else { :keep }
-  if facts.newest.is_before(written) { return :keep }
+  if facts.history.releases[facts.history.newest()].version.is_before(written) { return :keep }
 
   if found.directive.kind is :moved {
     return if is_explained or found.directive.details().is_empty() { :disown } else { :remove }
@@ -224,8 +243,24 @@ fn fate(found: Existing, facts: Facts) -> Fate {
   if is_explained or is_unlisted { :question } else { :remove }
 }
 
+// Whether it's an announcement that may send a reader to a release without one of its parameters.
+fn announces_falsely(found: Existing, facts: Facts) -> Bool {
+  if found.topic.announced.is_empty() { return false }
+  written = found.directive.version() else return found.directive.is_unreadable()
+  not found.topic.announced.all(
+    parameter => notes.has_parameter_since(facts.history, facts.names, parameter, written)
+  )
+}
+
 // Whether it has a sentence of this program's that is no longer true, and can't be taken out.
 fn has_stale_details(found: Existing, facts: Facts) -> Bool {
+  if not found.topic.announced.is_empty() {
+    sentences = found.directive.details() + found.directive.rewrapped_details()
+    return found.topic.announced.any(parameter => sentences.any(sentence => {
+      not facts.notes.any(note => note.parameter == parameter and note.details().has(sentence))
+    }))
+  }
+
   found.directive.rewrapped_details().any(sentence => not facts.notes.any(note => {
     note.kind == found.directive.kind
       and note.parameter == found.topic.parameter

@@ -5,10 +5,12 @@ fn merged_for(releases: [Str], comment: Str) -> Merged {
   history = history_of(releases)
   newest = history.releases.size - 1
   class: Str? = if history.status(newest, "A") is :absent { none } else { "A" }
+  called: List<Text> = ["A.f"]
   facts = Facts {
+    history,
+    names: called,
     notes: notes.for_item(history, "A.f", ["x"], class),
     parameters: ["x"],
-    newest: history.releases[newest].version,
   }
 
   merge(comment.lines().map(line => copy line), "", facts)
@@ -138,6 +140,7 @@ table Sentence | text: Str                                     | is_maintainers:
   example      | "Like this, #::"                              | true
   directive    | ".. deprecated:: 1 Nested #."                 | true
   by_hand      | "Added the *x* argument. See #."              | true
+  announcing   | "The *x* and *y#* parameters were added."     | true
   like_detail  | "Backported to 1.0.1 (for security only, #)." | true
   like_span    | "Was also in release 1 as g#."                | true
   parameter    | "The ``x`` parameter."                        | false

@@ -78,6 +78,33 @@ pub fn for_item(history: History, name: Str, parameters: [Text], class: Str?) ->
   found
 }
 
+// Whether each release from `first` on has the parameter, under one of its function's names.
+pub fn has_parameter_since(
+  history: History,
+  called: [Text],
+  parameter: Str,
+  first: Version,
+) -> Bool {
+  traces = called.map(name => history.trace_of(names.of_parameter(name, parameter)))
+  is_found_since(history, traces, first)
+}
+
+fn is_found_since(history: History, traces: [Trace], first: Version) -> Bool {
+  require every item in traces { item.size == history.releases.size }
+
+  claim result == every at, release in history.releases {
+    release.version.is_before(first) or any item in traces { item[at] is not none }
+  }
+
+  for at, release in history.releases {
+    if not release.version.is_before(first) and traces.all(item => item[at] is none) {
+      return false
+    }
+  }
+
+  true
+}
+
 fn for_trace(history: History, item: Trace, owner: read Trace?) -> List<Note> {
   require item.size == history.releases.size, if owner is some(outer) { outer.size == item.size }
 

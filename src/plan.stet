@@ -18,11 +18,9 @@ pub data Plan {
 // The source defines none of the listed names, so it's probably the wrong folder.
 pub data NothingFound {}
 
-// A name that some release lists, with every parameter that any lists for it or its former names.
-data Item { name: Text, parameters: List<Text> }
-
-// A module's items, by their names inside it.
-type Items = Map<Text, Item>
+// For each of a module's definitions, by its name there, the listed names that lead to it, in order
+// of rank.
+type Items = Map<Text, List<Text>>
 
 pub fn Plan.of<E>(history: History, files: [Text], read_file: fn(Str) -> Text fails E) -> Plan {
   require not history.releases.is_empty()
@@ -35,17 +33,16 @@ pub fn Plan.of<E>(history: History, files: [Text], read_file: fn(Str) -> Text fa
       continue
     }
 
-    edit items = by_module.get_or_insert(place.module, Map())
-    if items.get(place.local_name) is some(other)
-        and rank(history, place, other.name) < rank(history, place, name) {
-      continue
-    }
-
-    items[place.local_name] = Item { name, parameters: parameters_of(history, listed, name) }
+    edit called = by_module.get_or_insert(place.module, Map()).get_or_insert(place.local_name, [])
+    at = called.partition_point(other => rank(history, place, other) < rank(history, place, name))
+    called.insert(at, name)
   }
 
   if by_module.is_empty() { fail NothingFound {} }
-  for module, items in by_module { plan.annotate(history, sources.module(module), items) }
+  for module, items in by_module {
+    plan.annotate(history, listed, sources.module(module), items)
+  }
+
   plan.changes.sort_by(change => change.file[..])
   plan
 }
@@ -62,8 +59,11 @@ fn rank(history: History, place: Place, name: Str) -> (Bool, Bool, Int, Bool, Bo
   )
 }
 
-fn parameters_by_name(history: History) -> Map<Text, List<Text>> {
-  var found = Map<Text, List<Text>>()
+// For each name that some release lists, every parameter that any lists for it.
+type Parameters = Map<Text, List<Text>>
+
+fn parameters_by_name(history: History) -> Parameters {
+  var found = Parameters()
   for name in history.all_names() {
     edit parameters = found.get_or_insert(name.cut('(').0, [])
     if names.parameter_in(name) is some(parameter) { parameters.push(parameter) }
@@ -73,7 +73,7 @@ fn parameters_by_name(history: History) -> Map<Text, List<Text>> {
 }
 
 // An earlier run may have written a note for a parameter that the item only had under another name.
-fn parameters_of(history: History, listed: Map<Text, List<Text>>, name: Str) -> List<Text> {
+fn parameters_of(history: History, listed: Parameters, name: Str) -> List<Text> {
   var called: List<Text> = [name], found = List<Text>()
   for sighting in history.trace_of(name) {
     if sighting is some(seen) and not called.has(seen.name) { called.push(seen.name) }
@@ -88,19 +88,16 @@ fn parameters_of(history: History, listed: Map<Text, List<Text>>, name: Str) -> 
   found
 }
 
-fn Plan.annotate(edit self, history: History, module: Module, items: Items) {
+fn Plan.annotate(edit self, history: History, listed: Parameters, module: Module, items: Items) {
   var edits = List<Edit>()
   for local_name, definition in module.outline.definitions {
-    item = items.get(local_name) else continue
+    called = items.get(local_name) else continue
+    parameters = parameters_of(history, listed, called[0])
     facts = Facts {
-      notes: notes.for_item(
-        history,
-        item.name,
-        item.parameters,
-        class_of(history, items, local_name),
-      ),
-      parameters: item.parameters,
-      newest: history.releases[history.newest()].version,
+      history,
+      names: called,
+      notes: notes.for_item(history, called[0], parameters, class_of(history, items, local_name)),
+      parameters,
     }
 
     for site in definition.sites {
@@ -116,7 +113,7 @@ fn Plan.annotate(edit self, history: History, module: Module, items: Items) {
       }
 
       for problem in problems {
-        @warnings.push("{location(module.file, module.source, site.start)}: {item.name}: {problem}")
+        @warnings.push("{location(module.file, module.source, site.start)}: {called[0]}: {problem}")
       }
     }
   }
@@ -128,6 +125,6 @@ fn Plan.annotate(edit self, history: History, module: Module, items: Items) {
 
 // Returns the public name of a member's class, if that has notes which can speak for the member.
 fn class_of(history: History, items: Items, local_name: Str) -> Str? {
-  class = try items.get(try names.owner(local_name))
-  if history.is_current(class.name) { class.name } else { none }
+  class = (try items.get(try names.owner(local_name)))[0]
+  if history.is_current(class) { class } else { none }
 }

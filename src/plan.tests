@@ -420,6 +420,36 @@ test "an announcement that is right about only one of its parameters is reported
   expect_run(releases, comment, comment, [".. versionchanged:: 1.5"])
 }
 
+test "an announcement is judged by all of the function's names, even one that was dropped" {
+  source = function_with(".. versionchanged:: 1 Added the ``b`` parameter.")
+  files: List<(Text, Text)> = [("p/__init__.py", "from .m import f"), ("p/m.py", source)]
+  newest = each("2: p.f(b); p.m.f(b)", "2: p.f(b)")
+  expect plan_for(["1: p.m.f(b)", newest], files).warnings.is_empty()
+  expect plan_for(["1: p.m.f", newest], files).has_unsupported_note
+  expect plan_for(["1: p.g(b)", "2: p.f(b); moved p.g -> p.f"], files).warnings.is_empty()
+}
+
+test "an announcement is reported if its version can't be read, but not if it's still to come" {
+  (label, is_doubted) = each(("1.x", true), ("1.0rc1", true), ("NEXT", false), ("2", false))
+  theirs = ".. versionchanged:: {label} Added the ``b`` parameter."
+  comment = ".. versionadded:: 1\n\n{theirs}"
+  doubted: List<Str> = if is_doubted { [theirs] } else { [] }
+  expect_run(["1: p.f"], comment, comment, doubted)
+}
+
+test "a backport in an announcement stays, and is reported unless each parameter has it" {
+  comment = """
+    .. versionadded:: 1
+
+    .. versionadded:: 2
+       The ``b`` and ``c`` parameters.
+       Backported to 1.0.1 (1.0.x only).
+    """
+
+  expect_run(["1: p.f", "1.0.1: p.f(b, c)", "2: p.f(b, c)"], comment, comment)
+  expect_run(["1: p.f", "1.0.1: p.f(b)", "2: p.f(b, c)"], comment, comment, [".. versionadded:: 2"])
+}
+
 // Only 1.9.3 is a patch, so what arrives there is a backport.
 const five_labels: List<Text> = ["1.8", "1.9", "1.9.3", "1.10", "2.0"]
 
@@ -474,5 +504,9 @@ test "an announcement stays, is reported just when it's false, and leaves no par
 
   expect after.count(theirs) == 1
   expect is_reported == (b[dated..].has(false) or c[dated..].has(false))
-  expect_announced(b, c, dated, after.replace(theirs, ""))
+
+  // A note about a parameter that no release lists is left to its author.
+  kept = if b.has(true) { theirs } else { duplicate + theirs }
+  expect after.contains(kept)
+  expect_announced(b, c, dated, after.replace(kept, ""))
 }
