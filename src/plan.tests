@@ -510,3 +510,31 @@ test "an announcement stays, is reported just when it's false, and leaves no par
   expect after.contains(kept)
   expect_announced(b, c, dated, after.replace(kept, ""))
 }
+
+test "a note under :param: is corrected where it stands" {
+  above = ".. versionadded:: 1.9\n\n:param a: The first.\n:param int b: The second.\n\n"
+  expect_run(
+    ["1.9: p.f(a)", "1.9.3: p.f(a, b)", "1.10: p.f(a, b)"],
+    "{above}    .. versionadded:: 1.9",
+    "{above}    .. versionadded:: 1.10\n       Backported to 1.9.3 (1.9.x only).",
+  )
+}
+
+test "a note in a NumPy entry takes the place of an unexplained one at the margin" {
+  section = "Parameters\n----------\na : int\n    The first.\nb : int\n    The second.\n\n"
+  duplicate = ".. versionadded:: 2.0\n   The ``b`` parameter.\n\n"
+  expect_run(
+    ["1.0: p.f(a)", "2.0: p.f(a, b)"],
+    ".. versionadded:: 1.0\n\n{duplicate}{section}    .. versionadded:: 1.0",
+    ".. versionadded:: 1.0\n\n{section}    .. versionadded:: 2.0",
+  )
+}
+
+test "a deprecation in a Google entry gets its version" {
+  above = ".. versionadded:: 1.0\n\nArgs:\n    a: The first.\n    b (int): The second.\n\n"
+  expect_run(
+    ["1.0: p.f(a, b)", "2.0: p.f(a, b deprecated)"],
+    "{above}        .. deprecated:: NEXT\n           Use ``a``.",
+    "{above}        .. deprecated:: 2.0\n           Use ``a``.",
+  )
+}
