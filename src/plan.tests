@@ -1,4 +1,5 @@
 import ./drawn { Level, Life }
+import ./listing { Status }
 import ./reader
 import ./samples { history_of }
 
@@ -457,12 +458,16 @@ const five_labels: List<Text> = ["1.8", "1.9", "1.9.3", "1.10", "2.0"]
 type Presence = [Bool; 5]
 type Position = Int where 0 <= it < 5
 
-// Expects a second run to change nothing, and returns p.f's docstring and whether it's warned of.
 fn run_with_parameters(b: Presence, c: Presence, comment: Str) -> (Text, Bool) {
   listings = List.filled_by(5, at => {
     "{five_labels[at]}: p.f(a, {if b[at] { "b" } else { "" }}, {if c[at] { "c" } else { "" }})"
   })
 
+  run_twice(listings, comment)
+}
+
+// Expects a second run to change nothing, and returns p.f's docstring and whether it's warned of.
+fn run_twice(listings: [Text], comment: Str) -> (Text, Bool) {
   releases = listings.map(listing => listing[..])
   plan = plan_for(releases, [("p.py", function_with(comment))])
   after = plan.changes.first()?.after else function_with(comment)
@@ -537,4 +542,95 @@ test "a deprecation in a Google entry gets its version" {
     "{above}        .. deprecated:: NEXT\n           Use ``a``.",
     "{above}        .. deprecated:: 2.0\n           Use ``a``.",
   )
+}
+
+// The lines that lead up to a description of the parameters `#`, and its indentation.
+table Entry    | indent: Size | text: Str {
+  field        | 4            | ":param #: It."
+  typed_field  | 3            | ":param c: Not it.\n:param :class:`dict`\\[str, int] #: It: like\n         this."
+  numpy        | 4            | "Parameters\n----------\n#"
+  typed_numpy  | 6            | "Parameters\n----------\nc\n    Not it.\n\n# : int, optional\n    It."
+  other_numpy  | 2            | "Returns\n-------\nint\n\nOther Parameters\n----------------\n#: int\n  It."
+  google       | 4            | "Args:\n  c: Not it.\n  #:\n    It."
+  typed_google | 8            | "Args:\n    # (:obj:`int`, optional): It, as in::\n\n            f(c=1)"
+}
+
+// A comment that has `directive` in the description of the `described` parameters.
+fn Entry.around(self, described: Str, directive: Str) -> Text {
+  lines = directive.lines().map(line => "{" ".repeat(@indent)}{line}")
+  "{@text.replace("#", described)}\n\n{lines.join("\n")}\n\nThe end."
+}
+
+// Takes such a comment apart, into what's in the description and what's at the margin.
+fn Entry.split(self, described: Str, comment: Str) -> (Str, Text) {
+  (above, some(rest)) = comment.cut_text(@text.replace("#", described)) else panic("text was lost")
+  (inside, some(below)) = rest.cut_text("The end.") else panic("text was lost")
+  (inside, above + below)
+}
+
+test "a note in a description fares as it would at the margin, but stays where it is" (
+  label: Position,
+  has_duplicate: Bool,
+  entry: Entry,
+  b: [Status; 5],
+) {
+  listings = List.filled_by(5, at => {
+    "{five_labels[at]}: " + match b[at] {
+      :absent => "p.f(c)"
+      :available => "p.f(b, c)"
+      :deprecated => "p.f(b deprecated, c)"
+    }
+  })
+
+  heading = ".. {each("versionadded", "deprecated")}:: {five_labels[label]}"
+  at_margin = "{heading}\n   The ``b`` parameter."
+  (expected, is_reported) = run_twice(listings, at_margin)
+  wanted = reader.notes_in(expected, five_labels)
+  is_listed = b.any(status => status is not :absent)
+  duplicate = if has_duplicate and is_listed { "{at_margin}\n\n" } else { "" }
+
+  outcome = run_twice(listings, duplicate + entry.around("b", heading))
+  expect outcome.1 == is_reported
+
+  (inside, outside) = entry.split("b", outcome.0)
+  var nested = List<reader.Note>(), others = List<reader.Note>()
+  for note in wanted {
+    if note.parameter == "b" and heading.contains(note.directive) {
+      nested.push(reader.Note { ..note, parameter: none })
+    } else {
+      others.push(note)
+    }
+  }
+
+  expect reader.notes_in(inside, five_labels) == nested
+  expect reader.notes_in(outside, five_labels) == others
+}
+
+test "an explained note in a description keeps its words, and is never too early in silence" (
+  b: Presence,
+  label: Position,
+) {
+  entry = each(Entry.all)
+  comment = entry.around("b", ".. versionadded:: {five_labels[label]}\n   For speed.")
+  (after, is_reported) = run_with_parameters(b, [true; 5], comment)
+  inside = entry.split("b", after).0
+  expect inside.count("For speed.") == 1
+  expect is_reported != b[4]
+
+  [note] = reader.notes_in(inside.replace("For speed.", ""), five_labels) else panic("not one note")
+  for at, is_covered in note.covers { expect b[at] or not is_covered or is_reported }
+}
+
+test "an added-in note in an entry for several names is an announcement" (
+  b: Presence,
+  c: Presence,
+  dated: Position,
+) {
+  entry = each(Entry.all)
+  theirs = ".. versionadded:: {five_labels[dated]}"
+  (after, is_reported) = run_with_parameters(b, c, entry.around("b, c", theirs))
+  (inside, outside) = entry.split("b, c", after)
+  expect inside.trim() == theirs
+  expect is_reported == (b[dated..].has(false) or c[dated..].has(false))
+  expect_announced(b, c, dated, outside)
 }
