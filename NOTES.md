@@ -7,7 +7,6 @@
 - **Is a move in a patch release a backport, or did the next branch inherit it?** The listings don't always say. It's a backport if a later branch gives the item that new name too, unless the next branch began with the new name in a way that only the patch explains. So two names that swap in 1.0.1 and again in 2.0 are taken to have swapped once. And if 1.0.1 renames `a` to `b`, 1.1 has `a`, and `b` is never seen again, 1.1's `a` is taken to be the same item. If 1.1 has both, its `b` is, even if that is unrelated. A class or function that a patch moved can still lose its past if the next branch begins without it, or if a module that the patch put it in later merges with another. A line such as `follows 1.0` in 1.1's listing would settle all of these. Is that wanted?
 - **Should a listing be able to say that a patch's new name is a backport?** A new item's backport isn't named if it arrives under a name that a move has just freed, or under one that the main line only gives it by a later move. Nothing shows that it's the same item, so the note leaves it out. Assuming so would name more backports, and sometimes a release that lacks the item.
 - **Can a listed module merge into another?** A listing doesn't tell a module from a class, so after `moved u -> v` a listed `v` is replaced, and its own names count as new unless each is `kept`. A release can also merge only one module into any other. A `merged u -> v` line would lift both limits.
-- **Should notes in other forms be checked?** They're left without a warning, even if they name a release that lacks the item: an indented directive, as in a parameter's description, one about several parameters, a `versionchanged` that says "Added the `x` parameter.", one with another spelling, and one after a `\n` escape. The right note is added as well. Checking them would mean guessing what each is about.
 - **Which of a definition's public names should its notes describe?** Only one, chosen as below, so they may be too early for a later alias. The alternative is a note for each name.
 
 ## Rules that must always hold
@@ -37,7 +36,9 @@ Moves:
 - A move's note is about names, so its releases may include some that lack the item. The added-in note says which have it.
 
 Notes that are already there:
-- Only directives at a comment's margin, on items that some release lists, are touched. One inside a parameter's description is left alone.
+- Only directives on items that some release lists are touched. One with another spelling, or after a `\n` escape, isn't read.
+- A note under a parameter's entry is that parameter's whatever it says, and however deep it is, unless it's inside another directive or a literal block. An entry may escape or leave out the stars of `**options`.
+- If a parameter has a note in its description and an explained one at the margin, both are corrected, and only the first gets the command's sentences.
 - The sentences about backports, earlier spans and former names belong to the command, in their exact wording. All other text is the maintainers'. One that has been wrapped over two lines, or onto the directive's first, is left as it is: it's written again if it's true, and gets a warning if it isn't.
 - A directive's version is numbers, perhaps with an ending such as `rc1` or `.x`, or else `NEXT`. Any other first word, such as "64-bit", is part of the explanation. A pre-release is judged as the release that it led to.
 - A wrong version is corrected, and its explanation stays. But an explained added-in note with a later version than its item's is taken to describe a later feature, and gets a new note beside it.
@@ -55,5 +56,5 @@ The source:
 - A name without a definition of its own, such as an inherited method, gets a warning. So does a docstring that is in brackets or made of several strings.
 - A missing docstring is added, so a method that inherited its documentation stops doing so. An assignment gets a `#:` comment, unless a string follows it.
 - Every branch's version of a function gets the notes. Overloads and property setters don't, if there's an implementation.
-- New notes go beside any that are there, or else before the first underlined section, or else at the end. A heading on the first line is a title, unless it's one of NumPy's, such as Parameters.
+- New notes go at the margin, beside any that are there, or else before the first underlined section, or else at the end. A heading on the first line is a title, unless it's one of NumPy's, such as Parameters.
 - Files are saved one at a time. If one fails, or was edited meanwhile, the run stops, and running it again finishes the job.

@@ -73,6 +73,10 @@ An *announcement* is a `versionadded` or `versionchanged` at the comment's margi
 
 The singular and "arguments" count too, and commas or "and" join the names. An announcement is never edited. It gets a warning if a release from its version on lacks one of its parameters under all of the function's names. A parameter that it dates correctly has no note of its own, unless that would say more, such as a backport. But a `versionadded` about one parameter is simply that parameter's note, and is corrected.
 
+A `versionadded` or `deprecated` is also a parameter's note if it's indented under that parameter's entry, with or without a type: `:param b:`, a line of NumPy's Parameters or Other Parameters, or one of Google's `Args:`. It's corrected, removed or warned of where it stands, and an unexplained duplicate at the margin goes. A `versionadded` under an entry for several names, such as `b, c : int`, is an announcement.
+
+**Other forms aren't checked against a parameter,** so they can be wrong while `--check` passes. Any other indented note is left alone, and so is a `versionchanged` in other words. A `versionadded` at the margin in other words, such as "New ``b`` and ``c`` options.", is taken to be about the function.
+
 ## What's proved
 The proofs are about calls that return. Each part says where its proofs stop.
 

@@ -21,6 +21,8 @@ pub data Directive {
 
 pub fn indentation(line: Str) -> Str { line.first_bytes(line.size - line.trim_start().size) }
 
+pub fn is_directive(line: Str) -> Bool { line.trim_start().starts_with(".. ") }
+
 // Reads the directive that `lines` begins with, if it begins at the margin.
 pub fn Directive.parse(lines: [Text], margin: Str) -> Directive? {
   // Apart from its name and its label, all of the first line is in the remark.
@@ -217,8 +219,7 @@ pub fn Directive.topic(self, parameters: [Text]) -> Topic {
   }
 
   prose = @prose()
-  is_explained = not @remark.is_blank() or @other_lines().any(line => not line.is_blank())
-  about_item = Topic { is_explained, may_be_a_feature: is_explained and @details().is_empty() }
+  about_item = @item_topic()
 
   sentence = prose.cut_text(". ").0.trim_suffix(".")
   if announced_in(sentence, @kind, parameters) is some(announced) {
@@ -230,7 +231,7 @@ pub fn Directive.topic(self, parameters: [Text]) -> Topic {
       }
     }
 
-    return Topic { announced, is_explained, may_be_a_feature: false }
+    return Topic { ..about_item, announced }
   }
 
   words = sentence.words().list()
@@ -254,6 +255,35 @@ pub fn Directive.topic(self, parameters: [Text]) -> Topic {
     may_be_a_feature: about_item.may_be_a_feature
       and rest.any(word => word is not "parameter" | "argument" | "keyword" | "was" | "added"),
   }
+}
+
+// What it's about if it's under the entry for the `described` parameters. Returns none if it's to
+// be left alone.
+pub fn Directive.topic_under(self, described: [Text], parameters: [Text]) -> Topic? {
+  // Here too, it's unexplained only if it says nothing, or just which parameter it's under.
+  claim if result is some(found) and not found.is_explained {
+    (@remark.is_blank() and with_text(@other_lines()).is_empty())
+      or (found.parameter is some(name) and @prose() == "The ``{name}`` parameter.")
+  }
+
+  match described {
+    [] => none
+    [name] if @kind is not :moved => {
+      by_wording = @topic(parameters)
+      if by_wording.parameter == name {
+        by_wording
+      } else {
+        Topic { ..@item_topic(), parameter: name }
+      }
+    }
+    else => if @kind is :added { Topic { ..@item_topic(), announced: described } } else { none }
+  }
+}
+
+// Its topic if its prose names no parameter.
+fn Directive.item_topic(self) -> Topic {
+  is_explained = not @remark.is_blank() or @other_lines().any(line => not line.is_blank())
+  Topic { is_explained, may_be_a_feature: is_explained and @details().is_empty() }
 }
 
 // Returns the names in a sentence such as "Added the ``x`` and ``y`` parameters".

@@ -1,5 +1,6 @@
 // Merges the notes that an item should have into the lines of its comment.
 import ./directives { Directive, Topic, details_in, indentation, with_text }
+import ./entries
 import ./history { History }
 import ./notes { Note }
 
@@ -26,6 +27,8 @@ data Existing {
   end: Size,
   directive: Directive,
   topic: Topic,
+  // Whether it's in a parameter's description, and not at the margin.
+  is_nested: Bool,
   // Which of the notes it stands for.
   note: Size? = none,
 }
@@ -57,16 +60,19 @@ pub fn merge(lines: [Text], margin: Str, facts: Facts) -> Merged {
       found == Existing { ..written[position], note: found.note }
     }
 
-    if best_match(existing, note) is some(at) { existing[at].note = index }
+    // A parameter's note may be both in its description and, with an explanation, at the margin.
+    if best_match(existing, note, is_nested: true) is some(at) { existing[at].note = index }
+    if best_match(existing, note, is_nested: false) is some(at) { existing[at].note = index }
   }
 
-  // A new note follows the note before it, so that they stay together and in order.
+  // A new note follows the note before it at the margin, so that they stay together and in order.
   var new_notes = Map<Size, List<Note>>()
-  var place = existing.first()?.start else end_of_description(lines, margin)
+  var place =
+    existing.first_where(found => not found.is_nested)?.start else end_of_description(lines, margin)
   for index, note in facts.notes {
-    if existing.first_where(found => found.note == index) is some(found) {
+    if existing.first_where(found => found.note == index and not found.is_nested) is some(found) {
       place = found.end
-    } else if not is_needless(note, existing) {
+    } else if needs_directive(note, existing) {
       new_notes.get_or_insert(place, []).push(note)
     }
   }
@@ -134,15 +140,29 @@ fn find_directives(lines: [Text], margin: Str, parameters: [Text]) -> List<Exist
   claim every listed in result {
     listed.start < listed.end <= lines.size
       and listed.directive.lines == lines[listed.start..listed.end]
-      and Directive.parse(lines[listed.start..], margin) == listed.directive
-      and listed.topic == listed.directive.topic(parameters)
+      and Directive.parse(lines[listed.start..], indentation(lines[listed.start]))
+        == listed.directive
+      and listed.is_nested == (indentation(lines[listed.start]) != margin)
+      and if listed.is_nested {
+        described = entries.described_at(lines, listed.start, parameters)
+        listed.directive.topic_under(described, parameters) == listed.topic
+      } else {
+        listed.topic == listed.directive.topic(parameters)
+      }
   }
 
   var found = List<Existing>()
   for start in 0..lines.size {
-    directive = Directive.parse(lines[start..], margin) else continue
-    topic = directive.topic(parameters)
-    found.push(Existing { start, end: start + directive.lines.size, topic, directive })
+    directive = Directive.parse(lines[start..], indentation(lines[start])) else continue
+    is_nested = indentation(lines[start]) != margin
+    topic = if is_nested {
+      described = entries.described_at(lines, start, parameters)
+      directive.topic_under(described, parameters) else continue
+    } else {
+      directive.topic(parameters)
+    }
+
+    found.push(Existing { start, end: start + directive.lines.size, topic, directive, is_nested })
   }
 
   found
@@ -158,13 +178,24 @@ fn is_needless(note: Note, existing: [Existing]) -> Bool {
     }))
 }
 
+// Whether a directive in its parameter's description stands for the note.
+fn is_in_description(note: Note, existing: [Existing]) -> Bool {
+  existing.any(
+    found => found.is_nested and found.note is not none and has_same_subject(found, note)
+  )
+}
+
+fn needs_directive(note: Note, existing: [Existing]) -> Bool {
+  not is_needless(note, existing) and not is_in_description(note, existing)
+}
+
 // Picks so that the next run would pick the same one.
-fn best_match(existing: [Existing], note: Note) -> Size? {
-  is_needed = not is_needless(note, existing)
+fn best_match(existing: [Existing], note: Note, is_nested: Bool) -> Size? {
+  is_needed = needs_directive(note, existing)
   best = try existing.find_max_by(found => {
     would_stay = found.topic.is_explained or is_needed
     (
-      can_stand_for(found, note),
+      can_stand_for(found, note, is_nested),
       would_stay,
       is_in_time(found, note),
       not found.topic.may_be_a_feature,
@@ -172,7 +203,7 @@ fn best_match(existing: [Existing], note: Note) -> Size? {
     )
   })
 
-  if can_stand_for(existing[best], note) { best } else { none }
+  if can_stand_for(existing[best], note, is_nested) { best } else { none }
 }
 
 // Whether the directive has the note's version, or says that the item was added even earlier.
@@ -182,11 +213,14 @@ fn is_in_time(found: Existing, note: Note) -> Bool {
     or (note.kind is :added and not note.version.is_before(written))
 }
 
-fn can_stand_for(found: Existing, note: Note) -> Bool {
+fn can_stand_for(found: Existing, note: Note, is_nested: Bool) -> Bool {
   // "Added in 1.3: support for bytes" would become false if it got its function's earlier version.
   is_later_feature =
     note.kind is :added and found.topic.may_be_a_feature and not is_in_time(found, note)
-  found.note is none and has_same_subject(found, note) and not is_later_feature
+  found.is_nested == is_nested
+    and found.note is none
+    and has_same_subject(found, note)
+    and not is_later_feature
 }
 
 fn has_same_subject(found: Existing, note: Note) -> Bool {
@@ -214,18 +248,16 @@ fn fate(found: Existing, existing: [Existing], facts: Facts) -> Fate {
   may_mislead = found.directive.kind is :added and found.directive.is_unreadable()
   if found.note is some(index) {
     note = facts.notes[index]
-    return if is_needless(note, existing) and not is_explained { :remove } else { :correct(note) }
+    is_repeat = not found.is_nested and is_in_description(note, existing)
+    if not is_explained and (is_repeat or is_needless(note, existing)) { return :remove }
+    return :correct(if is_repeat { heading_only(note) } else { note })
   }
 
   if facts.notes.first_where(note => has_same_subject(found, note)) is some(note) {
     if not is_explained { return :remove }
     if may_mislead { return :question }
     may_be_too_early = note.kind is :added and is_in_time(found, note)
-    return if may_be_too_early {
-      :correct(Note { ..note, backports: [], earlier: [] })
-    } else {
-      :disown
-    }
+    return if may_be_too_early { :correct(heading_only(note)) } else { :disown }
   }
 
   // The history can't judge a note about a release that is still to come.
@@ -242,6 +274,8 @@ fn fate(found: Existing, existing: [Existing], facts: Facts) -> Fate {
   is_unlisted = found.topic.parameter is some(name) and not facts.parameters.has(name)
   if is_explained or is_unlisted { :question } else { :remove }
 }
+
+fn heading_only(note: Note) -> Note { Note { kind: note.kind, version: note.version } }
 
 // Whether it's an announcement that may send a reader to a release without one of its parameters.
 fn announces_falsely(found: Existing, facts: Facts) -> Bool {
@@ -272,8 +306,7 @@ fn has_stale_details(found: Existing, facts: Facts) -> Bool {
 // that would be read as part of a section.
 fn end_of_description(lines: [Text], margin: Str) -> Size {
   for at in 0..lines.size - 1 {
-    rule = lines[at + 1].trim()
-    is_underlined = rule.size >= 3 and rule.bytes.all(byte => byte is '-' | '=')
+    is_underlined = entries.is_underline(lines[at + 1])
 
     // Any other heading on the first line is a title.
     may_be_section = if at == 0 {

@@ -98,6 +98,12 @@ table Line     | text: Str                              | is_maintainers: Bool {
   underline    | "-----"                                | true
   explanation  | "   Because."                          | true
   hand_written | "   Added the *x* argument."           | true
+  field        | ":param x: It."                        | true
+  section      | "Parameters"                           | true
+  entry        | "x : int"                              | true
+  shared_entry | "x, y : int"                           | true
+  inner_added  | "  .. versionadded:: 3"                | false
+  inner_ending | "  .. deprecated:: 1"                  | false
   added_1      | ".. versionadded:: 1"                  | false
   added_2      | ".. versionadded:: 2"                  | false
   added_3      | ".. versionadded:: 3"                  | false
@@ -334,4 +340,24 @@ test "however a note's sentences are wrapped, they're removed or reported just w
   merged = merged_for(["1:", "1.0.1:", "1.1:", "2: A.f"], comment)
   is_left = merged.lines.join(" ").words().list().join(" ").contains(sentence)
   expect merged.unsupported.size == if is_left { 1 } else { 0 }
+}
+
+test "an explained note at the margin stays beside the one in the description" {
+  (kind, old_x, new_x) = each(("versionadded", "", "x"), ("deprecated", "x", "x deprecated"))
+  listings = ["1: A; A.f({old_x})", "1.0.1: A; A.f({new_x})", "2: A; A.f({new_x})"]
+  between = "The ``x`` parameter. Why.\n\n:param x: It.\n  .. {kind}::"
+  expect text_for(listings.map(listing => listing[..]), ".. {kind}:: NEXT {between} 1")
+    == ".. {kind}:: 2 {between} 2\n     Backported to 1.0.1 (1.0.x only)."
+}
+
+test "a later feature, a change or a shared deprecation in a description is left alone" {
+  theirs = each(
+    ":param x: It.\n  .. versionadded:: 3 Support for bytes.",
+    ":param x: It.\n  .. versionchanged:: 1 Added the ``x`` parameter.",
+    ":param x, y: Them.\n  .. deprecated:: 1",
+  )
+
+  merged = merged_for(["1: A; A.f", "2: A; A.f(x)", "3: A; A.f(x)"], theirs)
+  expect merged.lines.join("\n") == "{theirs}\n\n.. versionadded:: 2\n   The ``x`` parameter."
+  expect merged.unsupported.is_empty()
 }

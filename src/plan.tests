@@ -544,6 +544,17 @@ test "a deprecation in a Google entry gets its version" {
   )
 }
 
+test "a description is found even if its entry or its section begins at the quotes" {
+  (entry, indent) = each((":param b: It.", "    "), ("Args:\n    b: It.", "      "))
+  above = "class A:\n '.. versionadded:: 1'\n def f():\n  '''{entry}\n\n{indent}.. versionadded::"
+  duplicate = each("", "\n\n  .. versionadded:: 2\n     The ``b`` parameter.")
+  after = "{above} 2\n  '''"
+
+  releases: List<Str> = ["1: p.A; p.A.f", "2: p.A; p.A.f(b)"]
+  expect plan_for(releases, [("p.py", "{above} 1{duplicate}\n  '''")]).changes[0].after == after
+  expect plan_for(releases, [("p.py", after)]) == Plan {}
+}
+
 // The lines that lead up to a description of the parameters `#`, and its indentation.
 table Entry    | indent: Size | text: Str {
   field        | 4            | ":param #: It."

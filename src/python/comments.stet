@@ -1,5 +1,6 @@
 // Takes the lines out of a definition's comment, and puts new ones back.
-import ../directives { indentation }
+import ../directives { indentation, is_directive }
+import ../entries { field_name }
 import ./tokens
 
 // Replaces the bytes `start..end` of a source file.
@@ -88,7 +89,7 @@ fn docstring_comment(layout: Layout, indent: Str) -> Comment {
   own = copy indentation(lines[0])
   if layout.first > 0 and (not own.is_empty() or indents.any(other => other.size < indent.size)) {
     indents.push(own)
-  } else if is_directive(lines[0]) {
+  } else if is_directive(lines[0]) or is_lone_entry(lines) {
     indents.push(indent)
   }
 
@@ -98,7 +99,10 @@ fn docstring_comment(layout: Layout, indent: Str) -> Comment {
   Comment { lines, margin }
 }
 
-fn is_directive(line: Str) -> Bool { line.trim_start().starts_with(".. ") }
+// Whether it's a `:param x:` with no other field, so that what's indented below it is its own.
+fn is_lone_entry(lines: [Text]) -> Bool {
+  lines[0].trim_start().starts_with(":param ") and lines[1..].all(line => field_name(line) is none)
+}
 
 // Returns the edit that gives the comment these lines, or none if its form is unsupported.
 pub fn Site.rewrite(self, source: Str, lines: [Text]) -> Edit? {
