@@ -645,3 +645,45 @@ test "an added-in note in an entry for several names is an announcement" (
   expect is_reported == (b[dated..].has(false) or c[dated..].has(false))
   expect_announced(b, c, dated, outside)
 }
+
+test "a class and its later member say since when they've had an older name" {
+  before = """
+    class C:
+        '''C.
+
+        .. versionadded:: 1.0
+        '''
+        def a(self):
+            '''A.'''
+        def m(self):
+            '''M.
+
+            .. versionadded:: 1.5
+            '''
+    """
+
+  core = "p.core.C; p.core.C.a"
+  plan = plan_for(
+    ["1.0: {core}", "1.5: {core}; p.core.C.m", "2.0: {core}; p.core.C.m; p.C; p.C.a; p.C.m"],
+    [("p/core.py", before), ("p/__init__.py", "from .core import C")],
+  )
+
+  after = before
+    .replace(":: 1.0", ":: 2.0\n       Available as ``p.core.C`` since 1.0.")
+    .replace(":: 1.5", ":: 2.0\n           Available as ``p.core.C.m`` since 1.5.")
+  expect plan == Plan { changes: [Change { file: "p/core.py", before, after }] }
+}
+
+// The docstring of p.f, which is also p.compat.f, after a run.
+fn with_alias(releases: [Str], comment: Str) -> Text {
+  source = function_with(comment)
+  plan = plan_for(releases, [("p/__init__.py", source), ("p/compat.py", "from . import f")])
+  docstring_after("def ", plan.changes.first()?.after else source).replace("\n  ", "\n").trim()
+}
+
+test "a later name is dated by its main introduction, and not by its backport" {
+  both = "p.f; p.compat.f"
+  start = ".. versionadded:: 1.9\n   Available as ``p.compat.f`` since"
+  expect with_alias(["1.9: p.f", "1.9.3: {both}", "1.10: {both}"], "{start} 1.9.")
+    == "{start} 1.10."
+}
