@@ -687,3 +687,93 @@ test "a later name is dated by its main introduction, and not by its backport" {
   expect with_alias(["1.9: p.f", "1.9.3: {both}", "1.10: {both}"], "{start} 1.9.")
     == "{start} 1.10."
 }
+
+// A class with a method and a parameter is published in each of these, in order of rank.
+const publishers: List<Text> = ["p", "p.core", "p.compat"]
+
+fn Contents.name_in(self, module: Str) -> Text {
+  match self {
+    :nothing => ""
+    :class => "{module}.C"
+    :method => "{module}.C.m"
+    :parameter => "{module}.C.m(b)"
+  }
+}
+
+// What each of the publishers lists in each of five releases.
+data Published { contents: [[Contents; 5]; 3] }
+
+fn Published.has(self, publisher: Size, level: Contents) -> List<Bool> {
+  @contents[publisher].map(listed => Int(listed) >= Int(level))
+}
+
+// Runs the command on p/core.py, with the first `count` releases.
+fn Published.annotated(self, count: Size, source: Str) -> Text {
+  var listings = five_labels[..count].map(label => "{label}: p.other")
+  for publisher, module in publishers {
+    for level in Contents.all {
+      for at, is_listed in @has(publisher, level)[..count] {
+        if is_listed { listings[at] += "; {level.name_in(module)}" }
+      }
+    }
+  }
+
+  plan = plan_for(listings.map(listing => listing[..]), [
+    ("p/__init__.py", "from .core import C\nother = 1"),
+    ("p/compat.py", "from . import C"),
+    ("p/core.py", source),
+  ])
+
+  expect plan.warnings.is_empty()
+  plan.changes.first_where(change => change.file == "p/core.py")?.after else source
+}
+
+// The release from which a reader can rely on a name that the newest has, leaving backports aside.
+fn main_introduction(has: [Bool]) -> Size {
+  first = has.find_last_where(is_listed => not is_listed).map(at => at + 1) else 0
+  if five_labels[first] == "1.9.3" { first + 1 } else { first }
+}
+
+test "whichever current name a reader uses, the notes say since when it has worked" (
+  published: Published,
+  earlier_run: Position,
+) {
+  blank = "class C:\n '''C'''\n def m(b):\n  '''M'''\n"
+  after = published.annotated(5, published.annotated(earlier_run + 1, blank))
+  expect published.annotated(5, after) == after
+
+  of_class = reader.notes_in(docstring_after("class ", after).trim_prefix("C"), five_labels)
+  of_method = reader.notes_in(docstring_after("def ", after).trim_prefix("M"), five_labels)
+  for level in Contents.all[1..] {
+    found = if level is :class {
+      of_class
+    } else {
+      of_method.filter(note => (note.parameter is none) == (level is :method))
+    }
+
+    owner = Contents.all[Int(level) - 1]
+    current = [0, 1, 2].filter(publisher => published.has(publisher, level)[4])
+    chosen = current.first() else {
+      expect found.is_empty()
+      continue
+    }
+
+    // A member without a note is also read as being as old as its class's heading says.
+    has = published.has(chosen, level)
+    classes = [0, 1, 2].map(publisher => published.has(publisher, :class))
+    class = classes.first_where(row => row[4]) else panic("a current member has a current class")
+    is_as_old = current.all(other => published.has(other, level) == published.has(other, owner))
+      and (level is :parameter or [0, 1, 2, 3].all(at => has[at] or not class[at]))
+    if level is not :class and is_as_old {
+      expect found.is_empty()
+      continue
+    }
+
+    others = current.filter(other => published.has(other, level) != has).map(other => {
+      (level.name_in(publishers[other]), main_introduction(published.has(other, level)))
+    })
+
+    expect found.map(note => note.covers) == [has]
+    expect found[0].other_names == others.sorted()
+  }
+}

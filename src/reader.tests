@@ -7,6 +7,7 @@ pub data Note {
   // Positions among the releases.
   heading: Size,
   backports: List<Size> = [],
+  other_names: List<(Text, Size)> = [],
   // For each release, whether the note holds of it.
   covers: List<Bool>,
 }
@@ -32,6 +33,8 @@ fn Note.read_sentence(edit self, words: [Str], labels: [Text]) {
   match words {
     ["The", name, "parameter"] => @parameter = copy name.trim_chars("`")
     ["Named", name, "in", "earlier", "releases"] => @former_name = copy name.trim_chars("`")
+    ["Available", "as", name, "since", first] =>
+      @other_names.push((name.trim_chars("`"), position(labels, first)))
     ["Was", "also", "in", "release", only] => @covers[position(labels, only)] = true
     ["Was", "also", "in", "releases", first, "through", last] => for at in position(
       labels, first,
