@@ -1,18 +1,18 @@
 # Notes
 
 ## Open questions
+- **Should an "Available as" line follow that name's moves?** Whether a name needs a line goes by its whole past, through its moves. But the line's version is where that spelling arrived, because no note gives its older one. So if 1.0's `p.old.f` moves to `p.compat.f` in 2.0, and `p.f` arrives in 3.0, the line says "since 2.0". Saying 1.0 would name a release where that import fails. If `p.f` is from 1.0 too, there's no line.
 - **Which language is the library in?** SPEC.md doesn't say. The command edits Python, and writes Sphinx's directives into docstrings and `#:` comments.
 - **What is a backport, when releases have no dates?** A branch is the releases that share their first two numbers. An item that arrives partway through a branch counts as backported if a newer branch exists. So one that is in 1.4.7 and 1.5, but not in 1.4, was "added in 1.5, backported to 1.4.7", even if 1.4.7 came out first. The releases named are right either way.
 - **Does a release "lack" an item that it has under an older name?** Taken as no, if the move is declared. A second note gives the older name and the release that changed it, even on a member that is as old as its class.
 - **Is a move in a patch release a backport, or did the next branch inherit it?** The listings don't always say. It's a backport if a later branch gives the item that new name too, unless the next branch began with the new name in a way that only the patch explains. So two names that swap in 1.0.1 and again in 2.0 are taken to have swapped once. And if 1.0.1 renames `a` to `b`, 1.1 has `a`, and `b` is never seen again, 1.1's `a` is taken to be the same item. If 1.1 has both, its `b` is, even if that is unrelated. A class or function that a patch moved can still lose its past if the next branch begins without it, or if a module that the patch put it in later merges with another. A line such as `follows 1.0` in 1.1's listing would settle all of these. Is that wanted?
 - **Should a listing be able to say that a patch's new name is a backport?** A new item's backport isn't named if it arrives under a name that a move has just freed, or under one that the main line only gives it by a later move. Nothing shows that it's the same item, so the note leaves it out. Assuming so would name more backports, and sometimes a release that lacks the item.
 - **Can a listed module merge into another?** A listing doesn't tell a module from a class, so after `moved u -> v` a listed `v` is replaced, and its own names count as new unless each is `kept`. A release can also merge only one module into any other. A `merged u -> v` line would lift both limits.
-- **Which of a definition's public names should its notes describe?** Only one, chosen as below, so they may be too early for a later alias. The alternative is a note for each name.
 
 ## Rules that must always hold
 1. A note never sends me to a release that lacks the item.
 2. A backport is named apart from the main introduction, and never passed off as it.
-3. A member or a parameter has no added-in note only if it's in every release that its class or function is in.
+3. A member or a parameter has no added-in note only if it's in every release that its class or function is in, under each of its current names.
 4. Versions compare as numbers: 1.10 is after 1.9.
 5. My explanations are never lost, and my code does what it did.
 6. Running the command again changes nothing.
@@ -39,7 +39,7 @@ Notes that are already there:
 - Only directives on items that some release lists are touched. One with another spelling, or after a `\n` escape, isn't read.
 - A note under a parameter's entry is that parameter's whatever it says, and however deep it is, unless it's inside another directive or a literal block. An entry may escape or leave out the stars of `**options`.
 - If a parameter has a note in its description and an explained one at the margin, both are corrected, and only the first gets the command's sentences.
-- The sentences about backports, earlier spans and former names belong to the command, in their exact wording. All other text is the maintainers'. One that has been wrapped over two lines, or onto the directive's first, is left as it is: it's written again if it's true, and gets a warning if it isn't.
+- The sentences about backports, earlier spans and former names belong to the command, in their exact wording, and so does "Available as" in a `versionadded`. All other text is the maintainers'. One that has been wrapped over two lines, or onto the directive's first, is left as it is: it's written again if it's true, and gets a warning if it isn't.
 - A directive's version is numbers, perhaps with an ending such as `rc1` or `.x`, or else `NEXT`. Any other first word, such as "64-bit", is part of the explanation. A pre-release is judged as the release that it led to.
 - A wrong version is corrected, and its explanation stays. But an explained added-in note with a later version than its item's is taken to describe a later feature, and gets a new note beside it.
 - A note that begins like "Added the `x` parameter." is that parameter's note.
@@ -52,7 +52,8 @@ Notes that are already there:
 
 The source:
 - Only `.py` files that a listed name leads to are read, and they have to be UTF-8. Symbolic links aren't followed.
-- `from` imports are followed. If several listed names lead to one definition, its notes describe a current name before a former one, then one that isn't deprecated, then the one with fewest dots, then the one most like the definition's own. An imported name that is also set to `None`, in case the import fails, is defined where it came from. If an `__all__` isn't built from plain strings, `import *` is taken to bring every name that has no leading underscore.
+- `from` imports are followed. If several listed names lead to one definition, its headings describe a current name before a former one, then one that isn't deprecated, then the one with fewest dots, then the one most like the definition's own. An imported name that is also set to `None`, in case the import fails, is defined where it came from. If an `__all__` isn't built from plain strings, `import *` is taken to bring every name that has no leading underscore.
+- A member's or a parameter's heading describes the first such name that the newest release lists it under. A member also gets a note if it's missing from a release that its class's heading covers.
 - A name without a definition of its own, such as an inherited method, gets a warning. So does a docstring that is in brackets or made of several strings.
 - A missing docstring is added, so a method that inherited its documentation stops doing so. An assignment gets a `#:` comment, unless a string follows it.
 - Every branch's version of a function gets the notes. Overloads and property setters don't, if there's an implementation.

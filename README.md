@@ -64,6 +64,14 @@ class Circle:
 
 An item that disappeared and returned counts from its return, with a line such as "Was also in releases 1.0 through 1.2." NOTES.md has the finer rules.
 
+## Several names for one definition
+The heading describes one name, usually the shortest. Each other name that the newest release lists, and that isn't available in just the same releases, adds a line with its own main introduction:
+
+    .. versionadded:: 2.0
+       Available as ``p.core.f`` since 1.0.
+
+These lines come last, sorted by name, and the command keeps them up to date. Members and parameters get them too, as `p.core.C.m` and `p.core.f(b)`. One goes without an added-in note only if it's as old as its owner under each of its current names.
+
 ## Notes about parameters
 An *announcement* is a `versionadded` or `versionchanged` at the comment's margin whose first sentence is one of these:
 

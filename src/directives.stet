@@ -135,43 +135,45 @@ fn sentences_in(line: Str) -> List<Text> {
   sentences
 }
 
-// The sentences on a line that this program writes.
-pub fn details_in(line: Str) -> List<Text> {
+// The sentences on a line that this program writes in a directive of that kind.
+pub fn details_in(line: Str, kind: Kind) -> List<Text> {
   sentences_in(line)
-    .filter(sentence => notes.is_detail(sentence))
+    .filter(sentence => notes.is_detail(sentence, kind))
     .map(sentence => copy sentence.trim())
 }
 
 // What a maintainer wrote on a line.
-pub fn explanation_in(line: Str) -> Text {
+pub fn explanation_in(line: Str, kind: Kind) -> Text {
   // A line with no details stays as it is. Any other keeps the rest of its sentences, in order.
-  claim if details_in(line).is_empty() {
+  claim if details_in(line, kind).is_empty() {
     result == line
   } else {
     result.ends_with(
-      sentences_in(line).filter(sentence => not notes.is_detail(sentence)).join(" ").trim()
+      sentences_in(line).filter(sentence => not notes.is_detail(sentence, kind)).join(" ").trim()
     )
   }
 
-  if details_in(line).is_empty() { return line }
-  others = sentences_in(line).filter(sentence => not notes.is_detail(sentence))
+  if details_in(line, kind).is_empty() { return line }
+  others = sentences_in(line).filter(sentence => not notes.is_detail(sentence, kind))
   "{indentation(line)}{others.join(" ").trim()}"
 }
 
-pub fn Directive.details(self) -> List<Text> { @lines[1..].flat_map(line => details_in(line)) }
+pub fn Directive.details(self) -> List<Text> {
+  @lines[1..].flat_map(line => details_in(line, @kind))
+}
 
 pub spec fn with_text(lines: [Text]) -> [Text] { lines.filter(line => not line.is_blank()) }
 
 // The lines below the first, without the details.
 pub fn Directive.other_lines(self) -> List<Text> {
-  claim with_text(result) == with_text(@lines[1..].map(line => explanation_in(line)))
+  claim with_text(result) == with_text(@lines[1..].map(line => explanation_in(line, @kind)))
   claim every line in @lines[1..] {
-    line.is_blank() or not details_in(line).is_empty() or result.has(line)
+    line.is_blank() or not details_in(line, @kind).is_empty() or result.has(line)
   }
 
   var kept = List<Text>()
   for line in @lines[1..] {
-    rest = explanation_in(line)
+    rest = explanation_in(line, @kind)
     if rest == line or not rest.is_blank() { kept.push(rest) }
   }
 
@@ -182,7 +184,7 @@ pub fn Directive.other_lines(self) -> List<Text> {
 pub fn Directive.without_details(self) -> List<Text> {
   claim result == [@lines[0]] + @other_lines()
   claim every line in @lines[1..] {
-    line.is_blank() or not details_in(line).is_empty() or result.has(line)
+    line.is_blank() or not details_in(line, @kind).is_empty() or result.has(line)
   }
 
   @lines[..1] + @other_lines()
@@ -196,7 +198,7 @@ pub fn Directive.prose(self) -> Text {
 }
 
 // Sentences of this program's that have been wrapped into the explanation, which it doesn't edit.
-pub fn Directive.rewrapped_details(self) -> List<Text> { details_in(@prose()) }
+pub fn Directive.rewrapped_details(self) -> List<Text> { details_in(@prose(), @kind) }
 
 // What a directive's prose is about.
 pub data Topic {
@@ -343,7 +345,7 @@ pub fn Directive.corrected(self, note: Note) -> List<Text> {
   // Below it, either nothing changes, or the explanation comes first.
   claim result[1..] == @lines[1..] or @other_lines().is_prefix_of(result[1..])
   claim every line in @lines[1..] {
-    line.is_blank() or not details_in(line).is_empty() or result.has(line)
+    line.is_blank() or not details_in(line, @kind).is_empty() or result.has(line)
   }
 
   is_current = @is_for(note.version)

@@ -11,7 +11,7 @@ pub data Facts {
   names: [Text],
   // Empty if the newest release lacks the item.
   notes: List<Note>,
-  // Every parameter that a release lists for it.
+  // Every parameter that a release lists for it, under any name.
   parameters: List<Text>,
 }
 
@@ -46,9 +46,9 @@ pub fn merge(lines: [Text], margin: Str, facts: Facts) -> Merged {
   // Every line stays as it is, apart from blank ones and some in directives.
   spec written = find_directives(lines, margin, facts.parameters)
   claim every at, line in lines {
-    line.is_blank()
-      or result.lines.has(line)
-      or any found in written { found.may_change(at, not details_in(line).is_empty()) }
+    line.is_blank() or result.lines.has(line) or any found in written {
+      found.may_change(at, not details_in(line, found.directive.kind).is_empty())
+    }
   }
 
   var existing = find_directives(lines, margin, facts.parameters)
@@ -80,9 +80,9 @@ pub fn merge(lines: [Text], margin: Str, facts: Facts) -> Merged {
   var page = Page {}, unsupported = List<Text>(), at: Size = 0
   loop {
     invariant every done, line in lines[..at] {
-      line.is_blank()
-        or page.lines.has(line)
-        or any found in written { found.may_change(done, not details_in(line).is_empty()) }
+      line.is_blank() or page.lines.has(line) or any found in written {
+        found.may_change(done, not details_in(line, found.directive.kind).is_empty())
+      }
     }
 
     spec before = page.lines
@@ -102,7 +102,10 @@ pub fn merge(lines: [Text], margin: Str, facts: Facts) -> Merged {
 
     prove found.end <= lines.size and found.directive.lines == lines[at..found.end]
     prove any same in written {
-      same.start == at and same.end == found.end and same.topic == found.topic
+      same.start == at
+        and same.end == found.end
+        and same.topic == found.topic
+        and same.directive.kind == found.directive.kind
     }
 
     outcome = fate(found, existing, facts)
@@ -121,7 +124,7 @@ pub fn merge(lines: [Text], margin: Str, facts: Facts) -> Merged {
     prove every line in found.directive.lines[1..] {
       not found.topic.is_explained
         or line.is_blank()
-        or not details_in(line).is_empty()
+        or not details_in(line, found.directive.kind).is_empty()
         or page.lines.has(line)
     }
 
@@ -129,7 +132,7 @@ pub fn merge(lines: [Text], margin: Str, facts: Facts) -> Merged {
       lines[done] == found.directive.lines[1..][done - at - 1]
         and (lines[done].is_blank()
           or page.lines.has(lines[done])
-          or found.may_change(done, not details_in(lines[done]).is_empty()))
+          or found.may_change(done, not details_in(lines[done], found.directive.kind).is_empty()))
     }
 
     at = found.end

@@ -9,7 +9,7 @@ fn merged_for(releases: [Str], comment: Str) -> Merged {
   facts = Facts {
     history,
     names: called,
-    notes: notes.for_item(history, "A.f", ["x"], class),
+    notes: notes.for_item(history, called, ["x"], class),
     parameters: ["x"],
   }
 
@@ -111,6 +111,7 @@ table Line     | text: Str                              | is_maintainers: Bool {
   changed      | ".. versionchanged:: 2"                | false
   parameter    | "   The ``x`` parameter."              | false
   backport     | "   Backported to 1.0.1 (1.0.x only)." | false
+  alias        | "   Available as ``g`` since 1."       | false
   former_name  | "   Named ``g`` in earlier releases."  | false
 }
 
@@ -151,6 +152,7 @@ table Sentence | text: Str                                     | is_maintainers:
   like_span    | "Was also in release 1 as g#."                | true
   parameter    | "The ``x`` parameter."                        | false
   backport     | "Backported to 1.0.1 (1.0.x only)."           | false
+  like_alias   | "Available as ``g#`` since the start."        | true
   span         | "Was also in releases 1 through 2."           | false
   former_name  | "Named ``g`` in earlier releases."            | false
 }

@@ -23,9 +23,13 @@ pub data Note {
   backports: List<Version> = [],
   // It held from the first of each pair to the second, too.
   earlier: List<(Version, Version)> = [],
+  // The item's other names that aren't available in the same releases.
+  aliases: List<Alias> = [],
   // The owner's note already says this, so it's only used to correct one that has an explanation.
   is_implied: Bool = false,
 }
+
+pub data Alias { name: Text, since: Version }
 
 // Whether a reader would take the note to hold of a release.
 pub spec fn Note.covers(self, release: Version) -> Bool {
@@ -65,17 +69,100 @@ spec fn branch_begins_with(history: History, branch: Branch, has: [Bool]) -> Boo
   }
 }
 
-// The notes for an item and for its parameters. `class` is given if the item is a member.
-pub fn for_item(history: History, name: Str, parameters: [Text], class: Str?) -> List<Note> {
-  item = history.trace_of(name)
-  class_trace = class.map(class_name => history.trace_of(class_name))
-  var found = for_trace(history, item, class_trace)
-  for parameter in parameters {
-    parameter_trace = history.trace_of(names.of_parameter(name, parameter))
-    for note in for_trace(history, parameter_trace, item) { found.push(Note { ..note, parameter }) }
+// The notes for an item and for its parameters. Each describes the first of the names in `called`
+// under which the newest release has it. `class` is given if the item is a member.
+pub fn for_item(history: History, called: [Text], parameters: [Text], class: Str?) -> List<Note> {
+  current = called.filter_map(name => Traced.of(history, name))
+  if current.is_empty() { return [] }
+
+  chosen_class = if class is some(name) { Traced.of(history, name) } else { none }
+  is_as_old = current.all(member => {
+    owner = names.owner(member.name) else return false
+    own_class = if owner == class or class is none { none } else { Traced.of(history, owner) }
+    if own_class is some(outer) { return member.is_as_old_as(outer) }
+    chosen_class is some(outer) and member.is_as_old_as(outer)
+  })
+
+  var found = for_names(history, current, chosen_class?.sightings, is_as_old)
+  for parameter in parameters { found.append(for_parameter(history, current, parameter)) }
+  found
+}
+
+// A name that the newest release lists, with its past.
+data Traced { name: Text, sightings: Trace }
+
+fn Traced.of(history: History, name: Str) -> Traced? {
+  if history.is_current(name) { Traced { name, sightings: history.trace_of(name) } } else { none }
+}
+
+fn Traced.is_as_old_as(self, owner: Traced) -> Bool {
+  availability.is_implied(presence(@sightings), presence(owner.sightings))
+}
+
+fn for_parameter(history: History, functions: [Traced], parameter: Str) -> List<Note> {
+  var current = List<Traced>(), first: Size? = none, is_as_old = true
+  for at, function in functions {
+    found = Traced.of(history, names.of_parameter(function.name, parameter)) else continue
+    if first is none { first = at }
+    if not found.is_as_old_as(function) { is_as_old = false }
+    current.push(found)
+  }
+
+  owner = functions[first else return []]
+  for_names(history, current, owner.sightings, is_as_old).map(note => Note { ..note, parameter })
+}
+
+// The first name's notes, with the other names in its added-in note. `is_as_old` says whether the
+// item is as old as its owner under each of them.
+fn for_names(
+  history: History,
+  current: [Traced],
+  owner: read Trace?,
+  is_as_old: Bool,
+) -> List<Note> {
+  var found = for_trace(history, current[0].sightings, owner)
+  if edit found.first_where(note => note.kind is :added) is some(added) {
+    added.aliases = aliases_of(history, current[0], current[1..])
+    if not is_as_old { added.is_implied = false }
   }
 
   found
+}
+
+fn aliases_of(history: History, chosen: Traced, others: [Traced]) -> List<Alias> {
+  // Just the names that are available in other releases than the chosen one are given.
+  claim every other in others {
+    presence(other.sightings) == presence(chosen.sightings)
+      or any alias in result { alias.name == other.name }
+  }
+
+  claim every alias in result {
+    any other in others {
+      other.name == alias.name and presence(other.sightings) != presence(chosen.sightings)
+    }
+  }
+
+  // None sends a reader to a release where that name doesn't work.
+  claim every alias in result {
+    every at, release in history.releases {
+      release.version.is_before(alias.since) or history.is_listed(at, alias.name)
+    }
+  }
+
+  others
+    .filter(other => presence(other.sightings) != presence(chosen.sightings))
+    .map(other => Alias { name: other.name, since: own_introduction(history, other.name) })
+    .sorted_by(alias => alias.name[..])
+}
+
+// This doesn't follow the name's moves, since no note would say what it was called before them.
+fn own_introduction(history: History, name: Str) -> Version {
+  claim every at, release in history.releases {
+    release.version.is_before(result) or history.is_listed(at, name)
+  }
+
+  listed = List.filled_by(history.releases.size, at => history.is_listed(at, name))
+  note_since(history, :added, listed)?.version else panic("the newest release lists it")
 }
 
 // Whether each release from `first` on has the parameter, under one of its function's names.
@@ -389,11 +476,12 @@ fn move_note(history: History, item: Trace, naming: [Naming]) -> Note? {
 
 // The sentences that go below the note's heading.
 pub fn Note.details(self) -> List<Text> {
-  // Each backport and each earlier span has a sentence with its own releases, and there are no
+  // Each backport, earlier span and alias has a sentence with its own releases, and there are no
   // others.
   spec backports_at = if @former_name is none { 0 } else { 1 }
   spec earlier_at = backports_at + @backports.size
-  claim result.size == earlier_at + @earlier.size
+  spec aliases_at = earlier_at + @earlier.size
+  claim result.size == aliases_at + @aliases.size
   claim if @former_name is some(name) { result[0] == "Named ``{name}`` in earlier releases." }
   claim every index, first in @backports {
     result[backports_at + index]
@@ -409,11 +497,16 @@ pub fn Note.details(self) -> List<Text> {
       }
   }
 
+  claim every index, alias in @aliases {
+    result[aliases_at + index] == "Available as ``{alias.name}`` since {alias.since.label}."
+  }
+
   var sentences = List<Text>()
   if @former_name is some(name) { sentences.push("Named ``{name}`` in earlier releases.") }
   sentences
     + @backports.map(backport_sentence)
     + @earlier.map(((first, last)) => earlier_sentence(first, last))
+    + @aliases.map(alias => "Available as ``{alias.name}`` since {alias.since.label}.")
 }
 
 fn backport_sentence(first: Version) -> Text {
@@ -429,7 +522,7 @@ pub fn parameter_sentence(parameter: Str) -> Text { "The ``{parameter}`` paramet
 
 // Whether a sentence is one of a note's details, which a later run may replace. This is strict,
 // since anything else is a maintainer's.
-pub fn is_detail(sentence: Str) -> Bool {
+pub fn is_detail(sentence: Str, kind: Kind) -> Bool {
   text = sentence.strip_suffix(".") else return false
   match text.words().list() {
     ["Backported", "to", first, branch, "only)"] =>
@@ -439,6 +532,8 @@ pub fn is_detail(sentence: Str) -> Bool {
       is_version(first) and is_version(last)
     ["Named", quoted, "in", "earlier", "releases"] =>
       between(quoted, "``", "``") is some(name) and names.is_valid(name)
+    ["Available", "as", quoted, "since", first] if kind is :added =>
+      between(quoted, "``", "``") is some(name) and names.is_valid(name) and is_version(first)
     else => false
   }
 }

@@ -47,7 +47,7 @@ pub fn Plan.of<E>(history: History, files: [Text], read_file: fn(Str) -> Text fa
   plan
 }
 
-// If several names lead to one definition, its notes are about the one that ranks lowest.
+// If several names lead to one definition, its headings are about the one that ranks lowest.
 fn rank(history: History, place: Place, name: Str) -> (Bool, Bool, Int, Bool, Bool, Str) {
   (
     not history.is_current(name),
@@ -73,13 +73,15 @@ fn parameters_by_name(history: History) -> Parameters {
 }
 
 // An earlier run may have written a note for a parameter that the item only had under another name.
-fn parameters_of(history: History, listed: Parameters, name: Str) -> List<Text> {
-  var called: List<Text> = [name], found = List<Text>()
-  for sighting in history.trace_of(name) {
-    if sighting is some(seen) and not called.has(seen.name) { called.push(seen.name) }
+fn parameters_of(history: History, listed: Parameters, called: [Text]) -> List<Text> {
+  var ever_called = copy called, found = List<Text>()
+  for name in called {
+    for sighting in history.trace_of(name) {
+      if sighting is some(seen) and not ever_called.has(seen.name) { ever_called.push(seen.name) }
+    }
   }
 
-  for known in called {
+  for known in ever_called {
     for parameter in listed.get(known) else panic("a release lists it") {
       found.push_unique(parameter)
     }
@@ -92,11 +94,11 @@ fn Plan.annotate(edit self, history: History, listed: Parameters, module: Module
   var edits = List<Edit>()
   for local_name, definition in module.outline.definitions {
     called = items.get(local_name) else continue
-    parameters = parameters_of(history, listed, called[0])
+    parameters = parameters_of(history, listed, called)
     facts = Facts {
       history,
       names: called,
-      notes: notes.for_item(history, called[0], parameters, class_of(history, items, local_name)),
+      notes: notes.for_item(history, called, parameters, class_of(history, items, local_name)),
       parameters,
     }
 

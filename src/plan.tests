@@ -78,7 +78,8 @@ test "a deprecated alias doesn't deprecate the definition that it imports" {
     [("p/__init__.py", "from .m import f as old"), ("p/m.py", "def f():\n ''")],
   )
 
-  expect plan.changes.map(change => change.after) == ["def f():\n '''\n .. versionadded:: 2\n '''"]
+  expect plan.changes.map(change => change.after)
+    == ["def f():\n '''\n .. versionadded:: 2\n    Available as ``p.old`` since 1.\n '''"]
 }
 
 test "an alias that arrives later doesn't date the definition that it imports" {
@@ -87,7 +88,8 @@ test "an alias that arrives later doesn't date the definition that it imports" {
     [("p/__init__.py", "def f():\n ''"), ("p/m.py", "from . import f as g")],
   )
 
-  expect plan.changes.map(change => change.after) == ["def f():\n '''\n .. versionadded:: 1\n '''"]
+  expect plan.changes.map(change => change.after)
+    == ["def f():\n '''\n .. versionadded:: 1\n    Available as ``p.m.g`` since 2.\n '''"]
 }
 
 test "an alias beside a definition's own name doesn't date it, whichever sorts first" {
@@ -96,7 +98,8 @@ test "an alias beside a definition's own name doesn't date it, whichever sorts f
     [("p/__init__.py", "from .m import f, f as a"), ("p/m.py", "def f():\n ''")],
   )
 
-  expect plan.changes.map(change => change.after) == ["def f():\n '''\n .. versionadded:: 2\n '''"]
+  expect plan.changes.map(change => change.after)
+    == ["def f():\n '''\n .. versionadded:: 2\n    Available as ``p.a`` since 1.\n '''"]
 }
 
 test "a parameter's note is removed if the parameter went when its function moved" {
@@ -686,6 +689,53 @@ test "a later name is dated by its main introduction, and not by its backport" {
   start = ".. versionadded:: 1.9\n   Available as ``p.compat.f`` since"
   expect with_alias(["1.9: p.f", "1.9.3: {both}", "1.10: {both}"], "{start} 1.9.")
     == "{start} 1.10."
+}
+
+test "a name's line comes after the explanation and the backports, and goes when the name does" {
+  releases: List<Str> = ["1: p.compat.f", "1.0.1: p.f; p.compat.f", "2: p.f; p.compat.f", "3: p.f"]
+  start = ".. versionadded:: 2\n   Fast.\n\n   Backported to 1.0.1 (1.0.x only)."
+  with_line = "{start}\n   Available as ``p.compat.f`` since 1."
+  expect with_alias(releases[..3], ".. versionadded:: 1\n   Fast.") == with_line
+  expect with_alias(releases, with_line) == start
+}
+
+test "the old name that a move leaves behind needs no line" {
+  left = each("p.compat.f deprecated", "p.compat.f; kept p.compat.f")
+  expect with_alias(["1: p.compat.f", "2: p.f; moved p.compat.f -> p.f; {left}"], "")
+    == ".. versionadded:: 1\n\n.. versionchanged:: 2\n   Named ``p.compat.f`` in earlier releases."
+}
+
+test "a name that was moved is dated from when it could be imported" {
+  releases: List<Str> = [
+    "1: p.old.f",
+    "2: p.compat.f; moved p.old -> p.compat",
+    "3: p.compat.f; p.f",
+  ]
+  expect with_alias(releases, "") == ".. versionadded:: 3\n   Available as ``p.compat.f`` since 2."
+}
+
+test "outside an added-in note, a sentence about another name is an explanation" {
+  comment = ".. versionadded:: 1\n\n.. deprecated:: 2\n   Available as ``p.g`` since 2.\n\n"
+    + ".. versionchanged:: 2\n   Available as ``q.f`` since 2."
+  expect_run(["1: p.f", "2: p.f deprecated"], comment, comment)
+}
+
+test "a name's line is reported if it's false and has been rewrapped" {
+  comment = ".. versionadded:: 1\n   Fast. Available as ``p.g``\n   since 1."
+  expect_run(["1: p.f"], comment, comment, [".. versionadded:: 1"])
+}
+
+test "a parameter's other name goes in its description, or beside its announcement" {
+  releases: List<Str> = ["1: p.f", "2: p.f(b)", "3: p.f(b); p.compat.f(b)"]
+  own = ".. versionadded:: 1\n   Available as ``p.compat.f`` since 3."
+  line = "Available as ``p.compat.f(b)`` since 3."
+
+  described = "{own}\n\n:param b: It.\n  .. versionadded:: 2"
+  expect with_alias(releases, described) == "{described}\n     {line}"
+
+  theirs = ".. versionchanged:: 2 Added the ``b`` parameter."
+  expect with_alias(releases, theirs)
+    == "{own}\n\n.. versionadded:: 2\n   The ``b`` parameter.\n   {line}\n\n{theirs}"
 }
 
 // A class with a method and a parameter is published in each of these, in order of rank.

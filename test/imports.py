@@ -1,6 +1,7 @@
 #!/usr/bin/env python3
 """Publishes a function in many ways, and checks the note on the one that Python imports."""
 import importlib
+import inspect
 import itertools
 import os
 import pathlib
@@ -57,4 +58,6 @@ subprocess.run([os.environ["PROGRAM"], "history", "src"], check=True, stdout=sub
 sys.path.insert(0, "src")
 for package, case in cases.items():
     doc = importlib.import_module(f"{package}.core").f.__doc__
-    assert (doc or "").strip() == ".. versionadded:: 2", f"{case} gives {doc!r}"
+    _, _, (alias, _, _), alias_since = case
+    expected = f".. versionadded:: 2\n   Available as ``{package}.{alias}`` since {alias_since}."
+    assert inspect.cleandoc(doc or "") == expected, f"{case} gives {doc!r}"
