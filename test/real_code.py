@@ -7,11 +7,13 @@ import ast
 import importlib.util
 import os
 import pathlib
+import re
 import subprocess
 import sys
 
 PACKAGES = sys.argv[1:] or ["asyncio", "concurrent", "email", "http", "json", "logging", "xml"]
 DEFINITIONS = (ast.ClassDef, ast.FunctionDef, ast.AsyncFunctionDef)
+ANNOUNCEMENT = re.compile(rb"(\.\. versionchanged:: \S+)\s+Added the .* parameters?\.")
 
 
 def definitions(node, prefix):
@@ -73,7 +75,12 @@ history.mkdir()
 (history / "99.9.txt").write_text("\n".join(old_names))
 (history / "99.10.txt").write_text("\n".join(old_names + new_names))
 subprocess.run([os.environ["PROGRAM"], "history", "src"], check=True, stdout=subprocess.DEVNULL)
-subprocess.run([os.environ["PROGRAM"], "--check", "history", "src"], check=True)
+
+# This history lists no parameters, so it bears out none of the packages' own announcements.
+check = subprocess.run([os.environ["PROGRAM"], "--check", "history", "src"], capture_output=True)
+announced = [found for _, source in originals.values() for found in ANNOUNCEMENT.findall(source)]
+assert sorted(re.findall(rb"doesn't bear out '(.*)'", check.stderr)) == sorted(announced)
+assert (check.returncode, check.stdout) == (1 if announced else 0, b"")
 
 for path, (module, before) in originals.items():
     after = path.read_bytes()
