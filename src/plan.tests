@@ -827,3 +827,16 @@ test "whichever current name a reader uses, the notes say since when it has work
     expect found[0].other_names == others.sorted()
   }
 }
+
+// Runs on a method that is as old as its class, twice, and returns the method's docstring.
+fn without_its_note(docstring: Str) -> Text {
+  source = "class A:\n '''.. versionadded:: 1'''\n def f():\n  '''{docstring}'''"
+  after = plan_for(["1: p.A; p.A.f"], [("p.py", source)]).changes[0].after
+  expect plan_for(["1: p.A; p.A.f"], [("p.py", after)]) == Plan {}
+  docstring_after("def ", after)
+}
+
+test "an indented note stays indented when the last line at the margin goes" {
+  expect without_its_note("F.\n\n    .. versionadded:: 2\n  .. versionadded:: 1\n  ")
+    == "\n  F.\n\n    .. versionadded:: 2\n  "
+}
