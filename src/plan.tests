@@ -840,3 +840,12 @@ test "an indented note stays indented when the last line at the margin goes" {
   expect without_its_note("F.\n\n    .. versionadded:: 2\n  .. versionadded:: 1\n  ")
     == "\n  F.\n\n    .. versionadded:: 2\n  "
 }
+
+test "whatever is indented below a summary, removing a note doesn't make it the item's own" {
+  summary = each("F.", "\n  F.", "\\\n  F.", "Returns:", ":returns: It.")
+  block = each("", "Text.\n\n    ", ":type b: int\n    ")
+    + each(".. versionadded:: 0.5", ".. deprecated:: 1 Why.")
+  (above, below) = each(("", "\n\n  .. versionadded:: 1"), ("\n  More.", "\n  .. deprecated:: 1"))
+  expect without_its_note("{summary}{above}\n\n    {block}{below}\n  ")
+    .ends_with("\n    {block}\n  ")
+}
