@@ -122,7 +122,7 @@ pub fn Site.rewrite(self, source: Str, lines: [Text]) -> Edit? {
 
 fn Site.docstring_with(self, source: Str, new_lines: [Text]) -> Text {
   layout = @docstring_layout(source)
-  old_lines = docstring_comment(layout, @indent).lines
+  Comment { lines: old_lines, margin } = docstring_comment(layout, @indent)
   var lines = copy new_lines
 
   // A backslash at the old end would swallow the blank line that comes before a new note.
@@ -130,10 +130,17 @@ fn Site.docstring_with(self, source: Str, new_lines: [Text]) -> Text {
     if lines.find_last_where(line => line == last) is some(at) { lines.insert(at + 1, "") }
   }
 
-  // A directive goes below the quotes, so that Python leaves its body indented.
+  // A directive goes below the quotes, so that Python leaves its body indented. So does a
+  // summary, if an indented directive would otherwise end up at the margin.
+  new_margin = docstring_comment(Layout.of(lines.map(line => line[..])), @indent).margin
+  shifts_directive = new_margin != margin
+    and lines.any(line => is_directive(line) and indentation(line) == new_margin)
   var above = layout.lines[..layout.first].map(line => copy line)
   if layout.begins_at_quotes() {
-    if lines.first() is some(first) and old_lines.first() == first and not is_directive(first) {
+    if lines.first() is some(first)
+        and old_lines.first() == first
+        and not is_directive(first)
+        and not shifts_directive {
       lines[0] = layout.lines[layout.first]
     } else {
       above = [""]
