@@ -2,12 +2,6 @@
 
 ## Open questions
 - **Should an "Available as" line follow that name's moves?** Whether a name needs a line goes by its whole past, through its moves. But the line's version is where that spelling arrived, because no note gives its older one. So if 1.0's `p.old.f` moves to `p.compat.f` in 2.0, and `p.f` arrives in 3.0, the line says "since 2.0". Saying 1.0 would name a release where that import fails. If `p.f` is from 1.0 too, there's no line.
-- **Which language is the library in?** SPEC.md doesn't say. The command edits Python, and writes Sphinx's directives into docstrings and `#:` comments.
-- **What is a backport, when releases have no dates?** A branch is the releases that share their first two numbers. An item that arrives partway through a branch counts as backported if a newer branch exists. So one that is in 1.4.7 and 1.5, but not in 1.4, was "added in 1.5, backported to 1.4.7", even if 1.4.7 came out first. The releases named are right either way.
-- **Does a release "lack" an item that it has under an older name?** Taken as no, if the move is declared. A second note gives the older name and the release that changed it, even on a member that is as old as its class.
-- **Is a move in a patch release a backport, or did the next branch inherit it?** The listings don't always say. It's a backport if a later branch gives the item that new name too, unless the next branch began with the new name in a way that only the patch explains. So two names that swap in 1.0.1 and again in 2.0 are taken to have swapped once. And if 1.0.1 renames `a` to `b`, 1.1 has `a`, and `b` is never seen again, 1.1's `a` is taken to be the same item. If 1.1 has both, its `b` is, even if that is unrelated. A class or function that a patch moved can still lose its past if the next branch begins without it, or if a module that the patch put it in later merges with another. A line such as `follows 1.0` in 1.1's listing would settle all of these. Is that wanted?
-- **Should a listing be able to say that a patch's new name is a backport?** A new item's backport isn't named if it arrives under a name that a move has just freed, or under one that the main line only gives it by a later move. Nothing shows that it's the same item, so the note leaves it out. Assuming so would name more backports, and sometimes a release that lacks the item.
-- **Can a listed module merge into another?** A listing doesn't tell a module from a class, so after `moved u -> v` a listed `v` is replaced, and its own names count as new unless each is `kept`. A release can also merge only one module into any other. A `merged u -> v` line would lift both limits.
 
 ## Rules that must always hold
 1. A note never sends me to a release that lacks the item.
@@ -24,12 +18,14 @@ The history:
 - The history is taken as complete, so nothing was added before its oldest release.
 - The source is taken to follow the newest release. To annotate a maintenance branch, leave out the newer branches.
 - A name may be listed several times, as overloads are. It's deprecated only if every line says so.
+- A branch is the releases that share their first two numbers. An item that arrives partway through one counts as backported if a newer branch exists, even if the patch came out first.
 - An item that a patch release dropped, and a later patch of that branch restored, has returned, and wasn't backported.
 
 Moves:
+- A release doesn't lack an item that it has under an older name, if the move is declared. A second note gives the older name and the release that changed it, even on a member that is as old as its class.
 - A release's moves happen at once, and the most specific wins. Each goes from the whole old name to the whole new one.
 - A move is declared in the release that made it, and again in each release that backported it. A branch may backport only some of an item's moves, such as a method's without its class's.
-- A move in a patch release carries on into later branches, unless it's a backport. It also stays on its branch if that ends without the old name, the next begins with it, and no later release inherits the new one.
+- A move in a patch release carries on into later branches, unless it's a backport. It's one if a later branch gives the item that new name too, unless the next branch began with the new name in a way that only the patch explains. It also stays on its branch if that ends without the old name, the next begins with it, and no later release inherits the new one.
 - A move is refused if no earlier release has its old name, if its own release lacks the new one, if another leads to the same name, if it only repeats the previous release's, or if a release that it descends from already moved that item away.
 - An old name that is still listed after a move is a new item, unless it's deprecated in that release or declared `kept`. So is `B.f` after `moved A -> B` and `moved A.f -> B.g`, unless it's deprecated or `moved A.f -> B.f` is declared too.
 - A listed item that moves replaces whatever had its new name. A module that isn't listed itself can merge into another, and leave names behind, but a class still takes all its members with it. An item that the other module already has keeps its past, unless the merge brings one of that name.

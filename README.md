@@ -24,6 +24,22 @@ HISTORY is a folder with a file for every release, on every branch: `1.9.txt`, `
 | `kept shapes.util` | The old name of a move is still the same item |
 | `# Text` | A comment |
 
+### Merging one module into another
+Declare it as a move, in the release that merged them. If the listings don't name the modules themselves, that's all it takes:
+
+    moved shapes.util -> shapes.math
+
+If they do list `shapes.math`, the move replaces it, and its own names count as new unless each is `kept`:
+
+    moved shapes.util -> shapes.math
+    kept shapes.math.sqrt
+
+A release can merge only one module into any other. For a second, move each of its names, as in `moved shapes.extra.cube -> shapes.math.cube`.
+
+### What a listing can't say
+- **Which release it follows.** Whether the next branch inherited a patch's move is worked out from the names. So two names that swap in 1.0.1 and again in 2.0 are taken to have swapped once. If 1.0.1 renames `a` to `b`, 1.1 has `a`, and `b` is never seen again, 1.1's `a` is taken to be the same item. If 1.1 has both, its `b` is, even if that is unrelated. An item that a patch moved can also lose its past if the next branch begins without it, or if a module that the patch put it in later merges with another.
+- **That a patch's new name is a backport.** A new item's backport isn't named if it arrives under a name that a move has just freed, or under one that the main line only gives it by a later move.
+
 ## An example
 Say that 1.9 lists `shapes.Circle` and `shapes.Circle.draw`, that 1.9.3 and 1.10 also list `shapes.Circle.size()`, and that history/2.0.txt is:
 
@@ -99,20 +115,22 @@ The proofs are about calls that return. Each part says where its proofs stop.
 Whether a patch's move is a backport or stays on its branch, which moves are refused, and what becomes of deprecated old names, merged modules and a name that's reused while its owner moves, are only tested.
 
 **The notes,** given the releases in which the item was found:
-- There's an added-in note just when the newest release has the item. With its backports and earlier spans, it covers all of them and no other release, and it leaves a release to an earlier span only if a later one lacks the item. A member's or a parameter's counts as unnecessary just when it was found in every release that its owner was.
+- There's an added-in note just when the newest release has the item. With its backports and earlier spans, it covers all of them and no other release, and it leaves a release to an earlier span only if a later one lacks the item. Under one name, a member's or a parameter's counts as unnecessary just when it was found in every release that its owner was. Combining that over several names is only tested.
 - There's a deprecation note just when the newest release deprecates the item. It covers no release that doesn't. It leaves one out only if a later release lifted that deprecation or dropped the item, so that such a backport is still named is only tested.
 - There are no move notes just when the item always had the same name, or the same one inside its owner. Each is headed by a release that has the item, and gives a name that it had before. A single move's note covers no release with another name, and each with the new name since the last that had another. That several notes add up to the right name in every release is only tested.
 - No heading is a backport: it's on a branch that began with what it describes, or on the last branch to have that. Each backport is on an older branch that began without it.
+- Of the other names that were found for it, just those that are available in different releases get an "Available as" line, and each is listed in every release from that line's version on. That the version is no later than it should be, and that the lines are sorted, are only tested.
 - A new note's heading and sentences name just those releases.
+- A parameter counts as bearing out an announcement just when it was found, under some name, in every release from that version on.
 
-Pairing an item with its owner, its parameters and its comment is only tested. So is that the notes then reach the comment, and that outdated ones leave it.
+Pairing an item with its owner, its other names, its parameters and its comment is only tested. So is that the notes then reach the comment, that outdated ones leave it or get a warning, and that `--check` then fails.
 
 **Explanations.**
-- Merging notes into a comment keeps each line that has text, as it is. The exceptions are a directive with no explanation, a directive's first line, and a line in one that has one of the command's own sentences.
+- Merging notes into a comment keeps each line that has text, as it is. The exceptions are a directive with no explanation, a directive's first line, and a line in one that has one of the command's own sentences. None of them applies to an announcement.
 - A directive counts as unexplained only if it has nothing but those sentences, or "The ``x`` parameter." One with an explanation is never chosen for removal.
 - Correcting a directive, or taking the command's sentences out of it, keeps what follows the version on its first line, and all of its other sentences in order.
 
-Telling where the version ends, which sentences are the command's, and that the comment's lines keep their order and their repeats, are only tested.
+Telling where the version ends, which sentences are the command's, which notes are announcements, whose description a note is in, and that the comment's lines keep their order and their repeats, are only tested.
 
 **Files.** Nothing is written with `--check` or `--diff`, or before all of the input has been accepted.
 
@@ -122,6 +140,7 @@ Telling where the version ends, which sentences are the command's, and that the 
 - That annotating a drawn library at each release gives the same notes as a single run.
 - Parsing listings, and following imports. Python imports a function that's published in many ways, and has to find its note.
 - On drawn comments, that all of an explanation stays in order, that no added-in note stays too early without a warning, and that a second run changes nothing.
+- On drawn histories, that an announcement is reported just when it's false, that a note in a parameter's description fares as it would at the margin, and that each of three names of a class, its method and its parameter is dated correctly.
 - That the code stays the same. Python's own parser compares real packages before and after, and reads back docstrings that are laid out in many ways.
 - That a crash, another run or an edit made meanwhile doesn't damage a file.
 
