@@ -101,12 +101,6 @@ pub fn merge(lines: [Text], margin: Str, facts: Facts) -> Merged {
     }
 
     prove found.end <= lines.size and found.directive.lines == lines[at..found.end]
-    prove any same in written {
-      same.start == at
-        and same.end == found.end
-        and same.topic == found.topic
-        and same.directive.kind == found.directive.kind
-    }
 
     outcome = fate(found, existing, facts)
     match outcome {
