@@ -144,4 +144,4 @@ Telling where the version ends, which sentences are the command's, which notes a
 - That the code stays the same. Python's own parser compares real packages before and after, and reads back docstrings that are laid out in many ways.
 - That a crash, another run or an edit made meanwhile doesn't damage a file.
 
-A history of 200 releases and 20,000 methods (45 MB) takes about 4 seconds and 85 MB of memory.
+A history of 200 releases and 20,000 methods (45 MB) takes about 5 seconds and 85 MB of memory. With a second name for each, it takes about 9 seconds and 130 MB.
