@@ -1,7 +1,8 @@
 # Notes
 
 ## Open questions
-- **Should an "Available as" line follow that name's moves?** Whether a name needs a line goes by its whole past, through its moves. But the line's version is where that spelling arrived, because no note gives its older one. So if 1.0's `p.old.f` moves to `p.compat.f` in 2.0, and `p.f` arrives in 3.0, the line says "since 2.0". Saying 1.0 would name a release where that import fails. If `p.f` is from 1.0 too, there's no line.
+- **Does a parameter's mark need the definitions that lack that parameter?** I took "a mark needs them all" literally. If only the Windows `load` has `drive`, and deprecates it, `drive` isn't marked unless the other `load` has that note too. That's also where annotating would put it.
+- **Whose comment marks a constructor's parameter?** The class's own, or that of the `__init__` that it shows. A note in a base class's docstring doesn't reach a subclass, since subclasses aren't marked along with a class.
 
 ## Rules that must always hold
 1. A note never sends me to a release that lacks the item.
@@ -11,6 +12,9 @@
 5. My explanations are never lost, and my code does what it did.
 6. Running the command again changes nothing.
 7. A preview or a refused input changes no file, and a crash never leaves half a file.
+8. HISTORY accepts every printed listing, and each of its names leads to a definition, its own or inherited, in that source.
+9. After I annotate a release from its own listing, `--list` prints the same listing.
+10. Listing changes no file, and runs none of my code.
 
 ## Other rules
 The history:
@@ -30,6 +34,7 @@ Moves:
 - An old name that is still listed after a move is a new item, unless it's deprecated in that release or declared `kept`. So is `B.f` after `moved A -> B` and `moved A.f -> B.g`, unless it's deprecated or `moved A.f -> B.f` is declared too.
 - A listed item that moves replaces whatever had its new name. A module that isn't listed itself can merge into another, and leave names behind, but a class still takes all its members with it. An item that the other module already has keeps its past, unless the merge brings one of that name.
 - A move's note is about names, so its releases may include some that lack the item. The added-in note says which have it.
+- An "Available as" line is dated from when that spelling arrived. Whether a name needs one goes by its whole past, through its moves.
 
 Notes that are already there:
 - Only directives on items that some release lists are touched. One with another spelling, or after a `\n` escape, isn't read.
@@ -50,9 +55,19 @@ The source:
 - Only `.py` files that a listed name leads to are read, and they have to be UTF-8. Symbolic links aren't followed.
 - `from` imports are followed. If several listed names lead to one definition, its headings describe a current name before a former one, then one that isn't deprecated, then the one with fewest dots, then the one most like the definition's own. An imported name that is also set to `None`, in case the import fails, is defined where it came from. If an `__all__` isn't built from plain strings, `import *` is taken to bring every name that has no leading underscore.
 - A member's or a parameter's heading describes the first such name that the newest release lists it under. A member also gets a note if it's missing from a release that its class's heading covers.
-- A name without a definition of its own, such as an inherited method, gets a warning. So does a docstring that is in brackets or made of several strings.
+- A name without a definition of its own gets no note, and a warning. An inherited member is spared that if it's in every release that its class is in, or that a current name of the inherited definition is in. If a base's file can't be read, the warning stays.
+- A docstring that is in brackets or made of several strings isn't read or edited, and gets a warning if it needs a note.
 - A missing docstring is added, so a method that inherited its documentation stops doing so. An assignment gets a `#:` comment, unless a string follows it.
 - Every branch's version of a function gets the notes. Overloads and property setters don't, if there's an implementation.
 - New notes go at the margin, beside any that are there, or else before the first underlined section, or else at the end. A heading on the first line is a title, unless it's one of NumPy's, such as Parameters.
 - A summary moves below the opening quotes if removing a note would otherwise leave an indented directive at the margin.
 - Files are saved one at a time. If one fails, or was edited meanwhile, the run stops, and running it again finishes the job.
+
+Listing a release:
+- It reads the public modules, and the private ones that an offered name or a base leads to. It reads nothing outside NAME. A file that Python couldn't import by its name is skipped, and a folder needs no `__init__.py`.
+- An `__all__` may offer a name that has a leading underscore, or that is only bound under `if TYPE_CHECKING:`. One that `del` removes gets the warning.
+- `import *` brings what it would in Python, so a module's own imports come along unless its `__all__` leaves them out.
+- A `del` counts even in a branch, unless the name is bound again below it. `del` and the two `if`s also leave out a class's members.
+- A method is a property if a decorator's last name ends with `property`, or is `getter`, `setter` or `deleter`. A method whose first parameter is `*args` keeps it.
+- A class that is defined in several branches has the members and the bases of them all.
+- If a class has its module's name, and both have an `f`, the line describes the module's, which would get the notes.
