@@ -102,7 +102,8 @@ fn Plan.annotate(edit self, history: History, listed: Parameters, module: Module
       parameters,
     }
 
-    for site in definition.sites {
+    for variant in definition.variants {
+      site = variant.site
       comment = site.comment(module.source)
       merged = merge.merge(comment.lines, comment.margin, facts)
       if not merged.unsupported.is_empty() { @has_unsupported_note = true }

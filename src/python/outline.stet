@@ -1,13 +1,17 @@
 // Finds what a Python module defines, and where each definition's comment is.
 import ./comments { Edit, Site }
+import ./headers { Shape }
 import ./imports { Exports, Import }
 import ./tokens { Line, Token }
 
 pub data Definition {
   // There are several if it's defined more than once, as in the branches of an `if`.
-  sites: List<Site>,
+  variants: List<Variant>,
   role: Role,
 }
+
+// One statement that defines a name.
+pub data Variant { site: Site, shape: Shape = :value }
 
 // Of the statements that define one name, only those with the strongest role get its notes. Of
 // bare assignments, only the first does.
@@ -32,7 +36,7 @@ data Scope { indent: Size, name: Text?, is_class: Bool }
 pub fn Outline.of(source: Str) -> Outline {
   lines = tokens.lines(source)
   var outline = Outline {}, scopes = List<Scope>(), given_values = Set<Text>()
-  outline.define("", Definition { sites: [module_site(source, lines)], role: :implementation })
+  outline.define("", Variant { site: module_site(source, lines) }, :implementation)
   for at, line in lines {
     while scopes.last() is some(scope) and scope.indent >= line.indent.size { _ = scopes.pop() }
     words = line.tokens.first_items(5).map(token => token.text)
@@ -41,8 +45,15 @@ pub fn Outline.of(source: Str) -> Outline {
       is_class = words[0] == "class"
       if name is some(known) {
         given_values.add(known)
-        sites: List<Site> = [body_site(source, lines[at..])]
-        outline.define(known, Definition { sites, role: role_after(lines[..at]) })
+        decorators = headers.decorators_after(lines[..at])
+        shape: Shape = if is_class {
+          :class
+        } else {
+          headers.function_shape(line.tokens, decorators, is_method: not scopes.is_empty())
+        }
+
+        variant = Variant { site: body_site(source, lines[at..]), shape }
+        outline.define(known, variant, role_after(lines[..at]))
       }
 
       scopes.push(Scope { indent: line.indent.size, name, is_class })
@@ -55,7 +66,7 @@ pub fn Outline.of(source: Str) -> Outline {
       site = assignment_site(source, lines, at)
       is_bare = site.form is :marked(marks, _) and marks.is_empty()
       role: Role = if is_bare { :assignment } else { :commented_assignment }
-      outline.define(name, Definition { sites: [site], role })
+      outline.define(name, Variant { site }, role)
     }
   }
 
@@ -91,13 +102,12 @@ fn assigned_name(scopes: [Scope], words: [Str]) -> Text? {
   }
 }
 
-fn Outline.define(edit self, name: Str, take definition: Definition) {
-  edit known = @definitions.get_or_insert(name, Definition { ..definition, sites: [] })
-  if definition.role.strength > known.role.strength {
-    known = definition
-  } else if definition.role == known.role
-      and (known.role is not :assignment or known.sites.is_empty()) {
-    known.sites.append(definition.sites)
+fn Outline.define(edit self, name: Str, take variant: Variant, role: Role) {
+  edit known = @definitions.get_or_insert(name, Definition { variants: [], role })
+  if role.strength > known.role.strength {
+    known = Definition { variants: [variant], role }
+  } else if role == known.role and (role is not :assignment or known.variants.is_empty()) {
+    known.variants.push(variant)
   }
 }
 

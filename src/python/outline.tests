@@ -2,10 +2,9 @@
 fn rewritten(source: Str, name: Str, change: fn(comments.Comment) -> List<Text>) -> Text {
   outline = Outline.of(source)
   definition = outline.definitions.get(name) else panic("not defined")
-  comments.apply(
-    source,
-    definition.sites.filter_map(site => site.rewrite(source, change(site.comment(source)))),
-  )
+  comments.apply(source, definition.variants.filter_map(variant => {
+    variant.site.rewrite(source, change(variant.site.comment(source)))
+  }))
 }
 
 fn with_note(source: Str, name: Str = "f") -> Text {

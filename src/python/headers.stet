@@ -1,0 +1,76 @@
+// Reads what a `def` line and its decorators say about the definition.
+import ../names
+import ./tokens { Line, Token }
+
+pub type Shape =
+  // A constant, an attribute, a property or a module.
+  | value
+  // The parameters are those that a listing shows.
+  | function(parameters: List<Text>)
+  | class
+
+// The last name of each decorator on the definition that follows these lines.
+pub fn decorators_after(lines: [Line]) -> List<Str> {
+  var found = List<Str>()
+  for line in reverse lines {
+    if line.tokens[0].text != "@" { break }
+    name = line.tokens.last_where(token => token.depth == 0 and token.kind is :word) else continue
+    found.push(name.text)
+  }
+
+  found
+}
+
+pub fn function_shape(header: [Token], decorators: [Str], is_method: Bool) -> Shape {
+  if is_method and decorators.any(name => makes_property(name)) { return :value }
+
+  var parameters = bracketed_entries(header).filter_map(entry => parameter_in(entry))
+  is_static = decorators.any(name => name.ends_with("staticmethod"))
+
+  // `*args` takes more than `self`, so it stays.
+  if is_method and not is_static and parameters.first()?.starts_with("*") == false {
+    _ = parameters.remove(0)
+  }
+
+  :function(
+    parameters.filter(
+      name => names.is_parameter(name) and not name.trim_chars("*").starts_with("_")
+    )
+  )
+}
+
+fn makes_property(decorator: Str) -> Bool {
+  decorator.ends_with("property") or decorator is "getter" | "setter" | "deleter"
+}
+
+// The name that an entry begins with, and its stars. A bare `*` counts, and a `/` doesn't.
+fn parameter_in(entry: [Token]) -> Text? {
+  match entry.first_items(3).map(token => token.text) {
+    [] | ["/"] => none
+    ["*", "*", name] => "**{name}"
+    ["*", name, ..] => "*{name}"
+    [name, ..] => name
+  }
+}
+
+// What's between the commas in a header's round brackets.
+fn bracketed_entries(header: [Token]) -> List<[Token]> {
+  var entries = List<[Token]>(), start: Size? = none, open_lambdas = 0
+  for at, token in header {
+    match (token.depth, token.text) {
+      (0, ":") => break
+      (0, "(") => start = at + 1
+      // A lambda's own commas aren't in brackets.
+      (1, "lambda") => open_lambdas += 1
+      (1, ":") if open_lambdas > 0 => open_lambdas -= 1
+      (1, ",") | (0, ")") if open_lambdas == 0 => {
+        entries.push(header[(start else continue)..at])
+        if token.depth == 0 { break }
+        start = at + 1
+      }
+      else => {}
+    }
+  }
+
+  entries
+}
