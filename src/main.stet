@@ -1,4 +1,5 @@
 // available-since [--check] [--diff] HISTORY SOURCE
+// available-since --list NAME SOURCE
 import cli
 import diff
 import io
@@ -7,6 +8,7 @@ import ./history_folder { BadHistory, read_history }
 import ./names
 import ./plan { Change, NothingFound, Plan }
 import ./python/library { BadSource }
+import ./survey { NoSuchPackage, Survey }
 
 const program = "available-since"
 
@@ -16,7 +18,8 @@ data Options {
   source: cli.File,   // the folder that holds the library's top package
   check: Bool,        // change nothing, and exit with 1 if a note is outdated or not borne out
   diff: Bool,         // change nothing, and print the changes as a patch
-}
+  list: Bool,         // with NAME in place of HISTORY, print that package's listing
+} where not (list and (check or diff)), "--list can't be used with --check or --diff"
 
 Options is cli.Cli { history as "HISTORY", source as "SOURCE" }
 
@@ -24,11 +27,33 @@ fn source_path(root: Path, file: Str) -> Path {
   root.inside(file) else panic("a walk gives relative paths")
 }
 
+// Enters the folders that Python could import. If `top` is given, it enters no other package.
+fn source_files(root: Path, top: Str? = none) -> List<Text> {
+  entries = io.walk(root, folder => {
+    (top is none or top == folder.cut('/').0)
+      and folder.split('/').all(part => names.is_identifier(part))
+  })
+
+  entries.filter(entry => entry.stat.kind is :file).map(entry => entry.name)
+}
+
 fn make_plan(history_path: Path, root: Path) -> Plan {
   history = read_history(history_path)
-  entries = io.walk(root, folder => folder.split('/').all(part => names.is_identifier(part)))
-  files = entries.filter(entry => entry.stat.kind is :file).map(entry => entry.name)
-  Plan.of(history, files, file => io.read_text(source_path(root, file)))
+  Plan.of(history, source_files(root), file => io.read_text(source_path(root, file)))
+}
+
+fn make_survey(top: Str, root: Path) -> Survey {
+  Survey.of(top, source_files(root, top), file => io.read_text(source_path(root, file)))
+}
+
+fn warn(warnings: [Text]) {
+  for warning in warnings { io.print_error("{program}: warning: {warning}") }
+}
+
+fn print_listing(top: Str, root: Path) {
+  found = make_survey(top, root)
+  warn(found.warnings)
+  io.with_stdout(add => for line in found.lines { add("{line}\n") })
 }
 
 // Fails if someone has edited the file since it was read.
@@ -56,8 +81,13 @@ fn run(options: Options) -> u8 {
   claim never uses files except [files.read, save]
 
   root = options.source.path()
+  if options.list {
+    print_listing(options.history.text(), root)
+    return 0
+  }
+
   planned = make_plan(options.history.path(), root)
-  for warning in planned.warnings { io.print_error("{program}: warning: {warning}") }
+  warn(planned.warnings)
   for change in planned.changes {
     if options.diff {
       io.with_stdout(add => add(patch(change)))
@@ -80,6 +110,7 @@ fn main() -> u8 {
       io.Error(error) => "{error}"
       BadHistory(bad) => bad.message
       BadSource(bad) => "{bad.location}: {bad.reason}"
+      NoSuchPackage(missing) => "SOURCE has no top package or lone module named {missing.name}"
       NothingFound(_) =>
         "SOURCE defines none of the listed names. Is it the folder above the package?"
     }

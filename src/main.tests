@@ -144,3 +144,34 @@ test "a file that was edited since it was read isn't overwritten"
 
   expect io.read_text("s/m.py") == "edited"
 }
+
+test "--list prints a listing, and changes no file" with scenarios {
+  with_tool(() => {
+    write_file("s/p/__init__.py", "A = 1")
+    expect run_command("--list p s") == CommandResult { stdout: "p.A\np.m.f()\n" }
+    expect read_file("s/p/m.py") == plain
+  })
+}
+
+test "--list prints nothing if a file that it needs is bad" with scenarios {
+  with_tool(() => {
+    write_file("s/p/z.py", "def g():\n    \"\"\"Never closed.\n")
+    expect run_command("--list p s") == CommandResult {
+      exit_code: 2,
+      stderr: "available-since: p/z.py:2: a string is never closed\n",
+    }
+
+    not_utf8: List<u8> = [0xff]
+    write_file("s/p/z.py", not_utf8)
+    outcome = run_command("--list p s")
+    expect outcome.exit_code == 2 and outcome.stdout == "" and outcome.stderr.contains("z.py")
+  })
+}
+
+test "--list refuses a name that isn't in SOURCE, and the other flags" with scenarios {
+  arguments = each("q s", "p.m s", "p x", "p", "--check p s", "p s --diff")
+  with_tool(() => {
+    outcome = run_command("--list {arguments}")
+    expect outcome.exit_code == 2 and outcome.stdout == "" and outcome.stderr != ""
+  })
+}

@@ -2,7 +2,7 @@
 // tests and other packages in the same folder don't matter.
 import ../names
 import ./imports { Import }
-import ./outline { Outline }
+import ./outline { Definition, Outline }
 import ./tokens
 
 pub data Module { file: Text, source: Text, outline: Outline }
@@ -16,6 +16,10 @@ pub type Library {
 
 // A definition, by its module and its name there.
 pub data Place { module: Text, local_name: Text }
+
+pub fn Place.member(self, leaf: Str) -> Place {
+  Place { module: @module, local_name: "{@local_name}.{leaf}" }
+}
 
 pub data BadSource { location: Text, reason: Text }
 
@@ -35,6 +39,14 @@ pub fn Library.new(files: [Text]) -> Library {
 }
 
 fn is_package(file: Str) -> Bool { file.ends_with("/__init__.py") }
+
+// Leaves out a file whose name isn't an identifier, or whose folder a module of that name hides.
+pub fn Library.importable_modules(self) -> List<Text> {
+  @files.keys().filter(module => {
+    names.is_dotted(module)
+      and names.lineage(module)[1..].all(outer => is_package(@files.get(outer) else return true))
+  })
+}
 
 // A place to look. If `import *` led there, the module has to export the name.
 data Lead { place: Place, is_starred: Bool = false }
@@ -91,7 +103,7 @@ fn follow(entry: Import, place: Place, file: Str) -> Lead? {
   Lead { place: Place { module: parts.join("."), local_name }, is_starred }
 }
 
-fn Library.load<E>(edit self, module: Str, read_file: fn(Str) -> Text fails E) {
+pub fn Library.load<E>(edit self, module: Str, read_file: fn(Str) -> Text fails E) {
   if @modules.has(module) { return }
   file = @files.get(module) else return
   source = read_file(file)
@@ -105,6 +117,11 @@ fn Library.load<E>(edit self, module: Str, read_file: fn(Str) -> Text fails E) {
 // `name` is the module of a place that `find` returned.
 pub fn Library.module(self, name: Str) -> read Module {
   @modules.get(name) else panic("a place's module has been read")
+}
+
+// The place's module has to have been read.
+pub fn Library.definition(self, place: Place) -> read Definition? {
+  @module(place.module).outline.definitions.get(place.local_name)
 }
 
 // FILE:LINE, for the byte at `at`.

@@ -1,4 +1,5 @@
 // Finds what a Python module defines, and where each definition's comment is.
+import ../names
 import ./comments { Edit, Site }
 import ./headers { Shape }
 import ./imports { Exports, Import }
@@ -26,6 +27,8 @@ pub table Role         | strength: Int {
 pub data Outline {
   // By their names inside the module, such as `Circle.area`. The module's own is empty.
   definitions: Map<Text, Definition> = Map(),
+  // The names that the module and each of its classes bind, by its own name in `definitions`.
+  namespaces: Map<Text, Set<Text>> = Map(),
   imports: List<Import> = [],
   exports: Exports = :undeclared,
 }
@@ -103,6 +106,10 @@ fn assigned_name(scopes: [Scope], words: [Str]) -> Text? {
 }
 
 fn Outline.define(edit self, name: Str, take variant: Variant, role: Role) {
+  if not name.is_empty() {
+    @namespaces.get_or_insert(names.owner(name) else "", Set()).add(names.leaf(name))
+  }
+
   edit known = @definitions.get_or_insert(name, Definition { variants: [], role })
   if role.strength > known.role.strength {
     known = Definition { variants: [variant], role }

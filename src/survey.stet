@@ -1,0 +1,69 @@
+// Works out a release's listing from its source.
+import ./names
+import ./python/library { Library, Place }
+import ./python/outline { Definition }
+
+pub data Survey { lines: List<Text> = [], warnings: List<Text> = [] }
+
+// The source has no top package or lone module of that name.
+pub data NoSuchPackage { name: Text }
+
+pub fn Survey.of<E>(top: Str, files: [Text], read_file: fn(Str) -> Text fails E) -> Survey {
+  own_files = files.filter(file => file == "{top}.py" or file.starts_with("{top}/"))
+  var sources = Library(own_files), survey = Survey {}, pending = List<Text>()
+  modules = sources.importable_modules()
+  if modules.is_empty() or not names.is_identifier(top) { fail NoSuchPackage { name: top } }
+
+  for module in modules.filter(name => is_public_module(name)) {
+    sources.load(module, read_file)
+    for leaf in public_names_in(sources, Place { module, local_name: "" }) {
+      pending.push("{module}.{leaf}")
+    }
+  }
+
+  // Each line describes what annotating would find for that name.
+  var seen = Set<Text>()
+  while pending.pop() is some(name) {
+    if not seen.add(name) { continue }
+    place = sources.find(name, read_file) else continue
+    survey.lines.push(line_for(name, sources, place))
+    for leaf in public_names_in(sources, place) { pending.push("{name}.{leaf}") }
+  }
+
+  survey.lines.sort()
+  survey
+}
+
+fn is_public_module(module: Str) -> Bool {
+  module.split('.')
+    .list()[1..]
+    .all(part => not part.starts_with("_") and part is not "tests" | "conftest")
+}
+
+fn public_names_in(sources: Library, place: Place) -> List<Text> {
+  leaves = sources.module(place.module).outline.namespaces.get(place.local_name) else return []
+  leaves.keys().filter(leaf => names.is_identifier(leaf) and not leaf.starts_with("_"))
+}
+
+fn line_for(name: Str, sources: Library, place: Place) -> Text {
+  definition = sources.definition(place) else panic("a place that was found has a definition")
+  constructor = sources.definition(place.member("__init__"))
+  signatures = signatures_of(definition)
+    + if constructor is some(own) { signatures_of(own) } else { [] }
+  if signatures.is_empty() { name } else { "{name}({combined(signatures).join(", ")})" }
+}
+
+fn signatures_of(definition: Definition) -> List<List<Text>> {
+  definition.variants.filter_map(variant => if variant.shape is :function(parameters) {
+    copy parameters
+  } else {
+    none
+  })
+}
+
+// In order of first appearance.
+fn combined(signatures: [List<Text>]) -> List<Text> {
+  var found = List<Text>()
+  for parameter in signatures.flatten() { found.push_unique(parameter) }
+  found
+}
