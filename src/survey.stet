@@ -1,6 +1,7 @@
 // Works out a release's listing from its source.
 import ./names
 import ./python/library { Library, Place }
+import ./python/offers { Offer }
 import ./python/outline { Definition }
 
 pub data Survey { lines: List<Text> = [], warnings: List<Text> = [] }
@@ -14,10 +15,17 @@ pub fn Survey.of<E>(top: Str, files: [Text], read_file: fn(Str) -> Text fails E)
   modules = sources.importable_modules()
   if modules.is_empty() or not names.is_identifier(top) { fail NoSuchPackage { name: top } }
 
-  for module in modules.filter(name => is_public_module(name)) {
-    sources.load(module, read_file)
-    for leaf in public_names_in(sources, Place { module, local_name: "" }) {
-      pending.push("{module}.{leaf}")
+  for module in modules.filter(name => offers.is_public_module(name)) {
+    offer = Offer.of(edit sources, module, read_file)
+    for leaf in offer.leaves {
+      name = "{module}.{leaf}"
+      is_name = names.is_identifier(leaf)
+      if is_name and sources.find(name, read_file) is not none {
+        pending.push(name)
+      } else if offer.is_declared
+          and not (is_name and sources.is_module(Place { module, local_name: leaf }, read_file)) {
+        survey.warnings.push("{name} is in __all__, but leads to no definition or module in {top}")
+      }
     }
   }
 
@@ -26,23 +34,16 @@ pub fn Survey.of<E>(top: Str, files: [Text], read_file: fn(Str) -> Text fails E)
   while pending.pop() is some(name) {
     if not seen.add(name) { continue }
     place = sources.find(name, read_file) else continue
+    if place.local_name.is_empty() { continue }
+
     survey.lines.push(line_for(name, sources, place))
-    for leaf in public_names_in(sources, place) { pending.push("{name}.{leaf}") }
+    for leaf in sources.module(place.module).outline.names_in(place.local_name) {
+      if offers.is_public(leaf) { pending.push("{name}.{leaf}") }
+    }
   }
 
   survey.lines.sort()
   survey
-}
-
-fn is_public_module(module: Str) -> Bool {
-  module.split('.')
-    .list()[1..]
-    .all(part => not part.starts_with("_") and part is not "tests" | "conftest")
-}
-
-fn public_names_in(sources: Library, place: Place) -> List<Text> {
-  leaves = sources.module(place.module).outline.namespaces.get(place.local_name) else return []
-  leaves.keys().filter(leaf => names.is_identifier(leaf) and not leaf.starts_with("_"))
 }
 
 fn line_for(name: Str, sources: Library, place: Place) -> Text {

@@ -95,3 +95,92 @@ test "the definitions that would get a name's notes are combined" {
   expect listed_in("{overloads}def f(c): pass") == "p.f(c)"
   expect listed_in("if x:\n class A:\n  a = 1\nelse:\n class A:\n  b = 1") == "p.A; p.A.a; p.A.b"
 }
+
+test "an __all__ offers just its names, and a definition is listed under each of its own" {
+  top = """
+    from . import core
+    from ._impl import run as start, stop
+    from .core import C
+    __all__ = ["C", "core", "ghost", "start"]
+    def unlisted(): pass
+    """
+
+  files: List<(Text, Text)> = [
+    ("p/__init__.py", top),
+    ("p/_impl.py", "def run(job): pass\ndef stop(): pass"),
+    ("p/core.py", "from ._impl import stop\nclass C:\n    def m(self, a): pass"),
+    ("p/tests/__init__.py", ""),
+    ("p/tests/test_core.py", "def test_it(): pass"),
+    ("p/conftest.py", "def fixture(): pass"),
+  ]
+
+  expect survey_of(files) == Survey {
+    lines: ["p.C", "p.C.m(a)", "p.core.C", "p.core.C.m(a)", "p.start(job)"],
+    warnings: ["p.ghost is in __all__, but leads to no definition or module in p"],
+  }
+}
+
+test "an __all__ may offer a private name or an imported one, even in a plain module" {
+  module = "from ._a import f\n__all__ = ['_g']\n__all__ += ('f',)\n_g = 1\nh = 2"
+  expect listed([("p/m.py", module), ("p/_a.py", "def f(): pass")]) == "p.m._g; p.m.f()"
+}
+
+test "a module in __all__ gets neither a line nor a warning" {
+  binding = each(
+    "from . import _a as x",
+    "import p._a as x",
+    "from . import _folder as x",
+    "import os, p as x",
+  )
+
+  module = "{binding}\n__all__ = ['x']"
+  expect listed([("p/m.py", module), ("p/_a.py", "a = 1"), ("p/_folder/b.py", "")]) == ""
+}
+
+test "a name in __all__ that leads out of the package, or isn't a name, gets a warning" {
+  leaf = each("os", "f", "A.b", "", "a b")
+  module = "import os\nfrom q import f\nclass A:\n b = 1\n__all__ = ['{leaf}']"
+  expect survey_of([("p.py", module), ("q.py", "def f(): pass")])
+    == Survey { warnings: ["p.{leaf} is in __all__, but leads to no definition or module in p"] }
+}
+
+test "a package offers what it imports from inside itself, and a plain module doesn't" {
+  imports = "from p._a import f, g as _g, _h as h\nfrom os import sep\nfrom . import _a as a"
+  files: List<(Text, Text)> = [
+    ("p/__init__.py", "{imports}\n{each("", "__all__ = ['f'] + more")}"),
+    ("p/m.py", imports),
+    ("p/_a.py", "f = 1\ng = 2\n_h = 3"),
+  ]
+
+  expect listed(files) == "p.f; p.h"
+}
+
+test "a star brings what Python's would, even round a circle" {
+  files: List<(Text, Text)> = [
+    ("p/__init__.py", "from ._a import *\nfrom os import *\nfrom .... import *"),
+    ("p/_a.py", "from ._b import *\nfrom ._b import named\nfrom p import *\nimport os\nown = 1"),
+    ("p/_b.py", "__all__ = ['shown', '_shown', 'ghost']\nshown = 1\n_shown = 2\nnamed = 3\nx = 4"),
+  ]
+
+  expect listed(files) == "p.named; p.own; p.shown"
+}
+
+test "a stand-in for an import that failed isn't a constant" {
+  statement = each("import numpy", "from x import numpy")
+  expect listed_in("try:\n {statement}\nexcept ImportError:\n numpy = None\nA = None") == "p.A"
+}
+
+test "a name that is both a member and a module's has one line" {
+  files: List<(Text, Text)> = [
+    ("p/__init__.py", "from .C import C"),
+    ("p/C.py", "class C:\n def f(self, a): pass\ndef f(b): pass"),
+  ]
+
+  expect listed(files) == "p.C; p.C.C; p.C.C.f(a); p.C.f(b)"
+}
+
+test "a private module is only read if an offered name leads to it" {
+  broken: List<(Text, Text)> = [("p/_a.py", "(")]
+  expect listed(broken + [("p/m.py", "from ._a import f\ng = 1")]) == "p.m.g"
+  expect survey_of(broken + [("p/__init__.py", "from ._a import f")]) fails library.BadSource { .. }
+}

@@ -1,13 +1,25 @@
 // Reads the statements by which one module passes on another's names.
 import ./tokens { Token }
 
-// One name in a `from` statement. `name` and `alias` are both * for all of a module's names.
+// One name in a `from` statement. `name` and `alias` are both * for all of a module's names. In an
+// `import` statement, which binds the module itself, `name` is empty.
 pub data Import {
   // The number of leading dots.
   level: Size,
   module: Text,
   name: Text,
   alias: Text,
+}
+
+// The module that it names, if it's in `file`. Returns none if that's above the top folder.
+pub fn Import.origin(self, file: Str) -> Text? {
+  if @level == 0 { return @module }
+
+  // The first dot stands for the file's own folder.
+  var parts = file.split('/').list()
+  parts.truncate(try Size.of(parts.size - @level))
+  if not @module.is_empty() { parts.push(@module) }
+  parts.join(".")
 }
 
 // `statement` begins with `from`.
@@ -28,6 +40,21 @@ pub fn parse(statement: [Token]) -> List<Import> {
   }
 
   found
+}
+
+// `statement` begins with `import`.
+pub fn parse_modules(statement: [Token]) -> List<Import> {
+  words = statement[1..].map(token => token.text)
+  words.split_where(word => word == ",").filter_map(entry => match entry {
+    [] => none
+    [_, .., "as", alias] => Import {
+      level: 0,
+      module: entry[..entry.size - 2].join(""),
+      name: "",
+      alias,
+    }
+    [top, ..] => Import { level: 0, module: top, name: "", alias: top }
+  })
 }
 
 // Which of a module's names `import *` takes, going by its `__all__`.

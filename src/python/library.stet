@@ -38,7 +38,7 @@ pub fn Library.new(files: [Text]) -> Library {
   library
 }
 
-fn is_package(file: Str) -> Bool { file.ends_with("/__init__.py") }
+pub fn is_package(file: Str) -> Bool { file.ends_with("/__init__.py") }
 
 // Leaves out a file whose name isn't an identifier, or whose folder a module of that name hides.
 pub fn Library.importable_modules(self) -> List<Text> {
@@ -54,8 +54,22 @@ data Lead { place: Place, is_starred: Bool = false }
 // Follows imports, since a package often shows names that its private modules define.
 pub fn Library.find<E>(edit self, name: Str, read_file: fn(Str) -> Text fails E) -> Place? {
   (top, inside) = name.cut('.')
-  var leads: List<Lead> = [Lead { place: Place { module: top, local_name: inside else "" } }]
-  var tried = Set<Lead>()
+  @search(Place { module: top, local_name: inside else "" }, sees_modules: false, read_file)
+}
+
+// Whether a name in a module stands for one of the library's modules.
+pub fn Library.is_module<E>(edit self, place: Place, read_file: fn(Str) -> Text fails E) -> Bool {
+  @search(place, sees_modules: true, read_file)?.local_name == ""
+}
+
+// `sees_modules` also follows `import` statements, and finds a package that has no __init__.py.
+fn Library.search<E>(
+  edit self,
+  start: Place,
+  sees_modules: Bool,
+  read_file: fn(Str) -> Text fails E,
+) -> Place? {
+  var leads: List<Lead> = [Lead { place: start }], tried = Set<Lead>()
   while leads.pop() is some(lead) {
     if tried.has(lead) { continue }
     tried.add(lead)
@@ -68,6 +82,11 @@ pub fn Library.find<E>(edit self, name: Str, read_file: fn(Str) -> Text fails E)
       if lead.is_starred and not module.outline.exports.includes(head) { continue }
       if module.outline.definitions.has(place.local_name) { return place }
       next = module.outline.imports.filter_map(entry => follow(entry, place, module.file))
+      if sees_modules {
+        next += module.outline.module_imports.filter_map(entry => follow(entry, place, module.file))
+      }
+    } else if sees_modules and head.is_empty() {
+      if @files.any((inner, _) => names.is_within(inner, place.module)) { return place }
     }
 
     // The last lead is tried first. After `from .area import area`, `shapes.area` is the function,
@@ -89,19 +108,13 @@ fn follow(entry: Import, place: Place, file: Str) -> Lead? {
   local_name: Text = if is_starred {
     place.local_name
   } else {
-    try names.rebased(place.local_name, entry.alias, entry.name)
+    (try names.rebased(place.local_name, entry.alias, entry.name)).trim_prefix(".")
   }
 
-  if entry.level == 0 {
-    return Lead { place: Place { module: entry.module, local_name }, is_starred }
-  }
-
-  // The first dot stands for the file's own folder.
-  var parts = file.split('/').list()
-  parts.truncate(try Size.of(parts.size - entry.level))
-  if not entry.module.is_empty() { parts.push(entry.module) }
-  Lead { place: Place { module: parts.join("."), local_name }, is_starred }
+  Lead { place: Place { module: try entry.origin(file), local_name }, is_starred }
 }
+
+pub fn Library.has_file_for(self, module: Str) -> Bool { @files.has(module) }
 
 pub fn Library.load<E>(edit self, module: Str, read_file: fn(Str) -> Text fails E) {
   if @modules.has(module) { return }

@@ -30,8 +30,13 @@ pub data Outline {
   // The names that the module and each of its classes bind, by its own name in `definitions`.
   namespaces: Map<Text, Set<Text>> = Map(),
   imports: List<Import> = [],
+  module_imports: List<Import> = [],
   exports: Exports = :undeclared,
 }
+
+// What's bound in a class, or in the module if `owner` is empty. It leaves out what `import *`
+// brings.
+pub fn Outline.names_in(self, owner: Str) -> List<Text> { @namespaces.get(owner)?.keys() else [] }
 
 // A class or a function whose body is being read. `name` is none for what's inside a function.
 data Scope { indent: Size, name: Text?, is_class: Bool }
@@ -61,7 +66,12 @@ pub fn Outline.of(source: Str) -> Outline {
 
       scopes.push(Scope { indent: line.indent.size, name, is_class })
     } else if scopes.is_empty() and words[0] == "from" {
-      outline.imports.append(imports.parse(first_statement(line.tokens)))
+      for entry in imports.parse(first_statement(line.tokens)) {
+        if entry.name != "*" { outline.bind(entry.alias) }
+        outline.imports.push(entry)
+      }
+    } else if scopes.is_empty() and words[0] == "import" {
+      outline.module_imports.append(imports.parse_modules(first_statement(line.tokens)))
     } else if scopes.is_empty() and words[0] == "__all__" {
       outline.exports = outline.exports.after(first_statement(line.tokens))
     } else if assigned_name(scopes, words) is some(name) {
@@ -78,7 +88,18 @@ pub fn Outline.of(source: Str) -> Outline {
     if not given_values.has(entry.alias) { _ = outline.definitions.swap_remove(entry.alias) }
   }
 
+  // Nor is such a stand-in for a module one of the module's constants.
+  for entry in outline.module_imports {
+    if not given_values.has(entry.alias) and edit outline.namespaces.get("") is some(bound) {
+      bound.swap_remove(entry.alias)
+    }
+  }
+
   outline
+}
+
+fn Outline.bind(edit self, name: Str) {
+  @namespaces.get_or_insert(names.owner(name) else "", Set()).add(names.leaf(name))
 }
 
 fn first_statement(line: [Token]) -> [Token] {
@@ -106,10 +127,7 @@ fn assigned_name(scopes: [Scope], words: [Str]) -> Text? {
 }
 
 fn Outline.define(edit self, name: Str, take variant: Variant, role: Role) {
-  if not name.is_empty() {
-    @namespaces.get_or_insert(names.owner(name) else "", Set()).add(names.leaf(name))
-  }
-
+  if not name.is_empty() { @bind(name) }
   edit known = @definitions.get_or_insert(name, Definition { variants: [], role })
   if role.strength > known.role.strength {
     known = Definition { variants: [variant], role }
