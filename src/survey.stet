@@ -19,12 +19,10 @@ pub fn Survey.of<E>(top: Str, files: [Text], read_file: fn(Str) -> Text fails E)
     offer = Offer.of(edit sources, module, read_file)
     for leaf in offer.leaves {
       name = "{module}.{leaf}"
-      is_name = names.is_identifier(leaf)
-      if is_name and sources.find(name, read_file) is not none {
-        pending.push(name)
-      } else if offer.is_declared
-          and not (is_name and sources.is_module(Place { module, local_name: leaf }, read_file)) {
+      if offer.is_declared and not leads_somewhere(edit sources, module, leaf, read_file) {
         survey.warnings.push("{name} is in __all__, but leads to no definition or module in {top}")
+      } else {
+        pending.push(name)
       }
     }
   }
@@ -44,6 +42,18 @@ pub fn Survey.of<E>(top: Str, files: [Text], read_file: fn(Str) -> Text fails E)
 
   survey.lines.sort()
   survey
+}
+
+fn leads_somewhere<E>(
+  edit sources: Library,
+  module: Str,
+  leaf: Str,
+  read_file: fn(Str) -> Text fails E,
+) -> Bool {
+  names.is_identifier(leaf)
+    and sources.module(module).outline.binding(leaf) is not some(:deleted)
+    and (sources.find("{module}.{leaf}", read_file) is not none
+      or sources.is_module(Place { module, local_name: leaf }, read_file))
 }
 
 fn line_for(name: Str, sources: Library, place: Place) -> Text {

@@ -184,3 +184,74 @@ test "a private module is only read if an offered name leads to it" {
   expect listed(broken + [("p/m.py", "from ._a import f\ng = 1")]) == "p.m.g"
   expect survey_of(broken + [("p/__init__.py", "from ._a import f")]) fails library.BadSource { .. }
 }
+
+test "what is deleted, or only bound for a type checker or a script, is left out" {
+  top = """
+    from typing import TYPE_CHECKING
+    from ._a import *
+    if TYPE_CHECKING:
+        from ._a import Hint
+    else:
+        MODE = 1
+    scratch = 1
+    del scratch
+    if __name__ == "__main__":
+        result = f(1)
+    """
+
+  private = "__all__ = ['f']\ndef f(x): pass\ndef g(): pass\nclass Hint: pass"
+  expect listed([("p/__init__.py", top), ("p/_a.py", private)]) == "p.MODE; p.f(x)"
+}
+
+test "a guard hides all of its block, and nothing else" {
+  guard = each(
+    "if TYPE_CHECKING",
+    "if (t.TYPE_CHECKING)",
+    "if x: pass\nelif TYPE_CHECKING",
+    "if __name__ == '__main__'",
+    `if "__main__" == __name__`,
+  )
+
+  expect listed_in(
+    "a = 1\n{guard}:\n if x:\n  b = 1\n def c(): pass\n a = 2\n del a\n d = 1\nd = 2"
+  ) == "p.a; p.d"
+}
+
+test "other conditions hide nothing" {
+  condition = each("not TYPE_CHECKING", "TYPE_CHECKING or x", "__name__ != '__main__'")
+  expect listed_in("if {condition}:\n a = 1") == "p.a"
+}
+
+test "del removes a name until it's bound again" {
+  bound = "a = 1\nb = 1\nc = 1\n"
+  expect listed_in("{bound}del {each("a, b", "(a, b,)", "[a], b")}") == "p.c"
+  expect listed_in("{bound}del a[b, c], (a).b\ndel c\nc = 2") == "p.a; p.b; p.c"
+  expect listed_in("a = 1\ndef f():\n del a") == "p.a; p.f()"
+}
+
+test "a class's members can be deleted or guarded too" {
+  expect listed_in("a = 1\nclass C:\n a = 1\n b = 1\n del a\n if TYPE_CHECKING:\n  c: int")
+    == "p.C; p.C.b; p.a"
+}
+
+test "an __all__ may offer a guarded name, but not a deleted one" {
+  source = "__all__ = ['C', 'a']\nif TYPE_CHECKING:\n class C:\n  b = 1\na = 1\ndel a"
+  expect survey_of([("p.py", source)]) == Survey {
+    lines: ["p.C", "p.C.b"],
+    warnings: ["p.a is in __all__, but leads to no definition or module in p"],
+  }
+}
+
+test "del and guards apply to what a star brings, on both sides" {
+  files: List<(Text, Text)> = [
+    (
+      "p/__init__.py",
+      "del b\nfrom ._a import *\nfrom ._b import *\ndel a\nif TYPE_CHECKING:\n from ._c import *",
+    ),
+    ("p/_a.py", "a = 1\nb = 1\ndef f(x): pass"),
+    ("p/_b.py", "gone = 1\ndel gone\nif __name__ == '__main__':\n f = 1\n g = 1"),
+    ("p/_c.py", "c = 1"),
+  ]
+
+  expect listed(files) == "p.b; p.f(x)"
+}

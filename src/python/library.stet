@@ -80,6 +80,12 @@ fn Library.search<E>(
     @load(place.module, read_file)
     if @modules.get(place.module) is some(module) {
       if lead.is_starred and not module.outline.exports.includes(head) { continue }
+      if lead.is_starred and module.outline.binding(head) is some(:guarded | :deleted) {
+        // The star may not have taken it, so any other lead comes first.
+        leads.insert(0, Lead { place })
+        continue
+      }
+
       if module.outline.definitions.has(place.local_name) { return place }
       next = module.outline.imports.filter_map(entry => follow(entry, place, module.file))
       if sees_modules {

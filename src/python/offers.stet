@@ -49,10 +49,11 @@ fn starred_names<E>(
   var found = Set.of(module.outline.names_in("").filter(leaf => is_public(leaf)))
   visited[name] = found
 
-  stars = module.outline.imports.filter(entry => entry.name == "*")
-  for origin in stars.filter_map(entry => entry.origin(module.file)) {
+  file = copy module.file
+  for star in copy (module.outline.namespaces.get("")?.stars else []) {
+    origin = star.entry.origin(file) else continue
     taken = starred_names(edit sources, origin, edit visited, read_file)
-    found.add_all(taken.filter(leaf => is_public(leaf)))
+    found.add_all(taken.filter(leaf => is_public(leaf) and not star.deleted.has(leaf)))
   }
 
   visited[name] = found

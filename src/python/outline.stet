@@ -3,6 +3,8 @@ import ../names
 import ./comments { Edit, Site }
 import ./headers { Shape }
 import ./imports { Exports, Import }
+import ./namespaces { Binding, Namespace }
+import ./statements
 import ./tokens { Line, Token }
 
 pub data Definition {
@@ -27,61 +29,126 @@ pub table Role         | strength: Int {
 pub data Outline {
   // By their names inside the module, such as `Circle.area`. The module's own is empty.
   definitions: Map<Text, Definition> = Map(),
-  // The names that the module and each of its classes bind, by its own name in `definitions`.
-  namespaces: Map<Text, Set<Text>> = Map(),
+  // The module's and its classes', by those same names.
+  namespaces: Map<Text, Namespace> = Map(),
   imports: List<Import> = [],
   module_imports: List<Import> = [],
   exports: Exports = :undeclared,
 }
 
-// What's bound in a class, or in the module if `owner` is empty. It leaves out what `import *`
-// brings.
-pub fn Outline.names_in(self, owner: Str) -> List<Text> { @namespaces.get(owner)?.keys() else [] }
+// The names that a class has, or the module if `owner` is empty, apart from what `import *` brings.
+pub fn Outline.names_in(self, owner: Str) -> List<Text> { @namespaces.get(owner)?.names() else [] }
+
+// What has become of one of the module's own names.
+pub fn Outline.binding(self, leaf: Str) -> Binding? { @namespaces.get("")?.bindings.get(leaf) }
 
 // A class or a function whose body is being read. `name` is none for what's inside a function.
 data Scope { indent: Size, name: Text?, is_class: Bool }
 
+// An outline as far as it has been read.
+data Reader {
+  outline: Outline = Outline {},
+  scopes: List<Scope> = [],
+  // The indents of the open blocks that importing doesn't run.
+  guards: List<Size> = [],
+  // The names that are set to anything but None.
+  given_values: Set<Text> = Set(),
+}
+
 pub fn Outline.of(source: Str) -> Outline {
   lines = tokens.lines(source)
-  var outline = Outline {}, scopes = List<Scope>(), given_values = Set<Text>()
-  outline.define("", Variant { site: module_site(source, lines) }, :implementation)
-  for at, line in lines {
-    while scopes.last() is some(scope) and scope.indent >= line.indent.size { _ = scopes.pop() }
-    words = line.tokens.first_items(5).map(token => token.text)
-    if words is ["def" | "class", leaf, ..] | ["async", "def", leaf, ..] {
-      name = qualified(scopes, leaf)
-      is_class = words[0] == "class"
-      if name is some(known) {
-        given_values.add(known)
-        decorators = headers.decorators_after(lines[..at])
-        shape: Shape = if is_class {
-          :class
-        } else {
-          headers.function_shape(line.tokens, decorators, is_method: not scopes.is_empty())
-        }
+  var reader = Reader {}
+  reader.outline.define("", Variant { site: module_site(source, lines) }, :implementation)
+  for at in 0..lines.size { reader.read_line(source, lines, at) }
+  reader.finish()
+}
 
-        variant = Variant { site: body_site(source, lines[at..]), shape }
-        outline.define(known, variant, role_after(lines[..at]))
+fn Reader.read_line(edit self, source: Str, lines: [Line], at: Size) {
+  line = lines[at]
+  while @scopes.last() is some(scope) and scope.indent >= line.indent.size { _ = @scopes.pop() }
+  while @guards.last() is some(indent) and indent >= line.indent.size { _ = @guards.pop() }
+
+  words = line.tokens.first_items(5).map(token => token.text)
+  if words is ["def" | "class", leaf, ..] | ["async", "def", leaf, ..] {
+    name = qualified(@scopes, leaf)
+    is_class = words[0] == "class"
+    if name is some(known) {
+      @given_values.add(known)
+      decorators = headers.decorators_after(lines[..at])
+      shape: Shape = if is_class {
+        :class
+      } else {
+        headers.function_shape(line.tokens, decorators, is_method: not @scopes.is_empty())
       }
 
-      scopes.push(Scope { indent: line.indent.size, name, is_class })
-    } else if scopes.is_empty() and words[0] == "from" {
-      for entry in imports.parse(first_statement(line.tokens)) {
-        if entry.name != "*" { outline.bind(entry.alias) }
-        outline.imports.push(entry)
-      }
-    } else if scopes.is_empty() and words[0] == "import" {
-      outline.module_imports.append(imports.parse_modules(first_statement(line.tokens)))
-    } else if scopes.is_empty() and words[0] == "__all__" {
-      outline.exports = outline.exports.after(first_statement(line.tokens))
-    } else if assigned_name(scopes, words) is some(name) {
-      if words is not [_, "=", "None"] { given_values.add(name) }
-      site = assignment_site(source, lines, at)
-      is_bare = site.form is :marked(marks, _) and marks.is_empty()
-      role: Role = if is_bare { :assignment } else { :commented_assignment }
-      outline.define(name, Variant { site }, role)
+      @define(
+        known,
+        Variant { site: body_site(source, lines[at..]), shape },
+        role_after(lines[..at]),
+      )
     }
+
+    @scopes.push(Scope { indent: line.indent.size, name, is_class })
+  } else if statements.is_guard(line.tokens) {
+    @guards.push(line.indent.size)
+  } else if words[0] == "del" {
+    @read_deletion(first_statement(line.tokens))
+  } else if @scopes.is_empty() and words[0] == "from" {
+    for entry in take imports.parse(first_statement(line.tokens)) { @add_import(entry) }
+  } else if @scopes.is_empty() and words[0] == "import" {
+    @outline.module_imports.append(imports.parse_modules(first_statement(line.tokens)))
+  } else if @scopes.is_empty() and words[0] == "__all__" {
+    @outline.exports = @outline.exports.after(first_statement(line.tokens))
+  } else if assigned_name(@scopes, words) is some(name) {
+    if words is not [_, "=", "None"] { @given_values.add(name) }
+    site = assignment_site(source, lines, at)
+    is_bare = site.form is :marked(marks, _) and marks.is_empty()
+    @define(name, Variant { site }, if is_bare { :assignment } else { :commented_assignment })
   }
+}
+
+// A guard around a class hides the class, and not its members from whoever has it.
+fn Reader.is_guarded(self) -> Bool {
+  guard = @guards.last() else return false
+  class = @scopes.last_where(scope => scope.is_class) else return true
+  class.indent < guard
+}
+
+fn Reader.define(edit self, name: Str, take variant: Variant, role: Role) {
+  @outline.define(name, variant, role)
+  @bind(name)
+}
+
+fn Reader.bind(edit self, name: Str) {
+  is_guarded = @is_guarded()
+  edit namespace = @outline.namespaces.get_or_insert(names.owner(name) else "", Namespace())
+  namespace.bind(names.leaf(name), is_guarded)
+}
+
+fn Reader.add_import(edit self, take entry: Import) {
+  if entry.name != "*" {
+    @bind(entry.alias)
+  } else if not @is_guarded() {
+    @outline.namespaces.get_or_insert("", Namespace()).import_all(entry)
+  }
+
+  @outline.imports.push(entry)
+}
+
+fn Reader.read_deletion(edit self, statement: [Token]) {
+  if @is_guarded() { return }
+  for target in statements.targets(statement[1..]) {
+    if target is [leaf] and qualified(@scopes, leaf) is some(name) { @outline.delete(name) }
+  }
+}
+
+fn Outline.delete(edit self, name: Str) {
+  @namespaces.get_or_insert(names.owner(name) else "", Namespace()).delete(names.leaf(name))
+}
+
+fn Reader.finish(take self) -> Outline {
+  Reader { outline: found, given_values, .. } = take self
+  var outline = found
 
   // An imported name that is otherwise only set to None is defined where it came from.
   for entry in outline.imports {
@@ -89,17 +156,13 @@ pub fn Outline.of(source: Str) -> Outline {
   }
 
   // Nor is such a stand-in for a module one of the module's constants.
-  for entry in outline.module_imports {
-    if not given_values.has(entry.alias) and edit outline.namespaces.get("") is some(bound) {
-      bound.swap_remove(entry.alias)
+  for entry in copy outline.module_imports {
+    if outline.definitions.has(entry.alias) and not given_values.has(entry.alias) {
+      outline.delete(entry.alias)
     }
   }
 
   outline
-}
-
-fn Outline.bind(edit self, name: Str) {
-  @namespaces.get_or_insert(names.owner(name) else "", Set()).add(names.leaf(name))
 }
 
 fn first_statement(line: [Token]) -> [Token] {
@@ -127,7 +190,6 @@ fn assigned_name(scopes: [Scope], words: [Str]) -> Text? {
 }
 
 fn Outline.define(edit self, name: Str, take variant: Variant, role: Role) {
-  if not name.is_empty() { @bind(name) }
   edit known = @definitions.get_or_insert(name, Definition { variants: [], role })
   if role.strength > known.role.strength {
     known = Definition { variants: [variant], role }
