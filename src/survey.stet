@@ -11,10 +11,12 @@ pub data NoSuchPackage { name: Text }
 
 pub fn Survey.of<E>(top: Str, files: [Text], read_file: fn(Str) -> Text fails E) -> Survey {
   own_files = files.filter(file => file == "{top}.py" or file.starts_with("{top}/"))
-  var sources = Library(own_files), survey = Survey {}, pending = List<Text>()
+  var sources = Library(own_files), survey = Survey {}
   modules = sources.importable_modules()
   if modules.is_empty() or not names.is_identifier(top) { fail NoSuchPackage { name: top } }
 
+  // Each name that is still to be listed, with the classes that it's inside.
+  var pending = List<(Text, List<Place>)>()
   for module in modules.filter(name => offers.is_public_module(name)) {
     offer = Offer.of(edit sources, module, read_file)
     for leaf in offer.leaves {
@@ -22,21 +24,25 @@ pub fn Survey.of<E>(top: Str, files: [Text], read_file: fn(Str) -> Text fails E)
       if offer.is_declared and not leads_somewhere(edit sources, module, leaf, read_file) {
         survey.warnings.push("{name} is in __all__, but leads to no definition or module in {top}")
       } else {
-        pending.push(name)
+        pending.push((name, []))
       }
     }
   }
 
   // Each line describes what annotating would find for that name.
   var seen = Set<Text>()
-  while pending.pop() is some(name) {
+  while pending.pop() is some((name, holders)) {
     if not seen.add(name) { continue }
-    place = sources.find(name, read_file) else continue
+    place = sources.find_inherited(name, read_file) else sources.find(name, read_file) else continue
     if place.local_name.is_empty() { continue }
 
-    survey.lines.push(line_for(name, sources, place))
-    for leaf in sources.module(place.module).outline.names_in(place.local_name) {
-      if offers.is_public(leaf) { pending.push("{name}.{leaf}") }
+    constructor = sources.find_member(place, "__init__", read_file)
+    survey.lines.push(line_for(name, sources, place, constructor))
+
+    // A class that inherits itself as a member would have no end of names.
+    if holders.has(place) { continue }
+    for leaf in sources.members(place, read_file) {
+      if offers.is_public(leaf) { pending.push(("{name}.{leaf}", holders + [place])) }
     }
   }
 
@@ -56,12 +62,15 @@ fn leads_somewhere<E>(
       or sources.is_module(Place { module, local_name: leaf }, read_file))
 }
 
-fn line_for(name: Str, sources: Library, place: Place) -> Text {
-  definition = sources.definition(place) else panic("a place that was found has a definition")
-  constructor = sources.definition(place.member("__init__"))
-  signatures = signatures_of(definition)
-    + if constructor is some(own) { signatures_of(own) } else { [] }
-  if signatures.is_empty() { name } else { "{name}({combined(signatures).join(", ")})" }
+fn line_for(name: Str, sources: Library, place: Place, constructor: Place?) -> Text {
+  var signatures = signatures_of(sources.definition(place) else panic("it was found"))
+  if constructor is some(found) {
+    signatures.append(signatures_of(sources.definition(found) else panic("it was found")))
+  } else if signatures.is_empty() {
+    return name
+  }
+
+  "{name}({combined(signatures).join(", ")})"
 }
 
 fn signatures_of(definition: Definition) -> List<List<Text>> {

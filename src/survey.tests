@@ -255,3 +255,94 @@ test "del and guards apply to what a star brings, on both sides" {
 
   expect listed(files) == "p.b; p.f(x)"
 }
+
+test "a class has the members and the constructor that Python would find" {
+  base = """
+    from typing import Generic, TypeVar
+    T = TypeVar("T")
+    class Base(Generic[T]):
+        def __init__(self, name):
+            self.name = name
+        def draw(self, old): pass
+        def size(self): pass
+    """
+
+  shapes = """
+    from . import _base
+    class _Left(_base.Base[int]): pass
+    class _Right(_base.Base[int]):
+        def draw(self, canvas): pass
+    class Both(_Left, _Right):
+        def size(self, units): pass
+    class Error(ValueError): pass
+    """
+
+  expect survey_of([("p/__init__.py", ""), ("p/_base.py", base), ("p/shapes.py", shapes)]).lines
+    == [
+      "p.shapes.Both(name)", "p.shapes.Both.draw(canvas)", "p.shapes.Both.name",
+      "p.shapes.Both.size(units)", "p.shapes.Error",
+    ]
+}
+
+test "a base is found however it's imported, unless it's outside the package" {
+  (statement, base) = each(
+    ("import p._a", "p._a.B"),
+    ("import p._a as a", "a.B[int]"),
+    ("from p import _a as a", "a.B"),
+    ("from ._a import *", "B"),
+    ("from ._a import B as C", "C"),
+    ("from ._a import Heir", "Heir.Inner"),
+  )
+
+  private = "class B:\n b = 1\nclass Outer:\n class Inner(B): pass\nclass Heir(Outer): pass"
+  module = "import q\n{statement}\nclass C(q.Q, {base}): pass"
+  expect listed([("p/m.py", module), ("p/_a.py", private), ("q.py", "class Q:\n q = 1")])
+    == "p.m.C; p.m.C.b"
+}
+
+test "a base's name means what it did when the class was defined" {
+  module = """
+    from ._a import A, _B
+    class A(_B):
+        class _B:
+            def inner(self): pass
+        class C(_B): pass
+    class _B:
+        def late(self): pass
+    """
+
+  private = "class A:\n def f(self, replaced): pass\nclass _B:\n def f(self, a): pass"
+  expect listed([("p/m.py", module), ("p/_a.py", private)])
+    == "p.m.A; p.m.A.C; p.m.A.C.inner(); p.m.A.f(a)"
+}
+
+test "a nested class is inherited with its members" {
+  expect listed_in("class _A:\n class N:\n  a = 1\nclass B(_A): pass\nclass C(_A):\n N = 1")
+    == "p.B; p.B.N; p.B.N.a; p.C; p.C.N"
+}
+
+test "a base from outside affects the order, and object doesn't" {
+  classes = "class _A:\n def f(self, a): pass\nclass _B:\n def f(self, b): pass\n"
+  expect listed_in("{classes}class _X(E, _A): pass\nclass _Y(_B, E): pass\nclass C(_X, _Y): pass")
+    == "p.C; p.C.f(b)"
+  expect listed_in(
+    "{classes}class _O(object): pass\nclass _X(_O, _A): pass\nclass _Y(_B, object): pass\nclass C(_X, _Y): pass"
+  ) == "p.C; p.C.f(a)"
+}
+
+test "a mixin's declaration for a type checker doesn't hide the real method" {
+  mixin = "class _M:\n if TYPE_CHECKING:\n  def f(self): ...\n"
+  expect listed_in("{mixin}class _B:\n def f(self, a): pass\nclass C(_M, _B): pass")
+    == "p.C; p.C.f(a)"
+}
+
+test "bases that Python would refuse still give a listing" {
+  files: List<(Text, Text)> = [
+    ("p/a.py", "from .b import B\nclass A(B):\n class N(B): pass"),
+    ("p/b.py", "from .a import A\nclass B(A): pass"),
+  ]
+
+  expect listed(files).starts_with("p.a.A; p.a.A.N; ")
+  expect listed_in("class _A:\n a = 1\nclass _B(_A):\n b = 1\nclass C(_A, _B, _A): pass")
+    == "p.C; p.C.a; p.C.b"
+}

@@ -1,4 +1,4 @@
-// Reads what a `def` line and its decorators say about the definition.
+// Reads what a `def` or `class` line and its decorators say about the definition.
 import ../names
 import ./tokens { Line, Token }
 
@@ -7,7 +7,8 @@ pub type Shape =
   | value
   // The parameters are those that a listing shows.
   | function(parameters: List<Text>)
-  | class
+  // The bases are dotted names, as they're written.
+  | class(bases: List<Text>)
 
 // The last name of each decorator on the definition that follows these lines.
 pub fn decorators_after(lines: [Line]) -> List<Str> {
@@ -51,6 +52,18 @@ fn parameter_in(entry: [Token]) -> Text? {
     ["*", name, ..] => "*{name}"
     [name, ..] => name
   }
+}
+
+pub fn class_shape(header: [Token]) -> Shape {
+  :class(bracketed_entries(header).filter_map(entry => class_named_by(entry)))
+}
+
+// Reads `B`, `module.B` or `B[T]`. Returns none for anything else, such as a call or `metaclass=M`.
+fn class_named_by(expression: [Token]) -> Text? {
+  depth = (try expression.first()).depth
+  outermost = expression.filter(token => token.depth == depth).map(token => token.text).join("")
+  name = outermost.trim_suffix("[]")
+  if names.is_dotted(name) { name } else { none }
 }
 
 // What's between the commas in a header's round brackets.

@@ -31,3 +31,8 @@ test "a property has no parameters" {
   expect shape_of("@{decorator}\ndef f(self): pass", true) == :value
   expect shape_of("@wraps({decorator})\ndef f(self): pass", true) == :function([])
 }
+
+test "a class's bases are its dotted names, with or without a subscript" {
+  header = tokens.lines("class A[T](B, m.C[T, (U)], f(D), E[T].f, *g, metaclass=M): x = (y)")[0]
+  expect class_shape(header.tokens) == :class(["B", "m.C"])
+}

@@ -1,5 +1,7 @@
 // Finds the definition that a public name stands for. A file is only read if a name leads to it, so
 // tests and other packages in the same folder don't matter.
+part inheritance
+
 import ../names
 import ./imports { Import }
 import ./outline { Definition, Outline }
@@ -12,6 +14,8 @@ pub type Library {
   files: Map<Text, Text>,
   // Those that have been read.
   modules: Map<Text, Module> = Map(),
+  // For each class that has been asked about, itself and then its ancestors.
+  orders: Map<Place, List<Ancestor>> = Map(),
 }
 
 // A definition, by its module and its name there.
@@ -49,27 +53,32 @@ pub fn Library.importable_modules(self) -> List<Text> {
 }
 
 // A place to look. If `import *` led there, the module has to export the name.
-data Lead { place: Place, is_starred: Bool = false }
+// `is_imported` passes over the module's own definitions.
+data Lead { place: Place, is_starred: Bool = false, is_imported: Bool = false }
+
+fn Lead.to(name: Str) -> Lead {
+  (top, inside) = name.cut('.')
+  Lead { place: Place { module: top, local_name: inside else "" } }
+}
 
 // Follows imports, since a package often shows names that its private modules define.
 pub fn Library.find<E>(edit self, name: Str, read_file: fn(Str) -> Text fails E) -> Place? {
-  (top, inside) = name.cut('.')
-  @search(Place { module: top, local_name: inside else "" }, sees_modules: false, read_file)
+  @search(Lead.to(name), sees_modules: false, read_file)
 }
 
 // Whether a name in a module stands for one of the library's modules.
 pub fn Library.is_module<E>(edit self, place: Place, read_file: fn(Str) -> Text fails E) -> Bool {
-  @search(place, sees_modules: true, read_file)?.local_name == ""
+  @search(Lead { place }, sees_modules: true, read_file)?.local_name == ""
 }
 
 // `sees_modules` also follows `import` statements, and finds a package that has no __init__.py.
 fn Library.search<E>(
   edit self,
-  start: Place,
+  start: Lead,
   sees_modules: Bool,
   read_file: fn(Str) -> Text fails E,
 ) -> Place? {
-  var leads: List<Lead> = [Lead { place: start }], tried = Set<Lead>()
+  var leads: List<Lead> = [start], tried = Set<Lead>()
   while leads.pop() is some(lead) {
     if tried.has(lead) { continue }
     tried.add(lead)
@@ -86,7 +95,7 @@ fn Library.search<E>(
         continue
       }
 
-      if module.outline.definitions.has(place.local_name) { return place }
+      if not lead.is_imported and module.outline.definitions.has(place.local_name) { return place }
       next = module.outline.imports.filter_map(entry => follow(entry, place, module.file))
       if sees_modules {
         next += module.outline.module_imports.filter_map(entry => follow(entry, place, module.file))

@@ -13,6 +13,8 @@ pub data Definition {
   role: Role,
 }
 
+pub fn Definition.is_class(self) -> Bool { @variants.any(variant => variant.shape is :class(_)) }
+
 // One statement that defines a name.
 pub data Variant { site: Site, shape: Shape = :value }
 
@@ -38,6 +40,15 @@ pub data Outline {
 
 // The names that a class has, or the module if `owner` is empty, apart from what `import *` brings.
 pub fn Outline.names_in(self, owner: Str) -> List<Text> { @namespaces.get(owner)?.names() else [] }
+
+// Whether `names_in(owner)` has it.
+pub fn Outline.has(self, owner: Str, leaf: Str) -> Bool {
+  @namespaces.get(owner)?.bindings.get(leaf) is some(:present)
+}
+
+pub fn Outline.defines_before(self, name: Str, at: Size) -> Bool {
+  @definitions.get(name) is some(definition) and definition.variants[0].site.start < at
+}
 
 // What has become of one of the module's own names.
 pub fn Outline.binding(self, leaf: Str) -> Binding? { @namespaces.get("")?.bindings.get(leaf) }
@@ -76,7 +87,7 @@ fn Reader.read_line(edit self, source: Str, lines: [Line], at: Size) {
       @given_values.add(known)
       decorators = headers.decorators_after(lines[..at])
       shape: Shape = if is_class {
-        :class
+        headers.class_shape(line.tokens)
       } else {
         headers.function_shape(line.tokens, decorators, is_method: not @scopes.is_empty())
       }
