@@ -165,6 +165,13 @@ fn find_directives(lines: [Text], margin: Str, parameters: [Text]) -> List<Exist
   found
 }
 
+// What each of a comment's deprecation notes is about.
+pub fn deprecations(lines: [Text], margin: Str, parameters: [Text]) -> List<Topic> {
+  find_directives(lines, margin, parameters)
+    .filter(found => found.directive.kind is :deprecated)
+    .map(found => copy found.topic)
+}
+
 // Whether the owner's note or an announcement says all that this one would.
 fn is_needless(note: Note, existing: [Existing]) -> Bool {
   note.is_implied

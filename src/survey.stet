@@ -1,8 +1,8 @@
 // Works out a release's listing from its source.
+import ./line { line_for }
 import ./names
 import ./python/library { Library, Place }
 import ./python/offers { Offer }
-import ./python/outline { Definition }
 
 pub data Survey { lines: List<Text> = [], warnings: List<Text> = [] }
 
@@ -60,30 +60,4 @@ fn leads_somewhere<E>(
     and sources.module(module).outline.binding(leaf) is not some(:deleted)
     and (sources.find("{module}.{leaf}", read_file) is not none
       or sources.is_module(Place { module, local_name: leaf }, read_file))
-}
-
-fn line_for(name: Str, sources: Library, place: Place, constructor: Place?) -> Text {
-  var signatures = signatures_of(sources.definition(place) else panic("it was found"))
-  if constructor is some(found) {
-    signatures.append(signatures_of(sources.definition(found) else panic("it was found")))
-  } else if signatures.is_empty() {
-    return name
-  }
-
-  "{name}({combined(signatures).join(", ")})"
-}
-
-fn signatures_of(definition: Definition) -> List<List<Text>> {
-  definition.variants.filter_map(variant => if variant.shape is :function(parameters) {
-    copy parameters
-  } else {
-    none
-  })
-}
-
-// In order of first appearance.
-fn combined(signatures: [List<Text>]) -> List<Text> {
-  var found = List<Text>()
-  for parameter in signatures.flatten() { found.push_unique(parameter) }
-  found
 }

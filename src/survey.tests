@@ -346,3 +346,114 @@ test "bases that Python would refuse still give a listing" {
   expect listed_in("class _A:\n a = 1\nclass _B(_A):\n b = 1\nclass C(_A, _B, _A): pass")
     == "p.C; p.C.a; p.C.b"
 }
+
+test "a decorator or a note marks just what it's about" {
+  source = """
+    import warnings
+    #: .. deprecated:: 1.0
+    DPI = 72
+    @warnings.deprecated("Use New.")
+    class Old:
+        def m(self): pass
+    class New(Old):
+        def n(self):
+            '''Does it.
+
+            .. deprecated:: NEXT
+               Use ``m``.
+            '''
+    def f(a, b, c):
+        '''Does it.
+
+        .. deprecated:: 2.0
+           The ``b`` parameter.
+
+        :param c: The third.
+
+            .. deprecated:: 2.0
+        '''
+    """
+
+  expect survey_of([("p.py", source)]).lines == [
+    "p.DPI deprecated",
+    "p.New",
+    "p.New.m()",
+    "p.New.n() deprecated",
+    "p.Old deprecated",
+    "p.Old.m()",
+    "p.f(a, b deprecated, c deprecated)",
+  ]
+}
+
+test "a decorator counts by its last name" {
+  expect listed_in("@{each("deprecated", "a.b.deprecated", "deprecated(why=x.y)")}\n@z\ndef f(): 0")
+    == "p.f() deprecated"
+  expect listed_in("@{each("deprecated.x", "is_deprecated", "wrap(deprecated)")}\ndef f(): 0")
+    == "p.f()"
+}
+
+test "a parameter's note marks it in each style" {
+  docstring = each(
+    "Hi.\n\n Args:\n   options: More.\n\n     .. deprecated:: 9",
+    "Hi.\n\n Parameters\n ----------\n **options : dict\n   .. deprecated:: 1.x Why.",
+    ".. deprecated:: 1 The ``**options`` argument is ignored.",
+  )
+
+  expect listed_in("def f(a, **options):\n '''{docstring}\n '''") == "p.f(a, **options deprecated)"
+}
+
+test "a note about something else marks nothing" {
+  docstring = each(
+    ".. deprecated:: 1\n    The ``gone`` parameter.",
+    ".. note::\n\n    .. deprecated:: 1",
+    ".. versionchanged:: 1\n    It's deprecated.",
+  )
+
+  expect listed_in("def f(a):\n '''\n {docstring}\n '''") == "p.f(a)"
+}
+
+test "a mark needs all of the definitions that count" {
+  source = """
+    import sys
+    from typing import overload
+    from warnings import deprecated
+    @overload
+    @deprecated("Pass text.")
+    def read(number): ...
+    @overload
+    def read(text): ...
+    def read(value): pass
+    if sys.platform == "win32":
+        @deprecated("Use read.")
+        def load(path, drive): pass
+    else:
+        def load(path, mode): pass
+    """
+
+  expect listed_in(source) == "p.load(path, drive, mode); p.read(value)"
+  expect listed_in("@deprecated\ndef f(): 0\ndef f(): '.. deprecated:: 1'") == "p.f() deprecated"
+
+  noted = "def f(a): '.. deprecated:: 1 The ``a`` parameter.'\n"
+  expect listed_in(noted + noted) == "p.f(a deprecated)"
+  expect listed_in("{noted}def f({each("a", "")}): 0") == "p.f(a)"
+}
+
+test "a constructor's parameter is marked by its class's comment or its own" {
+  source = """
+    class A:
+        '.. deprecated:: 1 The ``a`` parameter.'
+        @deprecated
+        def __init__(self, a, b, c):
+            '.. deprecated:: 1 The ``b`` parameter.'
+        @deprecated
+        def m(self): pass
+    class B(A): pass
+    """
+
+  expect survey_of([("p.py", source)]).lines == [
+    "p.A(a deprecated, b deprecated, c)",
+    "p.A.m() deprecated",
+    "p.B(a, b deprecated, c)",
+    "p.B.m() deprecated",
+  ]
+}

@@ -16,7 +16,7 @@ pub data Definition {
 pub fn Definition.is_class(self) -> Bool { @variants.any(variant => variant.shape is :class(_)) }
 
 // One statement that defines a name.
-pub data Variant { site: Site, shape: Shape = :value }
+pub data Variant { site: Site, shape: Shape = :value, has_deprecated_decorator: Bool = false }
 
 // Of the statements that define one name, only those with the strongest role get its notes. Of
 // bare assignments, only the first does.
@@ -92,11 +92,9 @@ fn Reader.read_line(edit self, source: Str, lines: [Line], at: Size) {
         headers.function_shape(line.tokens, decorators, is_method: not @scopes.is_empty())
       }
 
-      @define(
-        known,
-        Variant { site: body_site(source, lines[at..]), shape },
-        role_after(lines[..at]),
-      )
+      site = body_site(source, lines[at..])
+      variant = Variant { site, shape, has_deprecated_decorator: decorators.has("deprecated") }
+      @define(known, variant, role_after(lines[..at]))
     }
 
     @scopes.push(Scope { indent: line.indent.size, name, is_class })
