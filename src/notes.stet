@@ -99,6 +99,12 @@ fn Traced.is_as_old_as(self, owner: Traced) -> Bool {
   availability.is_implied(presence(@sightings), presence(owner.sightings))
 }
 
+// Whether a current name is in every release that one of the current names in `others` is in.
+pub fn is_as_old_as_any(history: History, name: Str, others: [Text]) -> Bool {
+  item = Traced.of(history, name) else return false
+  others.any(other => Traced.of(history, other) is some(elder) and item.is_as_old_as(elder))
+}
+
 fn for_parameter(history: History, functions: [Traced], parameter: Str) -> List<Note> {
   var current = List<Traced>(), first: Size? = none, is_as_old = true
   for at, function in functions {

@@ -26,10 +26,15 @@ pub fn Plan.of<E>(history: History, files: [Text], read_file: fn(Str) -> Text fa
   require not history.releases.is_empty()
 
   var plan = Plan {}, sources = Library(files), by_module = Map<Text, Items>()
+
+  // The current names that have no definition of their own, with any that they inherit.
+  var undefined = List<(Text, Place?)>()
   listed = parameters_by_name(history)
   for name, _ in listed {
-    place = sources.find(name, read_file) else {
-      if history.is_current(name) { plan.warnings.push("no definition of {name} was found") }
+    // A base can only spare a warning, so one that can't be read doesn't stop the run.
+    inherited = sources.find_inherited(name, read_file) catch _ { none }
+    (none, some(place)) = (inherited, sources.find(name, read_file)) else {
+      if history.is_current(name) { undefined.push((name, inherited)) }
       continue
     }
 
@@ -39,12 +44,30 @@ pub fn Plan.of<E>(history: History, files: [Text], read_file: fn(Str) -> Text fa
   }
 
   if by_module.is_empty() { fail NothingFound {} }
+  for (name, inherited) in undefined {
+    if not (inherited is some(place) and is_dated_elsewhere(history, by_module, name, place)) {
+      plan.warnings.push("no definition of {name} was found")
+    }
+  }
+
   for module, items in by_module {
     plan.annotate(history, listed, sources.module(module), items)
   }
 
   plan.changes.sort_by(change => change.file[..])
   plan
+}
+
+// Whether an inherited member is as old as its class, or as a name of the definition at `place`.
+fn is_dated_elsewhere(
+  history: History,
+  by_module: Map<Text, Items>,
+  name: Str,
+  place: Place,
+) -> Bool {
+  class = names.owner(name) else panic("a member has a class")
+  originals = by_module.get(place.module)?.get(place.local_name) else []
+  notes.is_as_old_as_any(history, name, [copy class] + originals)
 }
 
 // If several names lead to one definition, its headings are about the one that ranks lowest.

@@ -849,3 +849,74 @@ test "whatever is indented below a summary, removing a note doesn't make it the 
   expect without_its_note("{summary}{above}\n\n    {block}{below}\n  ")
     .ends_with("\n    {block}\n  ")
 }
+
+fn warned_of(releases: [Str], files: [(Text, Text)]) -> List<Text> {
+  plan_for(releases, files).warnings
+    .map(warning => copy warning.trim_prefix("no definition of ").trim_suffix(" was found"))
+}
+
+test "an inherited member is only warned of if it's later than its class and its definition" {
+  noted = "    '''\n    .. versionadded:: 1.0\n    '''"
+  source = """
+    class Base:
+    {noted}
+        def m(self): pass
+        def n(self):
+            '''
+            .. versionadded:: 2.0
+            '''
+    class _Mixin:
+        def n(self): pass
+    class Sub(Base):
+    {noted}
+    class Late(Base):
+    {noted}
+    class Own(_Mixin):
+    {noted}
+    """
+
+  first = "p.Base; p.Base.m(); p.Late; p.Own; p.Sub; p.Sub.m()"
+  second = "{first}; p.Base.n(); p.Late.m(); p.Late.n(); p.Own.n(); p.Sub.n()"
+  expect plan_for(["1.0: {first}", "2.0: {second}"], [("p.py", source)]) == Plan {
+    warnings: ["no definition of p.Late.m was found", "no definition of p.Own.n was found"],
+  }
+}
+
+const heirs: List<(Text, Text)> = [
+  ("p/__init__.py", "from .m import A as Alias"),
+  ("p/m.py", "class A:\n f = 1\n class N:\n  g = 1\nclass B(A): pass\nclass C(A): pass"),
+]
+
+test "any current name of its definition can date an inherited member, but no other heir can" {
+  (first, later) = ("1: p.m.B; p.m.C; p.m.A.f", "p.m.B; p.m.C; p.m.A.f; p.m.B.f; p.m.C.f")
+  expect warned_of([first, "2: {later}; p.Alias.f"], heirs) == []
+  expect warned_of([first, "2: {later}"], heirs) == ["p.m.B.f", "p.m.C.f"]
+  expect warned_of([first, "2: {later}; p.Alias.f", "3: {later}"], heirs) == ["p.m.B.f", "p.m.C.f"]
+}
+
+test "an inherited member's age goes by every release, through gaps and moves" {
+  both = "p.m.B; p.m.B.f"
+  expect warned_of(["1: {both}", "2: p.m.B", "3: {both}"], heirs) == ["p.m.B.f"]
+  expect warned_of(["1.0:", "1.0.1: p.m.B", "2: {both}"], heirs) == ["p.m.B.f"]
+  expect warned_of(["1: p.X; p.X.f", "2: {both}; moved p.X -> p.m.B"], heirs) == []
+  expect warned_of(["1: p.X", "2: {both}; moved p.X -> p.m.B"], heirs) == ["p.m.B.f"]
+}
+
+test "a nested class's members are inherited with it, and a name that no base has isn't" {
+  expect warned_of(["1: p.m.B; p.m.B.N; p.m.B.N.g; p.m.B.typo"], heirs) == ["p.m.B.typo"]
+}
+
+test "a member that's inherited from a class of the same name gets no note either" {
+  files: List<(Text, Text)> = [
+    ("p/m.py", "from ._a import A\nclass A(A): pass"),
+    ("p/_a.py", "class A:\n f = 1"),
+  ]
+  plan = plan_for(["1: p.m.A; p.m.A.f"], files)
+  expect plan.changes.map(change => change.file) == ["p/m.py"] and plan.warnings.is_empty()
+}
+
+test "a base in a broken file leaves the warning, and doesn't stop the run" {
+  (base, warned) = each(("class A:\n f = 1", 0), ("(", 1))
+  files: List<(Text, Text)> = [("p.py", "import q\nclass B(q.A): pass"), ("q.py", base)]
+  expect warned_of(["1: p.B; p.B.f"], files).size == warned
+}
