@@ -57,6 +57,7 @@ The source:
 - A member's or a parameter's heading describes the first such name that the newest release lists it under. A member also gets a note if it's missing from a release that its class's heading covers.
 - A name without a definition of its own gets no note, and a warning. An inherited member is spared that if it's in every release that its class is in, or that a current name of the inherited definition is in. A base may be anywhere in SOURCE, and if its file can't be read, the warning stays.
 - A docstring that is in brackets or made of several strings isn't read or edited, and gets a warning if it needs a note.
+- A name with no line of its own, such as `b` in `a = b = 1`, either in `a, b = 1, 2` or `x` in `if c: x = 1`, is listed, but gets a warning in place of a note. Any plain assignment to it counts first.
 - A missing docstring is added, so a method that inherited its documentation stops doing so. An assignment gets a `#:` comment, unless a string follows it.
 - Every branch's version of a function gets the notes. Overloads and property setters don't, if there's an implementation.
 - New notes go at the margin, beside any that are there, or else before the first underlined section, or else at the end. A heading on the first line is a title, unless it's one of NumPy's, such as Parameters.

@@ -134,6 +134,8 @@ fn Plan.annotate(edit self, history: History, listed: Parameters, module: Module
       if merged.lines != comment.lines {
         match site.rewrite(module.source, merged.lines) {
           some(change) => edits.push(change)
+          none if site.is_shared =>
+            problems.push("its comment wasn't edited, because it has no line of its own")
           none => problems.push("its docstring wasn't edited, because it isn't one plain string")
         }
       }

@@ -920,3 +920,14 @@ test "a base in a broken file leaves the warning, and doesn't stop the run" {
   files: List<(Text, Text)> = [("p.py", "import q\nclass B(q.A): pass"), ("q.py", base)]
   expect warned_of(["1: p.B; p.B.f"], files).size == warned
 }
+
+test "a name with no line of its own gets a warning in place of its note" {
+  before = "a = b = 1\nc, d = 1, 2\nd = 3\nclass A:\n '.. versionadded:: 1'\n e, f = 1, 2\n"
+  plan = plan_for(["1: p.a; p.b; p.c; p.d; p.A; p.A.e"], [("p.py", before)])
+  note = "#: .. versionadded:: 1\n"
+  expect plan.changes.map(change => change.after) == [note + before.replace("d = 3", "{note}d = 3")]
+  expect plan.warnings == [
+    "p.py:1: p.b: its comment wasn't edited, because it has no line of its own",
+    "p.py:2: p.c: its comment wasn't edited, because it has no line of its own",
+  ]
+}

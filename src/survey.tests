@@ -457,3 +457,45 @@ test "a constructor's parameter is marked by its class's comment or its own" {
     "p.B.m() deprecated",
   ]
 }
+
+test "every name that a statement assigns is a constant" {
+  source = each(
+    "a = b = 1",
+    "a, b = 1, 2",
+    "(a, [*b]), _ = x",
+    "a = 1; b: int;",
+    "if (c := 1): a = 1\nelse: b = 2",
+    "if c := 1: a = b = 1",
+    "type a[T] = x\ntype b = y",
+    "a = x[c, d] = b = f(c, d).e = lambda c, d=1: 0",
+    "a = b = c == d",
+    "a = b = c, d <= e",
+    "a: c = 1\nb = 1\nc += 1\nmatch c, d:\n case c, d: pass",
+  )
+
+  expect listed_in(source) == "p.a; p.b"
+}
+
+test "attributes are found in one-line bodies, and whatever __init__ calls self" {
+  source = """
+    class A: a = 1
+    class B:
+        def __init__(this, other): this.a, this.b = other.c = 1, 2
+        def reset(self): self.d = 1
+    """
+
+  expect listed_in(source) == "p.A; p.A.a; p.B(other); p.B.a; p.B.b; p.B.reset()"
+}
+
+test "imports, guards and del are read on a block's own line" {
+  top = "try: from ._a import a, b; del b\nexcept E: a = None\nif TYPE_CHECKING: from ._a import c"
+  expect listed([("p/__init__.py", top), ("p/_a.py", "def a(): 0\nb = c = 1")]) == "p.a()"
+}
+
+test "a line's comment is its first statement's" {
+  note = "#: .. deprecated:: 1"
+  expect listed_in("{note}\na, b = 1, 2") == "p.a deprecated; p.b deprecated"
+  expect listed_in("{each("a = b = 1", "a = 1; b = 1")}  {note}") == "p.a deprecated; p.b"
+  expect listed_in("class A: a = 1  {note}") == "p.A; p.A.a deprecated"
+  expect listed_in("{note}\nclass A: a = 1") == "p.A; p.A.a"
+}

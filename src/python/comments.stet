@@ -6,8 +6,9 @@ import ./tokens
 // Replaces the bytes `start..end` of a source file.
 pub data Edit { start: Size, end: Size, text: Text }
 
-// Where a definition's comment is, or would go.
-pub data Site { start: Size, end: Size, indent: Text, form: Form }
+// Where a definition's comment is, or would go. It's shared if a comment there would also be about
+// another name or statement, and then it's only read.
+pub data Site { start: Size, end: Size, indent: Text, form: Form, is_shared: Bool = false }
 
 pub type Form =
   // `removal` takes the whole docstring out, if its definition can do without one.
@@ -104,8 +105,9 @@ fn is_lone_entry(lines: [Text]) -> Bool {
   lines[0].trim_start().starts_with(":param ") and lines[1..].all(line => field_name(line) is none)
 }
 
-// Returns the edit that gives the comment these lines, or none if its form is unsupported.
+// Returns the edit that gives the comment these lines, or none if it is shared or unsupported.
 pub fn Site.rewrite(self, source: Str, lines: [Text]) -> Edit? {
+  if @is_shared { return none }
   text = match @form {
     :docstring(some(removal)) if lines.is_empty() => return removal
     :docstring(_) => @docstring_with(source, lines)

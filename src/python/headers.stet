@@ -40,6 +40,9 @@ pub fn function_shape(header: [Token], decorators: [Str], is_method: Bool) -> Sh
   )
 }
 
+// What a method calls `self`.
+pub fn receiver(header: [Token]) -> Text? { parameter_in(try bracketed_entries(header).first()) }
+
 fn makes_property(decorator: Str) -> Bool {
   decorator.ends_with("property") or decorator is "getter" | "setter" | "deleter"
 }

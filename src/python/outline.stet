@@ -19,8 +19,9 @@ pub fn Definition.is_class(self) -> Bool { @variants.any(variant => variant.shap
 pub data Variant { site: Site, shape: Shape = :value, has_deprecated_decorator: Bool = false }
 
 // Of the statements that define one name, only those with the strongest role get its notes. Of
-// bare assignments, only the first does.
+// bare or shared assignments, only the first does.
 pub table Role         | strength: Int {
+  shared_assignment    | 0
   assignment           | 1
   commented_assignment | 2
   overload             | 3
@@ -54,7 +55,13 @@ pub fn Outline.defines_before(self, name: Str, at: Size) -> Bool {
 pub fn Outline.binding(self, leaf: Str) -> Binding? { @namespaces.get("")?.bindings.get(leaf) }
 
 // A class or a function whose body is being read. `name` is none for what's inside a function.
-data Scope { indent: Size, name: Text?, is_class: Bool }
+data Scope {
+  indent: Size,
+  name: Text?,
+  is_class: Bool,
+  // What an `__init__` calls `self`.
+  receiver: Text?,
+}
 
 // An outline as far as it has been read.
 data Reader {
@@ -79,7 +86,7 @@ fn Reader.read_line(edit self, source: Str, lines: [Line], at: Size) {
   while @scopes.last() is some(scope) and scope.indent >= line.indent.size { _ = @scopes.pop() }
   while @guards.last() is some(indent) and indent >= line.indent.size { _ = @guards.pop() }
 
-  words = line.tokens.first_items(5).map(token => token.text)
+  words = line.tokens.first_items(3).map(token => token.text)
   if words is ["def" | "class", leaf, ..] | ["async", "def", leaf, ..] {
     name = qualified(@scopes, leaf)
     is_class = words[0] == "class"
@@ -97,22 +104,63 @@ fn Reader.read_line(edit self, source: Str, lines: [Line], at: Size) {
       @define(known, variant, role_after(lines[..at]))
     }
 
-    @scopes.push(Scope { indent: line.indent.size, name, is_class })
+    receiver = if leaf == "__init__" { headers.receiver(line.tokens) } else { none }
+    @scopes.push(Scope { indent: line.indent.size, name, is_class, receiver })
   } else if statements.is_guard(line.tokens) {
     @guards.push(line.indent.size)
-  } else if words[0] == "del" {
-    @read_deletion(first_statement(line.tokens))
-  } else if @scopes.is_empty() and words[0] == "from" {
-    for entry in take imports.parse(first_statement(line.tokens)) { @add_import(entry) }
-  } else if @scopes.is_empty() and words[0] == "import" {
-    @outline.module_imports.append(imports.parse_modules(first_statement(line.tokens)))
-  } else if @scopes.is_empty() and words[0] == "__all__" {
-    @outline.exports = @outline.exports.after(first_statement(line.tokens))
-  } else if assigned_name(@scopes, words) is some(name) {
-    if words is not [_, "=", "None"] { @given_values.add(name) }
-    site = assignment_site(source, lines, at)
-    is_bare = site.form is :marked(marks, _) and marks.is_empty()
-    @define(name, Variant { site }, if is_bare { :assignment } else { :commented_assignment })
+  }
+
+  // No other function defines anything public.
+  if @scopes.last() is some(scope) and not scope.is_class and scope.receiver is none { return }
+
+  for index, statement in statements.split(line.tokens) {
+    match statement[0].text {
+      "del" => @read_deletion(statement)
+      "from" if @scopes.is_empty() => for entry in take imports.parse(statement) {
+        @add_import(entry)
+      }
+      "import" if @scopes.is_empty() =>
+        @outline.module_imports.append(imports.parse_modules(statement))
+      "__all__" if @scopes.is_empty() => @outline.exports = @outline.exports.after(statement)
+      else => @read_assignment(source, lines, at, statement, is_first: index == 0)
+    }
+  }
+}
+
+// `statement` is on `lines[at]`. The line's comment belongs to its first statement, and there to a
+// leading target, if it has one.
+fn Reader.read_assignment(
+  edit self,
+  source: Str,
+  lines: [Line],
+  at: Size,
+  statement: [Token],
+  is_first: Bool,
+) {
+  leading = statements.leading_target(statement)
+  var targets = statements.assigned(statement)
+  if leading is some(own) { targets.push_unique(own) }
+  for target in targets {
+    name = assigned_name(@scopes, target) else continue
+    begins_line = statement[0].start == lines[at].tokens[0].start
+    site = if not is_first or (leading is not none and leading != target) {
+      shared_site(statement, none)
+    } else if begins_line {
+      Site { ..assignment_site(source, lines, at), is_shared: leading is none }
+    } else {
+      shared_site(statement, mark_after(source, lines[at]))
+    }
+
+    if site.is_shared {
+      @define(name, Variant { site }, :shared_assignment)
+    } else {
+      if statement.first_items(4).map(token => token.text) is not [_, "=", "None"] {
+        @given_values.add(name)
+      }
+
+      is_bare = site.form is :marked(marks, _) and marks.is_empty()
+      @define(name, Variant { site }, if is_bare { :assignment } else { :commented_assignment })
+    }
   }
 }
 
@@ -184,15 +232,14 @@ fn qualified(scopes: [Scope], leaf: Str) -> Text? {
   if scope.is_class { "{try scope.name}.{leaf}" } else { none }
 }
 
-// Returns the constant or attribute that a line assigns or declares, from its first words.
-fn assigned_name(scopes: [Scope], words: [Str]) -> Text? {
-  match words {
-    ["else" | "try" | "except" | "finally" | "lambda", ..] => none
-    [_, "=", "=", ..] | ["self", ".", _, "=", "="] => none
-    [leaf, "=" | ":", ..] => qualified(scopes, leaf)
-    ["self", ".", leaf, "=" | ":", ..] => {
-      method = try (try scopes.last()).name
-      "{try method.strip_suffix(".__init__")}.{leaf}"
+// Returns the constant or attribute that an assignment's target stands for.
+fn assigned_name(scopes: [Scope], target: [Str]) -> Text? {
+  match target {
+    [leaf] if names.is_identifier(leaf) => qualified(scopes, leaf)
+    [owner, ".", leaf] => {
+      method = try scopes.last()
+      if owner != "self" and method.receiver != owner { return none }
+      "{try (try method.name).strip_suffix(".__init__")}.{leaf}"
     }
     else => none
   }
@@ -202,7 +249,8 @@ fn Outline.define(edit self, name: Str, take variant: Variant, role: Role) {
   edit known = @definitions.get_or_insert(name, Definition { variants: [], role })
   if role.strength > known.role.strength {
     known = Definition { variants: [variant], role }
-  } else if role == known.role and (role is not :assignment or known.variants.is_empty()) {
+  } else if role == known.role
+      and (role is not :assignment | :shared_assignment or known.variants.is_empty()) {
     known.variants.push(variant)
   }
 }
@@ -288,7 +336,7 @@ fn assignment_site(source: Str, lines: [Line], at: Size) -> Site {
 
   marks.reverse()
   code_end = line.tokens[line.tokens.size - 1].end()
-  after = source[code_end..line.end].trim().strip_prefix("#:")
+  after = mark_after(source, line)
     else return Site { start, end: line.start, indent: line.indent, form: :marked(marks, "") }
 
   marks.push(after)
@@ -298,6 +346,17 @@ fn assignment_site(source: Str, lines: [Line], at: Size) -> Site {
     indent: line.indent,
     form: :marked(marks, source[line.start..code_end]),
   }
+}
+
+// The text of a `#:` comment that follows a line's code.
+fn mark_after(source: Str, line: Line) -> Str? {
+  source[line.tokens[line.tokens.size - 1].end()..line.end].trim().strip_prefix("#:")
+}
+
+fn shared_site(statement: [Token], mark: Str?) -> Site {
+  start = statement[0].start
+  marks: List<Text> = if mark is some(text) { [text] } else { [] }
+  Site { start, end: start, indent: "", form: :marked(marks, ""), is_shared: true }
 }
 
 // Returns none if the first statement in `body` isn't a docstring.

@@ -107,6 +107,7 @@ test "an assignment's note joins the comment that it has" {
   expect with_note("# c\nf = 1  # d\nf = 2") == "# c\n#: NOTE\nf = 1  # d\nf = 2"
   expect with_note("f = 1\n#: a\n#:\n#: b\nf = 2") == "f = 1\n#: a\n#:\n#: b\n#: NOTE\nf = 2"
   expect with_note("f = (\r\n)  #: a\r\n") == "#: a\r\n#: NOTE\r\nf = (\r\n)\r\n"
+  expect with_note("f = f = 1  #: a") == "#: a\n#: NOTE\nf = f = 1"
   expect with_note("f = 1\n'a'") == "f = 1\n'''a\nNOTE\n'''"
   expect with_note("x = '''\n#: a'''\nf = 1") == "x = '''\n#: a'''\n#: NOTE\nf = 1"
 }
