@@ -66,6 +66,7 @@ The source:
 
 Listing a release:
 - It reads the public modules, and the private ones that an offered name or a base leads to. It reads nothing outside NAME. A file that Python couldn't import by its name is skipped, and a folder needs no `__init__.py`.
+- An `__all__` is of plain strings if they are only assigned, or added by `+=`, `append` or `extend`. What its branches assign is combined.
 - An `__all__` may offer a name that has a leading underscore, or that is only bound under `if TYPE_CHECKING:`. One that `del` removes gets the warning.
 - `import *` brings what it would in Python, so a module's own imports come along unless its `__all__` leaves them out.
 - A `del` counts even in a branch, unless the name is bound again below it. `del` and the two `if`s also leave out a class's members.

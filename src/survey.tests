@@ -499,3 +499,27 @@ test "a line's comment is its first statement's" {
   expect listed_in("class A: a = 1  {note}") == "p.A; p.A.a deprecated"
   expect listed_in("{note}\nclass A: a = 1") == "p.A; p.A.a"
 }
+
+test "an __all__ of plain strings is understood however it's written" {
+  declaration = each(
+    "__all__: list[str]\n__all__ = [u'ab', r'''c''']",
+    "__all__ = 'a' 'b', 'c'",
+    "__all__ = ['d'] + more\n__all__ = ['ab'] + ['c']",
+    "if x:\n __all__ = ['ab']\nelse: __all__ = ['c']",
+    "__all__ = ['ab']\nif x: __all__.append('c')",
+  )
+
+  expect listed_in("{declaration}\nab = c = d = 1") == "p.ab; p.c"
+}
+
+test "any other __all__ is passed over" {
+  declaration = each(
+    "__all__ = [f'\{x}']",
+    "__all__ = ['a', *more]",
+    "__all__ = ['a']\n__all__ += m.__all__",
+    "__all__ = more\nif x:\n __all__ = ['a']",
+    "__all__: list[str]",
+  )
+
+  expect listed_in("{declaration}\na = b = 1") == "p.a; p.b"
+}

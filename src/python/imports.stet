@@ -67,12 +67,18 @@ pub fn Exports.includes(self, name: Str) -> Bool {
   }
 }
 
-// `statement` begins with `__all__`. Only assigning plain strings once, and adding more, is
-// understood.
-pub fn Exports.after(take self, statement: [Token]) -> Exports {
+// `statement` begins with `__all__`. Only assigning plain strings, and adding more, is understood.
+// What a branch assigns is added to what the others did.
+pub fn Exports.after(take self, statement: [Token], is_in_branch: Bool) -> Exports {
   words = statement.map(token => token.text)
+  value = statement[(words.find("=") else words.size - 1) + 1..]
+  is_assignment = words is [_, "=" | ":", ..]
+  if is_assignment and value.is_empty() { return self }
+
   match take self {
-    :undeclared if words.find("=") is some(equals) => with_strings(Set(), statement[equals + 1..])
+    :undeclared if words is [_, "+", "=", ..] or is_assignment => with_strings(Set(), value)
+    _ if is_assignment and not is_in_branch => with_strings(Set(), value)
+    :listed(names) if is_assignment => with_strings(names, value)
     :listed(names) if words is [_, "+", "=", ..] | [_, ".", "append" | "extend", ..] =>
       with_strings(names, statement[3..])
     else => :computed
@@ -80,12 +86,15 @@ pub fn Exports.after(take self, statement: [Token]) -> Exports {
 }
 
 fn with_strings(take names: Set<Text>, value: [Token]) -> Exports {
-  for token in value {
-    if token.kind is :word { return :computed }
-    if token.kind is :string { names.add(token.text.trim_chars(quotes)) }
+  for run in value.chunks_by(token => token.kind) {
+    if run[0].kind is :word { return :computed }
+    if run[0].kind is :symbol { continue }
+
+    // Python joins strings that have no comma between them.
+    var name = ""
+    for token in run { name.add(token.plain_text() else return :computed) }
+    names.add(name)
   }
 
   :listed(names)
 }
-
-const quotes = ascii_set(`"'`)

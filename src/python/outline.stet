@@ -121,7 +121,10 @@ fn Reader.read_line(edit self, source: Str, lines: [Line], at: Size) {
       }
       "import" if @scopes.is_empty() =>
         @outline.module_imports.append(imports.parse_modules(statement))
-      "__all__" if @scopes.is_empty() => @outline.exports = @outline.exports.after(statement)
+      "__all__" if @scopes.is_empty() => {
+        is_in_branch = not line.indent.is_empty() or statements.is_header(line.tokens)
+        @outline.exports = @outline.exports.after(statement, is_in_branch)
+      }
       else => @read_assignment(source, lines, at, statement, is_first: index == 0)
     }
   }
@@ -372,10 +375,7 @@ fn docstring_site(body: [Token], indent: Str, take without: Edit?) -> Site? {
   }
 }
 
-fn is_plain_string(token: Token) -> Bool {
-  tokens.opening_at(token.text, 0) is some(opening)
-    and opening.prefix.lower_ascii() is "" | "r" | "u"
-}
+fn is_plain_string(token: Token) -> Bool { token.plain_text() is not none }
 
 // Removes the docstring that `lines` begins with, unless that would take something else with it,
 // empty its body, or turn the next statement into a docstring.

@@ -15,6 +15,8 @@ fn header_end(line: [Token]) -> Size? {
   none
 }
 
+pub fn is_header(line: [Token]) -> Bool { header_end(line) is not none }
+
 // The statements on a line, apart from the header of a block.
 pub fn split(line: [Token]) -> List<[Token]> {
   body = if header_end(line) is some(colon) { line[colon + 1..] } else { line }

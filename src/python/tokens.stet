@@ -10,6 +10,13 @@ pub data Token { kind: TokenKind, text: Str, start: Size, depth: Size }
 
 pub fn Token.end(self) -> Size { @start + @text.size }
 
+// What's between the quotes, unless it's bytes, an f-string or no string at all.
+pub fn Token.plain_text(self) -> Str? {
+  opening = try opening_at(@text, 0)
+  if opening.prefix.lower_ascii() is not "" | "r" | "u" { return none }
+  @text[opening.size()..@text.size - opening.quote.size]
+}
+
 // A line of code, along with those that brackets, strings and backslashes join to it.
 pub data Line {
   // Where its indentation begins.
