@@ -71,5 +71,6 @@ Listing a release:
 - `import *` brings what it would in Python, so a module's own imports come along unless its `__all__` leaves them out.
 - A `del` counts even in a branch, unless the name is bound again below it. `del` and the two `if`s also leave out a class's members.
 - A method is a property if a decorator's last name ends with `property`, or is `getter`, `setter` or `deleter`. A method whose first parameter is `*args` keeps it.
+- A base may be a constant that is only ever set to a class, as `Base = _impl.Base` is. That constant is still listed as a constant.
 - A class that is defined in several branches has the members and the bases of them all.
 - If a class has its module's name, and both have an `f`, the line describes the module's, which would get the notes.

@@ -523,3 +523,16 @@ test "any other __all__ is passed over" {
 
   expect listed_in("{declaration}\na = b = 1") == "p.a; p.b"
 }
+
+test "a base may be a constant that stands for a class" {
+  (constants, members) = each(
+    ("_B = _A", "; p.C.a"),
+    ("_X: TypeAlias = _A[int]\n_B = _X", "; p.C.a"),
+    ("if TYPE_CHECKING:\n _B = _A\nelse:\n _B = object", ""),
+    ("_B = _A()", ""),
+    ("_B = _ if x else A", ""),
+    ("_B = _X\n_X = _B", ""),
+  )
+
+  expect listed_in("class _A:\n a = 1\n{constants}\nclass C(_B): pass") == "p.C{members}"
+}

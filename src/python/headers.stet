@@ -62,10 +62,15 @@ pub fn class_shape(header: [Token]) -> Shape {
 }
 
 // Reads `B`, `module.B` or `B[T]`. Returns none for anything else, such as a call or `metaclass=M`.
-fn class_named_by(expression: [Token]) -> Text? {
+pub fn class_named_by(expression: [Token]) -> Text? {
   depth = (try expression.first()).depth
-  outermost = expression.filter(token => token.depth == depth).map(token => token.text).join("")
-  name = outermost.trim_suffix("[]")
+  outermost = expression.filter(token => token.depth == depth)
+  if outermost.chunks_by(token => token.kind).any(run => run.size > 1 and run[0].kind is :word) {
+    return none
+  }
+
+  joined = outermost.map(token => token.text).join("")
+  name = joined.trim_suffix("[]")
   if names.is_dotted(name) { name } else { none }
 }
 

@@ -1,4 +1,5 @@
 // Reads the statements by which one module passes on another's names.
+import ./statements
 import ./tokens { Token }
 
 // One name in a `from` statement. `name` and `alias` are both * for all of a module's names. In an
@@ -71,7 +72,7 @@ pub fn Exports.includes(self, name: Str) -> Bool {
 // What a branch assigns is added to what the others did.
 pub fn Exports.after(take self, statement: [Token], is_in_branch: Bool) -> Exports {
   words = statement.map(token => token.text)
-  value = statement[(words.find("=") else words.size - 1) + 1..]
+  value = statements.value(statement)
   is_assignment = words is [_, "=" | ":", ..]
   if is_assignment and value.is_empty() { return self }
 

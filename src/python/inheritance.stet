@@ -133,7 +133,20 @@ fn Library.find_base<E>(
     Lead { place: Place { ..class, local_name: name }, is_imported }
   }
 
-  base = try (@inherited(lead, sees_modules: true, read_file)
-    else @search(lead, sees_modules: true, read_file))
-  if base.local_name != "" and @definition(base)?.is_class() == true { base } else { none }
+  @class_at(lead, read_file)
+}
+
+// Follows constants such as `Base = _impl.Base`. Returns none for anything but a class.
+fn Library.class_at<E>(edit self, take start: Lead, read_file: fn(Str) -> Text fails E) -> Place? {
+  var lead = start, tried = Set<Place>()
+  loop {
+    place = @inherited(lead, sees_modules: true, read_file)
+      else try @search(lead, sees_modules: true, read_file)
+    if place.local_name.is_empty() or not tried.add(place) { return none }
+    if @definition(place)?.is_class() == true { return place }
+
+    other = try @module(place.module).outline.aliases.get(place.local_name)
+    is_imported = other == place.local_name
+    lead = Lead { place: Place { ..place, local_name: other }, is_imported }
+  }
 }

@@ -66,6 +66,12 @@ pub fn assigned(statement: [Token]) -> List<List<Str>> {
   found
 }
 
+// What follows the first `=`, if there is one.
+pub fn value(statement: [Token]) -> [Token] {
+  equals = statement.find_where(token => token.depth == 0 and token.text == "=")
+  statement[(equals else statement.size - 1) + 1..]
+}
+
 // The words of each target in a list such as `a, (self.b, *c)`.
 pub fn targets(list: [Token]) -> List<List<Str>> {
   var found = List<List<Str>>(), pending: List<[Token]> = [list]
