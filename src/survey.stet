@@ -57,7 +57,7 @@ fn leads_somewhere<E>(
   read_file: fn(Str) -> Text fails E,
 ) -> Bool {
   names.is_identifier(leaf)
-    and sources.module(module).outline.binding(leaf) is not some(:deleted)
+    and sources.module(module).outline.namespaces.get("")?.has_lost(leaf) != true
     and (sources.find("{module}.{leaf}", read_file) is not none
       or sources.is_module(Place { module, local_name: leaf }, read_file))
 }

@@ -536,3 +536,8 @@ test "a base may be a constant that stands for a class" {
 
   expect listed_in("class _A:\n a = 1\n{constants}\nclass C(_B): pass") == "p.C{members}"
 }
+
+test "a star can bring back a deleted name for an __all__" {
+  module = "from ._a import *\ndel a\nfrom ._a import *\n__all__ = ['a']"
+  expect listed([("p/m.py", module), ("p/_a.py", "a = 1")]) == "p.m.a"
+}

@@ -30,3 +30,8 @@ pub fn Namespace.delete(edit self, leaf: Str) {
 pub fn Namespace.names(self) -> List<Text> {
   @bindings.filter_map((leaf, binding) => if binding is :present { copy leaf } else { none })
 }
+
+// Whether `del` has removed it, and no star below that could bring it back.
+pub fn Namespace.has_lost(self, leaf: Str) -> Bool {
+  @bindings.get(leaf) is some(:deleted) and @stars.all(star => star.deleted.has(leaf))
+}
