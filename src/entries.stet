@@ -121,7 +121,7 @@ pub fn is_underline(line: Str) -> Bool {
 }
 
 // If `Args:` comes right after a docstring's quotes, its entries may be what sets the margin.
-fn begins_with_unindented_args(lines: [Text]) -> Bool {
+pub fn begins_with_unindented_args(lines: [Text]) -> Bool {
   require not lines.is_empty()
 
   lines[0].trim() == "Args:"

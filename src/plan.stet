@@ -1,4 +1,5 @@
 // Works out every change to a library's files, before any is made.
+import ./directives { Directive, indentation }
 import ./history { History }
 import ./merge { Facts }
 import ./names
@@ -125,14 +126,18 @@ fn Plan.annotate(edit self, history: History, listed: Parameters, module: Module
       parameters,
     }
 
-    for variant in definition.variants {
-      site = variant.site
-      comment = site.comment(module.source)
-      merged = merge.merge(comment.lines, comment.margin, facts)
+    found = definition.variants.map(variant => variant.site.comment(module.source))
+    merges = found.map(comment => merge.merge(comment.lines, comment.margin, facts))
+    for at, merged in merges {
+      site = definition.variants[at].site
       if not merged.unsupported.is_empty() { @has_unsupported_note = true }
       var problems = merged.unsupported.map(line => "the history doesn't bear out '{line}'")
-      if merged.lines != comment.lines {
-        match site.rewrite(module.source, merged.lines) {
+      if merged.lines != found[at].lines {
+        // An assignment that lost its comment would stop counting, and leave the others to mark the
+        // name as deprecated.
+        needs_mark =
+          merged.lines.is_empty() and site.form is :marked(_, _) and merges.any(is_deprecating)
+        match site.rewrite(module.source, if needs_mark { [""] } else { merged.lines }) {
           some(change) => edits.push(change)
           none if site.is_shared =>
             problems.push("its comment wasn't edited, because it has no line of its own")
@@ -149,6 +154,12 @@ fn Plan.annotate(edit self, history: History, listed: Parameters, module: Module
   if edits.is_empty() { return }
   after = comments.apply(module.source, edits)
   @changes.push(Change { file: module.file, before: module.source, after })
+}
+
+fn is_deprecating(merged: merge.Merged) -> Bool {
+  merged.lines.any(
+    line => Directive.parse([copy line], indentation(line))?.kind is some(:deprecated)
+  )
 }
 
 // Returns the public name of a member's class, if that has notes which can speak for the member.

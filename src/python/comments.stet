@@ -1,6 +1,6 @@
 // Takes the lines out of a definition's comment, and puts new ones back.
 import ../directives { indentation, is_directive }
-import ../entries { field_name }
+import ../entries { begins_with_unindented_args, field_name }
 import ./tokens
 
 // Replaces the bytes `start..end` of a source file.
@@ -106,8 +106,9 @@ fn is_lone_entry(lines: [Text]) -> Bool {
 }
 
 // Returns the edit that gives the comment these lines, or none if it is shared or unsupported.
-pub fn Site.rewrite(self, source: Str, lines: [Text]) -> Edit? {
+pub fn Site.rewrite(self, source: Str, new_lines: [Text]) -> Edit? {
   if @is_shared { return none }
+  lines = @with_placeholder(source, new_lines)
   text = match @form {
     :docstring(some(removal)) if lines.is_empty() => return removal
     :docstring(_) => @docstring_with(source, lines)
@@ -120,6 +121,32 @@ pub fn Site.rewrite(self, source: Str, lines: [Text]) -> Edit? {
   comment = if uses_crlf { text.replace("\r\n", "\n").replace("\n", "\r\n") } else { text }
   code = if @form is :marked(_, kept) { kept[..] } else { "" }
   Edit { start: @start, end: @end, text: comment + code }
+}
+
+// Losing a note can change what another directive is about. If it would, an empty reStructuredText
+// comment takes the note's place.
+fn Site.with_placeholder(self, source: Str, lines: [Text]) -> List<Text> {
+  Comment { lines: old_lines, margin } = @comment(source)
+  indents = lines.filter(line => has_text(line)).map(line => copy indentation(line))
+  if indents.is_empty() { return lines }
+
+  new_margin = if @form is :marked(_, _) {
+    indents[0]
+  } else {
+    indents.first_where(indent => indent == margin) else indents.sorted_by(indent => indent.size)[0]
+  }
+
+  becomes_entries = not old_lines.is_empty()
+    and begins_with_unindented_args(lines)
+    and not begins_with_unindented_args(old_lines)
+  changes_a_directive = lines.any(line => {
+    is_at_margin = indentation(line) == margin
+    is_directive(line)
+      and (is_at_margin != (indentation(line) == new_margin)
+        or (becomes_entries and not is_at_margin))
+  })
+
+  if changes_a_directive { ["{margin}..", ""] + lines } else { lines }
 }
 
 fn Site.docstring_with(self, source: Str, new_lines: [Text]) -> Text {
