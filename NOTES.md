@@ -61,7 +61,7 @@ The source:
 - A missing docstring is added, so a method that inherited its documentation stops doing so. An assignment gets a `#:` comment, unless a string follows it.
 - Every branch's version of a function gets the notes. Overloads and property setters don't, if there's an implementation.
 - New notes go at the margin, beside any that are there, or else before the first underlined section, or else at the end. A heading on the first line is a title, unless it's one of NumPy's, such as Parameters.
-- A summary moves below the opening quotes if removing a note would otherwise leave an indented directive at the margin. If removing it would still change what another directive is about, a `..` line, which Sphinx ignores, begins the comment.
+- A summary moves below the opening quotes if removing a note would otherwise change what an indented directive is about. If removing it would still change what another directive is about, a `..` line, which Sphinx ignores, begins the comment.
 - An assignment that loses its only note keeps an empty `#:`, if another assignment to that name still has a deprecation note.
 - Files are saved one at a time. If one fails, or was edited meanwhile, the run stops, and running it again finishes the job.
 

@@ -70,6 +70,8 @@ test "a needless note that goes doesn't change what a deprecation is about" {
   member = each(
     "def f(self):\n  '''\n     {deprecated}\n  {added}\n  '''",
     "def f(self, a):\n  '''\n  {added}\n  Args:\n  a: The first.\n     {deprecated}\n  '''",
+    "def f(self, a):\n  '''\\\n    :param a:\n    {deprecated}\n  {added}\n  '''",
+    "def f(self, a):\n  '''Parameters\n    ----------\n    a\n      {deprecated}\n  {added}\n  '''",
     "#:    {added}\n #: {deprecated}\n f = 1",
     "#:    {added}\n #: Hi.\n #:    {deprecated}\n f = 1",
   )

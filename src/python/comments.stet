@@ -1,6 +1,6 @@
 // Takes the lines out of a definition's comment, and puts new ones back.
 import ../directives { indentation, is_directive }
-import ../entries { begins_with_unindented_args, field_name }
+import ../entries { begins_with_unindented_args, described_at, field_name }
 import ./tokens
 
 // Replaces the bytes `start..end` of a source file.
@@ -160,16 +160,13 @@ fn Site.docstring_with(self, source: Str, new_lines: [Text]) -> Text {
   }
 
   // A directive goes below the quotes, so that Python leaves its body indented. So does a
-  // summary, if an indented directive would otherwise end up at the margin.
-  new_margin = docstring_comment(Layout.of(lines.map(line => line[..])), @indent).margin
-  shifts_directive = new_margin != margin
-    and lines.any(line => is_directive(line) and indentation(line) == new_margin)
+  // summary, if a new margin would otherwise change what an indented directive is about.
   var above = layout.lines[..layout.first].map(line => copy line)
   if layout.begins_at_quotes() {
     if lines.first() is some(first)
         and old_lines.first() == first
         and not is_directive(first)
-        and not shifts_directive {
+        and not layout.shifts_directive(lines, margin, @indent) {
       lines[0] = layout.lines[layout.first]
     } else {
       above = [""]
@@ -182,6 +179,22 @@ fn Site.docstring_with(self, source: Str, new_lines: [Text]) -> Text {
   opening = @opening(source)
   quotes = opening.quote[..1].repeat(3)
   "{opening.prefix}{quotes}{(above + lines + below).join("\n")}{quotes}"
+}
+
+// Whether a directive would come to the margin, or change whose description it's in, if the first
+// of these lines stayed as it's written.
+fn Layout.shifts_directive(self, lines: [Text], margin: Str, indent: Str) -> Bool {
+  written = @lines[..@first + 1] + lines[1..].map(line => line[..])
+  reread = docstring_comment(Layout.of(written), indent)
+  if reread.margin == margin { return false }
+
+  for at, line in reread.lines {
+    if not is_directive(line) { continue }
+    if indentation(line) == reread.margin { return true }
+    if described_at(reread.lines, at, []) != described_at(lines, at, []) { return true }
+  }
+
+  false
 }
 
 // The edits mustn't overlap.
