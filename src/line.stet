@@ -37,6 +37,12 @@ fn signatures_at(sources: Library, place: Place) -> List<List<Text>> {
 
 // In order of first appearance.
 fn combined(signatures: [List<Text>]) -> List<Text> {
+  claim every name: Text {
+    result.has(name) == any signature in signatures { signature.has(name) }
+  }
+
+  claim every name in result { result.count(other => other == name) == 1 }
+
   var found = List<Text>()
   for signature in signatures {
     for parameter in signature { found.push_unique(parameter) }
@@ -61,6 +67,11 @@ fn marks_at(sources: Library, place: Place, parameters: [Text]) -> List<Marks> {
 // A mark needs every one of a name's definitions.
 fn shared(marks: [Marks]) -> Marks {
   require not marks.is_empty()
+
+  claim result.is_marked == every own in marks { own.is_marked }
+  claim every name: Text {
+    result.parameters.has(name) == every own in marks { own.parameters.has(name) }
+  }
 
   Marks {
     is_marked: marks.all(own => own.is_marked),

@@ -51,6 +51,10 @@ fn warn(warnings: [Text]) {
 }
 
 fn print_listing(top: Str, root: Path) {
+  // A listing that fails prints no part of itself.
+  claim before io.with_stdout(_) { make_survey returned _ }
+  claim never uses files except [files.read]
+
   found = make_survey(top, root)
   warn(found.warnings)
   io.with_stdout(add => for line in found.lines { add("{line}\n") })
@@ -77,8 +81,9 @@ fn patch(change: Change) -> List<u8> {
 fn run(options: Options) -> u8 {
   // No file is changed until all of the input has been read and accepted.
   claim before save(_, _) { make_plan returned _ }
-  claim if options.check or options.diff { save never called }
+  claim if options.check or options.diff or options.list { save never called }
   claim never uses files except [files.read, save]
+  claim never uses programs
 
   root = options.source.path()
   if options.list {

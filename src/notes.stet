@@ -101,6 +101,13 @@ fn Traced.is_as_old_as(self, owner: Traced) -> Bool {
 
 // Whether a current name is in every release that one of the current names in `others` is in.
 pub fn is_as_old_as_any(history: History, name: Str, others: [Text]) -> Bool {
+  claim result
+    == (history.is_current(name) and any other in others {
+      history.is_current(other) and every at in 0..history.releases.size {
+        history.trace_of(name)[at] is not none or history.trace_of(other)[at] is none
+      }
+    })
+
   item = Traced.of(history, name) else return false
   others.any(other => Traced.of(history, other) is some(elder) and item.is_as_old_as(elder))
 }

@@ -10,6 +10,8 @@ pub data Survey { lines: List<Text> = [], warnings: List<Text> = [] }
 pub data NoSuchPackage { name: Text }
 
 pub fn Survey.of<E>(top: Str, files: [Text], read_file: fn(Str) -> Text fails E) -> Survey {
+  claim if succeeds { result.lines.is_sorted() }
+
   own_files = files.filter(file => file == "{top}.py" or file.starts_with("{top}/"))
   var sources = Library(own_files), survey = Survey {}
   modules = sources.importable_modules()

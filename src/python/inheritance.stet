@@ -102,8 +102,18 @@ fn Library.resolution_order<E>(
 
 // Python's C3 merge. Where the orders conflict, which Python refuses, the first one wins.
 fn linearized(take orders: List<List<Ancestor>>) -> List<Ancestor> {
+  // No ancestor is lost or made up, even then.
+  claim every ancestor: Ancestor {
+    result.has(ancestor) == any order in old orders { order.has(ancestor) }
+  }
+
   var found = List<Ancestor>()
   loop {
+    invariant every ancestor: Ancestor {
+      (found.has(ancestor) or any order in orders { order.has(ancestor) })
+        == any order in old orders { order.has(ancestor) }
+    }
+
     orders.retain(order => not order.is_empty())
     if orders.is_empty() { return found }
 
