@@ -31,3 +31,13 @@ assert text.count(".. versionadded:: 1.0.0\n") == CLASSES
 for branch in range(1, RELEASES // 10):
     assert text.count(f".. versionadded:: 1.{branch}.0\n") == 5 * CLASSES
 assert "parameter" not in text
+
+# A subclass of each class doubles the listing, and its members need neither notes nor warnings.
+source.write_text(text + "".join(f"class D{n}(C{n}):\n    pass\n" for n in range(CLASSES)))
+listing = subprocess.check_output([os.environ["PROGRAM"], "--list", "big", "src"], text=True)
+assert len(listing.splitlines()) == 2 * CLASSES * (METHODS + 1)
+assert {line for line in listing.splitlines() if ".C" in line} == set(lines[1:])
+
+pathlib.Path("own").mkdir()
+pathlib.Path("own/1.txt").write_text(listing)
+assert subprocess.run([os.environ["PROGRAM"], "own", "src"], check=True, capture_output=True).stderr == b""
