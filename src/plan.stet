@@ -32,9 +32,11 @@ pub fn Plan.of<E>(history: History, files: [Text], read_file: fn(Str) -> Text fa
   var undefined = List<(Text, Place?)>()
   listed = parameters_by_name(history)
   for name, _ in listed {
+    direct = sources.find(name, read_file)
+
     // A base can only spare a warning, so one that can't be read doesn't stop the run.
-    inherited = sources.find_inherited(name, read_file) catch _ { none }
-    (none, some(place)) = (inherited, sources.find(name, read_file)) else {
+    inherited = sources.find_inherited(name, direct, read_file) catch _ { none }
+    (none, some(place)) = (inherited, direct) else {
       if history.is_current(name) { undefined.push((name, inherited)) }
       continue
     }

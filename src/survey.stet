@@ -35,7 +35,8 @@ pub fn Survey.of<E>(top: Str, files: [Text], read_file: fn(Str) -> Text fails E)
   var seen = Set<Text>()
   while pending.pop() is some((name, holders)) {
     if not seen.add(name) { continue }
-    place = sources.find_inherited(name, read_file) else sources.find(name, read_file) else continue
+    direct = sources.find(name, read_file)
+    place = sources.find_inherited(name, direct, read_file) else direct else continue
     if place.local_name.is_empty() { continue }
 
     constructor = sources.find_member(place, "__init__", read_file)

@@ -4,32 +4,47 @@ part of library
 // A base that the library doesn't define has no members here, but it still affects the order.
 type Ancestor = inside(Place) | outside(last_name: Text)
 
+// Where a lead ends, and whether it took an inherited member to get there.
+data Resolved { place: Place, is_inherited: Bool }
+
 // Returns the definition that a name inherits. It's none unless the name is an inherited member, or
-// is inside one.
+// is inside one. `direct` is what `find` returned for it.
 pub fn Library.find_inherited<E>(
   edit self,
   name: Str,
+  direct: Place?,
   read_file: fn(Str) -> Text fails E,
 ) -> Place? {
-  @inherited(Lead.to(name), sees_modules: false, read_file)
+  @inherited(Lead.to(name), direct, read_file)
 }
 
 fn Library.inherited<E>(
   edit self,
   lead: Lead,
-  sees_modules: Bool,
+  direct: Place?,
   read_file: fn(Str) -> Text fails E,
 ) -> Place? {
   (outer, some(leaf)) = lead.place.local_name.cut_last('.') else return none
-  direct = @search(lead, sees_modules, read_file)
   if direct?.local_name.has('.') == false { return none }
 
-  // What a search finds may belong to an imported class that this one has replaced.
-  to_class = Lead { ..lead, place: Place { ..lead.place, local_name: outer } }
-  inherited_class = @inherited(to_class, sees_modules, read_file)
-  class = try (inherited_class else @search(to_class, sees_modules, read_file))
-  member = try @find_member(class, leaf, read_file)
-  if inherited_class is none and member == class.member(leaf) { none } else { member }
+  // Even if `direct` is a member, it may belong to an imported class that this one has replaced.
+  class = try @resolve(Lead { ..lead, place: Place { ..lead.place, local_name: outer } }, read_file)
+  member = try @find_member(class.place, leaf, read_file)
+  if class.is_inherited or member != class.place.member(leaf) { member } else { none }
+}
+
+// Follows a lead through modules, imports and bases.
+fn Library.resolve<E>(edit self, lead: Lead, read_file: fn(Str) -> Text fails E) -> Resolved? {
+  if @resolved.get(lead) is some(known) { return known }
+
+  direct = @search(lead, sees_modules: true, read_file)
+  inherited = @inherited(lead, direct, read_file)
+  place = try (inherited else direct)
+  if place.local_name.is_empty() { return none }
+
+  found = Resolved { place, is_inherited: inherited is not none }
+  @resolved[lead] = found
+  found
 }
 
 // Finds a class's own member, or else the one that it inherits.
@@ -150,9 +165,8 @@ fn Library.find_base<E>(
 fn Library.class_at<E>(edit self, take start: Lead, read_file: fn(Str) -> Text fails E) -> Place? {
   var lead = start, tried = Set<Place>()
   loop {
-    place = @inherited(lead, sees_modules: true, read_file)
-      else try @search(lead, sees_modules: true, read_file)
-    if place.local_name.is_empty() or not tried.add(place) { return none }
+    place = (try @resolve(lead, read_file)).place
+    if not tried.add(place) { return none }
     if @definition(place)?.is_class() == true { return place }
 
     other = try @module(place.module).outline.aliases.get(place.local_name)

@@ -16,6 +16,8 @@ pub type Library {
   modules: Map<Text, Module> = Map(),
   // For each class that has been asked about, itself and then its ancestors.
   orders: Map<Place, List<Ancestor>> = Map(),
+  // Each of a class's members asks for the class again.
+  resolved: Map<Lead, Resolved> = Map(),
 }
 
 // A definition, by its module and its name there.
