@@ -66,7 +66,7 @@ The source:
 - Files are saved one at a time. If one fails, or was edited meanwhile, the run stops, and running it again finishes the job.
 
 Listing a release:
-- It reads the public modules, and the private ones that an offered name or a base leads to. It reads nothing outside NAME. A file that Python couldn't import by its name is skipped, and a folder needs no `__init__.py`.
+- It reads the public modules, and the private ones that it has to look in for an offered name or a base. It reads nothing outside NAME. A file that Python couldn't import by its name is skipped, and a folder needs no `__init__.py`. Every folder in NAME has to be readable.
 - An `__all__` is of plain strings if they are only assigned, or added by `+=`, `append` or `extend`. What its branches assign is combined.
 - An `__all__` may offer a name that has a leading underscore, or that is only bound under `if TYPE_CHECKING:`. One that `del` removes gets the warning.
 - `import *` brings what it would in Python, so a module's own imports come along unless its `__all__` leaves them out.

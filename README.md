@@ -7,8 +7,68 @@ Writes added-in and deprecated-since notes into a Python library's docstrings an
     available-since HISTORY SOURCE           # edits the files
     available-since --diff HISTORY SOURCE    # prints a patch instead
     available-since --check HISTORY SOURCE   # only says whether the notes need work
+    available-since --list NAME SOURCE       # prints a release's listing, for HISTORY
 
 SOURCE is the folder that holds the library's top package. Bad input, or a file that can't be read or saved, exits with 2. `--check` exits with 1 if a file is out of date, or if there's a warning that the history "doesn't bear out" a note. Warnings go to standard error, and don't otherwise change the exit code.
+
+## From two releases' sources to notes
+Say that v1.0 is a checkout of release 1.0, and src is about to be 2.0. In both, `shapes/__init__.py` imports `Circle` from a private module. Since 1.0, its `size(self)` has become `area(self, units=None)`.
+
+    mkdir history
+    available-since --list shapes v1.0 > history/1.0.txt
+    available-since --list shapes src > history/2.0.txt
+
+The listings differ in one line:
+
+    1.0.txt                    2.0.txt
+    shapes.Circle(radius)      shapes.Circle(radius)
+    shapes.Circle.size()       shapes.Circle.area(units)
+
+Only you know that this was a move, so add it by hand, and then annotate:
+
+    echo 'moved shapes.Circle.size -> shapes.Circle.area' >> history/2.0.txt
+    available-since history src
+
+```python
+class Circle:
+    """
+    .. versionadded:: 1.0
+    """
+    def __init__(self, radius): ...
+    def area(self, units=None):
+        """
+        .. versionchanged:: 2.0
+           Named ``shapes.Circle.size`` in earlier releases.
+
+        .. versionadded:: 2.0
+           The ``units`` parameter.
+        """
+        ...
+```
+
+## Listing a release
+NAME is a top package or a lone module in SOURCE. `--list` exits with 2, and prints no listing, if NAME isn't there, if a file that it needs is unreadable or bad source, or if `--check` or `--diff` is given too.
+
+**Which names.** A module is public unless a part of its name below NAME begins with an underscore, or is `tests` or `conftest`. Modules get no line.
+- One with an `__all__` of plain strings offers just those names. A name there that leads to no definition or module inside NAME gets a warning in place of a line.
+- Any other offers the classes, functions and constants that it defines, and a package also offers what it takes from inside NAME by `from` imports. That leaves out names with a leading underscore, those that `del` removes, and those bound only under `if TYPE_CHECKING:` or `if __name__ == "__main__":`.
+- A class brings its methods, properties, nested classes and attributes, unless they begin with an underscore. That includes what `__init__` sets, and what it inherits from bases inside NAME, in Python's order.
+
+**The lines.** A definition has a line under each name that offers it, and the lines are sorted by bytes.
+- A function shows its parameters, apart from underscored ones and a method's `self` or `cls`. A class shows those of the `__init__` that it has or inherits.
+- A name is `deprecated` if it has a decorator whose last name is `deprecated`, or a `deprecated` note of its own, whatever the version. A parameter's note marks only that parameter. Members and subclasses aren't marked along with a class.
+- If a name has several definitions, those that would get its notes count. Their parameters are combined, and a mark needs them all.
+
+### What `--list` can't see
+It reads your code, and never runs it. So check these, and edit the listing if they matter:
+- **Generated constructors,** such as a dataclass's or a named tuple's, and `__new__`. The class has its fields, but no brackets.
+- **Deprecations that only warn when run,** such as a call of `warnings.warn`, and decorators with other names.
+- **Names that are made at run time,** by `__getattr__`, `setattr`, `__slots__` or a metaclass, and attributes that other methods set. A computed `__all__` is passed over.
+- **What a call or a decorator returns.** `f = wrap(g)` is a constant, and a base that is written as a call brings nothing.
+- **Anything outside NAME's `.py` files,** such as another package's bases, compiled modules, `.pyi` stubs and symbolic links.
+- **Which branch runs.** Names for every platform are listed.
+- **A parameter's deprecation in other words** than those under "Notes about parameters". At the margin, "The ``a`` and ``b`` parameters." marks the whole function, so give each its own note.
+- **Most syntax errors.** Bad source is an unclosed string or bracket, or a definition that is cut short.
 
 ## The history
 HISTORY is a folder with a file for every release, on every branch: `1.9.txt`, `1.9.3.txt`, `1.10.txt` and so on. Each lists all of that release's public names, and any moves that were made in it.
@@ -88,6 +148,9 @@ The heading describes one name, usually the shortest. Each other name that the n
 
 These lines come last, sorted by name, and the command keeps them up to date. Members and parameters get them too, as `p.core.C.m` and `p.core.f(b)`. One goes without an added-in note only if it's as old as its owner under each of its current names.
 
+## Inherited members
+An inherited member gets no note. It gets a "no definition" warning unless it's as old as its class, or as a current name of the definition that it inherits, since no other note would tell a reader when it arrived.
+
 ## Notes about parameters
 An *announcement* is a `versionadded` or `versionchanged` at the comment's margin whose first sentence is one of these:
 
@@ -132,7 +195,11 @@ Pairing an item with its owner, its other names, its parameters and its comment 
 
 Telling where the version ends, which sentences are the command's, which notes are announcements, whose description a note is in, and that the comment's lines keep their order and their repeats, are only tested.
 
-**Files.** Nothing is written with `--check` or `--diff`, or before all of the input has been accepted.
+**Inherited members.** One counts as being as old as another name just when the newest release lists both, and it was found in every release that the other was. Finding what it inherits, which names it's compared with, and that the warning follows, are only tested.
+
+**Listings.** The lines are sorted. Given what each of a name's definitions says, combining them keeps every parameter, once, and keeps a mark just when they all have it. Merging the ancestors of a class's bases loses none and adds none. Nothing is printed until the whole listing has been worked out. Which names are listed, the order of parameters and of ancestors, and reading the definitions, are only tested.
+
+**Files.** Nothing is written with `--check`, `--diff` or `--list`, or before all of the input has been accepted. No other program is ever run.
 
 ## What else is only tested
 - The whole way from listings to source. Drawn histories rename a module, a class, a method and a parameter, backport some of those moves, drop and deprecate the items, and reuse their names. A test reads the added-in, deprecation and move notes back as a user would, and compares them with what was drawn.
@@ -141,7 +208,9 @@ Telling where the version ends, which sentences are the command's, which notes a
 - Parsing listings, and following imports. Python imports a function that's published in many ways, and has to find its note.
 - On drawn comments, that all of an explanation stays in order, that no added-in note stays too early without a warning, and that a second run changes nothing.
 - On drawn histories, that an announcement is reported just when it's false, that a note in a parameter's description fares as it would at the margin, and that each of three names of a class, its method and its parameter is dated correctly.
+- That a listing has just the names and parameters that Python finds when it imports drawn packages, with stars, `del`, `__all__` and multiple inheritance.
+- On those, on real packages and on drawn comments, that HISTORY accepts the listing, that each name leads to a definition, and that annotating leaves the listing the same.
 - That the code stays the same. Python's own parser compares real packages before and after, and reads back docstrings that are laid out in many ways.
 - That a crash, another run or an edit made meanwhile doesn't damage a file.
 
-A history of 200 releases and 20,000 methods (45 MB) takes about 5 seconds and 85 MB of memory. With a second name for each, it takes about 9 seconds and 130 MB.
+A history of 200 releases and 20,000 methods (45 MB) takes about 5 seconds and 85 MB of memory. With a second name for each, it takes about 9 seconds and 130 MB. Listing SymPy, which has 308,000 names, takes about 2 seconds and 100 MB.
