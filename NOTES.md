@@ -1,6 +1,8 @@
 # Notes
 
 ## Open questions
+- **Should `--keep-older` keep an added-in note that the history contradicts?** The ticket keeps every older note, but "added in 0.7" on an item that 1.0 or a later release lacks breaks rule 1. I kept the rule, so such a note fares as it does without the option, and its 0.7 can be lost.
+- **Should it keep a deprecation that the history contradicts?** No rule forbids that, so I followed the ticket. "Deprecated since 0.9" stays, with no warning, even if the listings deprecate the item later or never.
 - **Does a parameter's mark need the definitions that lack that parameter?** I took "a mark needs them all" literally. If only the Windows `load` has `drive`, and deprecates it, `drive` isn't marked unless the other `load` has that note too. That's also where annotating would put it.
 - **Whose comment marks a constructor's parameter?** The class's own, or that of the `__init__` that it shows. A note in a base class's docstring doesn't reach a subclass, since subclasses aren't marked along with a class.
 
@@ -19,7 +21,7 @@
 ## Other rules
 The history:
 - A version is numbers and dots, with an optional `v`, and 1.2 is 1.2.0. A pre-release, a version given twice or a stray file in HISTORY is refused. Hidden files and a README are skipped.
-- The history is taken as complete, so nothing was added before its oldest release.
+- Without `--keep-older`, the history is taken as complete, so nothing was added before its oldest release.
 - The source is taken to follow the newest release. To annotate a maintenance branch, leave out the newer branches.
 - A name may be listed several times, as overloads are. It's deprecated only if every line says so.
 - A branch is the releases that share their first two numbers. An item that arrives partway through one counts as backported if a newer branch exists, even if the patch came out first.
@@ -50,6 +52,13 @@ Notes that are already there:
 - A note that the history doesn't bear out, such as an added-in note on an item that the newest release lacks, is removed. If it's explained, or is about a parameter that no release lists, it's kept with a warning, for a maintainer to settle.
 - An added-in note whose version can't be read, such as `1.x`, is kept with a warning, unless it can be corrected or removed as above.
 - A deprecation stays if it names a release that is still to come, or if its item is no longer listed.
+
+With `--keep-older`, these come before the rules above:
+- An older added-in note is kept just if every release has its item, under the name that the heading describes or a former one. An older deprecation is always left as it is.
+- A pre-release of an older version, such as `0.9rc1`, is older, and keeps its spelling. A version that can't be read, such as `0.x`, isn't older.
+- All of an item's older notes are kept, even if they repeat or contradict each other. Any other note of the same kind about that item goes if it has no explanation.
+- A kept added-in note still gets and loses "Available as" lines, as rule 1 needs, and that does make its file out of date.
+- The command's other sentences stay in it if every version that they name is older. So does "Available as" with an older version, if every release lists that name for the item.
 
 The source:
 - Only `.py` files that a listed name leads to are read, and they have to be UTF-8. Symbolic links aren't followed.
