@@ -348,11 +348,23 @@ pub fn Directive.corrected(self, note: Note) -> List<Text> {
     line.is_blank() or not details_in(line, @kind).is_empty() or result.has(line)
   }
 
-  is_current = @is_for(note.version)
-  var lines: List<Text> = [if is_current { @lines[0] } else { heading(note, @margin, @remark) }]
-  if @details() == note.details() { return lines + @lines[1..] }
+  var lines = @with_details(note.details())
+  if not @is_for(note.version) { lines[0] = heading(note, @margin, @remark) }
+  lines
+}
 
-  lines.append(@other_lines())
+// Returns its lines with these details in place of its own.
+pub fn Directive.with_details(self, sentences: [Text]) -> List<Text> {
+  claim result.first() == @lines[0]
+  claim if @details() == sentences { result == @lines }
+  claim result[1..] == @lines[1..] or @other_lines().is_prefix_of(result[1..])
+  claim every line in @lines[1..] {
+    line.is_blank() or not details_in(line, @kind).is_empty() or result.has(line)
+  }
+
+  if @details() == sentences { return @lines }
+
+  var lines = @without_details()
   body_margin = if @lines[1..].first_where(line => not line.is_blank()) is some(first) {
     copy indentation(first)
   } else {
@@ -360,8 +372,8 @@ pub fn Directive.corrected(self, note: Note) -> List<Text> {
   }
 
   // An explanation may end with a list or an example, which has to be closed.
-  if not note.details().is_empty() and @topic([]).is_explained { lines.push("") }
-  lines + note.details().map(sentence => "{body_margin}{sentence}")
+  if not sentences.is_empty() and @topic([]).is_explained { lines.push("") }
+  lines + sentences.map(sentence => "{body_margin}{sentence}")
 }
 
 // The lines of a note that the comment doesn't have yet.

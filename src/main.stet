@@ -1,4 +1,4 @@
-// available-since [--check] [--diff] HISTORY SOURCE
+// available-since [--check] [--diff] [--keep-older] HISTORY SOURCE
 // available-since --list NAME SOURCE
 import cli
 import diff
@@ -18,8 +18,12 @@ data Options {
   source: cli.File,   // the folder that holds the library's top package
   check: Bool,        // change nothing, and exit with 1 if a note is outdated or not borne out
   diff: Bool,         // change nothing, and print the changes as a patch
-  list: Bool,         // with NAME in place of HISTORY, print that package's listing
-} where not (list and (check or diff)), "--list can't be used with --check or --diff"
+  // keep notes from before the oldest release, unless a release lacks what they add
+  keep_older: Bool,
+  list: Bool,  // with NAME in place of HISTORY, print that package's listing
+}
+  where not (list and (check or diff)), "--list can't be used with --check or --diff",
+    not (list and keep_older), "--list can't be used with --keep-older"
 
 Options is cli.Cli { history as "HISTORY", source as "SOURCE" }
 
@@ -37,9 +41,9 @@ fn source_files(root: Path, top: Str? = none) -> List<Text> {
   entries.filter(entry => entry.stat.kind is :file).map(entry => entry.name)
 }
 
-fn make_plan(history_path: Path, root: Path) -> Plan {
+fn make_plan(history_path: Path, root: Path, keeps_older: Bool) -> Plan {
   history = read_history(history_path)
-  Plan.of(history, source_files(root), file => io.read_text(source_path(root, file)))
+  Plan.of(history, source_files(root), file => io.read_text(source_path(root, file)), keeps_older)
 }
 
 fn make_survey(top: Str, root: Path) -> Survey {
@@ -91,7 +95,7 @@ fn run(options: Options) -> u8 {
     return 0
   }
 
-  planned = make_plan(options.history.path(), root)
+  planned = make_plan(options.history.path(), root, options.keep_older)
   warn(planned.warnings)
   for change in planned.changes {
     if options.diff {

@@ -169,9 +169,108 @@ test "--list prints nothing if a file that it needs is bad" with scenarios {
 }
 
 test "--list refuses a name that isn't in SOURCE, and the other flags" with scenarios {
-  arguments = each("q s", "p.m s", "p x", "p", "--check p s", "p s --diff")
+  arguments = each("q s", "p.m s", "p x", "p", "--check p s", "p s --diff", "--keep-older p s")
   with_tool(() => {
     outcome = run_command("--list {arguments}")
     expect outcome.exit_code == 2 and outcome.stdout == "" and outcome.stderr != ""
   })
+}
+
+// Runs the command on these releases and s/p.py.
+fn run_on(arguments: Str, releases: [(Str, Str)], source: Str) -> CommandResult {
+  for (label, listing) in releases { write_file("h/{label}.txt", listing) }
+  write_file("s/p.py", source)
+  run_command(arguments)
+}
+
+// A function's or a class's first line and docstring, with these paragraphs below the summary.
+fn documented(header: Str, paragraphs: [Str]) -> Text {
+  indent = "{header.first_bytes(header.size - header.trim_start().size)}    "
+  body = paragraphs.map(text => "\n{indent}{text.replace("\n", "\n{indent}")}\n").join("")
+  "{header}\n{indent}\"\"\"Does it.\n{body}{indent}\"\"\"\n"
+}
+
+test "older versions are kept with --keep-older, and corrected without it" with scenarios {
+  releases: List<(Str, Str)> = [("1.0", "p.LIMIT\np.f()\n"), ("2.0", "p.LIMIT\np.f()\n")]
+  source =
+    "#: .. versionadded:: 0.7\nLIMIT = 10\n\n" + documented("def f():", [".. versionadded:: 0.7"])
+  scenarios.run(main, autostart: false, () => {
+    expect run_on("--keep-older {each("--check", "--diff", "")} h s", releases, source)
+      == CommandResult {}
+    expect run_command("--diff h s") == CommandResult {
+      stdout: "--- a/p.py\n+++ b/p.py\n@@ -1,8 +1,8 @@\n"
+        + "-#: .. versionadded:: 0.7\n+#: .. versionadded:: 1.0\n LIMIT = 10\n \n"
+        + " def f():\n     \"\"\"Does it.\n \n"
+        + "-    .. versionadded:: 0.7\n+    .. versionadded:: 1.0\n     \"\"\"\n",
+    }
+  })
+}
+
+test "--keep-older keeps the notes of members and parameters" with scenarios {
+  listing = "p.C\np.C.m(a, b, c)\n"
+  source = documented("class C:", [".. versionadded:: 0.3"])
+    + "\n"
+    + documented("    def m(self, a, b, c):", [
+      ".. versionadded:: 0.5",
+      ".. versionadded:: 0.8\n   The ``b`` parameter.",
+      ":param c: The third.",
+      "    .. versionadded:: 0.9",
+    ])
+
+  scenarios.run(main, autostart: false, () => {
+    expect run_on("--keep-older --check h s", [("1.0", listing), ("2.0", listing)], source)
+      == CommandResult {}
+  })
+}
+
+// Expects --keep-older to preview these hunks, then to save the file, and then to leave it so.
+fn expect_older_patch(releases: [(Str, Str)], source: Str, hunks: Str) {
+  scenarios.run(main, autostart: false, () => {
+    expect run_on("--keep-older --diff h s", releases, source)
+      == CommandResult { stdout: "--- a/p.py\n+++ b/p.py\n{hunks}" }
+    expect run_command("--keep-older --check h s").exit_code == 1
+    expect run_command("--keep-older h s") == CommandResult { stdout: "updated p.py\n" }
+    expect run_command("--keep-older h s") == CommandResult {}
+  })
+}
+
+test "a later parameter gets its note beside the kept ones" with scenarios {
+  expect_older_patch(
+    [("1.0", "p.f(a) deprecated\n"), ("2.0", "p.f(a, b) deprecated\n")],
+    documented("def f(a, b):", [
+      ".. versionadded:: 0.2\n   Ported from C.",
+      ".. deprecated:: 0.9\n   Use ``g``.",
+    ]),
+    "@@ -6,4 +6,7 @@\n \n     .. deprecated:: 0.9\n        Use ``g``.\n"
+      + "+\n+    .. versionadded:: 2.0\n+       The ``b`` parameter.\n     \"\"\"\n",
+  )
+}
+
+test "--keep-older compares versions as numbers, and still writes the other notes" with scenarios {
+  listing = "p.f()\np.g()\np.h()\n"
+  expect_older_patch(
+    [("1.10", listing), ("1.11", listing)],
+    documented("def f():", [".. versionadded:: 1.9"])
+      + "\n"
+      + documented("def g():", [".. versionadded:: 1.11"])
+      + "\ndef h():\n    \"\"\"Does it.\"\"\"\n",
+    "@@ -7,8 +7,11 @@\n def g():\n     \"\"\"Does it.\n \n"
+      + "-    .. versionadded:: 1.11\n+    .. versionadded:: 1.10\n     \"\"\"\n \n def h():\n"
+      + "-    \"\"\"Does it.\"\"\"\n+    \"\"\"Does it.\n+\n+    .. versionadded:: 1.10\n+    \"\"\"\n",
+  )
+}
+
+test "neither the oldest release nor its pre-release is older" with scenarios {
+  listing = "p.C\np.C.m()\np.C.n()\n"
+  expect_older_patch(
+    [("1.0", listing), ("2.0", listing)],
+    [
+      documented("class C:", [".. versionadded:: 0.3"]),
+      documented("    def m(self):", [".. versionadded:: 1.0"]),
+      documented("    def n(self):", [".. versionadded:: 1.0rc1"]),
+    ].join("\n"),
+    "@@ -6,12 +6,8 @@\n \n     def m(self):\n         \"\"\"Does it.\n"
+      + "-\n-        .. versionadded:: 1.0\n         \"\"\"\n \n     def n(self):\n         \"\"\"Does it.\n"
+      + "-\n-        .. versionadded:: 1.0rc1\n         \"\"\"\n",
+  )
 }

@@ -3,6 +3,7 @@ import ./directives { Directive, Topic, details_in, indentation, with_text }
 import ./entries
 import ./history { History }
 import ./notes { Note }
+import ./version { Version }
 
 // What the history says about one item.
 pub data Facts {
@@ -13,6 +14,12 @@ pub data Facts {
   notes: List<Note>,
   // Every parameter that a release lists for it, under any name.
   parameters: List<Text>,
+  // Whether to take the maintainers' word for the time before the oldest release.
+  keeps_older: Bool,
+}
+
+fn Facts.is_older(self, version: Version) -> Bool {
+  version.is_before(@history.releases[0].version)
 }
 
 pub data Merged {
@@ -105,6 +112,7 @@ pub fn merge(lines: [Text], margin: Str, facts: Facts) -> Merged {
     outcome = fate(found, existing, facts)
     match outcome {
       :correct(note) => page.add(found.directive.corrected(note))
+      :refresh(sentences) => page.add(found.directive.with_details(sentences))
       :remove => page.close_gap()
       :keep => page.add(found.directive.lines)
       :disown | :question => page.add(found.directive.without_details())
@@ -234,8 +242,35 @@ fn has_same_subject(found: Existing, note: Note) -> Bool {
     and (note.kind is not :moved or found.directive.details().first() == note.details().first())
 }
 
+// Whether the directive keeps a version from before the history.
+fn is_kept(found: Existing, facts: Facts) -> Bool {
+  if not facts.keeps_older or not found.topic.announced.is_empty() { return false }
+  written = found.directive.version() else return false
+  facts.is_older(written) and match found.directive.kind {
+    // It would send a reader to every release, so the history has to date it from the oldest.
+    :added => facts.notes.any(
+      note => has_same_subject(found, note)
+        and note.version.is_same(facts.history.releases[0].version)
+    )
+    :deprecated => true
+    :moved => false
+  }
+}
+
+// The sentences for a kept added-in note. The item's other names may have come later than it did.
+fn kept_details(found: Existing, existing: [Existing], facts: Facts) -> List<Text> {
+  note = facts.notes[found.note else return []]
+  if is_repeat(found, note, existing) { [] } else { note.details() }
+}
+
+// Whether it's at the margin, though the parameter's description has the note too.
+fn is_repeat(found: Existing, note: Note, existing: [Existing]) -> Bool {
+  not found.is_nested and is_in_description(note, existing)
+}
+
 type Fate =
   | correct(Note)
+  | refresh(List<Text>)  // change only the details, to these
   | remove
   | keep
   | disown    // take out the details, and leave the rest to its author
@@ -247,14 +282,21 @@ fn fate(found: Existing, existing: [Existing], facts: Facts) -> Fate {
   claim if not found.topic.announced.is_empty() { result is :keep }
 
   if not found.topic.announced.is_empty() { return :keep }
+  if is_kept(found, facts) {
+    return if found.directive.kind is :added {
+      :refresh(kept_details(found, existing, facts))
+    } else {
+      :keep
+    }
+  }
 
   is_explained = found.topic.is_explained
   may_mislead = found.directive.kind is :added and found.directive.is_unreadable()
   if found.note is some(index) {
     note = facts.notes[index]
-    is_repeat = not found.is_nested and is_in_description(note, existing)
-    if not is_explained and (is_repeat or is_needless(note, existing)) { return :remove }
-    return :correct(if is_repeat { heading_only(note) } else { note })
+    repeats = is_repeat(found, note, existing)
+    if not is_explained and (repeats or is_needless(note, existing)) { return :remove }
+    return :correct(if repeats { heading_only(note) } else { note })
   }
 
   if facts.notes.first_where(note => has_same_subject(found, note)) is some(note) {

@@ -1,7 +1,7 @@
 import ./samples { history_of }
 
 // Merges the notes for A.f, which may be a member of A, and may have the parameter x.
-fn merged_for(releases: [Str], comment: Str) -> Merged {
+fn merged_for(releases: [Str], comment: Str, keeps_older: Bool = false) -> Merged {
   history = history_of(releases)
   newest = history.releases.size - 1
   class: Str? = if history.status(newest, "A") is :absent { none } else { "A" }
@@ -11,13 +11,14 @@ fn merged_for(releases: [Str], comment: Str) -> Merged {
     names: called,
     notes: notes.for_item(history, called, ["x"], class),
     parameters: ["x"],
+    keeps_older,
   }
 
   merge(comment.lines().map(line => copy line), "", facts)
 }
 
-fn text_for(releases: [Str], comment: Str) -> Text {
-  merged_for(releases, comment).lines.join("\n")
+fn text_for(releases: [Str], comment: Str, keeps_older: Bool = false) -> Text {
+  merged_for(releases, comment, keeps_older).lines.join("\n")
 }
 
 fn since_2(comment: Str) -> Text { text_for(["1:", "2: A.f", "3: A.f"], comment) }
@@ -362,4 +363,81 @@ test "a later feature, a change or a shared deprecation in a description is left
   merged = merged_for(["1: A; A.f", "2: A; A.f(x)", "3: A; A.f(x)"], theirs)
   expect merged.lines.join("\n") == "{theirs}\n\n.. versionadded:: 2\n   The ``x`` parameter."
   expect merged.unsupported.is_empty()
+}
+
+// Expects --keep-older to turn `before` into `after` with no warning, and then to leave it so.
+fn expect_older(releases: Str, before: Str, after: Str) {
+  for comment in [before, after] {
+    merged = merged_for(releases.split('|').list(), comment, keeps_older: true)
+    expect merged.lines.join("\n") == after
+    expect merged.unsupported.is_empty()
+  }
+}
+
+fn expect_as_without_option(releases: Str, comment: Str) {
+  listings = releases.split('|').list()
+  expect merged_for(listings, comment, keeps_older: true) == merged_for(listings, comment)
+}
+
+test "an older version stays as it's spelled, and so does each of several" {
+  theirs = ".. versionadded:: {each("0.7", "v0.10.0", "0.9rc1", "0.9+", "1", "1.0.1, for speed.")}"
+  comment = theirs + each("", "\n\n.. versionadded:: 0.8\n   Bytes.", "\n.. versionadded:: 0.7")
+  expect_older(each("1.0.2: A.f|2: A.f", "1.0.2: A; A.f"), comment, comment)
+}
+
+test "an older note stays on an item that has moved, beside the move's note" {
+  expect_older(
+    "1: g|2: A.f; moved g -> A.f",
+    ".. versionadded:: 0.7",
+    ".. versionadded:: 0.7\n\n.. versionchanged:: 2\n   Named ``g`` in earlier releases.",
+  )
+}
+
+test "an older added-in note isn't kept if a release lacks its item" {
+  expect_older("1:|2: A.f", ".. versionadded:: 0.7 Why.", ".. versionadded:: 2 Why.")
+  expect_as_without_option(
+    each(
+      "1:|2: A.f(x)",
+      "1:|2: A; A.f(x)",
+      "1: A.f(x)|2:",
+      "1: A.f(x)|2:|3: A.f(x)",
+      "1:|1.0.1: A.f(x)|2: A.f(x)",
+      "1: A.f(x)|1.0.1:|2: A.f(x)",
+    ),
+    ".. versionadded:: 0.7{each("", " Why.", "\n   The ``x`` parameter.")}",
+  )
+}
+
+test "an older note about a parameter isn't kept if a release lacks that parameter" {
+  expect_as_without_option(
+    each("1: A.f|2: A.f(x)", "1: A.f(x)|2: A.f", "1: A.f"),
+    each(
+      ".. versionadded:: 0.7 The ``x`` parameter.",
+      ".. versionadded:: 0.7 The ``other`` parameter.",
+      ":param x: It.\n  .. versionadded:: 0.7",
+    ),
+  )
+}
+
+test "an older deprecation stays, whatever the history says" {
+  releases = each(
+    "1: A; A.f(x deprecated) deprecated",
+    "1: A; A.f(x)|1.0.1: A; A.f(x deprecated) deprecated|2: A; A.f(x deprecated) deprecated",
+    "1: A; A.f(x deprecated) deprecated|2: A; A.f",
+  )
+
+  comment = ".. deprecated:: 0.9{each("", " Use g.")}\n\n:param x: It.\n  .. deprecated:: 0.8"
+  expect_older(releases, comment, comment)
+}
+
+test "--keep-older changes nothing for other versions, announcements or move notes" {
+  expect_as_without_option(
+    each("1: A.f(x)|2: A.f(x)", "1: A; A.f|2: A; A.f(x) deprecated"),
+    each(
+      ".. {each("versionadded", "deprecated")}:: {each("1.0", "1.0rc1", "1.0.dev0", "0.x", "NEXT")}",
+      ".. versionadded:: 0.7 Added the ``x`` and ``y`` parameters.",
+      ".. versionchanged:: 0.7 Added the ``x`` parameter.",
+      ".. versionchanged:: 0.7\n   Named ``g`` in earlier releases.",
+    ),
+  )
 }

@@ -23,7 +23,12 @@ pub data NothingFound {}
 // of rank.
 type Items = Map<Text, List<Text>>
 
-pub fn Plan.of<E>(history: History, files: [Text], read_file: fn(Str) -> Text fails E) -> Plan {
+pub fn Plan.of<E>(
+  history: History,
+  files: [Text],
+  read_file: fn(Str) -> Text fails E,
+  keeps_older: Bool = false,
+) -> Plan {
   require not history.releases.is_empty()
 
   var plan = Plan {}, sources = Library(files), by_module = Map<Text, Items>()
@@ -54,7 +59,7 @@ pub fn Plan.of<E>(history: History, files: [Text], read_file: fn(Str) -> Text fa
   }
 
   for module, items in by_module {
-    plan.annotate(history, listed, sources.module(module), items)
+    plan.annotate(history, listed, sources.module(module), items, keeps_older)
   }
 
   plan.changes.sort_by(change => change.file[..])
@@ -116,7 +121,14 @@ fn parameters_of(history: History, listed: Parameters, called: [Text]) -> List<T
   found
 }
 
-fn Plan.annotate(edit self, history: History, listed: Parameters, module: Module, items: Items) {
+fn Plan.annotate(
+  edit self,
+  history: History,
+  listed: Parameters,
+  module: Module,
+  items: Items,
+  keeps_older: Bool,
+) {
   var edits = List<Edit>()
   for local_name, definition in module.outline.definitions {
     called = items.get(local_name) else continue
@@ -126,6 +138,7 @@ fn Plan.annotate(edit self, history: History, listed: Parameters, module: Module
       names: called,
       notes: notes.for_item(history, called, parameters, class_of(history, items, local_name)),
       parameters,
+      keeps_older,
     }
 
     found = definition.variants.map(variant => variant.site.comment(module.source))

@@ -3,12 +3,13 @@ import ./listing { Status }
 import ./reader
 import ./samples { history_of }
 
-fn plan_for(releases: [Str], files: [(Text, Text)]) -> Plan {
+fn plan_for(releases: [Str], files: [(Text, Text)], keeps_older: Bool = false) -> Plan {
   sources = Map.of_pairs(files)
   Plan.of(
     history_of(releases),
     sources.keys(),
     file => copy sources.get(file) else panic("no such file"),
+    keeps_older,
   )
 }
 
@@ -678,9 +679,10 @@ test "a class and its later member say since when they've had an older name" {
 }
 
 // The docstring of p.f, which is also p.compat.f, after a run.
-fn with_alias(releases: [Str], comment: Str) -> Text {
+fn with_alias(releases: [Str], comment: Str, keeps_older: Bool = false) -> Text {
   source = function_with(comment)
-  plan = plan_for(releases, [("p/__init__.py", source), ("p/compat.py", "from . import f")])
+  plan =
+    plan_for(releases, [("p/__init__.py", source), ("p/compat.py", "from . import f")], keeps_older)
   docstring_after("def ", plan.changes.first()?.after else source).replace("\n  ", "\n").trim()
 }
 
@@ -736,6 +738,33 @@ test "a parameter's other name goes in its description, or beside its announceme
   theirs = ".. versionchanged:: 2 Added the ``b`` parameter."
   expect with_alias(releases, theirs)
     == "{own}\n\n.. versionadded:: 2\n   The ``b`` parameter.\n   {line}\n\n{theirs}"
+}
+
+test "a kept note gains and loses the line for a later name" {
+  (above, margin, name) = each(
+    ("", "", "p.compat.f"),
+    (
+      ".. versionadded:: 0.5\n   Available as ``p.compat.f`` since 2.\n\n:param b: It.\n",
+      "  ",
+      "p.compat.f(b)",
+    ),
+  )
+
+  theirs = "{above}{margin}.. versionadded:: 0.7"
+  with_line = "{theirs}\n{margin}   Available as ``{name}`` since 2."
+  releases: List<Str> = ["1: p.f(b)", "2: p.f(b); p.compat.f(b)", "3: p.f(b)"]
+  expect with_alias(releases[..2], each(theirs, with_line), keeps_older: true)
+    .starts_with(with_line)
+  expect with_alias(releases, with_line, keeps_older: true)
+    == theirs.replace("\n   Available as ``p.compat.f`` since 2.", "")
+}
+
+test "an older note isn't kept if only another name is that old" {
+  expect with_alias(
+    ["1: p.compat.f", "2: p.f; p.compat.f"],
+    ".. versionadded:: 0.7",
+    keeps_older: true,
+  ) == ".. versionadded:: 2\n   Available as ``p.compat.f`` since 1."
 }
 
 // A class with a method and a parameter is published in each of these, in order of rank.
