@@ -68,8 +68,8 @@ pub fn merge(lines: [Text], margin: Str, facts: Facts) -> Merged {
     }
 
     // A parameter's note may be both in its description and, with an explanation, at the margin.
-    if best_match(existing, note, is_nested: true) is some(at) { existing[at].note = index }
-    if best_match(existing, note, is_nested: false) is some(at) { existing[at].note = index }
+    if best_match(existing, note, facts, is_nested: true) is some(at) { existing[at].note = index }
+    if best_match(existing, note, facts, is_nested: false) is some(at) { existing[at].note = index }
   }
 
   // A new note follows the note before it at the margin, so that they stay together and in order.
@@ -202,12 +202,12 @@ fn needs_directive(note: Note, existing: [Existing]) -> Bool {
 }
 
 // Picks so that the next run would pick the same one.
-fn best_match(existing: [Existing], note: Note, is_nested: Bool) -> Size? {
+fn best_match(existing: [Existing], note: Note, facts: Facts, is_nested: Bool) -> Size? {
   is_needed = needs_directive(note, existing)
   best = try existing.find_max_by(found => {
     would_stay = found.topic.is_explained or is_needed
     (
-      can_stand_for(found, note, is_nested),
+      can_stand_for(found, note, existing, facts, is_nested),
       would_stay,
       is_in_time(found, note),
       not found.topic.may_be_a_feature,
@@ -215,7 +215,7 @@ fn best_match(existing: [Existing], note: Note, is_nested: Bool) -> Size? {
     )
   })
 
-  if can_stand_for(existing[best], note, is_nested) { best } else { none }
+  if can_stand_for(existing[best], note, existing, facts, is_nested) { best } else { none }
 }
 
 // Whether the directive has the note's version, or says that the item was added even earlier.
@@ -225,7 +225,13 @@ fn is_in_time(found: Existing, note: Note) -> Bool {
     or (note.kind is :added and not note.version.is_before(written))
 }
 
-fn can_stand_for(found: Existing, note: Note, is_nested: Bool) -> Bool {
+fn can_stand_for(
+  found: Existing,
+  note: Note,
+  existing: [Existing],
+  facts: Facts,
+  is_nested: Bool,
+) -> Bool {
   // "Added in 1.3: support for bytes" would become false if it got its function's earlier version.
   is_later_feature =
     note.kind is :added and found.topic.may_be_a_feature and not is_in_time(found, note)
@@ -233,6 +239,14 @@ fn can_stand_for(found: Existing, note: Note, is_nested: Bool) -> Bool {
     and found.note is none
     and has_same_subject(found, note)
     and not is_later_feature
+    and not gives_way(found, note, existing, facts)
+}
+
+// Whether it has no explanation, and a kept directive already dates the note's subject.
+fn gives_way(found: Existing, note: Note, existing: [Existing], facts: Facts) -> Bool {
+  not found.topic.is_explained
+    and not is_kept(found, facts)
+    and existing.any(other => is_kept(other, facts) and has_same_subject(other, note))
 }
 
 fn has_same_subject(found: Existing, note: Note) -> Bool {

@@ -441,3 +441,35 @@ test "--keep-older changes nothing for other versions, announcements or move not
     ),
   )
 }
+
+test "an unexplained note goes if there's an older one, whichever comes first" {
+  (kind, releases) = each(("versionadded", "1: A.f|2: A.f"), ("deprecated", "1: A; A.f deprecated"))
+  (older, other) = (".. {kind}:: 0.7{each("", " Why.")}", ".. {kind}:: {each("1", "2", "NEXT")}")
+  expect_older(releases, each("{older}\n\n{other}", "{other}\n\n{older}"), older)
+}
+
+test "a parameter's older note stays where it is, and an unexplained one in the other place goes" {
+  (kind, releases) =
+    each(("versionadded", "1: A; A.f(x)"), ("deprecated", "1: A; A.f(x deprecated)"))
+  (margin, entry) = (".. {kind}:: #\n   The ``x`` parameter.", ":param x: It.\n  .. {kind}:: #")
+  (old_margin, old_entry) = (margin.replace("#", "0.7"), entry.replace("#", "0.7"))
+  expect_older(
+    releases,
+    "{old_margin}\n\n{entry.replace("#", "1")}",
+    "{old_margin}\n\n:param x: It.",
+  )
+  expect_older(releases, "{margin.replace("#", "1")}\n\n{old_entry}", old_entry)
+  expect_older(releases, "{old_margin}\n\n{old_entry}", "{old_margin}\n\n{old_entry}")
+}
+
+test "an explained note beside an older one is corrected just as it is without the option" {
+  feature = ".. versionadded:: 0.7\n\n.. versionadded:: 2 Support for bytes."
+  expect_older("1: A.f|2: A.f", feature, feature)
+
+  theirs = ".. deprecated:: # Use g.\n\n.. deprecated:: 0.9 Don't pass bytes."
+  expect_older(
+    "1: A; A.f|2: A; A.f deprecated",
+    theirs.replace("#", "NEXT"),
+    theirs.replace("#", "2"),
+  )
+}
