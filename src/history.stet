@@ -172,6 +172,14 @@ pub fn History.newest(self) -> Size {
 
 pub fn History.is_current(self, name: Str) -> Bool { @is_listed(@newest(), name) }
 
+pub fn History.is_always_listed(self, name: Str) -> Bool {
+  for at in 0..@releases.size {
+    if not @is_listed(at, name) { return false }
+  }
+
+  true
+}
+
 // Whether the name, or anything that it's inside, is marked as deprecated.
 pub fn History.is_deprecated(self, release: Size, name: Str) -> Bool {
   names.lineage(name).any(outer => @status(release, outer) is :deprecated)

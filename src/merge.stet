@@ -2,6 +2,7 @@
 import ./directives { Directive, Topic, details_in, indentation, with_text }
 import ./entries
 import ./history { History }
+import ./names
 import ./notes { Note }
 import ./version { Version }
 
@@ -273,8 +274,24 @@ fn is_kept(found: Existing, facts: Facts) -> Bool {
 
 // The sentences for a kept added-in note. The item's other names may have come later than it did.
 fn kept_details(found: Existing, existing: [Existing], facts: Facts) -> List<Text> {
-  note = facts.notes[found.note else return []]
-  if is_repeat(found, note, existing) { [] } else { note.details() }
+  var sentences = found.directive.details().filter(sentence => is_trusted(sentence, found, facts))
+  if found.note is some(index) and not is_repeat(found, facts.notes[index], existing) {
+    sentences.append(facts.notes[index].details())
+  }
+
+  sentences.sorted_by(sentence => notes.alias_in(sentence) else "")
+}
+
+// Whether one of a kept directive's details is only about the time before the history.
+fn is_trusted(sentence: Str, found: Existing, facts: Facts) -> Bool {
+  if not notes.versions_in(sentence).all(version => facts.is_older(version)) { return false }
+
+  // Another name is said to have worked ever since, which the history can judge.
+  alias = notes.alias_in(sentence) else return true
+  facts.names.has(alias.cut('(').0)
+    and names.parameter_in(alias) == found.topic.parameter
+    and facts.history.is_always_listed(alias)
+    and not facts.notes.any(note => note.aliases.any(other => other.name == alias))
 }
 
 // Whether it's at the margin, though the parameter's description has the note too.
@@ -355,7 +372,14 @@ fn has_stale_details(found: Existing, facts: Facts) -> Bool {
     }))
   }
 
-  found.directive.rewrapped_details().any(sentence => not facts.notes.any(note => {
+  var doubted = found.directive.rewrapped_details()
+  if is_kept(found, facts) {
+    doubted.retain(
+      sentence => found.directive.kind is :added and not is_trusted(sentence, found, facts)
+    )
+  }
+
+  doubted.any(sentence => not facts.notes.any(note => {
     note.kind == found.directive.kind
       and note.parameter == found.topic.parameter
       and note.details().has(sentence)

@@ -473,3 +473,31 @@ test "an explained note beside an older one is corrected just as it is without t
     theirs.replace("#", "2"),
   )
 }
+
+test "a kept note's sentences about the older time stay, even if they've been rewrapped" {
+  sentence = each(
+    "Backported to 0.6.3 (0.6.x only).",
+    "Was also in release 0.2.",
+    "Was also in releases 0.2 through 0.4.",
+    "Named ``g`` in earlier releases.",
+  )
+
+  body = each("\n   {sentence}", "\n   {sentence}\n   Why.", " Why. {sentence}")
+  comment = ".. {each("versionadded", "deprecated")}:: 0.7{body}"
+  expect_older("1: A; A.f", comment, comment)
+}
+
+test "a kept added-in note loses a sentence that the history doesn't bear out, or is warned of" {
+  sentence = each(
+    "Backported to 1.0.1 (1.0.x only).",
+    "Was also in release 1.",
+    "Was also in releases 0.2 through 1.",
+    "Available as ``g`` since 0.5.",
+  )
+
+  start = ".. versionadded:: 0.7\n   Was also in release 0.1."
+  expect_older("1: A.f; g", "{start}\n   {sentence}", start)
+
+  rewrapped = ".. versionadded:: 0.7 {sentence}"
+  expect merged_for(["1: A.f; g"], rewrapped, keeps_older: true).unsupported == [rewrapped]
+}

@@ -551,6 +551,17 @@ pub fn is_detail(sentence: Str, kind: Kind) -> Bool {
   }
 }
 
+// The releases that one of those sentences names.
+pub fn versions_in(detail: Str) -> List<Version> {
+  detail.trim_suffix(".").words().filter_map(word => Version.parse(word))
+}
+
+// The name that it gives, if it's an "Available as" line.
+pub fn alias_in(detail: Str) -> Str? {
+  ["Available", "as", quoted, ..] = detail.words().list() else return none
+  between(quoted, "``", "``")
+}
+
 fn is_version(text: Str) -> Bool { Version.parse(text) is not none }
 
 fn between(text: Str, prefix: Str, suffix: Str) -> Str? {

@@ -759,6 +759,19 @@ test "a kept note gains and loses the line for a later name" {
     == theirs.replace("\n   Available as ``p.compat.f`` since 2.", "")
 }
 
+test "a kept note's older date for another name stays only if every release lists that name" {
+  (first, last, line) = each(
+    ("p.compat.f", "p.compat.f", "\n   Available as ``p.compat.f`` since 0.9."),
+    ("", "p.compat.f", "\n   Available as ``p.compat.f`` since 2."),
+    ("p.compat.f", "", ""),
+    ("p.old.f", "p.compat.f; moved p.old -> p.compat", ""),
+  )
+
+  theirs = ".. versionadded:: 0.7\n   Available as ``p.compat.f`` since 0.9."
+  expect with_alias(["1: p.f; {first}", "2: p.f; {last}"], theirs, keeps_older: true)
+    == ".. versionadded:: 0.7{line}"
+}
+
 test "an older note isn't kept if only another name is that old" {
   expect with_alias(
     ["1: p.compat.f", "2: p.f; p.compat.f"],
