@@ -105,6 +105,9 @@ table Line     | text: Str                              | is_maintainers: Bool {
   shared_entry | "x, y : int"                           | true
   inner_added  | "  .. versionadded:: 3"                | false
   inner_ending | "  .. deprecated:: 1"                  | false
+  inner_older  | "  .. versionadded:: 0.8"              | false
+  older_added  | ".. versionadded:: 0.7"                | false
+  older_ending | ".. deprecated:: 0.9"                  | false
   added_1      | ".. versionadded:: 1"                  | false
   added_2      | ".. versionadded:: 2"                  | false
   added_3      | ".. versionadded:: 3"                  | false
@@ -119,7 +122,9 @@ table Line     | text: Str                              | is_maintainers: Bool {
 test "whatever a comment holds, its maintainers' lines stay, and a second merge changes nothing" (
   lines: List<Line>,
 ) {
+  keeps_older = each(false, true)
   releases = each(
+    "1: A.f(x)|2: A.f(x deprecated) deprecated",
     "1: A.f(x)|3:",
     "1:|2: A; A.f|3: A; A.f(x)",
     "1:|1.0.1: g|2: g|3: A.f(x deprecated) deprecated; moved g -> A.f",
@@ -127,8 +132,8 @@ test "whatever a comment holds, its maintainers' lines stay, and a second merge 
     .split('|')
     .list()
 
-  once = text_for(releases, lines.map(line => line.text).join("\n").trim_chars("\n"))
-  expect text_for(releases, once) == once
+  once = text_for(releases, lines.map(line => line.text).join("\n").trim_chars("\n"), keeps_older)
+  expect text_for(releases, once, keeps_older) == once
   expect once.lines()
       .filter(text => Line.all.any(line => line.is_maintainers and line.text == text))
     == lines.filter(line => line.is_maintainers).map(line => line.text)
@@ -154,12 +159,15 @@ table Sentence | text: Str                                     | is_maintainers:
   parameter    | "The ``x`` parameter."                        | false
   backport     | "Backported to 1.0.1 (1.0.x only)."           | false
   like_alias   | "Available as ``g#`` since the start."        | true
+  older_span   | "Was also in release 0.2."                    | false
   span         | "Was also in releases 1 through 2."           | false
   former_name  | "Named ``g`` in earlier releases."            | false
 }
 
 table Label   | text: Str {
   missing     | ""
+  older       | "0.7"
+  older_beta  | "0.9b1"
   one         | "1"
   patch       | "1.0.1"
   two         | "v2.0"
@@ -240,7 +248,9 @@ fn DrawnComment.line_of(edit self, indent: Str, sentences: [Sentence]) -> Text {
 test "whatever a directive's explanation looks like, all of it stays, in order" (
   drawn: DrawnDirectives,
 ) {
+  keeps_older = each(false, true)
   releases = each(
+    "1: A; A.f(x)|3: A; A.f(x deprecated)",
     "1: A.f(x)|3:",
     "1:|2: A; A.f|3: A; A.f(x)",
     "1: A.f|1.1:|2: A.f(x) deprecated|3: A.f(x) deprecated",
@@ -251,8 +261,8 @@ test "whatever a directive's explanation looks like, all of it stays, in order" 
 
   var comment = DrawnComment {}
   for directive in drawn { comment.add(directive) }
-  once = text_for(releases, comment.lines.join("\n").trim_chars("\n"))
-  expect text_for(releases, once) == once
+  once = text_for(releases, comment.lines.join("\n").trim_chars("\n"), keeps_older)
+  expect text_for(releases, once, keeps_older) == once
 
   var rest = once[..]
   for explanation in comment.explanations {
@@ -268,9 +278,11 @@ test "an added-in note that is too early never stays without a warning" (drawn: 
 
   var comment = DrawnComment {}
   for directive in drawn { comment.add(directive) }
-  merged = merged_for(releases, comment.lines.join("\n").trim_chars("\n"))
+  merged = merged_for(releases, comment.lines.join("\n").trim_chars("\n"), each(false, true))
   for line in merged.lines {
-    if line.starts_with(".. versionadded:: 1") { expect merged.unsupported.has(line.trim()) }
+    if line.starts_with(".. versionadded:: 0") or line.starts_with(".. versionadded:: 1") {
+      expect merged.unsupported.has(line.trim())
+    }
   }
 }
 
@@ -500,4 +512,29 @@ test "a kept added-in note loses a sentence that the history doesn't bear out, o
 
   rewrapped = ".. versionadded:: 0.7 {sentence}"
   expect merged_for(["1: A.f; g"], rewrapped, keeps_older: true).unsupported == [rewrapped]
+}
+
+// A first word such as "0.7:2x" isn't a version.
+fn older_headings(lines: [Text]) -> List<Text> {
+  lines.filter(
+    line => line.contains(":: 0.") and not line.contains(":2x") and not line.contains(":64-bit")
+  )
+}
+
+test "every older heading stays if the item was always there, and without one the option is idle" (
+  drawn: DrawnDirectives,
+) {
+  releases = each("1: A.f(x)|3: A.f(x deprecated)", "1: A; A.f(x)|2: A; A.f(x) deprecated")
+  var comment = DrawnComment {}, recent = DrawnComment {}
+  for directive in drawn {
+    if directive.label is not :older | :older_beta { recent.add(directive) }
+
+    // An older move note fares as it always did.
+    if directive.kind is not :moved { comment.add(directive) }
+  }
+
+  text = comment.lines.join("\n").trim_chars("\n")
+  merged = merged_for(releases.split('|').list(), text, keeps_older: true)
+  expect older_headings(merged.lines) == older_headings(comment.lines)
+  expect_as_without_option(releases, recent.lines.join("\n").trim_chars("\n"))
 }

@@ -780,6 +780,37 @@ test "an older note isn't kept if only another name is that old" {
   ) == ".. versionadded:: 2\n   Available as ``p.compat.f`` since 1."
 }
 
+// The releases in which something is missing. It's often none.
+type Gaps = List<Position> where it.size <= 2
+
+test "just the notes of what every release has are kept, and all else is as without the option" (
+  function: Gaps,
+  parameter: Gaps,
+  alias: Gaps,
+) {
+  listings = List.filled_by(5, at => {
+    signature = if parameter.has(at) { "f" } else { "f(b)" }
+    own = if function.has(at) { "" } else { "p.{signature}" }
+    other = if alias.has(at) { "" } else { "p.compat.{signature}" }
+    "{five_labels[at]}: {own}; {other}"
+  })
+
+  releases = listings.map(listing => listing[..])
+  theirs = ".. versionadded:: 0.7 Fast.\n\n:param b: It.\n  .. versionadded:: 0.8 Safe."
+  after = with_alias(releases, theirs, keeps_older: true)
+  expect with_alias(releases, after, keeps_older: true) == after
+
+  // The heading describes p.f, unless the newest release lacks that.
+  is_always_there = if function.has(4) { alias.is_empty() } else { function.is_empty() }
+  var expected = with_alias(releases, theirs)
+  if is_always_there {
+    expected = expected.replace("1.8 Fast.", "0.7 Fast.")
+    if parameter.is_empty() { expected = expected.replace("1.8 Safe.", "0.8 Safe.") }
+  }
+
+  expect after == expected
+}
+
 // A class with a method and a parameter is published in each of these, in order of rank.
 const publishers: List<Text> = ["p", "p.core", "p.compat"]
 

@@ -48,9 +48,12 @@ fn source_of(statements: Statements, is_in_class: Bool, begins_at_quotes: Bool) 
 fn expect_same_listing(source: Str) {
   files: List<Text> = ["p.py"]
   lines = Survey.of("p", files, _ => copy source).lines
-  release = "1: {lines.join(";")}"
+
+  // With --keep-older, the notes of version 1 are from before the history.
+  (label, keeps_older) = each((1, false), (2, true))
+  release = "{label}: {lines.join(";")}"
   history = history_of([release])
-  planned = Plan.of(history, files, _ => copy source)
+  planned = Plan.of(history, files, _ => copy source, keeps_older)
   expect not planned.warnings.any(warning => warning.contains("no definition"))
 
   after = planned.changes.first()?.after else copy source

@@ -32,6 +32,16 @@ for branch in range(1, RELEASES // 10):
     assert text.count(f".. versionadded:: 1.{branch}.0\n") == 5 * CLASSES
 assert "parameter" not in text
 
+# With an older note on everything, only those of the oldest release's classes and methods stay.
+older = '""".. versionadded:: 0.7"""'
+body = body.replace("pass", older)
+source.write_text("".join(f"class C{number}:\n    {older}\n{body}" for number in range(CLASSES)))
+subprocess.run([os.environ["PROGRAM"], "--keep-older", "history", "src"], check=True)
+kept = source.read_text()
+assert kept.count(".. versionadded:: 0.7") == 6 * CLASSES
+for branch in range(1, RELEASES // 10):
+    assert kept.count(f".. versionadded:: 1.{branch}.0\n") == 5 * CLASSES
+
 # A subclass of each class doubles the listing, and its members need neither notes nor warnings.
 source.write_text(text + "".join(f"class D{n}(C{n}):\n    pass\n" for n in range(CLASSES)))
 listing = subprocess.check_output([os.environ["PROGRAM"], "--list", "big", "src"], text=True)
