@@ -348,9 +348,8 @@ pub fn Directive.corrected(self, note: Note) -> List<Text> {
     line.is_blank() or not details_in(line, @kind).is_empty() or result.has(line)
   }
 
-  var lines = @with_details(note.details())
-  if not @is_for(note.version) { lines[0] = heading(note, @margin, @remark) }
-  lines
+  lines = @with_details(note.details())
+  if @is_for(note.version) { lines } else { [heading(note, @margin, @remark)] + lines[1..] }
 }
 
 // Returns its lines with these details in place of its own.
@@ -359,12 +358,12 @@ pub fn Directive.with_details(self, sentences: [Text]) -> List<Text> {
   claim if @details() == sentences { result == @lines }
   claim result[1..] == @lines[1..] or @other_lines().is_prefix_of(result[1..])
   claim every line in @lines[1..] {
-    line.is_blank() or not details_in(line, @kind).is_empty() or result.has(line)
+    line.is_blank() or not details_in(line, @kind).is_empty() or result[1..].has(line)
   }
 
   if @details() == sentences { return @lines }
 
-  var lines = @without_details()
+  var body = @other_lines()
   body_margin = if @lines[1..].first_where(line => not line.is_blank()) is some(first) {
     copy indentation(first)
   } else {
@@ -372,8 +371,8 @@ pub fn Directive.with_details(self, sentences: [Text]) -> List<Text> {
   }
 
   // An explanation may end with a list or an example, which has to be closed.
-  if not sentences.is_empty() and @topic([]).is_explained { lines.push("") }
-  lines + sentences.map(sentence => "{body_margin}{sentence}")
+  if not sentences.is_empty() and @topic([]).is_explained { body.push("") }
+  @lines[..1] + (body + sentences.map(sentence => "{body_margin}{sentence}"))
 }
 
 // The lines of a note that the comment doesn't have yet.

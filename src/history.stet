@@ -170,9 +170,44 @@ pub fn History.newest(self) -> Size {
   @releases.size - 1
 }
 
+pub fn History.begins_after(self, version: Version) -> Bool {
+  require not @releases.is_empty()
+
+  claim result == every release in @releases { version.is_before(release.version) }
+
+  proof @has_oldest_first(version)
+  version.is_before(@releases[0].version)
+}
+
+// Whether no release is before the version.
+pub fn History.is_all_since(self, version: Version) -> Bool {
+  require not @releases.is_empty()
+
+  claim result == every release in @releases { not release.version.is_before(version) }
+
+  proof @has_oldest_first(version)
+  not @releases[0].version.is_before(version)
+}
+
+proof fn History.has_oldest_first(self, other: Version) {
+  require not @releases.is_empty()
+
+  spec oldest = @releases[0].version
+  claim every at in 0..@releases.size {
+    (not other.is_before(oldest) or other.is_before(@releases[at].version))
+      and (oldest.is_before(other) or not @releases[at].version.is_before(other))
+  } by {
+    @is_in_order(0, at)
+    version.versions_have_one_order(other, oldest, @releases[at].version)
+    version.versions_have_one_order(oldest, @releases[at].version, other)
+  }
+}
+
 pub fn History.is_current(self, name: Str) -> Bool { @is_listed(@newest(), name) }
 
 pub fn History.is_always_listed(self, name: Str) -> Bool {
+  claim result == every at in 0..@releases.size { @is_listed(at, name) }
+
   for at in 0..@releases.size {
     if not @is_listed(at, name) { return false }
   }

@@ -4,7 +4,6 @@ import ./entries
 import ./history { History }
 import ./names
 import ./notes { Note }
-import ./version { Version }
 
 // What the history says about one item.
 pub data Facts {
@@ -17,10 +16,6 @@ pub data Facts {
   parameters: List<Text>,
   // Whether to take the maintainers' word for the time before the oldest release.
   keeps_older: Bool,
-}
-
-fn Facts.is_older(self, version: Version) -> Bool {
-  version.is_before(@history.releases[0].version)
 }
 
 pub data Merged {
@@ -42,11 +37,16 @@ data Existing {
 }
 
 // A merge may remove a directive that has no explanation. In any other, it may only change the
-// first line and those that have details. It may not touch an announcement.
-spec fn Existing.may_change(self, line: Int, has_details: Bool) -> Bool {
+// first line and those that have details. It may not touch an announcement, and in a kept
+// directive it may only change an added-in note's details.
+spec fn Existing.may_change(self, line: Int, has_details: Bool, facts: Facts) -> Bool {
   @start <= line < @end
     and @topic.announced.is_empty()
-    and (not @topic.is_explained or line == @start or has_details)
+    and if is_kept(self, facts) {
+      @directive.kind is :added and line != @start and has_details
+    } else {
+      not @topic.is_explained or line == @start or has_details
+    }
 }
 
 // `lines` neither begins nor ends with a blank line, and its paragraphs begin with `margin`.
@@ -55,7 +55,7 @@ pub fn merge(lines: [Text], margin: Str, facts: Facts) -> Merged {
   spec written = find_directives(lines, margin, facts.parameters)
   claim every at, line in lines {
     line.is_blank() or result.lines.has(line) or any found in written {
-      found.may_change(at, not details_in(line, found.directive.kind).is_empty())
+      found.may_change(at, not details_in(line, found.directive.kind).is_empty(), facts)
     }
   }
 
@@ -89,7 +89,7 @@ pub fn merge(lines: [Text], margin: Str, facts: Facts) -> Merged {
   loop {
     invariant every done, line in lines[..at] {
       line.is_blank() or page.lines.has(line) or any found in written {
-        found.may_change(done, not details_in(line, found.directive.kind).is_empty())
+        found.may_change(done, not details_in(line, found.directive.kind).is_empty(), facts)
       }
     }
 
@@ -135,7 +135,11 @@ pub fn merge(lines: [Text], margin: Str, facts: Facts) -> Merged {
       lines[done] == found.directive.lines[1..][done - at - 1]
         and (lines[done].is_blank()
           or page.lines.has(lines[done])
-          or found.may_change(done, not details_in(lines[done], found.directive.kind).is_empty()))
+          or found.may_change(
+            done,
+            not details_in(lines[done], found.directive.kind).is_empty(),
+            facts,
+          ))
     }
 
     at = found.end
@@ -259,13 +263,35 @@ fn has_same_subject(found: Existing, note: Note) -> Bool {
 
 // Whether the directive keeps a version from before the history.
 fn is_kept(found: Existing, facts: Facts) -> Bool {
+  spec releases = facts.history.releases
+  spec is_older = found.directive.version() is some(version)
+    and every release in releases { version.is_before(release.version) }
+  spec is_from_the_start = any note in facts.notes {
+    has_same_subject(found, note)
+      and every release in releases { not release.version.is_before(note.version) }
+  }
+
+  claim result
+    == (facts.keeps_older
+      and is_older
+      and found.topic.announced.is_empty()
+      and (found.directive.kind is :deprecated
+        or (found.directive.kind is :added and is_from_the_start)))
+
+  // A kept added-in note sends a reader to every release, so the history's own has to cover them.
+  claim if result and found.directive.kind is :added {
+    any note in facts.notes {
+      note.kind is :added
+        and note.parameter == found.topic.parameter
+        and every release in releases { note.covers(release.version) }
+    }
+  }
+
   if not facts.keeps_older or not found.topic.announced.is_empty() { return false }
   written = found.directive.version() else return false
-  facts.is_older(written) and match found.directive.kind {
-    // It would send a reader to every release, so the history has to date it from the oldest.
+  facts.history.begins_after(written) and match found.directive.kind {
     :added => facts.notes.any(
-      note => has_same_subject(found, note)
-        and note.version.is_same(facts.history.releases[0].version)
+      note => has_same_subject(found, note) and facts.history.is_all_since(note.version)
     )
     :deprecated => true
     :moved => false
@@ -284,7 +310,9 @@ fn kept_details(found: Existing, existing: [Existing], facts: Facts) -> List<Tex
 
 // Whether one of a kept directive's details is only about the time before the history.
 fn is_trusted(sentence: Str, found: Existing, facts: Facts) -> Bool {
-  if not notes.versions_in(sentence).all(version => facts.is_older(version)) { return false }
+  if not notes.versions_in(sentence).all(version => facts.history.begins_after(version)) {
+    return false
+  }
 
   // Another name is said to have worked ever since, which the history can judge.
   alias = notes.alias_in(sentence) else return true
@@ -311,6 +339,9 @@ fn fate(found: Existing, existing: [Existing], facts: Facts) -> Fate {
   // A directive that a maintainer explained is never removed.
   claim if found.topic.is_explained { result is not :remove }
   claim if not found.topic.announced.is_empty() { result is :keep }
+  claim if is_kept(found, facts) {
+    if found.directive.kind is :added { result is :refresh(_) } else { result is :keep }
+  }
 
   if not found.topic.announced.is_empty() { return :keep }
   if is_kept(found, facts) {
