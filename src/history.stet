@@ -198,8 +198,6 @@ proof fn History.has_oldest_first(self, other: Version) {
       and (oldest.is_before(other) or not @releases[at].version.is_before(other))
   } by {
     @is_in_order(0, at)
-    version.versions_have_one_order(other, oldest, @releases[at].version)
-    version.versions_have_one_order(oldest, @releases[at].version, other)
   }
 }
 
