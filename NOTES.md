@@ -56,7 +56,7 @@ Notes that are already there:
 With `--keep-older`, these come before the rules above:
 - An older added-in note is kept just if every release has its item, under the name that the heading describes or a former one. An older deprecation is always left as it is.
 - A pre-release of an older version, such as `0.9rc1`, is older, and keeps its spelling. A version that can't be read, such as `0.x`, isn't older.
-- All of an item's older notes are kept, even if they repeat or contradict each other. Any other note of the same kind about that item goes if it has no explanation.
+- All of an item's older notes are kept, even if they repeat or contradict each other. An unexplained note that would otherwise be the item's own is then a duplicate, and goes.
 - A kept added-in note still gets and loses "Available as" lines, as rule 1 needs, and that does make its file out of date.
 - The command's other sentences stay in it if every version that they name is older. So does "Available as" with an older version, if every release lists that name for the item.
 

@@ -9,7 +9,7 @@ Writes added-in and deprecated-since notes into a Python library's docstrings an
     available-since --check HISTORY SOURCE   # only says whether the notes need work
     available-since --list NAME SOURCE       # prints a release's listing, for HISTORY
 
-SOURCE is the folder that holds the library's top package. Bad input, or a file that can't be read or saved, exits with 2. `--check` exits with 1 if a file is out of date, or if there's a warning that the history "doesn't bear out" a note. Warnings go to standard error, and don't otherwise change the exit code.
+SOURCE is the folder that holds the library's top package. Add `--keep-older` to any of the first three if you have [notes that are older than your history](#notes-that-are-older-than-the-history). Bad input, or a file that can't be read or saved, exits with 2. `--check` exits with 1 if a file is out of date, or if there's a warning that the history "doesn't bear out" a note. Warnings go to standard error, and don't otherwise change the exit code.
 
 ## From two releases' sources to notes
 Say that v1.0 is a checkout of release 1.0, and src is about to be 2.0. In both, `shapes/__init__.py` imports `Circle` from a private module. Since 1.0, its `size(self)` has become `area(self, units=None)`.
@@ -47,7 +47,7 @@ class Circle:
 ```
 
 ## Listing a release
-NAME is a top package or a lone module in SOURCE. `--list` exits with 2, and prints no listing, if NAME isn't there, if a file that it needs is unreadable or bad source, or if `--check` or `--diff` is given too.
+NAME is a top package or a lone module in SOURCE. `--list` exits with 2, and prints no listing, if NAME isn't there, if a file that it needs is unreadable or bad source, or if `--check`, `--diff` or `--keep-older` is given too.
 
 **Which names.** A module is public unless a part of its name below NAME begins with an underscore, or is `tests` or `conftest`. Modules get no line.
 - One with an `__all__` of plain strings offers just those names. A name there that leads to no definition or module inside NAME gets a warning in place of a line.
@@ -140,6 +140,19 @@ class Circle:
 
 An item that disappeared and returned counts from its return, with a line such as "Was also in releases 1.0 through 1.2." NOTES.md has the finer rules.
 
+## Notes that are older than the history
+If HISTORY begins at 1.0, a run changes `.. versionadded:: 0.7` to 1.0, or removes it from a member or a parameter. With `--keep-older`, the command takes your word for the time before the oldest release:
+
+    available-since --keep-older history src
+
+An added-in or deprecation note from that time keeps its version and its explanation, on a member or a parameter too. It gets no second note, and doesn't make its file out of date. 1.0 itself isn't from that time, and nor is 1.0rc1. Other notes, announcements and move notes fare as they do without the option, except that an unexplained duplicate of a kept note goes, whichever comes first. Give the option on every run, since one without it discards the older versions.
+
+The history still decides what its own releases have, so try `--diff` first:
+- **If a release lacks the item, its older added-in note isn't kept.** "Added in 0.7" would send a reader to that release, so it's corrected, removed or warned of as usual.
+- A kept added-in note still gains a line for another name that came later, and loses a sentence of the command's that the history doesn't bear out. Either makes its file out of date.
+
+An older deprecation stays as it is, even if the listings don't deprecate its item.
+
 ## Several names for one definition
 The heading describes one name, usually the shortest. Each other name that the newest release lists, and that isn't available in just the same releases, adds a line with its own main introduction:
 
@@ -195,6 +208,12 @@ Pairing an item with its owner, its other names, its parameters and its comment 
 
 Telling where the version ends, which sentences are the command's, which notes are announcements, whose description a note is in, and that the comment's lines keep their order and their repeats, are only tested.
 
+**Older notes.**
+- A directive is kept just when `--keep-older` applies, it isn't an announcement, its version is before every release, and it's either a deprecation or an added-in note whose item the history dates from the oldest release. So an added-in note is kept only if the history's own note covers every release.
+- Merging leaves each line of a kept note that has text as it is, including the first. The exception is a later line of an added-in note that has one of the command's own sentences.
+
+Reading the version, passing the option on, which of those sentences stay or are added, that no second note is written, and that other notes fare as before, are only tested.
+
 **Inherited members.** One counts as being as old as another name just when the newest release lists both, and it was found in every release that the other was. Finding what it inherits, which names it's compared with, and that the warning follows, are only tested.
 
 **Listings.** The lines are sorted. Given what each of a name's definitions says, combining them keeps every parameter, once, and keeps a mark just when they all have it. Merging the ancestors of a class's bases loses none and adds none. Nothing is printed until the whole listing has been worked out. Which names are listed, the order of parameters and of ancestors, and reading the definitions, are only tested.
@@ -206,7 +225,7 @@ Telling where the version ends, which sentences are the command's, which notes a
 - That a class is never found where it isn't, in drawn histories that move classes among modules, merge those, and make moves in patches. It's found wherever it is, apart from the cases that NOTES.md leaves open.
 - That annotating a drawn library at each release gives the same notes as a single run.
 - Parsing listings, and following imports. Python imports a function that's published in many ways, and has to find its note.
-- On drawn comments, that all of an explanation stays in order, that no added-in note stays too early without a warning, and that a second run changes nothing.
+- On drawn comments, that all of an explanation stays in order, that no added-in note stays too early without a warning, and that a second run changes nothing, with or without `--keep-older`.
 - On drawn histories, that an announcement is reported just when it's false, that a note in a parameter's description fares as it would at the margin, and that each of three names of a class, its method and its parameter is dated correctly.
 - That a listing has just the names and parameters that Python finds when it imports drawn packages, with stars, `del`, `__all__` and multiple inheritance.
 - On those, on real packages and on drawn comments, that HISTORY accepts the listing, that each name leads to a definition, and that annotating leaves the listing the same.
