@@ -178,43 +178,46 @@ A `versionadded` or `deprecated` is also a parameter's note if it's indented und
 **Other forms aren't checked against a parameter,** so they can be wrong while `--check` passes. Any other indented note is left alone, and so is a `versionchanged` in other words. A `versionadded` at the margin in other words, such as "New ``b`` and ``c`` options.", is taken to be about the function.
 
 ## What's proved
-The proofs are about calls that return. Each part says where its proofs stop.
+The proofs cover steps of a run, and say nothing if a step crashes or never ends. Each part says where its proofs stop. These are only tested throughout: reading listings and Python files, finding an item's comment and the notes in it, and putting the edited comment back. So no proof says that a file ends up with the right notes, or that `--check` fails if it doesn't.
 
 **Versions.** They compare as numbers, from the left, and a number that isn't written is 0. Two releases share a branch just when their first two numbers match.
 
-**Following an item.**
-- Once a listing is parsed, the history has just what it says for that release.
-- An item is found in just the releases that list the name that's traced there, and is deprecated just where they say so.
-- That name stays the same as far back as no move involves it, in a later release or anywhere among an older branch's patches. Only a declared move changes it. Where a branch ends, that may be one of its patches' moves.
-- The most specific move of a listed item is undone, for it and all that's in it. A name that such a move left has no past, unless it's deprecated or another move leads to it.
+**Following an item.** The command works out what each release would call an item, going back from the newest.
+- The history holds just what was read from each listing.
+- A release has the item just when it lists that name, and deprecates it just when it says so.
+- Only a declared move changes the name, though it may be a move in an older branch's patch. The name stays the same as far back as no such move involves it.
+- A listed item that moves takes along all that's in it, unless a more specific move applies. If its old name is still listed, that's a new item, unless it's deprecated or another move leads to it.
 
-Whether a patch's move is a backport or stays on its branch, which moves are refused, and what becomes of deprecated old names, merged modules and a name that's reused while its owner moves, are only tested.
+Only tested: whether a patch's move is a backport or stays on its branch, which moves are refused, and what becomes of deprecated old names, merged modules and a name that's reused while its owner moves.
 
-**The notes,** given the releases in which the item was found:
-- There's an added-in note just when the newest release has the item. With its backports and earlier spans, it covers all of them and no other release, and it leaves a release to an earlier span only if a later one lacks the item. Under one name, a member's or a parameter's counts as unnecessary just when it was found in every release that its owner was. Combining that over several names is only tested.
-- There's a deprecation note just when the newest release deprecates the item. It covers no release that doesn't. It leaves one out only if a later release lifted that deprecation or dropped the item, so that such a backport is still named is only tested.
-- There are no move notes just when the item always had the same name, or the same one inside its owner. Each is headed by a release that has the item, and gives a name that it had before. A single move's note covers no release with another name, and each with the new name since the last that had another. That several notes add up to the right name in every release is only tested.
-- No heading is a backport: it's on a branch that began with what it describes, or on the last branch to have that. Each backport is on an older branch that began without it.
-- Of the other names that were found for it, just those that are available in different releases get an "Available as" line, and each is listed in every release from that line's version on. That the version is no later than it should be, and that the lines are sorted, are only tested.
-- A new note's heading and sentences name just those releases.
-- A parameter counts as bearing out an announcement just when it was found, under some name, in every release from that version on.
+**Working out an item's notes,** given the releases that have it:
+- It has an added-in note just when the newest release has it. With its backports and "Was also in" lines, the note covers every release that has the item, and no other. "Was also in" is only for releases that came before a gap.
+- Under one name, a member or a parameter can do without that note just when it's in every release that its class or function is in.
+- It has a deprecation note just when the newest release deprecates it. The note covers no release that doesn't. It leaves one out only if a later release lifted the deprecation or dropped the item.
+- It has move notes just when its name has changed, other than along with its owner's. Each is dated by a release that has the item, and gives a name that it had before. A single move's note covers no release with another name, and every one with the new name since the last that had another.
+- A note's own version is never a backport: its branch began with what the note describes, or is the last to have that. Each backport is on an older branch that began without it.
+- Another name gets an "Available as" line just when it's available in different releases. Its former names count, so one that only moved gets no line. The name is listed in every release from the line's version on.
+- A new note's text names just the releases that were worked out.
+- A parameter bears out an announcement just when every release from that version on has it, under some name.
 
-Pairing an item with its owner, its other names, its parameters and its comment is only tested. So is that the notes then reach the comment, that outdated ones leave it or get a warning, and that `--check` then fails.
+Only tested: pairing an item with its owner, its other names and its parameters, and judging a member or a parameter that has several names. So is that a deprecation's backport is still named after a gap, that several move notes add up to the right name in every release, and that "Available as" lines are sorted and no later than they should be.
 
 **Explanations.**
-- Merging notes into a comment keeps each line that has text, as it is. The exceptions are a directive with no explanation, a directive's first line, and a line in one that has one of the command's own sentences. None of them applies to an announcement.
-- A directive counts as unexplained only if it has nothing but those sentences, or "The ``x`` parameter." One with an explanation is never chosen for removal.
-- Correcting a directive, or taking the command's sentences out of it, keeps what follows the version on its first line, and all of its other sentences in order.
+- Editing a comment keeps each line that has text, as it is, with three exceptions: a note with no explanation, a note's first line, and a line in a note that has one of the command's own sentences. An announcement keeps all of its lines.
+- A note counts as unexplained only if it has nothing but those sentences, or "The ``x`` parameter." An explained one is never chosen for removal.
+- Correcting a note, or taking the command's sentences out of it, keeps what follows the version on its first line, and all of its other sentences in order.
 
-Telling where the version ends, which sentences are the command's, which notes are announcements, whose description a note is in, and that the comment's lines keep their order and their repeats, are only tested.
+That protects your words, but not the version above them. Only tested: which note is corrected, where its version ends, which sentences are the command's, which notes are announcements, and what a note is about. So is that a comment's lines keep their order and their repeats, in a kept note too.
 
-**Older notes.**
-- A directive is kept just when `--keep-older` applies, it isn't an announcement, its version is before every release, and it's either a deprecation or an added-in note whose item the history dates from the oldest release. So an added-in note is kept only if the history's own note covers every release.
-- Merging leaves each line of a kept note that has text as it is, including the first. The exception is a later line of an added-in note that has one of the command's own sentences.
+**Older notes.** With `--keep-older`, a note is kept just when its version is before every release, and it's one of these. Announcements are apart, since they're never edited.
+- A deprecation, whatever the history says. The rules above for a deprecation note don't apply to it.
+- An added-in note whose item is in every release. That goes by the name that the heading describes, and a parameter's note has to use the parameter's current name. So one that still has a renamed parameter's old name isn't kept, and can be removed with no warning.
 
-Reading the version, passing the option on, which of those sentences stay or are added, that no second note is written, and that other notes fare as before, are only tested.
+A kept note's lines of text stay as they are, including its version. The exception is a later line of an added-in note that has one of the command's own sentences.
 
-**Inherited members.** One counts as being as old as another name just when the newest release lists both, and it was found in every release that the other was. Finding what it inherits, which names it's compared with, and that the warning follows, are only tested.
+Only tested: reading the version, passing the option on, which of those sentences stay or are added, and that no second note is written. Nor is anything more proved of the notes beside a kept one: an unexplained deprecation there can be removed even if it's true.
+
+**Inherited members.** One counts as being as old as another name just when the newest release lists both, and it's in every release that the other is in. Finding what it inherits, which names it's compared with, and that the warning follows, are only tested. Its parameters and its deprecation aren't checked at all, so they can change with no note and no warning.
 
 **Listings.** The lines are sorted. Given what each of a name's definitions says, combining them keeps every parameter, once, and keeps a mark just when they all have it. Merging the ancestors of a class's bases loses none and adds none. Nothing is printed until the whole listing has been worked out. Which names are listed, the order of parameters and of ancestors, and reading the definitions, are only tested.
 
