@@ -55,3 +55,61 @@ I saw each of these. They look deliberate, or the spec leaves them open, but the
 - **Should notes in other words be left as they are?** ```.. versionadded:: 0.5 / New ``b`` and ``c`` options.``` is changed to the function's 1.0, though both came in 2.0.
 - **Should a bare note below a paragraph count as a duplicate?** `.. versionadded:: 1.5` below "It accepts bytes too." is removed from a function that dates from 1.0.
 - **Should both of a constant's comments be read?** If it has `#:` lines above it and a string below, only the string is annotated, and a false note in the `#:` lines stays.
+
+## 2027-01-08, of 42dee44
+
+**Tried.** This looks where the review above didn't, and doesn't repeat its bugs. About 60 small cases, mostly of which definition a name leads to, reused names, and comments that aren't plain docstrings. On 41 real packages, I compared the docstrings' doctests and docutils' reading of them before and after a run, and found no harm. I imported 39 of those too, looked for the notes at run time, and called one. 36,000 drawn files with odd quotes, spaces and escapes all kept their code and their listing. A second run changed at least two, with odd `#:` comments: one as in bug 7, and one with a lone backslash. 37,000 runs on drawn histories with arbitrary moves gave no panic, and a second run changed nothing. 2,000 releases, 50,000 names in one file and 1,000 star imports each took 5 seconds or less. A full disk for the output, file names that aren't UTF-8 and a pipe in SOURCE did no harm.
+
+Inputs are written as above. Every run of a bug's input gave no warning about it, and `--check` passed after each run that annotated.
+
+### Bugs, worst first
+1. **A run breaks a library that uses its docstrings as data.**
+   - Input: jsonpath_ng 1.8.0, whose PLY lexer has `def t_NUMBER(self, t): r'-?\d+'`. 2.0 is what `--list` prints, and 1.0 is the same without `t_NUMBER`.
+   - Right: the library still works, by rule 5 ("my code does what it did"), or at least there's a warning.
+   - Did: put the note inside the regular expression. `jsonpath_ng.parse("a[1]")` worked before, and now raises `JsonPathLexerError`. With notes on more of its methods, the parser can't be built at all.
+   - Also: `class C` with `__slots__ = ("__doc__", "x")` gets a docstring, and then importing it raises `ValueError`.
+2. **Adding a re-export overwrites the versions of hand-written feature notes.**
+   - Input: 1.0 and 1.5 are `p.core.f(a)`, and 2.0 is `p.core.f(a); p.f(a)`. The notes are `.. versionadded:: 1.0` and `.. versionadded:: 1.5 / Support for bytes.`
+   - Right: 1.5 stays. It's true, and NOTES.md takes an explained note that is later than its item to describe a later feature. No listing can give that version back.
+   - Did: changed it to `.. versionadded:: 2.0 / Support for bytes.`, below a line that says that `p.core.f` dates from 1.0. Every such note gets 2.0, and taking the re-export out again doesn't restore it. If both names are deprecated, a true `.. deprecated:: 1.5` becomes 2.0 as well.
+3. **"Available as" names a release that lacks the item, if the name was reused.**
+   - Input: 1.0 is `p.core.f(a)`. 2.0 is `p.core.f(a); p.core.old(a); moved p.core.f -> p.core.old`, so its `f` is a new function. 3.0 lists those two, and the re-export `p.f(a)`.
+   - Right: "since 2.0", by rule 1. 1.0's `p.core.f` is the other function, and without 3.0 the command itself dates `f` from 2.0. NOTES.md dates the line "from when that spelling arrived", but here the spelling was another item's.
+   - Did: wrote "Available as ``p.core.f`` since 1.0." on the new function.
+4. **Of a name that each branch imports, only the last branch's definition is seen.**
+   - Input: `p/__init__.py` has `from ._posix import f` under `if os.name == "posix":`, and `from ._win import f` under `else:`. They are `f(a, mode)`, with `.. versionadded:: 1.0`, and `f(a, drive)`. 1.0 lacks `p.f`, and 2.0 has it.
+   - Right: both say 2.0, since "every branch's version of a function gets the notes". `--list` combines their parameters.
+   - Did: annotated only `_win.py`, and left the false 1.0 on the function that POSIX users get. `--list` printed `p.f(a, drive)`. With `try:` and `except ImportError:`, only the fallback is listed and annotated.
+5. **A stand-in hides the class or function that is really imported.**
+   - Input: `from ._real import C` under `try:`, and a stub `class C` under `except ImportError:`. The real one has `__init__(self, host)`, a method `m` and `.. versionadded:: 1.0`. Only 2.0 lists `p.C`.
+   - Right: the real class gets 2.0, by rule 1, and `--list` has `host` and `p.C.m()`, since a class brings its methods.
+   - Did: annotated the stub, and left the false 1.0. `--list` printed only the stub's `p.C(*a)`.
+   - Also: the real class is passed over if the fallback is `C = object`, or if it's `C = None` and `C: type | None` comes first, though NOTES.md provides for `None`. So is a function whose import replaces a `def` above it.
+6. **Renaming a function that has its module's name re-dates the rest of the module.**
+   - Input: `p/__init__.py` has `from .area import area`, so `--list` gives 1.0 as `p.area(x); p.area.area(x); p.area.square(x)`. 2.0 renames the function: `p.size(x); p.area.size(x); p.area.square(x); moved p.area -> p.size; moved p.area.area -> p.area.size`.
+   - Right: `square` dates from 1.0. It's in the module, which didn't move, and both releases list it.
+   - Did: changed its `.. versionadded:: 1.0` to 2.0. With `--keep-older`, a 0.5 there is lost too.
+7. **A `#:` comment's notes aren't read if its first line is spaced differently.**
+   - Input: `#:  The limit.` with two spaces, then `#:`, `#: .. versionadded:: 1.0` and `K = 1`. Only 2.0 lists `p.K`.
+   - Right: 1.0 becomes 2.0, by rule 1. The note isn't indented under anything.
+   - Did: left the false 1.0, and wrote the 2.0 note below it and one space deeper, inside its body. A new deprecation goes there too. `#:The limit.`, with no space, also leaves the 1.0.
+8. **A dataclass is given its base's constructor.**
+   - Input: `class B` has `__init__(self, a, b)`, and `@dataclass class S(B)` has the field `x`.
+   - Right: `p.S`, with no brackets, as README.md says of generated constructors. `S` takes neither `a` nor `b`.
+   - Did: listed `p.S(a, b)`. If `b` came in 2.0, `S` gets a note that it gained that parameter.
+9. **`--list` leaves out names that a decorator adds to `__all__`.**
+   - Input: `__all__ = []`, a function `export` that calls `__all__.append(f.__name__)`, and `@export def f(a)`.
+   - Right: a line for `p.f`, since README.md says that a computed `__all__` is passed over, or else a warning.
+   - Did: printed an empty listing, and exited with 0. If `__all__` begins with some names, it lists only those.
+10. **A hand-written backport is garbled.**
+    - Input: 1.9 lacks `p.f`, and 1.9.3 and 1.10 have it. The note is `.. versionadded:: 1.9.3 and 1.10`.
+    - Right: a heading that names 1.10 once, or a warning.
+    - Did: wrote `.. versionadded:: 1.10 and 1.10`, and the backport's line. `1.9.3, 1.10` becomes `1.10 1.10`.
+
+### For the owner to decide
+I saw each of these, with no warning.
+- **Should a deprecation end when its decorator is removed?** The command writes a note for `@deprecated` in 2.0. If 3.0 drops the decorator, `--list` reads that note and marks the item again, so it stays deprecated until someone deletes the note by hand.
+- **Should an explained `.. versionadded:: NEXT` be filled in?** On a function that is new in 2.0, `NEXT / Replaces g.` stays for good, and gets a 2.0 note beside it. So does one under `:param b:`. A deprecation's NEXT is filled in, and so is an explained `2.0rc1`.
+- **Should a deprecated re-export get a note?** If `p.a.f` moves to `p.b.f`, and stays as an import that the listing deprecates, no note says so.
+- **Should documentation in other places be read, or warned of?** A false `.. versionadded:: 1.0` stays in `property(get, doc="…")`, in a class's `__doc__ = …` and in a setter's docstring. The docstring that is added to such a class is overridden, so its note never shows. That happens to pyasn1's string types.
+- **Should a feature's note keep its version across a gap?** If `f` is in 1.0 and 1.5, and returns in 1.7, `.. versionadded:: 1.5 / Support for bytes.` becomes 1.7. Rule 1 asks for that, but the 1.5 can't be got back.
