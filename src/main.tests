@@ -274,3 +274,41 @@ test "neither the oldest release nor its pre-release is older" with scenarios {
       + "-\n-        .. versionadded:: 1.0rc1\n         \"\"\"\n",
   )
 }
+
+test "a lexer's and a parser's rules get a warning in place of a note" with scenarios {
+  releases: List<(Str, Str)> = [
+    ("1.0", "p.L\n"),
+    ("2.0", "p.L\np.L.t_NUMBER(t)\np.L.p_sum(p)\np.L.p_empty(p)\np.p_value(sample)\n"),
+  ]
+
+  rules = [
+    documented("class L:", [".. versionadded:: 1.0"]),
+    "    def t_NUMBER(self, t):\n        r'-?\\d+'\n        return t\n",
+    "    def p_sum(self, p):\n        \"sum : sum PLUS NUMBER\"\n",
+    "    def p_empty(self, p):\n        pass\n\n",
+  ].join("\n")
+
+  why = "its docstring wasn't edited, because a lexer or a parser may read it as a rule"
+  warnings = ["8: p.L.t_NUMBER", "12: p.L.p_sum", "14: p.L.p_empty"]
+    .map(place => "available-since: warning: p.py:{place}: {why}\n")
+    .join("")
+
+  scenarios.run(main, autostart: false, () => {
+    expect run_on("h s", releases, "{rules}def p_value(sample):\n    \"\"\"Does it.\"\"\"\n")
+      == CommandResult { stdout: "updated p.py\n", stderr: warnings }
+    expect read_file("s/p.py")
+      == rules + documented("def p_value(sample):", [".. versionadded:: 2.0"])
+    expect run_command("--check h s") == CommandResult { stderr: warnings }
+  })
+}
+
+test "a class with a slot for __doc__ gets a warning in place of a note" with scenarios {
+  releases: List<(Str, Str)> = [("1.0", "p.Slotted\n"), ("2.0", "p.Slotted\n")]
+  source = "class Slotted:\n    __slots__ = (\"__doc__\", \"x\")\n"
+  scenarios.run(main, autostart: false, () => {
+    expect run_on("{each("--check", "")} h s", releases, source) == CommandResult {
+      stderr: "available-since: warning: p.py:1: p.Slotted: "
+        + "its docstring wasn't edited, because its __slots__ names __doc__\n",
+    }
+  })
+}
