@@ -11,7 +11,7 @@
 2. A backport is named apart from the main introduction, and never passed off as it.
 3. A member or a parameter has no added-in note only if it's in every release that its class or function is in, under each of its current names.
 4. Versions compare as numbers: 1.10 is after 1.9.
-5. My explanations are never lost, and my code does what it did.
+5. My explanations are never lost, and my code does what it did, within the limit that README.md gives for docstrings that are data.
 6. Running the command again changes nothing.
 7. A preview or a refused input changes no file, and a crash never leaves half a file.
 8. HISTORY accepts every printed listing, and each of its names leads to a definition, its own or inherited, in that source.
@@ -66,6 +66,7 @@ The source:
 - A member's or a parameter's heading describes the first such name that the newest release lists it under. A member also gets a note if it's missing from a release that its class's heading covers.
 - A name without a definition of its own gets no note, and a warning. An inherited member is spared that if it's in every release that its class is in, or that a current name of the inherited definition is in. A base may be anywhere in SOURCE, and if its file can't be read, the warning stays.
 - A docstring that is in brackets or made of several strings isn't read or edited, and gets a warning if it needs a note.
+- A docstring that is data is still read. A note in it that is out of date only gets the warning, which doesn't fail `--check`. A rule's `self` may have any name, and a `*t` isn't `t`.
 - A name with no line of its own, such as `b` in `a = b = 1`, either in `a, b = 1, 2` or `x` in `if c: x = 1`, is listed, but gets a warning in place of a note. Any plain assignment to it counts first.
 - A missing docstring is added, so a method that inherited its documentation stops doing so. An assignment gets a `#:` comment, unless a string follows it.
 - Every branch's version of a function gets the notes. Overloads and property setters don't, if there's an implementation.

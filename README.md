@@ -177,6 +177,13 @@ A `versionadded` or `deprecated` is also a parameter's note if it's indented und
 
 **Other forms aren't checked against a parameter,** so they can be wrong while `--check` passes. Any other indented note is left alone, and so is a `versionchanged` in other words. A `versionadded` at the margin in other words, such as "New ``b`` and ``c`` options.", is taken to be about the function.
 
+## Docstrings that are data
+A note changes a docstring, or adds one, so it can break code that reads `__doc__`. The source can't always tell which code does. These two keep their docstring, or their lack of one, and get a warning if they need a note:
+- A function or method whose name begins with `t_` or `p_`, and whose only parameter, apart from `self`, is `t` or `p`. That's how PLY's lexers and parsers write their rules.
+- A class whose `__slots__` names `__doc__`, in a string in the statement that sets or extends it.
+
+**Every other docstring is taken to be documentation.** So a run can still change what your code does if a rule is written another way, as `t_NUMBER(token)` is, if `__slots__` gets `__doc__` from a variable, or if a docstring is a usage message, a template or some other data. Try `--diff` first, and leave such names out of the listings.
+
 ## What's proved
 The proofs cover steps of a run, and say nothing if a step crashes or never ends. Each part says where its proofs stop. These are only tested throughout: reading listings and Python files, finding an item's comment and the notes in it, and putting the edited comment back. So no proof says that a file ends up with the right notes, or that `--check` fails if it doesn't.
 
@@ -233,6 +240,7 @@ Only tested: reading the version, passing the option on, which of those sentence
 - That a listing has just the names and parameters that Python finds when it imports drawn packages, with stars, `del`, `__all__` and multiple inheritance.
 - On those, on real packages and on drawn comments, that HISTORY accepts the listing, that each name leads to a definition, and that annotating leaves the listing the same.
 - That the code stays the same. Python's own parser compares real packages before and after, and reads back docstrings that are laid out in many ways.
+- That the two kinds of docstring that are data stay as they are, and no others. Python runs functions and classes that are written in many ways, before and after.
 - That a crash, another run or an edit made meanwhile doesn't damage a file.
 
 A history of 200 releases and 20,000 methods (45 MB) takes about 5 seconds and 85 MB of memory. With a second name for each, it takes about 9 seconds and 130 MB. Listing SymPy, which has 308,000 names, takes about 2 seconds and 100 MB.

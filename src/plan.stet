@@ -154,9 +154,10 @@ fn Plan.annotate(
           merged.lines.is_empty() and site.form is :marked(_, _) and merges.any(is_deprecating)
         match site.rewrite(module.source, if needs_mark { [""] } else { merged.lines }) {
           some(change) => edits.push(change)
-          none if site.is_shared =>
-            problems.push("its comment wasn't edited, because it has no line of its own")
-          none => problems.push("its docstring wasn't edited, because it isn't one plain string")
+          none => problems.push(
+            site.obstacle?.warning
+              else "its docstring wasn't edited, because it isn't one plain string"
+          )
         }
       }
 

@@ -6,9 +6,16 @@ import ./tokens
 // Replaces the bytes `start..end` of a source file.
 pub data Edit { start: Size, end: Size, text: Text }
 
-// Where a definition's comment is, or would go. It's shared if a comment there would also be about
-// another name or statement, and then it's only read.
-pub data Site { start: Size, end: Size, indent: Text, form: Form, is_shared: Bool = false }
+// Where a definition's comment is, or would go. If there's an obstacle, it's only read.
+pub data Site { start: Size, end: Size, indent: Text, form: Form, obstacle: Obstacle? = none }
+
+pub table Obstacle | warning: Str {
+  // A comment there would also be about another name or statement.
+  shared_line      | "its comment wasn't edited, because it has no line of its own"
+  parser_rule      | "its docstring wasn't edited, because a lexer or a parser may read it as a rule"
+  // Python refuses such a class if it has a docstring.
+  doc_slot         | "its docstring wasn't edited, because its __slots__ names __doc__"
+}
 
 pub type Form =
   // `removal` takes the whole docstring out, if its definition can do without one.
@@ -105,9 +112,9 @@ fn is_lone_entry(lines: [Text]) -> Bool {
   lines[0].trim_start().starts_with(":param ") and lines[1..].all(line => field_name(line) is none)
 }
 
-// Returns the edit that gives the comment these lines, or none if it is shared or unsupported.
+// Returns the edit that gives the comment these lines, or none if it can't be edited.
 pub fn Site.rewrite(self, source: Str, new_lines: [Text]) -> Edit? {
-  if @is_shared { return none }
+  if @obstacle is not none { return none }
   lines = @with_placeholder(source, new_lines)
   text = match @form {
     :docstring(some(removal)) if lines.is_empty() => return removal

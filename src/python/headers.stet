@@ -25,6 +25,14 @@ pub fn decorators_after(lines: [Line]) -> List<Str> {
 pub fn function_shape(header: [Token], decorators: [Str], is_method: Bool) -> Shape {
   if is_method and decorators.any(name => makes_property(name)) { return :value }
 
+  :function(
+    passed_parameters(header, decorators, is_method)
+      .filter(name => names.is_parameter(name) and not name.trim_chars("*").starts_with("_"))
+  )
+}
+
+// The parameters that a caller passes, and any bare `*`.
+fn passed_parameters(header: [Token], decorators: [Str], is_method: Bool) -> List<Text> {
   var parameters = bracketed_entries(header).filter_map(entry => parameter_in(entry))
   is_static = decorators.any(name => name.ends_with("staticmethod"))
 
@@ -33,11 +41,19 @@ pub fn function_shape(header: [Token], decorators: [Str], is_method: Bool) -> Sh
     _ = parameters.remove(0)
   }
 
-  :function(
-    parameters.filter(
-      name => names.is_parameter(name) and not name.trim_chars("*").starts_with("_")
-    )
-  )
+  parameters
+}
+
+// Whether it looks like one of PLY's rules, whose docstring is a regular expression or a grammar.
+pub fn is_parser_rule(leaf: Str, header: [Token], decorators: [Str], is_method: Bool) -> Bool {
+  if not leaf.starts_with("t_") and not leaf.starts_with("p_") { return false }
+
+  // A rule in a class may have no `self`, or call it something else.
+  [false, is_method].any(has_receiver => {
+    others = passed_parameters(header, decorators, has_receiver)
+      .filter(name => name != "self" and name != "*")
+    others is [only] and only[..] is "t" | "p"
+  })
 }
 
 // What a method calls `self`.

@@ -36,3 +36,15 @@ test "a class's bases are its dotted names, with or without a subscript" {
   header = tokens.lines("class A[T](B, m.C[T, (U)], f(D), E[T].f, *g, metaclass=M): x = (y)")[0]
   expect class_shape(header.tokens) == :class(["B", "m.C"])
 }
+
+test "a rule in a class may have no self, or call it something else" {
+  (code, is_rule) = each(
+    ("def t_A({each("t", "cls, t", "this, p")}): pass", true),
+    ("@staticmethod\ndef t_A(t): pass", true),
+    ("@staticmethod\ndef t_A(a, t): pass", false),
+  )
+
+  lines = tokens.lines(code)
+  last = lines.size - 1
+  expect is_parser_rule("t_A", lines[last].tokens, decorators_after(lines[..last]), true) == is_rule
+}

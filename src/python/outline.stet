@@ -95,13 +95,18 @@ fn Reader.read_line(edit self, source: Str, lines: [Line], at: Size) {
     if name is some(known) {
       @given_values.add(known)
       decorators = headers.decorators_after(lines[..at])
+      is_method = not @scopes.is_empty()
       shape: Shape = if is_class {
         headers.class_shape(line.tokens)
       } else {
-        headers.function_shape(line.tokens, decorators, is_method: not @scopes.is_empty())
+        headers.function_shape(line.tokens, decorators, is_method)
       }
 
-      site = body_site(source, lines[at..])
+      var site = body_site(source, lines[at..])
+      if not is_class and headers.is_parser_rule(leaf, line.tokens, decorators, is_method) {
+        site.obstacle = :parser_rule
+      }
+
       variant = Variant { site, shape, has_deprecated_decorator: decorators.has("deprecated") }
       @define(known, variant, role_after(lines[..at]))
     }
@@ -116,6 +121,7 @@ fn Reader.read_line(edit self, source: Str, lines: [Line], at: Size) {
   if @scopes.last() is some(scope) and not scope.is_class and scope.receiver is none { return }
 
   for index, statement in statements.split(line.tokens) {
+    if statements.gives_doc_slot(statement) { @keep_class_docstring() }
     match statement[0].text {
       "del" => @read_deletion(statement)
       "from" if @scopes.is_empty() => for entry in take imports.parse(statement) {
@@ -130,6 +136,12 @@ fn Reader.read_line(edit self, source: Str, lines: [Line], at: Size) {
       else => @read_assignment(source, lines, at, statement, is_first: index == 0)
     }
   }
+}
+
+fn Reader.keep_class_docstring(edit self) {
+  some(Scope { name: some(name), is_class: true, .. }) = @scopes.last() else return
+  edit class = @outline.definitions.get(name) else panic("a scope that has a name is defined")
+  class.variants[class.variants.size - 1].site.obstacle = :doc_slot
 }
 
 // `statement` is on `lines[at]`. The line's comment belongs to its first statement, and there to a
@@ -150,13 +162,15 @@ fn Reader.read_assignment(
     begins_line = statement[0].start == lines[at].tokens[0].start
     site = if not is_first or (leading is not none and leading != target) {
       shared_site(statement, none)
+    } else if begins_line and leading is none {
+      Site { ..assignment_site(source, lines, at), obstacle: :shared_line }
     } else if begins_line {
-      Site { ..assignment_site(source, lines, at), is_shared: leading is none }
+      assignment_site(source, lines, at)
     } else {
       shared_site(statement, mark_after(source, lines[at]))
     }
 
-    if site.is_shared {
+    if site.obstacle is some(:shared_line) {
       @define(name, Variant { site }, :shared_assignment)
     } else {
       if statement.first_items(4).map(token => token.text) is not [_, "=", "None"] {
@@ -366,7 +380,7 @@ fn mark_after(source: Str, line: Line) -> Str? {
 fn shared_site(statement: [Token], mark: Str?) -> Site {
   start = statement[0].start
   marks: List<Text> = if mark is some(text) { [text] } else { [] }
-  Site { start, end: start, indent: "", form: :marked(marks, ""), is_shared: true }
+  Site { start, end: start, indent: "", form: :marked(marks, ""), obstacle: :shared_line }
 }
 
 // Returns none if the first statement in `body` isn't a docstring.

@@ -66,6 +66,25 @@ pub fn assigned(statement: [Token]) -> List<List<Str>> {
   found
 }
 
+// Whether a statement sets or extends `__slots__` with a string that names `__doc__`.
+pub fn gives_doc_slot(statement: [Token]) -> Bool {
+  if not statement.any(token => token.text == "__slots__") { return false }
+  if statement[0].text != "__slots__" and not assigned(statement).has(["__slots__"]) {
+    return false
+  }
+
+  for at in 1..statement.size {
+    // A dictionary's values only describe its slots.
+    if statement[at - 1].text == ":" { continue }
+
+    // A string of several names may be split.
+    text = statement[at].plain_text() else continue
+    if text.replace(",", " ").words().has("__doc__") { return true }
+  }
+
+  false
+}
+
 // What follows the first `=`, if there is one.
 pub fn value(statement: [Token]) -> [Token] {
   equals = statement.find_where(token => token.depth == 0 and token.text == "=")
