@@ -1004,3 +1004,67 @@ test "a name with no line of its own gets a warning in place of its note" {
     "p.py:2: p.c: its comment wasn't edited, because it has no line of its own",
   ]
 }
+
+// The plan for p/core.py, all of which p/__init__.py imports.
+fn plan_for_core(releases: [Str], source: Str) -> Plan {
+  plan_for(releases, [("p/__init__.py", "from .core import *"), ("p/core.py", source)])
+}
+
+test "a re-export leaves a later feature's note, and corrects the item's own" {
+  before = """
+    def f(a):
+        '''Does it.
+
+        .. versionadded:: 1.0
+
+        .. versionadded:: 1.5
+           Support for bytes.
+        '''
+
+    def g():
+        '''Does it.
+
+        .. versionadded:: 1.0
+           Ported from C.
+        '''
+    """
+
+  after = before
+    .replace("1.0\n\n", "2.0\n       Available as ``p.core.f`` since 1.0.\n\n")
+    .replace("1.0\n       Ported", "2.0\n       Ported")
+    .replace("from C.", "from C.\n\n       Available as ``p.core.g`` since 1.0.")
+
+  core = "p.core.f(a); p.core.g()"
+  releases: List<Text> = ["1.0: {core}", "1.5: {core}", "2.0: {core}; p.f(a); p.g()"]
+  listings = releases.map(release => release[..])
+  expect plan_for_core(listings, before)
+    == Plan { changes: [Change { file: "p/core.py", before, after }] }
+  expect plan_for_core(listings, after) == Plan {}
+}
+
+test "a re-export leaves the feature notes of a member and a parameter" {
+  source = """
+    class C:
+        '''Does it.
+
+        .. versionadded:: 2.0
+           Available as ``p.core.C`` since 1.0.
+        '''
+
+        def m(self, a):
+            '''Does it.
+
+            .. versionadded:: 1.5
+               Support for bytes.
+
+            :param a: The data.
+
+                .. versionadded:: 1.5
+                   May be a path.
+            '''
+    """
+
+  core = "p.core.C; p.core.C.m(a)"
+  expect plan_for_core(["1.0: {core}", "1.5: {core}", "2.0: {core}; p.C; p.C.m(a)"], source)
+    == Plan {}
+}
