@@ -1068,3 +1068,45 @@ test "a re-export leaves the feature notes of a member and a parameter" {
   expect plan_for_core(["1.0: {core}", "1.5: {core}", "2.0: {core}; p.C; p.C.m(a)"], source)
     == Plan {}
 }
+
+// Where a note about each level goes in p/core.py.
+fn with_note_on(level: Contents, note: Str) -> Text {
+  (class, method) = match level {
+    :nothing => ("", "")
+    :class => ("\n {note}", "")
+    :method => ("", "\n  {note}")
+    :parameter => ("", "\n  :param b: It.\n    {note}")
+  }
+
+  "class C:\n '''C\n{class}\n '''\n def m(b):\n  '''M\n{method}\n  '''\n"
+}
+
+test "a feature's note keeps its version just if a current name had the item before that" (
+  published: Published,
+  dated: Position,
+  has_own_note: Bool,
+) {
+  level = each(Contents.all[1..])
+  rows = [0, 1, 2].map(publisher => published.has(publisher, level)).filter(has => has[4])
+  if rows.is_empty() { return }
+
+  theirs = ".. versionadded:: {five_labels[dated]} Bytes."
+  plain = with_note_on(level, theirs)
+  before = if has_own_note { plain.replace("'''C", "'''\n .. versionadded:: 1.8") } else { plain }
+  after = published.annotated(5, before)
+  expect published.annotated(5, after) == after
+
+  heading = main_introduction(rows[0])
+  is_feature = rows.any(has => main_introduction(has) < dated)
+  expected = if is_feature { dated } else { heading }
+  expect after.contains(".. versionadded:: {five_labels[expected]} Bytes.")
+
+  // Either way, no release that it sends a reader to lacks the item.
+  expect rows.any(has => not has[expected..].has(false))
+
+  // Beside a feature's note, the item has the notes that it would have without that.
+  if is_feature and dated != heading {
+    notes_of = published.annotated(5, before.replace(theirs, ""))
+    expect after.replace(theirs, "").words().list() == notes_of.words().list()
+  }
+}
