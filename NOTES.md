@@ -44,7 +44,8 @@ Notes that are already there:
 - If a parameter has a note in its description and an explained one at the margin, both are corrected, and only the first gets the command's sentences.
 - The sentences about backports, earlier spans and former names belong to the command, in their exact wording, and so does "Available as" in a `versionadded`. All other text is the maintainers'. One that has been wrapped over two lines, or onto the directive's first, is left as it is: it's written again if it's true, and gets a warning if it isn't.
 - A directive's version is numbers, perhaps with an ending such as `rc1` or `.x`, or else `NEXT`. Any other first word, such as "64-bit", is part of the explanation. A pre-release is judged as the release that it led to.
-- A wrong version is corrected, and its explanation stays. But an explained added-in note with a later version than its item's is taken to describe a later feature, and gets a new note beside it.
+- A wrong version is corrected, and its explanation stays. But an explained added-in note that is later than its item's main introduction under any current name is taken to describe a later feature. It stays, and gets a new note beside it. A name's introduction follows its moves.
+- An added-in note isn't taken for a feature's if it has the heading's own version, or if it only says that a parameter was added. Nor is one that has a sentence of the command's, unless another note can be the item's own.
 - A note that begins like "Added the `x` parameter." is that parameter's note.
 - A name in an announcement is in backticks or asterisks, or bare if some release lists it. The function's names include those that are no longer listed but still lead to it.
 - An announcement also gets a warning if its version can't be read, or if it has one of the command's sentences that isn't in each of its parameters' notes. One that names a parameter which was later renamed gets one too.

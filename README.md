@@ -161,6 +161,8 @@ The heading describes one name, usually the shortest. Each other name that the n
 
 These lines come last, sorted by name, and the command keeps them up to date. Members and parameters get them too, as `p.core.C.m` and `p.core.f(b)`. One goes without an added-in note only if it's as old as its owner under each of its current names.
 
+An explained added-in note describes a later feature, and stays as it is, if it's later than the item's main introduction under any current name. So `.. versionadded:: 1.5`, with "Support for bytes." below it, stays beside the note above. One with the heading's own version can be taken for the item's own.
+
 ## Inherited members
 An inherited member gets no note. It gets a "no definition" warning unless it's as old as its class, or as a current name of the definition that it inherits, since no other note would tell a reader when it arrived.
 
@@ -236,7 +238,7 @@ Only tested: reading the version, passing the option on, which of those sentence
 - That annotating a drawn library at each release gives the same notes as a single run.
 - Parsing listings, and following imports. Python imports a function that's published in many ways, and has to find its note.
 - On drawn comments, that all of an explanation stays in order, that no added-in note stays too early without a warning, and that a second run changes nothing, with or without `--keep-older`.
-- On drawn histories, that an announcement is reported just when it's false, that a note in a parameter's description fares as it would at the margin, and that each of three names of a class, its method and its parameter is dated correctly.
+- On drawn histories, that an announcement is reported just when it's false, that a note in a parameter's description fares as it would at the margin, that each of three names of a class, its method and its parameter is dated correctly, and that their feature notes keep their versions.
 - That a listing has just the names and parameters that Python finds when it imports drawn packages, with stars, `del`, `__all__` and multiple inheritance.
 - On those, on real packages and on drawn comments, that HISTORY accepts the listing, that each name leads to a definition, and that annotating leaves the listing the same.
 - That the code stays the same. Python's own parser compares real packages before and after, and reads back docstrings that are laid out in many ways.

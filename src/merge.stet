@@ -223,11 +223,17 @@ fn best_match(existing: [Existing], note: Note, facts: Facts, is_nested: Bool) -
   if can_stand_for(existing[best], note, existing, facts, is_nested) { best } else { none }
 }
 
-// Whether the directive has the note's version, or says that the item was added even earlier.
+// Whether the directive has the note's version, or says that the item was added even earlier. An
+// explained one isn't too early if the item had already arrived under another name.
 fn is_in_time(found: Existing, note: Note) -> Bool {
   written = found.directive.version() else return false
-  found.directive.is_for(note.version)
-    or (note.kind is :added and not note.version.is_before(written))
+  if note.kind is not :added { return found.directive.is_for(note.version) }
+  if written.is_same(note.version) { return true }
+  if found.topic.is_explained {
+    not note.arrives_before(written)
+  } else {
+    written.is_before(note.version)
+  }
 }
 
 fn can_stand_for(

@@ -29,7 +29,18 @@ pub data Note {
   is_implied: Bool = false,
 }
 
-pub data Alias { name: Text, since: Version }
+pub data Alias {
+  name: Text,
+  // The main introduction of this very name.
+  since: Version,
+  // The item's, under this name or one that it was moved from.
+  introduced: Version,
+}
+
+// Whether the item's main introduction, under any of its current names, is before the version.
+pub fn Note.arrives_before(self, other: Version) -> Bool {
+  @version.is_before(other) or @aliases.any(alias => alias.introduced.is_before(other))
+}
 
 // Whether a reader would take the note to hold of a release.
 pub spec fn Note.covers(self, release: Version) -> Bool {
@@ -164,7 +175,11 @@ fn aliases_of(history: History, chosen: Traced, others: [Traced]) -> List<Alias>
 
   others
     .filter(other => presence(other.sightings) != presence(chosen.sightings))
-    .map(other => Alias { name: other.name, since: own_introduction(history, other.name) })
+    .map(other => Alias {
+      name: other.name,
+      since: own_introduction(history, other.name),
+      introduced: main_introduction(history, presence(other.sightings)),
+    })
     .sorted_by(alias => alias.name[..])
 }
 
@@ -174,8 +189,15 @@ fn own_introduction(history: History, name: Str) -> Version {
     release.version.is_before(result) or history.is_listed(at, name)
   }
 
-  listed = List.filled_by(history.releases.size, at => history.is_listed(at, name))
-  note_since(history, :added, listed)?.version else panic("the newest release lists it")
+  main_introduction(
+    history,
+    List.filled_by(history.releases.size, at => history.is_listed(at, name)),
+  )
+}
+
+// `has` marks the releases that have something, which include the newest.
+fn main_introduction(history: History, has: [Bool]) -> Version {
+  note_since(history, :added, has)?.version else panic("the newest release lists it")
 }
 
 // Whether each release from `first` on has the parameter, under one of its function's names.

@@ -1110,3 +1110,23 @@ test "a feature's note keeps its version just if a current name had the item bef
     expect after.replace(theirs, "").words().list() == notes_of.words().list()
   }
 }
+
+test "a feature's note stays if it's from before the older name was moved" {
+  releases: List<Str> = [
+    "1: p.old.f",
+    "2: p.old.f",
+    "3: p.compat.f; moved p.old -> p.compat",
+    "4: p.compat.f; p.f",
+  ]
+
+  theirs = ".. versionadded:: {each("2", "2.0rc1")} Bytes."
+  expect with_alias(releases, theirs)
+    == ".. versionadded:: 4\n   Available as ``p.compat.f`` since 3.\n\n{theirs}"
+}
+
+test "an explained note that has been the heading follows it to a shorter name" {
+  releases: List<Str> = ["1: p.compat.f", "2: p.compat.f", "3: p.compat.f; p.f"]
+  rest = "Why.\n\n   Available as ``p.compat.f`` since 1."
+  theirs = each(".. versionadded:: 2 {rest}", ".. versionadded:: 3.0rc1 Why.")
+  expect with_alias(releases, theirs) == ".. versionadded:: 3 {rest}"
+}
