@@ -312,3 +312,51 @@ test "a class with a slot for __doc__ gets a warning in place of a note" with sc
     }
   })
 }
+
+const passing = ".. deprecated:: #\n   Passing a string."
+const use_z = ".. deprecated:: #\n   Use ``z``."
+
+// A function of `a` that was added in 1.0, with these notes below that one.
+fn since_1(name: Str, notes: [Text]) -> Text {
+  documented("def {name}(a):", [".. versionadded:: 1.0"] + notes.map(note => note[..]))
+}
+
+test "NEXT or a pre-release is corrected, and not the deprecation above it" with scenarios {
+  (listing, last) = ("p.f(a)\np.g(a)\n", "p.f(a) deprecated\np.g(a) deprecated\n")
+  source = since_1("f", [passing.replace("#", "1.5"), use_z.replace("#", "NEXT")])
+    + "\n"
+    + since_1("g", [passing.replace("#", "1.5"), use_z.replace("#", "2.0rc1")])
+
+  scenarios.run(main, autostart: false, () => {
+    expect run_on("h s", [("1.0", listing), ("1.5", listing), ("2.0", last)], source)
+      == CommandResult { stdout: "updated p.py\n" }
+    expect read_file("s/p.py") == source.replace("NEXT", "2.0").replace("2.0rc1", "2.0")
+    expect run_command("--check h s") == CommandResult {}
+  })
+}
+
+test "an older deprecation doesn't stand for a later one, or for none" with scenarios {
+  releases: List<(Str, Str)> = [
+    ("1.0", "p.f(a)\np.g(a)\np.k()\n"),
+    ("1.1", "p.f(a)\np.g(a)\np.h()\np.k()\n"),
+    ("2.0", "p.f(a) deprecated\np.g(a) deprecated\np.h() deprecated\np.k()\n"),
+  ]
+
+  source = [
+    since_1("f", [passing.replace("#", "0.9"), use_z.replace("#", "NEXT")]),
+    since_1("g", [passing.replace("#", "0.9"), ".. deprecated:: 2.0"]),
+    documented("def h():", [".. versionadded:: 1.1", ".. deprecated:: 0.9"]),
+    documented("def k():", [".. versionadded:: 0.7", ".. deprecated:: 0.9"]),
+  ].join("\n")
+
+  expect_older_patch(
+    releases,
+    source,
+    "@@ -6,7 +6,7 @@\n     .. deprecated:: 0.9\n        Passing a string.\n \n"
+      + "-    .. deprecated:: NEXT\n+    .. deprecated:: 2.0\n        Use ``z``.\n     \"\"\"\n \n"
+      + "@@ -26,13 +26,11 @@\n \n     .. versionadded:: 1.1\n \n"
+      + "-    .. deprecated:: 0.9\n+    .. deprecated:: 2.0\n     \"\"\"\n \n"
+      + " def k():\n     \"\"\"Does it.\n \n     .. versionadded:: 0.7\n"
+      + "-\n-    .. deprecated:: 0.9\n     \"\"\"\n",
+  )
+}
