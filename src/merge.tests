@@ -538,3 +538,85 @@ test "every older heading stays if the item was always there, and without one th
   expect older_headings(merged.lines) == older_headings(comment.lines)
   expect_as_without_option(releases, recent.lines.join("\n").trim_chars("\n"))
 }
+
+// # stands for the release that deprecated the item.
+table Dating | label: Str {
+  older      | "0.9"
+  other      | "1.5"
+  right      | "#"
+  candidate  | "#rc1"
+  next       | "NEXT"
+}
+
+data Deprecation { dating: Dating, is_explained: Bool, is_nested: Bool }
+type Deprecations = List<Deprecation> where 1 <= it.size <= 4
+
+// An explanation has the note's position, so that it can be found again.
+fn comment_of(drawn: [Deprecation], since: Str, is_of_parameter: Bool) -> Text {
+  var at_margin = List<Text>(), described = ":param x: It."
+  for at, note in drawn {
+    heading = ".. deprecated:: {note.dating.label.replace("#", since)}"
+    why = if note.is_explained { " Why {at}." } else { "" }
+    if is_of_parameter and note.is_nested {
+      described += "\n  {heading}{why}"
+    } else {
+      at_margin.push("{heading}{if is_of_parameter { " The ``x`` parameter." } else { "" }}{why}")
+    }
+  }
+
+  (at_margin + [described]).join("\n\n")
+}
+
+// The version of each deprecation whose first line ends with `ending`.
+fn labels_in(lines: [Text], ending: Str = "") -> List<Str> {
+  lines
+    .filter_map(line => if line.ends_with(ending) {
+      line.cut_text("deprecated:: ").1
+    } else {
+      none
+    })
+    .map(rest => rest.cut(' ').0)
+}
+
+test "in any order, the item's own deprecation is dated, and no other loses its version" (
+  drawn: Deprecations,
+) {
+  (keeps_older, is_of_parameter) = (each(false, true), each(false, true))
+  (plain, marked) =
+    ("A; A.f(x)", if is_of_parameter { "A; A.f(x deprecated)" } else { "A; A.f(x) deprecated" })
+  (since, history) = each(
+    ("1.0", "1.0: {marked}|1.5: {marked}|2.0: {marked}"),
+    ("2.0", "1.0: {plain}|1.5: {plain}|2.0: {marked}"),
+    ("2.0", "1.0: {marked}|1.5: {plain}|2.0: {marked}"),
+  )
+
+  releases = history.split('|').list()
+  merged = merged_for(releases, comment_of(drawn, since, is_of_parameter), keeps_older)
+  expect merged.unsupported.is_empty()
+  expect merged_for(releases, merged.lines.join("\n"), keeps_older) == merged
+
+  // An older note can only stand for a deprecation that every release has.
+  older = drawn.filter(note => keeps_older and note.dating is :older)
+  is_dated = since == "1.0" and not older.is_empty()
+  labels = labels_in(merged.lines)
+  expect labels.count(label => label == "0.9") >= older.count(note => is_dated or note.is_explained)
+  expect is_dated or labels.has(since)
+
+  meant = drawn.filter(note => note.dating is :right | :candidate | :next)
+  var explained = 0
+  for at, note in drawn {
+    if not note.is_explained { continue }
+    [label] = labels_in(merged.lines, "Why {at}.") else panic("an explanation was lost")
+    if label != since { explained += 1 }
+    if note.dating is :right | :candidate | :next {
+      expect label == since or meant.size > 1
+    } else if is_dated or not meant.is_empty() or (keeps_older and note.dating is :older) {
+      expect label == note.dating.label
+    }
+  }
+
+  // No unexplained note is left with another version, unless it's an older one that stands.
+  standing = if is_dated { older.count(note => not note.is_explained) } else { 0 }
+  expect labels.count(label => label != since) == explained + standing
+  if is_dated and not meant.any(note => note.is_explained) { expect not labels.has(since) }
+}
