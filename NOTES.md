@@ -2,7 +2,7 @@
 
 ## Open questions
 - **Should `--keep-older` keep an added-in note that the history contradicts?** The ticket keeps every older note, but "added in 0.7" on an item that 1.0 or a later release lacks breaks rule 1. I kept the rule, so such a note fares as it does without the option, and its 0.7 can be lost.
-- **Should it keep a deprecation that the history contradicts?** No rule forbids that, so I followed the ticket. "Deprecated since 0.9" stays, with no warning, even if the listings deprecate the item later or never.
+- **Should a parameter's deprecation be corrected both in its description and at the margin?** Not if one of them is explained and has another version, while the other says the right one, NEXT or a pre-release. I took the rule that NEXT is corrected first to hold across the two places, since the other version can't be got back.
 - **Does a parameter's mark need the definitions that lack that parameter?** I took "a mark needs them all" literally. If only the Windows `load` has `drive`, and deprecates it, `drive` isn't marked unless the other `load` has that note too. That's also where annotating would put it.
 - **Whose comment marks a constructor's parameter?** The class's own, or that of the `__init__` that it shows. A note in a base class's docstring doesn't reach a subclass, since subclasses aren't marked along with a class.
 
@@ -41,11 +41,12 @@ Moves:
 Notes that are already there:
 - Only directives on items that some release lists are touched. One with another spelling, or after a `\n` escape, isn't read.
 - A note under a parameter's entry is that parameter's whatever it says, and however deep it is, unless it's inside another directive or a literal block. An entry may escape or leave out the stars of `**options`.
-- If a parameter has a note in its description and an explained one at the margin, both are corrected, and only the first gets the command's sentences.
+- If a parameter has a note in its description and an explained one at the margin, both are corrected, and only the first gets the command's sentences. The rule below for several deprecations comes first.
 - The sentences about backports, earlier spans and former names belong to the command, in their exact wording, and so does "Available as" in a `versionadded`. All other text is the maintainers'. One that has been wrapped over two lines, or onto the directive's first, is left as it is: it's written again if it's true, and gets a warning if it isn't.
 - A directive's version is numbers, perhaps with an ending such as `rc1` or `.x`, or else `NEXT`. Any other first word, such as "64-bit", is part of the explanation. A pre-release is judged as the release that it led to.
 - A wrong version is corrected, and its explanation stays. But an explained added-in note that is later than its item's main introduction under any current name is taken to describe a later feature. It stays, and gets a new note beside it. A name's introduction follows its moves.
 - An added-in note isn't taken for a feature's if it has the heading's own version, or if it only says that a parameter was added. Nor is one that has a sentence of the command's, unless another note can be the item's own.
+- Of several deprecations of one item or parameter, its own is one that says the right version, or else one that says NEXT or a pre-release of that version. If there is one, an explained deprecation with any other version keeps it. A lone deprecation is taken for the item's own.
 - A note that begins like "Added the `x` parameter." is that parameter's note.
 - A name in an announcement is in backticks or asterisks, or bare if some release lists it. The function's names include those that are no longer listed but still lead to it.
 - An announcement also gets a warning if its version can't be read, or if it has one of the command's sentences that isn't in each of its parameters' notes. One that names a parameter which was later renamed gets one too.
@@ -55,9 +56,10 @@ Notes that are already there:
 - A deprecation stays if it names a release that is still to come, or if its item is no longer listed.
 
 With `--keep-older`, these come before the rules above:
-- An older added-in note is kept just if every release has its item, under the name that the heading describes or a former one. An older deprecation is always left as it is.
+- An older added-in note is kept just if every release has its item, under the name that the heading describes or a former one. An older deprecation stands for the item's own just if every release deprecates the item, under those same names. Otherwise it's kept just if it's explained, and the history's note goes beside it.
+- An explained deprecation that says NEXT is still corrected beside an older one that stands for the item's own.
 - A pre-release of an older version, such as `0.9rc1`, is older, and keeps its spelling. A version that can't be read, such as `0.x`, isn't older.
-- All of an item's older notes are kept, even if they repeat or contradict each other. An unexplained note that would otherwise be the item's own is then a duplicate, and goes.
+- If an older note stands for the item's own, all of its older notes of that kind are kept, even if they repeat or contradict each other. An unexplained note that would otherwise be the item's own is then a duplicate, and goes.
 - A kept added-in note still gets and loses "Available as" lines, as rule 1 needs, and that does make its file out of date.
 - The command's other sentences stay in it if every version that they name is older. So does "Available as" with an older version, if every release lists that name for the item.
 

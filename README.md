@@ -138,7 +138,7 @@ class Circle:
         """
 ```
 
-An item that disappeared and returned counts from its return, with a line such as "Was also in releases 1.0 through 1.2." NOTES.md has the finer rules.
+An item that disappeared and returned counts from its return, with a line such as "Was also in releases 1.0 through 1.2." If a comment has several deprecations, and none says the right version, one that says NEXT or a pre-release of that version is corrected before any other. NOTES.md has the finer rules.
 
 ## Notes that are older than the history
 If HISTORY begins at 1.0, a run changes `.. versionadded:: 0.7` to 1.0, or removes it from a member or a parameter. With `--keep-older`, the command takes your word for the time before the oldest release:
@@ -150,8 +150,7 @@ An added-in or deprecation note from that time keeps its version and its explana
 The history still decides what its own releases have, so try `--diff` first:
 - **If a release lacks the item, its older added-in note isn't kept.** "Added in 0.7" would send a reader to that release, so it's corrected, removed or warned of as usual.
 - A kept added-in note still gains a line for another name that came later, and loses a sentence of the command's that the history doesn't bear out. Either makes its file out of date.
-
-An older deprecation stays as it is, even if the listings don't deprecate its item.
+- **An older deprecation stands for the item's own only if every release deprecates the item.** Otherwise, an unexplained one is corrected or removed as usual. An explained one stays, with no warning, and any note that the history calls for is written or corrected beside it. The same goes for parameters.
 
 ## Several names for one definition
 The heading describes one name, usually the shortest. Each other name that the newest release lists, and that isn't available in just the same releases, adds a line with its own main introduction:
@@ -219,12 +218,12 @@ Only tested: pairing an item with its owner, its other names and its parameters,
 That protects your words, but not the version above them. Only tested: which note is corrected, where its version ends, which sentences are the command's, which notes are announcements, and what a note is about. So is that a comment's lines keep their order and their repeats, in a kept note too.
 
 **Older notes.** With `--keep-older`, a note is kept just when its version is before every release, and it's one of these. Announcements are apart, since they're never edited.
-- A deprecation, whatever the history says. The rules above for a deprecation note don't apply to it.
-- An added-in note whose item is in every release. That goes by the name that the heading describes, and a parameter's note has to use the parameter's current name. So one that still has a renamed parameter's old name isn't kept, and can be removed with no warning.
+- An explained deprecation, whatever the history says. The rules above for a deprecation note don't apply to it.
+- An added-in note whose item is in every release, or a deprecation whose item is deprecated in every release. That goes by the name that the heading describes, and a parameter's note has to use the parameter's current name. So one that still has a renamed parameter's old name isn't kept, and can be removed with no warning.
 
 A kept note's lines of text stay as they are, including its version. The exception is a later line of an added-in note that has one of the command's own sentences.
 
-Only tested: reading the version, passing the option on, which of those sentences stay or are added, and that no second note is written. Nor is anything more proved of the notes beside a kept one: an unexplained deprecation there can be removed even if it's true.
+Only tested: reading the version, passing the option on, which of those sentences stay or are added, and that no second note is written. So is what becomes of the notes beside a kept one.
 
 **Inherited members.** One counts as being as old as another name just when the newest release lists both, and it's in every release that the other is in. Finding what it inherits, which names it's compared with, and that the warning follows, are only tested. Its parameters and its deprecation aren't checked at all, so they can change with no note and no warning.
 
@@ -238,6 +237,7 @@ Only tested: reading the version, passing the option on, which of those sentence
 - That annotating a drawn library at each release gives the same notes as a single run.
 - Parsing listings, and following imports. Python imports a function that's published in many ways, and has to find its note.
 - On drawn comments, that all of an explanation stays in order, that no added-in note stays too early without a warning, and that a second run changes nothing, with or without `--keep-older`.
+- That of several drawn deprecations, in any order, the item's own is dated, and an explained one about something else keeps its version.
 - On drawn histories, that an announcement is reported just when it's false, that a note in a parameter's description fares as it would at the margin, that each of three names of a class, its method and its parameter is dated correctly, and that their feature notes keep their versions.
 - That a listing has just the names and parameters that Python finds when it imports drawn packages, with stars, `del`, `__all__` and multiple inheritance.
 - On those, on real packages and on drawn comments, that HISTORY accepts the listing, that each name leads to a definition, and that annotating leaves the listing the same.

@@ -104,8 +104,13 @@ pub fn Directive.version(self) -> Version? {
 }
 
 // Whether it names neither a release nor the next one.
-pub fn Directive.is_unreadable(self) -> Bool {
-  @version() is none and @label.trim_end_chars(punctuation).lower_ascii() != "next"
+pub fn Directive.is_unreadable(self) -> Bool { @version() is none and not @says_next() }
+
+fn Directive.says_next(self) -> Bool { @label.trim_end_chars(punctuation).lower_ascii() == "next" }
+
+// Whether it names the release, or was written ahead of it, with NEXT or a pre-release.
+pub fn Directive.is_meant_for(self, release: Version) -> Bool {
+  @says_next() or @version()?.is_same(release) == true
 }
 
 const punctuation = ascii_set(".,:;")

@@ -215,6 +215,7 @@ fn best_match(existing: [Existing], note: Note, facts: Facts, is_nested: Bool) -
       can_stand_for(found, note, existing, facts, is_nested),
       would_stay,
       is_in_time(found, note),
+      note.kind is :deprecated and found.directive.is_meant_for(note.version),
       not found.topic.may_be_a_feature,
       -found.start,
     )
@@ -250,14 +251,34 @@ fn can_stand_for(
     and found.note is none
     and has_same_subject(found, note)
     and not is_later_feature
+    and not deprecates_something_else(found, note, existing, facts)
     and not gives_way(found, note, existing, facts)
 }
 
-// Whether it has no explanation, and a kept directive already dates the note's subject.
+// "Deprecated in 1.5: passing a string" would become false if it got its function's version. It's
+// only taken for the function's own if it isn't kept, and no other directive plainly is that.
+fn deprecates_something_else(
+  found: Existing,
+  note: Note,
+  existing: [Existing],
+  facts: Facts,
+) -> Bool {
+  note.kind is :deprecated
+    and found.topic.is_explained
+    and not is_plainly_own(found, note, facts)
+    and (is_kept(found, facts) or existing.any(other => is_plainly_own(other, note, facts)))
+}
+
+fn is_plainly_own(found: Existing, note: Note, facts: Facts) -> Bool {
+  has_same_subject(found, note)
+    and (found.directive.is_meant_for(note.version) or dates_its_subject(found, facts))
+}
+
+// Whether it has no explanation, and an older directive already dates the note's subject.
 fn gives_way(found: Existing, note: Note, existing: [Existing], facts: Facts) -> Bool {
   not found.topic.is_explained
     and not is_kept(found, facts)
-    and existing.any(other => is_kept(other, facts) and has_same_subject(other, note))
+    and existing.any(other => dates_its_subject(other, facts) and has_same_subject(other, note))
 }
 
 fn has_same_subject(found: Existing, note: Note) -> Bool {
@@ -281,8 +302,8 @@ fn is_kept(found: Existing, facts: Facts) -> Bool {
     == (facts.keeps_older
       and is_older
       and found.topic.announced.is_empty()
-      and (found.directive.kind is :deprecated
-        or (found.directive.kind is :added and is_from_the_start)))
+      and ((found.directive.kind is :deprecated and found.topic.is_explained)
+        or (found.directive.kind is not :moved and is_from_the_start)))
 
   // A kept added-in note sends a reader to every release, so the history's own has to cover them.
   claim if result and found.directive.kind is :added {
@@ -293,15 +314,26 @@ fn is_kept(found: Existing, facts: Facts) -> Bool {
     }
   }
 
-  if not facts.keeps_older or not found.topic.announced.is_empty() { return false }
-  written = found.directive.version() else return false
-  facts.history.begins_after(written) and match found.directive.kind {
-    :added => facts.notes.any(
+  dates_its_subject(found, facts)
+    or (found.directive.kind is :deprecated
+      and found.topic.is_explained
+      and may_be_kept(found, facts))
+}
+
+// Whether it's kept as the note of something that holds of every release.
+fn dates_its_subject(found: Existing, facts: Facts) -> Bool {
+  may_be_kept(found, facts)
+    and facts.notes.any(
       note => has_same_subject(found, note) and facts.history.is_all_since(note.version)
     )
-    :deprecated => true
-    :moved => false
-  }
+}
+
+fn may_be_kept(found: Existing, facts: Facts) -> Bool {
+  facts.keeps_older
+    and found.topic.announced.is_empty()
+    and found.directive.kind is not :moved
+    and found.directive.version() is some(written)
+    and facts.history.begins_after(written)
 }
 
 // The sentences for a kept added-in note. The item's other names may have come later than it did.

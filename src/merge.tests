@@ -431,15 +431,26 @@ test "an older note about a parameter isn't kept if a release lacks that paramet
   )
 }
 
-test "an older deprecation stays, whatever the history says" {
-  releases = each(
-    "1: A; A.f(x deprecated) deprecated",
-    "1: A; A.f(x)|1.0.1: A; A.f(x deprecated) deprecated|2: A; A.f(x deprecated) deprecated",
-    "1: A; A.f(x deprecated) deprecated|2: A; A.f",
+test "an older deprecation stands for one that every release has" {
+  comment = ".. deprecated:: 0.9{each("", " Use g.")}\n\n:param x: It.\n  .. deprecated:: 0.8"
+  expect_older("1: A; A.f(x deprecated) deprecated", comment, comment)
+}
+
+test "any other older deprecation stays just if it's explained, beside the history's note" {
+  backported = ".. deprecated:: 2#\n   Backported to 1.0.1 (1.0.x only).\n\n"
+  (releases, written) = each(
+    (
+      "1: A; A.f(x)|1.0.1: A; A.f(x deprecated) deprecated|2: A; A.f(x deprecated) deprecated",
+      backported.replace("#", "") + backported.replace("#", "\n   The ``x`` parameter."),
+    ),
+    ("1: A; A.f(x deprecated) deprecated|2: A; A.f", ""),
   )
 
-  comment = ".. deprecated:: 0.9{each("", " Use g.")}\n\n:param x: It.\n  .. deprecated:: 0.8"
-  expect_older(releases, comment, comment)
+  comment = ".. deprecated:: 0.9#\n\n:param x: It.\n  .. deprecated:: 0.8#"
+  expect_as_without_option(releases, comment.replace("#", ""))
+
+  explained = comment.replace("#", " Use g.")
+  expect_older(releases, explained, written + explained)
 }
 
 test "--keep-older changes nothing for other versions, announcements or move notes" {
@@ -495,8 +506,10 @@ test "a kept note's sentences about the older time stay, even if they've been re
   )
 
   body = each("\n   {sentence}", "\n   {sentence}\n   Why.", " Why. {sentence}")
-  comment = ".. {each("versionadded", "deprecated")}:: 0.7{body}"
-  expect_older("1: A; A.f", comment, comment)
+  kind = each("versionadded", "deprecated")
+  comment = ".. {kind}:: 0.7{body}"
+  if kind == "deprecated" { expect_older("1: A; A.f deprecated", comment, comment) }
+  if kind == "versionadded" or body.contains("Why.") { expect_older("1: A; A.f", comment, comment) }
 }
 
 test "a kept added-in note loses a sentence that the history doesn't bear out, or is warned of" {
@@ -524,13 +537,24 @@ fn older_headings(lines: [Text]) -> List<Text> {
 test "every older heading stays if the item was always there, and without one the option is idle" (
   drawn: DrawnDirectives,
 ) {
-  releases = each("1: A.f(x)|3: A.f(x deprecated)", "1: A; A.f(x)|2: A; A.f(x) deprecated")
+  (releases, is_always_deprecated) = each(
+    ("1: A.f(x)|3: A.f(x deprecated)", false),
+    ("1: A; A.f(x)|2: A; A.f(x) deprecated", false),
+    ("1: A.f(x deprecated) deprecated|3: A.f(x deprecated) deprecated", true),
+  )
+
   var comment = DrawnComment {}, recent = DrawnComment {}
   for directive in drawn {
     if directive.label is not :older | :older_beta { recent.add(directive) }
 
-    // An older move note fares as it always did.
-    if directive.kind is not :moved { comment.add(directive) }
+    // An older move note fares as it always did, and so does an unexplained deprecation that some
+    // release lacks.
+    sentences = directive.remark + directive.body.flat_map(line => copy line.sentences)
+    is_discarded = directive.kind is :deprecated
+      and directive.label is :older | :older_beta
+      and not is_always_deprecated
+      and not sentences.any(sentence => sentence.is_maintainers)
+    if directive.kind is not :moved and not is_discarded { comment.add(directive) }
   }
 
   text = comment.lines.join("\n").trim_chars("\n")
