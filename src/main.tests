@@ -360,3 +360,18 @@ test "an older deprecation doesn't stand for a later one, or for none" with scen
       + "-\n-    .. deprecated:: 0.9\n     \"\"\"\n",
   )
 }
+
+test "an inherited method's later parameter or deprecation is warned of" with scenarios {
+  (newest, warning) = each(
+    ("p.Sub.m(a, b)", "p.Sub.m(b) is inherited, so no note says when it was added"),
+    ("p.Sub.m(a) deprecated", "p.Sub.m is inherited, so no note says when it was deprecated"),
+    ("p.Sub.m(a deprecated)", "p.Sub.m(a) is inherited, so no note says when it was deprecated"),
+  )
+
+  source = "class _Base:\n    def m(self, a, b=None):\n        pass\n\n"
+    + documented("class Sub(_Base):", [".. versionadded:: 1.0"])
+  scenarios.run(main, autostart: false, () => {
+    expect run_on("--check h s", [("1.0", "p.Sub\np.Sub.m(a)"), ("2.0", "p.Sub\n{newest}")], source)
+      == CommandResult { stderr: "available-since: warning: {warning}\n" }
+  })
+}
