@@ -1130,3 +1130,64 @@ test "an explained note that has been the heading follows it to a shorter name" 
   theirs = each(".. versionadded:: 2 {rest}", ".. versionadded:: 3.0rc1 Why.")
   expect with_alias(releases, theirs) == ".. versionadded:: 3 {rest}"
 }
+
+// What one release says of a method, and of its parameter b.
+data Signature { method: Status, parameter: Status }
+
+fn Signature.line(self, name: Str) -> Text {
+  b = match @parameter {
+    :absent => ""
+    :available => "b"
+    :deprecated => "b deprecated"
+  }
+
+  match @method {
+    :absent => ""
+    :available => "{name}({b})"
+    :deprecated => "{name}({b}) deprecated"
+  }
+}
+
+table Aspect            | suffix: Str | event: Str {
+  deprecation           | ""          | "deprecated"
+  parameter             | "(b)"       | "added"
+  parameter_deprecation | "(b)"       | "deprecated"
+}
+
+fn Signature.has(self, aspect: Aspect) -> Bool {
+  @method is not :absent and match aspect {
+    :deprecation => @method is :deprecated
+    :parameter => @parameter is not :absent
+    :parameter_deprecation => @parameter is :deprecated
+  }
+}
+
+type Signatures = [Signature; 3]
+
+test "what an inherited method has is warned of, unless the method or its definition dates it" (
+  heir: Signatures,
+  original: Signatures,
+  alias: Signatures,
+  other_heir: Signatures,
+) {
+  listings = List.filled_by(3, at => {
+    "{at + 1}: p.m.B; p.m.C; {heir[at].line("p.m.B.f")}; {other_heir[at].line("p.m.C.f")};"
+      + "{original[at].line("p.m.A.f")}; {alias[at].line("p.Alias.f")}"
+  })
+
+  plan = plan_for(listings.map(listing => listing[..]), heirs)
+  expected = Aspect.all.filter(aspect => {
+    lacking = [0, 1].filter(at => not heir[at].has(aspect))
+    heir[2].has(aspect)
+      and lacking.any(at => heir[at].method is not :absent)
+      and [original, alias].all(
+        other => not other[2].has(aspect) or lacking.any(at => other[at].has(aspect))
+      )
+  })
+
+  expect plan.warnings.filter(warning => warning.starts_with("p.m.B.f")) == expected.map(aspect => {
+    "p.m.B.f{aspect.suffix} is inherited, so no note says when it was {aspect.event}"
+  })
+
+  expect not plan.has_unsupported_note
+}
