@@ -68,6 +68,7 @@ The source:
 - `from` imports are followed. If several listed names lead to one definition, its headings describe a current name before a former one, then one that isn't deprecated, then the one with fewest dots, then the one most like the definition's own. An imported name that is also set to `None`, in case the import fails, is defined where it came from. If an `__all__` isn't built from plain strings, `import *` is taken to bring every name that has no leading underscore.
 - A member's or a parameter's heading describes the first such name that the newest release lists it under. A member also gets a note if it's missing from a release that its class's heading covers.
 - A name without a definition of its own gets no note, and a warning. An inherited member is spared that if it's in every release that its class is in, or that a current name of the inherited definition is in. A base may be anywhere in SOURCE, and if its file can't be read, the warning stays.
+- An inherited member's parameter or deprecation is as old as something else if it's in every release that the other is in. A parameter and its deprecation are judged apart, so a later parameter that arrives deprecated gets two warnings.
 - A docstring that is in brackets or made of several strings isn't read or edited, and gets a warning if it needs a note.
 - A docstring that is data is still read. A note in it that is out of date only gets the warning, which doesn't fail `--check`. A rule's `self` may have any name, and a `*t` isn't `t`.
 - A name with no line of its own, such as `b` in `a = b = 1`, either in `a, b = 1, 2` or `x` in `if c: x = 1`, is listed, but gets a warning in place of a note. Any plain assignment to it counts first.

@@ -165,6 +165,8 @@ An explained added-in note describes a later feature, and stays as it is, if it'
 ## Inherited members
 An inherited member gets no note. It gets a "no definition" warning unless it's as old as its class, or as a current name of the definition that it inherits, since no other note would tell a reader when it arrived.
 
+Each parameter and each deprecation that the newest release gives it gets a warning too, as `p.Sub.m(b)` or `p.Sub.m`, and so does a parameter's deprecation. One is spared if it's as old as the member, or as the same parameter or deprecation under a current name of the inherited definition.
+
 ## Notes about parameters
 An *announcement* is a `versionadded` or `versionchanged` at the comment's margin whose first sentence is one of these:
 
@@ -225,7 +227,7 @@ A kept note's lines of text stay as they are, including its version. The excepti
 
 Only tested: reading the version, passing the option on, which of those sentences stay or are added, and that no second note is written. So is what becomes of the notes beside a kept one.
 
-**Inherited members.** One counts as being as old as another name just when the newest release lists both, and it's in every release that the other is in. Finding what it inherits, which names it's compared with, and that the warning follows, are only tested. Its parameters and its deprecation aren't checked at all, so they can change with no note and no warning.
+**Inherited members.** One counts as being as old as another name just when the newest release lists both, and it's in every release that the other is in. Finding what it inherits, which names it's compared with, and that the warning follows, are only tested. So is which of its parameters and deprecations are warned of.
 
 **Listings.** The lines are sorted. Given what each of a name's definitions says, combining them keeps every parameter, once, and keeps a mark just when they all have it. Merging the ancestors of a class's bases loses none and adds none. Nothing is printed until the whole listing has been worked out. Which names are listed, the order of parameters and of ancestors, and reading the definitions, are only tested.
 

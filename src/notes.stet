@@ -123,6 +123,29 @@ pub fn is_as_old_as_any(history: History, name: Str, others: [Text]) -> Bool {
   others.any(other => Traced.of(history, other) is some(elder) and item.is_as_old_as(elder))
 }
 
+// Whether the newest release has an inherited member's parameter, or else its deprecation or a
+// parameter's, and nothing tells a reader since when. `originals` are the names of the same thing
+// in the definition that it inherits.
+pub fn is_undated(history: History, kind: Kind, name: Str, member: Str, originals: [Text]) -> Bool {
+  if not holds_now(history, kind, name) { return false }
+
+  has = releases_with(history.trace_of(name), kind)
+  not availability.is_implied(has, presence(history.trace_of(member)))
+    and not originals.any(other => {
+      holds_now(history, kind, other)
+        and availability.is_implied(has, releases_with(history.trace_of(other), kind))
+    })
+}
+
+fn holds_now(history: History, kind: Kind, name: Str) -> Bool {
+  status = history.status(history.newest(), name)
+  if kind is :deprecated { status is :deprecated } else { status is not :absent }
+}
+
+fn releases_with(item: Trace, kind: Kind) -> List<Bool> {
+  if kind is :deprecated { deprecations(item) } else { presence(item) }
+}
+
 fn for_parameter(history: History, functions: [Traced], parameter: Str) -> List<Note> {
   var current = List<Traced>(), first: Size? = none, is_as_old = true
   for at, function in functions {

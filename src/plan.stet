@@ -3,7 +3,7 @@ import ./directives { Directive, indentation }
 import ./history { History }
 import ./merge { Facts }
 import ./names
-import ./notes
+import ./notes { Kind }
 import ./python/comments { Edit }
 import ./python/library { Library, Module, Place, location }
 
@@ -53,8 +53,11 @@ pub fn Plan.of<E>(
 
   if by_module.is_empty() { fail NothingFound {} }
   for (name, inherited) in undefined {
-    if not (inherited is some(place) and is_dated_elsewhere(history, by_module, name, place)) {
-      plan.warnings.push("no definition of {name} was found")
+    if inherited is some(place) {
+      originals = by_module.get(place.module)?.get(place.local_name) else []
+      plan.check_inherited(history, listed, name, originals)
+    } else {
+      plan.warn_undefined(name)
     }
   }
 
@@ -66,16 +69,37 @@ pub fn Plan.of<E>(
   plan
 }
 
-// Whether an inherited member is as old as its class, or as a name of the definition at `place`.
-fn is_dated_elsewhere(
+fn Plan.warn_undefined(edit self, name: Str) { @warnings.push("no definition of {name} was found") }
+
+// An inherited member gets no note, so this warns of all that other notes don't say of it.
+// `originals` are the names of the definition that it inherits.
+fn Plan.check_inherited(
+  edit self,
   history: History,
-  by_module: Map<Text, Items>,
-  name: Str,
-  place: Place,
-) -> Bool {
-  class = names.owner(name) else panic("a member has a class")
-  originals = by_module.get(place.module)?.get(place.local_name) else []
-  notes.is_as_old_as_any(history, name, [copy class] + originals)
+  listed: Parameters,
+  member: Str,
+  originals: [Text],
+) {
+  class = names.owner(member) else panic("a member has a class")
+  if not notes.is_as_old_as_any(history, member, [copy class] + originals) {
+    @warn_undefined(member)
+  }
+
+  if notes.is_undated(history, :deprecated, member, member, originals) {
+    @warn_undated(member, :deprecated)
+  }
+
+  for parameter in listed.get(member) else panic("a release lists it") {
+    name = names.of_parameter(member, parameter)
+    same = originals.map(other => names.of_parameter(other, parameter))
+    for kind in [Kind.added, Kind.deprecated] {
+      if notes.is_undated(history, kind, name, member, same) { @warn_undated(name, kind) }
+    }
+  }
+}
+
+fn Plan.warn_undated(edit self, name: Str, kind: Kind) {
+  @warnings.push("{name} is inherited, so no note says when it was {kind.name}")
 }
 
 // If several names lead to one definition, its headings are about the one that ranks lowest.

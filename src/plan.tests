@@ -1191,3 +1191,13 @@ test "what an inherited method has is warned of, unless the method or its defini
 
   expect not plan.has_unsupported_note
 }
+
+test "an inherited member's parameter and deprecation keep their age through moves" {
+  first = "1: p.X; p.X.f(a deprecated) deprecated"
+  second = "2: p.m.B; p.m.B.f(b deprecated) deprecated; moved p.X -> p.m.B"
+  expect warned_of([first, "{second}; moved p.X.f(a) -> p.m.B.f(b)"], heirs) == []
+  expect warned_of([first, second], heirs) == [
+    "p.m.B.f(b) is inherited, so no note says when it was added",
+    "p.m.B.f(b) is inherited, so no note says when it was deprecated",
+  ]
+}
