@@ -375,3 +375,14 @@ test "an inherited method's later parameter or deprecation is warned of" with sc
       == CommandResult { stderr: "available-since: warning: {warning}\n" }
   })
 }
+
+test "a one-line class and its attribute get their notes in one run" with scenarios {
+  scenarios.run(main, autostart: false, () => {
+    expect run_on("h s", [("1.0", "p.C\n"), ("2.0", "p.C\np.C.x\n")], "class C: x = 1\n")
+      == CommandResult { stdout: "updated p.py\n" }
+    expect read_file("s/p.py")
+      == "class C:\n    \"\"\"\n    .. versionadded:: 1.0\n    \"\"\"\n"
+        + "    #: .. versionadded:: 2.0\n    x = 1\n"
+    expect run_command("--check h s") == CommandResult {}
+  })
+}
