@@ -71,7 +71,7 @@ The source:
 - An inherited member's parameter or deprecation is as old as something else if it's in every release that the other is in. A parameter and its deprecation are judged apart, so a later parameter that arrives deprecated gets two warnings.
 - A docstring that is in brackets or made of several strings isn't read or edited, and gets a warning if it needs a note.
 - A docstring that is data is still read. A note in it that is out of date only gets the warning, which doesn't fail `--check`. A rule's `self` may have any name, and a `*t` isn't `t`.
-- A name with no line of its own, such as `b` in `a = b = 1`, either in `a, b = 1, 2` or `x` in `if c: x = 1`, is listed, but gets a warning in place of a note. Any plain assignment to it counts first.
+- A name with no line of its own, such as `b` in `a = b = 1`, either in `a, b = 1, 2` or `x` in `if c: x = 1`, is listed, but gets a warning in place of a note. Any plain assignment to it counts first. The `x` in `class C: x = 1` gets a line of its own, and so its note, just if `C` gets a docstring.
 - A missing docstring is added, so a method that inherited its documentation stops doing so. An assignment gets a `#:` comment, unless a string follows it.
 - Every branch's version of a function gets the notes. Overloads and property setters don't, if there's an implementation.
 - New notes go at the margin, beside any that are there, or else before the first underlined section, or else at the end. A heading on the first line is a title, unless it's one of NumPy's, such as Parameters.

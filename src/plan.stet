@@ -62,7 +62,10 @@ pub fn Plan.of<E>(
   }
 
   for module, items in by_module {
-    plan.annotate(history, listed, sources.module(module), items, keeps_older)
+    plan.annotate(
+      sources.module(module),
+      local_name => facts_for(history, listed, items, local_name, keeps_older),
+    )
   }
 
   plan.changes.sort_by(change => change.file[..])
@@ -145,26 +148,61 @@ fn parameters_of(history: History, listed: Parameters, called: [Text]) -> List<T
   found
 }
 
-fn Plan.annotate(
-  edit self,
+// Returns none if no listed name leads to the definition.
+fn facts_for(
   history: History,
   listed: Parameters,
-  module: Module,
   items: Items,
+  local_name: Str,
   keeps_older: Bool,
-) {
+) -> Facts? {
+  called = try items.get(local_name)
+  parameters = parameters_of(history, listed, called)
+  Facts {
+    history,
+    names: called,
+    notes: notes.for_item(history, called, parameters, class_of(history, items, local_name)),
+    parameters,
+    keeps_older,
+  }
+}
+
+// A new docstring moves a one-line body down, which can give an attribute a line of its own. So
+// those bodies are moved first, and the notes are written in what that leaves.
+fn Plan.annotate(edit self, original: Module, facts_of: fn(Str) -> Facts?) {
+  var moves = List<Edit>()
+  for local_name, definition in original.outline.definitions {
+    if not definition.is_class() and names.leaf(local_name) != "__init__" { continue }
+    for variant in definition.variants {
+      move = variant.site.make_room(original.source) else continue
+      facts = facts_of(local_name) else continue
+      if not merge.merge([], variant.site.indent, facts).lines.is_empty() { moves.push(move) }
+    }
+  }
+
+  moves.sort_by(move => move.start)
+  after = if moves.is_empty() {
+    @with_notes(original, facts_of, at => location(original.file, original.source, at))
+  } else {
+    @with_notes(original.after(moves), facts_of, at => original.location_before(moves, at))
+  }
+
+  if after is some(text) {
+    @changes.push(Change { file: original.file, before: original.source, after: text })
+  }
+}
+
+// Returns the module's new source, or none if it needs no edit. `locate` words a position in it
+// for a warning.
+fn Plan.with_notes(
+  edit self,
+  module: Module,
+  facts_of: fn(Str) -> Facts?,
+  locate: fn(Size) -> Text,
+) -> Text? {
   var edits = List<Edit>()
   for local_name, definition in module.outline.definitions {
-    called = items.get(local_name) else continue
-    parameters = parameters_of(history, listed, called)
-    facts = Facts {
-      history,
-      names: called,
-      notes: notes.for_item(history, called, parameters, class_of(history, items, local_name)),
-      parameters,
-      keeps_older,
-    }
-
+    facts = facts_of(local_name) else continue
     found = definition.variants.map(variant => variant.site.comment(module.source))
     merges = found.map(comment => merge.merge(comment.lines, comment.margin, facts))
     for at, merged in merges {
@@ -186,14 +224,12 @@ fn Plan.annotate(
       }
 
       for problem in problems {
-        @warnings.push("{location(module.file, module.source, site.start)}: {called[0]}: {problem}")
+        @warnings.push("{locate(site.start)}: {facts.names[0]}: {problem}")
       }
     }
   }
 
-  if edits.is_empty() { return }
-  after = comments.apply(module.source, edits)
-  @changes.push(Change { file: module.file, before: module.source, after })
+  if edits.is_empty() { none } else { comments.apply(module.source, edits) }
 }
 
 fn is_deprecating(merged: merge.Merged) -> Bool {

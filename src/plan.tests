@@ -1201,3 +1201,27 @@ test "an inherited member's parameter and deprecation keep their age through mov
     "p.m.B.f(b) is inherited, so no note says when it was deprecated",
   ]
 }
+
+test "warnings give the lines that a file had before its one-line bodies moved" {
+  source = "class A: x = 1; y = 2\nclass B: \\\n z = 3  #: .. deprecated:: 1 Why.\n_, c = 1, 2\n"
+  plan = plan_for(["1: p.A; p.B", "2: p.A; p.A.x; p.A.y; p.B; p.B.z; p.c"], [("p.py", source)])
+  expect plan.warnings == [
+    "p.py:1: p.A.y: its comment wasn't edited, because it has no line of its own",
+    "p.py:3: p.B.z: the history doesn't bear out '.. deprecated:: 1 Why.'",
+    "p.py:4: p.c: its comment wasn't edited, because it has no line of its own",
+  ]
+}
+
+test "a one-line class that needs no note stays on its line" {
+  expect plan_for(["1: p.A.x"], [("p.py", "class A: x = 1")]) == Plan {
+    warnings: ["p.py:1: p.A.x: its comment wasn't edited, because it has no line of its own"],
+  }
+}
+
+test "a definition that is cut short in a one-line class is refused" {
+  source = "class A: pass\nclass B: def f"
+  expect plan_for(["1: p.A; p.B"], [("p.py", source)]) fails library.BadSource {
+    location: "p.py:2",
+    ..,
+  }
+}

@@ -7,7 +7,15 @@ import ./tokens
 pub data Edit { start: Size, end: Size, text: Text }
 
 // Where a definition's comment is, or would go. If there's an obstacle, it's only read.
-pub data Site { start: Size, end: Size, indent: Text, form: Form, obstacle: Obstacle? = none }
+pub data Site {
+  start: Size,
+  end: Size,
+  indent: Text,
+  form: Form,
+  obstacle: Obstacle? = none,
+  // Whether the body is on the header's line, and has to move down for a new docstring.
+  displaces_body: Bool = false,
+}
 
 pub table Obstacle | warning: Str {
   // A comment there would also be about another name or statement.
@@ -124,10 +132,19 @@ pub fn Site.rewrite(self, source: Str, new_lines: [Text]) -> Edit? {
     :unsupported => return none
   }
 
-  uses_crlf = source.cut('\n').0.ends_with("\r")
-  comment = if uses_crlf { text.replace("\r\n", "\n").replace("\n", "\r\n") } else { text }
   code = if @form is :marked(_, kept) { kept[..] } else { "" }
-  Edit { start: @start, end: @end, text: comment + code }
+  Edit { start: @start, end: @end, text: with_line_endings_of(source, text) + code }
+}
+
+// Returns the edit that only moves the body to where a new docstring would leave it, if it would.
+pub fn Site.make_room(self, source: Str) -> Edit? {
+  if not @displaces_body or @obstacle is not none { return none }
+  Edit { start: @start, end: @end, text: with_line_endings_of(source, "\n{@indent}") }
+}
+
+fn with_line_endings_of(source: Str, text: Str) -> Text {
+  uses_crlf = source.cut('\n').0.ends_with("\r")
+  if uses_crlf { text.replace("\r\n", "\n").replace("\n", "\r\n") } else { text }
 }
 
 // Losing a note can change what another directive is about. If it would, an empty reStructuredText
@@ -215,4 +232,17 @@ pub fn apply(source: Str, take edits: List<Edit>) -> Text {
   }
 
   output + source[at..]
+}
+
+// Where a position was before the edits, which are in order. One inside an edit's text goes to the
+// end of what that replaced.
+pub fn position_before(edits: [Edit], at: Size) -> Size {
+  var position = at
+  for change in edits {
+    if position <= change.start { break }
+    if position < change.start + change.text.size { return change.end }
+    position = position - change.text.size + (change.end - change.start)
+  }
+
+  position
 }

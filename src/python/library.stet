@@ -3,11 +3,27 @@
 part inheritance
 
 import ../names
+import ./comments { Edit }
 import ./imports { Import }
 import ./outline { Definition, Outline }
 import ./tokens
 
 pub data Module { file: Text, source: Text, outline: Outline }
+
+// The module as it would be after the edits, which are in order.
+pub fn Module.after(self, edits: [Edit]) -> Module {
+  source = comments.apply(@source, edits)
+  found = Outline.of(source) catch tokens.SyntaxError(e) {
+    fail BadSource { location: @location_before(edits, e.at), reason: e.reason }
+  }
+
+  Module { file: @file, source, outline: found }
+}
+
+// FILE:LINE in this module, for the byte that the edits would leave at `at`.
+pub fn Module.location_before(self, edits: [Edit], at: Size) -> Text {
+  location(@file, @source, comments.position_before(edits, at))
+}
 
 pub type Library {
   // By module name.

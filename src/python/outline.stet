@@ -314,13 +314,13 @@ fn body_site(source: Str, lines: [Line]) -> Site {
     else fail tokens.SyntaxError { at: header.start, reason: "a definition has no colon" }
 
   if header.tokens.get(colon + 1) is some(first) {
-    // The body is on the same line, and has to move down to make room for a new docstring.
     indent = "{header.indent}{if header.indent.has('\t') { "\t" } else { "    " }}"
     return docstring_site(header.tokens[colon + 1..], indent, none) else Site {
       start: header.tokens[colon].end(),
       end: first.start,
       indent,
       form: :missing("\n{indent}", "\n{indent}"),
+      displaces_body: true,
     }
   }
 
