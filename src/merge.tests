@@ -644,3 +644,11 @@ test "in any order, the item's own deprecation is dated, and no other loses its 
   expect labels.count(label => label != since) == explained + standing
   if is_dated and not meant.any(note => note.is_explained) { expect not labels.has(since) }
 }
+
+test "an explained note at the margin gets the details if the description's note is needless" {
+  releases: List<Str> = ["1:", "1.0.1: A.f(x)", "2: A.f(x)"]
+  (own, backport) = (".. versionadded:: 2", "   Backported to 1.0.1 (1.0.x only).")
+  theirs = "{own} The ``x`` parameter. Why."
+  expect text_for(releases, "{own}\n{backport}\n\n{theirs}\n\n:param x: It.\n  {own}")
+    == "{own}\n{backport}\n\n{theirs}\n\n{backport}\n\n:param x: It."
+}
