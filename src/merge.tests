@@ -1,11 +1,12 @@
 import ./samples { history_of }
 
-// Merges the notes for A.f, which may be a member of A, and may have the parameter x.
+// Merges the notes for A.f, which may be a member of A, may also be called B.f, and may have the
+// parameter x.
 fn merged_for(releases: [Str], comment: Str, keeps_older: Bool = false) -> Merged {
   history = history_of(releases)
   newest = history.releases.size - 1
   class: Str? = if history.status(newest, "A") is :absent { none } else { "A" }
-  called: List<Text> = ["A.f"]
+  called: List<Text> = ["A.f", "B.f"]
   facts = Facts {
     history,
     names: called,
@@ -128,6 +129,8 @@ test "whatever a comment holds, its maintainers' lines stay, and a second merge 
     "1: A.f(x)|3:",
     "1:|2: A; A.f|3: A; A.f(x)",
     "1:|1.0.1: g|2: g|3: A.f(x deprecated) deprecated; moved g -> A.f",
+    "1: B.f(x)|2: B.f(x)|3: A.f(x); B.f(x)",
+    "1:|1.0.1: A.f(x)|2: A.f(x)",
   )
     .split('|')
     .list()
@@ -255,6 +258,8 @@ test "whatever a directive's explanation looks like, all of it stays, in order" 
     "1:|2: A; A.f|3: A; A.f(x)",
     "1: A.f|1.1:|2: A.f(x) deprecated|3: A.f(x) deprecated",
     "1:|1.0.1: g|2: g|3: A.f(x deprecated) deprecated; moved g -> A.f",
+    "1: B.f(x)|2: B.f(x)|3: A.f(x); B.f(x)",
+    "1:|1.0.1: A.f(x)|2: A.f(x)",
   )
     .split('|')
     .list()
@@ -651,4 +656,41 @@ test "an explained note at the margin gets the details if the description's note
   theirs = "{own} The ``x`` parameter. Why."
   expect text_for(releases, "{own}\n{backport}\n\n{theirs}\n\n:param x: It.\n  {own}")
     == "{own}\n{backport}\n\n{theirs}\n\n{backport}\n\n:param x: It."
+}
+
+data ParameterNote { label: Label, is_explained: Bool, is_nested: Bool }
+type ParameterNotes = List<ParameterNote> where it.size <= 4
+
+// Which of four releases list A.f, and with what.
+table Listed | text: Str {
+  nothing    | ""
+  function   | "A.f"
+  parameter  | "A.f(x)"
+  deprecated | "A.f(x deprecated)"
+}
+
+test "whatever notes a parameter has, in either place, a second merge changes nothing" (
+  drawn: ParameterNotes,
+  listed: [Listed; 4],
+  other_name: [Listed; 4],
+  keeps_older: Bool,
+) {
+  listings = List.filled_by(4, at => {
+    "{["1", "1.0.1", "2", "3"][at]}: {listed[at].text}; {other_name[at].text.replace("A", "B")}"
+  })
+
+  kind = each("versionadded", "deprecated")
+  var at_margin = "", described = ":param x: It."
+  for note in drawn {
+    (heading, why) = (".. {kind}:: {note.label.text}", if note.is_explained { " Why." } else { "" })
+    if note.is_nested {
+      described += "\n  {heading}{why}"
+    } else {
+      at_margin += "{heading} The ``x`` parameter.{why}\n\n"
+    }
+  }
+
+  releases = listings.map(listing => listing[..])
+  once = text_for(releases, at_margin + described, keeps_older)
+  expect text_for(releases, once, keeps_older) == once
 }
