@@ -195,15 +195,15 @@ fn is_needless(note: Note, existing: [Existing]) -> Bool {
     }))
 }
 
-// Whether a directive in its parameter's description stands for the note.
-fn is_in_description(note: Note, existing: [Existing]) -> Bool {
-  existing.any(
+// The directive in its parameter's description that stands for the note.
+fn in_description(note: Note, existing: [Existing]) -> read Existing? {
+  existing.first_where(
     found => found.is_nested and found.note is not none and has_same_subject(found, note)
   )
 }
 
 fn needs_directive(note: Note, existing: [Existing]) -> Bool {
-  not is_needless(note, existing) and not is_in_description(note, existing)
+  not is_needless(note, existing) and in_description(note, existing) is none
 }
 
 // Picks so that the next run would pick the same one.
@@ -339,7 +339,7 @@ fn may_be_kept(found: Existing, facts: Facts) -> Bool {
 // The sentences for a kept added-in note. The item's other names may have come later than it did.
 fn kept_details(found: Existing, existing: [Existing], facts: Facts) -> List<Text> {
   var sentences = found.directive.details().filter(sentence => is_trusted(sentence, found, facts))
-  if found.note is some(index) and not is_repeat(found, facts.notes[index], existing) {
+  if found.note is some(index) and not is_repeat(found, facts.notes[index], existing, facts) {
     sentences.append(facts.notes[index].details())
   }
 
@@ -360,9 +360,11 @@ fn is_trusted(sentence: Str, found: Existing, facts: Facts) -> Bool {
     and not facts.notes.any(note => note.aliases.any(other => other.name == alias))
 }
 
-// Whether it's at the margin, though the parameter's description has the note too.
-fn is_repeat(found: Existing, note: Note, existing: [Existing]) -> Bool {
-  not found.is_nested and is_in_description(note, existing)
+// Whether it's at the margin, though the parameter's description has the note too, and keeps it.
+fn is_repeat(found: Existing, note: Note, existing: [Existing], facts: Facts) -> Bool {
+  not found.is_nested
+    and in_description(note, existing) is some(other)
+    and (other.topic.is_explained or is_kept(other, facts) or not is_needless(note, existing))
 }
 
 type Fate =
@@ -394,7 +396,7 @@ fn fate(found: Existing, existing: [Existing], facts: Facts) -> Fate {
   may_mislead = found.directive.kind is :added and found.directive.is_unreadable()
   if found.note is some(index) {
     note = facts.notes[index]
-    repeats = is_repeat(found, note, existing)
+    repeats = is_repeat(found, note, existing, facts)
     if not is_explained and (repeats or is_needless(note, existing)) { return :remove }
     return :correct(if repeats { heading_only(note) } else { note })
   }
