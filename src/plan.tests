@@ -1225,3 +1225,28 @@ test "a definition that is cut short in a one-line class is refused" {
     ..,
   }
 }
+
+// Expects one run to give a class's attribute this comment, and the next to leave it so.
+fn expect_marks(releases: [Str], before: Str, after: Str) {
+  start = "class C:\n '.. versionadded:: 1'\n"
+  expected = "{start}{after}\n f = 1"
+  expect plan_for(releases, [("p.py", "{start}{before}\n f = 1")]).changes[0].after == expected
+  expect plan_for(releases, [("p.py", expected)]) == Plan {}
+}
+
+test "a #: comment whose first line is deeper than the rest is done in one run" {
+  comment = " #:    Hi.\n #: :param a: It.\n #: .. versionadded:: 2"
+  expect_marks(
+    ["1: p.C", "1.0.1: p.C; p.C.f", "2: p.C; p.C.f"],
+    comment,
+    "{comment}\n #:    Backported to 1.0.1 (1.0.x only).",
+  )
+}
+
+test "a #: comment that has a lone backslash is done in one run" {
+  expect_marks(
+    ["1: p.C; p.C.f"],
+    " #: .. versionadded:: 0.5\n #:  \\\n #: .. versionadded:: 2",
+    " #: .. versionadded:: 1\n #:  \\",
+  )
+}
