@@ -1,4 +1,4 @@
-// Annotates a class whose statements share lines in drawn ways, and then annotates it again.
+// Annotates a class that is laid out in many ways, and then annotates it again.
 import ./plan { Plan }
 import ./samples { history_of }
 
@@ -74,4 +74,18 @@ test "however statements share lines, a second run changes nothing and has the s
 
   // A warning gives a line of the file as it was, which is how a preview leaves it.
   expect first.warnings.last()?.starts_with("p.py:{source.count("\n")}: p.last:") == true
+}
+
+fn any_marked_line() -> Text {
+  text = each("Hi.", ":param a: It.", ".. versionadded:: 1", ".. deprecated:: 1 Why.", `\`)
+  " #:{each("", " ", "  ", "    ")}{text}\n"
+}
+
+test "however a #: comment's lines are spaced, a second run changes nothing" {
+  releases = each("1: p.C; p.C.x", "1: p.C|1.0.1: p.C; p.C.x|2: p.C; p.C.x deprecated")
+  history = history_of(releases.split('|').list())
+  source = "class C:\n{any_marked_line()}{any_marked_line()}{any_marked_line()} x = 1\n"
+  files: List<Text> = ["p.py"]
+  after = Plan.of(history, files, _ => copy source).changes[0].after
+  expect Plan.of(history, files, _ => copy after).changes.is_empty()
 }
