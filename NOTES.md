@@ -73,6 +73,7 @@ The source:
 - A docstring that is data is still read. A note in it that is out of date only gets the warning, which doesn't fail `--check`. A rule's `self` may have any name, and a `*t` isn't `t`.
 - A name with no line of its own, such as `b` in `a = b = 1`, either in `a, b = 1, 2` or `x` in `if c: x = 1`, is listed, but gets a warning in place of a note. Any plain assignment to it counts first. The `x` in `class C: x = 1` gets a line of its own, and so its note, just if `C` gets a docstring.
 - A missing docstring is added, so a method that inherited its documentation stops doing so. An assignment gets a `#:` comment, unless a string follows it.
+- A `#:` comment's margin is its least indentation, leaving aside any line after the first that has no space after its `#:`.
 - Every branch's version of a function gets the notes. Overloads and property setters don't, if there's an implementation.
 - New notes go at the margin, beside any that are there, or else before the first underlined section, or else at the end. A heading on the first line is a title, unless it's one of NumPy's, such as Parameters.
 - A summary moves below the opening quotes if removing a note would otherwise change what an indented directive is about. If removing it would still change what another directive is about, a `..` line, which Sphinx ignores, begins the comment.

@@ -240,7 +240,7 @@ Only tested: reading the version, passing the option on, which of those sentence
 - Parsing listings, and following imports. Python imports a function that's published in many ways, and has to find its note.
 - On drawn comments, that all of an explanation stays in order, that no added-in note stays too early without a warning, and that a second run changes nothing, with or without `--keep-older`.
 - That of several drawn deprecations, in any order, the item's own is dated, and an explained one about something else keeps its version.
-- That a second run changes nothing in drawn classes whose statements share lines.
+- That a second run changes nothing in drawn classes whose statements share lines, or in `#:` comments that are unevenly spaced.
 - On drawn histories, that an announcement is reported just when it's false, that a note in a parameter's description fares as it would at the margin, that each of three names of a class, its method and its parameter is dated correctly, and that their feature notes keep their versions.
 - That a listing has just the names and parameters that Python finds when it imports drawn packages, with stars, `del`, `__all__` and multiple inheritance.
 - On those, on real packages and on drawn comments, that HISTORY accepts the listing, that each name leads to a definition, and that annotating leaves the listing the same.

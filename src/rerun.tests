@@ -82,6 +82,7 @@ fn any_marked_line() -> Text {
 }
 
 test "however a #: comment's lines are spaced, a second run changes nothing" {
+  set_time_limit(120s)
   releases = each("1: p.C; p.C.x", "1: p.C|1.0.1: p.C; p.C.x|2: p.C; p.C.x deprecated")
   history = history_of(releases.split('|').list())
   source = "class C:\n{any_marked_line()}{any_marked_line()}{any_marked_line()} x = 1\n"

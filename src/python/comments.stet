@@ -83,14 +83,28 @@ fn is_continued(line: Str) -> Bool {
 pub fn Site.comment(self, source: Str) -> Comment {
   match @form {
     :docstring(_) => docstring_comment(@docstring_layout(source), @indent)
-    :marked(lines, _) => marked_comment(Layout.of(lines.map(line => line[..])))
+    :marked(lines, _) => marked_comment(lines)
     :missing(_, _) | :unsupported => Comment { lines: [], margin: @indent }
   }
 }
 
-fn marked_comment(layout: Layout) -> Comment {
-  lines = layout.lines[layout.first..layout.end]
-  Comment { lines: lines.map(line => copy line), margin: indentation(lines.first() else " ") }
+// Outside a string, a lone backslash is text like any other.
+fn marked_comment(lines: [Text]) -> Comment {
+  first = lines.find_where(line => not line.is_blank())
+    else return Comment { lines: [], margin: " " }
+  last = lines.find_last_where(line => not line.is_blank()) else panic("one line has text")
+  Comment { lines: lines[first..last + 1], margin: marked_margin(lines[first..]) }
+}
+
+// The least indentation. A later line with no space after its `#:` is taken for a slip.
+fn marked_margin(lines: [Text]) -> Str {
+  indents = lines.filter_map(line => if line.is_blank() { none } else { indentation(line) })
+  var margin = indents[0]
+  for indent in indents {
+    if 0 < indent.size < margin.size { margin = indent }
+  }
+
+  margin
 }
 
 // As in Python, the margin is the least indentation below the line of the opening quotes.
@@ -155,7 +169,7 @@ fn Site.with_placeholder(self, source: Str, lines: [Text]) -> List<Text> {
   if indents.is_empty() { return lines }
 
   new_margin = if @form is :marked(_, _) {
-    indents[0]
+    marked_margin(lines)
   } else {
     indents.first_where(indent => indent == margin) else indents.sorted_by(indent => indent.size)[0]
   }
