@@ -38,14 +38,32 @@ data Existing {
 
 // A merge may remove a directive that has no explanation. In any other, it may only change the
 // first line and those that have details. It may not touch an announcement, and in a kept
-// directive it may only change an added-in note's details.
+// directive it may only change an added-in note's details. A later feature's note keeps its
+// version.
 spec fn Existing.may_change(self, line: Int, has_details: Bool, facts: Facts) -> Bool {
   @start <= line < @end
     and @topic.announced.is_empty()
     and if is_kept(self, facts) {
       @directive.kind is :added and line != @start and has_details
     } else {
-      not @topic.is_explained or line == @start or has_details
+      not @topic.is_explained
+        or if line == @start { not @is_of_later_feature(facts) } else { has_details }
+    }
+}
+
+// Whether it's explained, and later than its subject's main introduction under some current name,
+// without having the heading's own version.
+spec fn Existing.is_of_later_feature(self, facts: Facts) -> Bool {
+  @directive.kind is :added
+    and @topic.is_explained
+    and @topic.may_be_a_feature
+    and @directive.version() is some(written)
+    and every note in facts.notes {
+      if note.kind is :added and note.parameter == @topic.parameter {
+        not written.is_same(note.version)
+          and (note.version.is_before(written)
+            or any alias in note.aliases { alias.introduced.is_before(written) })
+      }
     }
 }
 
@@ -67,6 +85,8 @@ pub fn merge(lines: [Text], margin: Str, facts: Facts) -> Merged {
     invariant every position, found in existing {
       found == Existing { ..written[position], note: found.note }
     }
+
+    invariant every found in existing { found.note is none or not found.is_of_later_feature(facts) }
 
     // A parameter's note may be both in its description and, with an explanation, at the margin.
     if best_match(existing, note, facts, is_nested: true) is some(at) { existing[at].note = index }
@@ -124,6 +144,7 @@ pub fn merge(lines: [Text], margin: Str, facts: Facts) -> Merged {
     }
 
     prove before.is_prefix_of(page.lines)
+    prove if found.is_of_later_feature(facts) { lines[at].is_blank() or page.lines.has(lines[at]) }
     prove every line in found.directive.lines[1..] {
       not found.topic.is_explained
         or line.is_blank()
@@ -149,6 +170,7 @@ pub fn merge(lines: [Text], margin: Str, facts: Facts) -> Merged {
 fn find_directives(lines: [Text], margin: Str, parameters: [Text]) -> List<Existing> {
   claim every listed in result {
     listed.start < listed.end <= lines.size
+      and listed.note is none
       and listed.directive.lines == lines[listed.start..listed.end]
       and Directive.parse(lines[listed.start..], indentation(lines[listed.start]))
         == listed.directive
@@ -208,6 +230,10 @@ fn needs_directive(note: Note, existing: [Existing]) -> Bool {
 
 // Picks so that the next run would pick the same one.
 fn best_match(existing: [Existing], note: Note, facts: Facts, is_nested: Bool) -> Size? {
+  claim if result is some(at) and facts.notes.has(note) {
+    at < existing.size and not existing[at].is_of_later_feature(facts)
+  }
+
   is_needed = needs_directive(note, existing)
   best = try existing.find_max_by(found => {
     would_stay = found.topic.is_explained or is_needed
@@ -379,6 +405,7 @@ fn fate(found: Existing, existing: [Existing], facts: Facts) -> Fate {
   // A directive that a maintainer explained is never removed.
   claim if found.topic.is_explained { result is not :remove }
   claim if not found.topic.announced.is_empty() { result is :keep }
+  claim if found.note is none and found.is_of_later_feature(facts) { result is not :correct(_) }
   claim if is_kept(found, facts) {
     if found.directive.kind is :added { result is :refresh(_) } else { result is :keep }
   }

@@ -3,6 +3,7 @@ part proofs/notes
 
 import ./availability { Availability, Naming }
 import ./history { History, Sighting, Trace }
+import ./listing { Status }
 import ./names
 import ./version { Branch, Version }
 
@@ -127,6 +128,18 @@ pub fn is_as_old_as_any(history: History, name: Str, others: [Text]) -> Bool {
 // parameter's, and nothing tells a reader since when. `originals` are the names of the same thing
 // in the definition that it inherits.
 pub fn is_undated(history: History, kind: Kind, name: Str, member: Str, originals: [Text]) -> Bool {
+  spec newest = history.releases.size - 1
+  claim result
+    == (is_marked(history.status(newest, name), kind)
+      and (any at in 0..history.releases.size {
+        history.trace_of(member)[at] is not none and not shows(history.trace_of(name)[at], kind)
+      })
+      and every other in originals {
+        not is_marked(history.status(newest, other), kind) or any at in 0..history.releases.size {
+          shows(history.trace_of(other)[at], kind) and not shows(history.trace_of(name)[at], kind)
+        }
+      })
+
   if not holds_now(history, kind, name) { return false }
 
   has = releases_with(history.trace_of(name), kind)
@@ -135,6 +148,14 @@ pub fn is_undated(history: History, kind: Kind, name: Str, member: Str, original
       holds_now(history, kind, other)
         and availability.is_implied(has, releases_with(history.trace_of(other), kind))
     })
+}
+
+spec fn is_marked(status: Status, kind: Kind) -> Bool {
+  status is :deprecated or (status is :available and kind is not :deprecated)
+}
+
+spec fn shows(sighting: Sighting?, kind: Kind) -> Bool {
+  sighting is some(seen) and (seen.is_deprecated or kind is not :deprecated)
 }
 
 fn holds_now(history: History, kind: Kind, name: Str) -> Bool {
@@ -193,6 +214,15 @@ fn aliases_of(history: History, chosen: Traced, others: [Traced]) -> List<Alias>
   claim every alias in result {
     every at, release in history.releases {
       release.version.is_before(alias.since) or history.is_listed(at, alias.name)
+    }
+  }
+
+  // A feature's note that is later than `introduced` sends nobody to a release that lacks the item.
+  claim every alias in result {
+    any other in others {
+      other.name == alias.name and every at, release in history.releases {
+        release.version.is_before(alias.introduced) or other.sightings.get(at) is some(some(_))
+      }
     }
   }
 
