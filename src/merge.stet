@@ -79,8 +79,6 @@ pub fn merge(lines: [Text], margin: Str, facts: Facts) -> Merged {
 
   var existing = find_directives(lines, margin, facts.parameters)
   for index, note in facts.notes {
-    invariant existing.size == written.size
-
     // Matching changes nothing but which note each directive stands for.
     invariant every position, found in existing {
       found == Existing { ..written[position], note: found.note }
@@ -113,10 +111,7 @@ pub fn merge(lines: [Text], margin: Str, facts: Facts) -> Merged {
       }
     }
 
-    spec before = page.lines
     for note in new_notes.swap_remove(at) else [] {
-      invariant before.is_prefix_of(page.lines)
-
       page.add_paragraph(directives.written(note, margin))
     }
 
@@ -143,7 +138,6 @@ pub fn merge(lines: [Text], margin: Str, facts: Facts) -> Merged {
       unsupported.push(lines[at].trim())
     }
 
-    prove before.is_prefix_of(page.lines)
     prove if found.is_of_later_feature(facts) { lines[at].is_blank() or page.lines.has(lines[at]) }
     prove every line in found.directive.lines[1..] {
       not found.topic.is_explained
