@@ -210,13 +210,13 @@ Only tested: whether a patch's move is a backport or stays on its branch, which 
 - A new note's text names just the releases that were worked out.
 - A parameter bears out an announcement just when every release from that version on has it, under some name.
 
-Only tested: pairing an item with its owner, its other names and its parameters, and judging a member or a parameter that has several names. So is that a deprecation's backport is still named after a gap, that several move notes add up to the right name in every release, and that "Available as" lines are sorted, and that they and those introductions are no later than they should be.
+Only tested: pairing an item with its owner, its other names and its parameters, and judging a member or a parameter that has several names. So is that a deprecation's backport is still named after a gap, that several move notes add up to the right name in every release, that "Available as" lines are sorted, and that they and those introductions are no later than they should be.
 
 **Explanations.**
 - Editing a comment keeps each line that has text, as it is, with three exceptions: a note with no explanation, a note's first line, and a line in a note that has one of the command's own sentences. An announcement keeps all of its lines.
 - A note counts as unexplained only if it has nothing but those sentences, or "The ``x`` parameter." An explained one is never chosen for removal.
 - Correcting a note, or taking the command's sentences out of it, keeps what follows the version on its first line, and all of its other sentences in order.
-- A feature's note keeps its first line, and so its version. That's an explained added-in note that is later than its item's main introduction under some current name, and doesn't have the heading's own version. It doesn't cover one that only says that a parameter was added, or that has one of the command's sentences.
+- A feature's note keeps its first line, and so its version. That's an explained added-in note that is later than its item's main introduction under some current name, and doesn't have the heading's own version. This leaves out one that only says that a parameter was added, or that has one of the command's sentences, and telling those apart is only tested.
 
 That protects your words, but no other version above them. Only tested: which of the other notes is corrected, where its version ends, which sentences are the command's, which notes are announcements, and what a note is about. So is that a comment's lines keep their order and their repeats, in a kept note too.
 
@@ -228,7 +228,7 @@ A kept note's lines of text stay as they are, including its version. The excepti
 
 Only tested: reading the version, passing the option on, which of those sentences stay or are added, and that no second note is written. So is what becomes of the notes beside a kept one.
 
-**Inherited members.** One counts as being as old as another name just when the newest release lists both, and it's in every release that the other is in. A parameter or a deprecation that the newest release gives it counts as undated just when some release has the member without it, and it's also missing from some release that has it under each of the definition's names that still do. Finding what it inherits, which names it's compared with, and that the warnings follow, are only tested.
+**Inherited members.** One counts as being as old as another name just when the newest release lists both, and it's in every release that the other is in. A parameter or a deprecation that the newest release gives it is spared just when it's in every release that the member is in, or that the same one is in under a current name of the inherited definition. Finding what it inherits, which names it's compared with, and that the warnings follow, are only tested.
 
 **Listings.** The lines are sorted. Given what each of a name's definitions says, combining them keeps every parameter, once, and keeps a mark just when they all have it. Merging the ancestors of a class's bases loses none and adds none. Nothing is printed until the whole listing has been worked out. Which names are listed, the order of parameters and of ancestors, and reading the definitions, are only tested.
 

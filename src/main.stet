@@ -18,7 +18,7 @@ data Options {
   source: cli.File,   // the folder that holds the library's top package
   check: Bool,        // change nothing, and exit with 1 if a note is outdated or not borne out
   diff: Bool,         // change nothing, and print the changes as a patch
-  // keep notes dated before the oldest release (an added-in one if every release has its item)
+  // keep notes dated before the oldest release (true of every release, or explained deprecations)
   keep_older: Bool,
   list: Bool,  // with NAME in place of HISTORY, print that package's listing
 }

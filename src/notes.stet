@@ -124,9 +124,9 @@ pub fn is_as_old_as_any(history: History, name: Str, others: [Text]) -> Bool {
   others.any(other => Traced.of(history, other) is some(elder) and item.is_as_old_as(elder))
 }
 
-// Whether the newest release has an inherited member's parameter, or else its deprecation or a
-// parameter's, and nothing tells a reader since when. `originals` are the names of the same thing
-// in the definition that it inherits.
+// Whether the newest release lists `name`, or deprecates it if that's the kind, and no note tells a
+// reader since when. It's an inherited member or one of its parameters, and `originals` are its
+// names in the inherited definition.
 pub fn is_undated(history: History, kind: Kind, name: Str, member: Str, originals: [Text]) -> Bool {
   spec newest = history.releases.size - 1
   claim result

@@ -170,21 +170,27 @@ fn facts_for(
 // A new docstring moves a one-line body down, which can give an attribute a line of its own. So
 // those bodies are moved first, and the notes are written in what that leaves.
 fn Plan.annotate(edit self, original: Module, facts_of: fn(Str) -> Facts?) {
-  var moves = List<Edit>()
+  var line_breaks = List<Edit>()
   for local_name, definition in original.outline.definitions {
     if not definition.is_class() and names.leaf(local_name) != "__init__" { continue }
     for variant in definition.variants {
-      move = variant.site.make_room(original.source) else continue
+      line_break = variant.site.make_room(original.source) else continue
       facts = facts_of(local_name) else continue
-      if not merge.merge([], variant.site.indent, facts).lines.is_empty() { moves.push(move) }
+      if not merge.merge([], variant.site.indent, facts).lines.is_empty() {
+        line_breaks.push(line_break)
+      }
     }
   }
 
-  moves.sort_by(move => move.start)
-  after = if moves.is_empty() {
+  line_breaks.sort_by(line_break => line_break.start)
+  after = if line_breaks.is_empty() {
     @with_notes(original, facts_of, at => location(original.file, original.source, at))
   } else {
-    @with_notes(original.after(moves), facts_of, at => original.location_before(moves, at))
+    @with_notes(
+      original.after(line_breaks),
+      facts_of,
+      at => original.location_before(line_breaks, at),
+    )
   }
 
   if after is some(text) {
