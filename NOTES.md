@@ -1,11 +1,5 @@
 # Notes
 
-## Open questions
-- **Should `--keep-older` keep an added-in note that the history contradicts?** The ticket keeps every older note, but "added in 0.7" on an item that 1.0 or a later release lacks breaks rule 1. I kept the rule, so such a note fares as it does without the option, and its 0.7 can be lost.
-- **Should a parameter's deprecation be corrected both in its description and at the margin?** Not if one of them is explained and has another version, while the other says the right one, NEXT or a pre-release. I took the rule that NEXT is corrected first to hold across the two places, since the other version can't be got back.
-- **Does a parameter's mark need the definitions that lack that parameter?** I took "a mark needs them all" literally. If only the Windows `load` has `drive`, and deprecates it, `drive` isn't marked unless the other `load` has that note too. That's also where annotating would put it.
-- **Whose comment marks a constructor's parameter?** The class's own, or that of the `__init__` that it shows. A note in a base class's docstring doesn't reach a subclass, since subclasses aren't marked along with a class.
-
 ## Rules that must always hold
 1. A note never sends me to a release that lacks the item.
 2. A backport is named apart from the main introduction, and never passed off as it.
@@ -46,7 +40,7 @@ Notes that are already there:
 - A directive's version is numbers, perhaps with an ending such as `rc1` or `.x`, or else `NEXT`. Any other first word, such as "64-bit", is part of the explanation. A pre-release is judged as the release that it led to.
 - A wrong version is corrected, and its explanation stays. But an explained added-in note that is later than its item's main introduction under any current name is taken to describe a later feature. It stays, and gets a new note beside it. A name's introduction follows its moves.
 - An added-in note isn't taken for a feature's if it has the heading's own version, or if it only says that a parameter was added. Nor is one that has a sentence of the command's, unless another note can be the item's own.
-- Of several deprecations of one item or parameter, its own is one that says the right version, or else one that says NEXT or a pre-release of that version. If there is one, an explained deprecation with any other version keeps it. A lone deprecation is taken for the item's own.
+- Of several deprecations of one item or parameter, wherever they stand, its own is one that says the right version, or else one that says NEXT or a pre-release of that version. If there is one, an explained deprecation with any other version keeps it. A lone deprecation is taken for the item's own.
 - A note that begins like "Added the `x` parameter." is that parameter's note.
 - A name in an announcement is in backticks or asterisks, or bare if some release lists it. The function's names include those that are no longer listed but still lead to it.
 - An announcement also gets a warning if its version can't be read, or if it has one of the command's sentences that isn't in each of its parameters' notes. One that names a parameter which was later renamed gets one too.
@@ -90,3 +84,5 @@ Listing a release:
 - A base may be a constant that is only ever set to a class, as `Base = _impl.Base` is. That constant is still listed as a constant.
 - A class that is defined in several branches has the members and the bases of them all.
 - If a class has its module's name, and both have an `f`, the line describes the module's, which would get the notes.
+- A parameter's mark needs every definition that counts, even one that lacks that parameter.
+- A constructor's parameter is marked by the class's own comment, or by that of the `__init__` that it shows. A note in a base class's docstring doesn't reach a subclass.
