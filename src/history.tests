@@ -1,9 +1,9 @@
 import ./drawn { Life }
-import ./samples { history_of }
+import ./samples { Releases, history_of }
 import ./shuffled
 
 // What the item is called in each release, with a dash where it's missing.
-fn traced(name: Str, releases: [Str]) -> Text {
+fn traced(name: Str, releases: [Text]) -> Text {
   history_of(releases).trace_of(name).map(sighting => "{sighting?.name else "-"}").join(" ")
 }
 
@@ -12,7 +12,7 @@ test "an item is missing from the releases that don't list it" {
 }
 
 test "an item is followed through a chain of moves, and back again" {
-  releases: List<Str> = ["1: a", "2: b; moved a -> b", "3: c; moved b -> c", "4: a; moved c -> a"]
+  releases: Releases = ["1: a", "2: b; moved a -> b", "3: c; moved b -> c", "4: a; moved c -> a"]
   expect traced("a", releases) == "a b c a"
 }
 
@@ -25,7 +25,7 @@ test "two names can swap" {
 }
 
 test "members and parameters move with their owner, unless they have a move of their own" {
-  releases: List<Str> = [
+  releases: Releases = [
     "1: A; A.f(x); A.g(y)",
     "2: B; B.f(x); B.h(z); moved A -> B; moved A.g -> B.h; moved A.g(y) -> B.h(z)",
   ]
@@ -47,12 +47,12 @@ test "a name that is reused while its class moves doesn't get that past either" 
 }
 
 test "a deprecated class doesn't keep a member's old name that is no longer listed" {
-  releases: List<Str> = ["1: A; A.f", "2: A deprecated; A.g; moved A.f -> A.g", "3: A; A.f; A.g"]
+  releases: Releases = ["1: A; A.f", "2: A deprecated; A.g; moved A.f -> A.g", "3: A; A.f; A.g"]
   expect traced("A.f", releases) == "- - A.f"
 }
 
 test "a moved item doesn't get the past of the one that it replaced" {
-  releases: List<Str> = ["1: b(x)", "2: a; b(x)", "3: b(x); moved a -> b"]
+  releases: Releases = ["1: b(x)", "2: a; b(x)", "3: b(x); moved a -> b"]
   expect traced("b", releases) == "- a b"
   expect traced("b(x)", releases) == "- - b(x)"
 }
@@ -63,7 +63,7 @@ test "an old name keeps its past if it's deprecated or kept" {
 }
 
 test "a module can merge into another, and leave names behind" {
-  releases: List<Str> = ["1: u.f; u.g; v.h", "2: v.f; u.g; v.h; moved u -> v"]
+  releases: Releases = ["1: u.f; u.g; v.h", "2: v.f; u.g; v.h; moved u -> v"]
   expect traced("v.f", releases) == "u.f v.f"
   expect traced("u.g", releases) == "u.g u.g"
   expect traced("v.h", releases) == "v.h v.h"
@@ -129,7 +129,7 @@ test "a move from a name that the item had already left is refused" {
 }
 
 test "a move can be backported" {
-  releases: List<Str> = [
+  releases: Releases = [
     "1.3: a",
     "1.3.1: b; moved a -> b",
     "1.3.2: b",
@@ -148,7 +148,7 @@ test "a branch can backport a member's move without its class's, or the other wa
 }
 
 test "a branch can backport a module's move, though the main line takes the item elsewhere" {
-  releases: List<Str> = [
+  releases: Releases = [
     "1.0: u.f; u.g",
     "1.0.1: v.f; v.g; moved u -> v",
     "1.1: w.f; v.g; moved u -> v; moved u.f -> w.f",
@@ -173,7 +173,7 @@ test "a branch can backport a move that is made ahead of its module's" {
 }
 
 test "a move can be backported after one that carries on" {
-  releases: List<Str> = [
+  releases: Releases = [
     "1.0: a",
     "1.0.1: b; moved a -> b",
     "1.0.2: c; moved b -> c",
@@ -183,7 +183,7 @@ test "a move can be backported after one that carries on" {
 }
 
 test "a new item doesn't get the past of one that a backport gave its name" {
-  releases: List<Str> = [
+  releases: Releases = [
     "1.0: u.f",
     "1.0.1: v.f; moved u -> v; {each("", "u.f")}",
     "1.1: v.f; v.g; moved u -> v; moved u.f -> v.g",
@@ -192,7 +192,7 @@ test "a new item doesn't get the past of one that a backport gave its name" {
 }
 
 test "a backported merge can replace an item whose name the main line reuses" {
-  releases: List<Str> = [
+  releases: Releases = [
     "1.0: u.f; v.f",
     "1.0.1: u.f",
     "1.0.2: v.f; moved u -> v",
@@ -211,7 +211,7 @@ test "a move and its reversal can both be backported" {
 }
 
 test "a move that carried on isn't taken as a backport because one follows it" {
-  releases: List<Str> = [
+  releases: Releases = [
     "1.0: u.f; {each("", "u.g")}",
     "1.0.1: u.g; moved u.f -> u.g",
     "1.0.2: v.g; moved u -> v",
@@ -226,7 +226,7 @@ test "a swap can be backported" {
 }
 
 test "a move that carried on isn't taken as a backport when another item makes it again" {
-  releases: List<Str> = [
+  releases: Releases = [
     "1.0: a",
     "1.0.1: b; moved a -> b",
     "1.1: b",
@@ -241,13 +241,13 @@ test "a move in a patch release carries on into the next branch" {
 }
 
 test "an item that is newer than its class's move is found in a backport under the old name" {
-  releases: List<Str> = ["1.0: A", "1.0.1: A; A.f", "2.0: B; moved A -> B", "2.1: B; B.f"]
+  releases: Releases = ["1.0: A", "1.0.1: A; A.f", "2.0: B; moved A -> B", "2.1: B; B.f"]
   expect traced("B.f", releases) == "- A.f - B.f"
 }
 
 fn history_with(releases: [drawn.Release]) -> History {
   listings = releases.map(release => release.listing())
-  history_of(listings.map(listing => listing[..]))
+  history_of(listings)
 }
 
 test "a drawn item is found in just the releases that have it, as each has it" (life: Life) {
@@ -275,7 +275,7 @@ test "however classes and modules are shuffled, each class is found in just the 
 ) {
   releases = shuffled.releases(steps)
   listings = releases.map(release => release.listing())
-  history = history_of(listings.map(listing => listing[..]))
+  history = history_of(listings)
   for class in 0..3 {
     newest = releases[releases.size - 1].name(class) else continue
     for member in ["", ".f"] {
@@ -297,7 +297,7 @@ test "a stray move from any of a class's former names is refused, or costs it no
   for former in releases.filter_map(release => release.name(class)) {
     stray = shuffled.Release { ..newest, label: "2", moves: ["moved {former} -> {name}"] }
     listings = (releases + [stray]).map(release => release.listing())
-    history = history_of(listings.map(listing => listing[..])) catch BadLine { .. } {
+    history = history_of(listings) catch BadLine { .. } {
       expect former != name
       continue
     }

@@ -1,6 +1,7 @@
 // These tests run the real main on a simulated machine.
 import sim
 import server/scenarios { CommandResult, check_all_or_nothing, read_file, run_command, write_file }
+import ./samples { Releases, label_and_listing }
 
 const plain = "def f():\n  '''Hi.'''\n"
 const annotated = "def f():\n  '''Hi.\n\n  .. versionadded:: 1.10\n  '''\n"
@@ -177,8 +178,12 @@ test "--list refuses a name that isn't in SOURCE, and the other flags" with scen
 }
 
 // Runs the command on these releases and s/p.py.
-fn run_on(arguments: Str, releases: [(Str, Str)], source: Str) -> CommandResult {
-  for (label, listing) in releases { write_file("h/{label}.txt", listing) }
+fn run_on(arguments: Str, releases: [Text], source: Str) -> CommandResult {
+  for release in releases {
+    (label, listing) = label_and_listing(release)
+    write_file("h/{label}.txt", listing)
+  }
+
   write_file("s/p.py", source)
   run_command(arguments)
 }
@@ -191,7 +196,7 @@ fn documented(header: Str, paragraphs: [Str]) -> Text {
 }
 
 test "older versions are kept with --keep-older, and corrected without it" with scenarios {
-  releases: List<(Str, Str)> = [("1.0", "p.LIMIT\np.f()\n"), ("2.0", "p.LIMIT\np.f()\n")]
+  releases: Releases = ["1.0: p.LIMIT; p.f()", "2.0: p.LIMIT; p.f()"]
   source =
     "#: .. versionadded:: 0.7\nLIMIT = 10\n\n" + documented("def f():", [".. versionadded:: 0.7"])
   scenarios.run(main, autostart: false, () => {
@@ -207,7 +212,7 @@ test "older versions are kept with --keep-older, and corrected without it" with 
 }
 
 test "--keep-older keeps the notes of members and parameters" with scenarios {
-  listing = "p.C\np.C.m(a, b, c)\n"
+  listing = "p.C; p.C.m(a, b, c)"
   source = documented("class C:", [".. versionadded:: 0.3"])
     + "\n"
     + documented("    def m(self, a, b, c):", [
@@ -218,13 +223,13 @@ test "--keep-older keeps the notes of members and parameters" with scenarios {
     ])
 
   scenarios.run(main, autostart: false, () => {
-    expect run_on("--keep-older --check h s", [("1.0", listing), ("2.0", listing)], source)
+    expect run_on("--keep-older --check h s", ["1.0: {listing}", "2.0: {listing}"], source)
       == CommandResult {}
   })
 }
 
 // Expects --keep-older to preview these hunks, then to save the file, and then to leave it so.
-fn expect_older_patch(releases: [(Str, Str)], source: Str, hunks: Str) {
+fn expect_older_patch(releases: [Text], source: Str, hunks: Str) {
   scenarios.run(main, autostart: false, () => {
     expect run_on("--keep-older --diff h s", releases, source)
       == CommandResult { stdout: "--- a/p.py\n+++ b/p.py\n{hunks}" }
@@ -236,7 +241,7 @@ fn expect_older_patch(releases: [(Str, Str)], source: Str, hunks: Str) {
 
 test "a later parameter gets its note beside the kept ones" with scenarios {
   expect_older_patch(
-    [("1.0", "p.f(a) deprecated\n"), ("2.0", "p.f(a, b) deprecated\n")],
+    ["1.0: p.f(a) deprecated", "2.0: p.f(a, b) deprecated"],
     documented("def f(a, b):", [
       ".. versionadded:: 0.2\n   Ported from C.",
       ".. deprecated:: 0.9\n   Use ``g``.",
@@ -247,9 +252,9 @@ test "a later parameter gets its note beside the kept ones" with scenarios {
 }
 
 test "--keep-older compares versions as numbers, and still writes the other notes" with scenarios {
-  listing = "p.f()\np.g()\np.h()\n"
+  listing = "p.f(); p.g(); p.h()"
   expect_older_patch(
-    [("1.10", listing), ("1.11", listing)],
+    ["1.10: {listing}", "1.11: {listing}"],
     documented("def f():", [".. versionadded:: 1.9"])
       + "\n"
       + documented("def g():", [".. versionadded:: 1.11"])
@@ -261,9 +266,9 @@ test "--keep-older compares versions as numbers, and still writes the other note
 }
 
 test "neither the oldest release nor its pre-release is older" with scenarios {
-  listing = "p.C\np.C.m()\np.C.n()\n"
+  listing = "p.C; p.C.m(); p.C.n()"
   expect_older_patch(
-    [("1.0", listing), ("2.0", listing)],
+    ["1.0: {listing}", "2.0: {listing}"],
     [
       documented("class C:", [".. versionadded:: 0.3"]),
       documented("    def m(self):", [".. versionadded:: 1.0"]),
@@ -276,9 +281,9 @@ test "neither the oldest release nor its pre-release is older" with scenarios {
 }
 
 test "a lexer's and a parser's rules get a warning in place of a note" with scenarios {
-  releases: List<(Str, Str)> = [
-    ("1.0", "p.L\n"),
-    ("2.0", "p.L\np.L.t_NUMBER(t)\np.L.p_sum(p)\np.L.p_empty(p)\np.p_value(sample)\n"),
+  releases: Releases = [
+    "1.0: p.L",
+    "2.0: p.L; p.L.t_NUMBER(t); p.L.p_sum(p); p.L.p_empty(p); p.p_value(sample)",
   ]
 
   rules = [
@@ -303,7 +308,7 @@ test "a lexer's and a parser's rules get a warning in place of a note" with scen
 }
 
 test "a class with a slot for __doc__ gets a warning in place of a note" with scenarios {
-  releases: List<(Str, Str)> = [("1.0", "p.Slotted\n"), ("2.0", "p.Slotted\n")]
+  releases: Releases = ["1.0: p.Slotted", "2.0: p.Slotted"]
   source = "class Slotted:\n    __slots__ = (\"__doc__\", \"x\")\n"
   scenarios.run(main, autostart: false, () => {
     expect run_on("{each("--check", "")} h s", releases, source) == CommandResult {
@@ -322,13 +327,13 @@ fn since_1(name: Str, notes: [Text]) -> Text {
 }
 
 test "NEXT or a pre-release is corrected, and not the deprecation above it" with scenarios {
-  (listing, last) = ("p.f(a)\np.g(a)\n", "p.f(a) deprecated\np.g(a) deprecated\n")
+  (listing, last) = ("p.f(a); p.g(a)", "p.f(a) deprecated; p.g(a) deprecated")
   source = since_1("f", [passing.replace("#", "1.5"), use_z.replace("#", "NEXT")])
     + "\n"
     + since_1("g", [passing.replace("#", "1.5"), use_z.replace("#", "2.0rc1")])
 
   scenarios.run(main, autostart: false, () => {
-    expect run_on("h s", [("1.0", listing), ("1.5", listing), ("2.0", last)], source)
+    expect run_on("h s", ["1.0: {listing}", "1.5: {listing}", "2.0: {last}"], source)
       == CommandResult { stdout: "updated p.py\n" }
     expect read_file("s/p.py") == source.replace("NEXT", "2.0").replace("2.0rc1", "2.0")
     expect run_command("--check h s") == CommandResult {}
@@ -336,10 +341,10 @@ test "NEXT or a pre-release is corrected, and not the deprecation above it" with
 }
 
 test "an older deprecation doesn't stand for a later one, or for none" with scenarios {
-  releases: List<(Str, Str)> = [
-    ("1.0", "p.f(a)\np.g(a)\np.k()\n"),
-    ("1.1", "p.f(a)\np.g(a)\np.h()\np.k()\n"),
-    ("2.0", "p.f(a) deprecated\np.g(a) deprecated\np.h() deprecated\np.k()\n"),
+  releases: Releases = [
+    "1.0: p.f(a); p.g(a); p.k()",
+    "1.1: p.f(a); p.g(a); p.h(); p.k()",
+    "2.0: p.f(a) deprecated; p.g(a) deprecated; p.h() deprecated; p.k()",
   ]
 
   source = [
@@ -371,14 +376,14 @@ test "an inherited method's later parameter or deprecation is warned of" with sc
   source = "class _Base:\n    def m(self, a, b=None):\n        pass\n\n"
     + documented("class Sub(_Base):", [".. versionadded:: 1.0"])
   scenarios.run(main, autostart: false, () => {
-    expect run_on("--check h s", [("1.0", "p.Sub\np.Sub.m(a)"), ("2.0", "p.Sub\n{newest}")], source)
+    expect run_on("--check h s", ["1.0: p.Sub; p.Sub.m(a)", "2.0: p.Sub; {newest}"], source)
       == CommandResult { stderr: "available-since: warning: {warning}\n" }
   })
 }
 
 test "a one-line class and its attribute get their notes in one run" with scenarios {
   scenarios.run(main, autostart: false, () => {
-    expect run_on("h s", [("1.0", "p.C\n"), ("2.0", "p.C\np.C.x\n")], "class C: x = 1\n")
+    expect run_on("h s", ["1.0: p.C", "2.0: p.C; p.C.x"], "class C: x = 1\n")
       == CommandResult { stdout: "updated p.py\n" }
     expect read_file("s/p.py")
       == "class C:\n    \"\"\"\n    .. versionadded:: 1.0\n    \"\"\"\n"

@@ -1,8 +1,8 @@
-import ./samples { history_of }
+import ./samples { Releases, history_of }
 
 // Merges the notes for A.f, which may be a member of A, may also be called B.f, and may have the
 // parameter x.
-fn merged_for(releases: [Str], comment: Str, keeps_older: Bool = false) -> Merged {
+fn merged_for(releases: [Text], comment: Str, keeps_older: Bool = false) -> Merged {
   history = history_of(releases)
   newest = history.releases.size - 1
   class: Str? = if history.status(newest, "A") is :absent { none } else { "A" }
@@ -18,7 +18,7 @@ fn merged_for(releases: [Str], comment: Str, keeps_older: Bool = false) -> Merge
   merge(comment.lines().map(line => copy line), "", facts)
 }
 
-fn text_for(releases: [Str], comment: Str, keeps_older: Bool = false) -> Text {
+fn text_for(releases: [Text], comment: Str, keeps_older: Bool = false) -> Text {
   merged_for(releases, comment, keeps_older).lines.join("\n")
 }
 
@@ -78,7 +78,7 @@ test "a note about a later feature, a change or a future release is left alone" 
 }
 
 test "a member as old as its class loses its note, unless that is explained" {
-  releases: List<Str> = ["1:", "2: A; A.f"]
+  releases: Releases = ["1:", "2: A; A.f"]
   expect text_for(releases, "Hi.\n\n.. versionadded:: 1") == "Hi."
   expect text_for(releases, ".. versionadded:: 1\n   Why.") == ".. versionadded:: 2\n   Why."
 }
@@ -124,16 +124,14 @@ test "whatever a comment holds, its maintainers' lines stay, and a second merge 
   lines: List<Line>,
 ) {
   keeps_older = each(false, true)
-  releases = each(
-    "1: A.f(x)|2: A.f(x deprecated) deprecated",
-    "1: A.f(x)|3:",
-    "1:|2: A; A.f|3: A; A.f(x)",
-    "1:|1.0.1: g|2: g|3: A.f(x deprecated) deprecated; moved g -> A.f",
-    "1: B.f(x)|2: B.f(x)|3: A.f(x); B.f(x)",
-    "1:|1.0.1: A.f(x)|2: A.f(x)",
+  releases: Releases = each(
+    ["1: A.f(x)", "2: A.f(x deprecated) deprecated"],
+    ["1: A.f(x)", "3:"],
+    ["1:", "2: A; A.f", "3: A; A.f(x)"],
+    ["1:", "1.0.1: g", "2: g", "3: A.f(x deprecated) deprecated; moved g -> A.f"],
+    ["1: B.f(x)", "2: B.f(x)", "3: A.f(x); B.f(x)"],
+    ["1:", "1.0.1: A.f(x)", "2: A.f(x)"],
   )
-    .split('|')
-    .list()
 
   once = text_for(releases, lines.map(line => line.text).join("\n").trim_chars("\n"), keeps_older)
   expect text_for(releases, once, keeps_older) == once
@@ -252,17 +250,15 @@ test "whatever a directive's explanation looks like, all of it stays, in order" 
   drawn: DrawnDirectives,
 ) {
   keeps_older = each(false, true)
-  releases = each(
-    "1: A; A.f(x)|3: A; A.f(x deprecated)",
-    "1: A.f(x)|3:",
-    "1:|2: A; A.f|3: A; A.f(x)",
-    "1: A.f|1.1:|2: A.f(x) deprecated|3: A.f(x) deprecated",
-    "1:|1.0.1: g|2: g|3: A.f(x deprecated) deprecated; moved g -> A.f",
-    "1: B.f(x)|2: B.f(x)|3: A.f(x); B.f(x)",
-    "1:|1.0.1: A.f(x)|2: A.f(x)",
+  releases: Releases = each(
+    ["1: A; A.f(x)", "3: A; A.f(x deprecated)"],
+    ["1: A.f(x)", "3:"],
+    ["1:", "2: A; A.f", "3: A; A.f(x)"],
+    ["1: A.f", "1.1:", "2: A.f(x) deprecated", "3: A.f(x) deprecated"],
+    ["1:", "1.0.1: g", "2: g", "3: A.f(x deprecated) deprecated; moved g -> A.f"],
+    ["1: B.f(x)", "2: B.f(x)", "3: A.f(x); B.f(x)"],
+    ["1:", "1.0.1: A.f(x)", "2: A.f(x)"],
   )
-    .split('|')
-    .list()
 
   var comment = DrawnComment {}
   for directive in drawn { comment.add(directive) }
@@ -277,9 +273,11 @@ test "whatever a directive's explanation looks like, all of it stays, in order" 
 }
 
 test "an added-in note that is too early never stays without a warning" (drawn: DrawnDirectives) {
-  releases = each("1:|1.0.1:|2: A.f(x)|3: A.f(x)", "1: A|2: A; A.f|3: A; A.f(x)", "1:|2: A.f|3:")
-    .split('|')
-    .list()
+  releases: Releases = each(
+    ["1:", "1.0.1:", "2: A.f(x)", "3: A.f(x)"],
+    ["1: A", "2: A; A.f", "3: A; A.f(x)"],
+    ["1:", "2: A.f", "3:"],
+  )
 
   var comment = DrawnComment {}
   for directive in drawn { comment.add(directive) }
@@ -300,7 +298,7 @@ test "a pre-release counts as the release that it led to" {
 }
 
 test "of two deprecations, a second run picks the one that the first corrected" {
-  releases: List<Str> = ["1: A.f", "2: A.f deprecated"]
+  releases: Releases = ["1: A.f", "2: A.f deprecated"]
   once = text_for(
     releases,
     ".. deprecated:: 2.0rc1 One.\n.. deprecated:: 2.0rc1 Two.\n   Was also in release 1.",
@@ -331,23 +329,22 @@ test "however a parameter's note is worded and punctuated, it gets that paramete
   name = each("x", "*x*", "`x`", "``x``")
   noun = each("parameter", "argument", "keyword", "keyword argument", "keyword-only argument")
   ending = each("", ".", ", for speed.", ": it's fast.", "; see g.", "—it's fast.", " (fast).", "!")
-  (directive, releases) = each(
-    ("versionadded", "1: A; A.f|2: A; A.f(x)"),
-    ("deprecated", "1: A; A.f(x)|2: A; A.f(x deprecated)"),
+  (directive, releases): (Str, Releases) = each(
+    ("versionadded", ["1: A; A.f", "2: A; A.f(x)"]),
+    ("deprecated", ["1: A; A.f(x)", "2: A; A.f(x deprecated)"]),
   )
 
   why = "{opening}{name} {noun}{ending}"
-  expect text_for(releases.split('|').list(), ".. {directive}:: 1 {why}")
-    == ".. {directive}:: 2 {why}"
+  expect text_for(releases, ".. {directive}:: 1 {why}") == ".. {directive}:: 2 {why}"
 }
 
 test "however a note's sentences are wrapped, they're removed or reported just when they're false" (
   breaks: [Bool; 14],
 ) {
-  (sentence, true_of) = each(
-    ("Backported to 1.0.1 (1.0.x only).", "1:|1.0.1: A.f|1.1:|2: A.f"),
-    ("Was also in release 1.", "1: A.f|1.0.1:|1.1:|2: A.f"),
-    ("Was also in releases 1 through 1.0.1.", "1: A.f|1.0.1: A.f|1.1:|2: A.f"),
+  (sentence, true_of): (Str, Releases) = each(
+    ("Backported to 1.0.1 (1.0.x only).", ["1:", "1.0.1: A.f", "1.1:", "2: A.f"]),
+    ("Was also in release 1.", ["1: A.f", "1.0.1:", "1.1:", "2: A.f"]),
+    ("Was also in releases 1 through 1.0.1.", ["1: A.f", "1.0.1: A.f", "1.1:", "2: A.f"]),
   )
 
   var comment = ".. versionadded:: 2"
@@ -355,7 +352,7 @@ test "however a note's sentences are wrapped, they're removed or reported just w
     comment += "{if breaks[at] { "\n   " } else { " " }}{word}"
   }
 
-  expect merged_for(true_of.split('|').list(), comment).unsupported.is_empty()
+  expect merged_for(true_of, comment).unsupported.is_empty()
 
   merged = merged_for(["1:", "1.0.1:", "1.1:", "2: A.f"], comment)
   is_left = merged.lines.join(" ").words().list().join(" ").contains(sentence)
@@ -366,7 +363,7 @@ test "an explained note at the margin stays beside the one in the description" {
   (kind, old_x, new_x) = each(("versionadded", "", "x"), ("deprecated", "x", "x deprecated"))
   listings = ["1: A; A.f({old_x})", "1.0.1: A; A.f({new_x})", "2: A; A.f({new_x})"]
   between = "The ``x`` parameter. Why.\n\n:param x: It.\n  .. {kind}::"
-  expect text_for(listings.map(listing => listing[..]), ".. {kind}:: NEXT {between} 1")
+  expect text_for(listings, ".. {kind}:: NEXT {between} 1")
     == ".. {kind}:: 2 {between} 2\n     Backported to 1.0.1 (1.0.x only)."
 }
 
@@ -383,43 +380,42 @@ test "a later feature, a change or a shared deprecation in a description is left
 }
 
 // Expects --keep-older to turn `before` into `after` with no warning, and then to leave it so.
-fn expect_older(releases: Str, before: Str, after: Str) {
+fn expect_older(releases: [Text], before: Str, after: Str) {
   for comment in [before, after] {
-    merged = merged_for(releases.split('|').list(), comment, keeps_older: true)
+    merged = merged_for(releases, comment, keeps_older: true)
     expect merged.lines.join("\n") == after
     expect merged.unsupported.is_empty()
   }
 }
 
-fn expect_as_without_option(releases: Str, comment: Str) {
-  listings = releases.split('|').list()
-  expect merged_for(listings, comment, keeps_older: true) == merged_for(listings, comment)
+fn expect_as_without_option(releases: [Text], comment: Str) {
+  expect merged_for(releases, comment, keeps_older: true) == merged_for(releases, comment)
 }
 
 test "an older version stays as it's spelled, and so does each of several" {
   theirs = ".. versionadded:: {each("0.7", "v0.10.0", "0.9rc1", "0.9+", "1", "1.0.1, for speed.")}"
   comment = theirs + each("", "\n\n.. versionadded:: 0.8\n   Bytes.", "\n.. versionadded:: 0.7")
-  expect_older(each("1.0.2: A.f|2: A.f", "1.0.2: A; A.f"), comment, comment)
+  expect_older(each(["1.0.2: A.f", "2: A.f"], ["1.0.2: A; A.f"]), comment, comment)
 }
 
 test "an older note stays on an item that has moved, beside the move's note" {
   expect_older(
-    "1: g|2: A.f; moved g -> A.f",
+    ["1: g", "2: A.f; moved g -> A.f"],
     ".. versionadded:: 0.7",
     ".. versionadded:: 0.7\n\n.. versionchanged:: 2\n   Named ``g`` in earlier releases.",
   )
 }
 
 test "an older added-in note isn't kept if a release lacks its item" {
-  expect_older("1:|2: A.f", ".. versionadded:: 0.7 Why.", ".. versionadded:: 2 Why.")
+  expect_older(["1:", "2: A.f"], ".. versionadded:: 0.7 Why.", ".. versionadded:: 2 Why.")
   expect_as_without_option(
     each(
-      "1:|2: A.f(x)",
-      "1:|2: A; A.f(x)",
-      "1: A.f(x)|2:",
-      "1: A.f(x)|2:|3: A.f(x)",
-      "1:|1.0.1: A.f(x)|2: A.f(x)",
-      "1: A.f(x)|1.0.1:|2: A.f(x)",
+      ["1:", "2: A.f(x)"],
+      ["1:", "2: A; A.f(x)"],
+      ["1: A.f(x)", "2:"],
+      ["1: A.f(x)", "2:", "3: A.f(x)"],
+      ["1:", "1.0.1: A.f(x)", "2: A.f(x)"],
+      ["1: A.f(x)", "1.0.1:", "2: A.f(x)"],
     ),
     ".. versionadded:: 0.7{each("", " Why.", "\n   The ``x`` parameter.")}",
   )
@@ -427,7 +423,7 @@ test "an older added-in note isn't kept if a release lacks its item" {
 
 test "an older note about a parameter isn't kept if a release lacks that parameter" {
   expect_as_without_option(
-    each("1: A.f|2: A.f(x)", "1: A.f(x)|2: A.f", "1: A.f"),
+    each(["1: A.f", "2: A.f(x)"], ["1: A.f(x)", "2: A.f"], ["1: A.f"]),
     each(
       ".. versionadded:: 0.7 The ``x`` parameter.",
       ".. versionadded:: 0.7 The ``other`` parameter.",
@@ -438,17 +434,21 @@ test "an older note about a parameter isn't kept if a release lacks that paramet
 
 test "an older deprecation stands for one that every release has" {
   comment = ".. deprecated:: 0.9{each("", " Use g.")}\n\n:param x: It.\n  .. deprecated:: 0.8"
-  expect_older("1: A; A.f(x deprecated) deprecated", comment, comment)
+  expect_older(["1: A; A.f(x deprecated) deprecated"], comment, comment)
 }
 
 test "any other older deprecation stays just if it's explained, beside the history's note" {
   backported = ".. deprecated:: 2#\n   Backported to 1.0.1 (1.0.x only).\n\n"
-  (releases, written) = each(
+  (releases, written): (Releases, Text) = each(
     (
-      "1: A; A.f(x)|1.0.1: A; A.f(x deprecated) deprecated|2: A; A.f(x deprecated) deprecated",
+      [
+        "1: A; A.f(x)",
+        "1.0.1: A; A.f(x deprecated) deprecated",
+        "2: A; A.f(x deprecated) deprecated",
+      ],
       backported.replace("#", "") + backported.replace("#", "\n   The ``x`` parameter."),
     ),
-    ("1: A; A.f(x deprecated) deprecated|2: A; A.f", ""),
+    (["1: A; A.f(x deprecated) deprecated", "2: A; A.f"], ""),
   )
 
   comment = ".. deprecated:: 0.9#\n\n:param x: It.\n  .. deprecated:: 0.8#"
@@ -460,7 +460,7 @@ test "any other older deprecation stays just if it's explained, beside the histo
 
 test "--keep-older changes nothing for other versions, announcements or move notes" {
   expect_as_without_option(
-    each("1: A.f(x)|2: A.f(x)", "1: A; A.f|2: A; A.f(x) deprecated"),
+    each(["1: A.f(x)", "2: A.f(x)"], ["1: A; A.f", "2: A; A.f(x) deprecated"]),
     each(
       ".. {each("versionadded", "deprecated")}:: {each("1.0", "1.0rc1", "1.0.dev0", "0.x", "NEXT")}",
       ".. versionadded:: 0.7 Added the ``x`` and ``y`` parameters.",
@@ -471,14 +471,15 @@ test "--keep-older changes nothing for other versions, announcements or move not
 }
 
 test "an unexplained note goes if there's an older one, whichever comes first" {
-  (kind, releases) = each(("versionadded", "1: A.f|2: A.f"), ("deprecated", "1: A; A.f deprecated"))
+  (kind, releases): (Str, Releases) =
+    each(("versionadded", ["1: A.f", "2: A.f"]), ("deprecated", ["1: A; A.f deprecated"]))
   (older, other) = (".. {kind}:: 0.7{each("", " Why.")}", ".. {kind}:: {each("1", "2", "NEXT")}")
   expect_older(releases, each("{older}\n\n{other}", "{other}\n\n{older}"), older)
 }
 
 test "a parameter's older note stays where it is, and an unexplained one in the other place goes" {
-  (kind, releases) =
-    each(("versionadded", "1: A; A.f(x)"), ("deprecated", "1: A; A.f(x deprecated)"))
+  (kind, releases): (Str, Releases) =
+    each(("versionadded", ["1: A; A.f(x)"]), ("deprecated", ["1: A; A.f(x deprecated)"]))
   (margin, entry) = (".. {kind}:: #\n   The ``x`` parameter.", ":param x: It.\n  .. {kind}:: #")
   (old_margin, old_entry) = (margin.replace("#", "0.7"), entry.replace("#", "0.7"))
   expect_older(
@@ -492,11 +493,11 @@ test "a parameter's older note stays where it is, and an unexplained one in the 
 
 test "an explained note beside an older one is corrected just as it is without the option" {
   feature = ".. versionadded:: 0.7\n\n.. versionadded:: 2 Support for bytes."
-  expect_older("1: A.f|2: A.f", feature, feature)
+  expect_older(["1: A.f", "2: A.f"], feature, feature)
 
   theirs = ".. deprecated:: # Use g.\n\n.. deprecated:: 0.9 Don't pass bytes."
   expect_older(
-    "1: A; A.f|2: A; A.f deprecated",
+    ["1: A; A.f", "2: A; A.f deprecated"],
     theirs.replace("#", "NEXT"),
     theirs.replace("#", "2"),
   )
@@ -513,8 +514,10 @@ test "a kept note's sentences about the older time stay, even if they've been re
   body = each("\n   {sentence}", "\n   {sentence}\n   Why.", " Why. {sentence}")
   kind = each("versionadded", "deprecated")
   comment = ".. {kind}:: 0.7{body}"
-  if kind == "deprecated" { expect_older("1: A; A.f deprecated", comment, comment) }
-  if kind == "versionadded" or body.contains("Why.") { expect_older("1: A; A.f", comment, comment) }
+  if kind == "deprecated" { expect_older(["1: A; A.f deprecated"], comment, comment) }
+  if kind == "versionadded" or body.contains("Why.") {
+    expect_older(["1: A; A.f"], comment, comment)
+  }
 }
 
 test "a kept added-in note loses a sentence that the history doesn't bear out, or is warned of" {
@@ -526,7 +529,7 @@ test "a kept added-in note loses a sentence that the history doesn't bear out, o
   )
 
   start = ".. versionadded:: 0.7\n   Was also in release 0.1."
-  expect_older("1: A.f; g", "{start}\n   {sentence}", start)
+  expect_older(["1: A.f; g"], "{start}\n   {sentence}", start)
 
   rewrapped = ".. versionadded:: 0.7 {sentence}"
   expect merged_for(["1: A.f; g"], rewrapped, keeps_older: true).unsupported == [rewrapped]
@@ -542,10 +545,10 @@ fn older_headings(lines: [Text]) -> List<Text> {
 test "every older heading stays if the item was always there, and without one the option is idle" (
   drawn: DrawnDirectives,
 ) {
-  (releases, is_always_deprecated) = each(
-    ("1: A.f(x)|3: A.f(x deprecated)", false),
-    ("1: A; A.f(x)|2: A; A.f(x) deprecated", false),
-    ("1: A.f(x deprecated) deprecated|3: A.f(x deprecated) deprecated", true),
+  (releases, is_always_deprecated): (Releases, Bool) = each(
+    (["1: A.f(x)", "3: A.f(x deprecated)"], false),
+    (["1: A; A.f(x)", "2: A; A.f(x) deprecated"], false),
+    (["1: A.f(x deprecated) deprecated", "3: A.f(x deprecated) deprecated"], true),
   )
 
   var comment = DrawnComment {}, recent = DrawnComment {}
@@ -563,7 +566,7 @@ test "every older heading stays if the item was always there, and without one th
   }
 
   text = comment.lines.join("\n").trim_chars("\n")
-  merged = merged_for(releases.split('|').list(), text, keeps_older: true)
+  merged = merged_for(releases, text, keeps_older: true)
   expect older_headings(merged.lines) == older_headings(comment.lines)
   expect_as_without_option(releases, recent.lines.join("\n").trim_chars("\n"))
 }
@@ -613,13 +616,12 @@ test "in any order, the item's own deprecation is dated, and no other loses its 
   (keeps_older, is_of_parameter) = (each(false, true), each(false, true))
   (plain, marked) =
     ("A; A.f(x)", if is_of_parameter { "A; A.f(x deprecated)" } else { "A; A.f(x) deprecated" })
-  (since, history) = each(
-    ("1.0", "1.0: {marked}|1.5: {marked}|2.0: {marked}"),
-    ("2.0", "1.0: {plain}|1.5: {plain}|2.0: {marked}"),
-    ("2.0", "1.0: {marked}|1.5: {plain}|2.0: {marked}"),
+  (since, releases) = each(
+    ("1.0", ["1.0: {marked}", "1.5: {marked}", "2.0: {marked}"]),
+    ("2.0", ["1.0: {plain}", "1.5: {plain}", "2.0: {marked}"]),
+    ("2.0", ["1.0: {marked}", "1.5: {plain}", "2.0: {marked}"]),
   )
 
-  releases = history.split('|').list()
   merged = merged_for(releases, comment_of(drawn, since, is_of_parameter), keeps_older)
   expect merged.unsupported.is_empty()
   expect merged_for(releases, merged.lines.join("\n"), keeps_older) == merged
@@ -651,7 +653,7 @@ test "in any order, the item's own deprecation is dated, and no other loses its 
 }
 
 test "an explained note at the margin gets the details if the description's note is needless" {
-  releases: List<Str> = ["1:", "1.0.1: A.f(x)", "2: A.f(x)"]
+  releases: Releases = ["1:", "1.0.1: A.f(x)", "2: A.f(x)"]
   (own, backport) = (".. versionadded:: 2", "   Backported to 1.0.1 (1.0.x only).")
   theirs = "{own} The ``x`` parameter. Why."
   expect text_for(releases, "{own}\n{backport}\n\n{theirs}\n\n:param x: It.\n  {own}")
@@ -675,7 +677,7 @@ test "whatever notes a parameter has, in either place, a second merge changes no
   other_name: [Listed; 4],
   keeps_older: Bool,
 ) {
-  listings = List.filled_by(4, at => {
+  releases = List.filled_by(4, at => {
     "{["1", "1.0.1", "2", "3"][at]}: {listed[at].text}; {other_name[at].text.replace("A", "B")}"
   })
 
@@ -690,7 +692,6 @@ test "whatever notes a parameter has, in either place, a second merge changes no
     }
   }
 
-  releases = listings.map(listing => listing[..])
   once = text_for(releases, at_margin + described, keeps_older)
   expect text_for(releases, once, keeps_older) == once
 }

@@ -1,7 +1,7 @@
-import ./samples { history_of }
+import ./samples { Releases, history_of }
 
 // The notes that would be written for an item that may have the parameter x.
-fn noted(name: Str, releases: [Str], class: Str? = none) -> List<Text> {
+fn noted(name: Str, releases: [Text], class: Str? = none) -> List<Text> {
   for_item(history_of(releases), [name], ["x"], class)
     .filter(note => not note.is_implied)
     .map(note => {
@@ -13,7 +13,7 @@ fn noted(name: Str, releases: [Str], class: Str? = none) -> List<Text> {
 }
 
 test "a backport and an earlier life are named apart from the introduction" {
-  releases: List<Str> = ["0.8: f", "0.9: f", "1.4:", "1.4.7: f", "1.9:", "1.10: f"]
+  releases: Releases = ["0.8: f", "0.9: f", "1.4:", "1.4.7: f", "1.9:", "1.10: f"]
   expect noted("f", releases)
     == ["added 1.10 Backported to 1.4.7 (1.4.x only). Was also in releases 0.8 through 0.9."]
   expect noted("f", ["1: f", "2:", "3: f"]) == ["added 3 Was also in release 1."]
@@ -34,13 +34,13 @@ test "only a member that arrived later has a note" {
 }
 
 test "what was left out of its owner's backport has a note" {
-  releases: List<Str> = ["1.0:", "1.0.1: A", "2.0: A(x); A.f"]
+  releases: Releases = ["1.0:", "1.0.1: A", "2.0: A(x); A.f"]
   expect noted("A.f", releases, "A") == ["added 2.0"]
   expect noted("A", releases) == ["added 2.0 Backported to 1.0.1 (1.0.x only).", "x added 2.0"]
 }
 
 test "a deprecation counts from when it was last begun" {
-  releases: List<Str> = ["1: f deprecated", "2: f", "3: f deprecated", "4: f deprecated"]
+  releases: Releases = ["1: f deprecated", "2: f", "3: f deprecated", "4: f deprecated"]
   expect noted("f", releases) == ["added 1", "deprecated 3"]
   expect noted("f", releases[..2]) == ["added 1"]
   expect noted("f", ["1.0: f(x)", "1.0.1: f(x deprecated)", "2.0: f(x deprecated)"])
@@ -48,7 +48,7 @@ test "a deprecation counts from when it was last begun" {
 }
 
 test "each move is noted with the former name" {
-  releases: List<Str> = [
+  releases: Releases = [
     "1: a(x)",
     "2: b(x); moved a -> b",
     "3: c(x); moved b -> c",
@@ -84,7 +84,7 @@ test "a backported move doesn't head its note, whatever came after it" {
 }
 
 test "a member's backported move is named apart when its class moves too" {
-  releases: List<Str> = [
+  releases: Releases = [
     "1.0: A; A.f",
     "1.0.1: A; A.g; moved A.f -> A.g",
     "1.1: A; A.f",
@@ -96,7 +96,7 @@ test "a member's backported move is named apart when its class moves too" {
 }
 
 test "a backport belongs to the first move to a name that comes back" {
-  releases: List<Str> = [
+  releases: Releases = [
     "1.0: a",
     "1.0.1: b; moved a -> b",
     "1.1: b",
@@ -111,13 +111,13 @@ test "a backport belongs to the first move to a name that comes back" {
 }
 
 test "a member that leaves its class and comes back has both moves noted" {
-  releases: List<Str> = ["1: A; A.f", "2: A; C.f; moved A.f -> C.f", "3: A; A.f; moved C.f -> A.f"]
+  releases: Releases = ["1: A; A.f", "2: A; C.f; moved A.f -> C.f", "3: A; A.f; moved C.f -> A.f"]
   expect noted("A.f", releases, "A")
     == ["moved 2 Named ``A.f`` in earlier releases.", "moved 3 Named ``C.f`` in earlier releases."]
 }
 
 test "a member's or a parameter's move is noted only if it's more than its owner's" {
-  releases: List<Str> = [
+  releases: Releases = [
     "1: A; A.f(w); A.g",
     "2: B; B.f(x); B.h; moved A -> B; moved A.g -> B.h; moved A.f(w) -> B.f(x)",
   ]

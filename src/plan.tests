@@ -1,9 +1,9 @@
 import ./drawn { Level, Life }
 import ./listing { Status }
 import ./reader
-import ./samples { history_of }
+import ./samples { Releases, history_of }
 
-fn plan_for(releases: [Str], files: [(Text, Text)], keeps_older: Bool = false) -> Plan {
+fn plan_for(releases: [Text], files: [(Text, Text)], keeps_older: Bool = false) -> Plan {
   sources = Map.of_pairs(files)
   Plan.of(
     history_of(releases),
@@ -48,7 +48,7 @@ test "a class, a later member and a later parameter get notes, and nothing else 
             '''.. versionadded:: 0.1'''
     """
 
-  releases: List<Str> = ["1.9: p.A; p.A.f; p.A.h", "1.10: p.A; p.A.f(x); p.A.g; p.A.h"]
+  releases: Releases = ["1.9: p.A; p.A.f; p.A.h", "1.10: p.A; p.A.f(x); p.A.g; p.A.h"]
   expect plan_for(releases, [("p/__init__.py", before), ("p.py", "("), ("tests/bad.py", "(")])
     == Plan { changes: [Change { file: "p/__init__.py", before, after }] }
   expect plan_for(releases, [("p.py", after)]) == Plan {}
@@ -177,7 +177,7 @@ test "a reader of the source is never sent to a release that lacks the item" (
   }
 
   source = "class {names.leaf(name)}:\n '.. versionadded:: 0.1'\n def f(x):\n  ''"
-  after = plan_for(listings.map(listing => listing[..]), [("p.py", source)]).changes[0].after
+  after = plan_for(listings, [("p.py", source)]).changes[0].after
 
   // What has no note of its own goes by its owner's.
   (class_part, some(method_part)) = after.cut_text("def f") else panic("the method is gone")
@@ -216,12 +216,12 @@ fn Docstrings.annotated(self, releases: [drawn.Release]) -> Docstrings {
   }
 
   listings = releases.map(release => release.listing())
-  plan = plan_for(listings.map(listing => listing[..]), files)
+  plan = plan_for(listings, files)
   after = files.map(((file, before)) => {
     (file, plan.changes.first_where(change => change.file == file)?.after else before)
   })
 
-  expect plan_for(listings.map(listing => listing[..]), after).changes.is_empty()
+  expect plan_for(listings, after).changes.is_empty()
 
   source = after.map(file => file.1).join("")
   Docstrings { class: docstring_after("class ", source), method: docstring_after("def ", source) }
@@ -368,7 +368,7 @@ fn function_with(comment: Str) -> Text {
 
 // Expects a run to turn p.f's docstring from `before` into `after`, and the next to leave it so.
 // `doubted` are the first lines of the notes that both have to warn of.
-fn expect_run(releases: [Str], before: Str, after: Str, doubted: [Str] = []) {
+fn expect_run(releases: [Text], before: Str, after: Str, doubted: [Str] = []) {
   for comment in [before, after] {
     source = function_with(comment)
     plan = plan_for(releases, [("p.py", source)])
@@ -421,7 +421,7 @@ test "an announcement that is right about only one of its parameters is reported
        The ``c`` parameter.
     """
 
-  releases: List<Str> = ["1.0: p.f(a)", "1.5: p.f(a, b)", "2.0: p.f(a, b, c)"]
+  releases: Releases = ["1.0: p.f(a)", "1.5: p.f(a, b)", "2.0: p.f(a, b, c)"]
   expect_run(releases, comment, comment, [".. versionchanged:: 1.5"])
 }
 
@@ -471,8 +471,7 @@ fn run_with_parameters(b: Presence, c: Presence, comment: Str) -> (Text, Bool) {
 }
 
 // Expects a second run to change nothing, and returns p.f's docstring and whether it's warned of.
-fn run_twice(listings: [Text], comment: Str) -> (Text, Bool) {
-  releases = listings.map(listing => listing[..])
+fn run_twice(releases: [Text], comment: Str) -> (Text, Bool) {
   plan = plan_for(releases, [("p.py", function_with(comment))])
   after = plan.changes.first()?.after else function_with(comment)
   expect plan_for(releases, [("p.py", after)]) == Plan { ..plan, changes: [] }
@@ -554,7 +553,7 @@ test "a description is found even if its entry or its section begins at the quot
   duplicate = each("", "\n\n  .. versionadded:: 2\n     The ``b`` parameter.")
   after = "{above} 2\n  '''"
 
-  releases: List<Str> = ["1: p.A; p.A.f", "2: p.A; p.A.f(b)"]
+  releases: Releases = ["1: p.A; p.A.f", "2: p.A; p.A.f(b)"]
   expect plan_for(releases, [("p.py", "{above} 1{duplicate}\n  '''")]).changes[0].after == after
   expect plan_for(releases, [("p.py", after)]) == Plan {}
 }
@@ -679,7 +678,7 @@ test "a class and its later member say since when they've had an older name" {
 }
 
 // The docstring of p.f, which is also p.compat.f, after a run.
-fn with_alias(releases: [Str], comment: Str, keeps_older: Bool = false) -> Text {
+fn with_alias(releases: [Text], comment: Str, keeps_older: Bool = false) -> Text {
   source = function_with(comment)
   plan =
     plan_for(releases, [("p/__init__.py", source), ("p/compat.py", "from . import f")], keeps_older)
@@ -694,7 +693,7 @@ test "a later name is dated by its main introduction, and not by its backport" {
 }
 
 test "a name's line comes after the explanation and the backports, and goes when the name does" {
-  releases: List<Str> = ["1: p.compat.f", "1.0.1: p.f; p.compat.f", "2: p.f; p.compat.f", "3: p.f"]
+  releases: Releases = ["1: p.compat.f", "1.0.1: p.f; p.compat.f", "2: p.f; p.compat.f", "3: p.f"]
   start = ".. versionadded:: 2\n   Fast.\n\n   Backported to 1.0.1 (1.0.x only)."
   with_line = "{start}\n   Available as ``p.compat.f`` since 1."
   expect with_alias(releases[..3], ".. versionadded:: 1\n   Fast.") == with_line
@@ -708,7 +707,7 @@ test "the old name that a move leaves behind needs no line" {
 }
 
 test "a name that was moved is dated from when it could be imported" {
-  releases: List<Str> = [
+  releases: Releases = [
     "1: p.old.f",
     "2: p.compat.f; moved p.old -> p.compat",
     "3: p.compat.f; p.f",
@@ -728,7 +727,7 @@ test "a name's line is reported if it's false and has been rewrapped" {
 }
 
 test "a parameter's other name goes in its description, or beside its announcement" {
-  releases: List<Str> = ["1: p.f", "2: p.f(b)", "3: p.f(b); p.compat.f(b)"]
+  releases: Releases = ["1: p.f", "2: p.f(b)", "3: p.f(b); p.compat.f(b)"]
   own = ".. versionadded:: 1\n   Available as ``p.compat.f`` since 3."
   line = "Available as ``p.compat.f(b)`` since 3."
 
@@ -752,7 +751,7 @@ test "a kept note gains and loses the line for a later name" {
 
   theirs = "{above}{margin}.. versionadded:: 0.7"
   with_line = "{theirs}\n{margin}   Available as ``{name}`` since 2."
-  releases: List<Str> = ["1: p.f(b)", "2: p.f(b); p.compat.f(b)", "3: p.f(b)"]
+  releases: Releases = ["1: p.f(b)", "2: p.f(b); p.compat.f(b)", "3: p.f(b)"]
   expect with_alias(releases[..2], each(theirs, with_line), keeps_older: true)
     .starts_with(with_line)
   expect with_alias(releases, with_line, keeps_older: true)
@@ -788,14 +787,13 @@ test "just the notes of what every release has are kept, and all else is as with
   parameter: Gaps,
   alias: Gaps,
 ) {
-  listings = List.filled_by(5, at => {
+  releases = List.filled_by(5, at => {
     signature = if parameter.has(at) { "f" } else { "f(b)" }
     own = if function.has(at) { "" } else { "p.{signature}" }
     other = if alias.has(at) { "" } else { "p.compat.{signature}" }
     "{five_labels[at]}: {own}; {other}"
   })
 
-  releases = listings.map(listing => listing[..])
   theirs = ".. versionadded:: 0.7 Fast.\n\n:param b: It.\n  .. versionadded:: 0.8 Safe."
   after = with_alias(releases, theirs, keeps_older: true)
   expect with_alias(releases, after, keeps_older: true) == after
@@ -841,7 +839,7 @@ fn Published.annotated(self, count: Size, source: Str) -> Text {
     }
   }
 
-  plan = plan_for(listings.map(listing => listing[..]), [
+  plan = plan_for(listings, [
     ("p/__init__.py", "from .core import C\nother = 1"),
     ("p/compat.py", "from . import C"),
     ("p/core.py", source),
@@ -923,7 +921,7 @@ test "whatever is indented below a summary, removing a note doesn't make it the 
     .ends_with("\n    {block}\n  ")
 }
 
-fn warned_of(releases: [Str], files: [(Text, Text)]) -> List<Text> {
+fn warned_of(releases: [Text], files: [(Text, Text)]) -> List<Text> {
   plan_for(releases, files).warnings
     .map(warning => copy warning.trim_prefix("no definition of ").trim_suffix(" was found"))
 }
@@ -1006,7 +1004,7 @@ test "a name with no line of its own gets a warning in place of its note" {
 }
 
 // The plan for p/core.py, all of which p/__init__.py imports.
-fn plan_for_core(releases: [Str], source: Str) -> Plan {
+fn plan_for_core(releases: [Text], source: Str) -> Plan {
   plan_for(releases, [("p/__init__.py", "from .core import *"), ("p/core.py", source)])
 }
 
@@ -1036,10 +1034,9 @@ test "a re-export leaves a later feature's note, and corrects the item's own" {
 
   core = "p.core.f(a); p.core.g()"
   releases: List<Text> = ["1.0: {core}", "1.5: {core}", "2.0: {core}; p.f(a); p.g()"]
-  listings = releases.map(release => release[..])
-  expect plan_for_core(listings, before)
+  expect plan_for_core(releases, before)
     == Plan { changes: [Change { file: "p/core.py", before, after }] }
-  expect plan_for_core(listings, after) == Plan {}
+  expect plan_for_core(releases, after) == Plan {}
 }
 
 test "a re-export leaves the feature notes of a member and a parameter" {
@@ -1112,7 +1109,7 @@ test "a feature's note keeps its version just if a current name had the item bef
 }
 
 test "a feature's note stays if it's from before the older name was moved" {
-  releases: List<Str> = [
+  releases: Releases = [
     "1: p.old.f",
     "2: p.old.f",
     "3: p.compat.f; moved p.old -> p.compat",
@@ -1125,7 +1122,7 @@ test "a feature's note stays if it's from before the older name was moved" {
 }
 
 test "an explained note that has been the heading follows it to a shorter name" {
-  releases: List<Str> = ["1: p.compat.f", "2: p.compat.f", "3: p.compat.f; p.f"]
+  releases: Releases = ["1: p.compat.f", "2: p.compat.f", "3: p.compat.f; p.f"]
   rest = "Why.\n\n   Available as ``p.compat.f`` since 1."
   theirs = each(".. versionadded:: 2 {rest}", ".. versionadded:: 3.0rc1 Why.")
   expect with_alias(releases, theirs) == ".. versionadded:: 3 {rest}"
@@ -1175,7 +1172,7 @@ test "what an inherited method has is warned of, unless the method or its defini
       + "{original[at].line("p.m.A.f")}; {alias[at].line("p.Alias.f")}"
   })
 
-  plan = plan_for(listings.map(listing => listing[..]), heirs)
+  plan = plan_for(listings, heirs)
   expected = Aspect.all.filter(aspect => {
     lacking = [0, 1].filter(at => not heir[at].has(aspect))
     heir[2].has(aspect)
@@ -1227,7 +1224,7 @@ test "a definition that is cut short in a one-line class is refused" {
 }
 
 // Expects one run to give a class's attribute this comment, and the next to leave it so.
-fn expect_marks(releases: [Str], before: Str, after: Str) {
+fn expect_marks(releases: [Text], before: Str, after: Str) {
   start = "class C:\n '.. versionadded:: 1'\n"
   expected = "{start}{after}\n f = 1"
   expect plan_for(releases, [("p.py", "{start}{before}\n f = 1")]).changes[0].after == expected

@@ -1,6 +1,6 @@
 // Annotates a class that is laid out in many ways, and then annotates it again.
 import ./plan { Plan }
-import ./samples { history_of }
+import ./samples { Releases, history_of }
 
 table Statement | code: Str {
   plain         | "x = 1"
@@ -46,7 +46,7 @@ fn plan_for(arrivals: [Arrival; 4], source: Str, keeps_older: Bool) -> Plan {
   }
 
   files: List<Text> = ["p.py"]
-  Plan.of(history_of(releases.map(release => release[..])), files, _ => copy source, keeps_older)
+  Plan.of(history_of(releases), files, _ => copy source, keeps_older)
 }
 
 fn without_location(warning: Str) -> Str { warning.trim_prefix("p.py:").cut(' ').1 else warning }
@@ -83,8 +83,9 @@ fn any_marked_line() -> Text {
 
 test "however a #: comment's lines are spaced, a second run changes nothing" {
   set_time_limit(120s)
-  releases = each("1: p.C; p.C.x", "1: p.C|1.0.1: p.C; p.C.x|2: p.C; p.C.x deprecated")
-  history = history_of(releases.split('|').list())
+  releases: Releases =
+    each(["1: p.C; p.C.x"], ["1: p.C", "1.0.1: p.C; p.C.x", "2: p.C; p.C.x deprecated"])
+  history = history_of(releases)
   source = "class C:\n{any_marked_line()}{any_marked_line()}{any_marked_line()} x = 1\n"
   files: List<Text> = ["p.py"]
   after = Plan.of(history, files, _ => copy source).changes[0].after

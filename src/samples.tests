@@ -1,14 +1,21 @@
+// A test writes a history as a list of releases, oldest first, such as ["1.0: a.f; a.g", "2: a.f"].
 import ./history { History }
 import ./listing { Listing }
 import ./version { Version }
 
-// Builds a history from entries such as "1.0: a.f; a.g", oldest first.
-pub fn history_of(releases: [Str]) -> History {
+pub type Releases = List<Text>
+
+// A release's label, and the text of its listing.
+pub fn label_and_listing(release: Str) -> (Str, Text) {
+  (label, some(lines)) = release.cut(':') else panic("expected a colon")
+  (label, lines.replace(";", "\n"))
+}
+
+pub fn history_of(releases: [Text]) -> History {
   var built = History()
   for release in releases {
-    (label, some(lines)) = release.cut(':') else panic("expected a colon")
-    number = Version.parse(label) else panic("expected a version")
-    built.add(number, Listing.parse(lines.replace(";", "\n")))
+    (label, text) = label_and_listing(release)
+    built.add(Version.parse(label) else panic("expected a version"), Listing.parse(text))
   }
 
   built
