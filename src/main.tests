@@ -391,3 +391,149 @@ test "a one-line class and its attribute get their notes in one run" with scenar
     expect run_command("--check h s") == CommandResult {}
   })
 }
+
+// Expects --diff to print just these hunks for p.py, and this warning if there is one.
+fn expect_patch(releases: [Text], source: Str, hunks: Str, warning: Str? = none) {
+  scenarios.run(main, autostart: false, () => {
+    expect run_on("--diff h s", releases, source) == CommandResult {
+      stdout: "--- a/p.py\n+++ b/p.py\n{hunks}",
+      stderr: if warning is some(text) { "available-since: warning: {text}\n" } else { "" },
+    }
+  })
+}
+
+test "a constant gets a comment, and an item that returned counts from its return" with scenarios {
+  expect_patch(
+    ["1.8: p.LIMIT; p.f()", "1.9: p.LIMIT; p.f()", "1.10: p.LIMIT", "1.11: p.LIMIT; p.f()"],
+    "LIMIT = 10\n\n" + documented("def f():", ["Returns\n-------\nint"]),
+    "@@ -1,8 +1,12 @@\n+#: .. versionadded:: 1.8\n LIMIT = 10\n \n def f():\n"
+      + "     \"\"\"Does it.\n \n+    .. versionadded:: 1.11\n"
+      + "+       Was also in releases 1.8 through 1.9.\n+\n     Returns\n     -------\n"
+      + "     int\n",
+  )
+}
+
+test "a function's backported move and its parameter's move each get a note" with scenarios {
+  expect_patch(
+    [
+      "1.0: p.old(res)",
+      "1.0.1: p.new(res); moved p.old -> p.new",
+      "2.0: p.new(dpi); moved p.old -> p.new; moved p.old(res) -> p.new(dpi)",
+    ],
+    "def new(dpi):\n    \"\"\"Does it.\"\"\"\n",
+    "@@ -1,2 +1,13 @@\n def new(dpi):\n-    \"\"\"Does it.\"\"\"\n+    \"\"\"Does it.\n"
+      + "+\n+    .. versionadded:: 1.0\n+\n+    .. versionchanged:: 2.0\n"
+      + "+       Named ``p.old`` in earlier releases.\n"
+      + "+       Backported to 1.0.1 (1.0.x only).\n+\n+    .. versionchanged:: 2.0\n"
+      + "+       The ``dpi`` parameter.\n+       Named ``p.new(res)`` in earlier releases.\n"
+      + "+    \"\"\"\n",
+  )
+}
+
+test "the name that a move leaves behind is a new item's" with scenarios {
+  expect_patch(
+    ["1.0: p.a()", "2.0: p.a(); p.b(); moved p.a -> p.b"],
+    "def a():\n    \"\"\"Does it.\"\"\"\n\ndef b():\n    \"\"\"Does it.\"\"\"\n",
+    "@@ -1,5 +1,14 @@\n def a():\n-    \"\"\"Does it.\"\"\"\n+    \"\"\"Does it.\n+\n"
+      + "+    .. versionadded:: 2.0\n+    \"\"\"\n \n def b():\n-    \"\"\"Does it.\"\"\"\n"
+      + "+    \"\"\"Does it.\n+\n+    .. versionadded:: 1.0\n+\n"
+      + "+    .. versionchanged:: 2.0\n+       Named ``p.a`` in earlier releases.\n"
+      + "+    \"\"\"\n",
+  )
+}
+
+test "overloads and setters get no note, and a docstring of several strings gets a warning"
+    with scenarios {
+  source = `
+    @overload
+    def f(a): ...
+    def f(a):
+        """Does it."""
+
+    def g():
+        "Does " "it."
+
+    class C:
+        """Does it.
+
+        .. versionadded:: 1.0
+        """
+
+        @property
+        def size(self):
+            """Does it."""
+
+        @size.setter
+        def size(self, value): ...
+
+    `
+
+  expect_patch(
+    ["1.0: p.C", "2.0: p.C; p.C.size; p.f(a); p.g()"],
+    source,
+    "@@ -1,7 +1,10 @@\n @overload\n def f(a): ...\n def f(a):\n"
+      + "-    \"\"\"Does it.\"\"\"\n+    \"\"\"Does it.\n+\n+    .. versionadded:: 2.0\n"
+      + "+    \"\"\"\n \n def g():\n     \"Does \" \"it.\"\n@@ -14,7 +17,10 @@\n \n"
+      + "     @property\n     def size(self):\n-        \"\"\"Does it.\"\"\"\n"
+      + "+        \"\"\"Does it.\n+\n+        .. versionadded:: 2.0\n+        \"\"\"\n \n"
+      + "     @size.setter\n     def size(self, value): ...\n",
+    "p.py:7: p.g: its docstring wasn't edited, because it isn't one plain string",
+  )
+}
+
+test "an assignment that loses its note keeps an empty #: beside a deprecated one" with scenarios {
+  source = `
+    class C:
+        """Does it.
+
+        .. versionadded:: 1.0
+        """
+
+        if POSIX:
+            #: .. deprecated:: 1.0 Use ``sep``.
+            slash = 1
+        else:
+            #: .. versionadded:: 1.0
+            slash = 2
+
+    `
+
+  expect_patch(
+    ["1.0: p.C; p.C.slash", "2.0: p.C; p.C.slash"],
+    source,
+    "@@ -8,5 +8,5 @@\n         #: .. deprecated:: 1.0 Use ``sep``.\n         slash = 1\n"
+      + "     else:\n-        #: .. versionadded:: 1.0\n+        #:\n         slash = 2\n",
+    "p.py:8: p.C.slash: the history doesn't bear out '.. deprecated:: 1.0 Use ``sep``.'",
+  )
+}
+
+test "a move from a name that no release lists is refused" with scenarios {
+  releases: Releases = ["1.0: p.f()", "2.0: p.g(); moved p.typo -> p.g"]
+  scenarios.run(main, autostart: false, () => {
+    expect run_on("h s", releases, documented("def g():", [])) == CommandResult {
+      exit_code: 2,
+      stderr: "available-since: 2.0.txt:2: no earlier release lists p.typo\n",
+    }
+  })
+}
+
+test "only the files that need notes are saved, in order of their names" with scenarios {
+  done = documented("def h():", [".. versionadded:: 1.0"])
+  files: List<(Str, Str)> = [
+    ("h/1.0.txt", "p.z.f()\np.done.h()\n"),
+    ("h/2.0.txt", "p.z.f()\np.done.h()\np.a.g()\n"),
+    ("s/p/z.py", "def f():\n    \"\"\"Does it.\"\"\"\n"),
+    ("s/p/a.py", "def g(): pass\n"),
+    ("s/p/done.py", done),
+  ]
+
+  scenarios.run(main, autostart: false, () => {
+    for (file, text) in files { write_file(file, text) }
+    expect run_command("h s") == CommandResult { stdout: "updated p/a.py\nupdated p/z.py\n" }
+    expect read_file("s/p/z.py") == documented("def f():", [".. versionadded:: 1.0"])
+    expect read_file("s/p/a.py")
+      == "def g():\n    \"\"\"\n    .. versionadded:: 2.0\n    \"\"\"\n    pass\n"
+    expect read_file("s/p/done.py") == done
+    expect run_command("--check --diff h s") == CommandResult {}
+  })
+}
