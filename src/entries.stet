@@ -2,6 +2,7 @@
 // which is a `:param x:` field, or a line of NumPy's Parameters or of Google's `Args:`.
 import ./directives { indentation, is_directive }
 import ./names
+import ./sections
 
 // Returns the parameters whose entry the line is under. There are none if it's part of another
 // directive or of a literal block. `parameters` are those that some release lists.
@@ -56,7 +57,7 @@ fn entry_at(lines: [Text], at: Size, parameters: [Text]) -> List<Text>? {
   is_label = found is [name] and line.trim().trim_end_chars(":") == name and line.has(':')
   if is_label and not parameters.has(found[0]) { return none }
 
-  is_entry = match last_heading(lines, parent else 0, at) {
+  is_entry = match sections.last_heading(lines, parent else 0, at) {
     some(heading) => heading is "Parameters" | "Other Parameters"
     none => parent is none and begins_with_unindented_args(lines)
   }
@@ -96,28 +97,6 @@ fn names_in(text: Str, parameters: [Text]) -> List<Text>? {
   }
 
   found
-}
-
-// The last heading that's underlined in `from..at`, apart from any that's deeper than line `at`.
-fn last_heading(lines: [Text], from: Size, at: Size) -> Str? {
-  require at < lines.size
-
-  for rule in reverse max(from, 1)..at {
-    title = lines[rule - 1]
-    if not is_underline(lines[rule]) or title.is_blank() or is_directive(title) { continue }
-
-    depth = indentation(title).size
-    if depth == indentation(lines[rule]).size and depth <= indentation(lines[at]).size {
-      return title.trim()
-    }
-  }
-
-  none
-}
-
-pub fn is_underline(line: Str) -> Bool {
-  rule = line.trim()
-  rule.size >= 3 and rule.bytes.all(byte => byte is '-' | '=')
 }
 
 // If `Args:` comes right after a docstring's quotes, its entries may be what sets the margin.

@@ -1,5 +1,5 @@
 // Words the line that a listing has for one definition.
-import ./merge
+import ./existing { find_directives }
 import ./python/library { Library, Place }
 
 // Which deprecation marks one statement calls for.
@@ -56,10 +56,12 @@ fn marks_at(sources: Library, place: Place, parameters: [Text]) -> List<Marks> {
   definition = sources.definition(place) else panic("a place that was found has a definition")
   definition.variants.map(variant => {
     comment = variant.site.comment(sources.module(place.module).source)
-    topics = merge.deprecations(comment.lines, comment.margin, parameters)
+    deprecations = find_directives(comment.lines, comment.margin, parameters)
+      .filter(found => found.directive.kind is :deprecated)
     Marks {
-      is_marked: variant.has_deprecated_decorator or topics.any(topic => topic.parameter is none),
-      parameters: topics.filter_map(topic => copy topic.parameter),
+      is_marked: variant.has_deprecated_decorator
+        or deprecations.any(found => found.topic.parameter is none),
+      parameters: deprecations.filter_map(found => copy found.topic.parameter),
     }
   })
 }

@@ -1,9 +1,11 @@
 // Merges the notes that an item should have into the lines of its comment.
-import ./directives { Directive, Topic, details_in, indentation, with_text }
-import ./entries
+import ./directives { details_in }
+import ./existing { Existing, find_directives }
 import ./history { History }
 import ./names
 import ./notes { Note }
+import ./page { Page }
+import ./sections { end_of_description }
 
 // What the history says about one item.
 pub data Facts {
@@ -24,42 +26,30 @@ pub data Merged {
   unsupported: List<Text>,
 }
 
-// A directive that the comment has, at its lines `start..end`.
-data Existing {
-  start: Size,
-  end: Size,
-  directive: Directive,
-  topic: Topic,
-  // Whether it's in a parameter's description, and not at the margin.
-  is_nested: Bool,
-  // Which of the notes it stands for.
-  note: Size? = none,
-}
-
 // A merge may remove a directive that has no explanation. In any other, it may only change the
 // first line and those that have details. It may not touch an announcement, and in a kept
 // directive it may only change an added-in note's details. A later feature's note keeps its
 // version.
-spec fn Existing.may_change(self, line: Int, has_details: Bool, facts: Facts) -> Bool {
-  @start <= line < @end
-    and @topic.announced.is_empty()
-    and if is_kept(self, facts) {
-      @directive.kind is :added and line != @start and has_details
+spec fn may_change(found: Existing, line: Int, has_details: Bool, facts: Facts) -> Bool {
+  found.start <= line < found.end
+    and found.topic.announced.is_empty()
+    and if is_kept(found, facts) {
+      found.directive.kind is :added and line != found.start and has_details
     } else {
-      not @topic.is_explained
-        or if line == @start { not @is_of_later_feature(facts) } else { has_details }
+      not found.topic.is_explained
+        or if line == found.start { not is_of_later_feature(found, facts) } else { has_details }
     }
 }
 
 // Whether it's explained, and later than its subject's main introduction under some current name,
 // without having the heading's own version.
-spec fn Existing.is_of_later_feature(self, facts: Facts) -> Bool {
-  @directive.kind is :added
-    and @topic.is_explained
-    and @topic.may_be_a_feature
-    and @directive.version() is some(written)
+spec fn is_of_later_feature(found: Existing, facts: Facts) -> Bool {
+  found.directive.kind is :added
+    and found.topic.is_explained
+    and found.topic.may_be_a_feature
+    and found.directive.version() is some(written)
     and every note in facts.notes {
-      if note.kind is :added and note.parameter == @topic.parameter {
+      if note.kind is :added and note.parameter == found.topic.parameter {
         not written.is_same(note.version)
           and (note.version.is_before(written)
             or any alias in note.aliases { alias.introduced.is_before(written) })
@@ -73,7 +63,7 @@ pub fn merge(lines: [Text], margin: Str, facts: Facts) -> Merged {
   spec written = find_directives(lines, margin, facts.parameters)
   claim every at, line in lines {
     line.is_blank() or result.lines.has(line) or any found in written {
-      found.may_change(at, not details_in(line, found.directive.kind).is_empty(), facts)
+      may_change(found, at, not details_in(line, found.directive.kind).is_empty(), facts)
     }
   }
 
@@ -84,7 +74,9 @@ pub fn merge(lines: [Text], margin: Str, facts: Facts) -> Merged {
       found == Existing { ..written[position], note: found.note }
     }
 
-    invariant every found in existing { found.note is none or not found.is_of_later_feature(facts) }
+    invariant every found in existing {
+      found.note is none or not is_of_later_feature(found, facts)
+    }
 
     // A parameter's note may be both in its description and, with an explanation, at the margin.
     if best_match(existing, note, facts, is_nested: true) is some(at) { existing[at].note = index }
@@ -103,11 +95,11 @@ pub fn merge(lines: [Text], margin: Str, facts: Facts) -> Merged {
     }
   }
 
-  var page = Page {}, unsupported = List<Text>(), at: Size = 0
+  var page = Page(), unsupported = List<Text>(), at: Size = 0
   loop {
     invariant every done, line in lines[..at] {
       line.is_blank() or page.lines.has(line) or any found in written {
-        found.may_change(done, not details_in(line, found.directive.kind).is_empty(), facts)
+        may_change(found, done, not details_in(line, found.directive.kind).is_empty(), facts)
       }
     }
 
@@ -138,7 +130,7 @@ pub fn merge(lines: [Text], margin: Str, facts: Facts) -> Merged {
       unsupported.push(lines[at].trim())
     }
 
-    prove if found.is_of_later_feature(facts) { lines[at].is_blank() or page.lines.has(lines[at]) }
+    prove if is_of_later_feature(found, facts) { lines[at].is_blank() or page.lines.has(lines[at]) }
     prove every line in found.directive.lines[1..] {
       not found.topic.is_explained
         or line.is_blank()
@@ -150,7 +142,8 @@ pub fn merge(lines: [Text], margin: Str, facts: Facts) -> Merged {
       lines[done] == found.directive.lines[1..][done - at - 1]
         and (lines[done].is_blank()
           or page.lines.has(lines[done])
-          or found.may_change(
+          or may_change(
+            found,
             done,
             not details_in(lines[done], found.directive.kind).is_empty(),
             facts,
@@ -159,46 +152,6 @@ pub fn merge(lines: [Text], margin: Str, facts: Facts) -> Merged {
 
     at = found.end
   }
-}
-
-fn find_directives(lines: [Text], margin: Str, parameters: [Text]) -> List<Existing> {
-  claim every listed in result {
-    listed.start < listed.end <= lines.size
-      and listed.note is none
-      and listed.directive.lines == lines[listed.start..listed.end]
-      and Directive.parse(lines[listed.start..], indentation(lines[listed.start]))
-        == listed.directive
-      and listed.is_nested == (indentation(lines[listed.start]) != margin)
-      and if listed.is_nested {
-        described = entries.described_at(lines, listed.start, parameters)
-        listed.directive.topic_under(described, parameters) == listed.topic
-      } else {
-        listed.topic == listed.directive.topic(parameters)
-      }
-  }
-
-  var found = List<Existing>()
-  for start in 0..lines.size {
-    directive = Directive.parse(lines[start..], indentation(lines[start])) else continue
-    is_nested = indentation(lines[start]) != margin
-    topic = if is_nested {
-      described = entries.described_at(lines, start, parameters)
-      directive.topic_under(described, parameters) else continue
-    } else {
-      directive.topic(parameters)
-    }
-
-    found.push(Existing { start, end: start + directive.lines.size, topic, directive, is_nested })
-  }
-
-  found
-}
-
-// What each of a comment's deprecation notes is about.
-pub fn deprecations(lines: [Text], margin: Str, parameters: [Text]) -> List<Topic> {
-  find_directives(lines, margin, parameters)
-    .filter(found => found.directive.kind is :deprecated)
-    .map(found => copy found.topic)
 }
 
 // Whether the owner's note or an announcement says all that this one would.
@@ -225,7 +178,7 @@ fn needs_directive(note: Note, existing: [Existing]) -> Bool {
 // Picks so that the next run would pick the same one.
 fn best_match(existing: [Existing], note: Note, facts: Facts, is_nested: Bool) -> Size? {
   claim if result is some(at) and facts.notes.has(note) {
-    at < existing.size and not existing[at].is_of_later_feature(facts)
+    at < existing.size and not is_of_later_feature(existing[at], facts)
   }
 
   is_needed = needs_directive(note, existing)
@@ -399,7 +352,7 @@ fn fate(found: Existing, existing: [Existing], facts: Facts) -> Fate {
   // A directive that a maintainer explained is never removed.
   claim if found.topic.is_explained { result is not :remove }
   claim if not found.topic.announced.is_empty() { result is :keep }
-  claim if found.note is none and found.is_of_later_feature(facts) { result is not :correct(_) }
+  claim if found.note is none and is_of_later_feature(found, facts) { result is not :correct(_) }
   claim if is_kept(found, facts) {
     if found.directive.kind is :added { result is :refresh(_) } else { result is :keep }
   }
@@ -476,68 +429,4 @@ fn has_stale_details(found: Existing, facts: Facts) -> Bool {
       and note.parameter == found.topic.parameter
       and note.details().has(sentence)
   }))
-}
-
-// Returns where the first underlined heading is, as in NumPy's style, or else the end. A note after
-// that would be read as part of a section.
-fn end_of_description(lines: [Text], margin: Str) -> Size {
-  for at in 0..lines.size - 1 {
-    is_underlined = entries.is_underline(lines[at + 1])
-
-    // Any other heading on the first line is a title.
-    may_be_section = if at == 0 {
-      numpy_sections.has(lines[0].trim())
-    } else {
-      lines[at - 1].is_blank() and not lines[at].is_blank()
-    }
-
-    is_example = lines[at].trim().starts_with(">>>")
-    if is_underlined and may_be_section and not is_example and indentation(lines[at]) == margin {
-      return at
-    }
-  }
-
-  lines.size
-}
-
-const numpy_sections: List<Text> = [
-  "Attributes", "Examples", "Methods", "Notes", "Other Parameters", "Parameters", "Raises",
-  "Receives", "References", "Returns", "See Also", "Warnings", "Warns", "Yields",
-]
-
-// Collects lines, and tidies the blank ones only where a paragraph is added or removed.
-type Page { lines: List<Text> = [], gap: Gap = :as_written }
-type Gap = as_written | one_blank_line
-
-fn Page.add(edit self, lines: [Text]) {
-  claim (old @lines).is_prefix_of(@lines)
-  claim every line in lines { line.is_blank() or @lines.has(line) }
-  claim with_text(@lines) == with_text(old @lines) + with_text(lines)
-
-  for line in lines {
-    if @gap is :one_blank_line {
-      if line.is_blank() { continue }
-      if @lines.last()?.is_blank() == false { @lines.push("") }
-      @gap = :as_written
-    }
-
-    @lines.push(line)
-  }
-}
-
-fn Page.close_gap(edit self) { @gap = :one_blank_line }
-
-fn Page.add_paragraph(edit self, lines: [Text]) {
-  claim (old @lines).is_prefix_of(@lines)
-
-  @close_gap()
-  @add(lines)
-  @close_gap()
-}
-
-fn Page.finish(take self) -> List<Text> {
-  claim every line in old @lines { line.is_blank() or result.has(line) }
-
-  while @lines.last()?.is_blank() == true { _ = @lines.pop() }
-  @lines
 }
