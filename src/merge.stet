@@ -1,4 +1,6 @@
 // Merges the notes that an item should have into the lines of its comment.
+part merge/older
+
 import ./directives { details_in }
 import ./existing { Existing, find_directives }
 import ./history { History }
@@ -185,7 +187,9 @@ fn best_match(existing: [Existing], note: Note, facts: Facts, is_nested: Bool) -
   best = try existing.find_max_by(found => {
     would_stay = found.topic.is_explained or is_needed
     (
-      can_stand_for(found, note, existing, facts, is_nested),
+      found.is_nested == is_nested
+        and found.note is none
+        and can_stand_for(found, note, existing, facts),
       would_stay,
       is_in_time(found, note),
       note.kind is :deprecated and found.directive.is_meant_for(note.version),
@@ -194,7 +198,9 @@ fn best_match(existing: [Existing], note: Note, facts: Facts, is_nested: Bool) -
     )
   })
 
-  if can_stand_for(existing[best], note, existing, facts, is_nested) { best } else { none }
+  found = existing[best]
+  is_free = found.is_nested == is_nested and found.note is none
+  if is_free and can_stand_for(found, note, existing, facts) { best } else { none }
 }
 
 // Whether the directive has the note's version, or says that the item was added even earlier. An
@@ -210,48 +216,28 @@ fn is_in_time(found: Existing, note: Note) -> Bool {
   }
 }
 
-fn can_stand_for(
-  found: Existing,
-  note: Note,
-  existing: [Existing],
-  facts: Facts,
-  is_nested: Bool,
-) -> Bool {
+// Whether the directive can be taken for the note, and so be given the note's version.
+fn can_stand_for(found: Existing, note: Note, existing: [Existing], facts: Facts) -> Bool {
+  if not has_same_subject(found, note) { return false }
+
   // "Added in 1.3: support for bytes" would become false if it got its function's earlier version.
-  is_later_feature =
-    note.kind is :added and found.topic.may_be_a_feature and not is_in_time(found, note)
-  found.is_nested == is_nested
-    and found.note is none
-    and has_same_subject(found, note)
-    and not is_later_feature
-    and not deprecates_something_else(found, note, existing, facts)
-    and not gives_way(found, note, existing, facts)
-}
+  if note.kind is :added and found.topic.may_be_a_feature and not is_in_time(found, note) {
+    return false
+  }
 
-// "Deprecated in 1.5: passing a string" would become false if it got its function's version. It's
-// only taken for the function's own if it isn't kept, and no other directive plainly is that.
-fn deprecates_something_else(
-  found: Existing,
-  note: Note,
-  existing: [Existing],
-  facts: Facts,
-) -> Bool {
-  note.kind is :deprecated
-    and found.topic.is_explained
-    and not is_plainly_own(found, note, facts)
-    and (is_kept(found, facts) or existing.any(other => is_plainly_own(other, note, facts)))
-}
+  if keeping(found, facts) is some(reason) { return reason is :as_own }
 
-fn is_plainly_own(found: Existing, note: Note, facts: Facts) -> Bool {
-  has_same_subject(found, note)
-    and (found.directive.is_meant_for(note.version) or dates_its_subject(found, facts))
-}
+  has_older_note =
+    existing.any(other => has_same_subject(other, note) and keeping(other, facts) is some(:as_own))
+  if not found.topic.is_explained { return not has_older_note }
+  if note.kind is not :deprecated or found.directive.is_meant_for(note.version) { return true }
 
-// Whether it has no explanation, and an older directive already dates the note's subject.
-fn gives_way(found: Existing, note: Note, existing: [Existing], facts: Facts) -> Bool {
-  not found.topic.is_explained
-    and not is_kept(found, facts)
-    and existing.any(other => dates_its_subject(other, facts) and has_same_subject(other, note))
+  // So would "Deprecated in 1.5: passing a string", which is only taken if nothing plainer is
+  // there.
+  not has_older_note
+    and not existing.any(
+      other => has_same_subject(other, note) and other.directive.is_meant_for(note.version)
+    )
 }
 
 fn has_same_subject(found: Existing, note: Note) -> Bool {
@@ -259,54 +245,6 @@ fn has_same_subject(found: Existing, note: Note) -> Bool {
     and found.directive.kind == note.kind
     and found.topic.parameter == note.parameter
     and (note.kind is not :moved or found.directive.details().first() == note.details().first())
-}
-
-// Whether the directive keeps a version from before the history.
-fn is_kept(found: Existing, facts: Facts) -> Bool {
-  spec releases = facts.history.releases
-  spec is_older = found.directive.version() is some(version)
-    and every release in releases { version.is_before(release.version) }
-  spec is_from_the_start = any note in facts.notes {
-    has_same_subject(found, note)
-      and every release in releases { not release.version.is_before(note.version) }
-  }
-
-  claim result
-    == (facts.keeps_older
-      and is_older
-      and found.topic.announced.is_empty()
-      and ((found.directive.kind is :deprecated and found.topic.is_explained)
-        or (found.directive.kind is not :moved and is_from_the_start)))
-
-  // A kept added-in note sends a reader to every release, so the history's own has to cover them.
-  claim if result and found.directive.kind is :added {
-    any note in facts.notes {
-      note.kind is :added
-        and note.parameter == found.topic.parameter
-        and every release in releases { note.covers(release.version) }
-    }
-  }
-
-  dates_its_subject(found, facts)
-    or (found.directive.kind is :deprecated
-      and found.topic.is_explained
-      and may_be_kept(found, facts))
-}
-
-// Whether it's kept as the note of something that holds of every release.
-fn dates_its_subject(found: Existing, facts: Facts) -> Bool {
-  may_be_kept(found, facts)
-    and facts.notes.any(
-      note => has_same_subject(found, note) and facts.history.is_all_since(note.version)
-    )
-}
-
-fn may_be_kept(found: Existing, facts: Facts) -> Bool {
-  facts.keeps_older
-    and found.topic.announced.is_empty()
-    and found.directive.kind is not :moved
-    and found.directive.version() is some(written)
-    and facts.history.begins_after(written)
 }
 
 // The sentences for a kept added-in note. The item's other names may have come later than it did.
@@ -317,20 +255,6 @@ fn kept_details(found: Existing, existing: [Existing], facts: Facts) -> List<Tex
   }
 
   sentences.sorted_by(sentence => notes.alias_in(sentence) else "")
-}
-
-// Whether one of a kept directive's details is only about the time before the history.
-fn is_trusted(sentence: Str, found: Existing, facts: Facts) -> Bool {
-  if not notes.versions_in(sentence).all(version => facts.history.begins_after(version)) {
-    return false
-  }
-
-  // Another name is said to have worked ever since, which the history can judge.
-  alias = notes.alias_in(sentence) else return true
-  facts.names.has(alias.cut('(').0)
-    and names.parameter_in(alias) == found.topic.parameter
-    and facts.history.is_always_listed(alias)
-    and not facts.notes.any(note => note.aliases.any(other => other.name == alias))
 }
 
 // Whether it's at the margin, though the parameter's description has the note too, and keeps it.
