@@ -10,15 +10,12 @@ pub data Existing {
   topic: Topic,
   // Whether it's in a parameter's description, and not at the margin.
   is_nested: Bool,
-  // Which of the notes it stands for.
-  note: Size? = none,
 }
 
 // `parameters` are those that some release lists for the item.
 pub fn find_directives(lines: [Text], margin: Str, parameters: [Text]) -> List<Existing> {
   claim every listed in result {
     listed.start < listed.end <= lines.size
-      and listed.note is none
       and listed.directive.lines == lines[listed.start..listed.end]
       and Directive.parse(lines[listed.start..], indentation(lines[listed.start]))
         == listed.directive

@@ -51,6 +51,13 @@ fn is_kept(found: Existing, facts: Facts) -> Bool {
   keeping(found, facts) is not none
 }
 
+// The sentences for a kept added-in note. The item's other names may have come later than it did.
+fn kept_details(found: Existing, matched: Match?, facts: Facts) -> List<Text> {
+  var sentences = found.directive.details().filter(sentence => is_trusted(sentence, found, facts))
+  if matched is some(Match { note, role: :own }) { sentences.append(facts.notes[note].details()) }
+  sentences.sorted_by(sentence => notes.alias_in(sentence) else "")
+}
+
 // Whether one of a kept directive's details is only about the time before the history.
 fn is_trusted(sentence: Str, found: Existing, facts: Facts) -> Bool {
   if not notes.versions_in(sentence).all(version => facts.history.begins_after(version)) {
