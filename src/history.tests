@@ -1,6 +1,6 @@
-import ./drawn { Life }
-import ./samples { Releases, history_of }
-import ./shuffled
+import ./testing/drawn { Life }
+import ./testing/samples { Releases, history_of }
+import ./testing/shuffled
 
 // What the item is called in each release, with a dash where it's missing.
 fn traced(name: Str, releases: [Text]) -> Text {

@@ -1,7 +1,7 @@
 // These tests run the real main on a simulated machine.
 import sim
 import server/scenarios { CommandResult, check_all_or_nothing, read_file, run_command, write_file }
-import ./samples { Releases, label_and_listing }
+import ./testing/samples { Releases, label_and_listing }
 
 const plain = "def f():\n  '''Hi.'''\n"
 const annotated = "def f():\n  '''Hi.\n\n  .. versionadded:: 1.10\n  '''\n"

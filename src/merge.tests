@@ -1,4 +1,4 @@
-import ./samples { Releases, history_of }
+import ./testing/samples { Releases, history_of }
 
 // Merges the notes for A.f, which may be a member of A, may also be called B.f, and may have the
 // parameter x.

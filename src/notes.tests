@@ -1,4 +1,4 @@
-import ./samples { Releases, history_of }
+import ./testing/samples { Releases, history_of }
 
 // The notes that would be written for an item that may have the parameter x.
 fn noted(name: Str, releases: [Text], class: Str? = none) -> List<Text> {

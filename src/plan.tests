@@ -1,7 +1,7 @@
-import ./drawn { Level, Life }
+import ./testing/drawn { Level, Life }
 import ./listing { Status }
-import ./reader
-import ./samples { Releases, history_of }
+import ./testing/reader
+import ./testing/samples { Releases, history_of }
 
 fn plan_for(releases: [Text], files: [(Text, Text)], keeps_older: Bool = false) -> Plan {
   sources = Map.of_pairs(files)

@@ -1,6 +1,6 @@
 // Lists a drawn module, annotates it from that listing, and lists it again.
 import ./plan { Plan }
-import ./samples { history_of }
+import ./testing/samples { history_of }
 import ./survey { Survey }
 
 table CommentLine | text: Str {

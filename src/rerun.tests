@@ -1,6 +1,6 @@
 // Annotates a class that is laid out in many ways, and then annotates it again.
 import ./plan { Plan }
-import ./samples { Releases, history_of }
+import ./testing/samples { Releases, history_of }
 
 table Statement | code: Str {
   plain         | "x = 1"

@@ -1,7 +1,7 @@
 // A test writes a history as a list of releases, oldest first, such as ["1.0: a.f; a.g", "2: a.f"].
-import ./history { History }
-import ./listing { Listing }
-import ./version { Version }
+import ../history { History }
+import ../listing { Listing }
+import ../version { Version }
 
 pub type Releases = List<Text>
 
