@@ -1,17 +1,11 @@
 import ./testing/drawn { Level, Life }
 import ./listing { Status }
 import ./testing/reader
-import ./testing/samples { Releases, history_of }
-
-fn plan_for(releases: [Text], files: [(Text, Text)], keeps_older: Bool = false) -> Plan {
-  sources = Map.of_pairs(files)
-  Plan.of(
-    history_of(releases),
-    sources.keys(),
-    file => copy sources.get(file) else panic("no such file"),
-    keeps_older,
-  )
+import ./testing/runs {
+  Docstring, annotated_function, annotated_source, comment_in, docstring_after, function_with,
+  plan_for, run_twice,
 }
+import ./testing/samples { Releases }
 
 test "a class, a later member and a later parameter get notes, and nothing else does" {
   before = """
@@ -114,32 +108,8 @@ test "a parameter's note is removed if the parameter went when its function move
 data ModelRelease { begins_branch: Bool, renames: Bool, has: Contents, reuses_other_name: Bool }
 type Contents = nothing | class | method | parameter
 
-// The releases in which a reader would expect something, going by the added-in note that `text`
-// begins with. `labels` are the releases, oldest first.
-fn reader_expects(text: Str, labels: [Text]) -> List<Bool> {
-  var expected = List.filled(labels.size, false)
-  for line in text.lines() {
-    match line.trim_suffix(".").words().list() {
-      [first] if first != "'''" => mark(edit expected, labels, first, labels[labels.size - 1])
-      ["The", _, "parameter"] => {}
-      ["Was", "also", "in", "release", only] => mark(edit expected, labels, only, only)
-      ["Was", "also", "in", "releases", first, "through", last] =>
-        mark(edit expected, labels, first, last)
-      ["Backported", "to", first, branch, "only)"] => {
-        last = labels.last_where(label => label.starts_with(branch[1..branch.size - 1]))
-        mark(edit expected, labels, first, last else panic("no such branch"))
-      }
-      else => break
-    }
-  }
-
-  expected
-}
-
-fn mark(edit expected: [Bool], labels: [Text], first: Str, last: Str) {
-  from = labels.find(first) else panic("no such release")
-  to = labels.find(last) else panic("no such release")
-  for at in from..=to { expected[at] = true }
+fn added_notes(docstring: Str, labels: [Text]) -> List<reader.Note> {
+  reader.notes_in(docstring, labels).filter(note => note.directive == "versionadded")
 }
 
 test "a reader of the source is never sent to a release that lacks the item" (
@@ -179,23 +149,18 @@ test "a reader of the source is never sent to a release that lacks the item" (
   source = "class {names.leaf(name)}:\n '.. versionadded:: 0.1'\n def f(x):\n  ''"
   after = plan_for(listings, [("p.py", source)]).changes[0].after
 
+  (class_part, some(method_part)) = after.cut_text("def f(x):") else panic("the method is gone")
+  of_class = added_notes(docstring_after("class ", class_part), labels)
+  of_method = added_notes(method_part.trim().trim_chars("'"), labels)
+  class = of_class[0]
+  expect class.covers == releases.map(release => release.has is not :nothing)
+
   // What has no note of its own goes by its owner's.
-  (class_part, some(method_part)) = after.cut_text("def f") else panic("the method is gone")
-  class = reader_expects(class_part.split_text("versionadded::")[1], labels)
-  expect class == releases.map(release => release.has is not :nothing)
+  method = of_method.first_where(note => note.parameter is none) else class
+  expect method.covers == releases.map(release => release.has is :method | :parameter)
 
-  found = method_part.split_text("versionadded::")
-  method = found[1..]
-      .first_where(text => not text.contains("``x``"))
-      .map(text => reader_expects(text, labels))
-    else class
-  expect method == releases.map(release => release.has is :method | :parameter)
-
-  parameter = found[1..]
-      .first_where(text => text.contains("``x``"))
-      .map(text => reader_expects(text, labels))
-    else method
-  expect parameter == releases.map(release => release.has is :parameter)
+  parameter = of_method.first_where(note => note.parameter == "x") else method
+  expect parameter.covers == releases.map(release => release.has is :parameter)
 }
 
 // What a reader finds in the source once a drawn library is annotated.
@@ -215,14 +180,7 @@ fn Docstrings.annotated(self, releases: [drawn.Release]) -> Docstrings {
     [("{newest[0]}.py", class + method)]
   }
 
-  listings = releases.map(release => release.listing())
-  plan = plan_for(listings, files)
-  after = files.map(((file, before)) => {
-    (file, plan.changes.first_where(change => change.file == file)?.after else before)
-  })
-
-  expect plan_for(listings, after).changes.is_empty()
-
+  after = run_twice(releases.map(release => release.listing()), files).files
   source = after.map(file => file.1).join("")
   Docstrings { class: docstring_after("class ", source), method: docstring_after("def ", source) }
 }
@@ -240,11 +198,6 @@ fn Annotated.of(life: Life) -> Annotated {
   ])
 
   Annotated { releases, notes }
-}
-
-fn docstring_after(keyword: Str, source: Str) -> Str {
-  rest = source.cut_text(keyword).1 else panic("the definition is gone")
-  rest.split_text("'''").get(1) else panic("the docstring is gone")
 }
 
 fn Annotated.notes_for(self, level: Level, directive: Str) -> List<reader.Note> {
@@ -360,25 +313,6 @@ test "a library that is annotated at each release ends up with the notes of a si
   expect directives_in(kept.method) == directives_in(fresh.method)
 }
 
-// `def f():` with a docstring that has these lines.
-fn function_with(comment: Str) -> Text {
-  lines = comment.lines().map(line => copy "  {line}".trim_end())
-  "def f():\n  '''\n{lines.join("\n")}\n  '''\n"
-}
-
-// Expects a run to turn p.f's docstring from `before` into `after`, and the next to leave it so.
-// `doubted` are the first lines of the notes that both have to warn of.
-fn expect_run(releases: [Text], before: Str, after: Str, doubted: [Str] = []) {
-  for comment in [before, after] {
-    source = function_with(comment)
-    plan = plan_for(releases, [("p.py", source)])
-    expect (plan.changes.first()?.after else source) == function_with(after)
-    expect plan.warnings
-      == doubted.map(line => "p.py:2: p.f: the history doesn't bear out '{line}'")
-    expect plan.has_unsupported_note != doubted.is_empty()
-  }
-}
-
 test "an announcement that is too early is reported, and isn't taken for the function's note" {
   before = """
     .. versionadded:: 0.5
@@ -392,7 +326,8 @@ test "an announcement that is too early is reported, and isn't taken for the fun
     """
 
   after = ".. versionadded:: 1.0\n\n{before}"
-  expect_run(["1.0: p.f(a)", "2.0: p.f(a, b, c)"], before, after, [".. versionadded:: 0.5"])
+  expect annotated_function(["1.0: p.f(a)", "2.0: p.f(a, b, c)"], before)
+    == Docstring { comment: after, doubted: [".. versionadded:: 0.5"] }
 }
 
 test "a parameter that an announcement dates correctly has no note of its own" {
@@ -407,7 +342,10 @@ test "a parameter that an announcement dates correctly has no note of its own" {
     """
 
   duplicate = each("", "\n\n.. versionadded:: 1.5\n   The ``b`` parameter.")
-  expect_run(["1.0: p.f(a)", "1.5: p.f(a, b)", "2.0: p.f(a, b, c)"], right + duplicate, right)
+  expect annotated_function(
+    ["1.0: p.f(a)", "1.5: p.f(a, b)", "2.0: p.f(a, b, c)"],
+    right + duplicate,
+  ) == Docstring { comment: right }
 }
 
 test "an announcement that is right about only one of its parameters is reported" {
@@ -422,7 +360,8 @@ test "an announcement that is right about only one of its parameters is reported
     """
 
   releases: Releases = ["1.0: p.f(a)", "1.5: p.f(a, b)", "2.0: p.f(a, b, c)"]
-  expect_run(releases, comment, comment, [".. versionchanged:: 1.5"])
+  expect annotated_function(releases, comment)
+    == Docstring { comment, doubted: [".. versionchanged:: 1.5"] }
 }
 
 test "an announcement is judged by all of the function's names, even one that was dropped" {
@@ -438,8 +377,8 @@ test "an announcement is reported if its version can't be read, but not if it's 
   (label, is_doubted) = each(("1.x", true), ("1.0rc1", true), ("NEXT", false), ("2", false))
   theirs = ".. versionchanged:: {label} Added the ``b`` parameter."
   comment = ".. versionadded:: 1\n\n{theirs}"
-  doubted: List<Str> = if is_doubted { [theirs] } else { [] }
-  expect_run(["1: p.f"], comment, comment, doubted)
+  doubted: List<Text> = if is_doubted { [theirs] } else { [] }
+  expect annotated_function(["1: p.f"], comment) == Docstring { comment, doubted }
 }
 
 test "a backport in an announcement stays, and is reported unless each parameter has it" {
@@ -451,8 +390,10 @@ test "a backport in an announcement stays, and is reported unless each parameter
        Backported to 1.0.1 (1.0.x only).
     """
 
-  expect_run(["1: p.f", "1.0.1: p.f(b, c)", "2: p.f(b, c)"], comment, comment)
-  expect_run(["1: p.f", "1.0.1: p.f(b)", "2: p.f(b, c)"], comment, comment, [".. versionadded:: 2"])
+  expect annotated_function(["1: p.f", "1.0.1: p.f(b, c)", "2: p.f(b, c)"], comment)
+    == Docstring { comment }
+  expect annotated_function(["1: p.f", "1.0.1: p.f(b)", "2: p.f(b, c)"], comment)
+    == Docstring { comment, doubted: [".. versionadded:: 2"] }
 }
 
 // Only 1.9.3 is a patch, so what arrives there is a backport.
@@ -462,20 +403,12 @@ const five_labels: List<Text> = ["1.8", "1.9", "1.9.3", "1.10", "2.0"]
 type Presence = [Bool; 5]
 type Position = Int where 0 <= it < 5
 
-fn run_with_parameters(b: Presence, c: Presence, comment: Str) -> (Text, Bool) {
+fn run_with_parameters(b: Presence, c: Presence, comment: Str) -> Docstring {
   listings = List.filled_by(5, at => {
     "{five_labels[at]}: p.f(a, {if b[at] { "b" } else { "" }}, {if c[at] { "c" } else { "" }})"
   })
 
-  run_twice(listings, comment)
-}
-
-// Expects a second run to change nothing, and returns p.f's docstring and whether it's warned of.
-fn run_twice(releases: [Text], comment: Str) -> (Text, Bool) {
-  plan = plan_for(releases, [("p.py", function_with(comment))])
-  after = plan.changes.first()?.after else function_with(comment)
-  expect plan_for(releases, [("p.py", after)]) == Plan { ..plan, changes: [] }
-  (copy docstring_after("def ", after).replace("\n  ", "\n").trim(), plan.has_unsupported_note)
+  annotated_function(listings, comment)
 }
 
 // `others` has the command's notes, beside an announcement of b and c at the release `dated`.
@@ -508,43 +441,43 @@ test "an announcement stays, is reported just when it's false, and leaves no par
   wording = each(Wording.all)
   theirs = ".. {wording.directive}:: {five_labels[dated]}{each(" ", "\n   ")}{wording.text}"
   duplicate = if has_duplicate { ".. versionadded:: 1.9\n   The ``b`` parameter.\n\n" } else { "" }
-  (after, is_reported) = run_with_parameters(b, c, duplicate + theirs)
+  noted = run_with_parameters(b, c, duplicate + theirs)
 
-  expect after.count(theirs) == 1
-  expect is_reported == (b[dated..].has(false) or c[dated..].has(false))
+  expect noted.comment.count(theirs) == 1
+  expect noted.doubted.is_empty() != (b[dated..].has(false) or c[dated..].has(false))
 
   // A note about a parameter that no release lists is left to its author.
   kept = if b.has(true) { theirs } else { duplicate + theirs }
-  expect after.contains(kept)
-  expect_announced(b, c, dated, after.replace(kept, ""))
+  expect noted.comment.contains(kept)
+  expect_announced(b, c, dated, noted.comment.replace(kept, ""))
 }
 
 test "a note under :param: is corrected where it stands" {
   above = ".. versionadded:: 1.9\n\n:param a: The first.\n:param int b: The second.\n\n"
-  expect_run(
+  expect annotated_function(
     ["1.9: p.f(a)", "1.9.3: p.f(a, b)", "1.10: p.f(a, b)"],
     "{above}    .. versionadded:: 1.9",
-    "{above}    .. versionadded:: 1.10\n       Backported to 1.9.3 (1.9.x only).",
   )
+    == Docstring {
+      comment: "{above}    .. versionadded:: 1.10\n       Backported to 1.9.3 (1.9.x only).",
+    }
 }
 
 test "a note in a NumPy entry takes the place of an unexplained one at the margin" {
   section = "Parameters\n----------\na : int\n    The first.\nb : int\n    The second.\n\n"
   duplicate = ".. versionadded:: 2.0\n   The ``b`` parameter.\n\n"
-  expect_run(
+  expect annotated_function(
     ["1.0: p.f(a)", "2.0: p.f(a, b)"],
     ".. versionadded:: 1.0\n\n{duplicate}{section}    .. versionadded:: 1.0",
-    ".. versionadded:: 1.0\n\n{section}    .. versionadded:: 2.0",
-  )
+  ) == Docstring { comment: ".. versionadded:: 1.0\n\n{section}    .. versionadded:: 2.0" }
 }
 
 test "a deprecation in a Google entry gets its version" {
   above = ".. versionadded:: 1.0\n\nArgs:\n    a: The first.\n    b (int): The second.\n\n"
-  expect_run(
+  expect annotated_function(
     ["1.0: p.f(a, b)", "2.0: p.f(a, b deprecated)"],
     "{above}        .. deprecated:: NEXT\n           Use ``a``.",
-    "{above}        .. deprecated:: 2.0\n           Use ``a``.",
-  )
+  ) == Docstring { comment: "{above}        .. deprecated:: 2.0\n           Use ``a``." }
 }
 
 test "a description is found even if its entry or its section begins at the quotes" {
@@ -554,8 +487,7 @@ test "a description is found even if its entry or its section begins at the quot
   after = "{above} 2\n  '''"
 
   releases: Releases = ["1: p.A; p.A.f", "2: p.A; p.A.f(b)"]
-  expect plan_for(releases, [("p.py", "{above} 1{duplicate}\n  '''")]).changes[0].after == after
-  expect plan_for(releases, [("p.py", after)]) == Plan {}
+  expect annotated_source(releases, "{above} 1{duplicate}\n  '''") == after
 }
 
 // The lines that lead up to a description of the parameters `#`, and its indentation.
@@ -598,15 +530,15 @@ test "a note in a description fares as it would at the margin, but stays where i
 
   heading = ".. {each("versionadded", "deprecated")}:: {five_labels[label]}"
   at_margin = "{heading}\n   The ``b`` parameter."
-  (expected, is_reported) = run_twice(listings, at_margin)
-  wanted = reader.notes_in(expected, five_labels)
+  expected = annotated_function(listings, at_margin)
+  wanted = reader.notes_in(expected.comment, five_labels)
   is_listed = b.any(status => status is not :absent)
   duplicate = if has_duplicate and is_listed { "{at_margin}\n\n" } else { "" }
 
-  outcome = run_twice(listings, duplicate + entry.around("b", heading))
-  expect outcome.1 == is_reported
+  outcome = annotated_function(listings, duplicate + entry.around("b", heading))
+  expect outcome.doubted.is_empty() == expected.doubted.is_empty()
 
-  (inside, outside) = entry.split("b", outcome.0)
+  (inside, outside) = entry.split("b", outcome.comment)
   var nested = List<reader.Note>(), others = List<reader.Note>()
   for note in wanted {
     if note.parameter == "b" and heading.contains(note.directive) {
@@ -626,13 +558,15 @@ test "an explained note in a description keeps its words, and is never too early
 ) {
   entry = each(Entry.all)
   comment = entry.around("b", ".. versionadded:: {five_labels[label]}\n   For speed.")
-  (after, is_reported) = run_with_parameters(b, [true; 5], comment)
-  inside = entry.split("b", after).0
+  noted = run_with_parameters(b, [true; 5], comment)
+  inside = entry.split("b", noted.comment).0
   expect inside.count("For speed.") == 1
-  expect is_reported != b[4]
+  expect noted.doubted.is_empty() == b[4]
 
   [note] = reader.notes_in(inside.replace("For speed.", ""), five_labels) else panic("not one note")
-  for at, is_covered in note.covers { expect b[at] or not is_covered or is_reported }
+  for at, is_covered in note.covers {
+    expect b[at] or not is_covered or not noted.doubted.is_empty()
+  }
 }
 
 test "an added-in note in an entry for several names is an announcement" (
@@ -642,10 +576,10 @@ test "an added-in note in an entry for several names is an announcement" (
 ) {
   entry = each(Entry.all)
   theirs = ".. versionadded:: {five_labels[dated]}"
-  (after, is_reported) = run_with_parameters(b, c, entry.around("b, c", theirs))
-  (inside, outside) = entry.split("b, c", after)
+  noted = run_with_parameters(b, c, entry.around("b, c", theirs))
+  (inside, outside) = entry.split("b, c", noted.comment)
   expect inside.trim() == theirs
-  expect is_reported == (b[dated..].has(false) or c[dated..].has(false))
+  expect noted.doubted.is_empty() != (b[dated..].has(false) or c[dated..].has(false))
   expect_announced(b, c, dated, outside)
 }
 
@@ -678,17 +612,18 @@ test "a class and its later member say since when they've had an older name" {
 }
 
 // The docstring of p.f, which is also p.compat.f, after a run.
-fn with_alias(releases: [Text], comment: Str, keeps_older: Bool = false) -> Text {
-  source = function_with(comment)
-  plan =
-    plan_for(releases, [("p/__init__.py", source), ("p/compat.py", "from . import f")], keeps_older)
-  docstring_after("def ", plan.changes.first()?.after else source).replace("\n  ", "\n").trim()
+fn with_other_name(releases: [Text], comment: Str, keeps_older: Bool = false) -> Text {
+  files: List<(Text, Text)> = [
+    ("p/__init__.py", function_with(comment)),
+    ("p/compat.py", "from . import f"),
+  ]
+  comment_in(run_twice(releases, files, keeps_older).source())
 }
 
 test "a later name is dated by its main introduction, and not by its backport" {
   both = "p.f; p.compat.f"
   start = ".. versionadded:: 1.9\n   Available as ``p.compat.f`` since"
-  expect with_alias(["1.9: p.f", "1.9.3: {both}", "1.10: {both}"], "{start} 1.9.")
+  expect with_other_name(["1.9: p.f", "1.9.3: {both}", "1.10: {both}"], "{start} 1.9.")
     == "{start} 1.10."
 }
 
@@ -696,13 +631,13 @@ test "a name's line comes after the explanation and the backports, and goes when
   releases: Releases = ["1: p.compat.f", "1.0.1: p.f; p.compat.f", "2: p.f; p.compat.f", "3: p.f"]
   start = ".. versionadded:: 2\n   Fast.\n\n   Backported to 1.0.1 (1.0.x only)."
   with_line = "{start}\n   Available as ``p.compat.f`` since 1."
-  expect with_alias(releases[..3], ".. versionadded:: 1\n   Fast.") == with_line
-  expect with_alias(releases, with_line) == start
+  expect with_other_name(releases[..3], ".. versionadded:: 1\n   Fast.") == with_line
+  expect with_other_name(releases, with_line) == start
 }
 
 test "the old name that a move leaves behind needs no line" {
   left = each("p.compat.f deprecated", "p.compat.f; kept p.compat.f")
-  expect with_alias(["1: p.compat.f", "2: p.f; moved p.compat.f -> p.f; {left}"], "")
+  expect with_other_name(["1: p.compat.f", "2: p.f; moved p.compat.f -> p.f; {left}"], "")
     == ".. versionadded:: 1\n\n.. versionchanged:: 2\n   Named ``p.compat.f`` in earlier releases."
 }
 
@@ -712,18 +647,20 @@ test "a name that was moved is dated from when it could be imported" {
     "2: p.compat.f; moved p.old -> p.compat",
     "3: p.compat.f; p.f",
   ]
-  expect with_alias(releases, "") == ".. versionadded:: 3\n   Available as ``p.compat.f`` since 2."
+  expect with_other_name(releases, "")
+    == ".. versionadded:: 3\n   Available as ``p.compat.f`` since 2."
 }
 
 test "outside an added-in note, a sentence about another name is an explanation" {
   comment = ".. versionadded:: 1\n\n.. deprecated:: 2\n   Available as ``p.g`` since 2.\n\n"
     + ".. versionchanged:: 2\n   Available as ``q.f`` since 2."
-  expect_run(["1: p.f", "2: p.f deprecated"], comment, comment)
+  expect annotated_function(["1: p.f", "2: p.f deprecated"], comment) == Docstring { comment }
 }
 
 test "a name's line is reported if it's false and has been rewrapped" {
   comment = ".. versionadded:: 1\n   Fast. Available as ``p.g``\n   since 1."
-  expect_run(["1: p.f"], comment, comment, [".. versionadded:: 1"])
+  expect annotated_function(["1: p.f"], comment)
+    == Docstring { comment, doubted: [".. versionadded:: 1"] }
 }
 
 test "a parameter's other name goes in its description, or beside its announcement" {
@@ -732,10 +669,10 @@ test "a parameter's other name goes in its description, or beside its announceme
   line = "Available as ``p.compat.f(b)`` since 3."
 
   described = "{own}\n\n:param b: It.\n  .. versionadded:: 2"
-  expect with_alias(releases, described) == "{described}\n     {line}"
+  expect with_other_name(releases, described) == "{described}\n     {line}"
 
   theirs = ".. versionchanged:: 2 Added the ``b`` parameter."
-  expect with_alias(releases, theirs)
+  expect with_other_name(releases, theirs)
     == "{own}\n\n.. versionadded:: 2\n   The ``b`` parameter.\n   {line}\n\n{theirs}"
 }
 
@@ -752,9 +689,9 @@ test "a kept note gains and loses the line for a later name" {
   theirs = "{above}{margin}.. versionadded:: 0.7"
   with_line = "{theirs}\n{margin}   Available as ``{name}`` since 2."
   releases: Releases = ["1: p.f(b)", "2: p.f(b); p.compat.f(b)", "3: p.f(b)"]
-  expect with_alias(releases[..2], each(theirs, with_line), keeps_older: true)
+  expect with_other_name(releases[..2], each(theirs, with_line), keeps_older: true)
     .starts_with(with_line)
-  expect with_alias(releases, with_line, keeps_older: true)
+  expect with_other_name(releases, with_line, keeps_older: true)
     == theirs.replace("\n   Available as ``p.compat.f`` since 2.", "")
 }
 
@@ -767,12 +704,12 @@ test "a kept note's older date for another name stays only if every release list
   )
 
   theirs = ".. versionadded:: 0.7\n   Available as ``p.compat.f`` since 0.9."
-  expect with_alias(["1: p.f; {first}", "2: p.f; {last}"], theirs, keeps_older: true)
+  expect with_other_name(["1: p.f; {first}", "2: p.f; {last}"], theirs, keeps_older: true)
     == ".. versionadded:: 0.7{line}"
 }
 
 test "an older note isn't kept if only another name is that old" {
-  expect with_alias(
+  expect with_other_name(
     ["1: p.compat.f", "2: p.f; p.compat.f"],
     ".. versionadded:: 0.7",
     keeps_older: true,
@@ -795,12 +732,11 @@ test "just the notes of what every release has are kept, and all else is as with
   })
 
   theirs = ".. versionadded:: 0.7 Fast.\n\n:param b: It.\n  .. versionadded:: 0.8 Safe."
-  after = with_alias(releases, theirs, keeps_older: true)
-  expect with_alias(releases, after, keeps_older: true) == after
+  after = with_other_name(releases, theirs, keeps_older: true)
 
   // The heading describes p.f, unless the newest release lacks that.
   is_always_there = if function.has(4) { alias.is_empty() } else { function.is_empty() }
-  var expected = with_alias(releases, theirs)
+  var expected = with_other_name(releases, theirs)
   if is_always_there {
     expected = expected.replace("1.8 Fast.", "0.7 Fast.")
     if parameter.is_empty() { expected = expected.replace("1.8 Safe.", "0.8 Safe.") }
@@ -899,12 +835,10 @@ test "whichever current name a reader uses, the notes say since when it has work
   }
 }
 
-// Runs on a method that is as old as its class, twice, and returns the method's docstring.
+// Annotates a method that is as old as its class, and returns the method's docstring.
 fn without_its_note(docstring: Str) -> Text {
   source = "class A:\n '''.. versionadded:: 1'''\n def f():\n  '''{docstring}'''"
-  after = plan_for(["1: p.A; p.A.f"], [("p.py", source)]).changes[0].after
-  expect plan_for(["1: p.A; p.A.f"], [("p.py", after)]) == Plan {}
-  docstring_after("def ", after)
+  docstring_after("def ", annotated_source(["1: p.A; p.A.f"], source))
 }
 
 test "an indented note stays indented when the last line at the margin goes" {
@@ -1117,7 +1051,7 @@ test "a feature's note stays if it's from before the older name was moved" {
   ]
 
   theirs = ".. versionadded:: {each("2", "2.0rc1")} Bytes."
-  expect with_alias(releases, theirs)
+  expect with_other_name(releases, theirs)
     == ".. versionadded:: 4\n   Available as ``p.compat.f`` since 3.\n\n{theirs}"
 }
 
@@ -1125,7 +1059,7 @@ test "an explained note that has been the heading follows it to a shorter name" 
   releases: Releases = ["1: p.compat.f", "2: p.compat.f", "3: p.compat.f; p.f"]
   rest = "Why.\n\n   Available as ``p.compat.f`` since 1."
   theirs = each(".. versionadded:: 2 {rest}", ".. versionadded:: 3.0rc1 Why.")
-  expect with_alias(releases, theirs) == ".. versionadded:: 3 {rest}"
+  expect with_other_name(releases, theirs) == ".. versionadded:: 3 {rest}"
 }
 
 // What one release says of a method, and of its parameter b.
@@ -1223,27 +1157,18 @@ test "a definition that is cut short in a one-line class is refused" {
   }
 }
 
-// Expects one run to give a class's attribute this comment, and the next to leave it so.
-fn expect_marks(releases: [Text], before: Str, after: Str) {
-  start = "class C:\n '.. versionadded:: 1'\n"
-  expected = "{start}{after}\n f = 1"
-  expect plan_for(releases, [("p.py", "{start}{before}\n f = 1")]).changes[0].after == expected
-  expect plan_for(releases, [("p.py", expected)]) == Plan {}
-}
+// A class that has its note, and an attribute below this comment.
+fn attribute_with(comment: Str) -> Text { "class C:\n '.. versionadded:: 1'\n{comment}\n f = 1" }
 
 test "a #: comment whose first line is deeper than the rest is done in one run" {
   comment = " #:    Hi.\n #: :param a: It.\n #: .. versionadded:: 2"
-  expect_marks(
-    ["1: p.C", "1.0.1: p.C; p.C.f", "2: p.C; p.C.f"],
-    comment,
-    "{comment}\n #:    Backported to 1.0.1 (1.0.x only).",
-  )
+  expect annotated_source(["1: p.C", "1.0.1: p.C; p.C.f", "2: p.C; p.C.f"], attribute_with(comment))
+    == attribute_with("{comment}\n #:    Backported to 1.0.1 (1.0.x only).")
 }
 
 test "a #: comment that has a lone backslash is done in one run" {
-  expect_marks(
+  expect annotated_source(
     ["1: p.C; p.C.f"],
-    " #: .. versionadded:: 0.5\n #:  \\\n #: .. versionadded:: 2",
-    " #: .. versionadded:: 1\n #:  \\",
-  )
+    attribute_with(" #: .. versionadded:: 0.5\n #:  \\\n #: .. versionadded:: 2"),
+  ) == attribute_with(" #: .. versionadded:: 1\n #:  \\")
 }

@@ -1,6 +1,6 @@
 // Annotates a class that is laid out in many ways, and then annotates it again.
-import ./plan { Plan }
-import ./testing/samples { Releases, history_of }
+import ./testing/runs { plan_for }
+import ./testing/samples { Releases }
 
 table Statement | code: Str {
   plain         | "x = 1"
@@ -39,14 +39,13 @@ type Classes = List<Class> where 1 <= it.size <= 3
 // The first of two releases that lists a name, or 3 if neither does.
 type Arrival = Int where 1 <= it <= 3
 
-fn plan_for(arrivals: [Arrival; 4], source: Str, keeps_older: Bool) -> Plan {
-  var releases: List<Text> = ["1: p.last", "2: p.last"]
+fn releases_with(arrivals: [Arrival; 4]) -> Releases {
+  var releases: Releases = ["1: p.last", "2: p.last"]
   for at, name in ["p.C", "p.C.x", "p.C.y", "p.C.__init__"] {
     for edit release in releases[arrivals[at] - 1..] { release += "; {name}" }
   }
 
-  files: List<Text> = ["p.py"]
-  Plan.of(history_of(releases), files, _ => copy source, keeps_older)
+  releases
 }
 
 fn without_location(warning: Str) -> Str { warning.trim_prefix("p.py:").cut(' ').1 else warning }
@@ -64,9 +63,9 @@ test "however statements share lines, a second run changes nothing and has the s
 
   text = lines.join("") + "_, last = 1, 2\n"
   source = if uses_crlf { text.replace("\n", "\r\n") } else { text }
-  first = plan_for(arrivals, source, keeps_older)
+  first = plan_for(releases_with(arrivals), [("p.py", source)], keeps_older)
   after = first.changes.first()?.after else source
-  second = plan_for(arrivals, after, keeps_older)
+  second = plan_for(releases_with(arrivals), [("p.py", after)], keeps_older)
   expect second.changes.is_empty()
   expect second.warnings.map(warning => without_location(warning))
     == first.warnings.map(warning => without_location(warning))
@@ -85,9 +84,7 @@ test "however a #: comment's lines are spaced, a second run changes nothing" {
   set_time_limit(120s)
   releases: Releases =
     each(["1: p.C; p.C.x"], ["1: p.C", "1.0.1: p.C; p.C.x", "2: p.C; p.C.x deprecated"])
-  history = history_of(releases)
   source = "class C:\n{any_marked_line()}{any_marked_line()}{any_marked_line()} x = 1\n"
-  files: List<Text> = ["p.py"]
-  after = Plan.of(history, files, _ => copy source).changes[0].after
-  expect Plan.of(history, files, _ => copy after).changes.is_empty()
+  after = plan_for(releases, [("p.py", source)]).changes[0].after
+  expect plan_for(releases, [("p.py", after)]).changes.is_empty()
 }

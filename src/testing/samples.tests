@@ -20,3 +20,10 @@ pub fn history_of(releases: [Text]) -> History {
 
   built
 }
+
+// Takes a step, and expects that taking it again changes nothing.
+pub fn twice<T: Equal + Copy>(start: T, step: fn(T) -> T) -> T {
+  once = step(start)
+  expect step(once) == once
+  once
+}
