@@ -27,3 +27,11 @@ pub fn twice<T: Equal + Copy>(start: T, step: fn(T) -> T) -> T {
   expect step(once) == once
   once
 }
+
+// Only 1.9.3 is a patch, so what arrives there is a backport.
+pub const five_labels: List<Text> = ["1.8", "1.9", "1.9.3", "1.10", "2.0"]
+
+pub type Position = Int where 0 <= it < 5
+
+// How much a release has of a class, its method and that method's parameter.
+pub type Contents = nothing | class | method | parameter
