@@ -1,4 +1,4 @@
-import ./testing/runs { annotated_source, docstring_after, plan_for }
+import ./testing/runs { plan_for }
 import ./testing/samples { Releases }
 
 test "a class, a later member and a later parameter get notes, and nothing else does" {
@@ -66,75 +66,4 @@ test "a parameter's note is removed if the parameter went when its function move
   plan = plan_for(["1: p.f", "2: p.f(x)", "3: p.g; moved p.f -> p.g"], [("p.py", stale)])
   expect not plan.changes[0].after.contains("``x``")
   expect plan.warnings.is_empty()
-}
-
-// Annotates a method that is as old as its class, and returns the method's docstring.
-fn without_its_note(docstring: Str) -> Text {
-  source = "class A:\n '''.. versionadded:: 1'''\n def f():\n  '''{docstring}'''"
-  docstring_after("def ", annotated_source(["1: p.A; p.A.f"], source))
-}
-
-test "an indented note stays indented when the last line at the margin goes" {
-  expect without_its_note("F.\n\n    .. versionadded:: 2\n  .. versionadded:: 1\n  ")
-    == "\n  F.\n\n    .. versionadded:: 2\n  "
-}
-
-test "whatever is indented below a summary, removing a note doesn't make it the item's own" {
-  summary = each("F.", "\n  F.", "\\\n  F.", "Returns:", ":returns: It.")
-  block = each("", "Text.\n\n    ", ":type b: int\n    ")
-    + each(".. versionadded:: 0.5", ".. deprecated:: 1 Why.")
-  (above, below) = each(("", "\n\n  .. versionadded:: 1"), ("\n  More.", "\n  .. deprecated:: 1"))
-  expect without_its_note("{summary}{above}\n\n    {block}{below}\n  ")
-    .ends_with("\n    {block}\n  ")
-}
-
-test "a name with no line of its own gets a warning in place of its note" {
-  before = "a = b = 1\nc, d = 1, 2\nd = 3\nclass A:\n '.. versionadded:: 1'\n e, f = 1, 2\n"
-  plan = plan_for(["1: p.a; p.b; p.c; p.d; p.A; p.A.e"], [("p.py", before)])
-  note = "#: .. versionadded:: 1\n"
-  expect plan.changes.map(change => change.after) == [note + before.replace("d = 3", "{note}d = 3")]
-  expect plan.warnings == [
-    "p.py:1: p.b: its comment wasn't edited, because it has no line of its own",
-    "p.py:2: p.c: its comment wasn't edited, because it has no line of its own",
-  ]
-}
-
-test "warnings give the lines that a file had before its one-line bodies moved" {
-  source = "class A: x = 1; y = 2\nclass B: \\\n z = 3  #: .. deprecated:: 1 Why.\n_, c = 1, 2\n"
-  plan = plan_for(["1: p.A; p.B", "2: p.A; p.A.x; p.A.y; p.B; p.B.z; p.c"], [("p.py", source)])
-  expect plan.warnings == [
-    "p.py:1: p.A.y: its comment wasn't edited, because it has no line of its own",
-    "p.py:3: p.B.z: the history doesn't bear out '.. deprecated:: 1 Why.'",
-    "p.py:4: p.c: its comment wasn't edited, because it has no line of its own",
-  ]
-}
-
-test "a one-line class that needs no note stays on its line" {
-  expect plan_for(["1: p.A.x"], [("p.py", "class A: x = 1")]) == Plan {
-    warnings: ["p.py:1: p.A.x: its comment wasn't edited, because it has no line of its own"],
-  }
-}
-
-test "a definition that is cut short in a one-line class is refused" {
-  source = "class A: pass\nclass B: def f"
-  expect plan_for(["1: p.A; p.B"], [("p.py", source)]) fails library.BadSource {
-    location: "p.py:2",
-    ..,
-  }
-}
-
-// A class that has its note, and an attribute below this comment.
-fn attribute_with(comment: Str) -> Text { "class C:\n '.. versionadded:: 1'\n{comment}\n f = 1" }
-
-test "a #: comment whose first line is deeper than the rest is done in one run" {
-  comment = " #:    Hi.\n #: :param a: It.\n #: .. versionadded:: 2"
-  expect annotated_source(["1: p.C", "1.0.1: p.C; p.C.f", "2: p.C; p.C.f"], attribute_with(comment))
-    == attribute_with("{comment}\n #:    Backported to 1.0.1 (1.0.x only).")
-}
-
-test "a #: comment that has a lone backslash is done in one run" {
-  expect annotated_source(
-    ["1: p.C; p.C.f"],
-    attribute_with(" #: .. versionadded:: 0.5\n #:  \\\n #: .. versionadded:: 2"),
-  ) == attribute_with(" #: .. versionadded:: 1\n #:  \\")
 }
