@@ -1,26 +1,5 @@
-import ./testing/samples { Releases, history_of }
-
-// Merges the notes for A.f, which may be a member of A, may also be called B.f, and may have the
-// parameter x.
-fn merged_for(releases: [Text], comment: Str, keeps_older: Bool = false) -> Merged {
-  history = history_of(releases)
-  newest = history.releases.size - 1
-  class: Str? = if history.status(newest, "A") is :absent { none } else { "A" }
-  called: List<Text> = ["A.f", "B.f"]
-  facts = Facts {
-    history,
-    names: called,
-    notes: notes.for_item(history, called, ["x"], class),
-    parameters: ["x"],
-    keeps_older,
-  }
-
-  merge(comment.lines().map(line => copy line), "", facts)
-}
-
-fn text_for(releases: [Text], comment: Str, keeps_older: Bool = false) -> Text {
-  merged_for(releases, comment, keeps_older).lines.join("\n")
-}
+import ./testing/merges { lines_of, merged_for, merged_twice, text_for, text_twice }
+import ./testing/samples { Releases }
 
 fn since_2(comment: Str) -> Text { text_for(["1:", "2: A.f", "3: A.f"], comment) }
 
@@ -133,8 +112,7 @@ test "whatever a comment holds, its maintainers' lines stay, and a second merge 
     ["1:", "1.0.1: A.f(x)", "2: A.f(x)"],
   )
 
-  once = text_for(releases, lines.map(line => line.text).join("\n").trim_chars("\n"), keeps_older)
-  expect text_for(releases, once, keeps_older) == once
+  once = text_twice(releases, lines.map(line => line.text).join("\n").trim_chars("\n"), keeps_older)
   expect once.lines()
       .filter(text => Line.all.any(line => line.is_maintainers and line.text == text))
     == lines.filter(line => line.is_maintainers).map(line => line.text)
@@ -262,8 +240,7 @@ test "whatever a directive's explanation looks like, all of it stays, in order" 
 
   var comment = DrawnComment {}
   for directive in drawn { comment.add(directive) }
-  once = text_for(releases, comment.lines.join("\n").trim_chars("\n"), keeps_older)
-  expect text_for(releases, once, keeps_older) == once
+  once = text_twice(releases, comment.lines.join("\n").trim_chars("\n"), keeps_older)
 
   var rest = once[..]
   for explanation in comment.explanations {
@@ -299,11 +276,10 @@ test "a pre-release counts as the release that it led to" {
 
 test "of two deprecations, a second run picks the one that the first corrected" {
   releases: Releases = ["1: A.f", "2: A.f deprecated"]
-  once = text_for(
+  _ = text_twice(
     releases,
     ".. deprecated:: 2.0rc1 One.\n.. deprecated:: 2.0rc1 Two.\n   Was also in release 1.",
   )
-  expect text_for(releases, once) == once
 }
 
 test "an added-in note whose version can't be read is reported" {
@@ -379,13 +355,10 @@ test "a later feature, a change or a shared deprecation in a description is left
   expect merged.unsupported.is_empty()
 }
 
-// Expects --keep-older to turn `before` into `after` with no warning, and then to leave it so.
+// Expects --keep-older to turn `before` into `after`, with no warning.
 fn expect_older(releases: [Text], before: Str, after: Str) {
-  for comment in [before, after] {
-    merged = merged_for(releases, comment, keeps_older: true)
-    expect merged.lines.join("\n") == after
-    expect merged.unsupported.is_empty()
-  }
+  expect merged_twice(releases, before, keeps_older: true)
+    == Merged { lines: lines_of(after), unsupported: [] }
 }
 
 fn expect_as_without_option(releases: [Text], comment: Str) {
@@ -583,20 +556,21 @@ table Dating | label: Str {
 data Deprecation { dating: Dating, is_explained: Bool, is_nested: Bool }
 type Deprecations = List<Deprecation> where 1 <= it.size <= 4
 
-// An explanation has the note's position, so that it can be found again.
-fn comment_of(drawn: [Deprecation], since: Str, is_of_parameter: Bool) -> Text {
-  var at_margin = List<Text>(), described = ":param x: It."
-  for at, note in drawn {
-    heading = ".. deprecated:: {note.dating.label.replace("#", since)}"
-    why = if note.is_explained { " Why {at}." } else { "" }
+// A note about A.f or its parameter x. `why` is its explanation, if it has one.
+data Placed { heading: Text, why: Text, is_nested: Bool }
+
+fn comment_of(placed: [Placed], is_of_parameter: Bool) -> Text {
+  subject = if is_of_parameter { " The ``x`` parameter." } else { "" }
+  var at_margin = "", described = ":param x: It."
+  for note in placed {
     if is_of_parameter and note.is_nested {
-      described += "\n  {heading}{why}"
+      described += "\n  {note.heading}{note.why}"
     } else {
-      at_margin.push("{heading}{if is_of_parameter { " The ``x`` parameter." } else { "" }}{why}")
+      at_margin += "{note.heading}{subject}{note.why}\n\n"
     }
   }
 
-  (at_margin + [described]).join("\n\n")
+  at_margin + described
 }
 
 // The version of each deprecation whose first line ends with `ending`.
@@ -622,9 +596,15 @@ test "in any order, the item's own deprecation is dated, and no other loses its 
     ("2.0", ["1.0: {marked}", "1.5: {plain}", "2.0: {marked}"]),
   )
 
-  merged = merged_for(releases, comment_of(drawn, since, is_of_parameter), keeps_older)
+  // An explanation has the note's position, so that it can be found again.
+  placed = List.filled_by(drawn.size, at => Placed {
+    heading: ".. deprecated:: {drawn[at].dating.label.replace("#", since)}",
+    why: if drawn[at].is_explained { " Why {at}." } else { "" },
+    is_nested: drawn[at].is_nested,
+  })
+
+  merged = merged_twice(releases, comment_of(placed, is_of_parameter), keeps_older)
   expect merged.unsupported.is_empty()
-  expect merged_for(releases, merged.lines.join("\n"), keeps_older) == merged
 
   // An older note can only stand for a deprecation that every release has.
   older = drawn.filter(note => keeps_older and note.dating is :older)
@@ -682,16 +662,11 @@ test "whatever notes a parameter has, in either place, a second merge changes no
   })
 
   kind = each("versionadded", "deprecated")
-  var at_margin = "", described = ":param x: It."
-  for note in drawn {
-    (heading, why) = (".. {kind}:: {note.label.text}", if note.is_explained { " Why." } else { "" })
-    if note.is_nested {
-      described += "\n  {heading}{why}"
-    } else {
-      at_margin += "{heading} The ``x`` parameter.{why}\n\n"
-    }
-  }
+  placed = drawn.map(note => Placed {
+    heading: ".. {kind}:: {note.label.text}",
+    why: if note.is_explained { " Why." } else { "" },
+    is_nested: note.is_nested,
+  })
 
-  once = text_for(releases, at_margin + described, keeps_older)
-  expect text_for(releases, once, keeps_older) == once
+  _ = text_twice(releases, comment_of(placed, is_of_parameter: true), keeps_older)
 }
