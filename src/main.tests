@@ -15,11 +15,52 @@ fn with_tool(scene: fn()) {
   )
 }
 
+// Runs the command on these releases and s/p.py.
+fn run_on(arguments: Str, releases: [Text], source: Str) -> CommandResult {
+  for release in releases {
+    (label, listing) = label_and_listing(release)
+    write_file("h/{label}.txt", listing)
+  }
+
+  write_file("s/p.py", source)
+  run_command(arguments)
+}
+
+// A function's or a class's first line and docstring, with these paragraphs below the summary.
+fn documented(header: Str, paragraphs: [Str]) -> Text {
+  indent = "{header.first_bytes(header.size - header.trim_start().size)}    "
+  body = paragraphs.map(text => "\n{indent}{text.replace("\n", "\n{indent}")}\n").join("")
+  "{header}\n{indent}\"\"\"Does it.\n{body}{indent}\"\"\"\n"
+}
+
+// Saving, previewing and checking.
+
 test "the notes are written once" with scenarios {
   with_tool(() => {
     expect run_command("h s") == CommandResult { stdout: "updated p/m.py\n" }
     expect read_file("s/p/m.py") == annotated
     expect run_command("h s") == CommandResult {}
+  })
+}
+
+test "only the files that need notes are saved, in order of their names" with scenarios {
+  done = documented("def h():", [".. versionadded:: 1.0"])
+  files: List<(Str, Str)> = [
+    ("h/1.0.txt", "p.z.f()\np.done.h()\n"),
+    ("h/2.0.txt", "p.z.f()\np.done.h()\np.a.g()\n"),
+    ("s/p/z.py", "def f():\n    \"\"\"Does it.\"\"\"\n"),
+    ("s/p/a.py", "def g(): pass\n"),
+    ("s/p/done.py", done),
+  ]
+
+  scenarios.run(main, autostart: false, () => {
+    for (file, text) in files { write_file(file, text) }
+    expect run_command("h s") == CommandResult { stdout: "updated p/a.py\nupdated p/z.py\n" }
+    expect read_file("s/p/z.py") == documented("def f():", [".. versionadded:: 1.0"])
+    expect read_file("s/p/a.py")
+      == "def g():\n    \"\"\"\n    .. versionadded:: 2.0\n    \"\"\"\n    pass\n"
+    expect read_file("s/p/done.py") == done
+    expect run_command("--check --diff h s") == CommandResult {}
   })
 }
 
@@ -93,6 +134,8 @@ test "only --check fails, and just for a change or a note that isn't borne out" 
   })
 }
 
+// Bad input, and what can go wrong in a run.
+
 test "bad input is refused, and changes nothing" with scenarios {
   (file, text, message) = each(
     ("h/3.0rc1.txt", "", "3.0rc1.txt: a release's file needs a name such as 1.4.7.txt"),
@@ -108,6 +151,16 @@ test "bad input is refused, and changes nothing" with scenarios {
     expect run_command("h s")
       == CommandResult { exit_code: 2, stderr: "available-since: {message}\n" }
     expect read_file("s/p/m.py") == plain
+  })
+}
+
+test "a move from a name that no release lists is refused" with scenarios {
+  releases: Releases = ["1.0: p.f()", "2.0: p.g(); moved p.typo -> p.g"]
+  scenarios.run(main, autostart: false, () => {
+    expect run_on("h s", releases, documented("def g():", [])) == CommandResult {
+      exit_code: 2,
+      stderr: "available-since: 2.0.txt:2: no earlier release lists p.typo\n",
+    }
   })
 }
 
@@ -146,251 +199,7 @@ test "a file that was edited since it was read isn't overwritten"
   expect io.read_text("s/m.py") == "edited"
 }
 
-test "--list prints a listing, and changes no file" with scenarios {
-  with_tool(() => {
-    write_file("s/p/__init__.py", "A = 1")
-    expect run_command("--list p s") == CommandResult { stdout: "p.A\np.m.f()\n" }
-    expect read_file("s/p/m.py") == plain
-  })
-}
-
-test "--list prints nothing if a file that it needs is bad" with scenarios {
-  with_tool(() => {
-    write_file("s/p/z.py", "def g():\n    \"\"\"Never closed.\n")
-    expect run_command("--list p s") == CommandResult {
-      exit_code: 2,
-      stderr: "available-since: p/z.py:2: a string is never closed\n",
-    }
-
-    not_utf8: List<u8> = [0xff]
-    write_file("s/p/z.py", not_utf8)
-    outcome = run_command("--list p s")
-    expect outcome.exit_code == 2 and outcome.stdout == "" and outcome.stderr.contains("z.py")
-  })
-}
-
-test "--list refuses a name that isn't in SOURCE, and the other flags" with scenarios {
-  arguments = each("q s", "p.m s", "p x", "p", "--check p s", "p s --diff", "--keep-older p s")
-  with_tool(() => {
-    outcome = run_command("--list {arguments}")
-    expect outcome.exit_code == 2 and outcome.stdout == "" and outcome.stderr != ""
-  })
-}
-
-// Runs the command on these releases and s/p.py.
-fn run_on(arguments: Str, releases: [Text], source: Str) -> CommandResult {
-  for release in releases {
-    (label, listing) = label_and_listing(release)
-    write_file("h/{label}.txt", listing)
-  }
-
-  write_file("s/p.py", source)
-  run_command(arguments)
-}
-
-// A function's or a class's first line and docstring, with these paragraphs below the summary.
-fn documented(header: Str, paragraphs: [Str]) -> Text {
-  indent = "{header.first_bytes(header.size - header.trim_start().size)}    "
-  body = paragraphs.map(text => "\n{indent}{text.replace("\n", "\n{indent}")}\n").join("")
-  "{header}\n{indent}\"\"\"Does it.\n{body}{indent}\"\"\"\n"
-}
-
-test "older versions are kept with --keep-older, and corrected without it" with scenarios {
-  releases: Releases = ["1.0: p.LIMIT; p.f()", "2.0: p.LIMIT; p.f()"]
-  source =
-    "#: .. versionadded:: 0.7\nLIMIT = 10\n\n" + documented("def f():", [".. versionadded:: 0.7"])
-  scenarios.run(main, autostart: false, () => {
-    expect run_on("--keep-older {each("--check", "--diff", "")} h s", releases, source)
-      == CommandResult {}
-    expect run_command("--diff h s") == CommandResult {
-      stdout: "--- a/p.py\n+++ b/p.py\n@@ -1,8 +1,8 @@\n"
-        + "-#: .. versionadded:: 0.7\n+#: .. versionadded:: 1.0\n LIMIT = 10\n \n"
-        + " def f():\n     \"\"\"Does it.\n \n"
-        + "-    .. versionadded:: 0.7\n+    .. versionadded:: 1.0\n     \"\"\"\n",
-    }
-  })
-}
-
-test "--keep-older keeps the notes of members and parameters" with scenarios {
-  listing = "p.C; p.C.m(a, b, c)"
-  source = documented("class C:", [".. versionadded:: 0.3"])
-    + "\n"
-    + documented("    def m(self, a, b, c):", [
-      ".. versionadded:: 0.5",
-      ".. versionadded:: 0.8\n   The ``b`` parameter.",
-      ":param c: The third.",
-      "    .. versionadded:: 0.9",
-    ])
-
-  scenarios.run(main, autostart: false, () => {
-    expect run_on("--keep-older --check h s", ["1.0: {listing}", "2.0: {listing}"], source)
-      == CommandResult {}
-  })
-}
-
-// Expects --keep-older to preview these hunks, then to save the file, and then to leave it so.
-fn expect_older_patch(releases: [Text], source: Str, hunks: Str) {
-  scenarios.run(main, autostart: false, () => {
-    expect run_on("--keep-older --diff h s", releases, source)
-      == CommandResult { stdout: "--- a/p.py\n+++ b/p.py\n{hunks}" }
-    expect run_command("--keep-older --check h s").exit_code == 1
-    expect run_command("--keep-older h s") == CommandResult { stdout: "updated p.py\n" }
-    expect run_command("--keep-older h s") == CommandResult {}
-  })
-}
-
-test "a later parameter gets its note beside the kept ones" with scenarios {
-  expect_older_patch(
-    ["1.0: p.f(a) deprecated", "2.0: p.f(a, b) deprecated"],
-    documented("def f(a, b):", [
-      ".. versionadded:: 0.2\n   Ported from C.",
-      ".. deprecated:: 0.9\n   Use ``g``.",
-    ]),
-    "@@ -6,4 +6,7 @@\n \n     .. deprecated:: 0.9\n        Use ``g``.\n"
-      + "+\n+    .. versionadded:: 2.0\n+       The ``b`` parameter.\n     \"\"\"\n",
-  )
-}
-
-test "--keep-older compares versions as numbers, and still writes the other notes" with scenarios {
-  listing = "p.f(); p.g(); p.h()"
-  expect_older_patch(
-    ["1.10: {listing}", "1.11: {listing}"],
-    documented("def f():", [".. versionadded:: 1.9"])
-      + "\n"
-      + documented("def g():", [".. versionadded:: 1.11"])
-      + "\ndef h():\n    \"\"\"Does it.\"\"\"\n",
-    "@@ -7,8 +7,11 @@\n def g():\n     \"\"\"Does it.\n \n"
-      + "-    .. versionadded:: 1.11\n+    .. versionadded:: 1.10\n     \"\"\"\n \n def h():\n"
-      + "-    \"\"\"Does it.\"\"\"\n+    \"\"\"Does it.\n+\n+    .. versionadded:: 1.10\n+    \"\"\"\n",
-  )
-}
-
-test "neither the oldest release nor its pre-release is older" with scenarios {
-  listing = "p.C; p.C.m(); p.C.n()"
-  expect_older_patch(
-    ["1.0: {listing}", "2.0: {listing}"],
-    [
-      documented("class C:", [".. versionadded:: 0.3"]),
-      documented("    def m(self):", [".. versionadded:: 1.0"]),
-      documented("    def n(self):", [".. versionadded:: 1.0rc1"]),
-    ].join("\n"),
-    "@@ -6,12 +6,8 @@\n \n     def m(self):\n         \"\"\"Does it.\n"
-      + "-\n-        .. versionadded:: 1.0\n         \"\"\"\n \n     def n(self):\n         \"\"\"Does it.\n"
-      + "-\n-        .. versionadded:: 1.0rc1\n         \"\"\"\n",
-  )
-}
-
-test "a lexer's and a parser's rules get a warning in place of a note" with scenarios {
-  releases: Releases = [
-    "1.0: p.L",
-    "2.0: p.L; p.L.t_NUMBER(t); p.L.p_sum(p); p.L.p_empty(p); p.p_value(sample)",
-  ]
-
-  rules = [
-    documented("class L:", [".. versionadded:: 1.0"]),
-    "    def t_NUMBER(self, t):\n        r'-?\\d+'\n        return t\n",
-    "    def p_sum(self, p):\n        \"sum : sum PLUS NUMBER\"\n",
-    "    def p_empty(self, p):\n        pass\n\n",
-  ].join("\n")
-
-  why = "its docstring wasn't edited, because a lexer or a parser may read it as a rule"
-  warnings = ["8: p.L.t_NUMBER", "12: p.L.p_sum", "14: p.L.p_empty"]
-    .map(place => "available-since: warning: p.py:{place}: {why}\n")
-    .join("")
-
-  scenarios.run(main, autostart: false, () => {
-    expect run_on("h s", releases, "{rules}def p_value(sample):\n    \"\"\"Does it.\"\"\"\n")
-      == CommandResult { stdout: "updated p.py\n", stderr: warnings }
-    expect read_file("s/p.py")
-      == rules + documented("def p_value(sample):", [".. versionadded:: 2.0"])
-    expect run_command("--check h s") == CommandResult { stderr: warnings }
-  })
-}
-
-test "a class with a slot for __doc__ gets a warning in place of a note" with scenarios {
-  releases: Releases = ["1.0: p.Slotted", "2.0: p.Slotted"]
-  source = "class Slotted:\n    __slots__ = (\"__doc__\", \"x\")\n"
-  scenarios.run(main, autostart: false, () => {
-    expect run_on("{each("--check", "")} h s", releases, source) == CommandResult {
-      stderr: "available-since: warning: p.py:1: p.Slotted: "
-        + "its docstring wasn't edited, because its __slots__ names __doc__\n",
-    }
-  })
-}
-
-const passing = ".. deprecated:: #\n   Passing a string."
-const use_z = ".. deprecated:: #\n   Use ``z``."
-
-// A function of `a` that was added in 1.0, with these notes below that one.
-fn since_1(name: Str, notes: [Text]) -> Text {
-  documented("def {name}(a):", [".. versionadded:: 1.0"] + notes.map(note => note[..]))
-}
-
-test "NEXT or a pre-release is corrected, and not the deprecation above it" with scenarios {
-  (listing, last) = ("p.f(a); p.g(a)", "p.f(a) deprecated; p.g(a) deprecated")
-  source = since_1("f", [passing.replace("#", "1.5"), use_z.replace("#", "NEXT")])
-    + "\n"
-    + since_1("g", [passing.replace("#", "1.5"), use_z.replace("#", "2.0rc1")])
-
-  scenarios.run(main, autostart: false, () => {
-    expect run_on("h s", ["1.0: {listing}", "1.5: {listing}", "2.0: {last}"], source)
-      == CommandResult { stdout: "updated p.py\n" }
-    expect read_file("s/p.py") == source.replace("NEXT", "2.0").replace("2.0rc1", "2.0")
-    expect run_command("--check h s") == CommandResult {}
-  })
-}
-
-test "an older deprecation doesn't stand for a later one, or for none" with scenarios {
-  releases: Releases = [
-    "1.0: p.f(a); p.g(a); p.k()",
-    "1.1: p.f(a); p.g(a); p.h(); p.k()",
-    "2.0: p.f(a) deprecated; p.g(a) deprecated; p.h() deprecated; p.k()",
-  ]
-
-  source = [
-    since_1("f", [passing.replace("#", "0.9"), use_z.replace("#", "NEXT")]),
-    since_1("g", [passing.replace("#", "0.9"), ".. deprecated:: 2.0"]),
-    documented("def h():", [".. versionadded:: 1.1", ".. deprecated:: 0.9"]),
-    documented("def k():", [".. versionadded:: 0.7", ".. deprecated:: 0.9"]),
-  ].join("\n")
-
-  expect_older_patch(
-    releases,
-    source,
-    "@@ -6,7 +6,7 @@\n     .. deprecated:: 0.9\n        Passing a string.\n \n"
-      + "-    .. deprecated:: NEXT\n+    .. deprecated:: 2.0\n        Use ``z``.\n     \"\"\"\n \n"
-      + "@@ -26,13 +26,11 @@\n \n     .. versionadded:: 1.1\n \n"
-      + "-    .. deprecated:: 0.9\n+    .. deprecated:: 2.0\n     \"\"\"\n \n"
-      + " def k():\n     \"\"\"Does it.\n \n     .. versionadded:: 0.7\n"
-      + "-\n-    .. deprecated:: 0.9\n     \"\"\"\n",
-  )
-}
-
-test "an inherited method's later parameter or deprecation is warned of" with scenarios {
-  (newest, warning) = each(
-    ("p.Sub.m(a, b)", "p.Sub.m(b) is inherited, so no note says when it was added"),
-    ("p.Sub.m(a) deprecated", "p.Sub.m is inherited, so no note says when it was deprecated"),
-    ("p.Sub.m(a deprecated)", "p.Sub.m(a) is inherited, so no note says when it was deprecated"),
-  )
-
-  source = "class _Base:\n    def m(self, a, b=None):\n        pass\n\n"
-    + documented("class Sub(_Base):", [".. versionadded:: 1.0"])
-  scenarios.run(main, autostart: false, () => {
-    expect run_on("--check h s", ["1.0: p.Sub; p.Sub.m(a)", "2.0: p.Sub; {newest}"], source)
-      == CommandResult { stderr: "available-since: warning: {warning}\n" }
-  })
-}
-
-test "a one-line class and its attribute get their notes in one run" with scenarios {
-  scenarios.run(main, autostart: false, () => {
-    expect run_on("h s", ["1.0: p.C", "2.0: p.C; p.C.x"], "class C: x = 1\n")
-      == CommandResult { stdout: "updated p.py\n" }
-    expect read_file("s/p.py")
-      == "class C:\n    \"\"\"\n    .. versionadded:: 1.0\n    \"\"\"\n"
-        + "    #: .. versionadded:: 2.0\n    x = 1\n"
-    expect run_command("--check h s") == CommandResult {}
-  })
-}
+// Which notes are written.
 
 // Expects --diff to print just these hunks for p.py, and this warning if there is one.
 fn expect_patch(releases: [Text], source: Str, hunks: Str, warning: Str? = none) {
@@ -441,6 +250,45 @@ test "the name that a move leaves behind is a new item's" with scenarios {
       + "+    \"\"\"\n",
   )
 }
+
+test "an inherited method's later parameter or deprecation is warned of" with scenarios {
+  (newest, warning) = each(
+    ("p.Sub.m(a, b)", "p.Sub.m(b) is inherited, so no note says when it was added"),
+    ("p.Sub.m(a) deprecated", "p.Sub.m is inherited, so no note says when it was deprecated"),
+    ("p.Sub.m(a deprecated)", "p.Sub.m(a) is inherited, so no note says when it was deprecated"),
+  )
+
+  source = "class _Base:\n    def m(self, a, b=None):\n        pass\n\n"
+    + documented("class Sub(_Base):", [".. versionadded:: 1.0"])
+  scenarios.run(main, autostart: false, () => {
+    expect run_on("--check h s", ["1.0: p.Sub; p.Sub.m(a)", "2.0: p.Sub; {newest}"], source)
+      == CommandResult { stderr: "available-since: warning: {warning}\n" }
+  })
+}
+
+const passing = ".. deprecated:: #\n   Passing a string."
+const use_z = ".. deprecated:: #\n   Use ``z``."
+
+// A function of `a` that was added in 1.0, with these notes below that one.
+fn since_1(name: Str, notes: [Text]) -> Text {
+  documented("def {name}(a):", [".. versionadded:: 1.0"] + notes.map(note => note[..]))
+}
+
+test "NEXT or a pre-release is corrected, and not the deprecation above it" with scenarios {
+  (listing, last) = ("p.f(a); p.g(a)", "p.f(a) deprecated; p.g(a) deprecated")
+  source = since_1("f", [passing.replace("#", "1.5"), use_z.replace("#", "NEXT")])
+    + "\n"
+    + since_1("g", [passing.replace("#", "1.5"), use_z.replace("#", "2.0rc1")])
+
+  scenarios.run(main, autostart: false, () => {
+    expect run_on("h s", ["1.0: {listing}", "1.5: {listing}", "2.0: {last}"], source)
+      == CommandResult { stdout: "updated p.py\n" }
+    expect read_file("s/p.py") == source.replace("NEXT", "2.0").replace("2.0rc1", "2.0")
+    expect run_command("--check h s") == CommandResult {}
+  })
+}
+
+// Where they go, and where they can't.
 
 test "overloads and setters get no note, and a docstring of several strings gets a warning"
     with scenarios {
@@ -507,33 +355,197 @@ test "an assignment that loses its note keeps an empty #: beside a deprecated on
   )
 }
 
-test "a move from a name that no release lists is refused" with scenarios {
-  releases: Releases = ["1.0: p.f()", "2.0: p.g(); moved p.typo -> p.g"]
+test "a one-line class and its attribute get their notes in one run" with scenarios {
   scenarios.run(main, autostart: false, () => {
-    expect run_on("h s", releases, documented("def g():", [])) == CommandResult {
-      exit_code: 2,
-      stderr: "available-since: 2.0.txt:2: no earlier release lists p.typo\n",
+    expect run_on("h s", ["1.0: p.C", "2.0: p.C; p.C.x"], "class C: x = 1\n")
+      == CommandResult { stdout: "updated p.py\n" }
+    expect read_file("s/p.py")
+      == "class C:\n    \"\"\"\n    .. versionadded:: 1.0\n    \"\"\"\n"
+        + "    #: .. versionadded:: 2.0\n    x = 1\n"
+    expect run_command("--check h s") == CommandResult {}
+  })
+}
+
+test "a lexer's and a parser's rules get a warning in place of a note" with scenarios {
+  releases: Releases = [
+    "1.0: p.L",
+    "2.0: p.L; p.L.t_NUMBER(t); p.L.p_sum(p); p.L.p_empty(p); p.p_value(sample)",
+  ]
+
+  rules = [
+    documented("class L:", [".. versionadded:: 1.0"]),
+    "    def t_NUMBER(self, t):\n        r'-?\\d+'\n        return t\n",
+    "    def p_sum(self, p):\n        \"sum : sum PLUS NUMBER\"\n",
+    "    def p_empty(self, p):\n        pass\n\n",
+  ].join("\n")
+
+  why = "its docstring wasn't edited, because a lexer or a parser may read it as a rule"
+  warnings = ["8: p.L.t_NUMBER", "12: p.L.p_sum", "14: p.L.p_empty"]
+    .map(place => "available-since: warning: p.py:{place}: {why}\n")
+    .join("")
+
+  scenarios.run(main, autostart: false, () => {
+    expect run_on("h s", releases, "{rules}def p_value(sample):\n    \"\"\"Does it.\"\"\"\n")
+      == CommandResult { stdout: "updated p.py\n", stderr: warnings }
+    expect read_file("s/p.py")
+      == rules + documented("def p_value(sample):", [".. versionadded:: 2.0"])
+    expect run_command("--check h s") == CommandResult { stderr: warnings }
+  })
+}
+
+test "a class with a slot for __doc__ gets a warning in place of a note" with scenarios {
+  releases: Releases = ["1.0: p.Slotted", "2.0: p.Slotted"]
+  source = "class Slotted:\n    __slots__ = (\"__doc__\", \"x\")\n"
+  scenarios.run(main, autostart: false, () => {
+    expect run_on("{each("--check", "")} h s", releases, source) == CommandResult {
+      stderr: "available-since: warning: p.py:1: p.Slotted: "
+        + "its docstring wasn't edited, because its __slots__ names __doc__\n",
     }
   })
 }
 
-test "only the files that need notes are saved, in order of their names" with scenarios {
-  done = documented("def h():", [".. versionadded:: 1.0"])
-  files: List<(Str, Str)> = [
-    ("h/1.0.txt", "p.z.f()\np.done.h()\n"),
-    ("h/2.0.txt", "p.z.f()\np.done.h()\np.a.g()\n"),
-    ("s/p/z.py", "def f():\n    \"\"\"Does it.\"\"\"\n"),
-    ("s/p/a.py", "def g(): pass\n"),
-    ("s/p/done.py", done),
-  ]
+// --keep-older.
+
+// Expects --keep-older to preview these hunks, then to save the file, and then to leave it so.
+fn expect_older_patch(releases: [Text], source: Str, hunks: Str) {
+  scenarios.run(main, autostart: false, () => {
+    expect run_on("--keep-older --diff h s", releases, source)
+      == CommandResult { stdout: "--- a/p.py\n+++ b/p.py\n{hunks}" }
+    expect run_command("--keep-older --check h s").exit_code == 1
+    expect run_command("--keep-older h s") == CommandResult { stdout: "updated p.py\n" }
+    expect run_command("--keep-older h s") == CommandResult {}
+  })
+}
+
+test "older versions are kept with --keep-older, and corrected without it" with scenarios {
+  releases: Releases = ["1.0: p.LIMIT; p.f()", "2.0: p.LIMIT; p.f()"]
+  source =
+    "#: .. versionadded:: 0.7\nLIMIT = 10\n\n" + documented("def f():", [".. versionadded:: 0.7"])
+  scenarios.run(main, autostart: false, () => {
+    expect run_on("--keep-older {each("--check", "--diff", "")} h s", releases, source)
+      == CommandResult {}
+    expect run_command("--diff h s") == CommandResult {
+      stdout: "--- a/p.py\n+++ b/p.py\n@@ -1,8 +1,8 @@\n"
+        + "-#: .. versionadded:: 0.7\n+#: .. versionadded:: 1.0\n LIMIT = 10\n \n"
+        + " def f():\n     \"\"\"Does it.\n \n"
+        + "-    .. versionadded:: 0.7\n+    .. versionadded:: 1.0\n     \"\"\"\n",
+    }
+  })
+}
+
+test "--keep-older keeps the notes of members and parameters" with scenarios {
+  listing = "p.C; p.C.m(a, b, c)"
+  source = documented("class C:", [".. versionadded:: 0.3"])
+    + "\n"
+    + documented("    def m(self, a, b, c):", [
+      ".. versionadded:: 0.5",
+      ".. versionadded:: 0.8\n   The ``b`` parameter.",
+      ":param c: The third.",
+      "    .. versionadded:: 0.9",
+    ])
 
   scenarios.run(main, autostart: false, () => {
-    for (file, text) in files { write_file(file, text) }
-    expect run_command("h s") == CommandResult { stdout: "updated p/a.py\nupdated p/z.py\n" }
-    expect read_file("s/p/z.py") == documented("def f():", [".. versionadded:: 1.0"])
-    expect read_file("s/p/a.py")
-      == "def g():\n    \"\"\"\n    .. versionadded:: 2.0\n    \"\"\"\n    pass\n"
-    expect read_file("s/p/done.py") == done
-    expect run_command("--check --diff h s") == CommandResult {}
+    expect run_on("--keep-older --check h s", ["1.0: {listing}", "2.0: {listing}"], source)
+      == CommandResult {}
+  })
+}
+
+test "a later parameter gets its note beside the kept ones" with scenarios {
+  expect_older_patch(
+    ["1.0: p.f(a) deprecated", "2.0: p.f(a, b) deprecated"],
+    documented("def f(a, b):", [
+      ".. versionadded:: 0.2\n   Ported from C.",
+      ".. deprecated:: 0.9\n   Use ``g``.",
+    ]),
+    "@@ -6,4 +6,7 @@\n \n     .. deprecated:: 0.9\n        Use ``g``.\n"
+      + "+\n+    .. versionadded:: 2.0\n+       The ``b`` parameter.\n     \"\"\"\n",
+  )
+}
+
+test "--keep-older compares versions as numbers, and still writes the other notes" with scenarios {
+  listing = "p.f(); p.g(); p.h()"
+  expect_older_patch(
+    ["1.10: {listing}", "1.11: {listing}"],
+    documented("def f():", [".. versionadded:: 1.9"])
+      + "\n"
+      + documented("def g():", [".. versionadded:: 1.11"])
+      + "\ndef h():\n    \"\"\"Does it.\"\"\"\n",
+    "@@ -7,8 +7,11 @@\n def g():\n     \"\"\"Does it.\n \n"
+      + "-    .. versionadded:: 1.11\n+    .. versionadded:: 1.10\n     \"\"\"\n \n def h():\n"
+      + "-    \"\"\"Does it.\"\"\"\n+    \"\"\"Does it.\n+\n+    .. versionadded:: 1.10\n+    \"\"\"\n",
+  )
+}
+
+test "neither the oldest release nor its pre-release is older" with scenarios {
+  listing = "p.C; p.C.m(); p.C.n()"
+  expect_older_patch(
+    ["1.0: {listing}", "2.0: {listing}"],
+    [
+      documented("class C:", [".. versionadded:: 0.3"]),
+      documented("    def m(self):", [".. versionadded:: 1.0"]),
+      documented("    def n(self):", [".. versionadded:: 1.0rc1"]),
+    ].join("\n"),
+    "@@ -6,12 +6,8 @@\n \n     def m(self):\n         \"\"\"Does it.\n"
+      + "-\n-        .. versionadded:: 1.0\n         \"\"\"\n \n     def n(self):\n         \"\"\"Does it.\n"
+      + "-\n-        .. versionadded:: 1.0rc1\n         \"\"\"\n",
+  )
+}
+
+test "an older deprecation doesn't stand for a later one, or for none" with scenarios {
+  releases: Releases = [
+    "1.0: p.f(a); p.g(a); p.k()",
+    "1.1: p.f(a); p.g(a); p.h(); p.k()",
+    "2.0: p.f(a) deprecated; p.g(a) deprecated; p.h() deprecated; p.k()",
+  ]
+
+  source = [
+    since_1("f", [passing.replace("#", "0.9"), use_z.replace("#", "NEXT")]),
+    since_1("g", [passing.replace("#", "0.9"), ".. deprecated:: 2.0"]),
+    documented("def h():", [".. versionadded:: 1.1", ".. deprecated:: 0.9"]),
+    documented("def k():", [".. versionadded:: 0.7", ".. deprecated:: 0.9"]),
+  ].join("\n")
+
+  expect_older_patch(
+    releases,
+    source,
+    "@@ -6,7 +6,7 @@\n     .. deprecated:: 0.9\n        Passing a string.\n \n"
+      + "-    .. deprecated:: NEXT\n+    .. deprecated:: 2.0\n        Use ``z``.\n     \"\"\"\n \n"
+      + "@@ -26,13 +26,11 @@\n \n     .. versionadded:: 1.1\n \n"
+      + "-    .. deprecated:: 0.9\n+    .. deprecated:: 2.0\n     \"\"\"\n \n"
+      + " def k():\n     \"\"\"Does it.\n \n     .. versionadded:: 0.7\n"
+      + "-\n-    .. deprecated:: 0.9\n     \"\"\"\n",
+  )
+}
+
+// --list.
+
+test "--list prints a listing, and changes no file" with scenarios {
+  with_tool(() => {
+    write_file("s/p/__init__.py", "A = 1")
+    expect run_command("--list p s") == CommandResult { stdout: "p.A\np.m.f()\n" }
+    expect read_file("s/p/m.py") == plain
+  })
+}
+
+test "--list prints nothing if a file that it needs is bad" with scenarios {
+  with_tool(() => {
+    write_file("s/p/z.py", "def g():\n    \"\"\"Never closed.\n")
+    expect run_command("--list p s") == CommandResult {
+      exit_code: 2,
+      stderr: "available-since: p/z.py:2: a string is never closed\n",
+    }
+
+    not_utf8: List<u8> = [0xff]
+    write_file("s/p/z.py", not_utf8)
+    outcome = run_command("--list p s")
+    expect outcome.exit_code == 2 and outcome.stdout == "" and outcome.stderr.contains("z.py")
+  })
+}
+
+test "--list refuses a name that isn't in SOURCE, and the other flags" with scenarios {
+  arguments = each("q s", "p.m s", "p x", "p", "--check p s", "p s --diff", "--keep-older p s")
+  with_tool(() => {
+    outcome = run_command("--list {arguments}")
+    expect outcome.exit_code == 2 and outcome.stdout == "" and outcome.stderr != ""
   })
 }

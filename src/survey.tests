@@ -96,6 +96,35 @@ test "the definitions that would get a name's notes are combined" {
   expect listed_in("if x:\n class A:\n  a = 1\nelse:\n class A:\n  b = 1") == "p.A; p.A.a; p.A.b"
 }
 
+test "every name that a statement assigns is a constant" {
+  source = each(
+    "a = b = 1",
+    "a, b = 1, 2",
+    "(a, [*b]), _ = x",
+    "a = 1; b: int;",
+    "if (c := 1): a = 1\nelse: b = 2",
+    "if c := 1: a = b = 1",
+    "type a[T] = x\ntype b = y",
+    "a = x[c, d] = b = f(c, d).e = lambda c, d=1: 0",
+    "a = b = c == d",
+    "a = b = c, d <= e",
+    "a: c = 1\nb = 1\nc += 1\nmatch c, d:\n case c, d: pass",
+  )
+
+  expect listed_in(source) == "p.a; p.b"
+}
+
+test "attributes are found in one-line bodies, and whatever __init__ calls self" {
+  source = """
+    class A: a = 1
+    class B:
+        def __init__(this, other): this.a, this.b = other.c = 1, 2
+        def reset(self): self.d = 1
+    """
+
+  expect listed_in(source) == "p.A; p.A.a; p.B(other); p.B.a; p.B.b; p.B.reset()"
+}
+
 test "an __all__ offers just its names, and a definition is listed under each of its own" {
   top = """
     from . import core
@@ -142,6 +171,30 @@ test "a name in __all__ that leads out of the package, or isn't a name, gets a w
   module = "import os\nfrom q import f\nclass A:\n b = 1\n__all__ = ['{leaf}']"
   expect survey_of([("p.py", module), ("q.py", "def f(): pass")])
     == Survey { warnings: ["p.{leaf} is in __all__, but leads to no definition or module in p"] }
+}
+
+test "an __all__ of plain strings is understood however it's written" {
+  declaration = each(
+    "__all__: list[str]\n__all__ = [u'ab', r'''c''']",
+    "__all__ = 'a' 'b', 'c'",
+    "__all__ = ['d'] + more\n__all__ = ['ab'] + ['c']",
+    "if x:\n __all__ = ['ab']\nelse: __all__ = ['c']",
+    "__all__ = ['ab']\nif x: __all__.append('c')",
+  )
+
+  expect listed_in("{declaration}\nab = c = d = 1") == "p.ab; p.c"
+}
+
+test "any other __all__ is passed over" {
+  declaration = each(
+    "__all__ = [f'\{x}']",
+    "__all__ = ['a', *more]",
+    "__all__ = ['a']\n__all__ += m.__all__",
+    "__all__ = more\nif x:\n __all__ = ['a']",
+    "__all__: list[str]",
+  )
+
+  expect listed_in("{declaration}\na = b = 1") == "p.a; p.b"
 }
 
 test "a package offers what it imports from inside itself, and a plain module doesn't" {
@@ -256,6 +309,16 @@ test "del and guards apply to what a star brings, on both sides" {
   expect listed(files) == "p.b; p.f(x)"
 }
 
+test "imports, guards and del are read on a block's own line" {
+  top = "try: from ._a import a, b; del b\nexcept E: a = None\nif TYPE_CHECKING: from ._a import c"
+  expect listed([("p/__init__.py", top), ("p/_a.py", "def a(): 0\nb = c = 1")]) == "p.a()"
+}
+
+test "a star can bring back a deleted name for an __all__" {
+  module = "from ._a import *\ndel a\nfrom ._a import *\n__all__ = ['a']"
+  expect listed([("p/m.py", module), ("p/_a.py", "a = 1")]) == "p.m.a"
+}
+
 test "a class has the members and the constructor that Python would find" {
   base = """
     from typing import Generic, TypeVar
@@ -314,6 +377,19 @@ test "a base's name means what it did when the class was defined" {
   private = "class A:\n def f(self, replaced): pass\nclass _B:\n def f(self, a): pass"
   expect listed([("p/m.py", module), ("p/_a.py", private)])
     == "p.m.A; p.m.A.C; p.m.A.C.inner(); p.m.A.f(a)"
+}
+
+test "a base may be a constant that stands for a class" {
+  (constants, members) = each(
+    ("_B = _A", "; p.C.a"),
+    ("_X: TypeAlias = _A[int]\n_B = _X", "; p.C.a"),
+    ("if TYPE_CHECKING:\n _B = _A\nelse:\n _B = object", ""),
+    ("_B = _A()", ""),
+    ("_B = _ if x else A", ""),
+    ("_B = _X\n_X = _B", ""),
+  )
+
+  expect listed_in("class _A:\n a = 1\n{constants}\nclass C(_B): pass") == "p.C{members}"
 }
 
 test "a nested class is inherited with its members" {
@@ -458,86 +534,10 @@ test "a constructor's parameter is marked by its class's comment or its own" {
   ]
 }
 
-test "every name that a statement assigns is a constant" {
-  source = each(
-    "a = b = 1",
-    "a, b = 1, 2",
-    "(a, [*b]), _ = x",
-    "a = 1; b: int;",
-    "if (c := 1): a = 1\nelse: b = 2",
-    "if c := 1: a = b = 1",
-    "type a[T] = x\ntype b = y",
-    "a = x[c, d] = b = f(c, d).e = lambda c, d=1: 0",
-    "a = b = c == d",
-    "a = b = c, d <= e",
-    "a: c = 1\nb = 1\nc += 1\nmatch c, d:\n case c, d: pass",
-  )
-
-  expect listed_in(source) == "p.a; p.b"
-}
-
-test "attributes are found in one-line bodies, and whatever __init__ calls self" {
-  source = """
-    class A: a = 1
-    class B:
-        def __init__(this, other): this.a, this.b = other.c = 1, 2
-        def reset(self): self.d = 1
-    """
-
-  expect listed_in(source) == "p.A; p.A.a; p.B(other); p.B.a; p.B.b; p.B.reset()"
-}
-
-test "imports, guards and del are read on a block's own line" {
-  top = "try: from ._a import a, b; del b\nexcept E: a = None\nif TYPE_CHECKING: from ._a import c"
-  expect listed([("p/__init__.py", top), ("p/_a.py", "def a(): 0\nb = c = 1")]) == "p.a()"
-}
-
 test "a line's comment is its first statement's" {
   note = "#: .. deprecated:: 1"
   expect listed_in("{note}\na, b = 1, 2") == "p.a deprecated; p.b deprecated"
   expect listed_in("{each("a = b = 1", "a = 1; b = 1")}  {note}") == "p.a deprecated; p.b"
   expect listed_in("class A: a = 1  {note}") == "p.A; p.A.a deprecated"
   expect listed_in("{note}\nclass A: a = 1") == "p.A; p.A.a"
-}
-
-test "an __all__ of plain strings is understood however it's written" {
-  declaration = each(
-    "__all__: list[str]\n__all__ = [u'ab', r'''c''']",
-    "__all__ = 'a' 'b', 'c'",
-    "__all__ = ['d'] + more\n__all__ = ['ab'] + ['c']",
-    "if x:\n __all__ = ['ab']\nelse: __all__ = ['c']",
-    "__all__ = ['ab']\nif x: __all__.append('c')",
-  )
-
-  expect listed_in("{declaration}\nab = c = d = 1") == "p.ab; p.c"
-}
-
-test "any other __all__ is passed over" {
-  declaration = each(
-    "__all__ = [f'\{x}']",
-    "__all__ = ['a', *more]",
-    "__all__ = ['a']\n__all__ += m.__all__",
-    "__all__ = more\nif x:\n __all__ = ['a']",
-    "__all__: list[str]",
-  )
-
-  expect listed_in("{declaration}\na = b = 1") == "p.a; p.b"
-}
-
-test "a base may be a constant that stands for a class" {
-  (constants, members) = each(
-    ("_B = _A", "; p.C.a"),
-    ("_X: TypeAlias = _A[int]\n_B = _X", "; p.C.a"),
-    ("if TYPE_CHECKING:\n _B = _A\nelse:\n _B = object", ""),
-    ("_B = _A()", ""),
-    ("_B = _ if x else A", ""),
-    ("_B = _X\n_X = _B", ""),
-  )
-
-  expect listed_in("class _A:\n a = 1\n{constants}\nclass C(_B): pass") == "p.C{members}"
-}
-
-test "a star can bring back a deleted name for an __all__" {
-  module = "from ._a import *\ndel a\nfrom ._a import *\n__all__ = ['a']"
-  expect listed([("p/m.py", module), ("p/_a.py", "a = 1")]) == "p.m.a"
 }
