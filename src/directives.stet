@@ -6,6 +6,7 @@
 import ./names
 import ./notes { Kind, Note }
 import ./version { Version }
+import ./wording
 
 pub data Directive {
   kind: Kind,
@@ -143,7 +144,7 @@ fn sentences_in(line: Str) -> List<Text> {
 // The sentences on a line that this program writes in a directive of that kind.
 pub fn details_in(line: Str, kind: Kind) -> List<Text> {
   sentences_in(line)
-    .filter(sentence => notes.is_detail(sentence, kind))
+    .filter(sentence => wording.is_detail(sentence, kind))
     .map(sentence => copy sentence.trim())
 }
 
@@ -154,12 +155,12 @@ pub fn explanation_in(line: Str, kind: Kind) -> Text {
     result == line
   } else {
     result.ends_with(
-      sentences_in(line).filter(sentence => not notes.is_detail(sentence, kind)).join(" ").trim()
+      sentences_in(line).filter(sentence => not wording.is_detail(sentence, kind)).join(" ").trim()
     )
   }
 
   if details_in(line, kind).is_empty() { return line }
-  others = sentences_in(line).filter(sentence => not notes.is_detail(sentence, kind))
+  others = sentences_in(line).filter(sentence => not wording.is_detail(sentence, kind))
   "{indentation(line)}{others.join(" ").trim()}"
 }
 
@@ -233,7 +234,7 @@ pub fn Directive.topic(self, parameters: [Text]) -> Topic {
     if @kind is :added and announced is [only] {
       return Topic {
         parameter: only,
-        is_explained: prose != notes.parameter_sentence(only),
+        is_explained: prose != wording.parameter_sentence(only),
         may_be_a_feature: false,
       }
     }
@@ -258,7 +259,7 @@ pub fn Directive.topic(self, parameters: [Text]) -> Topic {
   if not is_about_parameter { return about_item }
   Topic {
     parameter: name,
-    is_explained: prose != notes.parameter_sentence(name),
+    is_explained: prose != wording.parameter_sentence(name),
     may_be_a_feature: about_item.may_be_a_feature
       and rest.any(word => word is not "parameter" | "argument" | "keyword" | "was" | "added"),
   }
@@ -353,7 +354,7 @@ pub fn Directive.corrected(self, note: Note) -> List<Text> {
     line.is_blank() or not details_in(line, @kind).is_empty() or result.has(line)
   }
 
-  lines = @with_details(note.details())
+  lines = @with_details(wording.details(note))
   if @is_for(note.version) { lines } else { [heading(note, @margin, @remark)] + lines[1..] }
 }
 
@@ -383,15 +384,15 @@ pub fn Directive.with_details(self, sentences: [Text]) -> List<Text> {
 // The lines of a note that the comment doesn't have yet.
 pub fn written(note: Note, margin: Str) -> List<Text> {
   // The heading has the note's own version, and nothing else. The details come last.
-  claim result.size == note.details().size + if note.parameter is none { 1 } else { 2 }
+  claim result.size == wording.details(note).size + if note.parameter is none { 1 } else { 2 }
   claim result[0] == "{margin}.. {note.kind.directive}:: {note.version.label}"
-  claim every index, sentence in note.details() {
-    result[result.size - note.details().size + index] == "{margin}   {sentence}"
+  claim every index, sentence in wording.details(note) {
+    result[result.size - wording.details(note).size + index] == "{margin}   {sentence}"
   }
 
   var lines: List<Text> = [heading(note, margin, "")]
-  if note.parameter is some(name) { lines.push("{margin}   {notes.parameter_sentence(name)}") }
-  lines + note.details().map(sentence => "{margin}   {sentence}")
+  if note.parameter is some(name) { lines.push("{margin}   {wording.parameter_sentence(name)}") }
+  lines + wording.details(note).map(sentence => "{margin}   {sentence}")
 }
 
 fn heading(note: Note, margin: Str, remark: Str) -> Text {

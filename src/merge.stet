@@ -8,6 +8,7 @@ import ./names
 import ./notes { Note }
 import ./page { Page }
 import ./sections { end_of_description }
+import ./wording
 
 // What the history says about one item.
 pub data Facts {

@@ -1,13 +1,13 @@
 import ./testing/samples { Releases, history_of }
+import ./wording
 
 // The notes that would be written for an item that may have the parameter x.
 fn noted(name: Str, releases: [Text], class: Str? = none) -> List<Text> {
   for_item(history_of(releases), [name], ["x"], class)
     .filter(note => not note.is_implied)
     .map(note => {
-      expect note.details().all(sentence => is_detail(sentence, note.kind))
-      line =
-        "{note.parameter else ""} {note.kind.name} {note.version.label} {note.details().join(" ")}"
+      expect wording.details(note).all(sentence => wording.is_detail(sentence, note.kind))
+      line = "{note.parameter else ""} {note.kind.name} {note.version.label} {wording.details(note).join(" ")}"
       copy line.trim()
     })
 }
@@ -125,6 +125,3 @@ test "a member's or a parameter's move is noted only if it's more than its owner
   expect noted("B.f", releases, "B") == ["x moved 2 Named ``A.f(w)`` in earlier releases."]
   expect noted("B.h", releases, "B") == ["moved 2 Named ``A.g`` in earlier releases."]
 }
-
-expect not is_detail("Backported to 1.4.7 (for security only).", :added)
-expect not is_detail("Named differently in earlier releases.", :moved)

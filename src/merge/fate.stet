@@ -86,7 +86,9 @@ fn has_stale_details(found: Existing, facts: Facts) -> Bool {
   if not found.topic.announced.is_empty() {
     sentences = found.directive.details() + found.directive.rewrapped_details()
     return found.topic.announced.any(parameter => sentences.any(sentence => {
-      not facts.notes.any(note => note.parameter == parameter and note.details().has(sentence))
+      not facts.notes.any(
+        note => note.parameter == parameter and wording.details(note).has(sentence)
+      )
     }))
   }
 
@@ -100,6 +102,6 @@ fn has_stale_details(found: Existing, facts: Facts) -> Bool {
   doubted.any(sentence => not facts.notes.any(note => {
     note.kind == found.directive.kind
       and note.parameter == found.topic.parameter
-      and note.details().has(sentence)
+      and wording.details(note).has(sentence)
   }))
 }

@@ -39,7 +39,7 @@ fn is_needless(note: Note, existing: [Existing]) -> Bool {
     or (note.kind is :added and note.parameter is some(name) and existing.any(found => {
       found.topic.announced.has(name)
         and found.directive.version()?.is_same(note.version) == true
-        and note.details().all(sentence => found.directive.details().has(sentence))
+        and wording.details(note).all(sentence => found.directive.details().has(sentence))
     }))
 }
 
@@ -116,7 +116,8 @@ fn has_same_subject(found: Existing, note: Note) -> Bool {
   found.topic.announced.is_empty()
     and found.directive.kind == note.kind
     and found.topic.parameter == note.parameter
-    and (note.kind is not :moved or found.directive.details().first() == note.details().first())
+    and (note.kind is not :moved
+      or found.directive.details().first() == wording.details(note).first())
 }
 
 // How a directive's version compares with a note's. Only an added-in note can be too early.

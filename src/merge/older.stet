@@ -54,18 +54,21 @@ fn is_kept(found: Existing, facts: Facts) -> Bool {
 // The sentences for a kept added-in note. The item's other names may have come later than it did.
 fn kept_details(found: Existing, matched: Match?, facts: Facts) -> List<Text> {
   var sentences = found.directive.details().filter(sentence => is_trusted(sentence, found, facts))
-  if matched is some(Match { note, role: :own }) { sentences.append(facts.notes[note].details()) }
-  sentences.sorted_by(sentence => notes.alias_in(sentence) else "")
+  if matched is some(Match { note, role: :own }) {
+    sentences.append(wording.details(facts.notes[note]))
+  }
+
+  sentences.sorted_by(sentence => wording.alias_in(sentence) else "")
 }
 
 // Whether one of a kept directive's details is only about the time before the history.
 fn is_trusted(sentence: Str, found: Existing, facts: Facts) -> Bool {
-  if not notes.versions_in(sentence).all(version => facts.history.begins_after(version)) {
+  if not wording.versions_in(sentence).all(version => facts.history.begins_after(version)) {
     return false
   }
 
   // Another name is said to have worked ever since, which the history can judge.
-  alias = notes.alias_in(sentence) else return true
+  alias = wording.alias_in(sentence) else return true
   facts.names.has(alias.cut('(').0)
     and names.parameter_in(alias) == found.topic.parameter
     and facts.history.is_always_listed(alias)
