@@ -2,8 +2,7 @@
 part proofs/notes
 
 import ./availability { Availability, Naming }
-import ./history { History, Sighting, Trace }
-import ./listing { Status }
+import ./history { History, Sighting, Trace, deprecation_marks, presence }
 import ./names
 import ./version { Branch, Version }
 
@@ -109,62 +108,6 @@ fn Traced.of(history: History, name: Str) -> Traced? {
 
 fn Traced.is_as_old_as(self, owner: Traced) -> Bool {
   availability.is_implied(presence(@sightings), presence(owner.sightings))
-}
-
-// Whether a current name is in every release that one of the current names in `others` is in.
-pub fn is_as_old_as_any(history: History, name: Str, others: [Text]) -> Bool {
-  claim result
-    == (history.is_current(name) and any other in others {
-      history.is_current(other) and every at in 0..history.releases.size {
-        history.trace_of(name)[at] is not none or history.trace_of(other)[at] is none
-      }
-    })
-
-  item = Traced.of(history, name) else return false
-  others.any(other => Traced.of(history, other) is some(elder) and item.is_as_old_as(elder))
-}
-
-// Whether the newest release lists `name`, or deprecates it if that's the kind, and no note tells a
-// reader since when. It's an inherited member or one of its parameters, and `originals` are its
-// names in the inherited definition.
-pub fn is_undated(history: History, kind: Kind, name: Str, member: Str, originals: [Text]) -> Bool {
-  spec newest = history.releases.size - 1
-  claim result
-    == (is_marked(history.status(newest, name), kind)
-      and (any at in 0..history.releases.size {
-        history.trace_of(member)[at] is not none and not shows(history.trace_of(name)[at], kind)
-      })
-      and every other in originals {
-        not is_marked(history.status(newest, other), kind) or any at in 0..history.releases.size {
-          shows(history.trace_of(other)[at], kind) and not shows(history.trace_of(name)[at], kind)
-        }
-      })
-
-  if not holds_now(history, kind, name) { return false }
-
-  has = releases_with(history.trace_of(name), kind)
-  not availability.is_implied(has, presence(history.trace_of(member)))
-    and not originals.any(other => {
-      holds_now(history, kind, other)
-        and availability.is_implied(has, releases_with(history.trace_of(other), kind))
-    })
-}
-
-spec fn is_marked(status: Status, kind: Kind) -> Bool {
-  status is :deprecated or (status is :available and kind is not :deprecated)
-}
-
-spec fn shows(sighting: Sighting?, kind: Kind) -> Bool {
-  sighting is some(seen) and (seen.is_deprecated or kind is not :deprecated)
-}
-
-fn holds_now(history: History, kind: Kind, name: Str) -> Bool {
-  status = history.status(history.newest(), name)
-  if kind is :deprecated { status is :deprecated } else { status is not :absent }
-}
-
-fn releases_with(item: Trace, kind: Kind) -> List<Bool> {
-  if kind is :deprecated { deprecations(item) } else { presence(item) }
 }
 
 fn for_parameter(history: History, functions: [Traced], parameter: Str) -> List<Note> {
@@ -304,8 +247,6 @@ fn for_trace(history: History, item: Trace, owner: read Trace?) -> List<Note> {
   found
 }
 
-fn presence(item: Trace) -> List<Bool> { item.map(sighting => sighting is not none) }
-
 fn added_note(history: History, item: Trace, owner: read Trace?) -> Note? {
   require item.size == history.releases.size
 
@@ -350,8 +291,6 @@ fn added_note(history: History, item: Trace, owner: read Trace?) -> Note? {
   }
 }
 
-fn deprecations(item: Trace) -> List<Bool> { item.map(sighting => sighting?.is_deprecated == true) }
-
 fn deprecation_note(history: History, item: Trace) -> Note? {
   require item.size == history.releases.size
 
@@ -359,7 +298,7 @@ fn deprecation_note(history: History, item: Trace) -> Note? {
   claim if result is some(note) {
     note.kind is :deprecated
       and not note.is_implied
-      and note.is_headed_by_main_line(history, deprecations(item))
+      and note.is_headed_by_main_line(history, deprecation_marks(item))
   }
 
   // It covers no release in which the item isn't deprecated. It leaves out one in which it is only
@@ -374,7 +313,7 @@ fn deprecation_note(history: History, item: Trace) -> Note? {
     }
   }
 
-  Note { ..try note_since(history, :deprecated, deprecations(item)), earlier: [] }
+  Note { ..try note_since(history, :deprecated, deprecation_marks(item)), earlier: [] }
 }
 
 // A note about the releases that `has` marks. Returns none if the newest isn't one of them.

@@ -1,9 +1,10 @@
 // Works out every change to a library's files, before any is made.
 import ./directives { Directive, indentation }
 import ./history { History }
+import ./inherited
 import ./merge { Facts }
 import ./names
-import ./notes { Kind }
+import ./notes
 import ./python/comments { Edit }
 import ./python/library { Library, Module, Place, location }
 
@@ -83,26 +84,12 @@ fn Plan.check_inherited(
   member: Str,
   originals: [Text],
 ) {
-  class = names.owner(member) else panic("a member has a class")
-  if not notes.is_as_old_as_any(history, member, [copy class] + originals) {
-    @warn_undefined(member)
-  }
+  if not inherited.is_dated(history, member, originals) { @warn_undefined(member) }
 
-  if notes.is_undated(history, :deprecated, member, member, originals) {
-    @warn_undated(member, :deprecated)
+  parameters = listed.get(member) else panic("a release lists it")
+  for (name, kind) in inherited.undated_changes(history, member, parameters, originals) {
+    @warnings.push("{name} is inherited, so no note says when it was {kind.name}")
   }
-
-  for parameter in listed.get(member) else panic("a release lists it") {
-    name = names.of_parameter(member, parameter)
-    same = originals.map(other => names.of_parameter(other, parameter))
-    for kind in [Kind.added, Kind.deprecated] {
-      if notes.is_undated(history, kind, name, member, same) { @warn_undated(name, kind) }
-    }
-  }
-}
-
-fn Plan.warn_undated(edit self, name: Str, kind: Kind) {
-  @warnings.push("{name} is inherited, so no note says when it was {kind.name}")
 }
 
 // If several names lead to one definition, its headings are about the one that ranks lowest.

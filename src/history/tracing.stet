@@ -7,6 +7,14 @@ pub data Sighting { name: Text, is_deprecated: Bool }
 // One item in every release. It's none in those that lack it.
 pub type Trace = List<Sighting?>
 
+// For each release, whether it has the item.
+pub fn presence(item: Trace) -> List<Bool> { item.map(sighting => sighting is not none) }
+
+// For each release, whether it deprecates the item.
+pub fn deprecation_marks(item: Trace) -> List<Bool> {
+  item.map(sighting => sighting?.is_deprecated == true)
+}
+
 // Follows the item that the newest release calls `name`.
 pub fn History.trace_of(self, name: Str) -> Trace {
   claim result.size == @releases.size
