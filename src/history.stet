@@ -100,7 +100,8 @@ fn History.is_vacant(self, name: Str, version: Version) -> Bool {
   false
 }
 
-// Whether `version` inherits an item that has made this move, leaving at most a deprecated alias.
+// Whether `version` inherits an item that has made this move, leaving at most a deprecated old
+// name.
 fn History.was_made(self, move: Move, version: Version) -> Bool {
   is_same_branch = @releases[@newest()].version.branch() == version.branch()
   ancestor = if is_same_branch { @newest() } else { @branch_start(@newest()) }
@@ -108,9 +109,9 @@ fn History.was_made(self, move: Move, version: Version) -> Bool {
 
   item = @trace_of(move.to)
   before = item[..ancestor].find_last_where(seen => seen?.name == move.from) else return false
-  is_alias = @trace_of(move.from)[before] == item[before]
+  is_same_item = @trace_of(move.from)[before] == item[before]
   for at in ancestor..@releases.size {
-    if @is_listed(at, move.from) and not (is_alias and @is_deprecated(at, move.from)) {
+    if @is_listed(at, move.from) and not (is_same_item and @is_deprecated(at, move.from)) {
       return false
     }
   }

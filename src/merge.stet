@@ -55,7 +55,7 @@ spec fn is_of_later_feature(found: Existing, facts: Facts) -> Bool {
       if note.kind is :added and note.parameter == found.topic.parameter {
         not written.is_same(note.version)
           and (note.version.is_before(written)
-            or any alias in note.aliases { alias.introduced.is_before(written) })
+            or any other in note.other_names { other.introduced.is_before(written) })
       }
     }
 }

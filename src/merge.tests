@@ -157,7 +157,7 @@ table Line     | text: Str                              | is_maintainers: Bool {
   changed      | ".. versionchanged:: 2"                | false
   parameter    | "   The ``x`` parameter."              | false
   backport     | "   Backported to 1.0.1 (1.0.x only)." | false
-  alias        | "   Available as ``g`` since 1."       | false
+  other_name   | "   Available as ``g`` since 1."       | false
   former_name  | "   Named ``g`` in earlier releases."  | false
 }
 

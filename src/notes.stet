@@ -24,12 +24,12 @@ pub data Note {
   // It held from the first of each pair to the second, too.
   earlier: List<(Version, Version)> = [],
   // The item's other names that aren't available in the same releases.
-  aliases: List<Alias> = [],
+  other_names: List<OtherName> = [],
   // The owner's note already says this, so it's only used to correct one that has an explanation.
   is_implied: Bool = false,
 }
 
-pub data Alias {
+pub data OtherName {
   name: Text,
   // The main introduction of this very name.
   since: Version,
@@ -39,7 +39,7 @@ pub data Alias {
 
 // Whether the item's main introduction, under any of its current names, is before the version.
 pub fn Note.arrives_before(self, other: Version) -> Bool {
-  @version.is_before(other) or @aliases.any(alias => alias.introduced.is_before(other))
+  @version.is_before(other) or @other_names.any(given => given.introduced.is_before(other))
 }
 
 // Whether a reader would take the note to hold of a release.
@@ -133,50 +133,50 @@ fn for_names(
 ) -> List<Note> {
   var found = for_trace(history, current[0].sightings, owner)
   if edit found.first_where(note => note.kind is :added) is some(added) {
-    added.aliases = aliases_of(history, current[0], current[1..])
+    added.other_names = other_names_of(history, current[0], current[1..])
     if not is_as_old { added.is_implied = false }
   }
 
   found
 }
 
-fn aliases_of(history: History, chosen: Traced, others: [Traced]) -> List<Alias> {
+fn other_names_of(history: History, chosen: Traced, others: [Traced]) -> List<OtherName> {
   // Just the names that are available in other releases than the chosen one are given.
   claim every other in others {
     presence(other.sightings) == presence(chosen.sightings)
-      or any alias in result { alias.name == other.name }
+      or any given in result { given.name == other.name }
   }
 
-  claim every alias in result {
+  claim every given in result {
     any other in others {
-      other.name == alias.name and presence(other.sightings) != presence(chosen.sightings)
+      other.name == given.name and presence(other.sightings) != presence(chosen.sightings)
     }
   }
 
   // None sends a reader to a release where that name doesn't work.
-  claim every alias in result {
+  claim every given in result {
     every at, release in history.releases {
-      release.version.is_before(alias.since) or history.is_listed(at, alias.name)
+      release.version.is_before(given.since) or history.is_listed(at, given.name)
     }
   }
 
   // A feature's note that is later than `introduced` sends nobody to a release that lacks the item.
-  claim every alias in result {
+  claim every given in result {
     any other in others {
-      other.name == alias.name and every at, release in history.releases {
-        release.version.is_before(alias.introduced) or other.sightings.get(at) is some(some(_))
+      other.name == given.name and every at, release in history.releases {
+        release.version.is_before(given.introduced) or other.sightings.get(at) is some(some(_))
       }
     }
   }
 
   others
     .filter(other => presence(other.sightings) != presence(chosen.sightings))
-    .map(other => Alias {
+    .map(other => OtherName {
       name: other.name,
       since: own_introduction(history, other.name),
       introduced: main_introduction(history, presence(other.sightings)),
     })
-    .sorted_by(alias => alias.name[..])
+    .sorted_by(given => given.name[..])
 }
 
 // This doesn't follow the name's moves, since no note would say what it was called before them.

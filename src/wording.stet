@@ -5,12 +5,12 @@ import ./version { Version }
 
 // The sentences that go below the note's heading.
 pub fn details(note: Note) -> List<Text> {
-  // Each backport, earlier span and alias has a sentence with its own releases, and there are no
-  // others.
+  // Each backport, earlier span and other name has a sentence with its own releases, and there are
+  // no more.
   spec backports_at = if note.former_name is none { 0 } else { 1 }
   spec earlier_at = backports_at + note.backports.size
-  spec aliases_at = earlier_at + note.earlier.size
-  claim result.size == aliases_at + note.aliases.size
+  spec others_at = earlier_at + note.earlier.size
+  claim result.size == others_at + note.other_names.size
   claim if note.former_name is some(name) { result[0] == "Named ``{name}`` in earlier releases." }
   claim every index, first in note.backports {
     result[backports_at + index]
@@ -26,8 +26,8 @@ pub fn details(note: Note) -> List<Text> {
       }
   }
 
-  claim every index, alias in note.aliases {
-    result[aliases_at + index] == "Available as ``{alias.name}`` since {alias.since.label}."
+  claim every index, other in note.other_names {
+    result[others_at + index] == "Available as ``{other.name}`` since {other.since.label}."
   }
 
   var sentences = List<Text>()
@@ -35,7 +35,7 @@ pub fn details(note: Note) -> List<Text> {
   sentences
     + note.backports.map(backport_sentence)
     + note.earlier.map(((first, last)) => earlier_sentence(first, last))
-    + note.aliases.map(alias => "Available as ``{alias.name}`` since {alias.since.label}.")
+    + note.other_names.map(other => "Available as ``{other.name}`` since {other.since.label}.")
 }
 
 fn backport_sentence(first: Version) -> Text {
@@ -73,7 +73,7 @@ pub fn versions_in(detail: Str) -> List<Version> {
 }
 
 // The name that it gives, if it's an "Available as" line.
-pub fn alias_in(detail: Str) -> Str? {
+pub fn other_name_in(detail: Str) -> Str? {
   ["Available", "as", quoted, ..] = detail.words().list() else return none
   between(quoted, "``", "``")
 }

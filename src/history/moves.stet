@@ -131,9 +131,9 @@ fn History.vacates(self, release: Size, move: Move, former: Str, name: Str) -> B
 
   // A deprecated name that a move leaves behind is the old item.
   left_behind = name.trim_suffix(former.trim_prefix(move.from))
-  is_alias = @is_deprecated(release, name)
+  is_old_item = @is_deprecated(release, name)
     and (@is_listed(release, name) or @is_listed(release, left_behind))
-  is_moved and not is_alias
+  is_moved and not is_old_item
 }
 
 // A listed item moves with all that's in it, and replaces whatever had its new name. A module that

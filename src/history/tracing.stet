@@ -256,7 +256,7 @@ fn History.branch_start(self, release: Size) -> Size {
   start
 }
 
-// What an item that `first` calls `name` is called in `last`. With aliases it has several names.
+// What an item that `first` calls `name` is called in `last`. It may have several names.
 fn History.names_after(self, first: Size, last: Size, name: Str) -> List<Text> {
   require first <= last
 

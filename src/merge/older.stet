@@ -58,7 +58,7 @@ fn kept_details(found: Existing, matched: Match?, facts: Facts) -> List<Text> {
     sentences.append(wording.details(facts.notes[note]))
   }
 
-  sentences.sorted_by(sentence => wording.alias_in(sentence) else "")
+  sentences.sorted_by(sentence => wording.other_name_in(sentence) else "")
 }
 
 // Whether one of a kept directive's details is only about the time before the history.
@@ -68,9 +68,9 @@ fn is_trusted(sentence: Str, found: Existing, facts: Facts) -> Bool {
   }
 
   // Another name is said to have worked ever since, which the history can judge.
-  alias = wording.alias_in(sentence) else return true
-  facts.names.has(alias.cut('(').0)
-    and names.parameter_in(alias) == found.topic.parameter
-    and facts.history.is_always_listed(alias)
-    and not facts.notes.any(note => note.aliases.any(other => other.name == alias))
+  name = wording.other_name_in(sentence) else return true
+  facts.names.has(name.cut('(').0)
+    and names.parameter_in(name) == found.topic.parameter
+    and facts.history.is_always_listed(name)
+    and not facts.notes.any(note => note.other_names.any(other => other.name == name))
 }

@@ -169,7 +169,7 @@ fn Library.class_at<E>(edit self, take start: Lead, read_file: fn(Str) -> Text f
     if not tried.add(place) { return none }
     if @definition(place)?.is_class() == true { return place }
 
-    other = try @module(place.module).outline.aliases.get(place.local_name)
+    other = try @module(place.module).outline.referents.get(place.local_name)
     is_imported = other == place.local_name
     lead = Lead { place: Place { ..place, local_name: other }, is_imported }
   }

@@ -37,8 +37,8 @@ pub data Outline {
   imports: List<Import> = [],
   module_imports: List<Import> = [],
   exports: Exports = :undeclared,
-  // The constants that are only ever set to one other name, which may be a class's.
-  aliases: Map<Text, Text> = Map(),
+  // For each constant that is only ever set to one name, which may be a class's, that name.
+  referents: Map<Text, Text> = Map(),
 }
 
 // The names that a class has, or the module if `owner` is empty, apart from what `import *` brings.
@@ -181,7 +181,7 @@ fn Reader.read_assignment(
       is_new_constant = @scopes.is_empty() and not @outline.definitions.has(name)
       @define(name, Variant { site }, if is_bare { :assignment } else { :commented_assignment })
       if is_new_constant and headers.class_named_by(statements.value(statement)) is some(other) {
-        @outline.aliases[name] = other
+        @outline.referents[name] = other
       }
     }
   }
@@ -195,7 +195,7 @@ fn Reader.is_guarded(self) -> Bool {
 }
 
 fn Reader.define(edit self, name: Str, take variant: Variant, role: Role) {
-  @outline.aliases.swap_remove(name)
+  @outline.referents.swap_remove(name)
   @outline.define(name, variant, role)
   @bind(name)
 }

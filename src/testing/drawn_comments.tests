@@ -20,7 +20,7 @@ pub table Sentence | text: Str                                     | is_maintain
   like_span        | "Was also in release 1 as g#."                | true
   parameter        | "The ``x`` parameter."                        | false
   backport         | "Backported to 1.0.1 (1.0.x only)."           | false
-  like_alias       | "Available as ``g#`` since the start."        | true
+  like_other_name  | "Available as ``g#`` since the start."        | true
   older_span       | "Was also in release 0.2."                    | false
   span             | "Was also in releases 1 through 2."           | false
   former_name      | "Named ``g`` in earlier releases."            | false
