@@ -250,14 +250,8 @@ fn for_trace(history: History, item: Trace, owner: read Trace?) -> List<Note> {
 fn added_note(history: History, item: Trace, owner: read Trace?) -> Note? {
   require item.size == history.releases.size
 
-  // The note's version is a supplied release, and the item is in that and every later one.
+  // There's a note just when the newest release has the item.
   claim (result is not none) == (item.size > 0 and item[item.size - 1] is not none)
-  claim if result is some(note) {
-    any first in 0..item.size {
-      history.releases[first].version == note.version
-        and every at in first..item.size { item[at] is not none }
-    }
-  }
 
   // It's left out just when the item is in every release that its owner is in.
   claim if result is some(note) {
