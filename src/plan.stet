@@ -6,7 +6,7 @@ import ./merge { Facts }
 import ./names
 import ./notes
 import ./python/comments { Edit }
-import ./python/library { Library, Module, Place, location }
+import ./python/library { Found, Library, Module, Place }
 
 pub data Change { file: Text, before: Text, after: Text }
 
@@ -38,12 +38,10 @@ pub fn Plan.of<E>(
   var undefined = List<(Text, Place?)>()
   listed = parameters_by_name(history)
   for name, _ in listed {
-    direct = sources.find(name, read_file)
-
     // A base can only spare a warning, so one that can't be read doesn't stop the run.
-    inherited = sources.find_inherited(name, direct, read_file) catch _ { none }
-    (none, some(place)) = (inherited, direct) else {
-      if history.is_current(name) { undefined.push((name, inherited)) }
+    found = sources.find(name, read_file, skips_bad_bases: true)
+    some(Found { place, is_inherited: false }) = found else {
+      if history.is_current(name) { undefined.push((name, found?.place)) }
       continue
     }
 
@@ -171,10 +169,10 @@ fn Plan.annotate(edit self, original: Module, facts_of: fn(Str) -> Facts?) {
 
   line_breaks.sort_by(line_break => line_break.start)
   after = if line_breaks.is_empty() {
-    @with_notes(original, facts_of, at => location(original.file, original.source, at))
+    @with_notes(original, facts_of, at => original.location_before([], at))
   } else {
     @with_notes(
-      original.after(line_breaks),
+      Module.of(original.file, original.source, line_breaks),
       facts_of,
       at => original.location_before(line_breaks, at),
     )

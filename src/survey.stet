@@ -23,7 +23,7 @@ pub fn Survey.of<E>(top: Str, files: [Text], read_file: fn(Str) -> Text fails E)
     offer = Offer.of(edit sources, module, read_file)
     for leaf in offer.leaves {
       name = "{module}.{leaf}"
-      if offer.is_declared and not leads_somewhere(edit sources, module, leaf, read_file) {
+      if offer.is_declared and not sources.leads_somewhere(module, leaf, read_file) {
         survey.warnings.push("{name} is in __all__, but leads to no definition or module in {top}")
       } else {
         pending.push((name, []))
@@ -35,8 +35,8 @@ pub fn Survey.of<E>(top: Str, files: [Text], read_file: fn(Str) -> Text fails E)
   var seen = Set<Text>()
   while pending.pop() is some((name, holders)) {
     if not seen.add(name) { continue }
-    direct = sources.find(name, read_file)
-    place = sources.find_inherited(name, direct, read_file) else direct else continue
+    found = sources.find(name, read_file) else continue
+    place = found.place
     if place.local_name.is_empty() { continue }
 
     constructor = sources.find_member(place, "__init__", read_file)
@@ -51,16 +51,4 @@ pub fn Survey.of<E>(top: Str, files: [Text], read_file: fn(Str) -> Text fails E)
 
   survey.lines.sort()
   survey
-}
-
-fn leads_somewhere<E>(
-  edit sources: Library,
-  module: Str,
-  leaf: Str,
-  read_file: fn(Str) -> Text fails E,
-) -> Bool {
-  names.is_identifier(leaf)
-    and sources.module(module).outline.namespaces.get("")?.has_lost(leaf) != true
-    and (sources.find("{module}.{leaf}", read_file) is not none
-      or sources.is_module(Place { module, local_name: leaf }, read_file))
 }

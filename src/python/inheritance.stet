@@ -4,20 +4,8 @@ part of library
 // A base that the library doesn't define has no members here, but it still affects the order.
 type Ancestor = inside(Place) | outside(last_name: Text)
 
-// Where a lead ends, and whether it took an inherited member to get there.
-data Resolved { place: Place, is_inherited: Bool }
-
-// Returns the definition that a name inherits. It's none unless the name is an inherited member, or
-// is inside one. `direct` is what `find` returned for it.
-pub fn Library.find_inherited<E>(
-  edit self,
-  name: Str,
-  direct: Place?,
-  read_file: fn(Str) -> Text fails E,
-) -> Place? {
-  @inherited(Lead.to(name), direct, read_file)
-}
-
+// Returns none unless the lead is to an inherited member, or to something inside one. `direct` is
+// where imports alone take it.
 fn Library.inherited<E>(
   edit self,
   lead: Lead,
@@ -33,16 +21,13 @@ fn Library.inherited<E>(
   if class.is_inherited or member != class.place.member(leaf) { member } else { none }
 }
 
-// Follows a lead through modules, imports and bases.
-fn Library.resolve<E>(edit self, lead: Lead, read_file: fn(Str) -> Text fails E) -> Resolved? {
+// Follows a lead that may be to a class. Returns none for a module.
+fn Library.resolve<E>(edit self, lead: Lead, read_file: fn(Str) -> Text fails E) -> Found? {
   if @resolved.get(lead) is some(known) { return known }
 
-  direct = @search(lead, sees_modules: true, read_file)
-  inherited = @inherited(lead, direct, read_file)
-  place = try (inherited else direct)
-  if place.local_name.is_empty() { return none }
+  found = try @look_up(lead, sees_modules: true, skips_bad_bases: false, read_file)
+  if found.place.local_name.is_empty() { return none }
 
-  found = Resolved { place, is_inherited: inherited is not none }
   @resolved[lead] = found
   found
 }

@@ -10,19 +10,24 @@ import ./tokens
 
 pub data Module { file: Text, source: Text, outline: Outline }
 
-// The module as it would be after the edits, which are in order.
-pub fn Module.after(self, edits: [Edit]) -> Module {
-  source = comments.apply(@source, edits)
+// Reads a file's text as it would be after the edits, which are in order.
+pub fn Module.of(file: Str, text: Str, edits: [Edit] = []) -> Module {
+  source = comments.apply(text, edits)
   found = Outline.of(source) catch tokens.SyntaxError(e) {
-    fail BadSource { location: @location_before(edits, e.at), reason: e.reason }
+    fail BadSource { location: location(file, text, edits, e.at), reason: e.reason }
   }
 
-  Module { file: @file, source, outline: found }
+  Module { file, source, outline: found }
 }
 
 // FILE:LINE in this module, for the byte that the edits would leave at `at`.
 pub fn Module.location_before(self, edits: [Edit], at: Size) -> Text {
-  location(@file, @source, comments.position_before(edits, at))
+  location(@file, @source, edits, at)
+}
+
+fn location(file: Str, text: Str, edits: [Edit], at: Size) -> Text {
+  above = text.bytes[..comments.position_before(edits, at)]
+  "{file}:{above.count(byte => byte == '\n') + 1}"
 }
 
 pub type Library {
@@ -33,7 +38,7 @@ pub type Library {
   // For each class that has been asked about, itself and then its ancestors.
   orders: Map<Place, List<Ancestor>> = Map(),
   // Each of a class's members asks for the class again.
-  resolved: Map<Lead, Resolved> = Map(),
+  resolved: Map<Lead, Found> = Map(),
 }
 
 // A definition, by its module and its name there.
@@ -79,16 +84,51 @@ fn Lead.to(name: Str) -> Lead {
   Lead { place: Place { module: top, local_name: inside else "" } }
 }
 
-// Follows imports, since a package often shows names that its private modules define.
-pub fn Library.find<E>(edit self, name: Str, read_file: fn(Str) -> Text fails E) -> Place? {
-  @search(Lead.to(name), sees_modules: false, read_file)
+// The definition that a name leads to, and whether it took an inherited member to get there.
+pub data Found { place: Place, is_inherited: Bool }
+
+// Follows imports, since a package often shows names that its private modules define, and then
+// bases. With `skips_bad_bases`, a base that can't be read leaves the name with nothing inherited.
+pub fn Library.find<E>(
+  edit self,
+  name: Str,
+  read_file: fn(Str) -> Text fails E,
+  skips_bad_bases: Bool = false,
+) -> Found? {
+  @look_up(Lead.to(name), sees_modules: false, skips_bad_bases, read_file)
 }
 
-// Whether a name in a module stands for one of the library's modules.
-pub fn Library.is_module<E>(edit self, place: Place, read_file: fn(Str) -> Text fails E) -> Bool {
-  @search(Lead { place }, sees_modules: true, read_file)?.local_name == ""
+fn Library.look_up<E>(
+  edit self,
+  lead: Lead,
+  sees_modules: Bool,
+  skips_bad_bases: Bool,
+  read_file: fn(Str) -> Text fails E,
+) -> Found? {
+  direct = @search(lead, sees_modules, read_file)
+  inherited = @inherited(lead, direct, read_file) catch e {
+    if not skips_bad_bases { fail e }
+    none
+  }
+
+  Found { place: try (inherited else direct), is_inherited: inherited is not none }
 }
 
+// Whether one of a module's own names stands for a definition, or for a module of the library.
+pub fn Library.leads_somewhere<E>(
+  edit self,
+  module: Str,
+  leaf: Str,
+  read_file: fn(Str) -> Text fails E,
+) -> Bool {
+  place = Place { module, local_name: leaf }
+  names.is_identifier(leaf)
+    and @module(module).outline.namespaces.get("")?.has_lost(leaf) != true
+    and (@search(Lead.to("{module}.{leaf}"), sees_modules: false, read_file) is not none
+      or @search(Lead { place }, sees_modules: true, read_file)?.local_name == "")
+}
+
+// Follows a lead through imports, but not through bases.
 // `sees_modules` also follows `import` statements, and finds a package that has no __init__.py.
 fn Library.search<E>(
   edit self,
@@ -152,12 +192,7 @@ pub fn Library.has_file_for(self, module: Str) -> Bool { @files.has(module) }
 pub fn Library.load<E>(edit self, module: Str, read_file: fn(Str) -> Text fails E) {
   if @modules.has(module) { return }
   file = @files.get(module) else return
-  source = read_file(file)
-  found = Outline.of(source) catch tokens.SyntaxError(e) {
-    fail BadSource { location: location(file, source, e.at), reason: e.reason }
-  }
-
-  @modules[module] = Module { file, source, outline: found }
+  @modules[module] = Module.of(file, read_file(file))
 }
 
 // `name` is the module of a place that `find` returned.
@@ -168,9 +203,4 @@ pub fn Library.module(self, name: Str) -> read Module {
 // The place's module has to have been read.
 pub fn Library.definition(self, place: Place) -> read Definition? {
   @module(place.module).outline.definitions.get(place.local_name)
-}
-
-// FILE:LINE, for the byte at `at`.
-pub fn location(file: Str, source: Str, at: Size) -> Text {
-  "{file}:{source.bytes[..at].count(byte => byte == '\n') + 1}"
 }

@@ -11,8 +11,8 @@ fn located(name: Str, top: Str) -> Text? {
 
   sources = Map.of_pairs(files)
   var library = Library(sources.keys())
-  place = try library.find(name, file => copy sources.get(file) else panic("no such file"))
-  "{place.module}:{place.local_name}"
+  found = try library.find(name, file => copy sources.get(file) else panic("no such file"))
+  "{found.place.module}:{found.place.local_name}"
 }
 
 test "imports are followed to the definition" {
