@@ -14,10 +14,11 @@ const program = "available-since"
 
 // Writes added-in and deprecated-since notes into a Python library's source.
 data Options {
-  history: cli.File,  // a folder that lists each release's names, in files such as 1.4.7.txt
-  source: cli.File,   // the folder that holds the library's top package
-  check: Bool,        // change nothing, and exit with 1 if a note is outdated or not borne out
-  diff: Bool,         // change nothing, and print the changes as a patch
+  // a folder that lists each release's names, in files such as 1.4.7.txt
+  history_or_name: cli.File,
+  source: cli.File,  // the folder that holds the library's top package
+  check: Bool,       // change nothing, and exit with 1 if a note is outdated or not borne out
+  diff: Bool,        // change nothing, and print the changes as a patch
   // keep notes dated before the oldest release (true of every release, or explained deprecations)
   keep_older: Bool,
   list: Bool,  // with NAME in place of HISTORY, print that package's listing
@@ -25,7 +26,7 @@ data Options {
   where not (list and (check or diff)), "--list can't be used with --check or --diff",
     not (list and keep_older), "--list can't be used with --keep-older"
 
-Options is cli.Cli { history as "HISTORY", source as "SOURCE" }
+Options is cli.Cli { history_or_name as "HISTORY", source as "SOURCE" }
 
 fn source_path(root: Path, file: Str) -> Path {
   root.inside(file) else panic("a walk gives relative paths")
@@ -91,11 +92,11 @@ fn run(options: Options) -> u8 {
 
   root = options.source.path()
   if options.list {
-    print_listing(options.history.text(), root)
+    print_listing(options.history_or_name.text(), root)
     return 0
   }
 
-  planned = make_plan(options.history.path(), root, options.keep_older)
+  planned = make_plan(options.history_or_name.path(), root, options.keep_older)
   warn(planned.warnings)
   for change in planned.changes {
     if options.diff {

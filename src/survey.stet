@@ -1,5 +1,5 @@
 // Works out a release's listing from its source.
-import ./line { line_for }
+import ./listing_line { line_for }
 import ./names
 import ./python/library { Library, Place }
 import ./python/offers { Offer }
