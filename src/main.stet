@@ -109,7 +109,7 @@ fn run(options: Options) -> u8 {
     }
   }
 
-  needs_work = planned.has_unsupported_note or not planned.changes.is_empty()
+  needs_work = planned.has_doubted_note or not planned.changes.is_empty()
   if options.check and needs_work { 1 } else { 0 }
 }
 

@@ -26,7 +26,7 @@ pub data Facts {
 pub data Merged {
   lines: List<Text>,
   // The first lines of maintainers' directives that the history doesn't bear out.
-  unsupported: List<Text>,
+  doubted: List<Text>,
 }
 
 // A merge may remove a directive that has no explanation. In any other, it may only change the
@@ -76,7 +76,7 @@ pub fn merge(lines: [Text], margin: Str, facts: Facts) -> Merged {
     existing.first_where(found => not found.is_nested)?.start else end_of_description(lines, margin)
   var new_notes = missing_notes(existing, matches, facts, first_place)
 
-  var page = Page(), unsupported = List<Text>(), at: Size = 0
+  var page = Page(), doubted = List<Text>(), at: Size = 0
   loop {
     invariant every done, line in lines[..at] {
       line.is_blank() or page.lines.has(line) or any found in written {
@@ -88,7 +88,7 @@ pub fn merge(lines: [Text], margin: Str, facts: Facts) -> Merged {
       page.add_paragraph(directives.written(note, margin))
     }
 
-    if at == lines.size { return Merged { lines: page.finish(), unsupported } }
+    if at == lines.size { return Merged { lines: page.finish(), doubted } }
 
     position = existing.find_where(found => found.start == at) else {
       page.add(lines[at..at + 1])
@@ -109,7 +109,7 @@ pub fn merge(lines: [Text], margin: Str, facts: Facts) -> Merged {
     }
 
     if outcome is :question or has_stale_details(found, facts) or announces_falsely(found, facts) {
-      unsupported.push(lines[at].trim())
+      doubted.push(lines[at].trim())
     }
 
     prove if is_of_later_feature(found, facts) { lines[at].is_blank() or page.lines.has(lines[at]) }

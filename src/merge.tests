@@ -59,7 +59,7 @@ test "a note that the history doesn't bear out is removed, or reported if it's a
   theirs = each(".. deprecated:: 1\n   Use g.", ".. versionadded:: 1\n   The ``other`` parameter.")
   result = merged_for(["1: A.f"], theirs)
   expect result.lines.join("\n") == ".. versionadded:: 1\n\n{theirs}"
-  expect result.unsupported == [copy theirs.lines()[0]]
+  expect result.doubted == [copy theirs.lines()[0]]
 }
 
 test "a pre-release counts as the release that it led to" {
@@ -72,9 +72,9 @@ test "a pre-release counts as the release that it led to" {
 
 test "an added-in note whose version can't be read is reported" {
   theirs = ".. versionadded:: {each("1.x", "1.0-final", "1:64-bit")} Support for bytes."
-  expect merged_for(["1:", "2: A.f"], theirs).unsupported == [theirs]
-  expect merged_for(["1: A.f", "2:"], theirs).unsupported == [theirs]
-  expect merged_for(["1: A.f"], ".. versionadded:: NEXT Support for bytes.").unsupported.is_empty()
+  expect merged_for(["1:", "2: A.f"], theirs).doubted == [theirs]
+  expect merged_for(["1: A.f", "2:"], theirs).doubted == [theirs]
+  expect merged_for(["1: A.f"], ".. versionadded:: NEXT Support for bytes.").doubted.is_empty()
 }
 
 test "a parameter's note is corrected even if a comma follows the word parameter" {
@@ -85,7 +85,7 @@ test "a parameter's note is corrected even if a comma follows the word parameter
 
 test "a backport that is no longer true is reported, even if its line was rewrapped" {
   theirs = ".. versionadded:: 2\n   Fast. Backported to 1.0.1\n   (1.0.x only)."
-  expect merged_for(["1:", "1.0.1:", "2: A.f"], theirs).unsupported == [".. versionadded:: 2"]
+  expect merged_for(["1:", "1.0.1:", "2: A.f"], theirs).doubted == [".. versionadded:: 2"]
 }
 
 test "however a parameter's note is worded and punctuated, it gets that parameter's version" {
@@ -116,11 +116,11 @@ test "however a note's sentences are wrapped, they're removed or reported just w
     comment += "{if breaks[at] { "\n   " } else { " " }}{word}"
   }
 
-  expect merged_for(true_of, comment).unsupported.is_empty()
+  expect merged_for(true_of, comment).doubted.is_empty()
 
   merged = merged_for(["1:", "1.0.1:", "1.1:", "2: A.f"], comment)
   is_left = merged.lines.join(" ").words().list().join(" ").contains(sentence)
-  expect merged.unsupported.size == if is_left { 1 } else { 0 }
+  expect merged.doubted.size == if is_left { 1 } else { 0 }
 }
 
 test "a later feature, a change or a shared deprecation in a description is left alone" {
@@ -132,7 +132,7 @@ test "a later feature, a change or a shared deprecation in a description is left
 
   merged = merged_for(["1: A; A.f", "2: A; A.f(x)", "3: A; A.f(x)"], theirs)
   expect merged.lines.join("\n") == "{theirs}\n\n.. versionadded:: 2\n   The ``x`` parameter."
-  expect merged.unsupported.is_empty()
+  expect merged.doubted.is_empty()
 }
 
 table Line     | text: Str                              | is_maintainers: Bool {
@@ -217,7 +217,7 @@ test "an added-in note that is too early never stays without a warning" (drawn: 
   merged = merged_for(releases, comment.lines.join("\n").trim_chars("\n"), each(false, true))
   for line in merged.lines {
     if line.starts_with(".. versionadded:: 0") or line.starts_with(".. versionadded:: 1") {
-      expect merged.unsupported.has(line.trim())
+      expect merged.doubted.has(line.trim())
     }
   }
 }

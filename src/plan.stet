@@ -14,7 +14,7 @@ pub data Plan {
   changes: List<Change> = [],
   warnings: List<Text> = [],
   // Whether one of the warnings is about a note that the history doesn't bear out.
-  has_unsupported_note: Bool = false,
+  has_doubted_note: Bool = false,
 }
 
 // The source defines none of the listed names, so it's probably the wrong folder.
@@ -198,19 +198,16 @@ fn Plan.with_notes(
     merges = found.map(comment => merge.merge(comment.lines, comment.margin, facts))
     for at, merged in merges {
       site = definition.variants[at].site
-      if not merged.unsupported.is_empty() { @has_unsupported_note = true }
-      var problems = merged.unsupported.map(line => "the history doesn't bear out '{line}'")
+      if not merged.doubted.is_empty() { @has_doubted_note = true }
+      var problems = merged.doubted.map(line => "the history doesn't bear out '{line}'")
       if merged.lines != found[at].lines {
         // An assignment that lost its comment would stop counting, and leave the others to mark the
         // name as deprecated.
         needs_mark =
           merged.lines.is_empty() and site.form is :marked(_, _) and merges.any(is_deprecating)
-        match site.rewrite(module.source, if needs_mark { [""] } else { merged.lines }) {
-          some(change) => edits.push(change)
-          none => problems.push(
-            site.obstacle?.warning
-              else "its docstring wasn't edited, because it isn't one plain string"
-          )
+        lines: List<Text> = if needs_mark { [""] } else { merged.lines }
+        edits.push(site.rewrite(module.source, lines)) catch obstacle {
+          problems.push(obstacle.warning)
         }
       }
 

@@ -99,7 +99,7 @@ test "in any order, the item's own deprecation is dated, and no other loses its 
   })
 
   merged = merged_twice(releases, comment_of(placed, is_of_parameter), keeps_older)
-  expect merged.unsupported.is_empty()
+  expect merged.doubted.is_empty()
 
   // An older note can only stand for a deprecation that every release has.
   older = drawn.filter(note => keeps_older and note.dating is :older)

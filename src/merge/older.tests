@@ -7,7 +7,7 @@ import ../testing/samples { Releases }
 // Expects --keep-older to turn `before` into `after`, with no warning.
 fn expect_older(releases: [Text], before: Str, after: Str) {
   expect merged_twice(releases, before, keeps_older: true)
-    == Merged { lines: lines_of(after), unsupported: [] }
+    == Merged { lines: lines_of(after), doubted: [] }
 }
 
 fn expect_as_without_option(releases: [Text], comment: Str) {
@@ -154,7 +154,7 @@ test "a kept added-in note loses a sentence that the history doesn't bear out, o
   expect_older(["1: A.f; g"], "{start}\n   {sentence}", start)
 
   rewrapped = ".. versionadded:: 0.7 {sentence}"
-  expect merged_for(["1: A.f; g"], rewrapped, keeps_older: true).unsupported == [rewrapped]
+  expect merged_for(["1: A.f; g"], rewrapped, keeps_older: true).doubted == [rewrapped]
 }
 
 // A first word such as "0.7:2x" isn't a version.

@@ -132,7 +132,7 @@ test "what an inherited method has is warned of, unless the method or its defini
     "p.m.B.f{aspect.suffix} is inherited, so no note says when it was {aspect.event}"
   })
 
-  expect not plan.has_unsupported_note
+  expect not plan.has_doubted_note
 }
 
 test "an inherited member's parameter and deprecation keep their age through moves" {

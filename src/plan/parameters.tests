@@ -62,7 +62,7 @@ test "an announcement is judged by all of the function's names, even one that wa
   files: Files = [("p/__init__.py", "from .m import f"), ("p/m.py", source)]
   newest = each("2: p.f(b); p.m.f(b)", "2: p.f(b)")
   expect plan_for(["1: p.m.f(b)", newest], files).warnings.is_empty()
-  expect plan_for(["1: p.m.f", newest], files).has_unsupported_note
+  expect plan_for(["1: p.m.f", newest], files).has_doubted_note
   expect plan_for(["1: p.g(b)", "2: p.f(b); moved p.g -> p.f"], files).warnings.is_empty()
 }
 

@@ -23,6 +23,8 @@ pub table Obstacle | warning: Str {
   parser_rule      | "its docstring wasn't edited, because a lexer or a parser may read it as a rule"
   // Python refuses such a class if it has a docstring.
   doc_slot         | "its docstring wasn't edited, because its __slots__ names __doc__"
+  // It's in brackets, or is made of several strings. It isn't read either, so it counts as missing.
+  compound_string  | "its docstring wasn't edited, because it isn't one plain string"
 }
 
 pub type Form =
@@ -33,8 +35,6 @@ pub type Form =
   // An assignment's `#:` comments, without that mark. If one is after the code, the site covers the
   // code too, so that the comment can move above it.
   | marked(lines: List<Text>, code: Text)
-  // The docstring is in brackets, or is made of several strings.
-  | unsupported
 
 // `lines` neither begins nor ends with a blank line, and its paragraphs begin with `margin`.
 pub data Comment { lines: List<Text>, margin: Text }
@@ -84,7 +84,7 @@ pub fn Site.comment(self, source: Str) -> Comment {
   match @form {
     :docstring(_) => docstring_comment(@docstring_layout(source), @indent)
     :marked(lines, _) => marked_comment(lines)
-    :missing(_, _) | :unsupported => Comment { lines: [], margin: @indent }
+    :missing(_, _) => Comment { lines: [], margin: @indent }
   }
 }
 
@@ -134,16 +134,16 @@ fn is_lone_entry(lines: [Text]) -> Bool {
   lines[0].trim_start().starts_with(":param ") and lines[1..].all(line => field_name(line) is none)
 }
 
-// Returns the edit that gives the comment these lines, or none if it can't be edited.
-pub fn Site.rewrite(self, source: Str, new_lines: [Text]) -> Edit? {
-  if @obstacle is not none { return none }
+// Returns the edit that gives the comment these lines, or fails with the site's obstacle.
+pub fn Site.rewrite(self, source: Str, new_lines: [Text]) -> Edit {
+  if @obstacle is some(obstacle) { fail obstacle }
+
   lines = @with_placeholder(source, new_lines)
   text = match @form {
     :docstring(some(removal)) if lines.is_empty() => return removal
     :docstring(_) => @docstring_with(source, lines)
     :missing(before, after) => "{before}\"\"\"\n{lines.join("\n")}\n{@indent}\"\"\"{after}"
     :marked(_, _) => lines.map(line => "{@indent}#:{line}\n").join("")
-    :unsupported => return none
   }
 
   code = if @form is :marked(_, kept) { kept[..] } else { "" }

@@ -388,12 +388,13 @@ fn docstring_site(body: [Token], indent: Str, take without: Edit?) -> Site? {
   statement = first_statement(body)
   if not statement.any(is_plain_string) { return none }
   if not statement.all(token => is_plain_string(token) or token.text is "(" | ")") { return none }
-  Site {
-    start: statement[0].start,
-    end: statement[0].end(),
-    indent,
-    form: if statement.size == 1 { :docstring(without) } else { :unsupported },
+
+  (start, end) = (statement[0].start, statement[0].end())
+  if statement.size == 1 {
+    return Site { start, end, indent, form: :docstring(without) }
   }
+
+  Site { start, end, indent, form: :missing("", ""), obstacle: :compound_string }
 }
 
 fn is_plain_string(token: Token) -> Bool { token.plain_text() is not none }

@@ -2,7 +2,7 @@
 fn rewritten(source: Str, name: Str, change: fn(comments.Comment) -> List<Text>) -> Text {
   outline = Outline.of(source)
   definition = outline.definitions.get(name) else panic("not defined")
-  comments.apply(source, definition.variants.filter_map(variant => {
+  comments.apply(source, definition.variants.map(variant => {
     variant.site.rewrite(source, change(variant.site.comment(source)))
   }))
 }
@@ -72,7 +72,7 @@ test "an empty docstring is removed if its definition can do without it" {
 
 test "a docstring in several pieces isn't edited" {
   source = "def f():\n  {each("'a' 'b'", "('a')")}"
-  expect with_note(source) == source
+  expect with_note(source) fails :compound_string
 }
 
 test "each implementation gets the note, and overloads and setters don't" {

@@ -29,7 +29,7 @@ pub fn text_for(releases: [Text], comment: Str, keeps_older: Bool = false) -> Te
 
 // Expects a second merge to change nothing, and to warn of the same lines.
 pub fn merged_twice(releases: [Text], comment: Str, keeps_older: Bool = false) -> Merged {
-  start = Merged { lines: lines_of(comment), unsupported: [] }
+  start = Merged { lines: lines_of(comment), doubted: [] }
   twice(start, last => merged_for(releases, last.lines.join("\n"), keeps_older))
 }
 

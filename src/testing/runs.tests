@@ -16,7 +16,7 @@ pub fn plan_for(releases: [Text], files: [(Text, Text)], keeps_older: Bool = fal
 }
 
 // The files as a run leaves them, and what it warns of.
-pub data Outcome { files: Files, warnings: List<Text> = [], has_unsupported_note: Bool = false }
+pub data Outcome { files: Files, warnings: List<Text> = [], has_doubted_note: Bool = false }
 
 // The text of the first file.
 pub fn Outcome.source(self) -> Text { @files[0].1 }
@@ -30,18 +30,14 @@ pub fn run_twice(releases: [Text], files: [(Text, Text)], keeps_older: Bool = fa
       (file, plan.changes.first_where(change => change.file == file)?.after else before)
     })
 
-    Outcome {
-      files: after,
-      warnings: plan.warnings,
-      has_unsupported_note: plan.has_unsupported_note,
-    }
+    Outcome { files: after, warnings: plan.warnings, has_doubted_note: plan.has_doubted_note }
   })
 }
 
 // The same, for a p.py that deserves no warning.
 pub fn annotated_source(releases: [Text], source: Str) -> Text {
   outcome = run_twice(releases, [("p.py", source)])
-  expect outcome.warnings.is_empty() and not outcome.has_unsupported_note
+  expect outcome.warnings.is_empty() and not outcome.has_doubted_note
   outcome.source()
 }
 
@@ -57,7 +53,7 @@ pub fn annotated_function(releases: [Text], comment: Str) -> Docstring {
     copy warning.trim_prefix(opening).trim_suffix("'")
   })
 
-  expect outcome.has_unsupported_note != doubted.is_empty()
+  expect outcome.has_doubted_note != doubted.is_empty()
   Docstring { comment: comment_in(outcome.source()), doubted }
 }
 
