@@ -36,8 +36,7 @@ pub fn Directive.parse(lines: [Text], margin: Str) -> Directive? {
 
   first = try lines.first()
   if indentation(first) != margin { return none }
-  (name, some(arguments)) = (try first.trim().strip_prefix(".. ")).cut_text("::") else return none
-  kind = try Kind.all.first_where(known => known.directive == name.trim())
+  (kind, arguments) = try split_heading(first)
   label = leading_label(arguments.trim())
 
   var end = 1
@@ -50,6 +49,15 @@ pub fn Directive.parse(lines: [Text], margin: Str) -> Directive? {
   remark = arguments.trim().trim_prefix(label).trim()
   Directive { kind, margin, label, remark, lines: lines[..end] }
 }
+
+// The kind of note that a line begins, and what follows its two colons.
+fn split_heading(line: Str) -> (Kind, Str)? {
+  (name, some(arguments)) = (try line.trim().strip_prefix(".. ")).cut_text("::") else return none
+  (try Kind.all.first_where(known => known.directive == name.trim()), arguments)
+}
+
+// However it's indented, and whatever it's under.
+pub fn begins_deprecation(line: Str) -> Bool { split_heading(line) is some((:deprecated, _)) }
 
 const word_bytes =
   ascii_set_where(byte => byte.is_letter() or byte.is_digit() or byte is '.' | '+' | '-' | '_')

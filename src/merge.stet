@@ -23,6 +23,9 @@ pub data Facts {
   keeps_older: Bool,
 }
 
+// Whether an item that has no comment would get one.
+pub fn Facts.needs_comment(self) -> Bool { @notes.any(note => not note.is_implied) }
+
 pub data Merged {
   lines: List<Text>,
   // The first lines of maintainers' directives that the history doesn't bear out.

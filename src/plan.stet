@@ -1,12 +1,12 @@
 // Works out every change to a library's files, before any is made.
 import ./catalog { Catalog, Undefined }
-import ./directives { Directive, indentation }
 import ./history { History }
 import ./inherited
 import ./merge { Facts }
 import ./names
 import ./python/comments { Edit }
 import ./python/library { Library, Module }
+import ./revision { revisions }
 
 pub data Change { file: Text, before: Text, after: Text }
 
@@ -66,73 +66,47 @@ fn Plan.warn_of(edit self, undefined: Undefined, catalog: Catalog) {
 // A new docstring moves a one-line body down, which can give an attribute a line of its own. So
 // those bodies are moved first, and the notes are written in what that leaves.
 fn Plan.annotate(edit self, original: Module, facts_of: fn(Str) -> Facts?) {
+  line_breaks = line_breaks_for(original, facts_of)
+  reread: Module? = if line_breaks.is_empty() {
+    none
+  } else {
+    Module.of(original.file, original.source, line_breaks)
+  }
+
+  module = reread else original
+
+  var edits = List<Edit>()
+  for local_name, definition in module.outline.definitions {
+    facts = facts_of(local_name) else continue
+    for revised in take revisions(definition, module.source, facts) {
+      if not revised.doubted.is_empty() { @has_doubted_note = true }
+      for problem in revised.problems() {
+        location = original.location_before(line_breaks, revised.start)
+        @warnings.push("{location}: {facts.names[0]}: {problem}")
+      }
+
+      if revised.action is :rewrite(change) { edits.push(change) }
+    }
+  }
+
+  if edits.is_empty() { return }
+  after = comments.apply(module.source, edits)
+  @changes.push(Change { file: original.file, before: original.source, after })
+}
+
+// The edits, in order, that move down each one-line body which may define an attribute, and is
+// about to get a docstring.
+fn line_breaks_for(module: Module, facts_of: fn(Str) -> Facts?) -> List<Edit> {
   var line_breaks = List<Edit>()
-  for local_name, definition in original.outline.definitions {
+  for local_name, definition in module.outline.definitions {
     if not definition.is_class() and names.leaf(local_name) != "__init__" { continue }
     for variant in definition.variants {
-      line_break = variant.site.make_room(original.source) else continue
-      facts = facts_of(local_name) else continue
-      if not merge.merge([], variant.site.indent, facts).lines.is_empty() {
+      line_break = variant.site.make_room(module.source) else continue
+      if facts_of(local_name) is some(facts) and facts.needs_comment() {
         line_breaks.push(line_break)
       }
     }
   }
 
-  line_breaks.sort_by(line_break => line_break.start)
-  after = if line_breaks.is_empty() {
-    @with_notes(original, facts_of, at => original.location_before([], at))
-  } else {
-    @with_notes(
-      Module.of(original.file, original.source, line_breaks),
-      facts_of,
-      at => original.location_before(line_breaks, at),
-    )
-  }
-
-  if after is some(text) {
-    @changes.push(Change { file: original.file, before: original.source, after: text })
-  }
-}
-
-// Returns the module's new source, or none if it needs no edit. `locate` words a position in it
-// for a warning.
-fn Plan.with_notes(
-  edit self,
-  module: Module,
-  facts_of: fn(Str) -> Facts?,
-  locate: fn(Size) -> Text,
-) -> Text? {
-  var edits = List<Edit>()
-  for local_name, definition in module.outline.definitions {
-    facts = facts_of(local_name) else continue
-    found = definition.variants.map(variant => variant.site.comment(module.source))
-    merges = found.map(comment => merge.merge(comment.lines, comment.margin, facts))
-    for at, merged in merges {
-      site = definition.variants[at].site
-      if not merged.doubted.is_empty() { @has_doubted_note = true }
-      var problems = merged.doubted.map(line => "the history doesn't bear out '{line}'")
-      if merged.lines != found[at].lines {
-        // An assignment that lost its comment would stop counting, and leave the others to mark the
-        // name as deprecated.
-        needs_mark =
-          merged.lines.is_empty() and site.form is :marked(_, _) and merges.any(is_deprecating)
-        lines: List<Text> = if needs_mark { [""] } else { merged.lines }
-        edits.push(site.rewrite(module.source, lines)) catch obstacle {
-          problems.push(obstacle.warning)
-        }
-      }
-
-      for problem in problems {
-        @warnings.push("{locate(site.start)}: {facts.names[0]}: {problem}")
-      }
-    }
-  }
-
-  if edits.is_empty() { none } else { comments.apply(module.source, edits) }
-}
-
-fn is_deprecating(merged: merge.Merged) -> Bool {
-  merged.lines.any(
-    line => Directive.parse([copy line], indentation(line))?.kind is some(:deprecated)
-  )
+  line_breaks.sorted_by(line_break => line_break.start)
 }

@@ -162,3 +162,15 @@ test "however a #: comment's lines are spaced, a second run changes nothing" {
   after = plan_for(releases, [("p.py", source)]).changes[0].after
   expect plan_for(releases, [("p.py", after)]).changes.is_empty()
 }
+
+test "an emptied #: comment stays just if another assignment has a line that begins a deprecation" {
+  (other, mark) = each(
+    (" #: Hi.", ""),
+    (" #: .. deprecated:: NEXT", "\n #:"),
+    (" #: .. note::\n #:    .. deprecated:: 1", "\n #:"),
+  )
+
+  first = attribute_with(other)
+  expect annotated_source(["1: p.C; p.C.f"], "{first}\n #: .. versionadded:: 1\n f = 2")
+    == "{first}{mark}\n f = 2"
+}
