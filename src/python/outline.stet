@@ -1,9 +1,10 @@
-// Finds what a Python module defines, and where each definition's comment is.
+// Finds what a Python module defines, imports and deletes.
 import ../names
-import ./comments { Edit, Site }
+import ./comments { Site }
 import ./headers { Shape }
 import ./imports { Exports, Import }
 import ./namespaces { Binding, Namespace }
+import ./sites
 import ./statements
 import ./tokens { Line, Token }
 
@@ -78,7 +79,7 @@ data Reader {
 pub fn Outline.of(source: Str) -> Outline {
   lines = tokens.lines(source)
   var reader = Reader {}
-  reader.outline.define("", Variant { site: module_site(source, lines) }, :implementation)
+  reader.outline.define("", Variant { site: sites.of_module(source, lines) }, :implementation)
   for at in 0..lines.size { reader.read_line(source, lines, at) }
   reader.finish()
 }
@@ -102,7 +103,7 @@ fn Reader.read_line(edit self, source: Str, lines: [Line], at: Size) {
         headers.function_shape(line.tokens, decorators, is_method)
       }
 
-      var site = body_site(source, lines[at..])
+      var site = sites.of_body(source, lines[at..])
       if not is_class and headers.is_parser_rule(leaf, line.tokens, decorators, is_method) {
         site.obstacle = :parser_rule
       }
@@ -159,31 +160,35 @@ fn Reader.read_assignment(
   if leading is some(own) { targets.push_unique(own) }
   for target in targets {
     name = assigned_name(@scopes, target) else continue
-    begins_line = statement[0].start == lines[at].tokens[0].start
-    site = if not is_first or (leading is not none and leading != target) {
-      shared_site(statement, none)
-    } else if begins_line and leading is none {
-      Site { ..assignment_site(source, lines, at), obstacle: :shared_line }
-    } else if begins_line {
-      assignment_site(source, lines, at)
+    site = if is_first and (leading is none or leading == target) {
+      sites.of_assignment(source, lines, at, statement, is_leading: leading is not none)
     } else {
-      shared_site(statement, mark_after(source, lines[at]))
+      sites.shared(statement, none)
     }
 
-    if site.obstacle is some(:shared_line) {
-      @define(name, Variant { site }, :shared_assignment)
-    } else {
-      if statement.first_items(4).map(token => token.text) is not [_, "=", "None"] {
-        @given_values.add(name)
-      }
+    @assign(name, site, statement)
+  }
+}
 
-      is_bare = site.form is :marked(marks, _) and marks.is_empty()
-      is_new_constant = @scopes.is_empty() and not @outline.definitions.has(name)
-      @define(name, Variant { site }, if is_bare { :assignment } else { :commented_assignment })
-      if is_new_constant and headers.class_named_by(statements.value(statement)) is some(other) {
-        @outline.referents[name] = other
-      }
-    }
+fn Reader.assign(edit self, name: Str, take site: Site, statement: [Token]) {
+  role = assignment_role(site)
+  is_new_constant = @scopes.is_empty() and not @outline.definitions.has(name)
+  @define(name, Variant { site }, role)
+  if role is :shared_assignment { return }
+
+  is_stand_in = statement.first_items(4).map(token => token.text) is [_, "=", "None"]
+  if not is_stand_in { @given_values.add(name) }
+  if is_new_constant and headers.class_named_by(statements.value(statement)) is some(other) {
+    @outline.referents[name] = other
+  }
+}
+
+fn assignment_role(site: Site) -> Role {
+  if site.obstacle is some(:shared_line) { return :shared_assignment }
+  if site.form is :marked(marks, _) and marks.is_empty() {
+    :assignment
+  } else {
+    :commented_assignment
   }
 }
 
@@ -246,10 +251,6 @@ fn Reader.finish(take self) -> Outline {
   outline
 }
 
-fn first_statement(line: [Token]) -> [Token] {
-  line[..line.find_where(token => token.text == ";") else line.size]
-}
-
 // Returns none for a function's local name.
 fn qualified(scopes: [Scope], leaf: Str) -> Text? {
   scope = scopes.last() else return leaf
@@ -289,125 +290,4 @@ fn role_after(lines: [Line]) -> Role {
   }
 
   :implementation
-}
-
-fn module_site(source: Str, lines: [Line]) -> Site {
-  if lines.first() is some(first) {
-    if docstring_site(first.tokens, "", removal(source, lines)) is some(site) { return site }
-  }
-
-  // A new docstring goes below any #! line, encoding and license.
-  var at = tokens.code_start(source), before = ""
-  for line in source[at..].split_inclusive('\n') {
-    if not line.starts_with("#") or line.starts_with("#:") { break }
-    at += line.size
-    if not line.ends_with("\n") { before = "\n" }
-  }
-
-  Site { start: at, end: at, indent: "", form: :missing(before, "\n") }
-}
-
-// The docstring's site in the class or function that `lines` begins with.
-fn body_site(source: Str, lines: [Line]) -> Site {
-  header = lines[0]
-  colon = header.tokens.find_where(token => token.depth == 0 and token.text == ":")
-    else fail tokens.SyntaxError { at: header.start, reason: "a definition has no colon" }
-
-  if header.tokens.get(colon + 1) is some(first) {
-    indent = "{header.indent}{if header.indent.has('\t') { "\t" } else { "    " }}"
-    return docstring_site(header.tokens[colon + 1..], indent, none) else Site {
-      start: header.tokens[colon].end(),
-      end: first.start,
-      indent,
-      form: :missing("\n{indent}", "\n{indent}"),
-      displaces_body: true,
-    }
-  }
-
-  if lines.size < 2 or lines[1].indent.size <= header.indent.size {
-    fail tokens.SyntaxError { at: header.start, reason: "a definition has no body" }
-  }
-
-  body = lines[1]
-  if docstring_site(body.tokens, body.indent, removal(source, lines[1..])) is some(site) {
-    return site
-  }
-
-  // A type comment has to stay above the docstring.
-  gap = source[header.end..body.start].trim_start()
-  end = if gap.starts_with("# type:") {
-    tokens.line_end(source, body.start - gap.size)
-  } else {
-    header.end
-  }
-
-  Site { start: end, end, indent: body.indent, form: :missing("\n{body.indent}", "") }
-}
-
-// Sphinx reads a string below an assignment, or `#:` comments above or after it.
-fn assignment_site(source: Str, lines: [Line], at: Size) -> Site {
-  line = lines[at]
-  if lines.get(at + 1) is some(next) and next.indent == line.indent {
-    if docstring_site(next.tokens, next.indent, none) is some(site) { return site }
-  }
-
-  gap_start = if at == 0 { tokens.code_start(source) } else { lines[at - 1].end }
-  var marks = List<Text>(), start = line.start
-  for above in reverse source[gap_start..line.start].split_inclusive('\n') {
-    marks.push(above.trim().strip_prefix("#:") else break)
-    start -= above.size
-  }
-
-  marks.reverse()
-  code_end = line.tokens[line.tokens.size - 1].end()
-  after = mark_after(source, line)
-    else return Site { start, end: line.start, indent: line.indent, form: :marked(marks, "") }
-
-  marks.push(after)
-  Site {
-    start,
-    end: line.end,
-    indent: line.indent,
-    form: :marked(marks, source[line.start..code_end]),
-  }
-}
-
-// The text of a `#:` comment that follows a line's code.
-fn mark_after(source: Str, line: Line) -> Str? {
-  source[line.tokens[line.tokens.size - 1].end()..line.end].trim().strip_prefix("#:")
-}
-
-fn shared_site(statement: [Token], mark: Str?) -> Site {
-  start = statement[0].start
-  marks: List<Text> = if mark is some(text) { [text] } else { [] }
-  Site { start, end: start, indent: "", form: :marked(marks, ""), obstacle: :shared_line }
-}
-
-// Returns none if the first statement in `body` isn't a docstring.
-fn docstring_site(body: [Token], indent: Str, take without: Edit?) -> Site? {
-  statement = first_statement(body)
-  if not statement.any(is_plain_string) { return none }
-  if not statement.all(token => is_plain_string(token) or token.text is "(" | ")") { return none }
-
-  (start, end) = (statement[0].start, statement[0].end())
-  if statement.size == 1 {
-    return Site { start, end, indent, form: :docstring(without) }
-  }
-
-  Site { start, end, indent, form: :missing("", ""), obstacle: :compound_string }
-}
-
-fn is_plain_string(token: Token) -> Bool { token.plain_text() is not none }
-
-// Removes the docstring that `lines` begins with, unless that would take something else with it,
-// empty its body, or turn the next statement into a docstring.
-fn removal(source: Str, lines: [Line]) -> Edit? {
-  [line, next, ..] = lines else return none
-  if line.tokens[0].end() != line.end or next.indent != line.indent { return none }
-  if docstring_site(next.tokens, next.indent, none) is not none { return none }
-  Edit {
-    start: line.start,
-    end: line.end + source.bytes[line.end..].find_or_end('\n') + 1,
-    text: "",
-  }
 }
