@@ -10,20 +10,37 @@ pub type Shape =
   // The bases are dotted names, as they're written.
   | class(bases: List<Text>)
 
-// The last name of each decorator on the definition that follows these lines.
-pub fn decorators_after(lines: [Line]) -> List<Str> {
-  var found = List<Str>()
+// What a line defines, if it's the header of a class or a function.
+pub fn defined_name(line: [Token]) -> Str? {
+  match line[0].text {
+    "def" | "class" => line.get(1)?.text
+    "async" if line.get(1)?.text == "def" => line.get(2)?.text
+    else => none
+  }
+}
+
+// `name` is its last name. It's bare if nothing follows that, such as a call's brackets.
+pub data Decorator { name: Str, is_bare: Bool }
+
+// Those of the definition that follows these lines, innermost first.
+pub fn decorators_after(lines: [Line]) -> List<Decorator> {
+  var found = List<Decorator>()
   for line in reverse lines {
     if line.tokens[0].text != "@" { break }
-    name = line.tokens.last_where(token => token.depth == 0 and token.kind is :word) else continue
-    found.push(name.text)
+    at = line.tokens.find_last_where(token => token.depth == 0 and token.kind is :word)
+      else continue
+    found.push(Decorator { name: line.tokens[at].text, is_bare: at == line.tokens.size - 1 })
   }
 
   found
 }
 
-pub fn function_shape(header: [Token], decorators: [Str], is_method: Bool) -> Shape {
-  if is_method and decorators.any(name => makes_property(name)) { return :value }
+pub fn is_deprecated(decorators: [Decorator]) -> Bool {
+  decorators.any(decorator => decorator.name == "deprecated")
+}
+
+pub fn function_shape(header: [Token], decorators: [Decorator], is_method: Bool) -> Shape {
+  if is_method and decorators.any(decorator => makes_property(decorator.name)) { return :value }
 
   :function(
     passed_parameters(header, decorators, is_method)
@@ -32,9 +49,9 @@ pub fn function_shape(header: [Token], decorators: [Str], is_method: Bool) -> Sh
 }
 
 // The parameters that a caller passes, and any bare `*`.
-fn passed_parameters(header: [Token], decorators: [Str], is_method: Bool) -> List<Text> {
+fn passed_parameters(header: [Token], decorators: [Decorator], is_method: Bool) -> List<Text> {
   var parameters = bracketed_entries(header).filter_map(entry => parameter_in(entry))
-  is_static = decorators.any(name => name.ends_with("staticmethod"))
+  is_static = decorators.any(decorator => decorator.name.ends_with("staticmethod"))
 
   // `*args` takes more than `self`, so it stays.
   if is_method and not is_static and parameters.first()?.starts_with("*") == false {
@@ -45,7 +62,12 @@ fn passed_parameters(header: [Token], decorators: [Str], is_method: Bool) -> Lis
 }
 
 // Whether it looks like one of PLY's rules, whose docstring is a regular expression or a grammar.
-pub fn is_parser_rule(leaf: Str, header: [Token], decorators: [Str], is_method: Bool) -> Bool {
+pub fn is_parser_rule(
+  leaf: Str,
+  header: [Token],
+  decorators: [Decorator],
+  is_method: Bool,
+) -> Bool {
   if not leaf.starts_with("t_") and not leaf.starts_with("p_") { return false }
 
   // A rule in a class may have no `self`, or call it something else.

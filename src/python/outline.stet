@@ -1,7 +1,7 @@
 // Finds what a Python module defines, imports and deletes.
 import ../names
 import ./comments { Site }
-import ./headers { Shape }
+import ./headers { Decorator, Shape }
 import ./imports { Exports, Import }
 import ./namespaces { Binding, Namespace }
 import ./sites
@@ -86,34 +86,9 @@ pub fn Outline.of(source: Str) -> Outline {
 
 fn Reader.read_line(edit self, source: Str, lines: [Line], at: Size) {
   line = lines[at]
-  while @scopes.last() is some(scope) and scope.indent >= line.indent.size { _ = @scopes.pop() }
-  while @guards.last() is some(indent) and indent >= line.indent.size { _ = @guards.pop() }
-
-  words = line.tokens.first_items(3).map(token => token.text)
-  if words is ["def" | "class", leaf, ..] | ["async", "def", leaf, ..] {
-    name = qualified(@scopes, leaf)
-    is_class = words[0] == "class"
-    if name is some(known) {
-      @given_values.add(known)
-      decorators = headers.decorators_after(lines[..at])
-      is_method = not @scopes.is_empty()
-      shape: Shape = if is_class {
-        headers.class_shape(line.tokens)
-      } else {
-        headers.function_shape(line.tokens, decorators, is_method)
-      }
-
-      var site = sites.of_body(source, lines[at..])
-      if not is_class and headers.is_parser_rule(leaf, line.tokens, decorators, is_method) {
-        site.obstacle = :parser_rule
-      }
-
-      variant = Variant { site, shape, has_deprecated_decorator: decorators.has("deprecated") }
-      @define(known, variant, role_after(lines[..at]))
-    }
-
-    receiver = if leaf == "__init__" { headers.receiver(line.tokens) } else { none }
-    @scopes.push(Scope { indent: line.indent.size, name, is_class, receiver })
+  @close_blocks(line.indent.size)
+  if headers.defined_name(line.tokens) is some(leaf) {
+    @read_definition(source, lines, at, leaf)
   } else if statements.is_guard(line.tokens) {
     @guards.push(line.indent.size)
   }
@@ -122,27 +97,108 @@ fn Reader.read_line(edit self, source: Str, lines: [Line], at: Size) {
   if @scopes.last() is some(scope) and not scope.is_class and scope.receiver is none { return }
 
   for index, statement in statements.split(line.tokens) {
-    if statements.gives_doc_slot(statement) { @keep_class_docstring() }
     match statement[0].text {
       "del" => @read_deletion(statement)
-      "from" if @scopes.is_empty() => for entry in take imports.parse(statement) {
-        @add_import(entry)
-      }
-      "import" if @scopes.is_empty() =>
-        @outline.module_imports.append(imports.parse_modules(statement))
-      "__all__" if @scopes.is_empty() => {
-        is_in_branch = not line.indent.is_empty() or statements.is_header(line.tokens)
-        @outline.exports = @outline.exports.after(statement, is_in_branch)
-      }
+      "from" | "import" if @scopes.is_empty() => @read_import(statement)
+      "__all__" if @scopes.is_empty() => @read_exports(line, statement)
       else => @read_assignment(source, lines, at, statement, is_first: index == 0)
     }
   }
 }
 
-fn Reader.keep_class_docstring(edit self) {
-  some(Scope { name: some(name), is_class: true, .. }) = @scopes.last() else return
-  edit class = @outline.definitions.get(name) else panic("a scope that has a name is defined")
-  class.variants[class.variants.size - 1].site.obstacle = :doc_slot
+// Closes the blocks that a line with this much indentation is outside of.
+fn Reader.close_blocks(edit self, depth: Size) {
+  while @scopes.last() is some(scope) and scope.indent >= depth { _ = @scopes.pop() }
+  while @guards.last() is some(indent) and indent >= depth { _ = @guards.pop() }
+}
+
+// `lines[at]` is the header of a class or a function.
+fn Reader.read_definition(edit self, source: Str, lines: [Line], at: Size, leaf: Str) {
+  header = lines[at]
+  is_class = header.tokens[0].text == "class"
+  name = qualified(@scopes, leaf)
+  if name is some(known) {
+    decorators = headers.decorators_after(lines[..at])
+    is_method = not @scopes.is_empty()
+    variant = if is_class {
+      class_variant(source, lines[at..], decorators)
+    } else {
+      function_variant(source, lines[at..], leaf, decorators, is_method)
+    }
+
+    @given_values.add(known)
+    @define(known, variant, role_of(decorators))
+  }
+
+  receiver = if leaf == "__init__" { headers.receiver(header.tokens) } else { none }
+  @scopes.push(Scope { indent: header.indent.size, name, is_class, receiver })
+}
+
+// `lines` begins with the header, here and below.
+fn class_variant(source: Str, lines: [Line], decorators: [Decorator]) -> Variant {
+  Variant {
+    site: sites.of_body(source, lines, if has_doc_slot(lines) { :doc_slot } else { none }),
+    shape: headers.class_shape(lines[0].tokens),
+    has_deprecated_decorator: headers.is_deprecated(decorators),
+  }
+}
+
+fn function_variant(
+  source: Str,
+  lines: [Line],
+  leaf: Str,
+  decorators: [Decorator],
+  is_method: Bool,
+) -> Variant {
+  is_rule = headers.is_parser_rule(leaf, lines[0].tokens, decorators, is_method)
+  Variant {
+    site: sites.of_body(source, lines, if is_rule { :parser_rule } else { none }),
+    shape: headers.function_shape(lines[0].tokens, decorators, is_method),
+    has_deprecated_decorator: headers.is_deprecated(decorators),
+  }
+}
+
+// Whether the class that `lines` begins with has a slot for `__doc__`. What its methods and nested
+// classes do doesn't count.
+fn has_doc_slot(lines: [Line]) -> Bool {
+  if statements.gives_doc_slot(lines[0].tokens) { return true }
+
+  var nested_depth: Size? = none
+  for line in lines[1..] {
+    depth = line.indent.size
+    if depth <= lines[0].indent.size { break }
+    if nested_depth is some(outer) and depth > outer { continue }
+
+    nested_depth = if headers.defined_name(line.tokens) is none { none } else { depth }
+    if nested_depth is none and statements.gives_doc_slot(line.tokens) { return true }
+  }
+
+  false
+}
+
+// Only a bare decorator counts, since `typing.overload` and a property's `setter` and `deleter` are
+// never called first. `@overload(len)` is some other library's.
+fn role_of(decorators: [Decorator]) -> Role {
+  for decorator in decorators {
+    if not decorator.is_bare { continue }
+    if decorator.name == "overload" { return :overload }
+    if decorator.name is "setter" | "deleter" { return :accessor }
+  }
+
+  :implementation
+}
+
+fn Reader.read_import(edit self, statement: [Token]) {
+  if statement[0].text == "from" {
+    for entry in take imports.parse(statement) { @add_import(entry) }
+  } else {
+    @outline.module_imports.append(imports.parse_modules(statement))
+  }
+}
+
+fn Reader.read_exports(edit self, line: Line, statement: [Token]) {
+  is_in_branch = not line.indent.is_empty() or statements.is_header(line.tokens)
+  @outline.exports = @outline.exports.after(statement, is_in_branch)
 }
 
 // `statement` is on `lines[at]`. The line's comment belongs to its first statement, and there to a
@@ -277,17 +333,8 @@ fn Outline.define(edit self, name: Str, take variant: Variant, role: Role) {
   } else if role == known.role
       and (role is not :assignment | :shared_assignment or known.variants.is_empty()) {
     known.variants.push(variant)
+  } else if variant.site.obstacle is some(:doc_slot) {
+    // A class that is an overload or an accessor doesn't count, but its slot still does.
+    known.variants[known.variants.size - 1].site.obstacle = :doc_slot
   }
-}
-
-// The role of the definition that follows these lines, going by its decorators.
-fn role_after(lines: [Line]) -> Role {
-  for line in reverse lines {
-    if line.tokens[0].text != "@" { break }
-    last_word = line.tokens[line.tokens.size - 1].text
-    if last_word == "overload" { return :overload }
-    if last_word is "setter" | "deleter" { return :accessor }
-  }
-
-  :implementation
 }

@@ -81,6 +81,21 @@ test "each implementation gets the note, and overloads and setters don't" {
     == "{others}if a:\n def f():\n  '''\n  NOTE\n  '''\nelse:\n def f():\n  '''\n  NOTE\n  '''\n"
 }
 
+test "a decorator that is called makes no overload or setter" {
+  source = "@{each("overload(len)", "x.setter()")}\ndef f():\n  ''\ndef f():\n  ''"
+  expect with_note(source).count("NOTE") == 2
+}
+
+test "only a class's own statements can give it a slot for __doc__" {
+  slot = "__slots__ = '__doc__'"
+  own = each("class f: {slot}", "class f:\n def g(): pass\n if a:\n  b = 1; {slot}")
+  expect with_note(own) fails :doc_slot
+  expect with_note("class f: pass\n@overload\n{own}") fails :doc_slot
+
+  others = each(" class g: {slot}", " def __init__(self):\n  {slot}", " pass\n{slot}")
+  expect with_note("class f:\n{others}").count("NOTE") == 1
+}
+
 test "a definition that is cut short is refused" {
   expect Outline.of(each("def f", "def f():", "def f():\nx")) fails tokens.SyntaxError { at: 0, .. }
 }

@@ -1,5 +1,5 @@
 // Works out where a definition's comment is, or would go.
-import ./comments { Edit, Site }
+import ./comments { Edit, Obstacle, Site }
 import ./tokens { Line, Token }
 
 pub fn of_module(source: Str, lines: [Line]) -> Site {
@@ -18,8 +18,15 @@ pub fn of_module(source: Str, lines: [Line]) -> Site {
   Site { start: at, end: at, indent: "", form: :missing(before, "\n") }
 }
 
-// The docstring's site in the class or function that `lines` begins with.
-pub fn of_body(source: Str, lines: [Line]) -> Site {
+// The docstring's site in the class or function that `lines` begins with. `obstacle` is given if
+// the docstring is data.
+pub fn of_body(source: Str, lines: [Line], obstacle: Obstacle?) -> Site {
+  var site = body_site(source, lines)
+  if obstacle is not none { site.obstacle = obstacle }
+  site
+}
+
+fn body_site(source: Str, lines: [Line]) -> Site {
   header = lines[0]
   colon = header.tokens.find_where(token => token.depth == 0 and token.text == ":")
     else fail tokens.SyntaxError { at: header.start, reason: "a definition has no colon" }

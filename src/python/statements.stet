@@ -66,9 +66,13 @@ pub fn assigned(statement: [Token]) -> List<List<Str>> {
   found
 }
 
-// Whether a statement sets or extends `__slots__` with a string that names `__doc__`.
-pub fn gives_doc_slot(statement: [Token]) -> Bool {
-  if not statement.any(token => token.text == "__slots__") { return false }
+// Whether a statement on the line sets or extends `__slots__` with a string that names `__doc__`.
+pub fn gives_doc_slot(line: [Token]) -> Bool {
+  line.any(token => token.text == "__slots__")
+    and split(line).any(statement => is_doc_slot(statement))
+}
+
+fn is_doc_slot(statement: [Token]) -> Bool {
   if statement[0].text != "__slots__" and not assigned(statement).has(["__slots__"]) {
     return false
   }
