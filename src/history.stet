@@ -139,8 +139,8 @@ pub proof fn History.is_unbroken(self, first: Size, last: Size) {
   prove every at in first + 1..last {
     @releases[at].version.branch() == @releases[first].version.branch()
   } by {
-    @is_in_order(first, at)
-    @is_in_order(at, last)
+    @is_in_order(first, at)  // It's after the first,
+    @is_in_order(at, last)   // and before the last.
 
     // No version of another branch fits there.
     version.branches_are_unbroken(
