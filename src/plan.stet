@@ -67,12 +67,7 @@ fn Plan.warn_of(edit self, undefined: Undefined, catalog: Catalog) {
 // those bodies are moved first, and the notes are written in what that leaves.
 fn Plan.annotate(edit self, original: Module, facts_of: fn(Str) -> Facts?) {
   line_breaks = line_breaks_for(original, facts_of)
-  reread: Module? = if line_breaks.is_empty() {
-    none
-  } else {
-    Module.of(original.file, original.source, line_breaks)
-  }
-
+  reread: Module? = if line_breaks.is_empty() { none } else { original.after(line_breaks) }
   module = reread else original
 
   var edits = List<Edit>()

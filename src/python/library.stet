@@ -10,24 +10,28 @@ import ./tokens
 
 pub data Module { file: Text, source: Text, outline: Outline }
 
-// Reads a file's text as it would be after the edits, which are in order.
-pub fn Module.of(file: Str, text: Str, edits: [Edit] = []) -> Module {
-  source = comments.apply(text, edits)
+// `locate` words a position in the source, for a syntax error.
+fn Module.of(file: Str, take source: Text, locate: fn(Str, Size) -> Text) -> Module {
   found = Outline.of(source) catch tokens.SyntaxError(e) {
-    fail BadSource { location: location(file, text, edits, e.at), reason: e.reason }
+    fail BadSource { location: locate(source, e.at), reason: e.reason }
   }
 
   Module { file, source, outline: found }
 }
 
-// FILE:LINE in this module, for the byte that the edits would leave at `at`.
-pub fn Module.location_before(self, edits: [Edit], at: Size) -> Text {
-  location(@file, @source, edits, at)
+// The module as it would be after the edits, which are in order.
+pub fn Module.after(self, edits: [Edit]) -> Module {
+  Module.of(@file, comments.apply(@source, edits), (_, at) => @location_before(edits, at))
 }
 
-fn location(file: Str, text: Str, edits: [Edit], at: Size) -> Text {
-  above = text.bytes[..comments.position_before(edits, at)]
-  "{file}:{above.count(byte => byte == '\n') + 1}"
+// FILE:LINE in this module, for the byte that the edits would leave at `at`.
+pub fn Module.location_before(self, edits: [Edit], at: Size) -> Text {
+  location(@file, @source, comments.position_before(edits, at))
+}
+
+// FILE:LINE, for the byte at `at`.
+fn location(file: Str, source: Str, at: Size) -> Text {
+  "{file}:{source.bytes[..at].count(byte => byte == '\n') + 1}"
 }
 
 pub type Library {
@@ -192,7 +196,7 @@ pub fn Library.has_file_for(self, module: Str) -> Bool { @files.has(module) }
 pub fn Library.load<E>(edit self, module: Str, read_file: fn(Str) -> Text fails E) {
   if @modules.has(module) { return }
   file = @files.get(module) else return
-  @modules[module] = Module.of(file, read_file(file))
+  @modules[module] = Module.of(file, read_file(file), (source, at) => location(file, source, at))
 }
 
 // `name` is the module of a place that `find` returned.
