@@ -10,7 +10,6 @@ pub type Catalog {
   pub readonly history: read History,
   parameters: Parameters,
   by_module: Map<Text, Items>,
-  pub readonly undefined: List<Undefined>,
 }
 
 // For each of a module's definitions, by its name there, the listed names that lead to it, in order
@@ -20,11 +19,12 @@ type Items = Map<Text, List<Text>>
 // A current name that has no definition of its own, and any that it inherits.
 pub data Undefined { name: Text, inherited: Place? }
 
+// Also returns the current names that it has no definition for.
 pub fn Catalog.of<E>(
   history: History,
   edit sources: Library,
   read_file: fn(Str) -> Text fails E,
-) -> Catalog {
+) -> (Catalog, List<Undefined>) {
   parameters = parameters_by_name(history)
   var by_module = Map<Text, Items>(), undefined = List<Undefined>()
   for name, _ in parameters {
@@ -38,7 +38,7 @@ pub fn Catalog.of<E>(
     }
   }
 
-  Catalog { history, parameters, by_module, undefined }
+  (Catalog { history, parameters, by_module }, undefined)
 }
 
 fn insert_by_rank(edit called: List<Text>, name: Str, history: History, place: Place) {

@@ -29,11 +29,11 @@ pub fn Plan.of<E>(
   require not history.releases.is_empty()
 
   var plan = Plan {}, sources = Library(files)
-  catalog = Catalog.of(history, edit sources, read_file)
+  (catalog, undefined) = Catalog.of(history, edit sources, read_file)
   modules = catalog.modules()
   if modules.is_empty() { fail NothingFound {} }
 
-  for undefined in catalog.undefined { plan.warn_of(undefined, catalog) }
+  for entry in take undefined { plan.warn_of(entry, catalog) }
   for module in modules {
     plan.annotate(
       sources.module(module),
