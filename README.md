@@ -1,134 +1,61 @@
 # Available Since Annotator
 
-Writes added-in and deprecated-since notes into a Python library's docstrings and comments, from its release history. The notes are Sphinx directives.
+Users of a library keep asking which release they need for a function. This command puts the answer in a Python library's docstrings and comments, as Sphinx notes such as `.. versionadded:: 1.10` and `.. deprecated:: 2.0`.
 
-    stet build                               # writes tmp/main, to install as available-since
+You give it the public names of every release. It follows each item through renames, backports and gaps, and writes or corrects its notes. It keeps your explanations, and never runs your code.
 
-    available-since HISTORY SOURCE           # edits the files
-    available-since --diff HISTORY SOURCE    # prints a patch instead
-    available-since --check HISTORY SOURCE   # only says whether the notes need work
-    available-since --list NAME SOURCE       # prints a release's listing, for HISTORY
+## Annotating a library
+Build the command in this folder, put it on your PATH, and go to an empty folder:
 
-SOURCE is the folder that holds the library's top package. Add `--keep-older` to any of the first three if you have [notes that are older than your history](#notes-that-are-older-than-the-history). Bad input, or a file that can't be read or saved, exits with 2. `--check` exits with 1 if a file is out of date, or if there's a warning that the history "doesn't bear out" a note. Warnings go to standard error, and don't otherwise change the exit code.
+    stet build
+    cp tmp/main tmp/available-since
+    export PATH="$PWD/tmp:$PATH"
+    cd "$(mktemp -d)"
 
-## From two releases' sources to notes
-Say that v1.0 is a checkout of release 1.0, and src is about to be 2.0. In both, `shapes/__init__.py` imports `Circle` from a private module. Since 1.0, its `size(self)` has become `area(self, units=None)`.
+This makes a small library to try it on. The folder v1.0 holds release 1.0, and src is about to be 2.0, in which `size` has become `area` and gained a parameter.
 
-    mkdir history
-    available-since --list shapes v1.0 > history/1.0.txt
-    available-since --list shapes src > history/2.0.txt
-
-The listings differ in one line:
-
-    1.0.txt                    2.0.txt
-    shapes.Circle(radius)      shapes.Circle(radius)
-    shapes.Circle.size()       shapes.Circle.area(units)
-
-Only you know that this was a move, so add it by hand, and then annotate:
-
-    echo 'moved shapes.Circle.size -> shapes.Circle.area' >> history/2.0.txt
-    available-since history src
-
-```python
+```sh
+mkdir v1.0 src history
+cat > v1.0/shapes.py <<'END'
 class Circle:
-    """
-    .. versionadded:: 1.0
-    """
-    def __init__(self, radius): ...
-    def area(self, units=None):
-        """
-        .. versionchanged:: 2.0
-           Named ``shapes.Circle.size`` in earlier releases.
+    def draw(self): ...
+    def size(self): ...
+END
+cat > src/shapes.py <<'END'
+class Circle:
+    """A circle."""
 
-        .. versionadded:: 2.0
-           The ``units`` parameter.
-        """
-        ...
+    def draw(self):
+        """Draws it."""
+
+    def area(self, units=None):
+        """Returns its area."""
+END
 ```
 
-## Listing a release
-NAME is a top package or a lone module in SOURCE. `--list` exits with 2, and prints no listing, if NAME isn't there, if a file that it needs is unreadable or bad source, or if `--check`, `--diff` or `--keep-older` is given too.
+List each release's names in the history folder. Only you know that `area` used to be `size`, so add that move by hand, and then annotate the source:
 
-**Which names.** A module is public unless a part of its name below NAME begins with an underscore, or is `tests` or `conftest`. Modules get no line.
-- One with an `__all__` of plain strings offers just those names. A name there that leads to no definition or module inside NAME gets a warning in place of a line.
-- Any other offers the classes, functions and constants that it defines, and a package also offers what it takes from inside NAME by `from` imports. That leaves out names with a leading underscore, those that `del` removes, and those bound only under `if TYPE_CHECKING:` or `if __name__ == "__main__":`.
-- A class brings its methods, properties, nested classes and attributes, unless they begin with an underscore. That includes what `__init__` sets, and what it inherits from bases inside NAME, in Python's order.
+```sh
+available-since --list shapes v1.0 > history/1.0.txt
+available-since --list shapes src > history/2.0.txt
+echo 'moved shapes.Circle.size -> shapes.Circle.area' >> history/2.0.txt
+available-since history src
+```
 
-**The lines.** A definition has a line under each name that offers it, and the lines are sorted by bytes.
-- A function shows its parameters, apart from underscored ones and a method's `self` or `cls`. A class shows those of the `__init__` that it has or inherits.
-- A name is `deprecated` if it has a decorator whose last name is `deprecated`, or a `deprecated` note of its own, whatever the version. A parameter's note marks only that parameter. Members and subclasses aren't marked along with a class.
-- If a name has several definitions, those that would get its notes count. Their parameters are combined, and a mark needs them all.
-
-### What `--list` can't see
-It reads your code, and never runs it. So check these, and edit the listing if they matter:
-- **Generated constructors,** such as a dataclass's or a named tuple's, and `__new__`. The class has its fields, but no brackets.
-- **Deprecations that only warn when run,** such as a call of `warnings.warn`, and decorators with other names.
-- **Names that are made at run time,** by `__getattr__`, `setattr`, `__slots__` or a metaclass, and attributes that other methods set. A computed `__all__` is passed over.
-- **What a call or a decorator returns.** `f = wrap(g)` is a constant, and a base that is written as a call brings nothing.
-- **Anything outside NAME's `.py` files,** such as another package's bases, compiled modules, `.pyi` stubs and symbolic links.
-- **Which branch runs.** Names for every platform are listed.
-- **A parameter's deprecation in other words** than those under "Notes about parameters". At the margin, "The ``a`` and ``b`` parameters." marks the whole function, so give each its own note.
-- **Most syntax errors.** Bad source is an unclosed string or bracket, or a definition that is cut short.
-
-## The history
-HISTORY is a folder with a file for every release, on every branch: `1.9.txt`, `1.9.3.txt`, `1.10.txt` and so on. Each lists all of that release's public names, and any moves that were made in it.
-
-| Line | Meaning |
-|-|-|
-| `shapes.Circle` | A module, class, function, constant or attribute |
-| `shapes.Circle.area(units, **options)` | One with parameters |
-| `shapes.Circle.draw deprecated` | It's deprecated in this release |
-| `shapes.plot(shape, dpi deprecated)` | A parameter is |
-| `moved shapes.util -> shapes.math` | This release renames it, with all that's in it |
-| `moved shapes.plot(res) -> shapes.plot(dpi)` | It renames a parameter |
-| `kept shapes.util` | The old name of a move is still the same item |
-| `# Text` | A comment |
-
-### Merging one module into another
-Declare it as a move, in the release that merged them. If the listings don't name the modules themselves, that's all it takes:
-
-    moved shapes.util -> shapes.math
-
-If they do list `shapes.math`, the move replaces it, and its own names count as new unless each is `kept`:
-
-    moved shapes.util -> shapes.math
-    kept shapes.math.sqrt
-
-A release can merge only one module into any other. For a second, move each of its names, as in `moved shapes.extra.cube -> shapes.math.cube`.
-
-### What a listing can't say
-- **Which release it follows.** Whether the next branch inherited a patch's move is worked out from the names. So two names that swap in 1.0.1 and again in 2.0 are taken to have swapped once. If 1.0.1 renames `a` to `b`, 1.1 has `a`, and `b` is never seen again, 1.1's `a` is taken to be the same item. If 1.1 has both, its `b` is, even if that is unrelated. An item that a patch moved can also lose its past if the next branch begins without it, or if a module that the patch put it in later merges with another.
-- **That a patch's new name is a backport.** A new item's backport isn't named if it arrives under a name that a move has just freed, or under one that the main line only gives it by a later move.
-
-## An example
-Say that 1.9 lists `shapes.Circle` and `shapes.Circle.draw`, that 1.9.3 and 1.10 also list `shapes.Circle.size()`, and that history/2.0.txt is:
-
-    shapes.Circle
-    shapes.Circle.draw deprecated
-    shapes.Circle.area(units)
-    moved shapes.Circle.size -> shapes.Circle.area
-
-Then `available-since history src` leaves `src/shapes/__init__.py` like this. `draw` is as old as its class. A maintainer had written "Use a canvas." below `.. deprecated:: NEXT`.
+The command prints `updated shapes.py`, and leaves src/shapes.py like this. `draw` gets no note, because it's as old as its class.
 
 ```python
 class Circle:
     """A circle.
 
-    .. versionadded:: 1.9
+    .. versionadded:: 1.0
     """
 
     def draw(self):
-        """Draws it.
-
-        .. deprecated:: 2.0
-           Use a canvas.
-        """
+        """Draws it."""
 
     def area(self, units=None):
         """Returns its area.
-
-        .. versionadded:: 1.10
-           Backported to 1.9.3 (1.9.x only).
 
         .. versionchanged:: 2.0
            Named ``shapes.Circle.size`` in earlier releases.
@@ -138,115 +65,129 @@ class Circle:
         """
 ```
 
-An item that disappeared and returned counts from its return, with a line such as "Was also in releases 1.0 through 1.2." If a comment has several deprecations, and none says the right version, one that says NEXT or a pre-release of that version is corrected before any other. NOTES.md has the finer rules.
+On a real library, read the [limits](#limits) and try `--diff` first.
 
-## Notes that are older than the history
-If HISTORY begins at 1.0, a run changes `.. versionadded:: 0.7` to 1.0, or removes it from a member or a parameter. With `--keep-older`, the command takes your word for the time before the oldest release:
+    available-since HISTORY SOURCE           # edits the files
+    available-since --diff HISTORY SOURCE    # prints a patch instead
+    available-since --check HISTORY SOURCE   # only says whether the notes need work
+    available-since --list NAME SOURCE       # prints a release's listing
 
-    available-since --keep-older history src
+SOURCE is the folder that holds the library's top package or lone module, and NAME is that one's name. Bad input, or a file that can't be read or saved, exits with 2. `--check` exits with 1 if a file is out of date, or if the history "doesn't bear out" a note. Warnings go to standard error, and don't otherwise change the exit code.
 
-An added-in or deprecation note from that time keeps its version and its explanation, on a member or a parameter too. It gets no second note, and doesn't make its file out of date. 1.0 itself isn't from that time, and nor is 1.0rc1. Other notes, announcements and move notes fare as they do without the option, except that an unexplained duplicate of a kept note goes, whichever comes first. Give the option on every run, since one without it discards the older versions.
+## Finer points
+[NOTES.md](NOTES.md) has the rules that are finer still.
 
-The history still decides what its own releases have, so try `--diff` first:
-- **If a release lacks the item, its older added-in note isn't kept.** "Added in 0.7" would send a reader to that release, so it's corrected, removed or warned of as usual.
-- A kept added-in note still gains a line for another name that came later, and loses a sentence of the command's that the history doesn't bear out. Either makes its file out of date.
-- **An older deprecation stands for the item's own only if every release deprecates the item.** Otherwise, an unexplained one is corrected or removed as usual. An explained one stays, with no warning, and any note that the history calls for is written or corrected beside it. The same goes for parameters.
+### The history
+HISTORY has a file for every release, on every branch, such as `1.9.txt`, `1.9.3.txt` and `1.10.txt`. Each lists all of that release's public names, and any moves that were made in it.
 
-## Several names for one definition
-The heading describes one name, usually the shortest. Each other name that the newest release lists, and that isn't available in just the same releases, adds a line with its own main introduction:
+| Line | Meaning |
+|-|-|
+| `shapes.Circle` | The release has this module, class, function, constant or attribute. |
+| `shapes.Circle.area(units, **options)` | It has these parameters too. |
+| `shapes.Circle.draw deprecated` | It deprecates the item. |
+| `shapes.plot(shape, dpi deprecated)` | It deprecates a parameter. |
+| `moved shapes.util -> shapes.math` | It renames the item, with all that's in it, or merges one module into another. |
+| `moved shapes.plot(res) -> shapes.plot(dpi)` | It renames a parameter. |
+| `kept shapes.util` | A name that a move affects is still the same item. |
+| `# Text` | This is a comment. |
 
-    .. versionadded:: 2.0
-       Available as ``p.core.f`` since 1.0.
+`--list` writes a release's names for you, but not its moves. It lists what each public module's `__all__` offers, or else the names without a leading underscore that the module defines, and those that a package imports from inside itself. A class brings its own and its inherited members. A name is deprecated if it has a `@deprecated` decorator or a deprecation note.
 
-These lines come last, sorted by name, and the command keeps them up to date. Members and parameters get them too, as `p.core.C.m` and `p.core.f(b)`. One goes without an added-in note only if it's as old as its owner under each of its current names.
+### The notes
+A note's heading gives the main introduction, and an item that disappeared counts from its return. The command keeps the sentences below the heading up to date:
 
-An explained added-in note describes a later feature, and stays as it is, if it's later than the item's main introduction under any current name. So `.. versionadded:: 1.5`, with "Support for bytes." below it, stays beside the note above. One with the heading's own version can be taken for the item's own.
+    .. versionadded:: 1.10
+       Backported to 1.9.3 (1.9.x only).
+       Was also in releases 1.0 through 1.2.
+       Available as ``shapes.core.Circle`` since 1.9.
 
-## Inherited members
-An inherited member gets no note. It gets a "no definition" warning unless it's as old as its class, or as a current name of the definition that it inherits, since no other note would tell a reader when it arrived.
+If a definition has several names, the heading describes one, usually the shortest. Each other current name gets an "Available as" line, unless it's available in just the same releases.
 
-Each parameter and each deprecation that the newest release gives it gets a warning too, as `p.Sub.m(b)` or `p.Sub.m`, and so does a parameter's deprecation. One is spared if it's as old as the member, or as the same parameter or deprecation under a current name of the inherited definition.
+An inherited member gets no note. It gets a warning if the notes of its class and of the inherited definition don't tell a reader when it arrived, gained a parameter or was deprecated.
 
-## Notes about parameters
-An *announcement* is a `versionadded` or `versionchanged` at the comment's margin whose first sentence is one of these:
+### Your own notes
+The command corrects a wrong version, and fills in `.. deprecated:: NEXT`. It never removes a note that you explained, and warns if the history doesn't bear one out. An explained added-in note that is later than its item, such as "Support for bytes.", describes a later feature and stays as it is.
 
-    Added the ``b`` and ``c`` parameters.
-    The ``b`` and ``c`` parameters were added.
-    The ``b`` and ``c`` parameters.              (only in a versionadded)
+A note that is indented under a parameter's entry is that parameter's. The entry may be `:param b:`, or a line of NumPy's Parameters or Google's `Args:`.
 
-The singular and "arguments" count too, and commas or "and" join the names. An announcement is never edited. It gets a warning if a release from its version on lacks one of its parameters under all of the function's names. A parameter that it dates correctly has no note of its own, unless that would say more, such as a backport. But a `versionadded` about one parameter is simply that parameter's note, and is corrected.
+An *announcement* is a `versionadded` or `versionchanged` that begins like "Added the ``b`` and ``c`` parameters." It's never edited, but it gets a warning if a release from its version on lacks one of those parameters.
 
-A `versionadded` or `deprecated` is also a parameter's note if it's indented under that parameter's entry, with or without a type: `:param b:`, a line of NumPy's Parameters or Other Parameters, or one of Google's `Args:`. It's corrected, removed or warned of where it stands, and an unexplained duplicate at the margin goes. A `versionadded` under an entry for several names, such as `b, c : int`, is an announcement.
+### Notes that are older than the history
+If HISTORY begins at 1.0, a run changes `.. versionadded:: 0.7` to 1.0, or removes it from a member or a parameter. With `--keep-older`, the command takes your word for the time before the oldest release. Give the option on every run, since one without it discards the older versions.
 
-**Other forms aren't checked against a parameter,** so they can be wrong while `--check` passes. Any other indented note is left alone, and so is a `versionchanged` in other words. A `versionadded` at the margin in other words, such as "New ``b`` and ``c`` options.", is taken to be about the function.
+The history still decides what its own releases have. So an older added-in note is kept only if every release has the item. An older deprecation is kept only if every release deprecates the item, or if you explained it.
 
-## Docstrings that are data
-A note changes a docstring, or adds one, so it can break code that reads `__doc__`. The source can't always tell which code does. These two keep their docstring, or their lack of one, and get a warning if they need a note:
-- A function or method whose name begins with `t_` or `p_`, and whose only parameter, apart from `self`, is `t` or `p`. That's how PLY's lexers and parsers write their rules.
-- A class whose `__slots__` names `__doc__`, in a string in the statement that sets or extends it.
+## Limits
+Most of these give no warning, and let `--check` pass.
 
-**Every other docstring is taken to be documentation.** So a run can still change what your code does if a rule is written another way, as `t_NUMBER(token)` is, if `__slots__` gets `__doc__` from a variable, or if a docstring is a usage message, a template or some other data. Try `--diff` first, and leave such names out of the listings.
+**A run can change what your code does.**
+- A note can break code that reads `__doc__`, as a usage message or a template does, so leave such names out of the listings. Only PLY's rules, such as `t_NUMBER(t)`, and classes whose `__slots__` names `__doc__` are recognized, and get a warning in place of a note.
+- A doctest's output is edited if it looks like a note.
 
-## What's proved
-The proofs cover steps of a run, and say nothing if a step crashes or never ends. Each part says where its proofs stop. These are only tested throughout: reading listings and Python files, finding an item's comment and the notes in it, and putting the edited comment back. So no proof says that a file ends up with the right notes, or that `--check` fails if it doesn't.
+**A false note can stay.**
+- Notes aren't read in `property(doc=…)`, in an assignment to `__doc__`, in a setter's docstring, or in the `#:` comment of a constant that also has a string below it.
+- A constructor's parameters are dated in the class's docstring, and their notes in `__init__`'s aren't checked.
+- A `#:` comment's notes may not be read if its first line has no space, as in `#:The limit.`
+- A note about parameters in other words, such as "New ``b`` and ``c`` options.", is taken to be about the function. A `versionchanged` in other words, or a note that is indented under anything but a parameter's entry, is left alone.
+- If each branch of an `if` or a `try` imports a name, only the last branch's definition is listed and annotated.
+- A stand-in, such as a stub class under `except ImportError:`, is listed and annotated in place of what is really imported.
 
-**Versions.** They compare as numbers, from the left, and a number that isn't written is 0. Two releases share a branch just when their first two numbers match.
+**A run can write a false note, or lose a true one.**
+- An empty listing, such as a failed `--list` leaves, is accepted. If it's the newest, a run removes the unexplained added-in notes, even with `--keep-older`.
+- `--keep-older` doesn't keep a note that still uses a renamed parameter's old name.
+- An "Available as" line can name a release that lacks the item, if another item had that name then.
+- Renaming a function that has its module's name dates the rest of that module from the rename.
+- A hand-written backport, such as `.. versionadded:: 1.9.3 and 1.10`, becomes "1.10 and 1.10".
 
-**Following an item.** The command works out what each release would call an item, going back from the newest.
-- The history holds just what was read from each listing.
-- A release has the item just when it lists that name, and deprecates it just when it says so.
-- Only a declared move changes the name, though it may be a move in an older branch's patch. The name stays the same as far back as no such move involves it.
-- A listed item that moves takes along all that's in it, unless a more specific move applies. If its old name is still listed, that's a new item, unless it's deprecated or another move leads to it.
+**A listing can't say which release it follows,** so that is worked out from the names.
+- Two names that swap in 1.0.1 and again in 2.0 are taken to have swapped once.
+- If 1.0.1 renames `a` to `b`, 1.1 has `a`, and `b` is never seen again, 1.1's `a` is taken to be the same item. If 1.1 has both, its `b` is, even if that is unrelated.
+- An item that a patch moved can lose its past if the next branch begins without it, or if a module that the patch put it in later merges with another.
+- A new item's backport isn't named if it arrives under a name that a move has just freed, or under one that the main line only gives it by a later move.
 
-Only tested: whether a patch's move is a backport or stays on its branch, which moves are refused, and what becomes of deprecated old names, merged modules and a name that's reused while its owner moves.
+**`--list` only reads your code,** so check these, and edit the listing if they matter.
+- It misses names that are made at run time, by `__getattr__`, `setattr`, `__slots__` or a metaclass. It also misses attributes that are set outside `__init__`, and methods that a class imports.
+- It passes over a computed `__all__`, and misses names that a decorator adds to `__all__`.
+- It doesn't see `__new__` or a generated constructor, such as a dataclass's. The class gets no brackets, or wrongly gets its base's parameters.
+- It takes `f = wrap(g)` for a constant, doesn't see what a decorator returns, and ignores a base that is written as a call.
+- It ignores other packages' bases, compiled modules, `.pyi` stubs and symbolic links.
+- It lists the names of every platform, and notices few syntax errors.
+- It misses deprecations that only call `warnings.warn`, or whose decorator has another name.
+- A deprecation outlives its decorator, since `--list` reads the note that a run wrote for it. Delete that note by hand.
+- A deprecation that says "The ``a`` and ``b`` parameters." marks the whole function, so give each parameter its own note.
 
-**Working out an item's notes,** given the releases that have it:
-- It has an added-in note just when the newest release has it. With its backports and "Was also in" lines, the note covers every release that has the item, and no other. "Was also in" is only for releases that came before a gap.
+**Thousands of moves are slow.** A release of SymPy with 8,853 moves took two minutes. By comparison, a history of 200 releases and 20,000 methods (45 MB) takes about 5 seconds and 85 MB of memory, and listing SymPy's 308,000 names takes a few seconds and 100 MB.
+
+## What's proved, and what's only tested
+The proofs cover steps of a run, and say nothing if a step crashes or never ends. Reading listings and Python files, finding an item's comment and its notes, and putting the edited comment back are only tested. So no proof says that a file ends up with the right notes, or that `--check` fails if it doesn't. `stet prove --list-claims` lists the exact claims.
+
+**Versions** are proved to compare as numbers.
+
+**Following an item.** It's proved that a release has an item just when it lists the name that was worked out for it, and that only a declared move changes that name. Whether a patch's move is a backport, which moves are refused, and what becomes of merged modules and deprecated old names are only tested.
+
+**Working out the notes.** Given the releases that have an item, these are proved:
+- It has an added-in note just when the newest release has it. With its backports and "Was also in" lines, the note covers every release that has the item, and no other.
 - Under one name, a member or a parameter can do without that note just when it's in every release that its class or function is in.
-- It has a deprecation note just when the newest release deprecates it. The note covers no release that doesn't. It leaves one out only if a later release lifted the deprecation or dropped the item.
-- It has move notes just when its name has changed, other than along with its owner's. Each is dated by a release that has the item, and gives a name that it had before. A single move's note covers no release with another name, and every one with the new name since the last that had another.
-- A note's own version is never a backport: its branch began with what the note describes, or is the last to have that. Each backport is on an older branch that began without it.
-- Another name gets an "Available as" line just when it's available in different releases. Its former names count, so one that only moved gets no line. The name is listed in every release from the line's version on. The item is in every release from the introduction that feature notes are compared with.
+- It has a deprecation note just when the newest release deprecates it, and the note covers no release that doesn't.
+- It has move notes just when its name has changed, other than along with its owner's. Each gives a name that it had before.
+- A note's own version is never a backport.
+- Another name gets an "Available as" line just when it's available in different releases. That name is listed in every release from the line's version on.
 - A new note's text names just the releases that were worked out.
-- A parameter bears out an announcement just when every release from that version on has it, under some name.
+- A parameter bears out an announcement just when every release from that version on has it.
 
-Only tested: pairing an item with its owner, its other names and its parameters, and judging a member or a parameter that has several names. So is that a deprecation's backport is still named after a gap, that several move notes add up to the right name in every release, that "Available as" lines are sorted, and that they and those introductions are no later than they should be.
+Pairing an item with its owner, its other names and its parameters is only tested. So is judging a member or a parameter that has several names, that several move notes add up to the right name in every release, and that an "Available as" line is no later than it should be.
 
-**Explanations.**
-- Editing a comment keeps each line that has text, as it is, with three exceptions: a note with no explanation, a note's first line, and a line in a note that has one of the command's own sentences. An announcement keeps all of its lines.
-- A note counts as unexplained only if it has nothing but those sentences, or "The ``x`` parameter." An explained one is never chosen for removal.
-- Correcting a note, or taking the command's sentences out of it, keeps what follows the version on its first line, and all of its other sentences in order.
-- A feature's note keeps its first line, and so its version. That's an explained added-in note that is later than its item's main introduction under some current name, and doesn't have the heading's own version. This leaves out one that only says that a parameter was added, or that has one of the command's sentences, and telling those apart is only tested.
+**Your explanations.** It's proved that editing a comment keeps each line that has text, apart from an unexplained note, a note's first line, and a line of a note that has one of the command's own sentences. Correcting a note keeps what follows its version, and all of your sentences in order. An announcement keeps all of its lines, and a later feature's note keeps its version. Telling those notes and sentences apart, finding where a version ends, choosing which other note is corrected, and keeping a comment's lines in order are only tested.
 
-That protects your words, but no other version above them. Only tested: which of the other notes is corrected, where its version ends, which sentences are the command's, which notes are announcements, and what a note is about. So is that a comment's lines keep their order and their repeats, in a kept note too.
+**Older notes.** It's proved which notes `--keep-older` keeps, that they keep their versions, and that a kept added-in note's item is in every release. Passing the option on, writing no second note, and what becomes of the notes beside a kept one are only tested.
 
-**Older notes.** With `--keep-older`, a note is kept just when its version is before every release, and it's one of these. Announcements are apart, since they're never edited.
-- An explained deprecation, whatever the history says. The rules above for a deprecation note don't apply to it.
-- An added-in note whose item is in every release, or a deprecation whose item is deprecated in every release. That goes by the name that the heading describes, and a parameter's note has to use the parameter's current name. So one that still has a renamed parameter's old name isn't kept, and can be removed with no warning.
+**Inherited members.** Given the names that a member is compared with, it's proved whether it's as old as one of them, and whether a note dates a given parameter or deprecation. Finding those names, and giving the warnings, are only tested.
 
-A kept note's lines of text stay as they are, including its version. The exception is a later line of an added-in note that has one of the command's own sentences.
+**Listings.** It's proved that the lines are sorted, and that nothing is printed until all are worked out. Combining a name's definitions keeps every parameter, and merging a class's bases loses no ancestor. Which names are listed, and the order of parameters and ancestors, are only tested.
 
-Only tested: reading the version, passing the option on, which of those sentences stay or are added, and that no second note is written. So is what becomes of the notes beside a kept one.
+**Files.** It's proved that nothing is written with `--check`, `--diff` or `--list`, or before all of the input has been accepted, and that no other program is run. That a crash, another run or an edit made meanwhile doesn't damage a file is only tested.
 
-**Inherited members.** One counts as being as old as another name just when the newest release lists both, and it's in every release that the other is in. A parameter or a deprecation that the newest release gives it is spared just when it's in every release that the member is in, or that the same one is in under a current name of the inherited definition. Finding what it inherits, which names it's compared with, and that the warnings follow, are only tested.
-
-**Listings.** The lines are sorted. Given what each of a name's definitions says, combining them keeps every parameter, once, and keeps a mark just when they all have it. Merging the ancestors of a class's bases loses none and adds none. Nothing is printed until the whole listing has been worked out. Which names are listed, the order of parameters and of ancestors, and reading the definitions, are only tested.
-
-**Files.** Nothing is written with `--check`, `--diff` or `--list`, or before all of the input has been accepted. No other program is ever run.
-
-## What else is only tested
-- The whole way from listings to source. Drawn histories rename a module, a class, a method and a parameter, backport some of those moves, drop and deprecate the items, and reuse their names. A test reads the added-in, deprecation and move notes back as a user would, and compares them with what was drawn.
-- That a class is never found where it isn't, in drawn histories that move classes among modules, merge those, and make moves in patches. It's found wherever it is, apart from the cases that NOTES.md leaves open.
-- That annotating a drawn library at each release gives the same notes as a single run.
-- Parsing listings, and following imports. Python imports a function that's published in many ways, and has to find its note.
-- On drawn comments, that all of an explanation stays in order, that no added-in note stays too early without a warning, and that a second run changes nothing, with or without `--keep-older`.
-- That of several drawn deprecations, in any order, the item's own is dated, and an explained one about something else keeps its version.
-- That a second run changes nothing in drawn classes whose statements share lines, or in `#:` comments that are unevenly spaced.
-- On drawn histories, that an announcement is reported just when it's false, that a note in a parameter's description fares as it would at the margin, that each of three names of a class, its method and its parameter is dated correctly, and that their feature notes keep their versions.
-- That a listing has just the names and parameters that Python finds when it imports drawn packages, with stars, `del`, `__all__` and multiple inheritance.
-- On those, on real packages and on drawn comments, that HISTORY accepts the listing, that each name leads to a definition, and that annotating leaves the listing the same.
-- That the code stays the same. Python's own parser compares real packages before and after, and reads back docstrings that are laid out in many ways.
-- That the two kinds of docstring that are data stay as they are, and no others. Python runs functions and classes that are written in many ways, before and after.
-- That a crash, another run or an edit made meanwhile doesn't damage a file.
-
-A history of 200 releases and 20,000 methods (45 MB) takes about 5 seconds and 85 MB of memory. With a second name for each, it takes about 9 seconds and 130 MB. Listing SymPy, which has 308,000 names, takes about 2 seconds and 100 MB.
+**Whole runs** are only tested, by `stet test --scripts`:
+- Tests draw histories with moves, backports, gaps and reused names, and read the notes back as a user would. They excuse a lost past only where a patch's move meets the [limits](#limits) above.
+- On drawn comments and layouts, explanations stay in order, no added-in note stays too early without a warning, and a second run changes nothing.
+- Python imports drawn packages to check their listings, and checks that annotating real packages changes no code. Listing again gives the same lines.

@@ -1,5 +1,6 @@
 #!/bin/sh
-# Runs the built program, $PROGRAM, on README.md's example. It starts in an empty folder.
+# Runs the built program, $PROGRAM, on a history with a backport, a move and a deprecation. It
+# starts in an empty folder.
 set -e
 
 mkdir -p history src/shapes

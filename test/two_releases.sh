@@ -1,5 +1,5 @@
 #!/bin/sh
-# Does README.md's whole job, from two releases' sources to notes. It starts in an empty folder.
+# Goes from two releases' packages to notes, and runs none of them. It starts in an empty folder.
 set -e
 
 mkdir -p history v1.0/shapes src/shapes

@@ -74,7 +74,7 @@ pub fn releases(steps: [Step]) -> List<Release> {
   found
 }
 
-// Whether a class may lose some of its past, in one of the ways that NOTES.md leaves open: after a
+// Whether a class may lose some of its past, in one of the ways among README.md's limits: after a
 // patch has moved it, the next branch begins without it, or modules merge.
 pub fn may_hide_a_past(steps: [Step]) -> Bool {
   if steps.any(step => not step.patches.is_empty() and step.event is :drop(_)) { return true }
