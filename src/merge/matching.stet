@@ -99,13 +99,14 @@ fn can_stand_for(found: Existing, note: Note, existing: [Existing], facts: Facts
 
   if keeping(found, facts) is some(reason) { return reason is :as_own }
 
+  // An unexplained directive beside an older one that stands for the note is only a duplicate.
   has_older_note =
     existing.any(other => has_same_subject(other, note) and keeping(other, facts) is some(:as_own))
   if not found.topic.is_explained { return not has_older_note }
   if note.kind is not :deprecated or found.directive.is_meant_for(note.version) { return true }
 
-  // So would "Deprecated in 1.5: passing a string", which is only taken if nothing plainer is
-  // there.
+  // "Deprecated in 1.5: passing a string" may be about something else, so it's only taken for the
+  // function's own if no other directive plainly is that.
   not has_older_note
     and not existing.any(
       other => has_same_subject(other, note) and other.directive.is_meant_for(note.version)
